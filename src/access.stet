@@ -12,6 +12,10 @@ pub table Role | rank: Int {
 
 pub Role is Json
 
+pub fn role_at(rank: Int) -> Role {
+  Role.all.first_where(role => role.rank == rank) else panic("only a Role's rank is ever saved")
+}
+
 // A duty officer or an admin, since main makes that the lowest staff role.
 pub type Officer = http.Staff<Text>
 

@@ -1,12 +1,16 @@
-// Signing up, logging in and leaving.
+// Signing up, logging in, leaving, and giving out roles.
+import json { Json }
 import server/account
 import server/http { Anyone, NoLimit, Request, Response, SignedIn }
 import server/members
 import server/verbs { Verbs }
+import ./access { Officer, Role }
 import ./state { database }
 
 pub fn add_routes(edit router: http.Router<Text>) {
   router.write("POST /logout", log_out)
+  router.read("GET /members", list)
+  router.write("PUT /members/:id/role", set_role)
 
   // These hash a password, so they get a longer time limit.
   router.with(members.slow, group => {
@@ -33,4 +37,28 @@ fn log_out(caller: SignedIn<Text>, request: Request) -> Response {
 fn leave(caller: SignedIn<Text>, request: Request) -> Response {
   password = account.password_if_sent(request)
   members.delete_account(request, caller, password, database, password_grace: 600s)
+}
+
+data Cursor is http.Query { after: Text = "" }
+data MemberView is Json { id: Text, name: Text, role: Role }
+data MemberPage is Json { members: List<MemberView>, next: Text? }
+
+fn list(_: Officer, cursor: Cursor) -> MemberPage {
+  page = database.members().list(cursor.after, 200)
+  views = page.items.map(member => {
+    MemberView { id: member.id, name: member.name, role: access.role_at(member.role) }
+  })
+
+  MemberPage { members: views, next: page.next }
+}
+
+data NewRole is Json { role: Role }
+
+// An officer can give any role up to their own, to anyone whose role is below it.
+fn set_role(officer: Officer, request: Request, id: Str, new: NewRole) -> Response {
+  permission = members.as_staff(officer)
+  database.write(request, officer, (_, tx) => {
+    members.set_role(edit tx, id, new.role.rank, permission, database)
+    http.empty(204)
+  })
 }
