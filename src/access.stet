@@ -1,6 +1,10 @@
 // Who may do what. Handlers don't test a caller's role or identity themselves.
+import error
 import json { Json }
 import server/http
+import server/saved_state { Tx }
+import ./household { Household }
+import ./state { State }
 
 // A member's role is saved as its rank. Each role may do all that the lower ones may.
 pub table Role | rank: Int {
@@ -20,3 +24,19 @@ pub fn role_at(rank: Int) -> Role {
 pub type Officer = http.Staff<Text>
 
 pub fn is_officer(rank: Int) -> Bool { rank >= Role.officer.rank }
+
+// A household that an officer signs up belongs to nobody, so that it stays when the officer leaves.
+pub fn resident_for(tx: Tx) -> Text? {
+  if is_officer(tx.role) { none } else { tx.user_id }
+}
+
+pub fn may_manage(member_id: Str, rank: Int, home: Household) -> Bool {
+  is_officer(rank) or (home.resident is some(resident) and resident == member_id)
+}
+
+// Someone else's household gets 404, as if it didn't exist.
+pub fn household(state: State, member_id: Str, rank: Int, id: Str) -> Household {
+  home = error.found(state.households.get(id))
+  if not may_manage(member_id, rank, home) { fail error.not_found() }
+  home
+}

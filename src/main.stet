@@ -11,12 +11,14 @@ import server/members
 import server/saved_state
 import ./access { Role }
 import ./accounts
+import ./households
 import ./rivers
 import ./state { database }
 
 fn add_routes(edit router: http.Router<Text>) {
   accounts.add_routes(edit router)
   rivers.add_routes(edit router)
+  households.add_routes(edit router)
   router.health("/healthz", () => true)
 }
 

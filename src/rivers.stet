@@ -7,7 +7,8 @@ import server/http { Created, Reply, Request, Response, SignedIn }
 import server/verbs { Verbs }
 import ./access { Officer }
 import ./forecast { Km }
-import ./state { database, Name, River }
+import ./household { Name }
+import ./state { database, River }
 
 pub fn add_routes(edit router: http.Router<Text>) {
   router.read("GET /rivers", list)

@@ -3,15 +3,34 @@ import server/saved_state { Tx }
 import server/store
 import ./access
 import ./forecast { Km }
-
-pub type Name = Text where not it.is_blank() and it.char_count() <= 100
+import ./household { Household, Name }
 
 pub data River { name: Name, length_km: Km }
 
-pub type State { pub rivers: store.Table<Text, River> = store.Table() }
+pub data HouseholdIndexes { river: store.Index<Text>, resident: store.Index<Text> }
+
+pub HouseholdIndexes is store.Indexes<Text, Household> {
+  fn add_keys(edit self, _id: Text, home: Household) {
+    @river.add(home.river)
+    if home.resident is some(resident) { @resident.add(resident) }
+  }
+}
+
+pub type State {
+  pub rivers: store.Table<Text, River> = store.Table(),
+  pub households: store.Table<Text, Household, store.InMemory, HouseholdIndexes> = store.Table(),
+}
+
 pub State is store.Tables
 
 pub const database = saved_state.Database<State>.new()
+
+pub fn State.remove_household(edit self, id: Str) { @households.remove(id) }
+
+// Deletes the households of a member who has left. The library calls it as that member.
+pub fn State.remove_member(edit self, edit tx: Tx, _member_id: Str) {
+  for id in @households.all_with_key(it => it.resident, tx.user_id).keys() { @remove_household(id) }
+}
 
 pub State is saved_state.Stored {
   keeps_members = true
@@ -19,10 +38,40 @@ pub State is saved_state.Stored {
   // This runs after every change, whichever route made it. If a rule is broken, nothing is saved.
   fn rules(before: State, after: State, edit tx: Tx) {
     // A new table won't compile until it's listed here.
-    State { rivers } = after
+    State { rivers, households } = after
 
     is_officer = access.is_officer(tx.role)
     rivers_by_officers = rivers.all_changes(before.rivers, (_, _, _) => is_officer)
     tx.guard_rule("only a duty officer changes a river", rivers_by_officers)
+
+    own_households = households.all_changes(before.households, (_, old_home, new_home) => {
+      (old_home is not some(was) or access.may_manage(tx.user_id, tx.role, was))
+        and (new_home is not some(home) or access.may_manage(tx.user_id, tx.role, home))
+    })
+
+    tx.guard_rule("only its resident or an officer changes a household", own_households)
+
+    // An honest request can reach these two limits, so they have messages.
+    resident_has_room = households.all_new_values(
+      before.households,
+      home => home.resident,
+      resident => resident is not some(id) or households.count_by(it => it.resident, id) <= 20,
+    )
+    tx.guard_rule(
+      "a resident has at most 20 households",
+      resident_has_room,
+      message: "You've signed up 20 households. Ask a duty officer to add more.",
+    )
+
+    river_has_room = households.all_new_values(
+      before.households,
+      home => home.river,
+      river => households.count_by(it => it.river, river) <= 5_000,
+    )
+    tx.guard_rule(
+      "a river has at most 5,000 households",
+      river_has_room,
+      message: "This river has 5,000 households. Please contact a duty officer.",
+    )
   }
 }

@@ -1,0 +1,79 @@
+// Signing a household up for calls, and keeping its details right.
+import error
+import format { Flat }
+import json { Json }
+import server/http { Created, Reply, Request, Response, SignedIn }
+import server/verbs { Verbs }
+import ./access { Officer }
+import ./household { Details, Household }
+import ./state { database, State }
+
+pub fn add_routes(edit router: http.Router<Text>) {
+  router.write("POST /rivers/:id/households", create)
+  router.read("GET /rivers/:id/households", list_on_river)
+  router.read("GET /households", list_own)
+  router.read("GET /households/:id", show)
+  router.write("PUT /households/:id", update)
+  router.write("DELETE /households/:id", remove)
+}
+
+data HouseholdView is Json { id: Text, river: Text, details: Flat<Details> }
+data Households is Json { households: List<HouseholdView>, next: Text? = none }
+data Cursor is http.Query { after: Text = "" }
+
+fn view(id: Str, home: Household) -> HouseholdView {
+  HouseholdView { id, river: home.river, details: Flat(home.details) }
+}
+
+// A home beyond the end of its river could never be covered by a warning.
+fn check_place(state: State, river_id: Str, details: Details) {
+  river = error.found(state.rivers.get(river_id))
+  error.check(details.km <= river.length_km, "km is beyond the end of the river", code: "off_river")
+}
+
+fn create(caller: SignedIn<Text>, request: Request, id: Str, details: Details) -> Response {
+  database.write(request, caller, (state, tx) => {
+    check_place(state, id, details)
+    home = Household { river: id, resident: access.resident_for(tx), details }
+    home_id = tx.new_id()
+    state.households.insert(home_id, home)
+    Created(view(home_id, home)).respond()
+  })
+}
+
+fn list_on_river(_: Officer, request: Request, id: Str, cursor: Cursor) -> Households {
+  database.read(request, state => {
+    _ = error.found(state.rivers.get(id))
+    page = state.households.all_with_key(it => it.river, id).page(cursor.after, 200, view)
+    Households { households: page.items, next: page.next }
+  })
+}
+
+fn list_own(caller: SignedIn<Text>, request: Request) -> Households {
+  database.read(request, state => {
+    rows = state.households.all_with_key(it => it.resident, caller.id).to_list()
+    Households { households: rows.map(((id, home)) => view(id, home)) }
+  })
+}
+
+fn show(caller: SignedIn<Text>, request: Request, id: Str) -> HouseholdView {
+  database.read(request, state => view(id, access.household(state, caller.id, caller.role, id)))
+}
+
+fn update(caller: SignedIn<Text>, request: Request, id: Str, details: Details) -> Response {
+  database.write(request, caller, (state, tx) => {
+    var home = access.household(state, tx.user_id, tx.role, id)
+    check_place(state, home.river, details)
+    home.details = details
+    state.households.put(id, home)
+    http.json_of(200, view(id, home))
+  })
+}
+
+fn remove(caller: SignedIn<Text>, request: Request, id: Str) -> Response {
+  database.write(request, caller, (state, tx) => {
+    _ = access.household(state, tx.user_id, tx.role, id)
+    state.remove_household(id)
+    http.empty(204)
+  })
+}
