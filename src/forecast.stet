@@ -1,5 +1,104 @@
-// Places along a river.
+// What a warning says: how bad the flood is, and when it reaches each place along the river.
+import json { Json }
 
 // A distance downstream from the top of a river.
 pub type Kilometers = Decimal(1)
 pub type Km = Kilometers where 0 <= it <= 10_000
+
+// The Bureau of Meteorology's flood classes.
+pub table Level | rank: Int {
+  minor         | 1
+  moderate      | 2
+  major         | 3
+}
+
+pub Level is Json
+
+pub data Point is Json { km: Km, at: Moment }
+
+// The times needn't be in order, since a creek can flood a lower reach first.
+pub type Arrivals = List<Point>
+  where 2 <= it.size <= 100 and every i in 1..it.size { it[i - 1].km < it[i].km },
+    "needs 2 to 100 points, each downstream of the last"
+
+pub type Advice = Text where it.char_count() <= 1_000
+
+// What a duty officer enters.
+pub data Forecast is Json { level: Level, arrivals: Arrivals, advice: Advice = "" }
+
+// Returns when the water reaches `km`, or none if that's outside the forecast's stretch.
+pub fn Forecast.arrival_at(self, km: Km) -> Moment? {
+  // Every place from the first point to the last is affected, and no other.
+  claim (result is not none) == (@arrivals[0].km <= km <= @arrivals[@arrivals.size - 1].km)
+
+  if km < @arrivals[0].km { return none }
+  for i in 1..@arrivals.size {
+    if km <= @arrivals[i].km { return arrival_between(@arrivals[i - 1], @arrivals[i], km) }
+  }
+
+  none
+}
+
+// Supposes that the water moves at a steady speed between two points. It's in whole seconds.
+fn arrival_between(upper: Point, lower: Point, km: Km) -> Moment {
+  require upper.km <= km <= lower.km and upper.km < lower.km
+
+  (start, end) = (upper.at.seconds(), lower.at.seconds())
+  travel = ((end - start) * (km.units - upper.km.units)).floor_div(lower.km.units - upper.km.units)
+  Moment.from_seconds(start + travel)
+}
+
+// One edition of a warning. They're numbered from 1, and `rises` counts the times that the level
+// has gone up so far.
+pub data Bulletin { number: Int, rises: Int, forecast: Forecast, issued_at: Moment }
+
+pub fn Bulletin.first(take forecast: Forecast, now: Moment) -> Bulletin {
+  Bulletin { number: 1, rises: 0, forecast, issued_at: now }
+}
+
+pub fn Bulletin.next(self, take forecast: Forecast, now: Moment) -> Bulletin {
+  rises = if forecast.level.rank > @forecast.level.rank { @rises + 1 } else { @rises }
+  Bulletin { number: @number + 1, rises, forecast, issued_at: now }
+}
+
+// What one bulletin has to say to one household.
+pub data Message { bulletin: Int, rises: Int, level: Level, arrival: Moment }
+
+// Returns none if the bulletin doesn't affect a household at `km`.
+pub fn Bulletin.message_at(self, km: Km) -> Message? {
+  arrival = try @forecast.arrival_at(km)
+  Message { bulletin: @number, rises: @rises, level: @forecast.level, arrival }
+}
+
+// A household is called again if the water is due this much sooner than it was told.
+const arrival_slack = 1h
+
+// Returns whether someone who was told this message has no need to be told `current`. Every rise
+// counts, even one back to a level that they've heard, since they may have heard of the fall too.
+pub fn Message.still_covers(self, current: Message) -> Bool {
+  claim if result { not is_lower(@level, current.level) }
+  claim if self == current { result }
+
+  @rises == current.rises
+    and @level.rank >= current.level.rank
+    and @arrival - current.arrival <= arrival_slack
+}
+
+// The order of the levels, written out so that claims don't rest on the ranks.
+pub spec fn is_lower(level: Level, other: Level) -> Bool {
+  (level is :minor and other is :moderate | :major) or (level is :moderate and other is :major)
+}
+
+// Once the level rises, nothing that was said in any earlier bulletin covers the new one.
+pub proof fn a_rise_outdates_every_message(
+  last: Bulletin,
+  forecast: Forecast,
+  now: Moment,
+  km: Km,
+  told: Message,
+) {
+  require is_lower(last.forecast.level, forecast.level) and told.rises <= last.rises
+  claim if last.next(forecast, now).message_at(km) is some(current) {
+    not told.still_covers(current)
+  }
+}
