@@ -14,11 +14,13 @@ import ./accounts
 import ./households
 import ./rivers
 import ./state { database }
+import ./warnings
 
 fn add_routes(edit router: http.Router<Text>) {
   accounts.add_routes(edit router)
   rivers.add_routes(edit router)
   households.add_routes(edit router)
+  warnings.add_routes(edit router)
   router.health("/healthz", () => true)
 }
 

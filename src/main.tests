@@ -131,3 +131,40 @@ test "a resident's households leave with them, but those that an officer signed 
     expect left.int_at("households.size") == 1 and left.text_at("households.0.name") == "By phone"
   })
 }
+
+// ## Warnings
+
+// The water is at km 0 in two hours, and then moves at 10 km an hour.
+fn forecast(level: Str, start: Moment, to_km: Int = 100) -> Text {
+  arrivals = [0, to_km].map(km => "\{\"km\":{km},\"at\":\"{start + 2h + 6m * km}\"}").join(",")
+  "\{\"level\":\"{level}\",\"arrivals\":[{arrivals}]}"
+}
+
+test "an officer issues one warning for a river, and revises it" with scenarios {
+  with_server(() => {
+    (olive, vic) = (appoint("olive", "officer"), appoint("vic", "volunteer"))
+    path = "/rivers/{add_river(olive)}/warnings"
+    minor = forecast("minor", Clock.now())
+    expect vic.post(path, minor).status() == 403
+    id = olive.post(path, minor).text_at("id")
+    expect olive.post(path, minor).text_at("error") == "already_warned"
+
+    major = forecast("major", Clock.now())
+    expect vic.put("/warnings/{id}", major).status() == 403
+    expect olive.put("/warnings/{id}", major).int_at("bulletin") == 2
+    expect vic.get("/warnings/{id}").text_at("level") == "major"
+    expect vic.get("/warnings").int_at("warnings.size") == 1
+  })
+}
+
+test "a forecast needs a known level, and points that run down the river" with scenarios {
+  with_server(() => {
+    admin = log_in("admin")
+    (path, now) = ("/rivers/{add_river(admin)}/warnings", Clock.now())
+    expect admin.post(path, forecast("biblical", now)).status() == 400
+    expect admin.post(path, forecast("minor", now, to_km: 0)).status() == 400
+    expect admin.post(path, forecast("minor", now, to_km: 601)).status() == 400
+    expect admin.post(path, `{"level":"minor","arrivals":[]}`).status() == 400
+    expect admin.post("/rivers/nowhere/warnings", forecast("minor", now)).status() == 404
+  })
+}

@@ -2,7 +2,7 @@
 import server/saved_state { Tx }
 import server/store
 import ./access
-import ./forecast { Km }
+import ./forecast { Bulletin, Km }
 import ./household { Household, Name }
 
 pub data River { name: Name, length_km: Km }
@@ -16,14 +16,33 @@ pub HouseholdIndexes is store.Indexes<Text, Household> {
   }
 }
 
+pub data Warning { river: Text, latest: Bulletin }
+
+// `open_on` finds a river's warning. A river has only one, so no household is in two sets of lists.
+pub data WarningIndexes { open_on: store.Index<Text> }
+
+pub WarningIndexes is store.Indexes<Text, Warning> {
+  fn add_keys(edit self, _id: Text, warning: Warning) { @open_on.add_unique(warning.river) }
+}
+
 pub type State {
   pub rivers: store.Table<Text, River> = store.Table(),
   pub households: store.Table<Text, Household, store.InMemory, HouseholdIndexes> = store.Table(),
+  pub warnings: store.Table<Text, Warning, store.InMemory, WarningIndexes> = store.Table(),
+
+  // By warning and number. Old ones are kept, since a volunteer may still be reading one out.
+  pub bulletins: store.Table<(Text, Int), Bulletin> = store.Table(),
 }
 
 pub State is store.Tables
 
 pub const database = saved_state.Database<State>.new()
+
+// Saves a warning that has a new bulletin.
+pub fn State.publish(edit self, id: Str, warning: Warning) {
+  @bulletins.insert((id, warning.latest.number), warning.latest)
+  @warnings.put(id, warning)
+}
 
 pub fn State.remove_household(edit self, id: Str) { @households.remove(id) }
 
@@ -38,11 +57,18 @@ pub State is saved_state.Stored {
   // This runs after every change, whichever route made it. If a rule is broken, nothing is saved.
   fn rules(before: State, after: State, edit tx: Tx) {
     // A new table won't compile until it's listed here.
-    State { rivers, households } = after
+    State { rivers, households, warnings, bulletins } = after
 
     is_officer = access.is_officer(tx.role)
     rivers_by_officers = rivers.all_changes(before.rivers, (_, _, _) => is_officer)
     tx.guard_rule("only a duty officer changes a river", rivers_by_officers)
+
+    warnings_by_officers = warnings.all_changes(before.warnings, (_, _, _) => is_officer)
+      and bulletins.all_changes(before.bulletins, (_, _, _) => is_officer)
+    tx.guard_rule("only a duty officer changes a warning", warnings_by_officers)
+
+    bulletins_are_fixed = bulletins.all_old_rows(before.bulletins, _ => false)
+    tx.guard_rule("a bulletin never changes once it's issued", bulletins_are_fixed)
 
     own_households = households.all_changes(before.households, (_, old_home, new_home) => {
       (old_home is not some(was) or access.may_manage(tx.user_id, tx.role, was))
