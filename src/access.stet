@@ -3,6 +3,7 @@ import error
 import json { Json }
 import server/http
 import server/saved_state { Tx }
+import server/verbs
 import ./household { Household }
 import ./state { State }
 
@@ -23,6 +24,10 @@ pub fn role_at(rank: Int) -> Role {
 // A duty officer or an admin, since main makes that the lowest staff role.
 pub type Officer = http.Staff<Text>
 
+// A volunteer, or anyone above one. They see the households that an open warning affects.
+pub type Volunteer = verbs.HasRole<Text, 1>
+
+pub fn is_volunteer(rank: Int) -> Bool { rank >= Role.volunteer.rank }
 pub fn is_officer(rank: Int) -> Bool { rank >= Role.officer.rank }
 
 // A household that an officer signs up belongs to nobody, so that it stays when the officer leaves.

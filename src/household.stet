@@ -24,3 +24,6 @@ pub Details is Json
 
 // `resident` is the member who signed it up, or none if an officer did so for someone.
 pub data Household { river: Text, resident: Text?, details: Details }
+
+pub fn Household.has_phone(self) -> Bool { not @details.phones.is_empty() }
+pub fn Household.phones(self) -> List<Text> { @details.phones.map(phone => copy phone) }

@@ -11,6 +11,7 @@ import server/members
 import server/saved_state
 import ./access { Role }
 import ./accounts
+import ./calling
 import ./households
 import ./rivers
 import ./state { database }
@@ -21,6 +22,7 @@ fn add_routes(edit router: http.Router<Text>) {
   rivers.add_routes(edit router)
   households.add_routes(edit router)
   warnings.add_routes(edit router)
+  calling.add_routes(edit router)
   router.health("/healthz", () => true)
 }
 
@@ -37,7 +39,8 @@ fn main() {
   http_config = http.Config {
     max_body: 65_536,
     staff_role: Role.officer.rank,
-    logged_params: ["id"],  // The log shows each write's :id, so it mustn't be a secret.
+    // The log shows these for each write, so they mustn't be secrets.
+    logged_params: ["id", "home"],
   }
 
   // Check the settings first, since opening the data may upgrade it, and that can't be undone.

@@ -1,6 +1,6 @@
 // These tests run the real server on a simulated network, disk and clock.
 import json
-import server/scenarios { TestClient, anonymous, as_user, kill, start, wait }
+import server/scenarios { Reply, TestClient, anonymous, as_user, kill, start, wait }
 
 fn with_server(scenario: fn()) {
   scenarios.run(main, settings: ["ADMIN_NAME=admin", "ADMIN_PASSWORD=admin password"], scenario)
@@ -166,5 +166,66 @@ test "a forecast needs a known level, and points that run down the river" with s
     expect admin.post(path, forecast("minor", now, to_km: 601)).status() == 400
     expect admin.post(path, `{"level":"minor","arrivals":[]}`).status() == 400
     expect admin.post("/rivers/nowhere/warnings", forecast("minor", now)).status() == 404
+  })
+}
+
+// ## The board
+
+// A river under a minor warning, with an officer and two volunteers.
+type Scene {
+  olive: TestClient,
+  vic: TestClient,
+  val: TestClient,
+  river: Text,
+  warning: Text,  // its path
+  start: Moment,
+}
+
+fn Scene.new() -> Scene {
+  olive = appoint("olive", "officer")
+  (vic, val) = (appoint("vic", "volunteer"), appoint("val", "volunteer"))
+  (river, now) = (add_river(olive), Clock.now())
+  id = olive.post("/rivers/{river}/warnings", forecast("minor", now)).text_at("id")
+  Scene { olive, vic, val, river, warning: "/warnings/{id}", start: now }
+}
+
+fn Scene.add_home(self, name: Str, km: Int, has_phone: Bool = true) -> Text {
+  @olive.post("/rivers/{@river}/households", details(name, km, has_phone)).text_at("id")
+}
+
+fn Scene.revise(self, level: Str, sooner: Duration = 0s, to_km: Int = 100) -> Reply {
+  @olive.put(@warning, forecast(level, @start - sooner, to_km))
+}
+
+fn Scene.path(self, home: Str) -> Text { "{@warning}/households/{home}" }
+
+// Returns the lists that aren't empty, as in "waiting: A B; visit: C".
+fn Scene.lists(self) -> Text {
+  reply = @vic.get("{@warning}/board")
+  var lists = List<Text>()
+  for list in ["confirmed", "in_progress", "waiting", "visit"] {
+    names = List.filled_by(Size(reply.int_at("{list}.size")), i => reply.text_at("{list}.{i}.name"))
+    if not names.is_empty() { lists.push("{list}: {names.join(" ")}") }
+  }
+
+  lists.join("; ")
+}
+
+test "the board has the households on the warning's stretch, with the least time first"
+    with scenarios {
+  with_server(() => {
+    scene = Scene()
+    for (name, km) in [("C", 100), ("A", 0), ("B", 50)] { _ = scene.add_home(name, km) }
+    (far, silent) = (scene.add_home("Far", 101), scene.add_home("Silent", 70, has_phone: false))
+    other_river = add_river(scene.olive, "Bulloo")
+    elsewhere = scene.olive.post("/rivers/{other_river}/households", details("X", 5)).text_at("id")
+    expect scene.lists() == "waiting: A B C; visit: Silent"
+    expect scene.vic.get(scene.path(silent)).text_at("visit_reason") == "no_phone"
+    for home in [far, elsewhere] { expect scene.vic.get(scene.path(home)).status() == 404 }
+    expect sign_up("ann").get("{scene.warning}/board").status() == 403
+
+    expect scene.revise("minor", to_km: 200).status() == 200
+    wait(1h)
+    expect scene.lists() == "waiting: B C Far; visit: A Silent"
   })
 }

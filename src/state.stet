@@ -2,6 +2,7 @@
 import server/saved_state { Tx }
 import server/store
 import ./access
+import ./call { Call }
 import ./forecast { Bulletin, Km }
 import ./household { Household, Name }
 
@@ -32,6 +33,9 @@ pub type State {
 
   // By warning and number. Old ones are kept, since a volunteer may still be reading one out.
   pub bulletins: store.Table<(Text, Int), Bulletin> = store.Table(),
+
+  // By household and warning. There's no row until something has been tried.
+  pub calls: store.Table<(Text, Text), Call> = store.Table(),
 }
 
 pub State is store.Tables
@@ -44,7 +48,10 @@ pub fn State.publish(edit self, id: Str, warning: Warning) {
   @warnings.put(id, warning)
 }
 
-pub fn State.remove_household(edit self, id: Str) { @households.remove(id) }
+pub fn State.remove_household(edit self, id: Str) {
+  @households.remove(id)
+  _ = @calls.remove_range(:under(id))
+}
 
 // Deletes the households of a member who has left. The library calls it as that member.
 pub fn State.remove_member(edit self, edit tx: Tx, _member_id: Str) {
@@ -57,7 +64,7 @@ pub State is saved_state.Stored {
   // This runs after every change, whichever route made it. If a rule is broken, nothing is saved.
   fn rules(before: State, after: State, edit tx: Tx) {
     // A new table won't compile until it's listed here.
-    State { rivers, households, warnings, bulletins } = after
+    State { rivers, households, warnings, bulletins, calls } = after
 
     is_officer = access.is_officer(tx.role)
     rivers_by_officers = rivers.all_changes(before.rivers, (_, _, _) => is_officer)
@@ -76,6 +83,15 @@ pub State is saved_state.Stored {
     })
 
     tx.guard_rule("only its resident or an officer changes a household", own_households)
+
+    calls_by_volunteers = calls.all_changes(before.calls, ((home, _), _, call) => {
+      if call is none { not households.has(home) } else { access.is_volunteer(tx.role) }
+    })
+
+    tx.guard_rule(
+      "only a volunteer changes a call, which lasts as long as its household",
+      calls_by_volunteers,
+    )
 
     // An honest request can reach these two limits, so they have messages.
     resident_has_room = households.all_new_values(

@@ -1,0 +1,110 @@
+// The households that a warning affects, and the four lists that they're shared among.
+import error
+import ./call { Call, Situation, Status }
+import ./household { Household }
+import ./state { State, Warning }
+
+// An affected household, as it stands at one moment.
+pub data Entry { id: Text, home: Household, call: Call, situation: Situation }
+
+pub fn Entry.status(self) -> Status { @call.status(@situation) }
+pub fn Entry.arrival(self) -> Moment { @situation.message.arrival }
+
+// One warning at one moment. Who it affects is worked out each time, so a household that signs up
+// or corrects its place during a flood is never left out.
+pub data Flood { id: Text, warning: Warning, now: Moment }
+
+pub fn find_flood(state: State, id: Str, now: Moment) -> Flood {
+  Flood { id, warning: error.found(state.warnings.get(id)), now }
+}
+
+// Returns none unless there's such a household and the warning affects it.
+pub fn Flood.entry(self, state: State, id: Str) -> Entry? {
+  claim (result is not none) == is_affected(state, @warning, id)
+  claim if result is some(entry) { entry.id == id }
+
+  home = try state.households.get(id)
+  if home.river != @warning.river { return none }
+  message = try @warning.latest.message_at(home.details.km)
+  situation = Situation { message, has_phone: home.has_phone(), now: @now }
+  Entry { id, home, call: state.calls.get((id, @id)) else Call(), situation }
+}
+
+spec fn is_affected(state: State, warning: Warning, id: Str) -> Bool {
+  points = warning.latest.forecast.arrivals
+  state.households.row(id) is some(home)
+    and home.river == warning.river
+    and points[0].km <= home.details.km <= points[points.size - 1].km
+}
+
+pub fn Flood.entries(self, state: State) -> List<Entry> {
+  claim every id: Text {
+    times_in(result, id) == if is_affected(state, @warning, id) { 1 } else { 0 }
+  }
+
+  ids = state.households.all_with_key(it => it.river, @warning.river).keys()
+  var entries = List<Entry>()
+  for done, id in ids {
+    invariant every other: Text {
+      times_in(entries, other)
+        == if ids[..done].has(other) and is_affected(state, @warning, other) { 1 } else { 0 }
+    }
+
+    prove not ids[..done].has(id)
+    if @entry(state, id) is some(entry) { entries.push(entry) }
+  }
+
+  prove every id: Text {
+    if is_affected(state, @warning, id) { ids.has(id) }
+  }
+
+  entries
+}
+
+spec fn times_in(entries: [Entry], id: Str) -> Int { entries.count(entry => entry.id == id) }
+
+// Each list starts with the household that has the least time.
+pub data Board {
+  confirmed: List<Entry> = [],
+  in_progress: List<Entry> = [],
+  waiting: List<Entry> = [],
+  visit: List<Entry> = [],
+}
+
+spec fn Board.times_listed(self, id: Str) -> Int {
+  times_in(@confirmed, id)
+    + times_in(@in_progress, id)
+    + times_in(@waiting, id)
+    + times_in(@visit, id)
+}
+
+pub fn Flood.board(self, state: State) -> Board {
+  // Every affected household is listed exactly once, and no other is listed.
+  claim every id: Text {
+    result.times_listed(id) == if is_affected(state, @warning, id) { 1 } else { 0 }
+  }
+
+  var entries = @entries(state)
+  entries.sort_by(entry => entry.arrival())
+  share_out(entries)
+}
+
+fn share_out(take entries: List<Entry>) -> Board {
+  claim every id: Text { result.times_listed(id) == times_in(old entries, id) }
+  claim every entry in result.confirmed { entry.status() is :confirmed }
+  claim every entry in result.in_progress { entry.status() is :in_progress }
+  claim every entry in result.waiting { entry.status() is :waiting }
+  claim every entry in result.visit { entry.status() is :visit }
+
+  var board = Board {}
+  for entry in take entries {
+    match entry.status() {
+      :confirmed => board.confirmed.push(entry)
+      :in_progress => board.in_progress.push(entry)
+      :waiting => board.waiting.push(entry)
+      :visit => board.visit.push(entry)
+    }
+  }
+
+  board
+}

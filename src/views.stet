@@ -1,0 +1,96 @@
+// What volunteers are shown of a warning's households.
+import format { Flat }
+import json { Json }
+import ./board { Board, Entry, Flood }
+import ./call { How, Miss, Purpose, Status, VisitReason }
+import ./forecast { Km, Level }
+
+data ClaimView is Json { volunteer: Text, purpose: Purpose, until: Moment }
+data ToldView is Json { bulletin: Int, level: Level, how: How, at: Moment }
+data MissView is Json { outcome: Miss, at: Moment, in_a_row: Int }
+
+// A line of the board. `last_told` stays after a rise, to show what they've heard so far.
+data Line is Json {
+  id: Text,
+  name: Text,
+  km: Km,
+  address: Text,
+  phones: List<Text>,
+  arrival: Moment,
+  status: Status,
+  visit_reason: VisitReason?,
+  claimed: ClaimView?,
+  last_told: ToldView?,
+  last_miss: MissView?,
+}
+
+fn line(entry: Entry) -> Line {
+  Entry { id, home, call, situation } = entry
+  status = entry.status()
+  Line {
+    id,
+    name: home.details.name,
+    km: home.details.km,
+    address: home.details.address,
+    phones: home.phones(),
+    arrival: entry.arrival(),
+    status,
+    visit_reason: if status is :visit { call.visit_reason(situation) } else { none },
+    claimed: call.live_hold(situation.now).map(hold => {
+      ClaimView { volunteer: hold.volunteer, purpose: hold.purpose, until: hold.until }
+    }),
+    last_told: call.told.map(told => {
+      ToldView {
+        bulletin: told.message.bulletin,
+        level: told.message.level,
+        how: told.how,
+        at: told.at,
+      }
+    }),
+    last_miss: call.last_miss.map(((outcome, at)) => MissView {
+      outcome,
+      at,
+      in_a_row: call.misses,
+    }),
+  }
+}
+
+pub data BoardView is Json {
+  bulletin: Int,
+  level: Level,
+  as_of: Moment,
+  affected: Int,
+  everyone_told: Bool,
+  confirmed: List<Line>,
+  in_progress: List<Line>,
+  waiting: List<Line>,
+  visit: List<Line>,
+}
+
+pub fn board_view(flood: Flood, lists: Board) -> BoardView {
+  untold = lists.in_progress.size + lists.waiting.size + lists.visit.size
+  BoardView {
+    bulletin: flood.warning.latest.number,
+    level: flood.warning.latest.forecast.level,
+    as_of: flood.now,
+    affected: lists.confirmed.size + untold,
+    everyone_told: untold == 0,
+    confirmed: lists.confirmed.map(line),
+    in_progress: lists.in_progress.map(line),
+    waiting: lists.waiting.map(line),
+    visit: lists.visit.map(line),
+  }
+}
+
+// All that a volunteer needs to make a call.
+pub data Card is Json { line: Flat<Line>, notes: Text, bulletin: Int, level: Level, advice: Text }
+
+pub fn card(flood: Flood, entry: Entry) -> Card {
+  Card {
+    line: Flat(line(entry)),
+    notes: entry.home.details.notes,
+    bulletin: entry.situation.message.bulletin,
+    level: entry.situation.message.level,
+    advice: flood.warning.latest.forecast.advice,
+  }
+}
