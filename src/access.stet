@@ -4,6 +4,7 @@ import json { Json }
 import server/http
 import server/saved_state { Tx }
 import server/verbs
+import ./call { Event }
 import ./household { Household }
 import ./state { State }
 
@@ -37,6 +38,11 @@ pub fn resident_for(tx: Tx) -> Text? {
 
 pub fn may_manage(member_id: Str, rank: Int, home: Household) -> Bool {
   is_officer(rank) or (home.resident is some(resident) and resident == member_id)
+}
+
+// A volunteer can give up their own claim, and an officer can take back anyone's.
+pub fn release_by(tx: Tx) -> Event {
+  if is_officer(tx.role) { :taken_back } else { :released }
 }
 
 // Someone else's household gets 404, as if it didn't exist.

@@ -1,15 +1,24 @@
 // The routes that volunteers use during a warning.
 import error
-import server/http { Request }
+import json { Json }
+import server/http { Request, Response }
+import server/saved_state { Tx }
 import server/verbs { Verbs }
 import ./access { Volunteer }
-import ./board
-import ./state { database }
-import ./views { BoardView, Card }
+import ./board { Entry, Flood }
+import ./call { Event, Purpose, Refusal }
+import ./forecast { Message }
+import ./household { Note }
+import ./state { database, Report, State }
+import ./views { BoardView, Card, ReportView }
 
 pub fn add_routes(edit router: http.Router<Text>) {
   router.read("GET /warnings/:id/board", show_board)
   router.read("GET /warnings/:id/households/:home", show_card)
+  router.read("GET /warnings/:id/households/:home/history", show_history)
+  router.write("POST /warnings/:id/households/:home/claim", claim_household)
+  router.write("DELETE /warnings/:id/households/:home/claim", release)
+  router.write("POST /warnings/:id/households/:home/attempts", report_attempt)
 }
 
 // The lists aren't sent in pages, since a household could move between lists from one to the next.
@@ -27,4 +36,106 @@ fn show_card(_: Volunteer, request: Request, id: Str, home: Str) -> Card {
     flood = board.find_flood(state, id, now)
     views.card(flood, error.found(flood.entry(state, home)))
   })
+}
+
+data Cursor is http.Query { after: Text = "" }
+data History is Json { history: List<ReportView>, next: Text? }
+
+fn show_history(_: Volunteer, request: Request, id: Str, home: Str, cursor: Cursor) -> History {
+  now = Clock.now()
+  database.read(request, state => {
+    _ = error.found(board.find_flood(state, id, now).entry(state, home))
+    reports = state.history.all().under((home, id))
+    page = reports.page(cursor.after, 200, (_, report) => views.report_view(report))
+    History { history: page.items, next: page.next }
+  })
+}
+
+// ## Claims and attempts
+
+data NewClaim is Json { purpose: Purpose }
+
+fn claim_household(by: Volunteer, request: Request, id: Str, home: Str, new: NewClaim) -> Response {
+  database.write(request, by.caller, (state, tx) => {
+    flood = board.find_flood(state, id, tx.now)
+    record(edit state, edit tx, flood, home, :claimed(new.purpose))
+    show_result(state, flood, home)
+  })
+}
+
+fn release(by: Volunteer, request: Request, id: Str, home: Str) -> Response {
+  database.write(request, by.caller, (state, tx) => {
+    flood = board.find_flood(state, id, tx.now)
+    event = access.release_by(tx)
+    record(edit state, edit tx, flood, home, event)
+    show_result(state, flood, home)
+  })
+}
+
+type Outcome = spoke | rang_in | no_answer | voicemail | bad_number | nobody_home
+
+// `bulletin` is the one that was read out. It has no default, since the latest one may have been
+// issued during the call.
+data Attempt is Json { outcome: Outcome, bulletin: Int?, note: Note = "" }
+
+fn report_attempt(
+  by: Volunteer,
+  request: Request,
+  id: Str,
+  home: Str,
+  attempt: Attempt,
+) -> Response {
+  database.write(request, by.caller, (state, tx) => {
+    flood = board.find_flood(state, id, tx.now)
+    event: Event = match attempt.outcome {
+      :spoke => :spoke(message_in(state, flood, home, attempt.bulletin))
+      :rang_in => :rang_in(message_in(state, flood, home, attempt.bulletin))
+      :no_answer => :missed(:no_answer)
+      :voicemail => :missed(:voicemail)
+      :bad_number => :missed(:bad_number)
+      :nobody_home => :missed(:nobody_home)
+    }
+
+    record(edit state, edit tx, flood, home, event, attempt.note)
+    show_result(state, flood, home)
+  })
+}
+
+// Returns what the bulletin with this number said to the household.
+fn message_in(state: State, flood: Flood, home: Str, number: Int?) -> Message {
+  entry = error.found(flood.entry(state, home))
+  given = error.check_field("bulletin", number, "is needed, to say what they were told")
+  bulletin =
+    error.check_field("bulletin", state.bulletins.get((flood.id, given)), "hasn't been issued")
+  error.check_field(
+    "bulletin",
+    bulletin.message_at(entry.home.details.km),
+    "didn't cover this household",
+  )
+}
+
+// Every change to a call goes through here.
+fn record(edit state: State, edit tx: Tx, flood: Flood, home: Str, event: Event, note: Note = "") {
+  var entry = error.found(flood.entry(state, home))
+  entry.call.apply(event, tx.user_id, entry.situation) catch refusal { fail refused(refusal) }
+  state.calls.put((home, flood.id), entry.call)
+  state.history.insert((home, flood.id, tx.new_id()), Report {
+    by: tx.user_id,
+    at: tx.now,
+    event,
+    note,
+  })
+}
+
+fn refused(refusal: Refusal) -> error.Error {
+  match refusal {
+    :already_confirmed => error.conflict("They've already been told.", code: "already_confirmed")
+    :already_claimed => error.conflict("Another volunteer has them.", code: "already_claimed")
+    :not_your_claim => error.conflict("You don't have a claim on them.", code: "not_your_claim")
+  }
+}
+
+fn show_result(state: State, flood: Flood, home: Str) -> Response {
+  entry = flood.entry(state, home) else panic("a report doesn't change who's affected")
+  http.json_of(200, views.card(flood, entry))
 }

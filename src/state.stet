@@ -2,9 +2,9 @@
 import server/saved_state { Tx }
 import server/store
 import ./access
-import ./call { Call }
+import ./call { Call, Event }
 import ./forecast { Bulletin, Km }
-import ./household { Household, Name }
+import ./household { Household, Name, Note }
 
 pub data River { name: Name, length_km: Km }
 
@@ -26,6 +26,9 @@ pub WarningIndexes is store.Indexes<Text, Warning> {
   fn add_keys(edit self, _id: Text, warning: Warning) { @open_on.add_unique(warning.river) }
 }
 
+// A line in a household's history. `by` is the member who reported it.
+pub data Report { by: Text, at: Moment, event: Event, note: Note }
+
 pub type State {
   pub rivers: store.Table<Text, River> = store.Table(),
   pub households: store.Table<Text, Household, store.InMemory, HouseholdIndexes> = store.Table(),
@@ -36,6 +39,9 @@ pub type State {
 
   // By household and warning. There's no row until something has been tried.
   pub calls: store.Table<(Text, Text), Call> = store.Table(),
+
+  // By household, warning and an id that sorts by time.
+  pub history: store.Table<(Text, Text, Text), Report> = store.Table(),
 }
 
 pub State is store.Tables
@@ -51,6 +57,7 @@ pub fn State.publish(edit self, id: Str, warning: Warning) {
 pub fn State.remove_household(edit self, id: Str) {
   @households.remove(id)
   _ = @calls.remove_range(:under(id))
+  _ = @history.remove_range(:under(id))
 }
 
 // Deletes the households of a member who has left. The library calls it as that member.
@@ -64,7 +71,7 @@ pub State is saved_state.Stored {
   // This runs after every change, whichever route made it. If a rule is broken, nothing is saved.
   fn rules(before: State, after: State, edit tx: Tx) {
     // A new table won't compile until it's listed here.
-    State { rivers, households, warnings, bulletins, calls } = after
+    State { rivers, households, warnings, bulletins, calls, history } = after
 
     is_officer = access.is_officer(tx.role)
     rivers_by_officers = rivers.all_changes(before.rivers, (_, _, _) => is_officer)
@@ -92,6 +99,18 @@ pub State is saved_state.Stored {
       "only a volunteer changes a call, which lasts as long as its household",
       calls_by_volunteers,
     )
+
+    is_recorded = calls.all_changes(before.calls, (key, _, call) => {
+      call is none or history.count_under(key) > before.history.count_under(key)
+    })
+
+    tx.guard_rule("each change to a call is in its history", is_recorded)
+
+    history_is_fixed = history.all_changes(before.history, ((home, _, _), old_report, _) => {
+      old_report is none or not households.has(home)
+    })
+
+    tx.guard_rule("a household's history is only added to", history_is_fixed)
 
     // An honest request can reach these two limits, so they have messages.
     resident_has_room = households.all_new_values(

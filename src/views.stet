@@ -4,6 +4,7 @@ import json { Json }
 import ./board { Board, Entry, Flood }
 import ./call { How, Miss, Purpose, Status, VisitReason }
 import ./forecast { Km, Level }
+import ./state { Report }
 
 data ClaimView is Json { volunteer: Text, purpose: Purpose, until: Moment }
 data ToldView is Json { bulletin: Int, level: Level, how: How, at: Moment }
@@ -92,5 +93,18 @@ pub fn card(flood: Flood, entry: Entry) -> Card {
     bulletin: entry.situation.message.bulletin,
     level: entry.situation.message.level,
     advice: flood.warning.latest.forecast.advice,
+  }
+}
+
+pub data ReportView is Json { by: Text, at: Moment, event: Text, note: Text, bulletin: Int? = none }
+
+pub fn report_view(report: Report) -> ReportView {
+  plain = ReportView { by: report.by, at: report.at, event: "", note: report.note }
+  match report.event {
+    :claimed(purpose) => ReportView { ..plain, event: "claimed_to_{purpose.name}" }
+    :released | :taken_back => ReportView { ..plain, event: "released" }
+    :spoke(said) => ReportView { ..plain, event: "spoke", bulletin: said.bulletin }
+    :rang_in(said) => ReportView { ..plain, event: "rang_in", bulletin: said.bulletin }
+    :missed(miss) => ReportView { ..plain, event: miss.name }
   }
 }
