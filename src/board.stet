@@ -10,6 +10,11 @@ pub data Entry { id: Text, home: Household, call: Call, situation: Situation }
 pub fn Entry.status(self) -> Status { @call.status(@situation) }
 pub fn Entry.arrival(self) -> Moment { @situation.message.arrival }
 
+pub fn Entry.is_being_rung_by(self, volunteer: Str) -> Bool {
+  hold = @call.live_hold(@situation.now) else return false
+  hold.volunteer == volunteer and hold.purpose is :phone and @status() is not :confirmed
+}
+
 // One warning at one moment. Who it affects is worked out each time, so a household that signs up
 // or corrects its place during a flood is never left out.
 pub data Flood { id: Text, warning: Warning, now: Moment }

@@ -9,11 +9,14 @@ import ./board { Entry, Flood }
 import ./call { Event, Purpose, Refusal }
 import ./forecast { Message }
 import ./household { Note }
+import ./queue
 import ./state { database, Report, State }
-import ./views { BoardView, Card, ReportView }
+import ./views { BoardView, Card, QueueView, ReportView }
 
 pub fn add_routes(edit router: http.Router<Text>) {
   router.read("GET /warnings/:id/board", show_board)
+  router.read("GET /warnings/:id/queue", show_queue)
+  router.write("POST /warnings/:id/next", claim_next)
   router.read("GET /warnings/:id/households/:home", show_card)
   router.read("GET /warnings/:id/households/:home/history", show_history)
   router.write("POST /warnings/:id/households/:home/claim", claim_household)
@@ -27,6 +30,13 @@ fn show_board(_: Volunteer, request: Request, id: Str) -> BoardView {
   database.read(request, state => {
     flood = board.find_flood(state, id, now)
     views.board_view(flood, flood.board(state))
+  })
+}
+
+fn show_queue(_: Volunteer, request: Request, id: Str) -> QueueView {
+  now = Clock.now()
+  database.read(request, state => {
+    views.queue_view(queue.turns(board.find_flood(state, id, now).entries(state)))
   })
 }
 
@@ -52,6 +62,22 @@ fn show_history(_: Volunteer, request: Request, id: Str, home: Str, cursor: Curs
 }
 
 // ## Claims and attempts
+
+// A volunteer who's already ringing someone gets them again, so a lost reply doesn't skip anyone.
+fn claim_next(by: Volunteer, request: Request, id: Str) -> Response {
+  database.write(request, by.caller, (state, tx) => {
+    flood = board.find_flood(state, id, tx.now)
+    entries = flood.entries(state)
+    if entries.first_where(entry => entry.is_being_rung_by(tx.user_id)) is some(held) {
+      return show_result(state, flood, held.id)
+    }
+
+    turns = queue.turns(entries)
+    first = turns.first() else return http.empty(204)
+    record(edit state, edit tx, flood, first.entry.id, :claimed(:phone))
+    show_result(state, flood, first.entry.id)
+  })
+}
 
 data NewClaim is Json { purpose: Purpose }
 

@@ -200,13 +200,17 @@ fn Scene.revise(self, level: Str, sooner: Duration = 0s, to_km: Int = 100) -> Re
 
 fn Scene.path(self, home: Str) -> Text { "{@warning}/households/{home}" }
 
+fn names_in(reply: Reply, list: Str) -> Text {
+  List.filled_by(Size(reply.int_at("{list}.size")), i => reply.text_at("{list}.{i}.name")).join(" ")
+}
+
 // Returns the lists that aren't empty, as in "waiting: A B; visit: C".
 fn Scene.lists(self) -> Text {
   reply = @vic.get("{@warning}/board")
   var lists = List<Text>()
   for list in ["confirmed", "in_progress", "waiting", "visit"] {
-    names = List.filled_by(Size(reply.int_at("{list}.size")), i => reply.text_at("{list}.{i}.name"))
-    if not names.is_empty() { lists.push("{list}: {names.join(" ")}") }
+    names = names_in(reply, list)
+    if not names.is_empty() { lists.push("{list}: {names}") }
   }
 
   lists.join("; ")
@@ -331,5 +335,57 @@ test "when two volunteers claim a household at once, one gets it" with scenarios
     })
 
     expect statuses.sorted() == [200, 409]
+  })
+}
+
+// ## The queue
+
+fn Scene.queue(self) -> Text { names_in(@vic.get("{@warning}/queue"), "queue") }
+fn Scene.next(self, by: TestClient) -> Reply { by.post("{@warning}/next", "") }
+
+test "each volunteer is given the household with the least time that's free" with scenarios {
+  with_server(() => {
+    scene = Scene()
+    (c, a, b) = (scene.add_home("C", 30), scene.add_home("A", 10), scene.add_home("B", 20))
+    expect scene.queue() == "A B C"
+    for _ in 0..2 { expect scene.next(scene.vic).text_at("id") == a }
+    expect scene.next(scene.val).text_at("id") == b
+    expect scene.report(scene.vic, a, "voicemail").status() == 200
+    expect scene.next(scene.vic).text_at("id") == c
+    expect scene.report(scene.vic, c, "spoke").status() == 200
+    expect scene.next(scene.vic).status() == 204
+
+    // A's wait is over, and Val's claim has run out.
+    wait(10m)
+    expect scene.queue() == "A B"
+  })
+}
+
+test "those who never answer are still rung in turn, but after everyone else" with scenarios {
+  with_server(() => {
+    scene = Scene()
+    (a, b) = (scene.add_home("A", 10), scene.add_home("B", 20))
+    _ = scene.add_home("C", 90)
+    for home in [a, a, a, b, b, b, a] {
+      _ = scene.ring(home, "no_answer")
+      wait(1s)
+    }
+
+    expect scene.queue() == "C"
+    wait(10m)
+    expect scene.queue() == "C B A" and scene.lists() == "waiting: C; visit: A B"
+  })
+}
+
+test "volunteers who ask for the next call at once get different households" with scenarios {
+  with_server(() => {
+    scene = Scene()
+    for name in ["A", "B", "C"] { _ = scene.add_home(name, 10) }
+    volunteers = [scene.vic, scene.val, scene.olive]
+    names = simulate(only: [], () => {
+      tasks.map_index(3, i => scene.next(volunteers[i]).text_at("name"))
+    })
+
+    expect names.sorted().join(" ") == "A B C"
   })
 }

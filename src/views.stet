@@ -4,6 +4,7 @@ import json { Json }
 import ./board { Board, Entry, Flood }
 import ./call { How, Miss, Purpose, Status, VisitReason }
 import ./forecast { Km, Level }
+import ./queue { Turn }
 import ./state { Report }
 
 data ClaimView is Json { volunteer: Text, purpose: Purpose, until: Moment }
@@ -106,5 +107,14 @@ pub fn report_view(report: Report) -> ReportView {
     :spoke(said) => ReportView { ..plain, event: "spoke", bulletin: said.bulletin }
     :rang_in(said) => ReportView { ..plain, event: "rang_in", bulletin: said.bulletin }
     :missed(miss) => ReportView { ..plain, event: miss.name }
+  }
+}
+
+data TurnView is Json { line: Flat<Line>, call_by: Moment }
+pub data QueueView is Json { queue: List<TurnView> }
+
+pub fn queue_view(turns: [Turn]) -> QueueView {
+  QueueView {
+    queue: turns.map(turn => TurnView { line: Flat(line(turn.entry)), call_by: turn.call_by }),
   }
 }
