@@ -20,8 +20,14 @@ pub Purpose is Json
 // A volunteer's claim on a household.
 pub data Hold { volunteer: Text, purpose: Purpose, until: Moment }
 
-// How a household came to be told: a volunteer reached it, or it reached a volunteer.
-pub type How = spoke | rang_in
+pub type Minutes = Int where 1 <= it <= 120
+
+// A neighboring household's word that it will pass `message` on by `due`.
+pub data Promise { neighbor: Text, message: Message, due: Moment }
+
+// How a household came to be told: a volunteer reached it, it reached a volunteer, or a neighbor
+// reported back after speaking to it.
+pub type How = spoke | rang_in | neighbor
 pub How is Json
 
 pub data Told { message: Message, how: How, at: Moment }
@@ -32,7 +38,15 @@ pub Miss is Json
 pub type Status = confirmed | in_progress | waiting | visit
 pub Status is Json
 
-pub type VisitReason = water_close | bad_number | nobody_home | no_phone | unanswered
+pub type VisitReason =
+  | water_close
+  | promise_overdue
+  | neighbor_failed
+  | bad_number
+  | nobody_home
+  | no_phone
+  | unanswered
+
 pub VisitReason is Json
 
 // `message` is what the latest bulletin has to say to the household.
@@ -42,6 +56,7 @@ pub data Situation { message: Message, has_phone: Bool, now: Moment }
 pub type Call {
   pub readonly told: Told? = none,
   pub readonly hold: Hold? = none,
+  pub readonly promise: Promise? = none,
   pub readonly misses: Size = 0,
   pub readonly last_miss: (Miss, Moment)? = none,
   dead_end: VisitReason? = none,
@@ -68,7 +83,15 @@ pub fn Call.status(self, situation: Situation) -> Status {
   }
 
   // Nothing stays in progress once its time has run out.
-  claim if result is :in_progress { @hold is some(hold) and situation.now < hold.until }
+  claim if result is :in_progress {
+    (@hold is some(hold) and situation.now < hold.until)
+      or (@promise is some(promise)
+        and situation.now < promise.due
+        and not forecast.is_lower(promise.message.level, situation.message.level))
+  }
+
+  // An untold home whose promise is overdue is never left just waiting.
+  claim if @promise is some(promise) and situation.now >= promise.due { result is not :waiting }
 
   if @is_confirmed(situation) { return :confirmed }
   purpose = @live_hold(situation.now)?.purpose
@@ -76,7 +99,7 @@ pub fn Call.status(self, situation: Situation) -> Status {
 
   // Ringing a home again doesn't take it off the visit list.
   if @visit_reason(situation) is not none { return :visit }
-  if purpose is not none { :in_progress } else { :waiting }
+  if purpose is not none or @has_live_promise(situation) { :in_progress } else { :waiting }
 }
 
 fn Call.is_confirmed(self, situation: Situation) -> Bool {
@@ -87,9 +110,22 @@ pub fn Call.live_hold(self, now: Moment) -> Hold? {
   if @hold is some(hold) and now < hold.until { hold } else { none }
 }
 
+// A promise to pass on a message that's out of date is no reason to stop trying.
+pub fn Call.has_live_promise(self, situation: Situation) -> Bool {
+  @promise is some(promise)
+    and situation.now < promise.due
+    and promise.message.still_covers(situation.message)
+}
+
+pub fn Call.has_overdue_promise(self, now: Moment) -> Bool {
+  @promise is some(promise) and now >= promise.due
+}
+
 // Returns why the home needs a visit, supposing that it hasn't been told.
 pub fn Call.visit_reason(self, situation: Situation) -> VisitReason? {
   if situation.message.arrival - situation.now <= visit_lead { return :water_close }
+  if @has_live_promise(situation) { return none }
+  if @has_overdue_promise(situation.now) { return :promise_overdue }
   if @dead_end is not none { return @dead_end }
   if not situation.has_phone { return :no_phone }
   if @is_out_of_tries() { :unanswered } else { none }
@@ -107,22 +143,43 @@ pub type Event =
   | spoke(Message)
   | rang_in(Message)
   | missed(Miss)
+  | promised(neighbor: Text, message: Message, minutes: Minutes)
+  | promise_kept(neighbor: Text, message: Message)
+  | promise_failed(neighbor: Text)
 
-pub type Refusal = already_confirmed | already_claimed | not_your_claim
+pub type Refusal =
+  | already_confirmed
+  | already_claimed
+  | not_your_claim
+  | already_promised
+  | outdated_bulletin
+  | no_such_promise
 
 pub fn Call.apply(edit self, event: Event, by: Str, situation: Situation) {
   claim if fails { self == old self }
 
   // Only a conversation tells a household, and it counts for just what was said.
-  claim @told == old @told or (event is :spoke(said) | :rang_in(said) and @told?.message == said)
+  claim @told == old @told
+    or (event is :spoke(said) | :rang_in(said) and @told?.message == said)
+    or (event is :promise_kept(neighbor, relayed)
+      and @told?.message == relayed
+      and old @promise is some(made)
+      and made.neighbor == neighbor
+      and relayed.bulletin <= made.message.bulletin)
+
+  // A promise or a voicemail tells nobody.
+  claim if event is :promised(_, _, _) | :missed(_) { @told == old @told }
 
   // A claim that's still running never passes to someone else.
   claim if old @hold is some(was) and situation.now < was.until and @hold is some(hold) {
     hold.volunteer == was.volunteer
   }
 
-  // No claim is given for more than two hours.
+  // No claim or promise is given more than two hours.
   claim if @hold != old @hold and @hold is some(hold) { hold.until - situation.now <= 2h }
+  claim if @promise != old @promise and @promise is some(promise) {
+    promise.due - situation.now <= 2h
+  }
 
   match event {
     :claimed(purpose) => @take_hold(purpose, by, situation)
@@ -136,6 +193,21 @@ pub fn Call.apply(edit self, event: Event, by: Str, situation: Situation) {
     :missed(miss) => {
       @end_hold(by)
       @record_miss(miss, situation.now)
+    }
+    :promised(neighbor, message, minutes) => {
+      promise = Promise { neighbor, message, due: situation.now + 1m * minutes }
+      @record_promise(promise, by, situation)
+    }
+    :promise_kept(neighbor, said) => {
+      // A neighbor can't have passed on a newer bulletin than they were given.
+      if said.bulletin > @promise_from(neighbor).message.bulletin { fail Refusal.no_such_promise }
+      @record_told(said, :neighbor, by, situation)
+    }
+    :promise_failed(neighbor) => {
+      _ = @promise_from(neighbor)
+      @promise = none
+      @dead_end = :neighbor_failed
+      @end_own_call(by)
     }
   }
 }
@@ -159,14 +231,38 @@ fn Call.is_held_by(self, volunteer: Str) -> Bool {
   @hold is some(hold) and hold.volunteer == volunteer
 }
 
+// The volunteer may have claimed the household just to ring its neighbor. One who's on their way to
+// visit keeps their claim.
+fn Call.end_own_call(edit self, by: Str) {
+  if @is_held_by(by) and @hold?.purpose == :phone { @hold = none }
+}
+
+fn Call.record_promise(edit self, take promise: Promise, by: Str, situation: Situation) {
+  if @is_confirmed(situation) { fail Refusal.already_confirmed }
+  if @has_live_promise(situation) { fail Refusal.already_promised }
+  if not promise.message.still_covers(situation.message) { fail Refusal.outdated_bulletin }
+  @promise = promise
+  @end_own_call(by)
+}
+
+fn Call.promise_from(self, neighbor: Str) -> Promise {
+  if @promise is some(promise) and promise.neighbor == neighbor { return promise }
+  fail Refusal.no_such_promise
+}
+
 fn Call.record_told(edit self, said: Message, how: How, by: Str, situation: Situation) {
   // Reports can come in out of order, and a late one mustn't undo a newer one.
   if @told is not some(told) or told.message.bulletin <= said.bulletin {
     @told = Told { message: said, how, at: situation.now }
   }
 
-  // A claim that was left here would hide the household if the warning rose.
-  if @is_confirmed(situation) or @is_held_by(by) { @hold = none }
+  // A claim or a promise that was left here would misplace the household if the warning rose.
+  is_done = @is_confirmed(situation)
+  if is_done or @is_held_by(by) { @hold = none }
+  if is_done or (@promise is some(promise) and promise.message.bulletin <= said.bulletin) {
+    @promise = none
+  }
+
   @misses = 0
   @last_miss = none
   @dead_end = none

@@ -70,3 +70,39 @@ test "a household that rings in starts afresh if the warning rises" {
   call.apply(:rang_in(minor), "val", at(1m))
   expect call.status(at(1m)) == :confirmed and call.status(at(2m, major)) == :waiting
 }
+
+test "a promise keeps a home off the visit list until it's due, and tells nobody" {
+  var call = Call()
+  call.attempt(:missed(:bad_number), at(0m))
+  call.apply(:promised("ned", minor, 30), "vic", at(0m))
+  expect call.status(at(30m - 1ms)) == :in_progress and call.status(at(30m)) == :visit
+  expect call.visit_reason(at(30m)) == :promise_overdue
+  expect call.apply(:promised("nan", minor, 30), "vic", at(29m)) fails :already_promised
+
+  call.apply(:promised("nan", minor, 30), "vic", at(30m))
+  expect call.apply(:promise_failed("ned"), "vic", at(31m)) fails :no_such_promise
+  call.apply(:promise_failed("nan"), "vic", at(31m))
+  expect call.visit_reason(at(31m)) == :neighbor_failed
+}
+
+test "a promise doesn't keep a home off the visit list in the last hour" {
+  var call = Call()
+  call.apply(:promised("ned", minor, 120), "vic", at(8h))
+  expect call.status(at(8h)) == :in_progress and call.status(at(9h)) == :visit
+}
+
+test "a neighbor can pass on only what they were given" {
+  var call = Call()
+  expect call.apply(:promise_kept("ned", minor), "vic", at(0m)) fails :no_such_promise
+  call.apply(:promised("ned", minor, 30), "vic", at(0m))
+  expect call.status(at(1m, major)) == :waiting
+  expect call.apply(:promise_kept("ned", major), "vic", at(1m, major)) fails :no_such_promise
+  expect call.apply(:promised("ned", minor, 30), "vic", at(1m, major)) fails :outdated_bulletin
+
+  // Ned is given the new bulletin, and then word comes that he'd passed on the old one.
+  call.apply(:promised("ned", major, 30), "vic", at(2m, major))
+  call.apply(:promise_kept("ned", minor), "vic", at(3m, major))
+  expect call.status(at(3m, major)) == :in_progress
+  call.apply(:promise_kept("ned", major), "vic", at(50m, major))
+  expect call.status(at(50m, major)) == :confirmed
+}

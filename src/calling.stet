@@ -128,7 +128,7 @@ fn report_attempt(
 }
 
 // Returns what the bulletin with this number said to the household.
-fn message_in(state: State, flood: Flood, home: Str, number: Int?) -> Message {
+pub fn message_in(state: State, flood: Flood, home: Str, number: Int?) -> Message {
   entry = error.found(flood.entry(state, home))
   given = error.check_field("bulletin", number, "is needed, to say what they were told")
   bulletin =
@@ -141,7 +141,14 @@ fn message_in(state: State, flood: Flood, home: Str, number: Int?) -> Message {
 }
 
 // Every change to a call goes through here.
-fn record(edit state: State, edit tx: Tx, flood: Flood, home: Str, event: Event, note: Note = "") {
+pub fn record(
+  edit state: State,
+  edit tx: Tx,
+  flood: Flood,
+  home: Str,
+  event: Event,
+  note: Note = "",
+) {
   var entry = error.found(flood.entry(state, home))
   entry.call.apply(event, tx.user_id, entry.situation) catch refusal { fail refused(refusal) }
   state.calls.put((home, flood.id), entry.call)
@@ -158,10 +165,16 @@ fn refused(refusal: Refusal) -> error.Error {
     :already_confirmed => error.conflict("They've already been told.", code: "already_confirmed")
     :already_claimed => error.conflict("Another volunteer has them.", code: "already_claimed")
     :not_your_claim => error.conflict("You don't have a claim on them.", code: "not_your_claim")
+    :already_promised =>
+      error.conflict("A neighbor has already promised.", code: "already_promised")
+    :outdated_bulletin =>
+      error.conflict("Give the neighbor the latest bulletin.", code: "outdated_bulletin")
+    :no_such_promise =>
+      error.conflict("That neighbor has no such promise open.", code: "no_such_promise")
   }
 }
 
-fn show_result(state: State, flood: Flood, home: Str) -> Response {
+pub fn show_result(state: State, flood: Flood, home: Str) -> Response {
   entry = flood.entry(state, home) else panic("a report doesn't change who's affected")
   http.json_of(200, views.card(flood, entry))
 }

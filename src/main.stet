@@ -13,6 +13,7 @@ import ./access { Role }
 import ./accounts
 import ./calling
 import ./households
+import ./promises
 import ./rivers
 import ./state { database }
 import ./warnings
@@ -23,6 +24,7 @@ fn add_routes(edit router: http.Router<Text>) {
   households.add_routes(edit router)
   warnings.add_routes(edit router)
   calling.add_routes(edit router)
+  promises.add_routes(edit router)
   router.health("/healthz", () => true)
 }
 

@@ -389,3 +389,61 @@ test "volunteers who ask for the next call at once get different households" wit
     expect names.sorted().join(" ") == "A B C"
   })
 }
+
+// ## Promises
+
+fn Scene.promise(self, neighbor: Str, homes: List<Text>, bulletin: Int = 1) -> Reply {
+  body = json.object().put("neighbor", neighbor).put("households", homes).put("bulletin", bulletin)
+  @vic.post("{@warning}/promises", body.finish())
+}
+
+fn Scene.kept(self, neighbor: Str, home: Str, bulletin: Int = 1) -> Reply {
+  body = json.object().put("neighbor", neighbor).put("bulletin", bulletin).finish()
+  @vic.post("{@path(home)}/promise/kept", body)
+}
+
+fn Scene.failed(self, neighbor: Str, home: Str) -> Reply {
+  @vic.post("{@path(home)}/promise/failed", json.object().put("neighbor", neighbor).finish())
+}
+
+test "a neighbor promises to tell two homes, and is chased when the time is up" with scenarios {
+  with_server(() => {
+    scene = Scene()
+    (ned, a) = (scene.add_home("Ned", 40), scene.add_home("A", 41, has_phone: false))
+    b = scene.add_home("B", 42)
+    _ = scene.add_home("Later", 90)
+    for _ in 0..3 { _ = scene.ring(b, "no_answer") }
+    expect scene.promise(ned, [a, b]).text_at("error") == "neighbor_not_told"
+    expect scene.ring(ned, "spoke") == "confirmed"
+
+    // It's all or nothing.
+    expect scene.promise(ned, [a, ned]).text_at("error") == "already_confirmed"
+    expect scene.promise("nobody", [a]).status() == 400
+    expect scene.promise(ned, [a, b]).status() == 201
+    wait(29m)
+    expect scene.lists() == "confirmed: Ned; in_progress: A B; waiting: Later"
+    expect scene.queue() == "Later"
+
+    kill()
+    wait(1m)
+    start([])
+    expect scene.lists() == "confirmed: Ned; waiting: Later; visit: A B"
+    expect scene.queue() == "A B Later"
+    expect scene.next(scene.vic).json_at("promise.overdue") == "true"
+    expect scene.failed(ned, a).text_at("visit_reason") == "neighbor_failed"
+    expect scene.kept(ned, b).text_at("last_told.how") == "neighbor"
+    expect scene.lists() == "confirmed: Ned B; waiting: Later; visit: A"
+  })
+}
+
+test "a promise made before a rise doesn't satisfy it" with scenarios {
+  with_server(() => {
+    scene = Scene()
+    (outside, home) = (scene.add_home("Outside", 101), scene.add_home("A", 99))
+    expect scene.promise(outside, [home]).status() == 201
+    expect scene.revise("major").status() == 200
+    expect scene.lists() == "waiting: A"
+    expect scene.kept(outside, home, bulletin: 2).status() == 409
+    expect scene.kept(outside, home, bulletin: 1).text_at("status") == "waiting"
+  })
+}

@@ -8,11 +8,12 @@ import ./queue { Turn }
 import ./state { Report }
 
 data ClaimView is Json { volunteer: Text, purpose: Purpose, until: Moment }
+data PromiseView is Json { neighbor: Text, bulletin: Int, due: Moment, overdue: Bool }
 data ToldView is Json { bulletin: Int, level: Level, how: How, at: Moment }
 data MissView is Json { outcome: Miss, at: Moment, in_a_row: Int }
 
 // A line of the board. `last_told` stays after a rise, to show what they've heard so far.
-data Line is Json {
+pub data Line is Json {
   id: Text,
   name: Text,
   km: Km,
@@ -22,11 +23,12 @@ data Line is Json {
   status: Status,
   visit_reason: VisitReason?,
   claimed: ClaimView?,
+  promise: PromiseView?,
   last_told: ToldView?,
   last_miss: MissView?,
 }
 
-fn line(entry: Entry) -> Line {
+pub fn line(entry: Entry) -> Line {
   Entry { id, home, call, situation } = entry
   status = entry.status()
   Line {
@@ -40,6 +42,12 @@ fn line(entry: Entry) -> Line {
     visit_reason: if status is :visit { call.visit_reason(situation) } else { none },
     claimed: call.live_hold(situation.now).map(hold => {
       ClaimView { volunteer: hold.volunteer, purpose: hold.purpose, until: hold.until }
+    }),
+    promise: call.promise.map(promise => PromiseView {
+      neighbor: promise.neighbor,
+      bulletin: promise.message.bulletin,
+      due: promise.due,
+      overdue: call.has_overdue_promise(situation.now),
     }),
     last_told: call.told.map(told => {
       ToldView {
@@ -97,7 +105,14 @@ pub fn card(flood: Flood, entry: Entry) -> Card {
   }
 }
 
-pub data ReportView is Json { by: Text, at: Moment, event: Text, note: Text, bulletin: Int? = none }
+pub data ReportView is Json {
+  by: Text,
+  at: Moment,
+  event: Text,
+  note: Text,
+  bulletin: Int? = none,
+  neighbor: Text? = none,
+}
 
 pub fn report_view(report: Report) -> ReportView {
   plain = ReportView { by: report.by, at: report.at, event: "", note: report.note }
@@ -107,6 +122,19 @@ pub fn report_view(report: Report) -> ReportView {
     :spoke(said) => ReportView { ..plain, event: "spoke", bulletin: said.bulletin }
     :rang_in(said) => ReportView { ..plain, event: "rang_in", bulletin: said.bulletin }
     :missed(miss) => ReportView { ..plain, event: miss.name }
+    :promised(neighbor, said, _) => ReportView {
+      ..plain,
+      event: "promised",
+      neighbor,
+      bulletin: said.bulletin,
+    }
+    :promise_kept(neighbor, said) => ReportView {
+      ..plain,
+      event: "promise_kept",
+      neighbor,
+      bulletin: said.bulletin,
+    }
+    :promise_failed(neighbor) => ReportView { ..plain, event: "promise_failed", neighbor }
   }
 }
 

@@ -1,0 +1,77 @@
+// Recording a neighbor's promise to tell other households, and what came of it.
+import error
+import json { Json }
+import server/http { Request, Response }
+import server/verbs { Verbs }
+import ./access { Volunteer }
+import ./board { Flood }
+import ./call { Event, Minutes }
+import ./calling { message_in, record, show_result }
+import ./household { Note }
+import ./state { database, State }
+import ./views { Line }
+
+pub fn add_routes(edit router: http.Router<Text>) {
+  router.write("POST /warnings/:id/promises", promise)
+  router.write("POST /warnings/:id/households/:home/promise/kept", report_kept)
+  router.write("POST /warnings/:id/households/:home/promise/failed", report_failed)
+}
+
+type Homes = List<Text> where 1 <= it.size <= 20, "needs 1 to 20 households"
+
+data NewPromise is Json {
+  neighbor: Text,
+  households: Homes,
+  bulletin: Int,
+  minutes: Minutes = 30,
+  note: Note = "",
+}
+
+data Promised is Json { households: List<Line> }
+
+fn promise(by: Volunteer, request: Request, id: Str, new: NewPromise) -> Response {
+  database.write(request, by.caller, (state, tx) => {
+    flood = board.find_flood(state, id, tx.now)
+    check_neighbor(state, flood, new.neighbor)
+    var lines = List<Line>()
+    for home in new.households {
+      message = message_in(state, flood, home, new.bulletin)
+      event = Event.promised(new.neighbor, message, new.minutes)
+      record(edit state, edit tx, flood, home, event, new.note)
+      lines.push(views.line(flood.entry(state, home) else panic("it has just been recorded")))
+    }
+
+    http.json_of(201, Promised { households: lines })
+  })
+}
+
+// A neighbor who's affected has to be confirmed first, so two untold homes can't stand in for each
+// other, and nobody can promise to tell themselves.
+fn check_neighbor(state: State, flood: Flood, neighbor: Str) {
+  is_on_river = state.households.get(neighbor)?.river == flood.warning.river
+  error.check(is_on_river, "neighbor isn't a household on this river", code: "unknown_neighbor")
+  if flood.entry(state, neighbor) is some(entry) and entry.status() is not :confirmed {
+    fail error.conflict("Report the call to the neighbor first.", code: "neighbor_not_told")
+  }
+}
+
+// These name the neighbor, since another may have promised in the meantime.
+data Kept is Json { neighbor: Text, bulletin: Int, note: Note = "" }
+data Failed is Json { neighbor: Text, note: Note = "" }
+
+fn report_kept(by: Volunteer, request: Request, id: Str, home: Str, kept: Kept) -> Response {
+  database.write(request, by.caller, (state, tx) => {
+    flood = board.find_flood(state, id, tx.now)
+    said = message_in(state, flood, home, kept.bulletin)
+    record(edit state, edit tx, flood, home, :promise_kept(kept.neighbor, said), kept.note)
+    show_result(state, flood, home)
+  })
+}
+
+fn report_failed(by: Volunteer, request: Request, id: Str, home: Str, failed: Failed) -> Response {
+  database.write(request, by.caller, (state, tx) => {
+    flood = board.find_flood(state, id, tx.now)
+    record(edit state, edit tx, flood, home, :promise_failed(failed.neighbor), failed.note)
+    show_result(state, flood, home)
+  })
+}
