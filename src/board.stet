@@ -4,11 +4,20 @@ import ./call { Call, Situation, Status }
 import ./household { Household }
 import ./state { State, Warning }
 
-// An affected household, as it stands at one moment.
-pub data Entry { id: Text, home: Household, call: Call, situation: Situation }
+// An affected household, as it stands at one moment. `helpers` are the neighbors who can be rung
+// and asked to tell it.
+pub data Entry { id: Text, home: Household, call: Call, situation: Situation, helpers: List<Text> }
 
 pub fn Entry.status(self) -> Status { @call.status(@situation) }
 pub fn Entry.arrival(self) -> Moment { @situation.message.arrival }
+
+// Returns whether phoning hasn't been enough, and nobody is taking the word there yet.
+pub fn Entry.needs_a_neighbor(self) -> Bool {
+  (not @situation.has_phone or @call.misses > 0 or @call.promise is not none)
+    and @status() is not :confirmed
+    and not @call.has_live_promise(@situation)
+    and @call.live_hold(@situation.now)?.purpose != :visit
+}
 
 pub fn Entry.is_being_rung_by(self, volunteer: Str) -> Bool {
   hold = @call.live_hold(@situation.now) else return false
@@ -32,7 +41,22 @@ pub fn Flood.entry(self, state: State, id: Str) -> Entry? {
   if home.river != @warning.river { return none }
   message = try @warning.latest.message_at(home.details.km)
   situation = Situation { message, has_phone: home.has_phone(), now: @now }
-  Entry { id, home, call: state.calls.get((id, @id)) else Call(), situation }
+  call = state.calls.get((id, @id)) else Call()
+  Entry { id, home, call, situation, helpers: helpers_of(state, home, call) }
+}
+
+// A neighbor who has made a promise is a helper too, even if no officer has listed them.
+fn helpers_of(state: State, home: Household, call: Call) -> List<Text> {
+  var ids: List<Text> = copy home.helpers
+  if call.promise is some(promise) { ids.push_unique(promise.neighbor) }
+  ids.filter(id => state.households.read(id, helper => helper.has_phone()) == true)
+}
+
+// Returns the households that need a neighbor, and that this one could tell.
+pub fn Flood.relying_on(self, state: State, helper: Str) -> List<Entry> {
+  var ids = Set.of(state.households.all_with_key(it => it.helper, helper).keys())
+  for (id, _) in state.calls.all_with_key(it => it.promiser, (helper, @id)).keys() { ids.add(id) }
+  ids.filter_map(id => @entry(state, id)).filter(entry => entry.needs_a_neighbor())
 }
 
 spec fn is_affected(state: State, warning: Warning, id: Str) -> Bool {

@@ -44,7 +44,7 @@ fn show_card(_: Volunteer, request: Request, id: Str, home: Str) -> Card {
   now = Clock.now()
   database.read(request, state => {
     flood = board.find_flood(state, id, now)
-    views.card(flood, error.found(flood.entry(state, home)))
+    views.card(state, flood, error.found(flood.entry(state, home)))
   })
 }
 
@@ -176,5 +176,5 @@ fn refused(refusal: Refusal) -> error.Error {
 
 pub fn show_result(state: State, flood: Flood, home: Str) -> Response {
   entry = flood.entry(state, home) else panic("a report doesn't change who's affected")
-  http.json_of(200, views.card(flood, entry))
+  http.json_of(200, views.card(state, flood, entry))
 }

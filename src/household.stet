@@ -8,6 +8,8 @@ pub type Note = Text where it.char_count() <= 1_000
 pub type Phone = Text where is_phone_number(it), "must be a phone number"
 pub type Phones = List<Phone> where it.size <= 5, "can have up to 5 numbers"
 
+pub type Helpers = List<Text> where it.size <= 10, "can have up to 10 households"
+
 fn is_phone_number(text: Str) -> Bool {
   text.size <= 30
     and text.bytes.count(byte => byte.is_digit()) >= 6
@@ -22,8 +24,9 @@ expect not is_phone_number("") and not is_phone_number("ask Bob 0491570156")
 pub data Details { name: Name, km: Km, address: Address, phones: Phones, notes: Note = "" }
 pub Details is Json
 
-// `resident` is the member who signed it up, or none if an officer did so for someone.
-pub data Household { river: Text, resident: Text?, details: Details }
+// `resident` is the member who signed it up, or none if an officer did so for someone. `helpers`
+// are the neighboring households that can take the word to it, and may include removed ones.
+pub data Household { river: Text, resident: Text?, details: Details, helpers: Helpers = [] }
 
 pub fn Household.has_phone(self) -> Bool { not @details.phones.is_empty() }
 pub fn Household.phones(self) -> List<Text> { @details.phones.map(phone => copy phone) }

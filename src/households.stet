@@ -5,7 +5,7 @@ import json { Json }
 import server/http { Created, Reply, Request, Response, SignedIn }
 import server/verbs { Verbs }
 import ./access { Officer }
-import ./household { Details, Household }
+import ./household { Details, Helpers, Household }
 import ./state { database, State }
 
 pub fn add_routes(edit router: http.Router<Text>) {
@@ -15,14 +15,16 @@ pub fn add_routes(edit router: http.Router<Text>) {
   router.read("GET /households/:id", show)
   router.write("PUT /households/:id", update)
   router.write("DELETE /households/:id", remove)
+  router.write("PUT /households/:id/helpers", set_helpers)
 }
 
-data HouseholdView is Json { id: Text, river: Text, details: Flat<Details> }
+data HouseholdView is Json { id: Text, river: Text, details: Flat<Details>, helpers: List<Text> }
 data Households is Json { households: List<HouseholdView>, next: Text? = none }
 data Cursor is http.Query { after: Text = "" }
 
-fn view(id: Str, home: Household) -> HouseholdView {
-  HouseholdView { id, river: home.river, details: Flat(home.details) }
+fn view(state: State, id: Str, home: Household) -> HouseholdView {
+  helpers = home.helpers.filter(helper => state.households.has(helper))
+  HouseholdView { id, river: home.river, details: Flat(home.details), helpers }
 }
 
 // A home beyond the end of its river could never be covered by a warning.
@@ -37,14 +39,16 @@ fn create(caller: SignedIn<Text>, request: Request, id: Str, details: Details) -
     home = Household { river: id, resident: access.resident_for(tx), details }
     home_id = tx.new_id()
     state.households.insert(home_id, home)
-    Created(view(home_id, home)).respond()
+    Created(view(state, home_id, home)).respond()
   })
 }
 
 fn list_on_river(_: Officer, request: Request, id: Str, cursor: Cursor) -> Households {
   database.read(request, state => {
     _ = error.found(state.rivers.get(id))
-    page = state.households.all_with_key(it => it.river, id).page(cursor.after, 200, view)
+    page = state.households
+      .all_with_key(it => it.river, id)
+      .page(cursor.after, 200, (key, home) => view(state, key, home))
     Households { households: page.items, next: page.next }
   })
 }
@@ -52,12 +56,15 @@ fn list_on_river(_: Officer, request: Request, id: Str, cursor: Cursor) -> House
 fn list_own(caller: SignedIn<Text>, request: Request) -> Households {
   database.read(request, state => {
     rows = state.households.all_with_key(it => it.resident, caller.id).to_list()
-    Households { households: rows.map(((id, home)) => view(id, home)) }
+    Households { households: rows.map(((id, home)) => view(state, id, home)) }
   })
 }
 
 fn show(caller: SignedIn<Text>, request: Request, id: Str) -> HouseholdView {
-  database.read(request, state => view(id, access.household(state, caller.id, caller.role, id)))
+  database.read(
+    request,
+    state => view(state, id, access.household(state, caller.id, caller.role, id)),
+  )
 }
 
 fn update(caller: SignedIn<Text>, request: Request, id: Str, details: Details) -> Response {
@@ -66,7 +73,28 @@ fn update(caller: SignedIn<Text>, request: Request, id: Str, details: Details) -
     check_place(state, home.river, details)
     home.details = details
     state.households.put(id, home)
-    http.json_of(200, view(id, home))
+    http.json_of(200, view(state, id, home))
+  })
+}
+
+data NewHelpers is Json { helpers: Helpers }
+
+// This is for officers, since it moves households up the queue, and residents can't see each other.
+fn set_helpers(officer: Officer, request: Request, id: Str, new: NewHelpers) -> Response {
+  database.write(request, officer, (state, _) => {
+    var home = error.found(state.households.get(id))
+    are_neighbors = Set.of(new.helpers).size == new.helpers.size
+      and new.helpers.all(
+        helper => helper != id and state.households.get(helper)?.river == home.river
+      )
+    error.check(
+      are_neighbors,
+      "list other households on the same river, once each",
+      code: "unknown_neighbor",
+    )
+    home.helpers = new.helpers
+    state.households.put(id, home)
+    http.json_of(200, view(state, id, home))
   })
 }
 

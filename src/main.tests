@@ -447,3 +447,72 @@ test "a promise made before a rise doesn't satisfy it" with scenarios {
     expect scene.kept(outside, home, bulletin: 1).text_at("status") == "waiting"
   })
 }
+
+// ## Helpers
+
+fn set_helpers(by: TestClient, home: Str, helpers: List<Text>) -> Int {
+  by.put("/households/{home}/helpers", json.object().put("helpers", helpers).finish()).status()
+}
+
+test "a household moves up the queue while it can tell an unreachable neighbor" with scenarios {
+  with_server(() => {
+    scene = Scene()
+    for (name, km) in [("First", 10), ("Second", 18)] { _ = scene.add_home(name, km) }
+    (a, ned) = (scene.add_home("A", 20), scene.add_home("Ned", 50))
+    expect set_helpers(scene.olive, a, [ned]) == 200
+    expect scene.queue() == "First Second A Ned"
+
+    // Ned is now half an hour more urgent than A, which isn't enough to pass First.
+    _ = scene.ring(a, "voicemail")
+    expect scene.queue() == "First Ned Second"
+    expect names_in(scene.vic.get(scene.path(ned)), "can_tell") == "A"
+    expect scene.vic.get(scene.path(a)).text_at("helpers.0.status") == "waiting"
+
+    expect scene.take_on(scene.val, a, "visit").status() == 200
+    expect scene.queue() == "First Second Ned"
+    expect names_in(scene.vic.get(scene.path(ned)), "can_tell") == ""
+  })
+}
+
+test "a home with no phone is chased through a helper, for as long as it has one" with scenarios {
+  with_server(() => {
+    scene = Scene()
+    (a, ned) = (scene.add_home("A", 20, has_phone: false), scene.add_home("Ned", 50))
+    expect set_helpers(scene.olive, a, [ned]) == 200
+    expect scene.queue() == "Ned"
+    _ = scene.ring(ned, "spoke")
+    expect scene.queue() == "A"
+    expect scene.vic.get(scene.path(a)).text_at("helpers.0.phones.0") == "0491 570 156"
+
+    expect scene.olive.delete("/households/{ned}").status() == 204
+    expect scene.queue() == "" and scene.lists() == "visit: A"
+    expect scene.olive.get("/households/{a}").int_at("helpers.size") == 0
+  })
+}
+
+test "after a rise, a neighbor who had promised is rung early and asked again" with scenarios {
+  with_server(() => {
+    scene = Scene()
+    (a, ned) = (scene.add_home("A", 20), scene.add_home("Ned", 50))
+    _ = scene.ring(ned, "spoke")
+    expect scene.promise(ned, [a]).status() == 201
+    expect scene.revise("major").status() == 200
+    expect scene.queue() == "Ned A"
+    expect names_in(scene.next(scene.vic), "can_tell") == "A"
+  })
+}
+
+test "only an officer lists helpers, who are other households on the river" with scenarios {
+  with_server(() => {
+    scene = Scene()
+    (a, ned) = (scene.add_home("A", 20), scene.add_home("Ned", 50))
+    other_river = add_river(scene.olive, "Bulloo")
+    far = scene.olive.post("/rivers/{other_river}/households", details("X", 5)).text_at("id")
+    expect set_helpers(scene.vic, a, [ned]) == 403
+    for helper in [a, ned, far, "nobody"] {
+      expect set_helpers(scene.olive, a, [ned, helper]) == 400
+    }
+
+    expect scene.promise(far, [a]).status() == 400
+  })
+}

@@ -4,38 +4,126 @@ import ./board { Entry }
 // How long to leave a household after a failed attempt.
 const retry_wait = 10m
 
+// The time that's allowed for a neighbor to get to a home that can't be reached.
+const head_start = 30m
+
 // A household's place in the queue. The earlier `call_by` is, the sooner it's rung.
 pub data Turn { entry: Entry, call_by: Moment }
 
 // Returns the households that are ready to be rung, the most urgent first.
 pub fn turns(entries: [Entry]) -> List<Turn> {
-  var due = entries.filter(is_due).map(entry => Turn { entry, call_by: entry.arrival() })
+  // Nobody is forgotten: an untold household with a phone is in the queue, unless someone is
+  // dealing with it or it was tried in the last ten minutes.
+  claim every entry in entries {
+    if is_left_alone(entry) { result.any(turn => turn.entry.id == entry.id) }
+  }
+
+  // Nobody is handed a household that has been told, or that another volunteer has.
+  claim every turn in result {
+    turn.entry.status() is not :confirmed
+      and (turn.entry.call.hold is not some(hold) or hold.until <= turn.entry.situation.now)
+  }
+
+  // A call is as urgent as the household's own arrival, or more so if it can tell a neighbor who
+  // needs it. Then it's at least half an hour more urgent than that neighbor's arrival too.
+  claim every turn in result {
+    turn.call_by <= turn.entry.arrival()
+      and every other in entries {
+        if relies_on(other, turn.entry.id) { turn.call_by <= other.arrival() - 30m }
+      }
+      and (turn.call_by == turn.entry.arrival()
+        or any other in entries { relies_on(other, turn.entry.id) })
+  }
+
+  // Nobody with tries left is behind someone whose call is less urgent.
+  claim every later in 0..result.size {
+    every earlier in 0..later {
+      if result[later].entry.call.misses < 3 { result[earlier].call_by <= result[later].call_by }
+    }
+  }
+
+  needs = earliest_needs(entries)
+  untold = Set.of(entries.filter(entry => entry.status() is not :confirmed).map(entry => entry.id))
+  var due = entries
+    .filter(entry => is_ready(entry) and has_someone_to_ring(entry, untold))
+    .map(entry => Turn { entry, call_by: call_by(entry.arrival(), needs.get(entry.id)) })
   due.sort_by(order)
   due
 }
 
+spec fn relies_on(entry: Entry, helper: Str) -> Bool {
+  entry.needs_a_neighbor() and entry.helpers.has(helper)
+}
+
+spec fn is_left_alone(entry: Entry) -> Bool {
+  now = entry.situation.now
+  entry.situation.has_phone
+    and entry.status() is not :confirmed
+    and (entry.call.hold is not some(hold) or hold.until <= now)
+    and (entry.call.promise is not some(promise) or promise.due <= now)
+    and (entry.call.last_miss is not some((_, at)) or now - at >= 10m)
+}
+
 // A home on the visit list is still rung, in case someone answers before a visitor gets there.
-fn is_due(entry: Entry) -> Bool {
+fn is_ready(entry: Entry) -> Bool {
   now = entry.situation.now
   entry.status() is :waiting | :visit
-    and has_someone_to_ring(entry)
     and entry.call.live_hold(now) is none
     and (entry.call.last_miss is not some((_, at)) or now - at >= retry_wait)
 }
 
-// A neighbor who has promised can be rung to ask how it went.
-fn has_someone_to_ring(entry: Entry) -> Bool {
-  entry.home.has_phone() or entry.call.promise is not none
+// A home with no phone is chased through a helper. One who's still untold will be asked about it
+// during their own call.
+fn has_someone_to_ring(entry: Entry, untold: Set<Text>) -> Bool {
+  entry.situation.has_phone or entry.helpers.any(helper => not untold.has(helper))
+}
+
+// Returns, for each helper, when the water reaches the first of the homes that need them.
+fn earliest_needs(entries: [Entry]) -> Map<Text, Moment> {
+  claim every helper: Text { is_earliest_need(result.get(helper), entries, helper) }
+
+  var needs = Map<Text, Moment>()
+  for done, entry in entries {
+    invariant every helper: Text { is_earliest_need(needs.get(helper), entries[..done], helper) }
+
+    if entry.needs_a_neighbor() { add_need(edit needs, entry.helpers, entry.arrival()) }
+  }
+
+  needs
+}
+
+spec fn is_earliest_need(need: Moment?, entries: [Entry], helper: Str) -> Bool {
+  (every entry in entries {
+    if relies_on(entry, helper) { need is some(at) and at <= entry.arrival() }
+  }) and (need is none or any entry in entries { relies_on(entry, helper) })
+}
+
+fn add_need(edit needs: Map<Text, Moment>, helpers: [Text], arrival: Moment) {
+  claim every id: Text {
+    needs.get(id)
+      == if helpers.has(id) {
+        min((old needs).get(id) else arrival, arrival)
+      } else {
+        (old needs).get(id)
+      }
+  }
+
+  for helper in helpers { needs[helper] = min(needs.get(helper) else arrival, arrival) }
+}
+
+// A helper is as urgent as the first home that they can tell, and needs time to get there.
+fn call_by(arrival: Moment, need: Moment?) -> Moment {
+  if need is some(theirs) { min(arrival, theirs) - head_start } else { arrival }
 }
 
 // Those who are out of tries go last, and take turns. Otherwise a few dead lines upstream could
 // keep the volunteers from ever ringing anyone else.
 fn order(turn: Turn) -> (Bool, Moment) {
-  if given_up_at(turn.entry) is some(at) { (true, at) } else { (false, turn.call_by) }
+  if out_of_tries_since(turn.entry) is some(at) { (true, at) } else { (false, turn.call_by) }
 }
 
 // Returns when a household that's out of tries was last tried. An overdue promise earns one more.
-fn given_up_at(entry: Entry) -> Moment? {
+fn out_of_tries_since(entry: Entry) -> Moment? {
   (_, at) = try entry.call.last_miss
   is_unchased = entry.call.promise is some(promise) and at < promise.due <= entry.situation.now
   if entry.call.is_out_of_tries() and not is_unchased { at } else { none }

@@ -8,12 +8,21 @@ import ./household { Household, Name, Note }
 
 pub data River { name: Name, length_km: Km }
 
-pub data HouseholdIndexes { river: store.Index<Text>, resident: store.Index<Text> }
+pub data HouseholdIndexes {
+  river: store.Index<Text>,
+  resident: store.Index<Text>,
+  helper: store.Index<Text>,
+}
 
 pub HouseholdIndexes is store.Indexes<Text, Household> {
   fn add_keys(edit self, _id: Text, home: Household) {
+    claim every key: Text {
+      @river.has(key) == ((old @river).has(key) or key == home.river)
+    }
+
     @river.add(home.river)
     if home.resident is some(resident) { @resident.add(resident) }
+    for helper in home.helpers { @helper.add(helper) }
   }
 }
 
@@ -24,6 +33,15 @@ pub data WarningIndexes { open_on: store.Index<Text> }
 
 pub WarningIndexes is store.Indexes<Text, Warning> {
   fn add_keys(edit self, _id: Text, warning: Warning) { @open_on.add_unique(warning.river) }
+}
+
+// Finds the calls that a neighbor has a promise on, by neighbor and warning.
+pub data CallIndexes { promiser: store.Index<(Text, Text)> }
+
+pub CallIndexes is store.Indexes<(Text, Text), Call> {
+  fn add_keys(edit self, key: (Text, Text), call: Call) {
+    if call.promise is some(promise) { @promiser.add((promise.neighbor, key.1)) }
+  }
 }
 
 // A line in a household's history. `by` is the member who reported it.
@@ -38,7 +56,7 @@ pub type State {
   pub bulletins: store.Table<(Text, Int), Bulletin> = store.Table(),
 
   // By household and warning. There's no row until something has been tried.
-  pub calls: store.Table<(Text, Text), Call> = store.Table(),
+  pub calls: store.Table<(Text, Text), Call, store.InMemory, CallIndexes> = store.Table(),
 
   // By household, warning and an id that sorts by time.
   pub history: store.Table<(Text, Text, Text), Report> = store.Table(),

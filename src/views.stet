@@ -5,7 +5,7 @@ import ./board { Board, Entry, Flood }
 import ./call { How, Miss, Purpose, Status, VisitReason }
 import ./forecast { Km, Level }
 import ./queue { Turn }
-import ./state { Report }
+import ./state { Report, State }
 
 data ClaimView is Json { volunteer: Text, purpose: Purpose, until: Moment }
 data PromiseView is Json { neighbor: Text, bulletin: Int, due: Moment, overdue: Bool }
@@ -29,7 +29,7 @@ pub data Line is Json {
 }
 
 pub fn line(entry: Entry) -> Line {
-  Entry { id, home, call, situation } = entry
+  Entry { id, home, call, situation, helpers: _ } = entry
   status = entry.status()
   Line {
     id,
@@ -92,16 +92,34 @@ pub fn board_view(flood: Flood, lists: Board) -> BoardView {
   }
 }
 
-// All that a volunteer needs to make a call.
-pub data Card is Json { line: Flat<Line>, notes: Text, bulletin: Int, level: Level, advice: Text }
+// A helper's `status` is none if the warning doesn't affect them.
+data HelperView is Json { id: Text, name: Text, phones: List<Text>, status: Status? }
 
-pub fn card(flood: Flood, entry: Entry) -> Card {
+// All that a volunteer needs to make a call. `can_tell` has the neighbors to ask this household
+// about, and `helpers` those to try if it can't be reached.
+pub data Card is Json {
+  line: Flat<Line>,
+  notes: Text,
+  bulletin: Int,
+  level: Level,
+  advice: Text,
+  can_tell: List<Line>,
+  helpers: List<HelperView>,
+}
+
+pub fn card(state: State, flood: Flood, entry: Entry) -> Card {
   Card {
     line: Flat(line(entry)),
     notes: entry.home.details.notes,
     bulletin: entry.situation.message.bulletin,
     level: entry.situation.message.level,
     advice: flood.warning.latest.forecast.advice,
+    can_tell: flood.relying_on(state, entry.id).map(line),
+    helpers: entry.helpers.map(id => {
+      home = state.households.get(id) else panic("an entry only lists helpers that exist")
+      status = flood.entry(state, id).map(helper => helper.status())
+      HelperView { id, name: home.details.name, phones: home.phones(), status }
+    }),
   }
 }
 
