@@ -4,6 +4,7 @@ import json { Json }
 import server/http
 import server/saved_state { Tx }
 import server/verbs
+import ./board
 import ./call { Event }
 import ./household { Household }
 import ./state { State }
@@ -50,4 +51,13 @@ pub fn household(state: State, member_id: Str, rank: Int, id: Str) -> Household 
   home = error.found(state.households.get(id))
   if not may_manage(member_id, rank, home) { fail error.not_found() }
   home
+}
+
+// Officers can still look back once a household is no longer under a warning.
+pub fn check_history(state: State, by: Volunteer, warning: Str, home: Str, now: Moment) {
+  if is_officer(by.caller.role) {
+    if not state.warnings.has(warning) or not state.households.has(home) { fail error.not_found() }
+  } else {
+    _ = error.found(board.find_flood(state, warning, now).entry(state, home))
+  }
 }

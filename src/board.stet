@@ -24,12 +24,17 @@ pub fn Entry.is_being_rung_by(self, volunteer: Str) -> Bool {
   hold.volunteer == volunteer and hold.purpose is :phone and @status() is not :confirmed
 }
 
-// One warning at one moment. Who it affects is worked out each time, so a household that signs up
-// or corrects its place during a flood is never left out.
+// One open warning at one moment. Who it affects is worked out each time, so a household that signs
+// up or corrects its place during a flood is never left out.
 pub data Flood { id: Text, warning: Warning, now: Moment }
 
 pub fn find_flood(state: State, id: Str, now: Moment) -> Flood {
-  Flood { id, warning: error.found(state.warnings.get(id)), now }
+  warning = error.found(state.warnings.get(id))
+  if warning.ending is not none {
+    fail error.conflict("This warning has ended.", code: "ended")
+  }
+
+  Flood { id, warning, now }
 }
 
 // Returns none unless there's such a household and the warning affects it.

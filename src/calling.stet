@@ -51,10 +51,10 @@ fn show_card(_: Volunteer, request: Request, id: Str, home: Str) -> Card {
 data Cursor is http.Query { after: Text = "" }
 data History is Json { history: List<ReportView>, next: Text? }
 
-fn show_history(_: Volunteer, request: Request, id: Str, home: Str, cursor: Cursor) -> History {
+fn show_history(by: Volunteer, request: Request, id: Str, home: Str, cursor: Cursor) -> History {
   now = Clock.now()
   database.read(request, state => {
-    _ = error.found(board.find_flood(state, id, now).entry(state, home))
+    access.check_history(state, by, id, home, now)
     reports = state.history.all().under((home, id))
     page = reports.page(cursor.after, 200, (_, report) => views.report_view(report))
     History { history: page.items, next: page.next }

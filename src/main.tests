@@ -516,3 +516,48 @@ test "only an officer lists helpers, who are other households on the river" with
     expect scene.promise(far, [a]).status() == 400
   })
 }
+
+// ## Stopping
+
+test "a shorter stretch can't drop an untold household by accident" with scenarios {
+  with_server(() => {
+    scene = Scene()
+    _ = scene.add_home("A", 20)
+    _ = scene.ring(scene.add_home("B", 90), "spoke")
+    expect scene.revise("minor", to_km: 10).text_at("error") == "households_untold"
+    expect scene.revise("minor", to_km: 50).status() == 200
+    expect scene.lists() == "waiting: A"
+
+    shorter = forecast("minor", scene.start, to_km: 10)
+    expect scene.olive.put("{scene.warning}?abandon_untold=true", shorter).status() == 200
+    expect scene.lists() == ""
+    expect scene.olive.post("{scene.warning}/end", "").int_at("left_untold.size") == 0
+  })
+}
+
+test "ending a warning records who was left untold, and the next one starts afresh" with scenarios {
+  with_server(() => {
+    scene = Scene()
+    (a, b) = (scene.add_home("A", 20), scene.add_home("B", 30))
+    _ = scene.ring(a, "spoke")
+    expect scene.vic.post("{scene.warning}/end?abandon_untold=true", "").status() == 403
+    expect scene.olive.post("{scene.warning}/end", "").text_at("error") == "households_untold"
+    expect scene.olive.post("{scene.warning}/end?abandon_untold=true", "").status() == 200
+
+    for reply in [
+      scene.take_on(scene.vic, b),
+      scene.revise("major"),
+      scene.vic.get("{scene.path(a)}/history"),
+    ] {
+      expect reply.text_at("error") == "ended"
+    }
+
+    expect scene.olive.get("{scene.path(a)}/history").int_at("history.size") == 2
+    expect scene.vic.get("/warnings").int_at("warnings.size") == 0
+
+    path = "/rivers/{scene.river}/warnings"
+    id = scene.olive.post(path, forecast("minor", scene.start)).text_at("id")
+    expect Scene { ..scene, warning: "/warnings/{id}" }.lists() == "waiting: A B"
+    expect scene.olive.get(path).json_at("warnings.1.left_untold") == "[\"{b}\"]"
+  })
+}

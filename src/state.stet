@@ -26,13 +26,19 @@ pub HouseholdIndexes is store.Indexes<Text, Household> {
   }
 }
 
-pub data Warning { river: Text, latest: Bulletin }
+// `untold` has the households that still hadn't been confirmed.
+pub data Ending { by: Text, at: Moment, untold: List<Text> }
 
-// `open_on` finds a river's warning. A river has only one, so no household is in two sets of lists.
-pub data WarningIndexes { open_on: store.Index<Text> }
+pub data Warning { river: Text, latest: Bulletin, ending: Ending? = none }
+
+// `open_on` finds a river's open warning. It has only one, so no household is on two boards.
+pub data WarningIndexes { river: store.Index<Text>, open_on: store.Index<Text> }
 
 pub WarningIndexes is store.Indexes<Text, Warning> {
-  fn add_keys(edit self, _id: Text, warning: Warning) { @open_on.add_unique(warning.river) }
+  fn add_keys(edit self, _id: Text, warning: Warning) {
+    @river.add(warning.river)
+    if warning.ending is none { @open_on.add_unique(warning.river) }
+  }
 }
 
 // Finds the calls that a neighbor has a promise on, by neighbor and warning.
@@ -98,6 +104,9 @@ pub State is saved_state.Stored {
     warnings_by_officers = warnings.all_changes(before.warnings, (_, _, _) => is_officer)
       and bulletins.all_changes(before.bulletins, (_, _, _) => is_officer)
     tx.guard_rule("only a duty officer changes a warning", warnings_by_officers)
+
+    endings_are_final = warnings.all_old_rows(before.warnings, warning => warning.ending is none)
+    tx.guard_rule("a warning never changes once it has ended", endings_are_final)
 
     bulletins_are_fixed = bulletins.all_old_rows(before.bulletins, _ => false)
     tx.guard_rule("a bulletin never changes once it's issued", bulletins_are_fixed)

@@ -1,18 +1,21 @@
-// Issuing a warning for a river, and revising it as the flood develops.
+// Issuing a warning for a river, and revising it as the flood develops, and ending it.
 import error
 import format { Flat }
 import json { Json }
 import server/http { Created, Reply, Request, Response, SignedIn }
 import server/verbs { Verbs }
 import ./access { Officer }
+import ./board { Entry }
 import ./forecast { Bulletin, Forecast }
-import ./state { database, State, Warning }
+import ./state { database, Ending, State, Warning }
 
 pub fn add_routes(edit router: http.Router<Text>) {
   router.write("POST /rivers/:id/warnings", issue)
   router.read("GET /warnings", list_open)
   router.read("GET /warnings/:id", show)
   router.write("PUT /warnings/:id", revise)
+  router.write("POST /warnings/:id/end", end)
+  router.read("GET /rivers/:id/warnings", list_on_river)
 }
 
 data WarningView is Json {
@@ -20,6 +23,7 @@ data WarningView is Json {
   river: Text,
   bulletin: Int,
   issued_at: Moment,
+  ended_at: Moment?,
   forecast: Flat<Forecast>,
 }
 
@@ -31,6 +35,7 @@ fn view(id: Str, warning: Warning) -> WarningView {
     river: warning.river,
     bulletin: warning.latest.number,
     issued_at: warning.latest.issued_at,
+    ended_at: warning.ending?.at,
     forecast: Flat(warning.latest.forecast),
   }
 }
@@ -58,13 +63,72 @@ fn issue(officer: Officer, request: Request, id: Str, forecast: Forecast) -> Res
   })
 }
 
-fn revise(officer: Officer, request: Request, id: Str, forecast: Forecast) -> Response {
+data Override is http.Query { abandon_untold: Bool = false }
+
+// The chase only stops short if an officer says that it should.
+fn check_abandoning(count: Int, override: Override) {
+  if count > 0 and not override.abandon_untold {
+    fail error.conflict(
+      "This would stop the calls to {count} untold. If you mean to, add ?abandon_untold=true.",
+      code: "households_untold",
+    )
+  }
+}
+
+fn revise(
+  officer: Officer,
+  request: Request,
+  id: Str,
+  forecast: Forecast,
+  override: Override,
+) -> Response {
   database.write(request, officer, (state, tx) => {
-    var warning = error.found(state.warnings.get(id))
-    check_stretch(state, warning.river, forecast)
-    warning.latest = warning.latest.next(forecast, tx.now)
+    flood = board.find_flood(state, id, tx.now)
+    check_stretch(state, flood.warning.river, forecast)
+    latest = flood.warning.latest.next(forecast, tx.now)
+    check_abandoning(flood.entries(state).count(entry => is_left_behind(entry, latest)), override)
+    warning = Warning { ..flood.warning, latest }
     state.publish(id, warning)
     http.json_of(200, view(id, warning))
+  })
+}
+
+// Returns whether the new bulletin's stretch leaves out a household that's still untold.
+fn is_left_behind(entry: Entry, bulletin: Bulletin) -> Bool {
+  entry.status() is not :confirmed and bulletin.message_at(entry.home.details.km) is none
+}
+
+fn end(officer: Officer, request: Request, id: Str, override: Override) -> Response {
+  database.write(request, officer, (state, tx) => {
+    flood = board.find_flood(state, id, tx.now)
+    untold = flood.entries(state).filter(entry => entry.status() is not :confirmed)
+    check_abandoning(untold.size, override)
+    ending = Ending { by: tx.user_id, at: tx.now, untold: untold.map(entry => entry.id) }
+    warning = Warning { ..flood.warning, ending }
+    state.warnings.put(id, warning)
+    http.json_of(200, officer_view(id, warning))
+  })
+}
+
+// Officers also see who was left untold at the end.
+data OfficerView is Json { warning: Flat<WarningView>, ended_by: Text?, left_untold: List<Text>? }
+data WarningPage is Json { warnings: List<OfficerView>, next: Text? }
+data Cursor is http.Query { after: Text = "" }
+
+fn officer_view(id: Str, warning: Warning) -> OfficerView {
+  OfficerView {
+    warning: Flat(view(id, warning)),
+    ended_by: warning.ending?.by,
+    left_untold: warning.ending?.untold,
+  }
+}
+
+fn list_on_river(_: Officer, request: Request, id: Str, cursor: Cursor) -> WarningPage {
+  database.read(request, state => {
+    _ = error.found(state.rivers.get(id))
+    newest_first = state.warnings.all_with_key(it => it.river, id).reversed()
+    page = newest_first.page(cursor.after, 20, officer_view)
+    WarningPage { warnings: page.items, next: page.next }
   })
 }
 
