@@ -1,0 +1,100 @@
+// These tests break each rule in `State.rules` on purpose. The routes never do, so nothing else
+// would notice if a rule were weakened or removed.
+import ./access { Role }
+import ./call { Situation }
+import ./forecast { Forecast, Point }
+import ./household { Details }
+
+const now = Moment.epoch()
+const report = Report { by: "vic", at: now, event: :taken_back, note: "" }
+
+fn home_of(resident: Text?) -> Household {
+  details = Details { name: "Wombula", km: 1, address: "Wombula Road", phones: [] }
+  Household { river: "paroo", resident, details }
+}
+
+fn bulletin(level: forecast.Level = :minor) -> Bulletin {
+  arrivals = [Point { km: 0, at: now }, Point { km: 9, at: now }]
+  Bulletin.first(Forecast { level, arrivals }, now)
+}
+
+fn claimed_call() -> Call {
+  var call = Call()
+  message = bulletin().message_at(1) else panic("it's covered")
+  call.apply(:claimed(:phone), "vic", Situation { message, has_phone: true, now }) catch _ {
+    panic("nobody else has it")
+  }
+
+  call
+}
+
+// Ann has a household, with a call under the open warning "w". The warning "over" has ended.
+fn sample() -> State {
+  var state = State {}
+  state.households.put("h", home_of("ann"))
+  state.publish("w", Warning { river: "paroo", latest: bulletin() })
+  ending = Ending { by: "olive", at: now, untold: [] }
+  state.publish("over", Warning { river: "paroo", latest: bulletin(), ending })
+  state.calls.put(("h", "w"), Call())
+  state.history.put(("h", "w", "1"), report)
+  state
+}
+
+fn is_allowed(user_id: Str, role: Role, make_edit: fn(edit State)) -> Bool {
+  before = sample()
+  var after = copy before, tx = saved_state.fake_tx(user_id, now, role: role.rank)
+  make_edit(edit after)
+  saved_state.run_rules(before, after, edit tx)
+  tx.broken_rule is none
+}
+
+test "only a duty officer changes a river or a warning" {
+  role = each(Role.all)
+  expected = role is :officer | :admin
+  expect is_allowed("x", role, state => state.rivers.put("r", River { name: "R", length_km: 1 }))
+    == expected
+  expect is_allowed("x", role, state => state.warnings.remove("w")) == expected
+  expect is_allowed("x", role, state => state.bulletins.put(("w", 2), bulletin())) == expected
+}
+
+test "an issued bulletin and an ended warning never change" {
+  expect not is_allowed("x", :admin, state => state.bulletins.put(("w", 1), bulletin(:major)))
+  expect not is_allowed("x", :admin, state => state.warnings.remove("over"))
+}
+
+test "only its resident or an officer changes a household" {
+  expect is_allowed("ann", :resident, state => state.remove_household("h"))
+  expect is_allowed("olive", :officer, state => state.remove_household("h"))
+  expect not is_allowed("vic", :volunteer, state => state.remove_household("h"))
+  expect not is_allowed("bo", :resident, state => state.households.put("h", home_of("bo")))
+  expect not is_allowed("bo", :resident, state => state.households.put("new", home_of("ann")))
+}
+
+fn change_call(edit state: State, is_recorded: Bool) {
+  state.calls.put(("h", "w"), claimed_call())
+  if is_recorded { state.history.put(("h", "w", "2"), report) }
+}
+
+test "a call is changed only by a volunteer, and only along with its history" {
+  expect is_allowed("vic", :volunteer, state => change_call(edit state, is_recorded: true))
+  expect not is_allowed("vic", :volunteer, state => change_call(edit state, is_recorded: false))
+  expect not is_allowed("ann", :resident, state => change_call(edit state, is_recorded: true))
+  expect not is_allowed("x", :admin, state => state.calls.remove(("h", "w")))
+  expect not is_allowed("x", :admin, state => state.history.remove(("h", "w", "1")))
+}
+
+test "a river has at most 5,000 households" {
+  added = each(4_999, 5_000)
+  expect (added == 4_999) == is_allowed("olive", :officer, state => {
+    for i in 0..added { state.households.put("{i}", home_of(none)) }
+  })
+}
+
+test "a member who leaves takes their households' calls and history, and nobody else's" {
+  var state = sample(), tx = saved_state.fake_tx("ann", now)
+  state.households.put("other", home_of("bo"))
+  state.calls.put(("other", "w"), Call())
+  state.remove_member(edit tx, "ann")
+  expect state.households.all().keys() == ["other"]
+  expect state.calls.size() == 1 and state.history.size() == 0
+}
