@@ -1,6 +1,8 @@
 // These tests run the real server on a simulated network, disk and clock.
 import json
 import tasks
+import server/access_test { Customer }
+import server/request_search
 import server/scenarios { Reply, TestClient, anonymous, as_user, kill, start, wait }
 
 fn with_server(scenario: fn()) {
@@ -50,6 +52,7 @@ test "an officer gives out roles up to their own, and only an admin takes an off
     expect set_role(olive, "nobody", "volunteer") == 404
     expect set_role(olive, vic_id, "volunteer") == 204
     expect vic.get("/members").status() == 403
+    expect set_role(vic, join("ann").1, "volunteer") == 403
     expect olive.get("/members").text_at("members.2.role") == "volunteer"
 
     expect set_role(olive, vic_id, "officer") == 204
@@ -560,4 +563,112 @@ test "ending a warning records who was left untold, and the next one starts afre
     expect Scene { ..scene, warning: "/warnings/{id}" }.lists() == "waiting: A B"
     expect scene.olive.get(path).json_at("warnings.1.left_untold") == "[\"{b}\"]"
   })
+}
+
+// ## Failures
+
+// This runs many times, each with a different fault: a crash, a power loss, a full disk or a failed
+// sync, at each write in turn.
+test "whatever fails, an acknowledged report is kept, and a retry doesn't count it twice"
+    with scenarios {
+  with_server(() => {
+    scene = Scene()
+    (homes, outcomes) = ([scene.add_home("A", 20), scene.add_home("B", 30)], ["spoke", "voicemail"])
+    for home in homes { expect scene.take_on(scene.vic, home).status() == 200 }
+    senders = homes.map(home => scene.vic.with_header("idempotency-key", home))
+    replies =
+      simulate(() => tasks.map_index(2, i => scene.report(senders[i], homes[i], outcomes[i])))
+    if replies[0].end is :status(200) { expect scene.lists().starts_with("confirmed: A;") }
+    if replies[1].end is :status(200) {
+      expect scene.vic.get(scene.path(homes[1])).contains("voicemail")
+    }
+
+    for i in 0..2 {
+      expect scene.report(senders[i], homes[i], outcomes[i]).status() == 200
+    }
+
+    expect scene.lists() == "confirmed: A; waiting: B"
+    expect scene.vic.get(scene.path(homes[1])).int_at("last_miss.in_a_row") == 1
+  })
+}
+
+test "a report that races with a rise never confirms the higher warning" with scenarios {
+  with_server(() => {
+    scene = Scene()
+    home = scene.add_home("A", 20)
+    expect scene.take_on(scene.vic, home).status() == 200
+    statuses = simulate(only: [], () => tasks.map_index(2, i => {
+      if i == 0 {
+        scene.report(scene.vic, home, "spoke").status()
+      } else {
+        scene.revise("major").status()
+      }
+    }))
+
+    expect statuses == [200, 200] and scene.lists() == "waiting: A"
+  })
+}
+
+// ## Every route
+
+// A customer is one resident. The set-up takes their home through a warning, so that the next two
+// tests have a working request for each route.
+fn set_up_customer(name: Str) -> Customer {
+  (resident, spare) = (sign_up(name), log_in(name))
+
+  // Anything with the customer's whole name in it counts as theirs, and these are shared.
+  initial = name.first_bytes(1)
+  (olive, vic) = (appoint("olive-{initial}", "officer"), appoint("vic-{initial}", "volunteer"))
+  (river, now) = (add_river(olive, "River {initial}"), Clock.now())
+  homes = [20, 30, 40, 50].map(km => {
+    resident.post("/rivers/{river}/households", details("{name} {km}", km)).text_at("id")
+  })
+
+  expect set_helpers(olive, homes[1], [homes[0]]) == 200
+  id = olive.post("/rivers/{river}/warnings", forecast("minor", now)).text_at("id")
+  scene = Scene { olive, vic, val: vic, river, warning: "/warnings/{id}", start: now }
+  expect scene.next(vic).status() == 200
+  expect scene.ring(homes[0], "spoke") == "confirmed"
+  expect scene.promise(homes[0], [homes[1], homes[3]]).status() == 201
+  expect scene.promise(homes[0], [homes[2]]).status() == 201
+  expect scene.kept(homes[0], homes[1]).status() == 200
+  expect scene.failed(homes[0], homes[2]).status() == 200
+  expect scene.revise("minor").status() == 200
+  Customer {
+    people: [resident],
+    staff: [olive, vic],
+    staff_only: [
+      "/members/*",
+      "POST /rivers",
+      "GET /rivers/:id/households",
+      "/rivers/:id/warnings",
+      "/households/:id/helpers",
+      "PUT /warnings/:id",
+      "/warnings/:id/* except /warnings/:id",
+    ],
+    refused: [
+      (vic, "/members/*"),
+      (vic, "POST /rivers"),
+      (vic, "/rivers/:id/warnings"),
+      (vic, "/warnings/:id/end"),
+    ],
+    leavers: [(spare, spare.new_request("POST", "/logout", ""))],
+  }
+}
+
+test "no route shows or changes another resident's household" with scenarios {
+  set_time_limit(5m)
+  access_test.run(with_server, set_up_customer, [
+    // Every resident may see the rivers and their warnings, and sign up on any river.
+    :shared_reply("GET /rivers"),
+    :shared_reply("GET /warnings"),
+    :shared_input("GET /warnings/:id", "id"),
+    :shared_input("POST /rivers/:id/households", "id"),
+  ])
+}
+
+test "no sequence of requests breaks a rule or gets a 500" (seed: request_search.Seed)
+    with scenarios {
+  set_time_limit(5m)
+  request_search.run(with_server, seed, set_up_customer)
 }
