@@ -672,3 +672,78 @@ test "no sequence of requests breaks a rule or gets a 500" (seed: request_search
   set_time_limit(5m)
   request_search.run(with_server, seed, set_up_customer)
 }
+
+// ## A model of who has been told
+// It's written from the spec's words and README.md, and calls nothing of the server's.
+
+type Home = Int where 0 <= it <= 2
+type Height = Int where 0 <= it <= 2
+
+// `is_late` means that the report is of the bulletin before the latest.
+type Step =
+  | set_level(Height)
+  | speak(Home, is_late: Bool)
+  | leave_voicemail(Home)
+  | get_promise(Home)
+  | hear_back(Home, is_late: Bool)
+  | set_out(Home)
+  | let_time_pass
+
+type Steps = List<Step> where it.size <= 25
+
+const level_names = ["minor", "moderate", "major"]
+
+// `heights` has each bulletin's level, and `heard` the bulletins that each home has really heard.
+fn has_been_told(heights: [Int], heard: [Int]) -> Bool {
+  heard.any(number => every i in number..heights.size { heights[i] <= heights[i - 1] })
+}
+
+test "whatever happens, each home is in one list, and is confirmed just when it has been told" (
+  steps: Steps,
+) with scenarios {
+  set_time_limit(5m)
+  with_server(() => {
+    scene = Scene()
+    homes = [0, 1, 2].map(i => scene.add_home("H{i}", 10 * i, has_phone: i > 0))
+    ned = scene.add_home("Ned", 500)
+    var heights: List<Int> = [0], heard = List.filled(3, List<Int>()), given = [0; 3]
+    for step in steps {
+      (latest, previous) = (heights.size, max(heights.size - 1, 1))
+      match step {
+        :set_level(height) => {
+          expect scene.revise(level_names[height]).status() == 200
+          heights.push(height)
+        }
+        :speak(i, is_late) => {
+          number = if is_late { previous } else { latest }
+          if scene.take_on(scene.vic, homes[i]).status() == 200 {
+            expect scene.report(scene.vic, homes[i], "spoke", number).status() == 200
+            heard[i].push(number)
+          }
+        }
+        :leave_voicemail(i) => if scene.take_on(scene.vic, homes[i]).status() == 200 {
+          expect scene.report(scene.vic, homes[i], "voicemail", latest).status() == 200
+        }
+        :get_promise(i) => if scene.promise(ned, [homes[i]], latest).status() == 201 {
+          given[i] = latest
+        }
+        :hear_back(i, is_late) => {
+          number = if is_late { previous } else { latest }
+          if scene.kept(ned, homes[i], number).status() == 200 {
+            expect number <= given[i]
+            heard[i].push(number)
+          }
+        }
+        :set_out(i) => _ = scene.take_on(scene.val, homes[i], "visit")
+        :let_time_pass => wait(40m)
+      }
+
+      reply = scene.vic.get("{scene.warning}/board")
+      lists = ["confirmed", "in_progress", "waiting", "visit"].map(list => names_in(reply, list))
+      for i in 0..3 {
+        expect lists.sum(names => names.count("H{i}")) == 1
+        expect lists[0].contains("H{i}") == has_been_told(heights, heard[i])
+      }
+    }
+  })
+}
