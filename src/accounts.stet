@@ -5,6 +5,7 @@ import server/http { Anyone, NoLimit, Request, Response, SignedIn }
 import server/members
 import server/verbs { Verbs }
 import ./access { Officer, Role }
+import ./paging { Cursor }
 import ./state { database, State }
 
 pub fn add_routes(edit router: http.Router<Text>) {
@@ -41,7 +42,6 @@ fn leave(caller: SignedIn<Text>, request: Request) -> Response {
   members.delete_account(request, caller, password, database, password_grace: 600s)
 }
 
-data Cursor is http.Query { after: Text = "" }
 data MemberView is Json { id: Text, name: Text, role: Role }
 data MemberPage is Json { members: List<MemberView>, next: Text? }
 

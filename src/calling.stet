@@ -9,6 +9,7 @@ import ./board { Entry, Flood }
 import ./call { Event, Purpose, Refusal }
 import ./forecast { Message }
 import ./household { Note }
+import ./paging { Cursor }
 import ./queue
 import ./state { database, Report, State }
 import ./views { BoardView, Card, QueueView, ReportView }
@@ -48,7 +49,6 @@ fn show_card(_: Volunteer, request: Request, id: Str, home: Str) -> Card {
   })
 }
 
-data Cursor is http.Query { after: Text = "" }
 data History is Json { history: List<ReportView>, next: Text? }
 
 fn show_history(by: Volunteer, request: Request, id: Str, home: Str, cursor: Cursor) -> History {

@@ -6,6 +6,7 @@ import server/http { Created, Reply, Request, Response, SignedIn }
 import server/verbs { Verbs }
 import ./access { Officer }
 import ./household { Details, Helpers, Household }
+import ./paging { Cursor }
 import ./state { database, State }
 
 pub fn add_routes(edit router: http.Router<Text>) {
@@ -20,7 +21,6 @@ pub fn add_routes(edit router: http.Router<Text>) {
 
 data HouseholdView is Json { id: Text, river: Text, details: Flat<Details>, helpers: List<Text> }
 data Households is Json { households: List<HouseholdView>, next: Text? = none }
-data Cursor is http.Query { after: Text = "" }
 
 fn view(state: State, id: Str, home: Household) -> HouseholdView {
   helpers = home.helpers.filter(helper => state.households.has(helper))

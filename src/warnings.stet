@@ -7,6 +7,7 @@ import server/verbs { Verbs }
 import ./access { Officer }
 import ./board { Entry }
 import ./forecast { Bulletin, Forecast }
+import ./paging { Cursor }
 import ./state { database, Ending, State, Warning }
 
 pub fn add_routes(edit router: http.Router<Text>) {
@@ -113,7 +114,6 @@ fn end(officer: Officer, request: Request, id: Str, override: Override) -> Respo
 // Officers also see who was left untold at the end.
 data OfficerView is Json { warning: Flat<WarningView>, ended_by: Text?, left_untold: List<Text>? }
 data WarningPage is Json { warnings: List<OfficerView>, next: Text? }
-data Cursor is http.Query { after: Text = "" }
 
 fn officer_view(id: Str, warning: Warning) -> OfficerView {
   OfficerView {
