@@ -42,6 +42,14 @@ pub fn Flood.entry(self, state: State, id: Str) -> Entry? {
   claim (result is not none) == is_affected(state, @warning, id)
   claim if result is some(entry) { entry.id == id }
 
+  // It's judged by its own call, against the latest level and the present time.
+  claim if result is some(entry) {
+    entry.call == (state.calls.row((id, @id)) else Call())
+      and entry.situation.message.level == @warning.latest.forecast.level
+      and entry.situation.now == @now
+      and entry.situation.has_phone == (entry.home.details.phones.size > 0)
+  }
+
   home = try state.households.get(id)
   if home.river != @warning.river { return none }
   message = try @warning.latest.message_at(home.details.km)
