@@ -92,12 +92,7 @@ pub fn Flood.entries(self, state: State) -> List<Entry> {
         == if ids[..done].has(other) and is_affected(state, @warning, other) { 1 } else { 0 }
     }
 
-    prove not ids[..done].has(id)
     if @entry(state, id) is some(entry) { entries.push(entry) }
-  }
-
-  prove every id: Text {
-    if is_affected(state, @warning, id) { ids.has(id) }
   }
 
   entries

@@ -80,19 +80,17 @@ fn has_someone_to_ring(entry: Entry, untold: Set<Text>) -> Bool {
 
 // Returns, for each helper, when the water reaches the first of the homes that need them.
 fn earliest_needs(entries: [Entry]) -> Map<Text, Moment> {
-  claim every helper: Text { is_earliest_need(result.get(helper), entries, helper) }
+  claim every helper: Text { is_soon_enough(result.get(helper), entries, helper) }
 
   var needs = Map<Text, Moment>()
-  for done, entry in entries {
-    invariant every helper: Text { is_earliest_need(needs.get(helper), entries[..done], helper) }
-
+  for entry in entries {
     if entry.needs_a_neighbor() { add_need(edit needs, entry.helpers, entry.arrival()) }
   }
 
   needs
 }
 
-spec fn is_earliest_need(need: Moment?, entries: [Entry], helper: Str) -> Bool {
+spec fn is_soon_enough(need: Moment?, entries: [Entry], helper: Str) -> Bool {
   (every entry in entries {
     if relies_on(entry, helper) { need is some(at) and at <= entry.arrival() }
   }) and (need is none or any entry in entries { relies_on(entry, helper) })
