@@ -13,3 +13,20 @@
 5. Those with the least time, and those who can tell an unreachable neighbor, are called first.
 6. Two volunteers never hold the same household at once.
 7. Only I, the volunteers and the duty officers see my household's details.
+
+## Other rules
+- A river has one open warning at a time, and a new warning starts with nobody told.
+- A household that signs up or corrects its km during a warning joins the lists at once. One that's removed, or moves itself off the stretch, leaves them.
+- Removing a household deletes its calls and history. A resident who leaves takes their households with them, but those that an officer signed up stay.
+- Sign-ups aren't vetted, so officers should look over a river's list before the wet season.
+- A report of an out-of-date bulletin is saved, and the household stays untold. A late report never replaces a newer one.
+- A conversation or a kept promise clears the household's misses, so after a rise it's rung again before a visit is called for.
+- A volunteer can still report after their claim has run out, until someone else takes the household. Claiming again renews a claim.
+- `POST W/next` returns the household that the volunteer is already ringing, if there is one.
+- A volunteer who loses the role keeps their claims until those run out or an officer releases them.
+- Any household on the river can make a promise, even one that isn't listed as a helper or isn't affected. An affected one has to be confirmed first.
+- A household has one promise at a time. A new one replaces one that's overdue or out of date, and the earlier neighbor can then no longer report on it. A promise for several households is saved for all or none.
+- An overdue promise is chased promptly, even if the home has 3 misses.
+- A home with no phone is in the queue only if it has a helper to ring who isn't still untold themselves.
+- Volunteers see a household only while an open warning affects it, apart from a helper's name and phones. Officers can read its history afterward.
+- A resident may have 20 households and a river 5,000. A household may have 5 phones and 10 helpers, a forecast 100 points, and a promise 20 households.
