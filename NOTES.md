@@ -20,6 +20,7 @@
 - Removing a household deletes its calls and history. A resident who leaves takes their households with them, but those that an officer signed up stay.
 - Sign-ups aren't vetted, so officers should look over a river's list before the wet season.
 - A report of an out-of-date bulletin is saved, and the household stays untold. A late report never replaces a newer one.
+- A neighbor's report back counts for the lower level and the later arrival of the bulletin that it names and the one that they were given. So if the household's km is corrected in between, and the water is due over an hour sooner there, it stays untold.
 - A conversation or a kept promise clears the household's misses, so after a rise it's rung again before a visit is called for.
 - A volunteer can still report after their claim has run out, until someone else takes the household. Claiming again renews a claim.
 - `POST W/next` returns the household that the volunteer is already ringing, if there is one.

@@ -158,14 +158,17 @@ pub type Refusal =
 pub fn Call.apply(edit self, event: Event, by: Str, situation: Situation) {
   claim if fails { self == old self }
 
-  // Only a conversation tells a household, and it counts for just what was said.
+  // Only a conversation tells a household, and it counts for just what was said. A neighbor's
+  // counts for no more than was reported, and no more than the neighbor was told.
   claim @told == old @told
     or (event is :spoke(said) | :rang_in(said) and @told?.message == said)
     or (event is :promise_kept(neighbor, relayed)
-      and @told?.message == relayed
       and old @promise is some(made)
       and made.neighbor == neighbor
-      and relayed.bulletin <= made.message.bulletin)
+      and @told is some(told)
+      and told.message.bulletin == relayed.bulletin
+      and forecast.says_no_more(told.message, relayed)
+      and forecast.says_no_more(told.message, made.message))
 
   // A promise or a voicemail tells nobody.
   claim if event is :promised(_, _, _) | :missed(_) { @told == old @told }
@@ -200,8 +203,11 @@ pub fn Call.apply(edit self, event: Event, by: Str, situation: Situation) {
     }
     :promise_kept(neighbor, said) => {
       // A neighbor can't have passed on a newer bulletin than they were given.
-      if said.bulletin > @promise_from(neighbor).message.bulletin { fail Refusal.no_such_promise }
-      @record_told(said, :neighbor, by, situation)
+      given = @promise_from(neighbor).message
+      if said.bulletin > given.bulletin { fail Refusal.no_such_promise }
+
+      // An older bulletin can be the more urgent, and so can the same one once a km is corrected.
+      @record_told(said.limited_to(given), :neighbor, by, situation)
     }
     :promise_failed(neighbor) => {
       _ = @promise_from(neighbor)

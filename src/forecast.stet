@@ -84,6 +84,24 @@ pub fn Message.still_covers(self, current: Message) -> Bool {
     and @arrival - current.arrival <= arrival_slack
 }
 
+// Returns this message, less any urgency that `limit` doesn't have.
+pub fn Message.limited_to(self, limit: Message) -> Message {
+  Message {
+    bulletin: @bulletin,
+    rises: min(@rises, limit.rises),
+    level: if limit.level.rank < @level.rank { limit.level } else { @level },
+    arrival: max(@arrival, limit.arrival),
+  }
+}
+
+// Returns whether `message` is no newer, no higher and no sooner than `limit`.
+pub spec fn says_no_more(message: Message, limit: Message) -> Bool {
+  message.bulletin <= limit.bulletin
+    and message.rises <= limit.rises
+    and not is_lower(limit.level, message.level)
+    and message.arrival >= limit.arrival
+}
+
 // The order of the levels, written out so that claims don't rest on the ranks.
 pub spec fn is_lower(level: Level, other: Level) -> Bool {
   (level is :minor and other is :moderate | :major) or (level is :moderate and other is :major)

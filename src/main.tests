@@ -451,6 +451,35 @@ test "a promise made before a rise doesn't satisfy it" with scenarios {
   })
 }
 
+test "a report back doesn't count for a sooner arrival than the neighbor was given" with scenarios {
+  with_server(() => {
+    scene = Scene()
+    (ned, a, b) = (scene.add_home("Ned", 101), scene.add_home("A", 90), scene.add_home("B", 95))
+
+    // A turns out to be 80 km upstream, where the water comes eight hours sooner than Ned was told.
+    expect scene.promise(ned, [a]).status() == 201
+    expect scene.olive.put("/households/{a}", details("A", 10)).status() == 200
+    expect scene.kept(ned, a).text_at("status") == "waiting"
+
+    // Ned is only given bulletin 2, which has the water three hours later than 1 and 3 do.
+    expect scene.revise("minor", sooner: -3h).status() == 200
+    expect scene.promise(ned, [b], bulletin: 2).status() == 201
+    expect scene.revise("minor").status() == 200
+    expect scene.kept(ned, b, bulletin: 1).text_at("status") == "waiting"
+  })
+}
+
+test "a report back doesn't count for a higher level than the neighbor was given" with scenarios {
+  with_server(() => {
+    scene = Scene()
+    (ned, home) = (scene.add_home("Ned", 101), scene.add_home("A", 90))
+    for level in ["major", "moderate"] { expect scene.revise(level).status() == 200 }
+    expect scene.promise(ned, [home], bulletin: 3).status() == 201
+    reply = scene.kept(ned, home, bulletin: 2)
+    expect reply.text_at("last_told.level") == "moderate" and reply.text_at("status") == "confirmed"
+  })
+}
+
 // ## Helpers
 
 fn set_helpers(by: TestClient, home: Str, helpers: List<Text>) -> Int {
