@@ -31,6 +31,11 @@ pub fn Forecast.arrival_at(self, km: Km) -> Moment? {
   // Every place from the first point to the last is affected, and no other.
   claim (result is not none) == (@arrivals[0].km <= km <= @arrivals[@arrivals.size - 1].km)
 
+  // The time comes from the points on either side of it.
+  claim if result is some(at) {
+    any i in 1..@arrivals.size { is_steady(@arrivals[i - 1], @arrivals[i], km, at) }
+  }
+
   if km < @arrivals[0].km { return none }
   for i in 1..@arrivals.size {
     if km <= @arrivals[i].km { return arrival_between(@arrivals[i - 1], @arrivals[i], km) }
@@ -39,9 +44,18 @@ pub fn Forecast.arrival_at(self, km: Km) -> Moment? {
   none
 }
 
+// Returns whether `km` is between the points, and `at` is as far between their times, rounded down
+// to a second.
+spec fn is_steady(upper: Point, lower: Point, km: Km, at: Moment) -> Bool {
+  (length, distance) = (lower.km.units - upper.km.units, km.units - upper.km.units)
+  (whole_time, time) = (lower.at.seconds() - upper.at.seconds(), at.seconds() - upper.at.seconds())
+  0 <= distance <= length and time * length <= whole_time * distance < (time + 1) * length
+}
+
 // Supposes that the water moves at a steady speed between two points. It's in whole seconds.
 fn arrival_between(upper: Point, lower: Point, km: Km) -> Moment {
   require upper.km <= km <= lower.km and upper.km < lower.km
+  claim is_steady(upper, lower, km, result)
 
   (start, end) = (upper.at.seconds(), lower.at.seconds())
   travel = ((end - start) * (km.units - upper.km.units)).floor_div(lower.km.units - upper.km.units)
@@ -57,6 +71,10 @@ pub fn Bulletin.first(take forecast: Forecast, now: Moment) -> Bulletin {
 }
 
 pub fn Bulletin.next(self, take forecast: Forecast, now: Moment) -> Bulletin {
+  claim result.number == @number + 1 and result.forecast == old forecast
+  claim result.rises
+    == @rises + if is_lower(@forecast.level, result.forecast.level) { 1 } else { 0 }
+
   rises = if forecast.level.rank > @forecast.level.rank { @rises + 1 } else { @rises }
   Bulletin { number: @number + 1, rises, forecast, issued_at: now }
 }
@@ -66,6 +84,11 @@ pub data Message { bulletin: Int, rises: Int, level: Level, arrival: Moment }
 
 // Returns none if the bulletin doesn't affect a household at `km`.
 pub fn Bulletin.message_at(self, km: Km) -> Message? {
+  claim result?.arrival == @forecast.arrival_at(km)
+  claim if result is some(message) {
+    message.bulletin == @number and message.rises == @rises and message.level == @forecast.level
+  }
+
   arrival = try @forecast.arrival_at(km)
   Message { bulletin: @number, rises: @rises, level: @forecast.level, arrival }
 }
@@ -78,6 +101,10 @@ const arrival_slack = 1h
 pub fn Message.still_covers(self, current: Message) -> Bool {
   claim if result { not is_lower(@level, current.level) }
   claim if self == current { result }
+  claim result
+    == (@rises == current.rises
+      and not is_lower(@level, current.level)
+      and current.arrival >= @arrival - 1h)
 
   @rises == current.rises
     and @level.rank >= current.level.rank
