@@ -69,6 +69,8 @@ pub fn Call.new() -> Call { Call {} }
 // ## Where a household stands
 
 pub fn Call.status(self, situation: Situation) -> Status {
+  claim result == @place_on_board(situation)
+
   // A household is confirmed only if it has been told of this level or a higher one.
   claim if result is :confirmed {
     @told is some(told) and not forecast.is_lower(told.message.level, situation.message.level)
@@ -100,6 +102,31 @@ pub fn Call.status(self, situation: Situation) -> Status {
   // Ringing a home again doesn't take it off the visit list.
   if @visit_reason(situation) is not none { return :visit }
   if purpose is not none or @has_live_promise(situation) { :in_progress } else { :waiting }
+}
+
+// README.md's table of the lists, row by row.
+spec fn Call.place_on_board(self, situation: Situation) -> Status {
+  if @told is some(told) and told.message.still_covers(situation.message) { return :confirmed }
+  if @is_claimed_for(:visit, situation.now) { return :in_progress }
+  if situation.message.arrival - situation.now <= 1h { return :visit }
+  if @is_promised(situation) { return :in_progress }
+  is_overdue = @promise is some(promise) and promise.due <= situation.now
+  if is_overdue or @dead_end is not none or not situation.has_phone or @misses >= 3 {
+    return :visit
+  }
+
+  if @is_claimed_for(:phone, situation.now) { :in_progress } else { :waiting }
+}
+
+pub spec fn Call.is_claimed_for(self, purpose: Purpose, now: Moment) -> Bool {
+  @hold is some(hold) and hold.purpose == purpose and now < hold.until
+}
+
+// Returns whether a neighbor has an up-to-date message to pass on, and time left to do it.
+pub spec fn Call.is_promised(self, situation: Situation) -> Bool {
+  @promise is some(promise)
+    and promise.message.still_covers(situation.message)
+    and situation.now < promise.due
 }
 
 fn Call.is_confirmed(self, situation: Situation) -> Bool {
@@ -155,7 +182,24 @@ pub type Refusal =
   | outdated_bulletin
   | no_such_promise
 
+pub spec fn Call.accepts(self, event: Event, by: Str, situation: Situation) -> Bool {
+  is_untold = @status(situation) is not :confirmed
+  match event {
+    :claimed(_) =>
+      is_untold and (@hold is not some(hold) or hold.volunteer == by or hold.until <= situation.now)
+    :released | :spoke(_) | :missed(_) => @hold is some(hold) and hold.volunteer == by
+    :taken_back | :rang_in(_) => true
+    :promised(_, message, _) =>
+      is_untold and not @is_promised(situation) and message.still_covers(situation.message)
+    :promise_kept(neighbor, said) => @promise is some(made)
+      and made.neighbor == neighbor
+      and said.bulletin <= made.message.bulletin
+    :promise_failed(neighbor) => @promise is some(made) and made.neighbor == neighbor
+  }
+}
+
 pub fn Call.apply(edit self, event: Event, by: Str, situation: Situation) {
+  claim succeeds == (old self).accepts(event, by, situation)
   claim if fails { self == old self }
 
   // Only a conversation tells a household, and it counts for just what was said. A neighbor's
@@ -170,12 +214,51 @@ pub fn Call.apply(edit self, event: Event, by: Str, situation: Situation) {
       and forecast.says_no_more(told.message, relayed)
       and forecast.says_no_more(told.message, made.message))
 
+  // A conversation is saved unless a newer one already has been, and so is a kept promise.
+  claim if succeeds and event is :spoke(said) | :rang_in(said) {
+    @told?.message == (old self).newer_of_told_and(said)
+  }
+
+  claim if succeeds and event is :promise_kept(_, said) and old @promise?.message == said {
+    @told?.message == (old self).newer_of_told_and(said)
+  }
+
+  claim if old @told is some(was) {
+    @told is some(told) and told.message.bulletin >= was.message.bulletin
+  }
+
   // A promise or a voicemail tells nobody.
   claim if event is :promised(_, _, _) | :missed(_) { @told == old @told }
 
   // A claim that's still running never passes to someone else.
   claim if old @hold is some(was) and situation.now < was.until and @hold is some(hold) {
     hold.volunteer == was.volunteer
+  }
+
+  // A claim or a promise is only ever made by asking for it, and lasts for just the time that's
+  // due.
+  claim if succeeds and event is :claimed(purpose) {
+    @hold is some(hold)
+      and hold.volunteer == by
+      and hold.purpose == purpose
+      and hold.until == situation.now + if purpose is :phone { 10m } else { 2h }
+  } else {
+    @hold is none or @hold == old @hold
+  }
+
+  claim if succeeds and event is :promised(neighbor, message, minutes) {
+    @promise == Promise { neighbor, message, due: situation.now + 1m * minutes }
+  } else {
+    @promise is none or @promise == old @promise
+  }
+
+  // Each miss counts, and after a dead end or a failed promise the home is never left just waiting.
+  claim if succeeds and event is :missed(miss) {
+    @misses == old @misses + 1 and @last_miss == (miss, situation.now)
+  }
+
+  claim if succeeds and event is :missed(:bad_number | :nobody_home) | :promise_failed(_) {
+    @status(situation) is not :waiting
   }
 
   // No claim or promise is given more than two hours.
@@ -216,6 +299,10 @@ pub fn Call.apply(edit self, event: Event, by: Str, situation: Situation) {
       @end_own_call(by)
     }
   }
+}
+
+spec fn Call.newer_of_told_and(self, said: Message) -> Message {
+  if @told is some(told) and told.message.bulletin > said.bulletin { told.message } else { said }
 }
 
 fn Call.take_hold(edit self, purpose: Purpose, by: Str, situation: Situation) {
