@@ -37,18 +37,21 @@ pub fn find_flood(state: State, id: Str, now: Moment) -> Flood {
   Flood { id, warning, now }
 }
 
+// Returns whether the entry has its own stored household and call, what the latest bulletin says to
+// that place, and the present time.
+pub spec fn Flood.is_current(self, state: State, entry: Entry) -> Bool {
+  Situation { message, has_phone, now } = entry.situation
+  state.households.row(entry.id) == entry.home
+    and entry.call == state.call_of(entry.id, @id)
+    and @warning.latest.says(entry.home.details.km, message)
+    and has_phone == (entry.home.details.phones.size > 0)
+    and now == @now
+}
+
 // Returns none unless there's such a household and the warning affects it.
 pub fn Flood.entry(self, state: State, id: Str) -> Entry? {
   claim (result is not none) == is_affected(state, @warning, id)
-  claim if result is some(entry) { entry.id == id }
-
-  // It's judged by its own call, against the latest level and the present time.
-  claim if result is some(entry) {
-    entry.call == (state.calls.row((id, @id)) else Call())
-      and entry.situation.message.level == @warning.latest.forecast.level
-      and entry.situation.now == @now
-      and entry.situation.has_phone == (entry.home.details.phones.size > 0)
-  }
+  claim if result is some(entry) { entry.id == id and @is_current(state, entry) }
 
   home = try state.households.get(id)
   if home.river != @warning.river { return none }
@@ -72,7 +75,7 @@ pub fn Flood.relying_on(self, state: State, helper: Str) -> List<Entry> {
   ids.filter_map(id => @entry(state, id)).filter(entry => entry.needs_a_neighbor())
 }
 
-spec fn is_affected(state: State, warning: Warning, id: Str) -> Bool {
+pub spec fn is_affected(state: State, warning: Warning, id: Str) -> Bool {
   points = warning.latest.forecast.arrivals
   state.households.row(id) is some(home)
     and home.river == warning.river
@@ -83,6 +86,8 @@ pub fn Flood.entries(self, state: State) -> List<Entry> {
   claim every id: Text {
     times_in(result, id) == if is_affected(state, @warning, id) { 1 } else { 0 }
   }
+
+  claim every entry in result { @is_current(state, entry) }
 
   ids = state.households.all_with_key(it => it.river, @warning.river).keys()
   var entries = List<Entry>()
@@ -121,17 +126,41 @@ pub fn Flood.board(self, state: State) -> Board {
     result.times_listed(id) == if is_affected(state, @warning, id) { 1 } else { 0 }
   }
 
+  // Each is as it's stored, and is in the list for its status.
+  claim every entry in result.confirmed { @belongs(state, entry, :confirmed) }
+  claim every entry in result.in_progress { @belongs(state, entry, :in_progress) }
+  claim every entry in result.waiting { @belongs(state, entry, :waiting) }
+  claim every entry in result.visit { @belongs(state, entry, :visit) }
+  claim result.is_in_order()
+
   var entries = @entries(state)
   entries.sort_by(entry => entry.arrival())
   share_out(entries)
 }
 
+spec fn Flood.belongs(self, state: State, entry: Entry, status: Status) -> Bool {
+  @is_current(state, entry) and entry.status() == status
+}
+
+spec fn Board.is_in_order(self) -> Bool {
+  is_by_arrival(@confirmed)
+    and is_by_arrival(@in_progress)
+    and is_by_arrival(@waiting)
+    and is_by_arrival(@visit)
+}
+
+spec fn is_by_arrival(entries: [Entry]) -> Bool {
+  every later in 0..entries.size {
+    every earlier in 0..later { entries[earlier].arrival() <= entries[later].arrival() }
+  }
+}
+
 fn share_out(take entries: List<Entry>) -> Board {
   claim every id: Text { result.times_listed(id) == times_in(old entries, id) }
-  claim every entry in result.confirmed { entry.status() is :confirmed }
-  claim every entry in result.in_progress { entry.status() is :in_progress }
-  claim every entry in result.waiting { entry.status() is :waiting }
-  claim every entry in result.visit { entry.status() is :visit }
+  claim result.confirmed == (old entries).filter(entry => entry.status() is :confirmed)
+  claim result.in_progress == (old entries).filter(entry => entry.status() is :in_progress)
+  claim result.waiting == (old entries).filter(entry => entry.status() is :waiting)
+  claim result.visit == (old entries).filter(entry => entry.status() is :visit)
 
   var board = Board {}
   for entry in take entries {

@@ -82,12 +82,17 @@ pub fn Bulletin.next(self, take forecast: Forecast, now: Moment) -> Bulletin {
 // What one bulletin has to say to one household.
 pub data Message { bulletin: Int, rises: Int, level: Level, arrival: Moment }
 
+pub spec fn Bulletin.says(self, km: Km, message: Message) -> Bool {
+  message.bulletin == @number
+    and message.rises == @rises
+    and message.level == @forecast.level
+    and @forecast.arrival_at(km) == message.arrival
+}
+
 // Returns none if the bulletin doesn't affect a household at `km`.
 pub fn Bulletin.message_at(self, km: Km) -> Message? {
-  claim result?.arrival == @forecast.arrival_at(km)
-  claim if result is some(message) {
-    message.bulletin == @number and message.rises == @rises and message.level == @forecast.level
-  }
+  claim (result is none) == (@forecast.arrival_at(km) is none)
+  claim if result is some(message) { @says(km, message) }
 
   arrival = try @forecast.arrival_at(km)
   Message { bulletin: @number, rises: @rises, level: @forecast.level, arrival }

@@ -72,6 +72,10 @@ pub State is store.Tables
 
 pub const database = saved_state.Database<State>.new()
 
+pub spec fn State.call_of(self, home: Str, warning: Str) -> Call {
+  @calls.row((home, warning)) else Call()
+}
+
 // Saves a warning that has a new bulletin.
 pub fn State.publish(edit self, id: Str, warning: Warning) {
   @bulletins.insert((id, warning.latest.number), warning.latest)

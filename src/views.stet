@@ -28,7 +28,17 @@ pub data Line is Json {
   last_miss: MissView?,
 }
 
+spec fn Line.shows(self, entry: Entry) -> Bool {
+  @id == entry.id and @status == entry.status() and @arrival == entry.arrival()
+}
+
+spec fn shows_each(lines: [Line], entries: [Entry]) -> Bool {
+  lines.size == entries.size and every i in 0..lines.size { lines[i].shows(entries[i]) }
+}
+
 pub fn line(entry: Entry) -> Line {
+  claim result.shows(entry)
+
   Entry { id, home, call, situation, helpers: _ } = entry
   status = entry.status()
   Line {
@@ -78,6 +88,13 @@ pub data BoardView is Json {
 }
 
 pub fn board_view(flood: Flood, lists: Board) -> BoardView {
+  claim shows_each(result.confirmed, lists.confirmed)
+    and shows_each(result.in_progress, lists.in_progress)
+    and shows_each(result.waiting, lists.waiting)
+    and shows_each(result.visit, lists.visit)
+  claim result.everyone_told
+    == (lists.in_progress.is_empty() and lists.waiting.is_empty() and lists.visit.is_empty())
+
   untold = lists.in_progress.size + lists.waiting.size + lists.visit.size
   BoardView {
     bulletin: flood.warning.latest.number,
@@ -160,6 +177,11 @@ data TurnView is Json { line: Flat<Line>, call_by: Moment }
 pub data QueueView is Json { queue: List<TurnView> }
 
 pub fn queue_view(turns: [Turn]) -> QueueView {
+  claim result.queue.size == turns.size
+  claim every i, turn in turns {
+    result.queue[i].line.value.shows(turn.entry) and result.queue[i].call_by == turn.call_by
+  }
+
   QueueView {
     queue: turns.map(turn => TurnView { line: Flat(line(turn.entry)), call_by: turn.call_by }),
   }
