@@ -301,6 +301,13 @@ pub fn Call.apply(edit self, event: Event, by: Str, situation: Situation) {
   }
 }
 
+// Returns the call as `apply` leaves it. This is for claims, which can't edit a value.
+pub fn Call.after(self, event: Event, by: Str, situation: Situation) -> Call {
+  var call = copy self
+  call.apply(event, by, situation) catch _ {}
+  call
+}
+
 spec fn Call.newer_of_told_and(self, said: Message) -> Message {
   if @told is some(told) and told.message.bulletin > said.bulletin { told.message } else { said }
 }

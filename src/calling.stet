@@ -113,22 +113,55 @@ fn report_attempt(
 ) -> Response {
   database.write(request, by.caller, (state, tx) => {
     flood = board.find_flood(state, id, tx.now)
-    event: Event = match attempt.outcome {
-      :spoke => :spoke(message_in(state, flood, home, attempt.bulletin))
-      :rang_in => :rang_in(message_in(state, flood, home, attempt.bulletin))
-      :no_answer => :missed(:no_answer)
-      :voicemail => :missed(:voicemail)
-      :bad_number => :missed(:bad_number)
-      :nobody_home => :missed(:nobody_home)
-    }
-
-    record(edit state, edit tx, flood, home, event, attempt.note)
+    save_attempt(edit state, edit tx, flood, home, attempt)
     show_result(state, flood, home)
   })
 }
 
+fn save_attempt(edit state: State, edit tx: Tx, flood: Flood, home: Str, attempt: Attempt) {
+  // Only a conversation tells anyone, and it counts for the bulletin that was read out.
+  claim state.calls.differs_only_at(old state.calls, (home, flood.id))
+  claim state.told(home, flood.id) == (old state).told(home, flood.id)
+    or (attempt.outcome is :spoke | :rang_in
+      and state.told(home, flood.id) is some(told)
+      and attempt.bulletin is some(number)
+      and state.has_said(flood.id, number, home, told.message))
+
+  // Whoever has the claim can report a conversation, and the present message then confirms.
+  claim if flood.entry(old state, home) is some(was)
+      and was.call.hold?.volunteer == old tx.user_id
+      and attempt.outcome is :spoke | :rang_in
+      and message_in(old state, flood, home, attempt.bulletin) returns said
+      and said == was.situation.message
+      and (was.call.told is not some(told) or told.message.bulletin <= said.bulletin) {
+    succeeds and state.call_of(home, flood.id).status(was.situation) is :confirmed
+  }
+
+  event: Event = match attempt.outcome {
+    :spoke => :spoke(message_in(state, flood, home, attempt.bulletin))
+    :rang_in => :rang_in(message_in(state, flood, home, attempt.bulletin))
+    :no_answer => :missed(:no_answer)
+    :voicemail => :missed(:voicemail)
+    :bad_number => :missed(:bad_number)
+    :nobody_home => :missed(:nobody_home)
+  }
+
+  record(edit state, edit tx, flood, home, event, attempt.note)
+}
+
 // Returns what the bulletin with this number said to the household.
 pub fn message_in(state: State, flood: Flood, home: Str, number: Int?) -> Message {
+  claim if succeeds {
+    number is some(given) and state.has_said(flood.id, given, home, result)
+  }
+
+  claim succeeds
+    == (board.is_affected(state, flood.warning, home)
+      and number is some(given)
+      and state.bulletins.row((flood.id, given)) is some(bulletin)
+      and state.households.row(home) is some(stored)
+      and bulletin.forecast.arrival_at(stored.details.km) is not none)
+
   entry = error.found(flood.entry(state, home))
   given = error.check_field("bulletin", number, "is needed, to say what they were told")
   bulletin =
@@ -149,6 +182,19 @@ pub fn record(
   event: Event,
   note: Note = "",
 ) {
+  // It's judged by the stored call as it stands, and saves what `Call.apply` makes of that.
+  claim succeeds
+    == (flood.entry(old state, home) is some(was)
+      and was.call.accepts(event, old tx.user_id, was.situation))
+  claim if succeeds and flood.entry(old state, home) is some(was) {
+    state.calls.row((home, flood.id)) == was.call.after(event, old tx.user_id, was.situation)
+  }
+
+  // Nothing else changes, apart from the history.
+  claim state.calls.differs_only_at(old state.calls, (home, flood.id))
+  claim identical(state, State { ..old state, calls: state.calls, history: state.history })
+  claim if fails { identical(state, old state) }
+
   var entry = error.found(flood.entry(state, home))
   entry.call.apply(event, tx.user_id, entry.situation) catch refusal { fail refused(refusal) }
   state.calls.put((home, flood.id), entry.call)

@@ -2,11 +2,13 @@
 import error
 import json { Json }
 import server/http { Request, Response }
+import server/saved_state { Tx }
 import server/verbs { Verbs }
 import ./access { Volunteer }
 import ./board { Flood }
 import ./call { Event, Minutes }
 import ./calling { message_in, record, show_result }
+import ./forecast
 import ./household { Note }
 import ./state { database, State }
 import ./views { Line }
@@ -32,17 +34,39 @@ data Promised is Json { households: List<Line> }
 fn promise(by: Volunteer, request: Request, id: Str, new: NewPromise) -> Response {
   database.write(request, by.caller, (state, tx) => {
     flood = board.find_flood(state, id, tx.now)
-    check_neighbor(state, flood, new.neighbor)
-    var lines = List<Line>()
-    for home in new.households {
-      message = message_in(state, flood, home, new.bulletin)
-      event = Event.promised(new.neighbor, message, new.minutes)
-      record(edit state, edit tx, flood, home, event, new.note)
-      lines.push(views.line(flood.entry(state, home) else panic("it has just been recorded")))
-    }
+    save_promise(edit state, edit tx, flood, new)
+    lines = new.households.map(home => {
+      views.line(flood.entry(state, home) else panic("it has just been recorded"))
+    })
 
     http.json_of(201, Promised { households: lines })
   })
+}
+
+fn save_promise(edit state: State, edit tx: Tx, flood: Flood, new: NewPromise) {
+  // A promise tells nobody.
+  claim every home: Text, warning: Text {
+    state.told(home, warning) == (old state).told(home, warning)
+  }
+
+  // Each household's promise holds what that bulletin says to it, and is timed from now.
+  claim if succeeds {
+    every home in new.households { has_promise(state, flood, home, new) }
+  }
+
+  check_neighbor(state, flood, new.neighbor)
+  for home in new.households {
+    message = message_in(state, flood, home, new.bulletin)
+    event = Event.promised(new.neighbor, message, new.minutes)
+    record(edit state, edit tx, flood, home, event, new.note)
+  }
+}
+
+spec fn has_promise(state: State, flood: Flood, home: Str, new: NewPromise) -> Bool {
+  state.call_of(home, flood.id).promise is some(made)
+    and made.neighbor == new.neighbor
+    and state.has_said(flood.id, new.bulletin, home, made.message)
+    and made.due == flood.now + 1m * new.minutes
 }
 
 // A neighbor who's affected has to be confirmed first, so two untold homes can't stand in for each
@@ -62,10 +86,24 @@ data Failed is Json { neighbor: Text, note: Note = "" }
 fn report_kept(by: Volunteer, request: Request, id: Str, home: Str, kept: Kept) -> Response {
   database.write(request, by.caller, (state, tx) => {
     flood = board.find_flood(state, id, tx.now)
-    said = message_in(state, flood, home, kept.bulletin)
-    record(edit state, edit tx, flood, home, :promise_kept(kept.neighbor, said), kept.note)
+    save_kept(edit state, edit tx, flood, home, kept)
     show_result(state, flood, home)
   })
+}
+
+fn save_kept(edit state: State, edit tx: Tx, flood: Flood, home: Str, kept: Kept) {
+  // It needs that neighbor's promise, and counts for no more than they were told.
+  claim state.calls.differs_only_at(old state.calls, (home, flood.id))
+  claim state.told(home, flood.id) == (old state).told(home, flood.id)
+    or (state.told(home, flood.id) is some(told)
+      and (old state).call_of(home, flood.id).promise is some(made)
+      and made.neighbor == kept.neighbor
+      and forecast.says_no_more(told.message, made.message)
+      and message_in(old state, flood, home, kept.bulletin) returns named
+      and forecast.says_no_more(told.message, named))
+
+  said = message_in(state, flood, home, kept.bulletin)
+  record(edit state, edit tx, flood, home, :promise_kept(kept.neighbor, said), kept.note)
 }
 
 fn report_failed(by: Volunteer, request: Request, id: Str, home: Str, failed: Failed) -> Response {

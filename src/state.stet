@@ -2,8 +2,8 @@
 import server/saved_state { Tx }
 import server/store
 import ./access
-import ./call { Call, Event }
-import ./forecast { Bulletin, Km }
+import ./call { Call, Event, Told }
+import ./forecast { Bulletin, Km, Message }
 import ./household { Household, Name, Note }
 
 pub data River { name: Name, length_km: Km }
@@ -74,6 +74,15 @@ pub const database = saved_state.Database<State>.new()
 
 pub spec fn State.call_of(self, home: Str, warning: Str) -> Call {
   @calls.row((home, warning)) else Call()
+}
+
+pub spec fn State.told(self, home: Str, warning: Str) -> Told? { @call_of(home, warning).told }
+
+// Returns whether `message` is what that bulletin of the warning says to the household.
+pub spec fn State.has_said(self, warning: Str, number: Int, home: Str, message: Message) -> Bool {
+  @bulletins.row((warning, number)) is some(bulletin)
+    and @households.row(home) is some(stored)
+    and bulletin.says(stored.details.km, message)
 }
 
 // Saves a warning that has a new bulletin.
