@@ -4,20 +4,42 @@ import ./call { Call, Situation, Status }
 import ./household { Household }
 import ./state { State, Warning }
 
-// An affected household, as it stands at one moment. `helpers` are the neighbors who can be rung
-// and asked to tell it.
-pub data Entry { id: Text, home: Household, call: Call, situation: Situation, helpers: List<Text> }
+// An affected household, as it stands at one moment. `helpers_to_ring` are those of its helpers
+// that have a phone.
+pub data Entry {
+  id: Text,
+  home: Household,
+  call: Call,
+  situation: Situation,
+  helpers_to_ring: List<Text>,
+}
 
 pub fn Entry.status(self) -> Status { @call.status(@situation) }
 pub fn Entry.arrival(self) -> Moment { @situation.message.arrival }
 
 // Returns whether phoning hasn't been enough, and nobody is taking the word there yet.
 pub fn Entry.needs_a_neighbor(self) -> Bool {
+  claim result == @is_unreached()
+
   (not @situation.has_phone or @call.misses > 0 or @call.promise is not none)
     and @status() is not :confirmed
     and not @call.has_live_promise(@situation)
     and @call.live_hold(@situation.now)?.purpose != :visit
 }
+
+pub spec fn Entry.is_unreached(self) -> Bool {
+  if @status() is :confirmed { return false }
+  if @call.is_promised(@situation) or @call.is_claimed_for(:visit, @situation.now) { return false }
+  not @situation.has_phone or @call.misses >= 1 or @call.promise is not none
+}
+
+// A neighbor who has made a promise is a helper too, even if no officer has listed them.
+pub spec fn Entry.has_helper(self, id: Str) -> Bool {
+  @home.helpers.has(id) or (@call.promise is some(promise) and promise.neighbor == id)
+}
+
+// The queue and the cards each find these in their own way, and both are held to this.
+pub spec fn Entry.relies_on(self, helper: Str) -> Bool { @is_unreached() and @has_helper(helper) }
 
 pub fn Entry.is_being_rung_by(self, volunteer: Str) -> Bool {
   hold = @call.live_hold(@situation.now) else return false
@@ -52,17 +74,24 @@ pub spec fn Flood.is_current(self, state: State, entry: Entry) -> Bool {
 pub fn Flood.entry(self, state: State, id: Str) -> Entry? {
   claim (result is not none) == is_affected(state, @warning, id)
   claim if result is some(entry) { entry.id == id and @is_current(state, entry) }
+  claim if result is some(entry) {
+    every helper: Text {
+      entry.helpers_to_ring.has(helper)
+        == (entry.has_helper(helper)
+          and state.households.row(helper) is some(theirs)
+          and theirs.details.phones.size > 0)
+    }
+  }
 
   home = try state.households.get(id)
   if home.river != @warning.river { return none }
   message = try @warning.latest.message_at(home.details.km)
   situation = Situation { message, has_phone: home.has_phone(), now: @now }
   call = state.calls.get((id, @id)) else Call()
-  Entry { id, home, call, situation, helpers: helpers_of(state, home, call) }
+  Entry { id, home, call, situation, helpers_to_ring: helpers_to_ring(state, home, call) }
 }
 
-// A neighbor who has made a promise is a helper too, even if no officer has listed them.
-fn helpers_of(state: State, home: Household, call: Call) -> List<Text> {
+fn helpers_to_ring(state: State, home: Household, call: Call) -> List<Text> {
   var ids: List<Text> = copy home.helpers
   if call.promise is some(promise) { ids.push_unique(promise.neighbor) }
   ids.filter(id => state.households.read(id, helper => helper.has_phone()) == true)
@@ -70,9 +99,52 @@ fn helpers_of(state: State, home: Household, call: Call) -> List<Text> {
 
 // Returns the households that need a neighbor, and that this one could tell.
 pub fn Flood.relying_on(self, state: State, helper: Str) -> List<Entry> {
+  claim every entry in result { @entry(state, entry.id) == entry and entry.relies_on(helper) }
+  claim every id: Text {
+    if @entry(state, id) is some(entry) and entry.relies_on(helper) { result.has(entry) }
+  }
+
+  @helped_by(state, helper)
+    .filter_map(id => @entry(state, id))
+    .filter(entry => entry.needs_a_neighbor())
+}
+
+// Returns the ids of the households that list this helper, or have a promise from them.
+fn Flood.helped_by(self, state: State, helper: Str) -> Set<Text> {
+  claim every id: Text {
+    result.has(id) == (lists(state, id, helper) or @has_promised(state, helper, id))
+  }
+
   var ids = Set.of(state.households.all_with_key(it => it.helper, helper).keys())
-  for (id, _) in state.calls.all_with_key(it => it.promiser, (helper, @id)).keys() { ids.add(id) }
-  ids.filter_map(id => @entry(state, id)).filter(entry => entry.needs_a_neighbor())
+  prove every id: Text { ids.has(id) == lists(state, id, helper) }
+  promised = state.calls.all_with_key(it => it.promiser, (helper, @id)).keys()
+  prove every key in promised { key.1 == @id and @has_promised(state, helper, key.0) }
+  prove every id: Text {
+    if @has_promised(state, helper, id) { promised.has((id, @id)) }
+  }
+
+  for done, (id, _) in promised {
+    invariant every other: Text {
+      if lists(state, other, helper) { ids.has(other) }
+    }
+
+    invariant every key in promised[..done] { ids.has(key.0) }
+    invariant every other in ids {
+      lists(state, other, helper) or @has_promised(state, helper, other)
+    }
+
+    ids.add(id)
+  }
+
+  ids
+}
+
+spec fn lists(state: State, id: Str, helper: Str) -> Bool {
+  state.households.row(id) is some(home) and home.helpers.has(helper)
+}
+
+spec fn Flood.has_promised(self, state: State, helper: Str, id: Str) -> Bool {
+  state.call_of(id, @id).promise is some(promise) and promise.neighbor == helper
 }
 
 pub spec fn is_affected(state: State, warning: Warning, id: Str) -> Bool {
@@ -87,7 +159,13 @@ pub fn Flood.entries(self, state: State) -> List<Entry> {
     times_in(result, id) == if is_affected(state, @warning, id) { 1 } else { 0 }
   }
 
-  claim every entry in result { @is_current(state, entry) }
+  claim every entry in result {
+    @is_current(state, entry) and @entry(state, entry.id) == entry
+  }
+
+  claim every id: Text {
+    if @entry(state, id) is some(entry) { result.has(entry) }
+  }
 
   ids = state.households.all_with_key(it => it.river, @warning.river).keys()
   var entries = List<Entry>()

@@ -522,6 +522,22 @@ test "a home with no phone is chased through a helper, for as long as it has one
   })
 }
 
+test "a helper with no phone moves up the queue for those on its card" with scenarios {
+  with_server(() => {
+    scene = Scene()
+    (a, b) = (scene.add_home("A", 20, has_phone: false), scene.add_home("B", 50, has_phone: false))
+    outside = scene.add_home("Outside", 101)
+    _ = scene.add_home("Other", 30)
+
+    // Outside can be rung and asked to tell B, who can then tell A.
+    expect set_helpers(scene.olive, b, [outside]) == 200
+    expect scene.queue() == "Other B"
+    expect set_helpers(scene.olive, a, [b]) == 200
+    expect names_in(scene.vic.get(scene.path(b)), "can_tell") == "A"
+    expect scene.queue() == "B Other"
+  })
+}
+
 test "after a rise, a neighbor who had promised is rung early and asked again" with scenarios {
   with_server(() => {
     scene = Scene()

@@ -1,5 +1,6 @@
 // Who to ring next.
-import ./board { Entry }
+import ./board { Entry, Flood }
+import ./state { State }
 
 // How long to leave a household after a failed attempt.
 const retry_wait = 10m
@@ -29,10 +30,20 @@ pub fn turns(entries: [Entry]) -> List<Turn> {
   claim every turn in result {
     turn.call_by <= turn.entry.arrival()
       and every other in entries {
-        if relies_on(other, turn.entry.id) { turn.call_by <= other.arrival() - 30m }
+        if other.relies_on(turn.entry.id) { turn.call_by <= other.arrival() - 30m }
       }
       and (turn.call_by == turn.entry.arrival()
-        or any other in entries { relies_on(other, turn.entry.id) })
+        or any other in entries { other.relies_on(turn.entry.id) })
+  }
+
+  // It's no more urgent than that, so nobody is passed without a reason.
+  claim every turn in result {
+    if any other in entries { other.relies_on(turn.entry.id) } {
+      turn.call_by <= turn.entry.arrival() - 30m and any other in entries {
+        other.relies_on(turn.entry.id)
+          and turn.call_by == min(turn.entry.arrival(), other.arrival()) - 30m
+      }
+    }
   }
 
   // Nobody with tries left is behind someone whose call is less urgent.
@@ -51,8 +62,10 @@ pub fn turns(entries: [Entry]) -> List<Turn> {
   due
 }
 
-spec fn relies_on(entry: Entry, helper: Str) -> Bool {
-  entry.needs_a_neighbor() and entry.helpers.has(helper)
+// The homes that move a helper up the queue are just those that its card says it can tell.
+pub proof fn queue_and_cards_agree(flood: Flood, state: State, helper: Text, other: Entry) {
+  claim flood.relying_on(state, helper).has(other)
+    == (flood.entries(state).has(other) and other.relies_on(helper))
 }
 
 spec fn is_left_alone(entry: Entry) -> Bool {
@@ -75,7 +88,7 @@ fn is_ready(entry: Entry) -> Bool {
 // A home with no phone is chased through a helper. One who's still untold will be asked about it
 // during their own call.
 fn has_someone_to_ring(entry: Entry, untold: Set<Text>) -> Bool {
-  entry.situation.has_phone or entry.helpers.any(helper => not untold.has(helper))
+  entry.situation.has_phone or entry.helpers_to_ring.any(helper => not untold.has(helper))
 }
 
 // Returns, for each helper, when the water reaches the first of the homes that need them.
@@ -84,7 +97,11 @@ fn earliest_needs(entries: [Entry]) -> Map<Text, Moment> {
 
   var needs = Map<Text, Moment>()
   for entry in entries {
-    if entry.needs_a_neighbor() { add_need(edit needs, entry.helpers, entry.arrival()) }
+    if not entry.needs_a_neighbor() { continue }
+    add_need(edit needs, entry.home.helpers, entry.arrival())
+    if entry.call.promise is some(promise) {
+      add_need(edit needs, [promise.neighbor], entry.arrival())
+    }
   }
 
   needs
@@ -92,8 +109,10 @@ fn earliest_needs(entries: [Entry]) -> Map<Text, Moment> {
 
 spec fn is_soon_enough(need: Moment?, entries: [Entry], helper: Str) -> Bool {
   (every entry in entries {
-    if relies_on(entry, helper) { need is some(at) and at <= entry.arrival() }
-  }) and (need is none or any entry in entries { relies_on(entry, helper) })
+    if entry.relies_on(helper) { need is some(at) and at <= entry.arrival() }
+  })
+    and (need is not some(at)
+      or any entry in entries { entry.relies_on(helper) and entry.arrival() == at })
 }
 
 fn add_need(edit needs: Map<Text, Moment>, helpers: [Text], arrival: Moment) {

@@ -18,6 +18,7 @@ pub HouseholdIndexes is store.Indexes<Text, Household> {
   fn add_keys(edit self, _id: Text, home: Household) {
     claim every key: Text {
       @river.has(key) == ((old @river).has(key) or key == home.river)
+        and @helper.has(key) == ((old @helper).has(key) or home.helpers.has(key))
     }
 
     @river.add(home.river)

@@ -39,7 +39,7 @@ spec fn shows_each(lines: [Line], entries: [Entry]) -> Bool {
 pub fn line(entry: Entry) -> Line {
   claim result.shows(entry)
 
-  Entry { id, home, call, situation, helpers: _ } = entry
+  Entry { id, home, call, situation, helpers_to_ring: _ } = entry
   status = entry.status()
   Line {
     id,
@@ -125,6 +125,13 @@ pub data Card is Json {
 }
 
 pub fn card(state: State, flood: Flood, entry: Entry) -> Card {
+  claim result.line.value.shows(entry)
+    and shows_each(result.can_tell, flood.relying_on(state, entry.id))
+
+  // The bulletin's number is the one for the level and the arrival that are read out.
+  claim result.bulletin == entry.situation.message.bulletin
+    and result.level == entry.situation.message.level
+
   Card {
     line: Flat(line(entry)),
     notes: entry.home.details.notes,
@@ -132,7 +139,7 @@ pub fn card(state: State, flood: Flood, entry: Entry) -> Card {
     level: entry.situation.message.level,
     advice: flood.warning.latest.forecast.advice,
     can_tell: flood.relying_on(state, entry.id).map(line),
-    helpers: entry.helpers.map(id => {
+    helpers: entry.helpers_to_ring.map(id => {
       home = state.households.get(id) else panic("an entry only lists helpers that exist")
       status = flood.entry(state, id).map(helper => helper.status())
       HelperView { id, name: home.details.name, phones: home.phones(), status }
