@@ -42,6 +42,11 @@ pub spec fn Entry.has_helper(self, id: Str) -> Bool {
 pub spec fn Entry.relies_on(self, helper: Str) -> Bool { @is_unreached() and @has_helper(helper) }
 
 pub fn Entry.is_being_rung_by(self, volunteer: Str) -> Bool {
+  claim result
+    == (@call.is_claimed_for(:phone, @situation.now)
+      and @call.hold?.volunteer == volunteer
+      and @status() is not :confirmed)
+
   hold = @call.live_hold(@situation.now) else return false
   hold.volunteer == volunteer and hold.purpose is :phone and @status() is not :confirmed
 }

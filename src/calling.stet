@@ -63,20 +63,39 @@ fn show_history(by: Volunteer, request: Request, id: Str, home: Str, cursor: Cur
 
 // ## Claims and attempts
 
-// A volunteer who's already ringing someone gets them again, so a lost reply doesn't skip anyone.
 fn claim_next(by: Volunteer, request: Request, id: Str) -> Response {
   database.write(request, by.caller, (state, tx) => {
     flood = board.find_flood(state, id, tx.now)
-    entries = flood.entries(state)
-    if entries.first_where(entry => entry.is_being_rung_by(tx.user_id)) is some(held) {
-      return show_result(state, flood, held.id)
-    }
-
-    turns = queue.turns(entries)
-    first = turns.first() else return http.empty(204)
-    record(edit state, edit tx, flood, first.entry.id, :claimed(:phone))
-    show_result(state, flood, first.entry.id)
+    home = hand_out_next(edit state, edit tx, flood) else return http.empty(204)
+    show_result(state, flood, home)
   })
+}
+
+// Returns the household to ring. A volunteer who's already ringing someone gets them again, so a
+// lost reply doesn't skip anyone.
+fn hand_out_next(edit state: State, edit tx: Tx, flood: Flood) -> Text? {
+  claim succeeds
+  claim if succeeds
+      and not flood.entries(old state).any(entry => entry.is_being_rung_by(old tx.user_id)) {
+    result == queue.turns(flood.entries(old state)).first()?.entry.id
+  }
+
+  claim if succeeds and result is some(home) {
+    state.call_of(home, flood.id).hold is some(hold)
+      and hold.volunteer == old tx.user_id
+      and hold.purpose is :phone
+      and (flood.now < hold.until or hold.until == flood.now + 10m)
+  }
+
+  entries = flood.entries(state)
+  if entries.first_where(entry => entry.is_being_rung_by(tx.user_id)) is some(held) {
+    return held.id
+  }
+
+  turns = queue.turns(entries)
+  first = try turns.first()
+  record(edit state, edit tx, flood, first.entry.id, :claimed(:phone))
+  first.entry.id
 }
 
 data NewClaim is Json { purpose: Purpose }

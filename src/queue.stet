@@ -19,6 +19,13 @@ pub fn turns(entries: [Entry]) -> List<Turn> {
     if is_left_alone(entry) { result.any(turn => turn.entry.id == entry.id) }
   }
 
+  // It has just the households that README.md describes.
+  claim every entry in entries {
+    if is_due(entry, entries) { result.any(turn => turn.entry == entry) }
+  }
+
+  claim every turn in result { entries.has(turn.entry) and is_due(turn.entry, entries) }
+
   // Nobody is handed a household that has been told, or that another volunteer has.
   claim every turn in result {
     turn.entry.status() is not :confirmed
@@ -54,7 +61,7 @@ pub fn turns(entries: [Entry]) -> List<Turn> {
   }
 
   needs = earliest_needs(entries)
-  untold = Set.of(entries.filter(entry => entry.status() is not :confirmed).map(entry => entry.id))
+  untold = untold_ids(entries)
   var due = entries
     .filter(entry => is_ready(entry) and has_someone_to_ring(entry, untold))
     .map(entry => Turn { entry, call_by: call_by(entry.arrival(), needs.get(entry.id)) })
@@ -66,6 +73,20 @@ pub fn turns(entries: [Entry]) -> List<Turn> {
 pub proof fn queue_and_cards_agree(flood: Flood, state: State, helper: Text, other: Entry) {
   claim flood.relying_on(state, helper).has(other)
     == (flood.entries(state).has(other) and other.relies_on(helper))
+}
+
+spec fn is_due(entry: Entry, entries: [Entry]) -> Bool {
+  now = entry.situation.now
+  has_free_helper = any helper in entry.helpers_to_ring { not is_untold(entries, helper) }
+
+  entry.status() is :waiting | :visit
+    and (entry.call.hold is not some(hold) or hold.until <= now)
+    and (entry.call.last_miss is not some((_, at)) or now - at >= 10m)
+    and (entry.situation.has_phone or has_free_helper)
+}
+
+spec fn is_untold(entries: [Entry], id: Str) -> Bool {
+  any entry in entries { entry.id == id and entry.status() is not :confirmed }
 }
 
 spec fn is_left_alone(entry: Entry) -> Bool {
@@ -83,6 +104,12 @@ fn is_ready(entry: Entry) -> Bool {
   entry.status() is :waiting | :visit
     and entry.call.live_hold(now) is none
     and (entry.call.last_miss is not some((_, at)) or now - at >= retry_wait)
+}
+
+fn untold_ids(entries: [Entry]) -> Set<Text> {
+  claim every id: Text { result.has(id) == is_untold(entries, id) }
+
+  Set.of(entries.filter(entry => entry.status() is not :confirmed).map(entry => entry.id))
 }
 
 // A home with no phone is chased through a helper. One who's still untold will be asked about it
