@@ -5,7 +5,7 @@ import json { Json }
 import server/http { Created, Reply, Request, Response, SignedIn }
 import server/verbs { Verbs }
 import ./access { Officer }
-import ./board { Entry }
+import ./board { Entry, Flood }
 import ./forecast { Bulletin, Forecast }
 import ./paging { Cursor }
 import ./state { database, Ending, State, Warning }
@@ -86,12 +86,36 @@ fn revise(
   database.write(request, officer, (state, tx) => {
     flood = board.find_flood(state, id, tx.now)
     check_stretch(state, flood.warning.river, forecast)
-    latest = flood.warning.latest.next(forecast, tx.now)
-    check_abandoning(flood.entries(state).count(entry => is_left_behind(entry, latest)), override)
-    warning = Warning { ..flood.warning, latest }
+    warning = revised(state, flood, forecast, override)
     state.publish(id, warning)
     http.json_of(200, view(id, warning))
   })
+}
+
+fn revised(state: State, flood: Flood, forecast: Forecast, override: Override) -> Warning {
+  claim if succeeds {
+    result == Warning { ..flood.warning, latest: flood.warning.latest.next(forecast, flood.now) }
+  }
+
+  // It's refused just when it would drop an untold household without the officer's say.
+  claim succeeds
+    == (override.abandon_untold or every entry in flood.entries(state) {
+      entry.status() is :confirmed or forecast.arrival_at(entry.home.details.km) is not none
+    })
+
+  claim if succeeds and not override.abandon_untold {
+    every id: Text {
+      if is_untold(state, flood, id) { board.is_affected(state, result, id) }
+    }
+  }
+
+  latest = flood.warning.latest.next(forecast, flood.now)
+  check_abandoning(flood.entries(state).count(entry => is_left_behind(entry, latest)), override)
+  Warning { ..flood.warning, latest }
+}
+
+spec fn is_untold(state: State, flood: Flood, id: Str) -> Bool {
+  flood.entry(state, id) is some(entry) and entry.status() is not :confirmed
 }
 
 // Returns whether the new bulletin's stretch leaves out a household that's still untold.
@@ -102,13 +126,25 @@ fn is_left_behind(entry: Entry, bulletin: Bulletin) -> Bool {
 fn end(officer: Officer, request: Request, id: Str, override: Override) -> Response {
   database.write(request, officer, (state, tx) => {
     flood = board.find_flood(state, id, tx.now)
-    untold = flood.entries(state).filter(entry => entry.status() is not :confirmed)
-    check_abandoning(untold.size, override)
-    ending = Ending { by: tx.user_id, at: tx.now, untold: untold.map(entry => entry.id) }
+    ending = Ending { by: tx.user_id, at: tx.now, untold: left_untold(state, flood, override) }
     warning = Warning { ..flood.warning, ending }
     state.warnings.put(id, warning)
     http.json_of(200, officer_view(id, warning))
   })
+}
+
+// Returns who would be left untold by ending the warning now, and fails unless that's allowed.
+fn left_untold(state: State, flood: Flood, override: Override) -> List<Text> {
+  claim succeeds
+    == (override.abandon_untold
+      or every entry in flood.entries(state) { entry.status() is :confirmed })
+  claim if succeeds {
+    every id: Text { result.has(id) == is_untold(state, flood, id) }
+  }
+
+  untold = flood.entries(state).filter(entry => entry.status() is not :confirmed)
+  check_abandoning(untold.size, override)
+  untold.map(entry => entry.id)
 }
 
 // Officers also see who was left untold at the end.
