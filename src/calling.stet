@@ -213,6 +213,7 @@ pub fn record(
   claim state.calls.differs_only_at(old state.calls, (home, flood.id))
   claim identical(state, State { ..old state, calls: state.calls, history: state.history })
   claim if fails { identical(state, old state) }
+  claim state.has_history_since(old state)
 
   var entry = error.found(flood.entry(state, home))
   entry.call.apply(event, tx.user_id, entry.situation) catch refusal { fail refused(refusal) }

@@ -54,8 +54,12 @@ fn save_promise(edit state: State, edit tx: Tx, flood: Flood, new: NewPromise) {
     every home in new.households { has_promise(state, flood, home, new) }
   }
 
+  claim state.has_history_since(old state)
+
   check_neighbor(state, flood, new.neighbor)
   for home in new.households {
+    invariant state.has_history_since(old state)
+
     message = message_in(state, flood, home, new.bulletin)
     event = Event.promised(new.neighbor, message, new.minutes)
     record(edit state, edit tx, flood, home, event, new.note)

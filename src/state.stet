@@ -86,6 +86,15 @@ pub spec fn State.has_said(self, warning: Str, number: Int, home: Str, message: 
     and bulletin.says(stored.details.km, message)
 }
 
+// Returns whether every call that has changed has more history, and none has less.
+pub spec fn State.has_history_since(self, before: State) -> Bool {
+  every home: Text, warning: Text {
+    was = before.history.count_in(:under((home, warning)))
+    now = @history.count_in(:under((home, warning)))
+    now > was or (now == was and @calls.row((home, warning)) == before.calls.row((home, warning)))
+  }
+}
+
 // Saves a warning that has a new bulletin.
 pub fn State.publish(edit self, id: Str, warning: Warning) {
   @bulletins.insert((id, warning.latest.number), warning.latest)
@@ -100,6 +109,10 @@ pub fn State.remove_household(edit self, id: Str) {
 
 // Deletes the households of a member who has left. The library calls it as that member.
 pub fn State.remove_member(edit self, edit tx: Tx, _member_id: Str) {
+  claim every key: (Text, Text) {
+    @calls.row(key) is none or @calls.row(key) == (old @calls).row(key)
+  }
+
   for id in @households.all_with_key(it => it.resident, tx.user_id).keys() { @remove_household(id) }
 }
 
@@ -120,10 +133,14 @@ pub State is saved_state.Stored {
     tx.guard_rule("only a duty officer changes a warning", warnings_by_officers)
 
     endings_are_final = warnings.all_old_rows(before.warnings, warning => warning.ending is none)
-    tx.guard_rule("a warning never changes once it has ended", endings_are_final)
+    kept_endings_are_final =
+      tx.keeps_rule("a warning never changes once it has ended", endings_are_final)
+    proved require kept_endings_are_final
 
     bulletins_are_fixed = bulletins.all_old_rows(before.bulletins, _ => false)
-    tx.guard_rule("a bulletin never changes once it's issued", bulletins_are_fixed)
+    kept_bulletins_are_fixed =
+      tx.keeps_rule("a bulletin never changes once it's issued", bulletins_are_fixed)
+    proved require kept_bulletins_are_fixed
 
     own_households = households.all_changes(before.households, (_, old_home, new_home) => {
       (old_home is not some(was) or access.may_manage(tx.user_id, tx.role, was))
@@ -145,13 +162,16 @@ pub State is saved_state.Stored {
       call is none or history.count_under(key) > before.history.count_under(key)
     })
 
-    tx.guard_rule("each change to a call is in its history", is_recorded)
+    kept_is_recorded = tx.keeps_rule("each change to a call is in its history", is_recorded)
+    proved require kept_is_recorded
 
     history_is_fixed = history.all_changes(before.history, ((home, _, _), old_report, _) => {
       old_report is none or not households.has(home)
     })
 
-    tx.guard_rule("a household's history is only added to", history_is_fixed)
+    kept_history_is_fixed =
+      tx.keeps_rule("a household's history is only added to", history_is_fixed)
+    proved require kept_history_is_fixed
 
     // An honest request can reach these two limits, so they have messages.
     resident_has_room = households.all_new_values(

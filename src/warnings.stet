@@ -59,6 +59,7 @@ fn issue(officer: Officer, request: Request, id: Str, forecast: Forecast) -> Res
 
     warning = Warning { river: id, latest: Bulletin.first(forecast, tx.now) }
     warning_id = tx.new_id()
+    if state.warnings.has(warning_id) { panic("a new id is never in use") }
     state.publish(warning_id, warning)
     Created(view(warning_id, warning)).respond()
   })
