@@ -116,6 +116,23 @@ pub fn State.remove_member(edit self, edit tx: Tx, _member_id: Str) {
   for id in @households.all_with_key(it => it.resident, tx.user_id).keys() { @remove_household(id) }
 }
 
+fn may_follow(was: Warning, warning: Warning) -> Bool {
+  (last, next) = (was.latest, warning.latest)
+  is_rise = next.forecast.level.rank > last.forecast.level.rank
+  warning.river == was.river
+    and (next == last
+      or (next.number == last.number + 1
+        and next.rises == last.rises + if is_rise { 1 } else { 0 }))
+}
+
+fn has_new_conversation(before: State, after: State, home: Str, warning: Str) -> Bool {
+  not after.history.all_changes(before.history, (key, _, report) => {
+    key.0 != home
+      or key.1 != warning
+      or report?.event is not some(:spoke(_) | :rang_in(_) | :promise_kept(_, _))
+  })
+}
+
 pub State is saved_state.Stored {
   keeps_members = true
 
@@ -142,6 +159,17 @@ pub State is saved_state.Stored {
       tx.keeps_rule("a bulletin never changes once it's issued", bulletins_are_fixed)
     proved require kept_bulletins_are_fixed
 
+    bulletins_follow = warnings.all_changes(before.warnings, (id, old_warning, new_warning) => {
+      warning = new_warning else return true
+      is_kept = old_warning?.latest == warning.latest
+        or bulletins.get((id, warning.latest.number)) == warning.latest
+      is_kept and (old_warning is not some(was) or may_follow(was, warning))
+    })
+
+    kept_bulletins_follow =
+      tx.keeps_rule("a warning keeps each bulletin, and counts each rise", bulletins_follow)
+    proved require kept_bulletins_follow
+
     own_households = households.all_changes(before.households, (_, old_home, new_home) => {
       (old_home is not some(was) or access.may_manage(tx.user_id, tx.role, was))
         and (new_home is not some(home) or access.may_manage(tx.user_id, tx.role, home))
@@ -157,6 +185,30 @@ pub State is saved_state.Stored {
       "only a volunteer changes a call, which lasts as long as its household",
       calls_by_volunteers,
     )
+
+    claims_are_kept = calls.all_changes(before.calls, (_, old_call, new_call) => {
+      old_call?.hold is not some(was)
+        or was.until <= tx.now
+        or new_call?.hold is not some(hold)
+        or hold.volunteer == was.volunteer
+    })
+
+    kept_claims_are_kept =
+      tx.keeps_rule("a running claim never passes to another volunteer", claims_are_kept)
+    proved require kept_claims_are_kept
+
+    told_by_conversation = calls.all_changes(
+      before.calls,
+      ((home, warning), old_call, new_call) => {
+        new_call is none
+          or new_call?.told == old_call?.told
+          or has_new_conversation(before, after, home, warning)
+      },
+    )
+
+    kept_told_by_conversation =
+      tx.keeps_rule("only a conversation tells a household", told_by_conversation)
+    proved require kept_told_by_conversation
 
     is_recorded = calls.all_changes(before.calls, (key, _, call) => {
       call is none or history.count_under(key) > before.history.count_under(key)

@@ -18,15 +18,11 @@ fn bulletin(level: forecast.Level = :minor) -> Bulletin {
   Bulletin.first(Forecast { level, arrivals }, now)
 }
 
-fn claimed_call() -> Call {
-  var call = Call()
-  message = bulletin().message_at(1) else panic("it's covered")
-  call.apply(:claimed(:phone), "vic", Situation { message, has_phone: true, now }) catch _ {
-    panic("nobody else has it")
-  }
-
-  call
+fn situation() -> Situation {
+  Situation { message: bulletin().message_at(1) else panic("it's covered"), has_phone: true, now }
 }
+
+fn claimed_call() -> Call { Call().after(:claimed(:phone), "vic", situation()) }
 
 // Ann has a household, with a call under the open warning "w". The warning "over" has ended.
 fn sample() -> State {
@@ -97,4 +93,45 @@ test "a member who leaves takes their households' calls and history, and nobody 
   state.remove_member(edit tx, "ann")
   expect state.households.all().keys() == ["other"]
   expect state.calls.size() == 1 and state.history.size() == 0
+}
+
+test "only a conversation with that household changes what it has been told" {
+  message = situation().message
+  (key, event, expected) = each(
+    (("h", "w"), Event.rang_in(message), true),
+    (("h", "w"), Event.missed(:voicemail), false),
+    (("h", "w"), Event.promised("ned", message, 30), false),
+    (("h", "over"), Event.rang_in(message), false),
+    (("other", "w"), Event.rang_in(message), false),
+  )
+
+  expect expected == is_allowed("vic", :volunteer, state => {
+    state.calls.put(("h", "w"), Call().after(:rang_in(message), "vic", situation()))
+    state.history.put(("h", "w", "2"), report)
+    state.history.put((key.0, key.1, "3"), Report { ..report, event })
+  })
+}
+
+test "a claim passes to another volunteer only once it has run out" {
+  elapsed = each(10m - 1ms, 10m)
+  var before = sample(), tx = saved_state.fake_tx("val", now + elapsed, role: Role.volunteer.rank)
+  before.calls.put(("h", "w"), claimed_call())
+  var after = copy before
+  after.calls.put(("h", "w"), Call().after(:claimed(:visit), "val", situation()))
+  after.history.put(("h", "w", "2"), report)
+  saved_state.run_rules(before, after, edit tx)
+  expect (tx.broken_rule is none) == (elapsed == 10m)
+}
+
+test "a warning's next bulletin is kept, has the next number, and counts a rise" {
+  major = Warning { river: "paroo", latest: bulletin().next(bulletin(:major).forecast, now) }
+  expect is_allowed("x", :officer, state => state.publish("w", major))
+  expect not is_allowed("x", :officer, state => state.warnings.put("w", major))
+  for wrong in [
+    Warning { ..major, river: "bulloo" },
+    Warning { ..major, latest: Bulletin { ..major.latest, rises: 0 } },
+    Warning { ..major, latest: Bulletin { ..major.latest, number: 3 } },
+  ] {
+    expect not is_allowed("x", :officer, state => state.publish("w", wrong))
+  }
 }
