@@ -56,6 +56,11 @@ pub fn Entry.is_being_rung_by(self, volunteer: Str) -> Bool {
 pub data Flood { id: Text, warning: Warning, now: Moment }
 
 pub fn find_flood(state: State, id: Str, now: Moment) -> Flood {
+  claim succeeds == (state.warnings.row(id) is some(stored) and stored.ending is none)
+  claim if succeeds {
+    result.id == id and state.warnings.row(id) == result.warning and result.now == now
+  }
+
   warning = error.found(state.warnings.get(id))
   if warning.ending is not none {
     fail error.conflict("This warning has ended.", code: "ended")

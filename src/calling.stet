@@ -146,13 +146,13 @@ fn save_attempt(edit state: State, edit tx: Tx, flood: Flood, home: Str, attempt
       and attempt.bulletin is some(number)
       and state.has_said(flood.id, number, home, told.message))
 
-  // Whoever has the claim can report a conversation, and the present message then confirms.
-  claim if flood.entry(old state, home) is some(was)
+  // Whoever has the claim can confirm the household, by reading out the latest bulletin.
+  claim if (old state).is_valid()
+      and (old state).warnings.row(flood.id) == flood.warning
+      and flood.entry(old state, home) is some(was)
       and was.call.hold?.volunteer == old tx.user_id
       and attempt.outcome is :spoke | :rang_in
-      and message_in(old state, flood, home, attempt.bulletin) returns said
-      and said == was.situation.message
-      and (was.call.told is not some(told) or told.message.bulletin <= said.bulletin) {
+      and attempt.bulletin == flood.warning.latest.number {
     succeeds and state.call_of(home, flood.id).status(was.situation) is :confirmed
   }
 

@@ -95,6 +95,34 @@ pub spec fn State.has_history_since(self, before: State) -> Bool {
   }
 }
 
+// Nothing that's stored is ahead of its warning's latest bulletin. If it were, a household could
+// stay confirmed through a rise, or be impossible to confirm.
+pub spec fn State.is_valid(self) -> Bool {
+  (every id: Text {
+    if @warnings.row(id) is some(warning) {
+      @bulletins.row((id, warning.latest.number)) == warning.latest
+    }
+  })
+    and (every id: Text, number: Int {
+      if @bulletins.row((id, number)) is some(bulletin) {
+        @has_reached(id, bulletin.number, bulletin.rises)
+      }
+    })
+    and (every home: Text, id: Text {
+      if @told(home, id) is some(told) {
+        @has_reached(id, told.message.bulletin, told.message.rises)
+      }
+    })
+}
+
+pub spec fn State.has_reached(self, warning: Str, number: Int, rises: Int) -> Bool {
+  @warnings.row(warning)?.latest is some(latest)
+    and number <= latest.number
+    and rises <= latest.rises
+}
+
+pub proof fn a_new_state_is_valid() { claim State {}.is_valid() }
+
 // Saves a warning that has a new bulletin.
 pub fn State.publish(edit self, id: Str, warning: Warning) {
   @bulletins.insert((id, warning.latest.number), warning.latest)
@@ -247,5 +275,9 @@ pub State is saved_state.Stored {
       river_has_room,
       message: "This river has 5,000 households. Please contact a duty officer.",
     )
+
+    if not tx.skips_proof {
+      proved require if before.is_valid() { after.is_valid() }
+    }
   }
 }

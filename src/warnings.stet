@@ -6,7 +6,7 @@ import server/http { Created, Reply, Request, Response, SignedIn }
 import server/verbs { Verbs }
 import ./access { Officer }
 import ./board { Entry, Flood }
-import ./forecast { Bulletin, Forecast }
+import ./forecast { Bulletin, Forecast, is_lower }
 import ./paging { Cursor }
 import ./state { database, Ending, State, Warning }
 
@@ -113,6 +113,18 @@ fn revised(state: State, flood: Flood, forecast: Forecast, override: Override) -
   latest = flood.warning.latest.next(forecast, flood.now)
   check_abandoning(flood.entries(state).count(entry => is_left_behind(entry, latest)), override)
   Warning { ..flood.warning, latest }
+}
+
+// Whatever has happened so far, a rise leaves no household confirmed.
+pub proof fn a_rise_reopens_every_call(state: State, flood: Flood, forecast: Forecast, home: Text) {
+  require state.is_valid() and state.warnings.row(flood.id) == flood.warning
+  require is_lower(flood.warning.latest.forecast.level, forecast.level)
+  claim if Flood {
+    ..flood,
+    warning: Warning { ..flood.warning, latest: flood.warning.latest.next(forecast, flood.now) },
+  }.entry(state, home) is some(entry) {
+    entry.status() is not :confirmed
+  }
 }
 
 spec fn is_untold(state: State, flood: Flood, id: Str) -> Bool {
