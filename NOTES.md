@@ -24,6 +24,7 @@
 - A conversation or a kept promise clears the household's misses, so after a rise it's rung again before a visit is called for.
 - A volunteer can still report after their claim has run out, until someone else takes the household. Claiming again renews a claim.
 - `POST W/next` returns the household that the volunteer is already ringing, if there is one.
+- Confirming a household ends anyone's claim on it. Any report that it was told, even of an old bulletin, ends the reporter's own. Reporting a promise, or that one failed, ends the reporter's phone claim but not their visit.
 - A volunteer who loses the role keeps their claims until those run out or an officer releases them.
 - Any household on the river can make a promise, even one that isn't listed as a helper or isn't affected. An affected one has to be confirmed first.
 - A household has one promise at a time. A new one replaces one that's overdue or out of date, and the earlier neighbor can then no longer report on it. A promise for several households is saved for all or none.

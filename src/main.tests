@@ -1,9 +1,11 @@
 // These tests run the real server on a simulated network, disk and clock.
-import json
+import json { Json }
+import random
 import tasks
 import server/access_test { Customer }
 import server/request_search
 import server/scenarios { Reply, TestClient, anonymous, as_user, kill, start, wait }
+import ./model { Edition, Model, Outcome }
 
 fn with_server(scenario: fn()) {
   scenarios.run(main, settings: ["ADMIN_NAME=admin", "ADMIN_PASSWORD=admin password"], scenario)
@@ -395,8 +397,16 @@ test "volunteers who ask for the next call at once get different households" wit
 
 // ## Promises
 
-fn Scene.promise(self, neighbor: Str, homes: List<Text>, bulletin: Int = 1) -> Reply {
-  body = json.object().put("neighbor", neighbor).put("households", homes).put("bulletin", bulletin)
+fn Scene.promise(
+  self,
+  neighbor: Str,
+  homes: List<Text>,
+  bulletin: Int = 1,
+  minutes: Int? = none,
+) -> Reply {
+  var body =
+    json.object().put("neighbor", neighbor).put("households", homes).put("bulletin", bulletin)
+  if minutes is some(given) { body = body.put("minutes", given) }
   @vic.post("{@warning}/promises", body.finish())
 }
 
@@ -790,5 +800,319 @@ test "whatever happens, each home is in one list, and is confirmed just when it 
         expect lists[0].contains("H{i}") == has_been_told(heights, heard[i])
       }
     }
+  })
+}
+
+// ## A model of the lists, the queue and the cards
+// Each action is taken on the server and in src/model.tests, and then the two are compared.
+
+type Plot = Int where 0 <= it <= 4  // a household, or a ten-km reach of the river
+type Pause = Int where 1 <= it <= 60
+
+// How many bulletins old a report is. One that's -1 hasn't been issued.
+type Age = Int where -1 <= it <= 2
+
+// Vic and Val are volunteers, and Olive is an officer.
+type Person = vic | val | olive
+
+type Action =
+  | change_level(Height)
+  | bring_forward(Pause, Pause)
+  | put_back(Pause, Pause)
+  | change_stretch(cut_above: Height, cut_below: Height, may_abandon: Bool)
+  | move(Plot, reach: Plot)
+  | toggle_phone(Plot)
+  | toggle_helper(Plot, helper: Plot)
+  | sign_up_again(Plot)
+  | take_on(Person, Plot, is_visit: Bool)
+  | release(Person, Plot)
+  | take_next(Person)
+  | report(Person, Plot, Outcome, Age)
+  | ring(Person, Plot, Outcome, Age)  // claims it first
+  | promise(Plot, neighbor: Plot, Age, Pause)
+  | kept(Plot, Age, other_neighbor: Plot?)
+  | failed(Plot, other_neighbor: Plot?)
+  | pause(Pause)
+
+type Actions = List<Action> where it.size <= 20
+
+// `seen` has the kinds of thing that have come up, so that a test can tell that it isn't idle.
+type Trial { scene: Scene, model: Model, ids: List<Text>, seen: Set<Text> = Set() }
+
+fn Trial.new() -> Trial {
+  homes = List.filled_by(5, i => model.Home { km: 11 * i, has_phone: i != 1 })
+  scene = Scene()
+  var trial = Trial {
+    ids: List.filled_by(5, i => scene.add_home("{i}", homes[i].km, homes[i].has_phone)),
+    scene,
+    model: Model { homes, editions: [Edition { level: 0, start: 120, from_km: 0, to_km: 100 }] },
+  }
+
+  // The scene's own bulletin has another speed. It's never named, since a report is at most two
+  // old.
+  for _ in 0..3 {
+    trial.revise(Edition { level: 0, start: 180, from_km: 0, to_km: 39 }, true)
+  }
+
+  trial
+}
+
+fn Trial.moment(self, minute: Int) -> Moment {
+  Moment.from_seconds(@scene.start.seconds()) + 1m * minute
+}
+
+fn Trial.client(self, person: Person) -> TestClient {
+  match person {
+    :vic => @scene.vic
+    :val => @scene.val
+    :olive => @scene.olive
+  }
+}
+
+fn Trial.agree(edit self, what: Str, reply: Reply, expected: Int) {
+  expect (what, reply.status()) == (what, expected)
+  @seen.add("{what} {expected}")
+}
+
+fn Trial.revise(edit self, edition: Edition, may_abandon: Bool = false) {
+  points = [edition.from_km, edition.to_km].map(km => {
+    json.object().put("km", km).put("at", @moment(edition.arrival(km))).finish()
+  })
+
+  body = "\{\"level\":\"{level_names[edition.level]}\",\"arrivals\":[{points.join(",")}]}"
+  reply = @scene.olive.put("{@scene.warning}?abandon_untold={may_abandon}", body)
+  expected = @model.revise(edition, may_abandon)
+  @agree("revise", reply, expected)
+}
+
+fn Trial.save_home(self, i: Plot) {
+  home = @model.homes[i]
+  body = details("{i}", home.km, home.has_phone)
+  expect @scene.olive.put("/households/{@ids[i]}", body).status() == 200
+  expect set_helpers(@scene.olive, @ids[i], home.helpers.map(helper => @ids[helper])) == 200
+}
+
+fn Trial.act(edit self, action: Action) {
+  (scene, ids, last, bulletin) = (@scene, @ids, @model.latest(), @model.editions.size)
+  match action {
+    :change_level(level) => @revise(Edition { ..last, level })
+    :bring_forward(a, b) => @revise(Edition { ..last, start: last.start - a - b })
+    :put_back(a, b) => @revise(Edition { ..last, start: last.start + 2 * (a + b) })
+    :change_stretch(above, below, may_abandon) =>
+      @revise(Edition { ..last, from_km: 10 * above, to_km: 49 - 10 * below }, may_abandon)
+    :move(i, reach) => {
+      @model.homes[i].km = 10 * reach + i  // so that no two have the same arrival
+      @save_home(i)
+    }
+    :toggle_phone(i) => {
+      @model.homes[i].has_phone = not @model.homes[i].has_phone
+      @save_home(i)
+    }
+    :toggle_helper(i, helper) => {
+      edit helpers = @model.homes[i].helpers
+      if helpers.has(helper) {
+        helpers.retain(other => other != helper)
+      } else if helper != i {
+        helpers.push(helper)
+      }
+
+      @save_home(i)
+    }
+    :sign_up_again(i) => {
+      expect scene.olive.delete("/households/{ids[i]}").status() == 204
+      @ids[i] = scene.add_home("{i}", @model.homes[i].km, @model.homes[i].has_phone)
+      @model.sign_up_again(i)
+    }
+    :take_on(by, i, is_visit) => {
+      expected = @model.take_on(Int(by), i, is_visit)
+      @agree(
+        "claim",
+        scene.take_on(@client(by), ids[i], if is_visit { "visit" } else { "phone" }),
+        expected,
+      )
+    }
+    :release(by, i) => {
+      expected = @model.release(Int(by), i, is_officer: by is :olive)
+      @agree("release", @client(by).delete("{scene.path(ids[i])}/claim"), expected)
+    }
+    :take_next(by) => @take_next(by)
+    :report(by, i, outcome, age) => {
+      expected = @model.report(Int(by), i, outcome, bulletin - age)
+      @agree("report", scene.report(@client(by), ids[i], outcome.name, bulletin - age), expected)
+    }
+    :ring(by, i, outcome, age) => {
+      @act(:take_on(by, i, false))
+      @act(:report(by, i, outcome, age))
+    }
+    :promise(i, neighbor, age, minutes) => {
+      expected = @model.promise(Int(Person.vic), neighbor, i, bulletin - age, minutes)
+      @agree("promise", scene.promise(ids[neighbor], [ids[i]], bulletin - age, minutes), expected)
+    }
+    :kept(i, age, other) => {
+      neighbor = other else @model.promiser(i) else 0
+      expected = @model.kept(Int(Person.vic), neighbor, i, bulletin - age)
+      @agree("kept", scene.kept(ids[neighbor], ids[i], bulletin - age), expected)
+    }
+    :failed(i, other) => {
+      neighbor = other else @model.promiser(i) else 0
+      expected = @model.failed(Int(Person.vic), neighbor, i)
+      @agree("failed", scene.failed(ids[neighbor], ids[i]), expected)
+    }
+    :pause(minutes) => {
+      wait(1m * minutes)
+      @model.now += minutes
+    }
+  }
+}
+
+fn Trial.take_next(edit self, by: Person) {
+  (reply, held, queued) = (@scene.next(@client(by)), @model.rung_by(Int(by)), @model.queued())
+  @agree("next", reply, if held.is_empty() and queued.is_empty() { 204 } else { 200 })
+  if reply.status() == 204 { return }
+  i = json.decode<ShownHome>(reply.body).number()
+  if held.has(i) { return }
+  expect held.is_empty() and queued.has(i)
+  expect queued.all(other => @model.place(i) <= @model.place(other))
+  expect @model.take_on(Int(by), i, is_visit: false) == 200
+}
+
+data ShownHome is Json {
+  name: Text,
+  status: Text?,
+  arrival: Moment?,
+  visit_reason: Text?,
+  call_by: Moment?,
+}
+
+data ShownCard is Json { can_tell: List<ShownHome>, helpers: List<ShownHome> }
+
+fn ShownHome.number(self) -> Int { @name.to_int() else panic("a home is named by its number") }
+fn numbers(homes: [ShownHome]) -> List<Int> { homes.map(home => home.number()) }
+
+fn homes_at(reply: Reply, list: Str) -> List<ShownHome> {
+  json.decode<List<ShownHome>>(reply.json_at(list))
+}
+
+fn Trial.compare_board(edit self) {
+  reply = @scene.vic.get("{@scene.warning}/board")
+  affected = @model.affected().sorted_by(i => @model.arrival(i))
+  for list in ["confirmed", "in_progress", "waiting", "visit"] {
+    shown = homes_at(reply, list)
+    expect (list, numbers(shown))
+      == (list, affected.filter(i => @model.standing(i).starts_with(list)))
+    for home in shown {
+      standing = "{home.status else ""} {home.visit_reason else ""}".trim()
+      expect standing == @model.standing(home.number())
+      expect home.arrival == @moment(@model.arrival(home.number()))
+      @seen.add(standing)
+    }
+  }
+
+  expect reply.json_at("everyone_told") == "{affected.all(i => @model.standing(i) == "confirmed")}"
+}
+
+fn Trial.compare_queue(edit self) {
+  shown = homes_at(@scene.vic.get("{@scene.warning}/queue"), "queue")
+  expect numbers(shown).sorted() == @model.queued()
+  expect numbers(shown).map(i => @model.place(i)).is_sorted()
+  for home in shown {
+    i = home.number()
+    expect home.call_by == @moment(@model.call_by(i))
+    if @model.place(i).0 { @seen.add("out of tries") }
+    if home.call_by != home.arrival {
+      @seen.add(if @model.homes[i].has_phone { "helper" } else { "helper with no phone" })
+    }
+  }
+}
+
+fn Trial.compare_cards(self) {
+  for i in @model.affected() {
+    card = json.decode<ShownCard>(@scene.vic.get(@scene.path(@ids[i])).body)
+    expect numbers(card.can_tell).sorted() == @model.can_tell(i)
+    expect numbers(card.helpers).sorted() == @model.helpers_to_ring(i)
+  }
+}
+
+fn Trial.take_step(edit self, action: Action) {
+  // Requests take time, so the server's clock runs ahead of the model's. It mustn't by a minute.
+  wait(1ms)
+  expect Clock.now() < @moment(@model.now) + 55s
+  @model.step += 1
+  @act(action)
+  @compare_board()
+  @compare_queue()
+  @compare_cards()
+}
+
+test "the lists, the queue and the cards agree with the model" (actions: Actions) with scenarios {
+  set_time_limit(5m)
+  with_server(() => {
+    var trial = Trial()
+    for action in actions { trial.take_step(action) }
+  })
+}
+
+// Mostly picks a household that `suits`, if there is one.
+fn pick(edit rng: random.Rng, suits: fn(Int) -> Bool) -> Plot {
+  suitable = [0, 1, 2, 3, 4].filter(i => suits(i))
+  Plot(
+    if suitable.is_empty() or rng.below(5) == 0 {
+      rng.below(5)
+    } else {
+      suitable[rng.below(suitable.size)]
+    }
+  )
+}
+
+// Actions that are drawn blindly seldom get as far as a kept promise. Most of these are accepted,
+// few confirm anyone, and the water stays within a few hours.
+fn likely_action(edit rng: random.Rng, now: Model) -> Action {
+  (i, other) = (Plot(rng.below(5)), Plot(rng.below(5)))
+  untold = pick(edit rng, home => now.is_untold(home))
+  neighbor = pick(edit rng, home => not now.is_untold(home))
+  promised = pick(edit rng, home => now.promiser(home) is not none)
+  (a, b) = (Pause(5 * (1 + rng.below(12))), Pause(5 * (1 + rng.below(12))))
+  age = Age([0, 0, 0, 0, 0, 1, 1, 2, -1][rng.below(9)])
+  by = [Person.vic, :vic, :val, :olive][rng.below(4)]
+  stranger: Plot? = if rng.below(6) == 0 { other } else { none }
+  match rng.below(50) {
+    0..=3 => :change_level(Height(rng.below(3)))
+    4..=8 => if now.latest().start - now.now > rng.below(240) {
+      :bring_forward(a, b)
+    } else {
+      :put_back(a, b)
+    }
+    9 => :change_stretch(Height(rng.below(4) / 3), Height(rng.below(5) / 2), rng.below(2) == 0)
+    10..=12 => :move(promised, other)
+    13 => :toggle_phone(i)
+    14..=16 => :toggle_helper(i, other)
+    17 => :sign_up_again(i)
+    18..=19 => :take_on(by, untold, rng.below(2) == 0)
+    20..=21 => :release(by, i)
+    22..=23 => :take_next(by)
+    24..=25 => :report(by, i, Outcome.all[rng.below(6)], age)
+    26..=28 => :ring(by, untold, Outcome.all[rng.below(6)], age)
+    29..=35 => :ring(by, untold, [Outcome.no_answer, :voicemail][rng.below(2)], age)
+    36..=40 => :promise(untold, neighbor, age, a)
+    41..=42 => :kept(promised, age, stranger)
+    43 => :failed(promised, stranger)
+    else => :pause(Pause(5 * (1 + rng.below(4))))
+  }
+}
+
+test "a long flood agrees with the model, and reaches every list, reason and refusal"
+    with scenarios {
+  set_time_limit(5m)
+  seed = each(1, 2, 3)
+  with_server(() => {
+    var trial = Trial(), rng = random.new(seed)
+    for _ in 0..1_000 { trial.take_step(likely_action(edit rng, trial.model)) }
+
+    wanted = "confirmed, in_progress, waiting, visit water_close, visit promise_overdue, "
+      + "visit neighbor_failed, visit bad_number, visit nobody_home, visit no_phone, "
+      + "visit unanswered, out of tries, helper, helper with no phone, next 200, next 204, "
+      + "revise 409, claim 409, release 200, release 409, report 400, report 404, report 409, "
+      + "promise 201, promise 409, kept 200, kept 409, failed 200, failed 409"
+    for kind in wanted.split_text(", ") { expect trial.seen.has(kind) }
   })
 }

@@ -1,0 +1,228 @@
+// A plain model of one warning, written from README.md and NOTES.md. It calls nothing of the
+// server's. Times are whole minutes from the start, and households and people are small numbers.
+
+pub type Outcome = spoke | rang_in | no_answer | voicemail | bad_number | nobody_home
+
+// The water is at km 0 at minute `start`, and takes three minutes a km.
+pub data Edition { level: Int, start: Int, from_km: Int, to_km: Int }
+
+pub fn Edition.arrival(self, km: Int) -> Int { @start + 3 * km }
+fn Edition.reaches(self, km: Int) -> Bool { @from_km <= km <= @to_km }
+
+pub data Words { bulletin: Int, level: Int, arrival: Int }
+pub data Claim { by: Int, is_visit: Bool, until: Int }
+
+// `neighbor` is none once that household has been removed.
+pub data Promise { neighbor: Int?, words: Words, due: Int }
+
+pub data Home {
+  km: Int,
+  has_phone: Bool,
+  helpers: List<Int> = [],
+  heard: Words? = none,
+  held: Claim? = none,
+  promise: Promise? = none,
+  misses: List<(Int, Int)> = [],  // the minute and the step of each
+  dead_end: Text? = none,
+}
+
+pub data Model { homes: List<Home>, editions: List<Edition>, now: Int = 0, step: Int = 0 }
+
+pub fn Model.latest(self) -> Edition { @editions[@editions.size - 1] }
+pub fn Model.arrival(self, i: Int) -> Int { @latest().arrival(@homes[i].km) }
+pub fn Model.is_affected(self, i: Int) -> Bool { @latest().reaches(@homes[i].km) }
+fn Model.everyone(self) -> List<Int> { List.filled_by(@homes.size, i => i) }
+pub fn Model.affected(self) -> List<Int> { @everyone().filter(i => @is_affected(i)) }
+
+// ## The lists
+
+fn Model.is_up_to_date(self, i: Int, words: Words) -> Bool {
+  has_risen = any n in words.bulletin..@editions.size {
+    @editions[n].level > @editions[n - 1].level
+  }
+
+  not has_risen and words.level >= @latest().level and words.arrival - @arrival(i) <= 60
+}
+
+pub fn Model.is_untold(self, i: Int) -> Bool {
+  @is_affected(i) and not (@homes[i].heard is some(words) and @is_up_to_date(i, words))
+}
+
+pub fn Model.running_claim(self, i: Int) -> Claim? {
+  if @homes[i].held is some(held) and @now < held.until { held } else { none }
+}
+
+fn Model.is_promised(self, i: Int) -> Bool {
+  @homes[i].promise is some(promise) and @now < promise.due and @is_up_to_date(i, promise.words)
+}
+
+// Returns the list, or for the visit list, the reason.
+pub fn Model.standing(self, i: Int) -> Text {
+  home = @homes[i]
+  if not @is_untold(i) { return "confirmed" }
+  if @running_claim(i)?.is_visit == true { return "in_progress" }
+  if @arrival(i) - @now <= 60 { return "visit water_close" }
+  if @is_promised(i) { return "in_progress" }
+  if home.promise is some(promise) and promise.due <= @now { return "visit promise_overdue" }
+  if home.dead_end is some(reason) { return "visit {reason}" }
+  if not home.has_phone { return "visit no_phone" }
+  if home.misses.size >= 3 { return "visit unanswered" }
+  if @running_claim(i) is none { "waiting" } else { "in_progress" }
+}
+
+// ## The queue
+
+fn Model.is_helper(self, helper: Int, i: Int) -> Bool {
+  @homes[i].helpers.has(helper)
+    or (@homes[i].promise is some(promise) and promise.neighbor == helper)
+}
+
+pub fn Model.helpers_to_ring(self, i: Int) -> List<Int> {
+  @everyone().filter(helper => @is_helper(helper, i) and @homes[helper].has_phone)
+}
+
+pub fn Model.can_tell(self, helper: Int) -> List<Int> {
+  @everyone().filter(i => {
+    home = @homes[i]
+    is_unreachable = not home.has_phone or not home.misses.is_empty() or home.promise is not none
+    is_seen_to = @is_promised(i) or @running_claim(i)?.is_visit == true
+    @is_helper(helper, i) and @is_untold(i) and is_unreachable and not is_seen_to
+  })
+}
+
+pub fn Model.call_by(self, i: Int) -> Int {
+  @can_tell(i).map(other => min(@arrival(i), @arrival(other)) - 30).min() else @arrival(i)
+}
+
+// It's in no order, since ties may go either way.
+pub fn Model.queued(self) -> List<Int> {
+  @affected().filter(i => {
+    (@standing(i) == "waiting" or @standing(i).starts_with("visit"))
+      and @running_claim(i) is none
+      and @homes[i].misses.all(((minute, _)) => @now - minute >= 10)
+      and (@homes[i].has_phone or @helpers_to_ring(i).any(helper => not @is_untold(helper)))
+  })
+}
+
+// The queue is in order of this.
+pub fn Model.place(self, i: Int) -> (Bool, Int) {
+  home = @homes[i]
+  if home.misses.size >= 3 and home.misses.last() is some((minute, step)) {
+    is_owed_a_call = home.promise is some(promise) and minute < promise.due <= @now
+    if not is_owed_a_call { return (true, step) }
+  }
+
+  (false, @call_by(i))
+}
+
+pub fn Model.rung_by(self, by: Int) -> List<Int> {
+  @everyone().filter(i => {
+    @is_untold(i) and @running_claim(i) is some(held) and held.by == by and not held.is_visit
+  })
+}
+
+// ## Changes
+// Each returns the HTTP status that the server should give.
+
+pub fn Model.revise(edit self, edition: Edition, may_abandon: Bool) -> Int {
+  drops_untold = @everyone().any(i => @is_untold(i) and not edition.reaches(@homes[i].km))
+  if drops_untold and not may_abandon { return 409 }
+  @editions.push(edition)
+  200
+}
+
+// The household is removed, and signs up again as a new one.
+pub fn Model.sign_up_again(edit self, i: Int) {
+  @homes[i] = Home { km: @homes[i].km, has_phone: @homes[i].has_phone }
+  for edit home in @homes {
+    home.helpers.retain(helper => helper != i)
+    if edit home.promise is some(promise) and promise.neighbor == i { promise.neighbor = none }
+  }
+}
+
+pub fn Model.take_on(edit self, by: Int, i: Int, is_visit: Bool) -> Int {
+  if not @is_affected(i) { return 404 }
+  if not @is_untold(i) or (@running_claim(i) is some(held) and held.by != by) { return 409 }
+  @homes[i].held = Claim { by, is_visit, until: @now + if is_visit { 120 } else { 10 } }
+  200
+}
+
+pub fn Model.release(edit self, by: Int, i: Int, is_officer: Bool) -> Int {
+  if not @is_affected(i) { return 404 }
+  if not is_officer and @homes[i].held?.by != by { return 409 }
+  @homes[i].held = none
+  200
+}
+
+fn Model.words(self, i: Int, bulletin: Int) -> Words? {
+  (edition, km) = (try @editions.get(bulletin - 1), @homes[i].km)
+  if not edition.reaches(km) { return none }
+  Words { bulletin, level: edition.level, arrival: edition.arrival(km) }
+}
+
+pub fn Model.report(edit self, by: Int, i: Int, outcome: Outcome, bulletin: Int) -> Int {
+  if not @is_affected(i) { return 404 }
+  if outcome is :spoke | :rang_in and @words(i, bulletin) is none { return 400 }
+  if outcome is not :rang_in and @homes[i].held?.by != by { return 409 }
+  if outcome is :spoke | :rang_in and @words(i, bulletin) is some(words) {
+    @tell(by, i, words)
+    return 200
+  }
+
+  @homes[i].held = none
+  @homes[i].misses.push((@now, @step))
+  if outcome is :bad_number | :nobody_home { @homes[i].dead_end = outcome.name }
+  200
+}
+
+fn Model.tell(edit self, by: Int, i: Int, words: Words) {
+  if (@homes[i].heard?.bulletin else 0) <= words.bulletin { @homes[i].heard = words }
+  is_done = not @is_untold(i)
+  edit home = @homes[i]
+  if is_done or home.held?.by == by { home.held = none }
+  if is_done or (home.promise?.words.bulletin else 0) <= words.bulletin { home.promise = none }
+  home.misses = []
+  home.dead_end = none
+}
+
+pub fn Model.promise(
+  edit self,
+  by: Int,
+  neighbor: Int,
+  i: Int,
+  bulletin: Int,
+  minutes: Int,
+) -> Int {
+  if @is_untold(neighbor) { return 409 }
+  if not @is_affected(i) { return 404 }
+  words = @words(i, bulletin) else return 400
+  if not @is_untold(i) or @is_promised(i) or not @is_up_to_date(i, words) { return 409 }
+  @homes[i].promise = Promise { neighbor, words, due: @now + minutes }
+  @hang_up(by, i)
+  201
+}
+
+pub fn Model.promiser(self, i: Int) -> Int? { (try @homes[i].promise).neighbor }
+
+pub fn Model.kept(edit self, by: Int, neighbor: Int, i: Int, bulletin: Int) -> Int {
+  if not @is_affected(i) { return 404 }
+  named = @words(i, bulletin) else return 400
+  given = @homes[i].promise?.words else return 409
+  if @promiser(i) != neighbor or bulletin > given.bulletin { return 409 }
+  (level, arrival) = (min(named.level, given.level), max(named.arrival, given.arrival))
+  @tell(by, i, Words { bulletin, level, arrival })
+  200
+}
+
+pub fn Model.failed(edit self, by: Int, neighbor: Int, i: Int) -> Int {
+  if not @is_affected(i) { return 404 }
+  if @promiser(i) != neighbor { return 409 }
+  @homes[i].promise = none
+  @homes[i].dead_end = "neighbor_failed"
+  @hang_up(by, i)
+  200
+}
+
+fn Model.hang_up(edit self, by: Int, i: Int) {
+  if @homes[i].held is some(held) and held.by == by and not held.is_visit { @homes[i].held = none }
+}
