@@ -48,6 +48,10 @@ pub fn release_by(tx: Tx) -> Event {
 
 // Someone else's household gets 404, as if it didn't exist.
 pub fn household(state: State, member_id: Str, rank: Int, id: Str) -> Household {
+  claim succeeds
+    == (state.households.row(id) is some(stored) and (rank >= 2 or stored.resident == member_id))
+  claim if succeeds { state.households.row(id) == result }
+
   home = error.found(state.households.get(id))
   if not may_manage(member_id, rank, home) { fail error.not_found() }
   home

@@ -54,17 +54,62 @@ fn list_on_river(_: Officer, request: Request, id: Str, cursor: Cursor) -> House
 }
 
 fn list_own(caller: SignedIn<Text>, request: Request) -> Households {
-  database.read(request, state => {
-    rows = state.households.all_with_key(it => it.resident, caller.id).to_list()
-    Households { households: rows.map(((id, home)) => view(state, id, home)) }
-  })
+  database.read(request, state => Households { households: own_views(state, caller.id) })
+}
+
+fn own_views(state: State, member_id: Str) -> List<HouseholdView> {
+  claim every shown in result {
+    state.households.row(shown.id) is some(home)
+      and home.resident == member_id
+      and shown.details.value == home.details
+  }
+
+  rows = state.households.all_with_key(it => it.resident, member_id).to_list()
+  rows.map(((id, home)) => view(state, id, home))
 }
 
 fn show(caller: SignedIn<Text>, request: Request, id: Str) -> HouseholdView {
-  database.read(
-    request,
-    state => view(state, id, access.household(state, caller.id, caller.role, id)),
-  )
+  database.read(request, state => view_for(state, caller.id, caller.role, id))
+}
+
+fn view_for(state: State, member_id: Str, rank: Int, id: Str) -> HouseholdView {
+  view(state, id, access.household(state, member_id, rank, id))
+}
+
+type Answer = shown(HouseholdView) | refused(error.Error)
+
+fn answer(state: State, member_id: Str, rank: Int, id: Str) -> Answer {
+  :shown(view_for(state, member_id, rank, id) catch failure { return :refused(failure) })
+}
+
+// Whichever household a resident or a volunteer asks for, neither the reply nor a refusal depends
+// on the details of one that isn't theirs. Nothing calls this: it's here to be proved.
+pub fn keeps_details_private(
+  edit state: State,
+  member_id: Str,
+  rank: Int,
+  asked: Str,
+  id: Str,
+  other: Details,
+) -> ProofOnly<Bool> fails nothing {
+  claim result
+
+  var home = state.households.get(id) else return proof_only(true)
+  if rank >= 2 or home.resident == member_id { return proof_only(true) }
+  before = answer(state, member_id, rank, asked)
+  spec original = state
+  home.details = other
+  state.households.put(id, home)
+  prove every key: Text { state.households.has(key) == original.households.has(key) }
+  prove if original.households.row(asked) is some(own) {
+    identical(
+      own.helpers.filter(helper => state.households.has(helper)),
+      own.helpers.filter(helper => original.households.has(helper)),
+    )
+  }
+
+  after = answer(state, member_id, rank, asked)
+  proof_only(identical(before, after))
 }
 
 fn update(caller: SignedIn<Text>, request: Request, id: Str, details: Details) -> Response {

@@ -5,6 +5,7 @@ import tasks
 import server/access_test { Customer }
 import server/request_search
 import server/scenarios { Reply, TestClient, anonymous, as_user, kill, start, wait }
+import server/two_worlds
 import ./model { Edition, Model, Outcome }
 
 fn with_server(scenario: fn()) {
@@ -726,6 +727,102 @@ test "no sequence of requests breaks a rule or gets a 500" (seed: request_search
     with scenarios {
   set_time_limit(5m)
   request_search.run(with_server, seed, set_up_customer)
+}
+
+// ## Privacy
+// Each scene is played twice, and those outside the secret have to be sent the same in both.
+
+fn private_details(name: Str, km: Int, phone: Str, more: Str) -> Text {
+  phones: List<Text> = [phone]
+  json.object()
+    .put("name", name)
+    .put("km", km)
+    .put("address", "{more} Road")
+    .put("phones", phones)
+    .put("notes", more)
+    .finish()
+}
+
+// Sends the writes that two_worlds can't make up for itself. Only the replies' sameness matters.
+fn Scene.pry(self, by: TestClient, home: Str, other: Str) {
+  prying = Scene { ..self, vic: by }
+  _ = by.put("/households/{home}", details("Mine", 1))
+  _ = by.put(@warning, forecast("major", @start))
+  _ = by.delete("{@path(home)}/claim")
+  for (neighbor, target) in [(home, other), (other, home)] {
+    _ = prying.promise(neighbor, [target])
+    _ = prying.failed(neighbor, target)
+    _ = prying.kept(neighbor, target)
+  }
+
+  _ = @next(by)
+}
+
+test "another resident can't tell my household's details, or how its call went" with scenarios {
+  set_time_limit(5m)
+  secret = each("details", "call")
+  two_worlds.run(with_server, worlds => {
+    (scene, ann, bo) = (Scene(), sign_up("ann"), sign_up("bo"))
+    path = "/rivers/{scene.river}/households"
+    anns = ann.post(path, details("Wombula", 20)).text_at("id")
+    bos = bo.post(path, details("Bo's", 21)).text_at("id")
+    expect set_helpers(scene.olive, bos, [anns]) == 200
+    expect scene.take_on(scene.vic, anns).status() == 200
+    if secret == "details" {
+      _ = worlds.secretly_either(
+        owner: ann,
+        outsiders: [bo, anonymous()],
+        () => ann.put("/households/{anns}", private_details("Alroy", 21, "0491 570 157", "Dogs")),
+        () => ann.put(
+          "/households/{anns}",
+          private_details("Boorara", 300, "0491 570 158", "Deaf"),
+        ),
+      )
+    } else {
+      _ = worlds.secretly_either(
+        owner: scene.olive,
+        outsiders: [bo, anonymous()],
+        () => scene.report(scene.vic, anns, "spoke"),
+        () => scene.report(scene.vic, anns, "voicemail"),
+      )
+      expect scene.olive.post("{scene.warning}/end?abandon_untold=true", "").status() == 200
+    }
+
+    for outsider in [bo, anonymous()] { scene.pry(outsider, anns, bos) }
+  })
+}
+
+test "a volunteer learns nothing of a home that no open warning affects, but a helper's name and phones"
+    with scenarios {
+  set_time_limit(5m)
+  place = each("off the stretch", "helper", "after the end")
+  two_worlds.run(with_server, worlds => {
+    (scene, ann) = (Scene(), sign_up("ann"))
+    km = if place == "after the end" { 20 } else { 200 }
+    anns = ann.post("/rivers/{scene.river}/households", details("Wombula", km)).text_at("id")
+    affected = scene.add_home("A", 90)
+    expect scene.ring(affected, "voicemail") == "waiting"
+    if place == "helper" { expect set_helpers(scene.olive, affected, [anns]) == 200 }
+    if place == "after the end" {
+      expect scene.ring(anns, "spoke") == "confirmed"
+      expect scene.olive.post("{scene.warning}/end?abandon_untold=true", "").status() == 200
+    }
+
+    (name, phone) = if place == "helper" {
+      ("Alroy", "0491 570 157")
+    } else {
+      ("Boorara", "0491 570 158")
+    }
+
+    _ = worlds.secretly_either(
+      owner: ann,
+      outsiders: [scene.vic],
+      () => ann.put("/households/{anns}", private_details("Alroy", km, "0491 570 157", "Dogs")),
+      () => ann.put("/households/{anns}", private_details(name, km + 5, phone, "Deaf")),
+    )
+    scene.pry(scene.vic, anns, affected)
+    worlds.also_get([scene.path(anns), "{scene.path(anns)}/history", scene.path(affected)])
+  })
 }
 
 // ## A model of who has been told

@@ -19,6 +19,7 @@ pub HouseholdIndexes is store.Indexes<Text, Household> {
     claim every key: Text {
       @river.has(key) == ((old @river).has(key) or key == home.river)
         and @helper.has(key) == ((old @helper).has(key) or home.helpers.has(key))
+        and @resident.has(key) == ((old @resident).has(key) or home.resident == key)
     }
 
     @river.add(home.river)
