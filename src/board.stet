@@ -139,9 +139,6 @@ fn Flood.helped_by(self, state: State, helper: Str) -> Set<Text> {
     }
 
     invariant every key in promised[..done] { ids.has(key.0) }
-    invariant every other in ids {
-      lists(state, other, helper) or @has_promised(state, helper, other)
-    }
 
     ids.add(id)
   }

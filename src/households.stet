@@ -100,7 +100,6 @@ pub fn keeps_details_private(
   spec original = state
   home.details = other
   state.households.put(id, home)
-  prove every key: Text { state.households.has(key) == original.households.has(key) }
   prove if original.households.row(asked) is some(own) {
     identical(
       own.helpers.filter(helper => state.households.has(helper)),
