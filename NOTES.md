@@ -3,6 +3,7 @@
 ## Open questions
 - **Does it count when a neighbor reports back that they did tell the household?** The spec only rules out the promise. Here it counts, since otherwise a promise could never save a visit. It needs a promise from that neighbor first, counts for no more than the neighbor was told, and is shown as `"how": "neighbor"`.
 - **Does an earlier arrival reopen calls?** The spec only speaks of a rise. Here a household is called again if the water is now due more than an hour sooner than it was told.
+- **What if a household's km is corrected during a call?** A report names only the bulletin, so a conversation counts for the arrival at the km that's stored when it's reported. That's right if the volunteer read the card again, and wrong if they didn't. To tell the two apart, a report would have to give the arrival that was read out.
 - **Are the timings right for these roads?** The spec gives none. Ours are in README.md, and at the top of src/call.stet and src/queue.stet. The one that matters most is that an untold home goes on the visit list an hour before the water.
 
 ## Rules that must always hold

@@ -77,17 +77,42 @@ Bodies are JSON, and callers send `Authorization: Bearer TOKEN`. A write that re
 
 ## What's proved, and what's tested
 
-**Proved**
-- The board has every affected household exactly once, in the list for its status, and no other household.
-- A promise or a missed call, such as a voicemail, never changes what a household has been told. Only a conversation does, or a report back from the neighbor who promised, of no newer a bulletin than they were given.
-- A household is confirmed only if it has been told of the present level or a higher one, and it is confirmed if it was told the present message.
-- A household is in progress only while a claim or a promise is running, and neither is given more than two hours at a time. A running claim never passes straight to another volunteer.
-- In the last hour, an untold home is on the visit list unless someone is on their way there.
-- An untold household with a phone is in the queue, unless it has a running claim or promise or was tried in the last ten minutes. The queue has no household that's confirmed or claimed.
-- A household with tries left is never behind one whose `call_by` is later. That's its own arrival, unless a neighbor needs it, and then it's also at least 30 minutes before the neighbor's. Deciding who needs which neighbor is only tested.
+### Proved
+**Being told**
+- No route changes what a household has been told without adding a conversation, or a neighbor's report back, to that household's history. A promise or a missed call, such as a voicemail, never changes it.
+- A conversation counts for just what the named bulletin says at the household's stored km. A report of an older bulletin never replaces a newer one.
+- A report back needs that neighbor's promise. It counts for no newer a bulletin, no higher a level and no sooner an arrival than they were given.
+- A household is confirmed just when the level hasn't risen since the bulletin that it was told, it was told of the present level or a higher one, and the water isn't due over an hour sooner. Every rise is counted, and leaves no household confirmed.
+- Whoever has a household's claim can confirm it by reporting that they read out the latest bulletin.
 
-The proofs take the store's word for its tables.
+**The lists**
+- A warning affects just the river's households from its first point to its last. Each one's arrival is worked out at a steady speed from the points on either side.
+- The board has every affected household exactly once, and no other. Each is in the list that the table above gives for its stored details, its stored call and the latest bulletin, and each list has the least time first. `everyone_told` is true just when all are confirmed.
+- A household is in progress only while a claim or a promise is running. Each lasts the time that's given above, and never over two hours at a time. No route passes a running claim straight to another volunteer.
+- Unless the officer adds `abandon_untold`, an ending is refused if anyone is untold, and so is a revision that drops someone untold. An ending records exactly who was left untold.
 
-**Checked at every write:** only officers change rivers and warnings, only its resident or an officer changes a household, only volunteers change calls, and each change to a call adds to a history that can't be edited.
+**The queue**
+- It has just the households that are described above. So an untold household with a phone is in it, unless it has a running claim or promise or was tried in the last ten minutes.
+- `call_by` is the household's own arrival, unless a neighbor needs it, and then it's 30 minutes before the earliest of its own and theirs. Those neighbors are just the ones in its card's `can_tell`.
+- A household with tries left is never behind one whose `call_by` is later. `POST W/next` claims the first in the queue, unless the volunteer is already ringing someone.
 
-**Only tested:** arrival times, reopening for an earlier arrival or a rise back to a level that was heard, the other reasons for a visit, ending a warning, turning requests into reports and lists into JSON, who may see what, races, and crashes. Generated floods are compared with a plain model, and test/full_river.py runs the built server with 5,000 households and 20 volunteers.
+**Records and privacy**
+- No route changes an issued bulletin or an ended warning. Each change to a call adds to its history, which isn't edited, and is only deleted with the household.
+- For a resident or a volunteer, neither the reply to `GET /households/:id` nor its refusal depends on the details of someone else's household. `GET /households` lists only their own.
+
+### Where the proofs stop
+- They take the store's word for its tables, and say nothing of a request that panics.
+- What's said of "no route", of the history and of counting rises is proved for every change to the store, and checked again at each write. The rest is about the functions that the handlers call. That a handler passes those the right caller, time and ids, and sends their answer, is only tested.
+- That a rise leaves nobody confirmed, and that the latest bulletin can always confirm, rest on `State.is_valid`. It's proved of a new store and after every change, but isn't checked of the rows that the server starts with.
+- Nothing can show that a volunteer's report is true.
+
+### Only checked at each write
+Only officers change rivers and warnings, only its resident or an officer changes a household, and only volunteers change calls. A resident has at most 20 households, and a river 5,000.
+
+### Only tested
+- Which reason is shown for a visit, when misses and dead ends are cleared, which reports end a claim or a promise, and the order of homes that are out of tries.
+- That a neighbor is confirmed before they promise, and that a promise for several homes is saved for all or none.
+- Who may call each route, and the rest of who may see what. Scenes are played twice with different secrets, and other residents and volunteers have to be sent the same replies. That doesn't cover timing.
+- Reading requests and writing JSON, races, and crashes.
+
+Generated floods are compared with a plain model (src/model.tests) after every step: each reply's status, the four lists, the queue and the cards. test/full_river.py runs the built server with 5,000 households and 20 volunteers.
