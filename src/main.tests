@@ -311,6 +311,21 @@ test "a conversation has to name a bulletin that covered the household" with sce
   })
 }
 
+test "a conversation doesn't confirm a household whose km was corrected after it was claimed"
+    with scenarios {
+  with_server(() => {
+    scene = Scene()
+    home = scene.add_home("A", 90)
+    expect scene.take_on(scene.vic, home).status() == 200
+
+    // A turns out to be 80 km upstream, where the water comes eight hours sooner than Vic read out.
+    expect scene.olive.put("/households/{home}", details("A", 10)).status() == 200
+    _ = scene.report(scene.vic, home, "spoke")
+    expect scene.vic.get("{scene.warning}/board").int_at("confirmed.size") == 0
+    expect scene.ring(home, "spoke") == "confirmed"
+  })
+}
+
 test "a claim ends when it's released, taken back or runs out, but not at a restart"
     with scenarios {
   with_server(() => {
