@@ -915,6 +915,66 @@ test "whatever happens, each home is in one list, and is confirmed just when it 
   })
 }
 
+// ## What a household really heard
+// This goes by the card that the volunteer was sent, and not by the server's record of the call.
+
+type Telling = spoke | rang_in | through_neighbor
+type Surprise = km_corrected(Int) | water_sooner(Duration) | long_call
+
+// The household starts at km 50, and ten km is an hour.
+const surprises: List<Surprise> = [
+  :km_corrected(10),
+  :km_corrected(44),
+  :km_corrected(50),
+  :km_corrected(90),
+  :water_sooner(40m),
+  :water_sooner(5h),
+  :water_sooner(-2h),
+  :long_call,
+]
+
+fn Scene.spring(self, surprise: Surprise, home: Str) {
+  match surprise {
+    :km_corrected(km) => expect @olive.put("/households/{home}", details("A", km)).status() == 200
+    :water_sooner(sooner) => expect @revise("minor", sooner).status() == 200
+    :long_call => wait(15m)
+  }
+}
+
+fn arrival_on(card: Reply) -> Moment { json.decode<Moment>(card.json_at("arrival")) }
+
+test "whatever changes during a call, nobody is confirmed for water over an hour sooner than they heard"
+    with scenarios {
+  set_time_limit(5m)
+  (telling, purpose) = (each(Telling.all), each("phone", "visit"))
+  with_server(() => {
+    scene = Scene()
+    ned = scene.add_home("Ned", 500)
+    for first in surprises {
+      for second in surprises {
+        expect scene.revise("minor").status() == 200
+        home = scene.add_home("A", 50)
+        heard = scene.take_on(scene.vic, home, purpose)
+        for surprise in [first, second] { scene.spring(surprise, home) }
+
+        bulletin = heard.int_at("bulletin")
+        if telling is :through_neighbor {
+          _ = scene.promise(ned, [home], bulletin)
+          _ = scene.kept(ned, home, bulletin)
+        } else {
+          _ = scene.report(scene.vic, home, telling.name, bulletin)
+        }
+
+        card = scene.vic.get(scene.path(home))
+        is_confirmed = card.text_at("status") == "confirmed"
+        has_heard_enough = arrival_on(heard) - arrival_on(card) <= 1h
+        if is_confirmed { expect has_heard_enough }
+        if card.json_at("km") == heard.json_at("km") { expect is_confirmed == has_heard_enough }
+      }
+    }
+  })
+}
+
 // ## A model of the lists, the queue and the cards
 // Each action is taken on the server and in src/model.tests, and then the two are compared.
 
