@@ -3,7 +3,7 @@
 ## Open questions
 - **Does it count when a neighbor reports back that they did tell the household?** The spec only rules out the promise. Here it counts, since otherwise a promise could never save a visit. It needs a promise from that neighbor first, counts for no more than the neighbor was told, and is shown as `"how": "neighbor"`.
 - **Does an earlier arrival reopen calls?** The spec only speaks of a rise. Here a household is called again if the water is now due more than an hour sooner than it was told.
-- **What if a household's km is corrected during a call?** A report names only the bulletin, so a conversation counts for the arrival at the km that's stored when it's reported. That's right if the volunteer read the card again, and wrong if they didn't. To tell the two apart, a report would have to give the arrival that was read out.
+- **Should a report give the arrival that was read out?** It names only the bulletin. A km that's corrected during a claim is caught, but `rang_in` and a promise need no claim. If the km is corrected between reading the card and sending one of those, it counts for the new arrival. Closing that takes a new field in the API.
 - **Are the timings right for these roads?** The spec gives none. Ours are in README.md, and at the top of src/call.stet and src/queue.stet. The one that matters most is that an untold home goes on the visit list an hour before the water.
 
 ## Rules that must always hold
@@ -24,7 +24,7 @@
 - A neighbor's report back counts for the lower level and the later arrival of the bulletin that it names and the one that they were given. So if the household's km is corrected in between, and the water is due over an hour sooner there, it stays untold.
 - A conversation or a kept promise clears the household's misses, so after a rise it's rung again before a visit is called for.
 - A volunteer can still report after their claim has run out, until someone else takes the household. Claiming again renews a claim.
-- `POST W/next` returns the household that the volunteer is already ringing, if there is one.
+- `POST W/next` returns the household that the volunteer is already ringing, if there is one, and renews the claim if its km has been corrected.
 - Confirming a household ends anyone's claim on it. Any report that it was told, even of an old bulletin, ends the reporter's own. Reporting a promise, or that one failed, ends the reporter's phone claim but not their visit.
 - A volunteer who loses the role keeps their claims until those run out or an officer releases them.
 - Any household on the river can make a promise, even one that isn't listed as a helper or isn't affected. An affected one has to be confirmed first.

@@ -72,10 +72,11 @@ pub fn find_flood(state: State, id: Str, now: Moment) -> Flood {
 // Returns whether the entry has its own stored household and call, what the latest bulletin says to
 // that place, and the present time.
 pub spec fn Flood.is_current(self, state: State, entry: Entry) -> Bool {
-  Situation { message, has_phone, now } = entry.situation
+  Situation { message, km, has_phone, now } = entry.situation
   state.households.row(entry.id) == entry.home
     and entry.call == state.call_of(entry.id, @id)
     and @warning.latest.says(entry.home.details.km, message)
+    and km == entry.home.details.km
     and has_phone == (entry.home.details.phones.size > 0)
     and now == @now
 }
@@ -95,8 +96,9 @@ pub fn Flood.entry(self, state: State, id: Str) -> Entry? {
 
   home = try state.households.get(id)
   if home.river != @warning.river { return none }
-  message = try @warning.latest.message_at(home.details.km)
-  situation = Situation { message, has_phone: home.has_phone(), now: @now }
+  km = home.details.km
+  message = try @warning.latest.message_at(km)
+  situation = Situation { message, km, has_phone: home.has_phone(), now: @now }
   call = state.calls.get((id, @id)) else Call()
   Entry { id, home, call, situation, helpers_to_ring: helpers_to_ring(state, home, call) }
 }

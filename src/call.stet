@@ -4,7 +4,7 @@
 // bulletin and the time, so there's no timer to miss and nothing to reset when the warning rises.
 import json { Json }
 import server/store
-import ./forecast { Message }
+import ./forecast { Km, Message }
 
 // A home needs a visit after this many failed attempts in a row, or once the water is this close.
 const max_misses = 3
@@ -17,8 +17,9 @@ pub table Purpose | lasts: Duration {
 
 pub Purpose is Json
 
-// A volunteer's claim on a household.
-pub data Hold { volunteer: Text, purpose: Purpose, until: Moment }
+// A volunteer's claim on a household. `km` is the one on the card that they were sent with it, or
+// none if an older release saved the claim.
+pub data Hold { volunteer: Text, purpose: Purpose, until: Moment, km: Km? = none }
 
 pub type Minutes = Int where 1 <= it <= 120
 
@@ -50,7 +51,7 @@ pub type VisitReason =
 pub VisitReason is Json
 
 // `message` is what the latest bulletin has to say to the household.
-pub data Situation { message: Message, has_phone: Bool, now: Moment }
+pub data Situation { message: Message, km: Km, has_phone: Bool, now: Moment }
 
 // Only `apply` changes one. `dead_end` is a report after which phoning isn't enough.
 pub type Call {
@@ -160,6 +161,12 @@ pub fn Call.visit_reason(self, situation: Situation) -> VisitReason? {
 
 pub fn Call.is_out_of_tries(self) -> Bool { @misses >= max_misses }
 
+// Returns whether the km has been corrected since this volunteer claimed the household, so that the
+// arrival on their card is for the wrong place.
+pub fn Call.has_moved_since_claim(self, by: Str, situation: Situation) -> Bool {
+  @is_held_by(by) and @hold?.km is some(km) and km != situation.km
+}
+
 // ## What can happen
 
 // A Message here is what was actually said, which may be from an older bulletin.
@@ -180,6 +187,7 @@ pub type Refusal =
   | not_your_claim
   | already_promised
   | outdated_bulletin
+  | km_corrected
   | no_such_promise
 
 pub spec fn Call.accepts(self, event: Event, by: Str, situation: Situation) -> Bool {
@@ -187,15 +195,24 @@ pub spec fn Call.accepts(self, event: Event, by: Str, situation: Situation) -> B
   match event {
     :claimed(_) =>
       is_untold and (@hold is not some(hold) or hold.volunteer == by or hold.until <= situation.now)
-    :released | :spoke(_) | :missed(_) => @hold is some(hold) and hold.volunteer == by
-    :taken_back | :rang_in(_) => true
-    :promised(_, message, _) =>
-      is_untold and not @is_promised(situation) and message.still_covers(situation.message)
+    :released | :missed(_) => @hold is some(hold) and hold.volunteer == by
+    :taken_back => true
+    :spoke(_) => @hold is some(hold) and hold.volunteer == by and @has_right_card(by, situation.km)
+    :rang_in(_) => @has_right_card(by, situation.km)
+    :promised(_, message, _) => is_untold
+      and not @is_promised(situation)
+      and message.still_covers(situation.message)
+      and @has_right_card(by, situation.km)
     :promise_kept(neighbor, said) => @promise is some(made)
       and made.neighbor == neighbor
       and said.bulletin <= made.message.bulletin
     :promise_failed(neighbor) => @promise is some(made) and made.neighbor == neighbor
   }
+}
+
+// Returns whether any claim of this volunteer's was made with the household at `km`.
+pub spec fn Call.has_right_card(self, by: Str, km: Km) -> Bool {
+  @hold is not some(hold) or hold.volunteer != by or hold.km is none or hold.km == km
 }
 
 pub fn Call.apply(edit self, event: Event, by: Str, situation: Situation) {
@@ -241,6 +258,7 @@ pub fn Call.apply(edit self, event: Event, by: Str, situation: Situation) {
     @hold is some(hold)
       and hold.volunteer == by
       and hold.purpose == purpose
+      and hold.km == situation.km
       and hold.until == situation.now + if purpose is :phone { 10m } else { 2h }
   } else {
     @hold is none or @hold == old @hold
@@ -265,6 +283,12 @@ pub fn Call.apply(edit self, event: Event, by: Str, situation: Situation) {
   claim if @hold != old @hold and @hold is some(hold) { hold.until - situation.now <= 2h }
   claim if @promise != old @promise and @promise is some(promise) {
     promise.due - situation.now <= 2h
+  }
+
+  // A report names a bulletin but not an arrival, which is worked out from the km that's stored.
+  if event is :spoke(_) | :rang_in(_) | :promised(_, _, _)
+      and @has_moved_since_claim(by, situation) {
+    fail Refusal.km_corrected
   }
 
   match event {
@@ -318,7 +342,7 @@ fn Call.take_hold(edit self, purpose: Purpose, by: Str, situation: Situation) {
     fail Refusal.already_claimed
   }
 
-  @hold = Hold { volunteer: by, purpose, until: situation.now + purpose.lasts }
+  @hold = Hold { volunteer: by, purpose, until: situation.now + purpose.lasts, km: situation.km }
 }
 
 // A long call can outlast its claim, so a lapsed one will do until someone else takes over.

@@ -2,7 +2,7 @@ const minor = Message { bulletin: 1, rises: 0, level: :minor, arrival: Moment.ep
 const major = Message { bulletin: 2, rises: 1, level: :major, arrival: Moment.epoch() + 10h }
 
 fn at(elapsed: Duration, message: Message = minor) -> Situation {
-  Situation { message, has_phone: true, now: Moment.epoch() + elapsed }
+  Situation { message, km: 1, has_phone: true, now: Moment.epoch() + elapsed }
 }
 
 // Vic claims the household and reports on it.

@@ -72,7 +72,7 @@ fn claim_next(by: Volunteer, request: Request, id: Str) -> Response {
 }
 
 // Returns the household to ring. A volunteer who's already ringing someone gets them again, so a
-// lost reply doesn't skip anyone.
+// lost reply doesn't skip anyone. If the km has been corrected, they're claimed afresh.
 fn hand_out_next(edit state: State, edit tx: Tx, flood: Flood) -> Text? {
   claim succeeds
   claim if succeeds
@@ -89,6 +89,10 @@ fn hand_out_next(edit state: State, edit tx: Tx, flood: Flood) -> Text? {
 
   entries = flood.entries(state)
   if entries.first_where(entry => entry.is_being_rung_by(tx.user_id)) is some(held) {
+    if held.call.has_moved_since_claim(tx.user_id, held.situation) {
+      record(edit state, edit tx, flood, held.id, :claimed(:phone))
+    }
+
     return held.id
   }
 
@@ -146,11 +150,17 @@ fn save_attempt(edit state: State, edit tx: Tx, flood: Flood, home: Str, attempt
       and attempt.bulletin is some(number)
       and state.has_said(flood.id, number, home, told.message))
 
-  // Whoever has the claim can confirm the household, by reading out the latest bulletin.
+  // It never counts for another km than the one on the card that came with the volunteer's claim.
+  claim state.told(home, flood.id) == (old state).told(home, flood.id)
+    or (state.households.row(home) is some(stored)
+      and (old state).call_of(home, flood.id).has_right_card(old tx.user_id, stored.details.km))
+
+  // Whoever has the claim can otherwise confirm the household, by reading out the latest bulletin.
   claim if (old state).is_valid()
       and (old state).warnings.row(flood.id) == flood.warning
       and flood.entry(old state, home) is some(was)
       and was.call.hold?.volunteer == old tx.user_id
+      and was.call.has_right_card(old tx.user_id, was.home.details.km)
       and attempt.outcome is :spoke | :rang_in
       and attempt.bulletin == flood.warning.latest.number {
     succeeds and state.call_of(home, flood.id).status(was.situation) is :confirmed
@@ -235,6 +245,10 @@ fn refused(refusal: Refusal) -> error.Error {
       error.conflict("A neighbor has already promised.", code: "already_promised")
     :outdated_bulletin =>
       error.conflict("Give the neighbor the latest bulletin.", code: "outdated_bulletin")
+    :km_corrected => error.conflict(
+      "Their km has been corrected. Claim them again, and pass on the new arrival.",
+      code: "km_corrected",
+    )
     :no_such_promise =>
       error.conflict("That neighbor has no such promise open.", code: "no_such_promise")
   }

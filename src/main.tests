@@ -320,9 +320,12 @@ test "a conversation doesn't confirm a household whose km was corrected after it
 
     // A turns out to be 80 km upstream, where the water comes eight hours sooner than Vic read out.
     expect scene.olive.put("/households/{home}", details("A", 10)).status() == 200
-    _ = scene.report(scene.vic, home, "spoke")
+    expect scene.report(scene.vic, home, "spoke").text_at("error") == "km_corrected"
     expect scene.vic.get("{scene.warning}/board").int_at("confirmed.size") == 0
-    expect scene.ring(home, "spoke") == "confirmed"
+
+    // Vic gets the new card, in either way, and reads that out.
+    _ = if each(true, false) { scene.take_on(scene.vic, home) } else { scene.next(scene.vic) }
+    expect scene.report(scene.vic, home, "spoke").text_at("status") == "confirmed"
   })
 }
 
@@ -1142,9 +1145,13 @@ fn Trial.take_next(edit self, by: Person) {
   @agree("next", reply, if held.is_empty() and queued.is_empty() { 204 } else { 200 })
   if reply.status() == 204 { return }
   i = json.decode<ShownHome>(reply.body).number()
-  if held.has(i) { return }
-  expect held.is_empty() and queued.has(i)
-  expect queued.all(other => @model.place(i) <= @model.place(other))
+  if held.has(i) {
+    if not @model.has_old_card(Int(by), i) { return }
+  } else {
+    expect held.is_empty() and queued.has(i)
+    expect queued.all(other => @model.place(i) <= @model.place(other))
+  }
+
   expect @model.take_on(Int(by), i, is_visit: false) == 200
 }
 

@@ -10,7 +10,7 @@ pub fn Edition.arrival(self, km: Int) -> Int { @start + 3 * km }
 fn Edition.reaches(self, km: Int) -> Bool { @from_km <= km <= @to_km }
 
 pub data Words { bulletin: Int, level: Int, arrival: Int }
-pub data Claim { by: Int, is_visit: Bool, until: Int }
+pub data Claim { by: Int, is_visit: Bool, until: Int, km: Int }
 
 // `neighbor` is none once that household has been removed.
 pub data Promise { neighbor: Int?, words: Words, due: Int }
@@ -143,8 +143,13 @@ pub fn Model.sign_up_again(edit self, i: Int) {
 pub fn Model.take_on(edit self, by: Int, i: Int, is_visit: Bool) -> Int {
   if not @is_affected(i) { return 404 }
   if not @is_untold(i) or (@running_claim(i) is some(held) and held.by != by) { return 409 }
-  @homes[i].held = Claim { by, is_visit, until: @now + if is_visit { 120 } else { 10 } }
+  until = @now + if is_visit { 120 } else { 10 }
+  @homes[i].held = Claim { by, is_visit, until, km: @homes[i].km }
   200
+}
+
+pub fn Model.has_old_card(self, by: Int, i: Int) -> Bool {
+  @homes[i].held is some(held) and held.by == by and held.km != @homes[i].km
 }
 
 pub fn Model.release(edit self, by: Int, i: Int, is_officer: Bool) -> Int {
@@ -165,6 +170,7 @@ pub fn Model.report(edit self, by: Int, i: Int, outcome: Outcome, bulletin: Int)
   if outcome is :spoke | :rang_in and @words(i, bulletin) is none { return 400 }
   if outcome is not :rang_in and @homes[i].held?.by != by { return 409 }
   if outcome is :spoke | :rang_in and @words(i, bulletin) is some(words) {
+    if @has_old_card(by, i) { return 409 }
     @tell(by, i, words)
     return 200
   }
@@ -197,6 +203,7 @@ pub fn Model.promise(
   if not @is_affected(i) { return 404 }
   words = @words(i, bulletin) else return 400
   if not @is_untold(i) or @is_promised(i) or not @is_up_to_date(i, words) { return 409 }
+  if @has_old_card(by, i) { return 409 }
   @homes[i].promise = Promise { neighbor, words, due: @now + minutes }
   @hang_up(by, i)
   201

@@ -19,7 +19,8 @@ fn bulletin(level: forecast.Level = :minor) -> Bulletin {
 }
 
 fn situation() -> Situation {
-  Situation { message: bulletin().message_at(1) else panic("it's covered"), has_phone: true, now }
+  message = bulletin().message_at(1) else panic("it's covered")
+  Situation { message, km: 1, has_phone: true, now }
 }
 
 fn claimed_call() -> Call { Call().after(:claimed(:phone), "vic", situation()) }
