@@ -551,6 +551,36 @@ test "a home with no phone is chased through a helper, for as long as it has one
   })
 }
 
+test "in the last hour, a promise to tell a home with no phone lets the volunteer move on"
+    with scenarios {
+  with_server(() => {
+    scene = Scene()
+    (a, ned) = (scene.add_home("A", 0, has_phone: false), scene.add_home("Ned", 101))
+    _ = scene.add_home("B", 1)
+    expect set_helpers(scene.olive, a, [ned]) == 200
+    wait(70m)
+    expect scene.next(scene.vic).text_at("name") == "A"
+    expect scene.promise(ned, [a]).status() == 201
+    expect scene.next(scene.vic).text_at("name") == "B"
+    expect scene.lists() == "visit: A B"
+  })
+}
+
+test "a helper who has just failed isn't asked again at once, but another is" with scenarios {
+  with_server(() => {
+    scene = Scene()
+    (a, ned) = (scene.add_home("A", 0, has_phone: false), scene.add_home("Ned", 101))
+    _ = scene.add_home("B", 1)
+    expect set_helpers(scene.olive, a, [ned]) == 200
+    expect scene.promise(ned, [a]).status() == 201
+    expect scene.failed(ned, a).status() == 200
+    expect scene.queue() == "B"
+
+    expect set_helpers(scene.olive, a, [ned, scene.add_home("Nan", 102)]) == 200
+    expect scene.queue() == "A B"
+  })
+}
+
 test "a helper with no phone moves up the queue for those on its card" with scenarios {
   with_server(() => {
     scene = Scene()
