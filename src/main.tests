@@ -581,6 +581,45 @@ test "a helper who has just failed isn't asked again at once, but another is" wi
   })
 }
 
+type HelperSays = will_go | told_them | cannot_go | nothing
+
+test "whatever comes of chasing a home, the volunteer moves on, and it's chased again if it's untold"
+    with scenarios {
+  set_time_limit(5m)
+  (has_phone, is_listed, is_last_hour) = (each(true, false), each(true, false), each(true, false))
+  answer = each(HelperSays.all)
+  with_server(() => {
+    scene = Scene()
+    (a, ned) = (scene.add_home("A", 0, has_phone), scene.add_home("Ned", 101))
+    b = scene.add_home("B", 50)
+    if is_listed { expect set_helpers(scene.olive, a, [ned]) == 200 }
+    expect scene.promise(ned, [a], minutes: 5).status() == 201
+    wait(if is_last_hour { 70m } else { 5m })
+
+    // Vic rings the home if it has a phone, and then Ned.
+    expect scene.next(scene.vic).text_at("name") == "A"
+    if has_phone or answer is :nothing {
+      expect scene.report(scene.vic, a, "no_answer").status() == 200
+    }
+
+    match answer {
+      :will_go => expect scene.promise(ned, [a], minutes: 10).status() == 201
+      :told_them => expect scene.kept(ned, a).status() == 200
+      :cannot_go => expect scene.failed(ned, a).status() == 200
+      :nothing => {}
+    }
+
+    expect scene.next(scene.vic).text_at("name") == "B"
+    expect scene.report(scene.vic, b, "spoke").status() == 200
+    wait(9m)
+    expect scene.queue() == ""
+
+    wait(1m)
+    has_nobody_to_ring = not has_phone and not is_listed and answer is :cannot_go
+    expect scene.queue() == if answer is :told_them or has_nobody_to_ring { "" } else { "A" }
+  })
+}
+
 test "a helper with no phone moves up the queue for those on its card" with scenarios {
   with_server(() => {
     scene = Scene()
