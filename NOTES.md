@@ -30,7 +30,7 @@
 - Any household on the river can make a promise, even one that isn't listed as a helper or isn't affected. An affected one has to be confirmed first.
 - A household has one promise at a time. A new one replaces one that's overdue or out of date, and the earlier neighbor can then no longer report on it. A promise for several households is saved for all or none.
 - An overdue promise is chased promptly, even if the home has 3 misses.
-- A home with no phone is in the queue only if it has a helper to ring who isn't still untold themselves.
+- A home with no phone is in the queue only if it has a helper to ring who isn't still untold themselves. The last one whose promise to it failed doesn't count for 10 minutes.
 - A helper with no phone isn't listed among a card's `helpers`, but has its own `can_tell` and moves up the queue like any other.
 - Volunteers see a household only while an open warning affects it, apart from a helper's name and phones. Officers can read its history afterward.
 - A resident may have 20 households and a river 5,000. A household may have 5 phones and 10 helpers, a forecast 100 points, and a promise 20 households.

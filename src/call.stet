@@ -53,7 +53,8 @@ pub VisitReason is Json
 // `message` is what the latest bulletin has to say to the household.
 pub data Situation { message: Message, km: Km, has_phone: Bool, now: Moment }
 
-// Only `apply` changes one. `dead_end` is a report after which phoning isn't enough.
+// Only `apply` changes one. `dead_end` is a report after which phoning isn't enough, and
+// `last_failure` is the last neighbor who couldn't keep a promise, and when they said so.
 pub type Call {
   pub readonly told: Told? = none,
   pub readonly hold: Hold? = none,
@@ -61,6 +62,7 @@ pub type Call {
   pub readonly misses: Size = 0,
   pub readonly last_miss: (Miss, Moment)? = none,
   dead_end: VisitReason? = none,
+  pub readonly last_failure: (Text, Moment)? = none,
 }
 
 pub Call is store.Row
@@ -279,6 +281,12 @@ pub fn Call.apply(edit self, event: Event, by: Str, situation: Situation) {
     @status(situation) is not :waiting
   }
 
+  claim if succeeds and event is :promise_failed(neighbor) {
+    @last_failure == (neighbor, situation.now)
+  } else {
+    @last_failure == old @last_failure
+  }
+
   // No claim or promise is given more than two hours.
   claim if @hold != old @hold and @hold is some(hold) { hold.until - situation.now <= 2h }
   claim if @promise != old @promise and @promise is some(promise) {
@@ -320,6 +328,7 @@ pub fn Call.apply(edit self, event: Event, by: Str, situation: Situation) {
       _ = @promise_from(neighbor)
       @promise = none
       @dead_end = :neighbor_failed
+      @last_failure = (neighbor, situation.now)
       @end_own_call(by)
     }
   }

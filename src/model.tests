@@ -24,6 +24,7 @@ pub data Home {
   promise: Promise? = none,
   misses: List<(Int, Int)> = [],  // the minute and the step of each
   dead_end: Text? = none,
+  failure: (Int, Int)? = none,  // the neighbor and the minute
 }
 
 pub data Model { homes: List<Home>, editions: List<Edition>, now: Int = 0, step: Int = 0 }
@@ -94,13 +95,20 @@ pub fn Model.call_by(self, i: Int) -> Int {
   @can_tell(i).map(other => min(@arrival(i), @arrival(other)) - 30).min() else @arrival(i)
 }
 
+fn Model.has_helper_to_ask(self, i: Int) -> Bool {
+  not @is_promised(i) and @helpers_to_ring(i).any(helper => {
+    is_resting = @homes[i].failure is some((who, minute)) and who == helper and @now < minute + 10
+    not @is_untold(helper) and not is_resting
+  })
+}
+
 // It's in no order, since ties may go either way.
 pub fn Model.queued(self) -> List<Int> {
   @affected().filter(i => {
     (@standing(i) == "waiting" or @standing(i).starts_with("visit"))
       and @running_claim(i) is none
       and @homes[i].misses.all(((minute, _)) => @now - minute >= 10)
-      and (@homes[i].has_phone or @helpers_to_ring(i).any(helper => not @is_untold(helper)))
+      and (@homes[i].has_phone or @has_helper_to_ask(i))
   })
 }
 
@@ -137,6 +145,7 @@ pub fn Model.sign_up_again(edit self, i: Int) {
   for edit home in @homes {
     home.helpers.retain(helper => helper != i)
     if edit home.promise is some(promise) and promise.neighbor == i { promise.neighbor = none }
+    if home.failure is some((helper, _)) and helper == i { home.failure = none }
   }
 }
 
@@ -226,6 +235,7 @@ pub fn Model.failed(edit self, by: Int, neighbor: Int, i: Int) -> Int {
   if @promiser(i) != neighbor { return 409 }
   @homes[i].promise = none
   @homes[i].dead_end = "neighbor_failed"
+  @homes[i].failure = (neighbor, @now)
   @hang_up(by, i)
   200
 }

@@ -2,7 +2,7 @@
 import ./board { Entry, Flood }
 import ./state { State }
 
-// How long to leave a household after a failed attempt.
+// How long to leave a household after a failed attempt, or a helper after a failed promise.
 const retry_wait = 10m
 
 // The time that's allowed for a neighbor to get to a home that can't be reached.
@@ -77,12 +77,16 @@ pub proof fn queue_and_cards_agree(flood: Flood, state: State, helper: Text, oth
 
 spec fn is_due(entry: Entry, entries: [Entry]) -> Bool {
   now = entry.situation.now
-  has_free_helper = any helper in entry.helpers_to_ring { not is_untold(entries, helper) }
+  has_free_helper = any helper in entry.helpers_to_ring {
+    not is_untold(entries, helper)
+      and (entry.call.last_failure is not some((who, at)) or who != helper or now - at >= 10m)
+  }
 
   entry.status() is :waiting | :visit
     and (entry.call.hold is not some(hold) or hold.until <= now)
     and (entry.call.last_miss is not some((_, at)) or now - at >= 10m)
-    and (entry.situation.has_phone or has_free_helper)
+    and (entry.situation.has_phone
+      or (has_free_helper and not entry.call.is_promised(entry.situation)))
 }
 
 spec fn is_untold(entries: [Entry], id: Str) -> Bool {
@@ -112,10 +116,17 @@ fn untold_ids(entries: [Entry]) -> Set<Text> {
   Set.of(entries.filter(entry => entry.status() is not :confirmed).map(entry => entry.id))
 }
 
-// A home with no phone is chased through a helper. One who's still untold will be asked about it
-// during their own call.
+// A home with no phone is chased through a helper, unless one is already on their way. One who's
+// still untold will be asked about it during their own call.
 fn has_someone_to_ring(entry: Entry, untold: Set<Text>) -> Bool {
-  entry.situation.has_phone or entry.helpers_to_ring.any(helper => not untold.has(helper))
+  if entry.situation.has_phone { return true }
+  if entry.call.has_live_promise(entry.situation) { return false }
+  entry.helpers_to_ring.any(helper => not untold.has(helper) and not has_just_failed(entry, helper))
+}
+
+fn has_just_failed(entry: Entry, helper: Str) -> Bool {
+  (neighbor, at) = entry.call.last_failure else return false
+  neighbor == helper and entry.situation.now - at < retry_wait
 }
 
 // Returns, for each helper, when the water reaches the first of the homes that need them.
