@@ -88,6 +88,7 @@ Bodies are JSON, and callers send `Authorization: Bearer TOKEN`. A write that re
 **The lists**
 - A warning affects just the river's households from its first point to its last. Each one's arrival is worked out at a steady speed from the points on either side.
 - The board has every affected household exactly once, and no other. Each is in the list that the table above gives for its stored details, its stored call and the latest bulletin, and each list has the least time first. `everyone_told` is true just when all are confirmed.
+- Each line of the board and the queue, and each card, has that household's own name, km, address and phones. A card also has its notes, and the latest bulletin's level and advice.
 - A household is in progress only while a claim or a promise is running. A claim lasts the time that's given above, a promise lasts its `minutes`, and neither is given over two hours at a time. No route passes a running claim straight to another volunteer.
 - Unless the officer adds `abandon_untold`, an ending is refused if anyone is untold, and so is a revision that drops someone untold. An ending records exactly who was left untold.
 

@@ -29,7 +29,15 @@ pub data Line is Json {
 }
 
 spec fn Line.shows(self, entry: Entry) -> Bool {
-  @id == entry.id and @status == entry.status() and @arrival == entry.arrival()
+  details = entry.home.details
+  @id == entry.id
+    and @status == entry.status()
+    and @arrival == entry.arrival()
+    and @name == details.name
+    and @km == details.km
+    and @address == details.address
+    and @phones.size == details.phones.size
+    and every i in 0..@phones.size { @phones[i] == details.phones[i] }
 }
 
 spec fn shows_each(lines: [Line], entries: [Entry]) -> Bool {
@@ -131,6 +139,8 @@ pub fn card(state: State, flood: Flood, entry: Entry) -> Card {
   // The bulletin's number is the one for the level and the arrival that are read out.
   claim result.bulletin == entry.situation.message.bulletin
     and result.level == entry.situation.message.level
+  claim result.advice == flood.warning.latest.forecast.advice
+    and result.notes == entry.home.details.notes
 
   Card {
     line: Flat(line(entry)),
