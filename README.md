@@ -105,13 +105,14 @@ Bodies are JSON, and callers send `Authorization: Bearer TOKEN`. A write that re
 - They take the store's word for its tables, and say nothing of a request that panics.
 - What's said of "no route", of the history and of counting rises is proved for every change to the store, and checked again at each write. The rest is about the functions that the handlers call. That a handler passes those the right caller, time and ids, and sends their answer, is only tested.
 - That a rise leaves nobody confirmed, and that the latest bulletin can always confirm, rest on `State.is_valid`. It's proved of a new store and after every change, but isn't checked of the rows that the server starts with.
-- Nothing can show that a volunteer's report is true.
+- Nothing can show that a volunteer's report is true. What they read out is worked out from the bulletin that they name and the stored km, and the only card that's checked against it is the one that came with their claim.
 
 ### Only checked at each write
 Only officers change rivers and warnings, only its resident or an officer changes a household, and only volunteers change calls. A resident has at most 20 households, and a river 5,000.
 
 ### Only tested
 - Which reason is shown for a visit, when misses and dead ends are cleared, which reports end a claim or a promise, and the order of homes that are out of tries.
+- That a volunteer who has reported on a household and its neighbor is handed a different one next.
 - That a neighbor is confirmed before they promise, and that a promise for several homes is saved for all or none.
 - Who may call each route, and the rest of who may see what. Scenes are played twice with different secrets, and other residents and volunteers have to be sent the same replies. That doesn't cover timing.
 - Reading requests and writing JSON, races, and crashes.
