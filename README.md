@@ -112,7 +112,7 @@ Only officers change rivers and warnings, only its resident or an officer change
 
 ### Only tested
 - Which reason is shown for a visit, when misses and dead ends are cleared, which reports end a claim or a promise, and the order of homes that are out of tries.
-- That a volunteer who has reported on a household and its neighbor is handed a different one next.
+- That a home with no phone doesn't hold up the queue after a miss, a promise or a failed promise.
 - That a neighbor is confirmed before they promise, and that a promise for several homes is saved for all or none.
 - Who may call each route, and the rest of who may see what. Scenes are played twice with different secrets, and other residents and volunteers have to be sent the same replies. That doesn't cover timing.
 - Reading requests and writing JSON, races, and crashes.
