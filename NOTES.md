@@ -4,12 +4,9 @@
 - **Should sign-ups be vetted?** Today anyone can join, and their homes are rung like any other. With 250 accounts, one stranger can fill a river in seconds. The false homes can all be ahead of the real ones in the queue, and even an officer can't add another until they delete one. Officers can't see who signed a home up, or remove a member. The alternative is that an officer approves each home, and a real one that's still waiting for that is rung last or not at all.
 - **Should `spoke` be refused for a home with no phone, unless the claim is for a visit?** The volunteer who's handed such a home is ringing its neighbor. If they report that as `spoke`, and not as a promise, the home is confirmed. Refusing it would catch the slip, and a real conversation could still go in as `rang_in`.
 - **Should an officer have to confirm moving an untold home off the stretch?** A revision that drops one needs `abandon_untold`, but a change of its km doesn't. So after a slip such as 110 for 10, the board can say that everyone has been told, and the ending doesn't list the home.
-- **Does it count when a neighbor reports back that they did tell the household?** The spec only rules out the promise. Here it counts, since otherwise a promise could never save a visit. It needs a promise from that neighbor first, counts for no more than the neighbor was told, and is shown as `"how": "neighbor"`.
 - **Does an earlier arrival, or new advice, reopen calls?** The spec only speaks of a rise. Here a household is called again if the water is now due more than an hour sooner than it was told. New advice reopens nothing, even "leave now" on a warning that's already major.
 - **Should a rise give fresh tries to a home with 3 misses?** Here it stays on the visit list and at the back of the queue, behind every reopened home, however close the water is. Clearing its misses would get it rung sooner, but take it off the visit list.
 - **Should a neighbor who kept a promise be asked again after a rise?** Here they're forgotten, unless an officer has listed them as a helper. A home with no phone is then on the visit list, but not in the queue.
-- **Should there be an outcome for a helper who answers but won't go?** There's none, so for a home with no phone, the volunteer has to report `no_answer` with a note to get past it.
-- **Should a report give the arrival that was read out?** It names only the bulletin. A km that's corrected during a claim is caught, but `rang_in` and a promise need no claim. If the km is corrected between reading the card and sending one of those, it counts for the new arrival. Closing that takes a new field in the API.
 - **Are the timings right for these roads?** The spec gives none. Ours are in README.md, and at the top of src/call.stet and src/queue.stet. The one that matters most is that an untold home goes on the visit list an hour before the water. A promise or a claim can run past the water's arrival. So a visitor who never reports can keep a home off the visit list and out of the queue for 2 hours, and a neighbor's promise to tell a home with no phone may not be chased until the water is there.
 
 ## Rules that must always hold
@@ -26,6 +23,7 @@
 - A household that signs up or corrects its km during a warning joins the lists at once. One that's removed, or moves itself off the stretch, leaves them.
 - Removing a household deletes its calls and history. A resident who leaves takes their households with them, but those that an officer signed up stay.
 - A report of an out-of-date bulletin is saved, and the household stays untold. A late report never replaces a newer one.
+- A neighbor's report back that they did tell a household confirms it, and is shown as `"how": "neighbor"`.
 - A neighbor's report back counts for the lower level and the later arrival of the bulletin that it names and the one that they were given. So if the household's km is corrected in between, and the water is due over an hour sooner there, it stays untold.
 - A conversation or a kept promise clears the household's misses, so after a rise it's rung again before a visit is called for.
 - A volunteer can still report after their claim has run out, until someone else takes the household. Claiming again renews a claim.
@@ -36,6 +34,7 @@
 - A household has one promise at a time. A new one replaces one that's overdue or out of date, and the earlier neighbor can then no longer report on it. A promise for several households is saved for all or none.
 - An overdue promise is chased in its turn, even if the home has 3 misses, once 10 minutes have passed since the last one.
 - A home with no phone is in the queue only if it has a helper to ring who isn't still untold themselves. The last one whose promise to it failed doesn't count for 10 minutes.
+- A helper who answers but won't go is reported as `no_answer`, with a note.
 - A helper with no phone isn't listed among a card's `helpers`, but has its own `can_tell` and moves up the queue like any other.
 - Volunteers see a household only while an open warning affects it, apart from a helper's name and phones. Recording a promise makes any household on the river a helper. Officers can read its history afterward.
 - Even the last admin may leave. To get another, restart with an `ADMIN_NAME` that hasn't been used.

@@ -33,6 +33,8 @@ api $W/board | field everyone_told  # True
 
 **Warnings.** A warning has a level (`minor`, `moderate` or `major`), and the water's arrival at points along the river, in km downstream. It affects every household from the first point to the last, with times in between worked out at a steady speed. Each revision is a numbered *bulletin*, and a report of a conversation says which one was read out. Every rise reopens all the calls. A household is also reopened if the water is due more than an hour sooner than it was told.
 
+A report names its bulletin, but not the arrival that was read out. One that's made without a claim, as `rang_in` and a promise can be, counts for the household's stored km. So if the km is corrected between reading the card and sending the report, it counts for an arrival that wasn't passed on. Claim the household first to have that caught.
+
 **The lists.** A household is in the first row that fits.
 
 | List | When |
