@@ -178,7 +178,7 @@ test "a forecast needs a known level, and points that run down the river" with s
 
 // ## The board
 
-// A river under a minor warning, with an officer and two volunteers.
+// A river under a warning, with an officer and two volunteers.
 type Scene {
   olive: TestClient,
   vic: TestClient,
@@ -188,12 +188,13 @@ type Scene {
   start: Moment,
 }
 
-fn Scene.new() -> Scene {
+// The water is at km 0 in `lead`.
+fn Scene.new(level: Str = "minor", lead: Duration = 2h) -> Scene {
   olive = appoint("olive", "officer")
   (vic, val) = (appoint("vic", "volunteer"), appoint("val", "volunteer"))
-  (river, now) = (add_river(olive), Clock.now())
-  id = olive.post("/rivers/{river}/warnings", forecast("minor", now)).text_at("id")
-  Scene { olive, vic, val, river, warning: "/warnings/{id}", start: now }
+  (river, start_at) = (add_river(olive), Clock.now() + lead - 2h)
+  id = olive.post("/rivers/{river}/warnings", forecast(level, start_at)).text_at("id")
+  Scene { olive, vic, val, river, warning: "/warnings/{id}", start: start_at }
 }
 
 fn Scene.add_home(self, name: Str, km: Int, has_phone: Bool = true) -> Text {
@@ -548,6 +549,27 @@ test "a home with no phone is chased through a helper, for as long as it has one
     expect scene.olive.delete("/households/{ned}").status() == 204
     expect scene.queue() == "" and scene.lists() == "visit: A"
     expect scene.olive.get("/households/{a}").int_at("helpers.size") == 0
+  })
+}
+
+test "a call to its helper doesn't confirm a home with no phone, but a visit does" with scenarios {
+  with_server(() => {
+    scene = Scene("moderate", lead: 3h)
+    (ned, ann) = (scene.add_home("Ned", 40), scene.add_home("Ann", 42, has_phone: false))
+    expect set_helpers(scene.olive, ann, [ned]) == 200
+    expect scene.ring(ned, "spoke") == "confirmed"
+    expect scene.next(scene.vic).text_at("name") == "Ann"
+
+    refusal = scene.report(scene.vic, ann, "spoke")
+    expect refusal.status() == 409 and refusal.text_at("error") == "no_phone"
+    expect scene.lists() == "confirmed: Ned; visit: Ann"
+    expect scene.vic.get(scene.path(ann)).text_at("claimed.purpose") == "phone"
+    history = scene.vic.get("{scene.path(ann)}/history")
+    expect history.int_at("history.size") == 1
+    expect history.text_at("history.0.event") == "claimed_to_phone"
+
+    expect scene.take_on(scene.vic, ann, "visit").status() == 200
+    expect scene.report(scene.vic, ann, "spoke").text_at("status") == "confirmed"
   })
 }
 
