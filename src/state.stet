@@ -239,6 +239,16 @@ pub State is saved_state.Stored {
       tx.keeps_rule("only a conversation tells a household", told_by_conversation)
     proved require kept_told_by_conversation
 
+    spoken_in_reach = history.all_changes(before.history, ((home, warning, _), _, report) => {
+      report?.event is not some(:spoke(_))
+        or before.households.get(home)?.has_phone() == true
+        or before.calls.get((home, warning))?.hold?.purpose == :visit
+    })
+
+    kept_spoken_in_reach =
+      tx.keeps_rule("a volunteer only speaks to a home with no phone on a visit", spoken_in_reach)
+    proved require kept_spoken_in_reach
+
     is_recorded = calls.all_changes(before.calls, (key, _, call) => {
       call is none or history.count_under(key) > before.history.count_under(key)
     })

@@ -1,7 +1,7 @@
 // These tests break each rule in `State.rules` on purpose. The routes never do, so nothing else
 // would notice if a rule were weakened or removed.
 import ./access { Role }
-import ./call { Situation }
+import ./call { Purpose, Situation }
 import ./forecast { Forecast, Point }
 import ./household { Details }
 
@@ -111,6 +111,22 @@ test "only a conversation with that household changes what it has been told" {
     state.history.put(("h", "w", "2"), report)
     state.history.put((key.0, key.1, "3"), Report { ..report, event })
   })
+}
+
+test "a volunteer only speaks to a home with no phone on a visit" {
+  has_phone = each(true, false)
+  purpose: Purpose? = each(none, some(Purpose.phone), some(Purpose.visit))
+  var before = sample(), home = home_of("ann")
+  if has_phone { home.details.phones = ["0491 570 156"] }
+  before.households.put("h", home)
+  if purpose is some(given) {
+    before.calls.put(("h", "w"), Call().after(:claimed(given), "vic", situation()))
+  }
+
+  var after = copy before, tx = saved_state.fake_tx("vic", now, role: Role.volunteer.rank)
+  after.history.put(("h", "w", "2"), Report { ..report, event: :spoke(situation().message) })
+  saved_state.run_rules(before, after, edit tx)
+  expect (tx.broken_rule is none) == (has_phone or purpose == :visit)
 }
 
 test "a claim passes to another volunteer only once it has run out" {
