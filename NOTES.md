@@ -2,7 +2,6 @@
 
 ## Open questions
 - **Should sign-ups be vetted?** Today anyone can join, and their homes are rung like any other. With 250 accounts, one stranger can fill a river in seconds. The false homes can all be ahead of the real ones in the queue, and even an officer can't add another until they delete one. Officers can't see who signed a home up, or remove a member. The alternative is that an officer approves each home, and a real one that's still waiting for that is rung last or not at all.
-- **Should `spoke` be refused for a home with no phone, unless the claim is for a visit?** The volunteer who's handed such a home is ringing its neighbor. If they report that as `spoke`, and not as a promise, the home is confirmed. Refusing it would catch the slip, and a real conversation could still go in as `rang_in`.
 - **Should an officer have to confirm moving an untold home off the stretch?** A revision that drops one needs `abandon_untold`, but a change of its km doesn't. So after a slip such as 110 for 10, the board can say that everyone has been told, and the ending doesn't list the home.
 - **Does an earlier arrival, or new advice, reopen calls?** The spec only speaks of a rise. Here a household is called again if the water is now due more than an hour sooner than it was told. New advice reopens nothing, even "leave now" on a warning that's already major.
 - **Should a rise give fresh tries to a home with 3 misses?** Here it stays on the visit list and at the back of the queue, behind every reopened home, however close the water is. Clearing its misses would get it rung sooner, but take it off the visit list.
@@ -17,6 +16,7 @@
 5. Those with the least time, and those who can tell an unreachable neighbor, are called first.
 6. Two volunteers never hold the same household at once.
 7. Only I, the volunteers and the duty officers see my household's details.
+8. If we have no phone, nobody can record that they rang us and spoke to us.
 
 ## Other rules
 - A river has one open warning at a time, and a new warning starts with nobody told.

@@ -190,6 +190,7 @@ pub type Refusal =
   | already_promised
   | outdated_bulletin
   | km_corrected
+  | no_phone
   | no_such_promise
 
 pub spec fn Call.accepts(self, event: Event, by: Str, situation: Situation) -> Bool {
@@ -199,7 +200,10 @@ pub spec fn Call.accepts(self, event: Event, by: Str, situation: Situation) -> B
       is_untold and (@hold is not some(hold) or hold.volunteer == by or hold.until <= situation.now)
     :released | :missed(_) => @hold is some(hold) and hold.volunteer == by
     :taken_back => true
-    :spoke(_) => @hold is some(hold) and hold.volunteer == by and @has_right_card(by, situation.km)
+    :spoke(_) => @hold is some(hold)
+      and hold.volunteer == by
+      and (situation.has_phone or hold.purpose is :visit)
+      and @has_right_card(by, situation.km)
     :rang_in(_) => @has_right_card(by, situation.km)
     :promised(_, message, _) => is_untold
       and not @is_promised(situation)
@@ -293,6 +297,11 @@ pub fn Call.apply(edit self, event: Event, by: Str, situation: Situation) {
     promise.due - situation.now <= 2h
   }
 
+  // Whoever claims a home with no phone to ring it is really ringing its helper.
+  if event is :spoke(_) and not situation.has_phone and @has_phone_claim(by) {
+    fail Refusal.no_phone
+  }
+
   // A report names a bulletin but not an arrival, which is worked out from the km that's stored.
   if event is :spoke(_) | :rang_in(_) | :promised(_, _, _)
       and @has_moved_since_claim(by, situation) {
@@ -364,10 +373,14 @@ fn Call.is_held_by(self, volunteer: Str) -> Bool {
   @hold is some(hold) and hold.volunteer == volunteer
 }
 
+fn Call.has_phone_claim(self, volunteer: Str) -> Bool {
+  @is_held_by(volunteer) and @hold?.purpose == :phone
+}
+
 // The volunteer may have claimed the household just to ring its neighbor. One who's on their way to
 // visit keeps their claim.
 fn Call.end_own_call(edit self, by: Str) {
-  if @is_held_by(by) and @hold?.purpose == :phone { @hold = none }
+  if @has_phone_claim(by) { @hold = none }
 }
 
 fn Call.record_promise(edit self, take promise: Promise, by: Str, situation: Situation) {

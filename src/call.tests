@@ -52,6 +52,16 @@ test "a dead end, no phone or the last hour each call for a visit at once" {
   expect Call().visit_reason(at(each(9h, 100h))) == :water_close
 }
 
+test "a home with no phone can't be rung, even on a claim that has run out, but can ring in" {
+  situation = Situation { ..at(each(1m, 30m)), has_phone: false }
+  var call = Call()
+  call.apply(:claimed(:phone), "vic", at(0m))
+  expect call.apply(:spoke(minor), "vic", situation) fails :no_phone
+  expect call.apply(:spoke(minor), "val", situation) fails :not_your_claim
+  call.apply(:rang_in(minor), "vic", situation)
+  expect call.status(situation) == :confirmed
+}
+
 test "a rise reopens a call, even one that was under way" {
   var call = Call()
   call.apply(:claimed(:phone), "vic", at(0m))

@@ -156,12 +156,14 @@ fn save_attempt(edit state: State, edit tx: Tx, flood: Flood, home: Str, attempt
       and (old state).call_of(home, flood.id).has_right_card(old tx.user_id, stored.details.km))
 
   // Whoever has the claim can otherwise confirm the household, by reading out the latest bulletin.
+  // If it has no phone, that takes a visit, or a call from them.
   claim if (old state).is_valid()
       and (old state).warnings.row(flood.id) == flood.warning
       and flood.entry(old state, home) is some(was)
       and was.call.hold?.volunteer == old tx.user_id
       and was.call.has_right_card(old tx.user_id, was.home.details.km)
       and attempt.outcome is :spoke | :rang_in
+      and (attempt.outcome is :rang_in or was.home.has_phone() or was.call.hold?.purpose == :visit)
       and attempt.bulletin == flood.warning.latest.number {
     succeeds and state.call_of(home, flood.id).status(was.situation) is :confirmed
   }
@@ -248,6 +250,10 @@ fn refused(refusal: Refusal) -> error.Error {
     :km_corrected => error.conflict(
       "Their km has been corrected. Claim them again, and pass on the new arrival.",
       code: "km_corrected",
+    )
+    :no_phone => error.conflict(
+      "They have no phone. Record their helper's promise, or claim them for a visit.",
+      code: "no_phone",
     )
     :no_such_promise =>
       error.conflict("That neighbor has no such promise open.", code: "no_such_promise")

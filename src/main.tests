@@ -943,7 +943,7 @@ type Height = Int where 0 <= it <= 2
 // `is_late` means that the report is of the bulletin before the latest.
 type Step =
   | set_level(Height)
-  | speak(Home, is_late: Bool)
+  | speak(Home, is_late: Bool, is_visit: Bool)
   | leave_voicemail(Home)
   | get_promise(Home)
   | hear_back(Home, is_late: Bool)
@@ -975,11 +975,17 @@ test "whatever happens, each home is in one list, and is confirmed just when it 
           expect scene.revise(level_names[height]).status() == 200
           heights.push(height)
         }
-        :speak(i, is_late) => {
+        :speak(i, is_late, is_visit) => {
           number = if is_late { previous } else { latest }
-          if scene.take_on(scene.vic, homes[i]).status() == 200 {
-            expect scene.report(scene.vic, homes[i], "spoke", number).status() == 200
-            heard[i].push(number)
+          purpose = if is_visit { "visit" } else { "phone" }
+          if scene.take_on(scene.vic, homes[i], purpose).status() == 200 {
+            reply = scene.report(scene.vic, homes[i], "spoke", number)
+            if i > 0 or is_visit {
+              expect reply.status() == 200
+              heard[i].push(number)
+            } else {
+              expect reply.text_at("error") == "no_phone"
+            }
           }
         }
         :leave_voicemail(i) => if scene.take_on(scene.vic, homes[i]).status() == 200 {
