@@ -703,6 +703,57 @@ test "a shorter stretch can't drop an untold household by accident" with scenari
   })
 }
 
+test "an edit or a deletion can't drop an untold household by accident" with scenarios {
+  with_server(() => {
+    (scene, ann, bo) = (Scene("moderate", lead: 3h), sign_up("ann"), sign_up("bo"))
+    id = ann.post("/rivers/{scene.river}/households", details("Ann", 10)).text_at("id")
+    path = "/households/{id}"
+    for (sender, status, code) in [
+      (ann, 409, "households_untold"),
+      (scene.olive, 409, "households_untold"),
+      (bo, 404, "not_found"),
+    ] {
+      for reply in [sender.put(path, details("Ann", 110)), sender.delete(path)] {
+        expect reply.status() == status and reply.text_at("error") == code
+      }
+    }
+
+    expect scene.lists() == "waiting: Ann" and ann.get(path).json_at("km") == "10.0"
+    expect ann.put(path, details("Ann", 20)).status() == 200
+
+    (sender, on_purpose) = (each(ann, scene.olive), "{path}?abandon_untold=true")
+    if each("move", "delete") == "move" {
+      expect sender.put(on_purpose, details("Ann", 110)).status() == 200
+    } else {
+      expect sender.delete(on_purpose).status() == 204
+    }
+
+    expect scene.lists() == ""
+  })
+}
+
+test "a household can be dropped freely if it's told, unaffected or closing its account"
+    with scenarios {
+  with_server(() => {
+    (scene, ann) = (Scene("moderate", lead: 3h), sign_up("ann"))
+    (bob, cy) = (scene.add_home("Bob", 30), scene.add_home("Cy", 50))
+    (di, eve) = (scene.add_home("Di", 150), scene.add_home("Eve", 60))
+    expect ann.post("/rivers/{scene.river}/households", details("Ann", 10)).status() == 201
+    for home in [bob, cy] { expect scene.ring(home, "spoke") == "confirmed" }
+    expect scene.olive.put("/households/{bob}", details("Bob", 110)).status() == 200
+    for home in [cy, di] {
+      expect scene.olive.delete("/households/{home}").status() == 204
+    }
+
+    expect ann.delete("/me").status() == 204
+    wait(1m)
+    expect scene.lists() == "waiting: Eve"
+
+    expect scene.olive.post("{scene.warning}/end?abandon_untold=true", "").status() == 200
+    expect scene.olive.delete("/households/{eve}").status() == 204
+  })
+}
+
 test "ending a warning records who was left untold, and the next one starts afresh" with scenarios {
   with_server(() => {
     scene = Scene()
