@@ -754,6 +754,43 @@ test "a household can be dropped freely if it's told, unaffected or closing its 
   })
 }
 
+type Untold = untried | being_rung | being_visited | promised | bad_number | no_phone | reopened
+
+// This goes by the board alone, and not by the rule for what's refused.
+test "however a home is untold, no edit or deletion takes it off the board unasked" with scenarios {
+  how = each(Untold.all)
+  with_server(() => {
+    (scene, ann) = (Scene(), sign_up("ann"))
+    has_phone = how is not :no_phone
+    id = ann.post("/rivers/{scene.river}/households", details("Ann", 10, has_phone)).text_at("id")
+    match how {
+      :untried | :no_phone => {}
+      :being_rung => expect scene.take_on(scene.vic, id).status() == 200
+      :being_visited => expect scene.take_on(scene.vic, id, "visit").status() == 200
+      :promised => expect scene.promise(scene.add_home("Ned", 500), [id]).status() == 201
+      :bad_number => expect scene.ring(id, "bad_number") == "visit"
+      :reopened => {
+        expect scene.ring(id, "spoke") == "confirmed"
+        expect scene.revise("major").status() == 200
+      }
+    }
+
+    lists = scene.lists()
+    expect lists.ends_with(": Ann") and not lists.contains("confirmed")
+    for sender in [ann, scene.olive] {
+      for query in ["", "?abandon_untold=false", "?abandon_untold="] {
+        for km in [0, 100, 101, 600, 601] {
+          _ = sender.put("/households/{id}{query}", details("Ann", km, has_phone))
+          expect scene.lists() == lists
+        }
+
+        _ = sender.delete("/households/{id}{query}")
+        expect scene.lists() == lists
+      }
+    }
+  })
+}
+
 test "ending a warning records who was left untold, and the next one starts afresh" with scenarios {
   with_server(() => {
     scene = Scene()
@@ -1143,10 +1180,10 @@ type Action =
   | bring_forward(Pause, Pause)
   | put_back(Pause, Pause)
   | change_stretch(cut_above: Height, cut_below: Height, may_abandon: Bool)
-  | move(Plot, reach: Plot)
+  | move(Plot, reach: Plot, may_abandon: Bool)
   | toggle_phone(Plot)
   | toggle_helper(Plot, helper: Plot)
-  | sign_up_again(Plot)
+  | sign_up_again(Plot, may_abandon: Bool)
   | take_on(Person, Plot, is_visit: Bool)
   | release(Person, Plot)
   | take_next(Person)
@@ -1223,9 +1260,12 @@ fn Trial.act(edit self, action: Action) {
     :put_back(a, b) => @revise(Edition { ..last, start: last.start + 2 * (a + b) })
     :change_stretch(above, below, may_abandon) =>
       @revise(Edition { ..last, from_km: 10 * above, to_km: 49 - 10 * below }, may_abandon)
-    :move(i, reach) => {
-      @model.homes[i].km = 10 * reach + i  // so that no two have the same arrival
-      @save_home(i)
+    :move(i, reach, may_abandon) => {
+      km = 10 * reach + i  // so that no two have the same arrival
+      body = details("{i}", km, @model.homes[i].has_phone)
+      reply = scene.olive.put("/households/{ids[i]}?abandon_untold={may_abandon}", body)
+      expected = @model.move(i, km, may_abandon)
+      @agree("move", reply, expected)
     }
     :toggle_phone(i) => {
       @model.homes[i].has_phone = not @model.homes[i].has_phone
@@ -1241,10 +1281,14 @@ fn Trial.act(edit self, action: Action) {
 
       @save_home(i)
     }
-    :sign_up_again(i) => {
-      expect scene.olive.delete("/households/{ids[i]}").status() == 204
-      @ids[i] = scene.add_home("{i}", @model.homes[i].km, @model.homes[i].has_phone)
-      @model.sign_up_again(i)
+    :sign_up_again(i, may_abandon) => {
+      reply = scene.olive.delete("/households/{ids[i]}?abandon_untold={may_abandon}")
+      if reply.status() == 204 {
+        @ids[i] = scene.add_home("{i}", @model.homes[i].km, @model.homes[i].has_phone)
+      }
+
+      expected = @model.sign_up_again(i, may_abandon)
+      @agree("delete", reply, expected)
     }
     :take_on(by, i, is_visit) => {
       expected = @model.take_on(Int(by), i, is_visit)
@@ -1410,10 +1454,10 @@ fn likely_action(edit rng: random.Rng, now: Model) -> Action {
       :put_back(a, b)
     }
     9 => :change_stretch(Height(rng.below(4) / 3), Height(rng.below(5) / 2), rng.below(2) == 0)
-    10..=12 => :move(promised, other)
+    10..=12 => :move(promised, other, rng.below(2) == 0)
     13 => :toggle_phone(i)
     14..=16 => :toggle_helper(i, other)
-    17 => :sign_up_again(i)
+    17 => :sign_up_again(i, rng.below(2) == 0)
     18..=19 => :take_on(by, untold, rng.below(2) == 0)
     20..=21 => :release(by, i)
     22..=23 => :take_next(by)
@@ -1439,7 +1483,8 @@ test "a long flood agrees with the model, and reaches every list, reason and ref
       + "visit neighbor_failed, visit bad_number, visit nobody_home, visit no_phone, "
       + "visit unanswered, out of tries, helper, helper with no phone, next 200, next 204, "
       + "revise 409, claim 409, release 200, release 409, report 400, report 404, report 409, "
-      + "promise 201, promise 409, kept 200, kept 409, failed 200, failed 409"
+      + "promise 201, promise 409, kept 200, kept 409, failed 200, failed 409, "
+      + "move 200, move 409, delete 204, delete 409"
     for kind in wanted.split_text(", ") { expect trial.seen.has(kind) }
   })
 }

@@ -139,14 +139,23 @@ pub fn Model.revise(edit self, edition: Edition, may_abandon: Bool) -> Int {
   200
 }
 
+pub fn Model.move(edit self, i: Int, km: Int, may_abandon: Bool) -> Int {
+  if @is_untold(i) and not @latest().reaches(km) and not may_abandon { return 409 }
+  @homes[i].km = km
+  200
+}
+
 // The household is removed, and signs up again as a new one.
-pub fn Model.sign_up_again(edit self, i: Int) {
+pub fn Model.sign_up_again(edit self, i: Int, may_abandon: Bool) -> Int {
+  if @is_untold(i) and not may_abandon { return 409 }
   @homes[i] = Home { km: @homes[i].km, has_phone: @homes[i].has_phone }
   for edit home in @homes {
     home.helpers.retain(helper => helper != i)
     if edit home.promise is some(promise) and promise.neighbor == i { promise.neighbor = none }
     if home.failure is some((helper, _)) and helper == i { home.failure = none }
   }
+
+  204
 }
 
 pub fn Model.take_on(edit self, by: Int, i: Int, is_visit: Bool) -> Int {
