@@ -2,7 +2,6 @@
 
 ## Open questions
 - **Should sign-ups be vetted?** Today anyone can join, and their homes are rung like any other. With 250 accounts, one stranger can fill a river in seconds. The false homes can all be ahead of the real ones in the queue, and even an officer can't add another until they delete one. Officers can't see who signed a home up, or remove a member. The alternative is that an officer approves each home, and a real one that's still waiting for that is rung last or not at all.
-- **Should an officer have to confirm moving an untold home off the stretch?** A revision that drops one needs `abandon_untold`, but a change of its km doesn't. So after a slip such as 110 for 10, the board can say that everyone has been told, and the ending doesn't list the home.
 - **Does an earlier arrival, or new advice, reopen calls?** The spec only speaks of a rise. Here a household is called again if the water is now due more than an hour sooner than it was told. New advice reopens nothing, even "leave now" on a warning that's already major.
 - **Should a rise give fresh tries to a home with 3 misses?** Here it stays on the visit list and at the back of the queue, behind every reopened home, however close the water is. Clearing its misses would get it rung sooner, but take it off the visit list.
 - **Should a neighbor who kept a promise be asked again after a rise?** Here they're forgotten, unless an officer has listed them as a helper. A home with no phone is then on the visit list, but not in the queue.
@@ -12,16 +11,17 @@
 1. A neighbor's promise or a voicemail never counts as my household being told.
 2. Being told of a lower warning never counts as being told of a higher one.
 3. Every affected household is in exactly one list: confirmed, in progress, waiting or visit.
-4. Nobody is forgotten. Claims and promises run out, and we're chased until we're confirmed, unless a duty officer knowingly stops it.
+4. Nobody is forgotten. Claims and promises run out, and we're chased until we're confirmed, unless a duty officer knowingly stops it, or we do.
 5. Those with the least time, and those who can tell an unreachable neighbor, are called first.
 6. Two volunteers never hold the same household at once.
 7. Only I, the volunteers and the duty officers see my household's details.
 8. If we have no phone, nobody can record that they rang us and spoke to us.
+9. While we're untold, no edit or deletion of our household takes us off the board, unless whoever sent it said that they meant to, or we closed our account.
 
 ## Other rules
 - A river has one open warning at a time, and a new warning starts with nobody told.
-- A household that signs up or corrects its km during a warning joins the lists at once. One that's removed, or moves itself off the stretch, leaves them.
-- Removing a household deletes its calls and history. A resident who leaves takes their households with them, but those that an officer signed up stay.
+- A household that signs up or corrects its km during a warning joins the lists at once. One that's removed, or moved off the stretch, leaves them, and isn't in the ending's `left_untold`.
+- Removing a household deletes its calls and history. A resident who leaves takes their households with them, even untold ones, but those that an officer signed up stay.
 - A report of an out-of-date bulletin is saved, and the household stays untold. A late report never replaces a newer one.
 - A neighbor's report back that they did tell a household confirms it, and is shown as `"how": "neighbor"`.
 - A neighbor's report back counts for the lower level and the later arrival of the bulletin that it names and the one that they were given. So if the household's km is corrected in between, and the water is due over an hour sooner there, it stays untold.

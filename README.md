@@ -61,7 +61,7 @@ Bodies are JSON, and callers send `Authorization: Bearer TOKEN`. A write that re
 | | `GET /rivers`, `GET /warnings`, `GET W` | The list has the open warnings |
 | | `POST /rivers/:id/households` | `name`, `km`, `address`, `phones`, `notes?` |
 | | `GET /households` | Their own |
-| | `GET`, `PUT`, `DELETE /households/:id` | Their own, or any for an officer |
+| | `GET`, `PUT`, `DELETE /households/:id` | Their own, or any for an officer. Taking an untold home off an open warning's board gets `households_untold`, unless you add `?abandon_untold=true` |
 | Volunteer | `GET W/board`, `GET W/queue` | The four lists, and the order of calls |
 | | `POST W/next` | Claims the first in the queue and returns its card. 204 if there's none |
 | | `GET H`, `GET H/history` | The card has what to say, its `helpers`, and who it `can_tell` |
@@ -94,6 +94,7 @@ Bodies are JSON, and callers send `Authorization: Bearer TOKEN`. A write that re
 - Each line of the board and the queue, and each card, has that household's own name, km, address and phones. A card also has its notes, and the latest bulletin's level and advice.
 - A household is in progress only while a claim or a promise is running. A claim lasts the time that's given above, a promise lasts its `minutes`, and neither is given over two hours at a time. No route passes a running claim straight to another volunteer.
 - Unless the officer adds `abandon_untold`, an ending is refused if anyone is untold, and so is a revision that drops someone untold. An ending records exactly who was left untold.
+- Without `abandon_untold`, the check on moving or deleting a household refuses just when that would take it off an open warning's board while it's untold. That `PUT` and `DELETE /households/:id` make the check is only tested.
 
 **The queue**
 - It has just the households that are described above. So an untold household with a phone is in it, unless it has a running claim or promise or was tried in the last ten minutes.

@@ -8,6 +8,7 @@ import ./access { Officer }
 import ./household { Details, Helpers, Household }
 import ./paging { Cursor }
 import ./state { database, State }
+import ./warnings { Override }
 
 pub fn add_routes(edit router: http.Router<Text>) {
   router.write("POST /rivers/:id/households", create)
@@ -111,10 +112,17 @@ pub fn keeps_details_private(
   proof_only(identical(before, after))
 }
 
-fn update(caller: SignedIn<Text>, request: Request, id: Str, details: Details) -> Response {
+fn update(
+  caller: SignedIn<Text>,
+  request: Request,
+  id: Str,
+  details: Details,
+  override: Override,
+) -> Response {
   database.write(request, caller, (state, tx) => {
     var home = access.household(state, tx.user_id, tx.role, id)
     check_place(state, home.river, details)
+    warnings.check_leaving(state, id, details.km, tx.now, override)
     home.details = details
     state.households.put(id, home)
     http.json_of(200, view(state, id, home))
@@ -142,9 +150,10 @@ fn set_helpers(officer: Officer, request: Request, id: Str, new: NewHelpers) -> 
   })
 }
 
-fn remove(caller: SignedIn<Text>, request: Request, id: Str) -> Response {
+fn remove(caller: SignedIn<Text>, request: Request, id: Str, override: Override) -> Response {
   database.write(request, caller, (state, tx) => {
     _ = access.household(state, tx.user_id, tx.role, id)
+    warnings.check_leaving(state, id, none, tx.now, override)
     state.remove_household(id)
     http.empty(204)
   })

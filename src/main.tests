@@ -862,6 +862,24 @@ test "a report that races with a rise never confirms the higher warning" with sc
   })
 }
 
+test "a deletion that races with a rise is refused, unless it comes first" with scenarios {
+  with_server(() => {
+    scene = Scene()
+    home = scene.add_home("A", 20)
+    expect scene.ring(home, "spoke") == "confirmed"
+    statuses = simulate(only: [], () => tasks.map_index(2, i => {
+      if i == 0 {
+        scene.olive.delete("/households/{home}").status()
+      } else {
+        scene.revise("major").status()
+      }
+    }))
+
+    expect (statuses == [204, 200] and scene.lists() == "")
+      or (statuses == [409, 200] and scene.lists() == "waiting: A")
+  })
+}
+
 // ## Every route
 
 // A customer is one resident. The set-up takes their home through a warning, so that the next two
@@ -971,7 +989,7 @@ test "another resident can't tell my household's details, or how its call went" 
         outsiders: [bo, anonymous()],
         () => ann.put("/households/{anns}", private_details("Alroy", 21, "0491 570 157", "Dogs")),
         () => ann.put(
-          "/households/{anns}",
+          "/households/{anns}?abandon_untold=true",
           private_details("Boorara", 300, "0491 570 158", "Deaf"),
         ),
       )

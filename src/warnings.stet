@@ -6,7 +6,7 @@ import server/http { Created, Reply, Request, Response, SignedIn }
 import server/verbs { Verbs }
 import ./access { Officer }
 import ./board { Entry, Flood }
-import ./forecast { Bulletin, Forecast, is_lower }
+import ./forecast { Bulletin, Forecast, Km, is_lower }
 import ./paging { Cursor }
 import ./state { database, Ending, State, Warning }
 
@@ -65,9 +65,10 @@ fn issue(officer: Officer, request: Request, id: Str, forecast: Forecast) -> Res
   })
 }
 
-data Override is http.Query { abandon_untold: Bool = false }
+pub data Override { abandon_untold: Bool = false }
+pub Override is http.Query
 
-// The chase only stops short if an officer says that it should.
+// The chase only stops short if the sender says that it should.
 fn check_abandoning(count: Int, override: Override) {
   if count > 0 and not override.abandon_untold {
     fail error.conflict(
@@ -75,6 +76,27 @@ fn check_abandoning(count: Int, override: Override) {
       code: "households_untold",
     )
   }
+}
+
+// Checks a household's move to `km`, or its removal if that's none.
+pub fn check_leaving(state: State, home: Str, km: Km?, now: Moment, override: Override) {
+  // It's refused just when it would drop an untold household without the sender's say.
+  claim succeeds
+    == (override.abandon_untold or every id: Text { not drops(state, id, home, km, now) })
+
+  river = state.households.get(home)?.river else return
+  (id, warning) = state.warnings.find(it => it.open_on, river) else return
+  entry = Flood { id, warning, now }.entry(state, home) else return
+  stays = km is some(place) and warning.latest.message_at(place) is not none
+  if entry.status() is not :confirmed and not stays { check_abandoning(1, override) }
+}
+
+// Returns whether that warning is open, has the household as untold, and doesn't reach `km`.
+spec fn drops(state: State, id: Text, home: Str, km: Km?, now: Moment) -> Bool {
+  state.warnings.row(id) is some(warning)
+    and warning.ending is none
+    and is_untold(state, Flood { id, warning, now }, home)
+    and (km is not some(place) or warning.latest.forecast.arrival_at(place) is none)
 }
 
 fn revise(
