@@ -481,6 +481,30 @@ test "a promise made before a rise doesn't satisfy it" with scenarios {
   })
 }
 
+test "new advice reopens every call if the officer asks, and otherwise none" with scenarios {
+  with_server(() => {
+    scene = Scene("major", lead: 3h)
+    (ann, cy) = (scene.add_home("Ann", 10), scene.add_home("Cy", 50))
+    expect scene.ring(ann, "spoke") == "confirmed"
+    expect scene.promise(ann, [cy]).status() == 201
+
+    leave_now = forecast("major", scene.start).replace(`"level"`, `"advice":"Leave now","level"`)
+    expect scene.olive.put(scene.warning, leave_now).int_at("bulletin") == 2
+    expect scene.lists() == "confirmed: Ann; in_progress: Cy"
+
+    third = scene.olive.put("{scene.warning}?tell_again=true", leave_now)
+    expect third.int_at("bulletin") == 3 and third.text_at("level") == "major"
+    expect scene.lists() == "waiting: Ann Cy"
+
+    kill()
+    start([])
+    late = scene.report(scene.vic, ann, "rang_in", bulletin: 2)
+    expect late.int_at("last_told.bulletin") == 2 and late.text_at("status") == "waiting"
+    expect scene.kept(ann, cy).text_at("status") == "waiting"
+    expect scene.report(scene.vic, ann, "rang_in", bulletin: 3).text_at("status") == "confirmed"
+  })
+}
+
 test "a report back doesn't count for a sooner arrival than the neighbor was given" with scenarios {
   with_server(() => {
     scene = Scene()
