@@ -1205,6 +1205,47 @@ test "whatever changes during a call, nobody is confirmed for water over an hour
   })
 }
 
+test "once everyone is to be told again, nothing from an earlier bulletin confirms anyone"
+    with scenarios {
+  set_time_limit(5m)
+  (telling, is_reported_late) = (each(Telling.all), each(false, true))
+  with_server(() => {
+    scene = Scene()
+    ned = scene.add_home("Ned", 500)
+    for was in level_names {
+      for level in level_names {
+        heard = scene.revise(was).int_at("bulletin")
+        home = scene.add_home("A", 50)
+        expect scene.take_on(scene.vic, home).status() == 200
+        if telling is :through_neighbor { expect scene.promise(ned, [home], heard).status() == 201 }
+        if not is_reported_late { expect scene.tell(telling, ned, home, heard) == "confirmed" }
+
+        again = "{scene.warning}?tell_again=true"
+        expect scene.olive.put(again, forecast(level, scene.start)).status() == 200
+        if is_reported_late { _ = scene.tell(telling, ned, home, heard) }
+        expect scene.vic.get("{scene.warning}/board").int_at("confirmed.size") == 0
+
+        // A later, ordinary bulletin doesn't undo it.
+        expect scene.revise("minor").status() == 200
+        expect scene.vic.get("{scene.warning}/board").int_at("confirmed.size") == 0
+
+        expect scene.ring(home, "spoke", heard + 1) == "confirmed"
+      }
+    }
+  })
+}
+
+// Reports that the household was told, and returns its status afterward.
+fn Scene.tell(self, telling: Telling, neighbor: Str, home: Str, bulletin: Int) -> Text {
+  reply = if telling is :through_neighbor {
+    @kept(neighbor, home, bulletin)
+  } else {
+    @report(@vic, home, telling.name, bulletin)
+  }
+
+  reply.text_at("status")
+}
+
 // ## A model of the lists, the queue and the cards
 // Each action is taken on the server and in src/model.tests, and then the two are compared.
 
@@ -1218,7 +1259,7 @@ type Age = Int where -1 <= it <= 2
 type Person = vic | val | olive
 
 type Action =
-  | change_level(Height)
+  | change_level(Height, tell_again: Bool)
   | bring_forward(Pause, Pause)
   | put_back(Pause, Pause)
   | change_stretch(cut_above: Height, cut_below: Height, may_abandon: Bool)
@@ -1282,7 +1323,8 @@ fn Trial.revise(edit self, edition: Edition, may_abandon: Bool = false) {
   })
 
   body = "\{\"level\":\"{level_names[edition.level]}\",\"arrivals\":[{points.join(",")}]}"
-  reply = @scene.olive.put("{@scene.warning}?abandon_untold={may_abandon}", body)
+  query = "abandon_untold={may_abandon}&tell_again={edition.tell_again}"
+  reply = @scene.olive.put("{@scene.warning}?{query}", body)
   expected = @model.revise(edition, may_abandon)
   @agree("revise", reply, expected)
 }
@@ -1295,9 +1337,10 @@ fn Trial.save_home(self, i: Plot) {
 }
 
 fn Trial.act(edit self, action: Action) {
-  (scene, ids, last, bulletin) = (@scene, @ids, @model.latest(), @model.editions.size)
+  (scene, ids, bulletin) = (@scene, @ids, @model.editions.size)
+  last = Edition { ..@model.latest(), tell_again: false }
   match action {
-    :change_level(level) => @revise(Edition { ..last, level })
+    :change_level(level, tell_again) => @revise(Edition { ..last, level, tell_again })
     :bring_forward(a, b) => @revise(Edition { ..last, start: last.start - a - b })
     :put_back(a, b) => @revise(Edition { ..last, start: last.start + 2 * (a + b) })
     :change_stretch(above, below, may_abandon) =>
@@ -1489,7 +1532,7 @@ fn likely_action(edit rng: random.Rng, now: Model) -> Action {
   by = [Person.vic, :vic, :val, :olive][rng.below(4)]
   stranger: Plot? = if rng.below(6) == 0 { other } else { none }
   match rng.below(50) {
-    0..=3 => :change_level(Height(rng.below(3)))
+    0..=3 => :change_level(Height(rng.below(3)), rng.below(4) == 0)
     4..=8 => if now.latest().start - now.now > rng.below(240) {
       :bring_forward(a, b)
     } else {

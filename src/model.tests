@@ -4,7 +4,7 @@
 pub type Outcome = spoke | rang_in | no_answer | voicemail | bad_number | nobody_home
 
 // The water is at km 0 at minute `start`, and takes three minutes a km.
-pub data Edition { level: Int, start: Int, from_km: Int, to_km: Int }
+pub data Edition { level: Int, start: Int, from_km: Int, to_km: Int, tell_again: Bool = false }
 
 pub fn Edition.arrival(self, km: Int) -> Int { @start + 3 * km }
 fn Edition.reaches(self, km: Int) -> Bool { @from_km <= km <= @to_km }
@@ -37,12 +37,16 @@ pub fn Model.affected(self) -> List<Int> { @everyone().filter(i => @is_affected(
 
 // ## The lists
 
-fn Model.is_up_to_date(self, i: Int, words: Words) -> Bool {
-  has_risen = any n in words.bulletin..@editions.size {
-    @editions[n].level > @editions[n - 1].level
+fn Model.has_risen_since(self, bulletin: Int) -> Bool {
+  any n in bulletin..@editions.size {
+    @editions[n].tell_again or @editions[n].level > @editions[n - 1].level
   }
+}
 
-  not has_risen and words.level >= @latest().level and words.arrival - @arrival(i) <= 60
+fn Model.is_up_to_date(self, i: Int, words: Words) -> Bool {
+  not @has_risen_since(words.bulletin)
+    and words.level >= @latest().level
+    and words.arrival - @arrival(i) <= 60
 }
 
 pub fn Model.is_untold(self, i: Int) -> Bool {
