@@ -31,7 +31,7 @@ api $W/board | field everyone_told  # True
 
 ## How it works
 
-**Warnings.** A warning has a level (`minor`, `moderate` or `major`), and the water's arrival at points along the river, in km downstream. It affects every household from the first point to the last, with times in between worked out at a steady speed. Each revision is a numbered *bulletin*, and a report of a conversation says which one was read out. Every rise reopens all the calls. A household is also reopened if the water is due more than an hour sooner than it was told.
+**Warnings.** A warning has a level (`minor`, `moderate` or `major`), and the water's arrival at points along the river, in km downstream. It affects every household from the first point to the last, with times in between worked out at a steady speed. Each revision is a numbered *bulletin*, and a report of a conversation says which one was read out. Every rise reopens all the calls. A household is also reopened if the water is due more than an hour sooner than it was told. New advice reopens nothing, unless the officer adds `?tell_again=true`. That bulletin then counts as a *rise* in every way, whatever its level.
 
 A report names its bulletin, but not the arrival that was read out. One that's made without a claim, as `rang_in` and a promise can be, counts for the household's stored km. So if the km is corrected between reading the card and sending the report, it counts for an arrival that wasn't passed on. Claim the household first to have that caught.
 
@@ -74,7 +74,7 @@ Bodies are JSON, and callers send `Authorization: Bearer TOKEN`. A write that re
 | | `POST /rivers` | `name`, `length_km` |
 | | `GET /rivers/:id/households`, `GET /rivers/:id/warnings` | Ended warnings show who was `left_untold` |
 | | `PUT /households/:id/helpers` | `helpers`: the ids of neighbors who can tell this one |
-| | `POST /rivers/:id/warnings`, `PUT W` | `level`, `arrivals` as `[{km, at}]`, `advice?` |
+| | `POST /rivers/:id/warnings`, `PUT W` | `level`, `arrivals` as `[{km, at}]`, `advice?`. `PUT W?tell_again=true` reopens every call |
 | | `POST W/end` | Needs `?abandon_untold=true` if anyone is untold, as does a `PUT W` whose stretch drops them |
 
 ## What's proved, and what's tested
@@ -84,7 +84,7 @@ Bodies are JSON, and callers send `Authorization: Bearer TOKEN`. A write that re
 - No route changes what a household has been told without adding a conversation, or a neighbor's report back, to that household's history. A promise or a missed call, such as a voicemail, never changes it.
 - A conversation counts for just what the named bulletin says at the household's stored km. It's refused, and so is a promise, if the volunteer claimed the household at another km. A report of an older bulletin never replaces a newer one.
 - A report back needs that neighbor's promise. It counts for no newer a bulletin, no higher a level and no sooner an arrival than they were given.
-- A household is confirmed just when the level hasn't risen since the bulletin that it was told, it was told of the present level or a higher one, and the water isn't due over an hour sooner. Every rise is counted, and leaves no household confirmed.
+- A household is confirmed just when there's been no rise since the bulletin that it was told, it was told of the present level or a higher one, and the water isn't due over an hour sooner. Every rise is counted, including a `tell_again`, and leaves no household confirmed.
 - Whoever claimed a household at its present km can confirm it, by reporting that they read out the latest bulletin. If it has no phone, that takes a visit claim or `rang_in`.
 - No route records `spoke` for a home with no phone, unless it was claimed for a visit.
 

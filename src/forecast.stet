@@ -62,21 +62,29 @@ fn arrival_between(upper: Point, lower: Point, km: Km) -> Moment {
   Moment.from_seconds(start + travel)
 }
 
-// One edition of a warning. They're numbered from 1, and `rises` counts the times that the level
-// has gone up so far.
-pub data Bulletin { number: Int, rises: Int, forecast: Forecast, issued_at: Moment }
+// One edition of a warning. They're numbered from 1, and `rises` counts those so far that raised
+// the level, or had `tell_again`, by which the officer asked for everyone to be told again.
+pub data Bulletin {
+  number: Int,
+  rises: Int,
+  forecast: Forecast,
+  issued_at: Moment,
+  tell_again: Bool = false,
+}
 
 pub fn Bulletin.first(take forecast: Forecast, now: Moment) -> Bulletin {
   Bulletin { number: 1, rises: 0, forecast, issued_at: now }
 }
 
-pub fn Bulletin.next(self, take forecast: Forecast, now: Moment) -> Bulletin {
+pub fn Bulletin.next(self, take forecast: Forecast, tell_again: Bool, now: Moment) -> Bulletin {
   claim result.number == @number + 1 and result.forecast == old forecast
+  claim result.tell_again == tell_again
   claim result.rises
-    == @rises + if is_lower(@forecast.level, result.forecast.level) { 1 } else { 0 }
+    == @rises + if tell_again or is_lower(@forecast.level, result.forecast.level) { 1 } else { 0 }
 
-  rises = if forecast.level.rank > @forecast.level.rank { @rises + 1 } else { @rises }
-  Bulletin { number: @number + 1, rises, forecast, issued_at: now }
+  is_rise = tell_again or forecast.level.rank > @forecast.level.rank
+  rises = if is_rise { @rises + 1 } else { @rises }
+  Bulletin { number: @number + 1, rises, forecast, issued_at: now, tell_again }
 }
 
 // What one bulletin has to say to one household.
@@ -139,16 +147,19 @@ pub spec fn is_lower(level: Level, other: Level) -> Bool {
   (level is :minor and other is :moderate | :major) or (level is :moderate and other is :major)
 }
 
-// Once the level rises, nothing that was said in any earlier bulletin covers the new one.
+// Once the level rises, or everyone is to be told again, nothing that was said in any earlier
+// bulletin covers the new one.
 pub proof fn a_rise_outdates_every_message(
   last: Bulletin,
   forecast: Forecast,
+  tell_again: Bool,
   now: Moment,
   km: Km,
   told: Message,
 ) {
-  require is_lower(last.forecast.level, forecast.level) and told.rises <= last.rises
-  claim if last.next(forecast, now).message_at(km) is some(current) {
+  require tell_again or is_lower(last.forecast.level, forecast.level)
+  require told.rises <= last.rises
+  claim if last.next(forecast, tell_again, now).message_at(km) is some(current) {
     not told.still_covers(current)
   }
 }

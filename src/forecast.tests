@@ -34,7 +34,7 @@ fn is_still_told(bulletins: [(Level, Int)]) -> Bool {
 
   first = Bulletin.first(forecasts[0], hour(0))
   var last = copy first
-  for forecast in forecasts[1..] { last = last.next(forecast, hour(0)) }
+  for forecast in forecasts[1..] { last = last.next(forecast, tell_again: false, hour(0)) }
   (first.message_at(0) else panic("covered")).still_covers(last.message_at(0) else panic("covered"))
 }
 

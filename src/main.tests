@@ -1531,14 +1531,14 @@ fn likely_action(edit rng: random.Rng, now: Model) -> Action {
   age = Age([0, 0, 0, 0, 0, 1, 1, 2, -1][rng.below(9)])
   by = [Person.vic, :vic, :val, :olive][rng.below(4)]
   stranger: Plot? = if rng.below(6) == 0 { other } else { none }
-  match rng.below(50) {
+  match rng.below(51) {
     0..=3 => :change_level(Height(rng.below(3)), rng.below(4) == 0)
     4..=8 => if now.latest().start - now.now > rng.below(240) {
       :bring_forward(a, b)
     } else {
       :put_back(a, b)
     }
-    9 => :change_stretch(Height(rng.below(4) / 3), Height(rng.below(5) / 2), rng.below(2) == 0)
+    9 | 50 => :change_stretch(Height(rng.below(4) / 3), Height(rng.below(5) / 2), rng.below(2) == 0)
     10..=12 => :move(promised, other, rng.below(2) == 0)
     13 => :toggle_phone(i)
     14..=16 => :toggle_helper(i, other)

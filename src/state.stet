@@ -147,7 +147,7 @@ pub fn State.remove_member(edit self, edit tx: Tx, _member_id: Str) {
 
 fn may_follow(was: Warning, warning: Warning) -> Bool {
   (last, next) = (was.latest, warning.latest)
-  is_rise = next.forecast.level.rank > last.forecast.level.rank
+  is_rise = next.tell_again or next.forecast.level.rank > last.forecast.level.rank
   warning.river == was.river
     and (next == last
       or (next.number == last.number + 1

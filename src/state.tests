@@ -141,13 +141,16 @@ test "a claim passes to another volunteer only once it has run out" {
 }
 
 test "a warning's next bulletin is kept, has the next number, and counts a rise" {
-  major = Warning { river: "paroo", latest: bulletin().next(bulletin(:major).forecast, now) }
-  expect is_allowed("x", :officer, state => state.publish("w", major))
-  expect not is_allowed("x", :officer, state => state.warnings.put("w", major))
+  (level, tell_again) =
+    each<(forecast.Level, Bool)>((:major, false), (:major, true), (:minor, true))
+  latest = bulletin().next(bulletin(level).forecast, tell_again, now)
+  risen = Warning { river: "paroo", latest }
+  expect is_allowed("x", :officer, state => state.publish("w", risen))
+  expect not is_allowed("x", :officer, state => state.warnings.put("w", risen))
   for wrong in [
-    Warning { ..major, river: "bulloo" },
-    Warning { ..major, latest: Bulletin { ..major.latest, rises: 0 } },
-    Warning { ..major, latest: Bulletin { ..major.latest, number: 3 } },
+    Warning { ..risen, river: "bulloo" },
+    Warning { ..risen, latest: Bulletin { ..latest, rises: 0 } },
+    Warning { ..risen, latest: Bulletin { ..latest, number: 3 } },
   ] {
     expect not is_allowed("x", :officer, state => state.publish("w", wrong))
   }

@@ -99,25 +99,38 @@ spec fn drops(state: State, id: Text, home: Str, km: Km?, now: Moment) -> Bool {
     and (km is not some(place) or warning.latest.forecast.arrival_at(place) is none)
 }
 
+// `tell_again` makes the new bulletin count as a rise, whatever its level.
+data Reopening is http.Query { tell_again: Bool = false }
+
 fn revise(
   officer: Officer,
   request: Request,
   id: Str,
   forecast: Forecast,
   override: Override,
+  reopening: Reopening,
 ) -> Response {
   database.write(request, officer, (state, tx) => {
     flood = board.find_flood(state, id, tx.now)
     check_stretch(state, flood.warning.river, forecast)
-    warning = revised(state, flood, forecast, override)
+    warning = revised(state, flood, forecast, reopening.tell_again, override)
     state.publish(id, warning)
     http.json_of(200, view(id, warning))
   })
 }
 
-fn revised(state: State, flood: Flood, forecast: Forecast, override: Override) -> Warning {
+fn revised(
+  state: State,
+  flood: Flood,
+  forecast: Forecast,
+  tell_again: Bool,
+  override: Override,
+) -> Warning {
   claim if succeeds {
-    result == Warning { ..flood.warning, latest: flood.warning.latest.next(forecast, flood.now) }
+    result == Warning {
+      ..flood.warning,
+      latest: flood.warning.latest.next(forecast, tell_again, flood.now),
+    }
   }
 
   // It's refused just when it would drop an untold household without the officer's say.
@@ -132,18 +145,27 @@ fn revised(state: State, flood: Flood, forecast: Forecast, override: Override) -
     }
   }
 
-  latest = flood.warning.latest.next(forecast, flood.now)
+  latest = flood.warning.latest.next(forecast, tell_again, flood.now)
   check_abandoning(flood.entries(state).count(entry => is_left_behind(entry, latest)), override)
   Warning { ..flood.warning, latest }
 }
 
-// Whatever has happened so far, a rise leaves no household confirmed.
-pub proof fn a_rise_reopens_every_call(state: State, flood: Flood, forecast: Forecast, home: Text) {
+// Whatever has happened so far, a rise or a `tell_again` leaves no household confirmed.
+pub proof fn a_rise_reopens_every_call(
+  state: State,
+  flood: Flood,
+  forecast: Forecast,
+  tell_again: Bool,
+  home: Text,
+) {
   require state.is_valid() and state.warnings.row(flood.id) == flood.warning
-  require is_lower(flood.warning.latest.forecast.level, forecast.level)
+  require tell_again or is_lower(flood.warning.latest.forecast.level, forecast.level)
   claim if Flood {
     ..flood,
-    warning: Warning { ..flood.warning, latest: flood.warning.latest.next(forecast, flood.now) },
+    warning: Warning {
+      ..flood.warning,
+      latest: flood.warning.latest.next(forecast, tell_again, flood.now),
+    },
   }.entry(state, home) is some(entry) {
     entry.status() is not :confirmed
   }
