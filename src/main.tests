@@ -402,6 +402,23 @@ test "those who never answer are still rung in turn, but after everyone else" wi
   })
 }
 
+test "after a rise, a home that's out of tries takes its turn until its next miss" with scenarios {
+  with_server(() => {
+    scene = Scene("moderate", lead: 3h)
+    (ann, bob) = (scene.add_home("Ann", 1), scene.add_home("Bob", 90))
+    for _ in 0..3 { _ = scene.ring(ann, "no_answer") }
+    expect scene.ring(bob, "spoke") == "confirmed"
+    wait(10m)
+    expect scene.revise("major").status() == 200
+    expect scene.queue() == "Ann Bob" and scene.lists() == "waiting: Bob; visit: Ann"
+    expect scene.vic.get(scene.path(ann)).text_at("visit_reason") == "unanswered"
+
+    expect scene.ring(ann, "no_answer") == "visit"
+    wait(10m)
+    expect scene.queue() == "Bob Ann"
+  })
+}
+
 test "volunteers who ask for the next call at once get different households" with scenarios {
   with_server(() => {
     scene = Scene()
