@@ -419,6 +419,43 @@ test "after a rise, a home that's out of tries takes its turn until its next mis
   })
 }
 
+type Revision = higher | tell_again | down_and_up | same | lower | sooner
+
+test "a home that hasn't been tried since a rise is never behind one with more time"
+    with scenarios {
+  set_time_limit(5m)
+  (revision, misses, miss) = (each(Revision.all), each(2, 3, 4), each("voicemail", "bad_number"))
+  with_server(() => {
+    scene = Scene("moderate", lead: 5h)
+    (ann, _, _) = (scene.add_home("Ann", 20), scene.add_home("First", 1), scene.add_home("Bob", 90))
+    for _ in 0..misses { _ = scene.ring(ann, miss) }
+    reply = match revision {
+      :higher => scene.revise("major")
+      :tell_again => {
+        scene.olive.put("{scene.warning}?tell_again=true", forecast("moderate", scene.start))
+      }
+      :down_and_up => {
+        expect scene.revise("minor").status() == 200
+        scene.revise("moderate")
+      }
+      :same => scene.revise("moderate")
+      :lower => scene.revise("minor")
+      :sooner => scene.revise("moderate", sooner: 2h)
+    }
+
+    expect reply.status() == 200
+    wait(9m)
+    expect scene.queue() == "First Bob"
+    wait(1m)
+    is_in_turn = misses < 3 or revision is :higher | :tell_again | :down_and_up
+    expect scene.queue() == if is_in_turn { "First Ann Bob" } else { "First Bob Ann" }
+
+    _ = scene.ring(ann, miss)
+    wait(10m)
+    expect scene.queue() == "First Bob Ann"
+  })
+}
+
 test "volunteers who ask for the next call at once get different households" with scenarios {
   with_server(() => {
     scene = Scene()
@@ -1492,6 +1529,7 @@ fn Trial.compare_queue(edit self) {
     i = home.number()
     expect home.call_by == @moment(@model.call_by(i))
     if @model.place(i).0 { @seen.add("out of tries") }
+    if @model.homes[i].misses.size >= 3 and not @model.place(i).0 { @seen.add("another try") }
     if home.call_by != home.arrival {
       @seen.add(if @model.homes[i].has_phone { "helper" } else { "helper with no phone" })
     }
@@ -1586,7 +1624,7 @@ test "a long flood agrees with the model, and reaches every list, reason and ref
       + "visit unanswered, out of tries, helper, helper with no phone, next 200, next 204, "
       + "revise 409, claim 409, release 200, release 409, report 400, report 404, report 409, "
       + "promise 201, promise 409, kept 200, kept 409, failed 200, failed 409, "
-      + "move 200, move 409, delete 204, delete 409"
+      + "move 200, move 409, delete 204, delete 409, another try"
     for kind in wanted.split_text(", ") { expect trial.seen.has(kind) }
   })
 }

@@ -23,6 +23,7 @@ pub data Home {
   held: Claim? = none,
   promise: Promise? = none,
   misses: List<(Int, Int)> = [],  // the minute and the step of each
+  missed_under: Int = 0,          // the bulletin that was the latest at the last miss
   dead_end: Text? = none,
   failure: (Int, Int)? = none,  // the neighbor and the minute
 }
@@ -121,7 +122,7 @@ pub fn Model.place(self, i: Int) -> (Bool, Int) {
   home = @homes[i]
   if home.misses.size >= 3 and home.misses.last() is some((minute, step)) {
     is_owed_a_call = home.promise is some(promise) and minute < promise.due <= @now
-    if not is_owed_a_call { return (true, step) }
+    if not is_owed_a_call and not @has_risen_since(home.missed_under) { return (true, step) }
   }
 
   (false, @call_by(i))
@@ -203,6 +204,7 @@ pub fn Model.report(edit self, by: Int, i: Int, outcome: Outcome, bulletin: Int)
 
   @homes[i].held = none
   @homes[i].misses.push((@now, @step))
+  @homes[i].missed_under = @editions.size
   if outcome is :bad_number | :nobody_home { @homes[i].dead_end = outcome.name }
   200
 }
