@@ -2,7 +2,6 @@
 
 ## Open questions
 - **Should sign-ups be vetted?** Today anyone can join, and their homes are rung like any other. With 250 accounts, one stranger can fill a river in seconds. The false homes can all be ahead of the real ones in the queue, and even an officer can't add another until they delete one. Officers can't see who signed a home up, or remove a member. The alternative is that an officer approves each home, and a real one that's still waiting for that is rung last or not at all.
-- **Should a rise give fresh tries to a home with 3 misses?** Here it stays on the visit list and at the back of the queue, behind every reopened home, however close the water is. Clearing its misses would get it rung sooner, but take it off the visit list.
 - **Should a neighbor who kept a promise be asked again after a rise?** Here they're forgotten, unless an officer has listed them as a helper. A home with no phone is then on the visit list, but not in the queue.
 - **Are the timings right for these roads?** The spec gives none. Ours are in README.md, and at the top of src/call.stet and src/queue.stet. The one that matters most is that an untold home goes on the visit list an hour before the water. A promise or a claim can run past the water's arrival. So a visitor who never reports can keep a home off the visit list and out of the queue for 2 hours, and a neighbor's promise to tell a home with no phone may not be chased until the water is there.
 

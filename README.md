@@ -47,7 +47,7 @@ A report names its bulletin, but not the arrival that was read out. One that's m
 | `in_progress` | A volunteer is ringing it. That claim lasts 10 minutes |
 | `waiting` | Otherwise |
 
-**The queue** has the unclaimed homes on the waiting and visit lists, if there's someone to ring, from 10 minutes after their last miss. For a home with no phone, that someone is a helper, and nobody is rung while a promise is running. It's in order of `call_by`, which is when the water arrives. A *helper* is a household that can take the word to another. While that other has no phone, has missed a call or has a lapsed promise, the helper's `call_by` is 30 minutes before the earlier of their two arrivals. Homes with 3 misses go last, and take turns.
+**The queue** has the unclaimed homes on the waiting and visit lists, if there's someone to ring, from 10 minutes after their last miss. For a home with no phone, that someone is a helper, and nobody is rung while a promise is running. It's in order of `call_by`, which is when the water arrives. A *helper* is a household that can take the word to another. While that other has no phone, has missed a call or has a lapsed promise, the helper's `call_by` is 30 minutes before the earlier of their two arrivals. Homes with 3 misses go last, and take turns. After a rise, each goes by its `call_by` again until its next miss.
 
 ## API
 
@@ -99,7 +99,7 @@ Bodies are JSON, and callers send `Authorization: Bearer TOKEN`. A write that re
 **The queue**
 - It has just the households that are described above. So an untold household with a phone is in it, unless it has a running claim or promise or was tried in the last ten minutes.
 - `call_by` is the household's own arrival, unless a neighbor needs it, and then it's 30 minutes before the earliest of its own and theirs. Those neighbors are just the ones in its card's `can_tell`.
-- A household with tries left is never behind one whose `call_by` is later. `POST W/next` claims the first in the queue, unless the volunteer is already ringing someone.
+- A household with tries left, or with no miss since the last rise, is never behind one whose `call_by` is later. `POST W/next` claims the first in the queue, unless the volunteer is already ringing someone.
 
 **Records and privacy**
 - No route changes an issued bulletin or an ended warning. Each change to a call adds to its history, which isn't edited, and is only deleted with the household.

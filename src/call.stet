@@ -55,12 +55,14 @@ pub data Situation { message: Message, km: Km, has_phone: Bool, now: Moment }
 
 // Only `apply` changes one. `dead_end` is a report after which phoning isn't enough, and
 // `last_failure` is the last neighbor who couldn't keep a promise, and when they said so.
+// `rises_at_miss` is how many rises there had been by the last miss.
 pub type Call {
   pub readonly told: Told? = none,
   pub readonly hold: Hold? = none,
   pub readonly promise: Promise? = none,
   pub readonly misses: Size = 0,
   pub readonly last_miss: (Miss, Moment)? = none,
+  pub readonly rises_at_miss: Int = 0,
   dead_end: VisitReason? = none,
   pub readonly last_failure: (Text, Moment)? = none,
 }
@@ -278,7 +280,11 @@ pub fn Call.apply(edit self, event: Event, by: Str, situation: Situation) {
 
   // Each miss counts, and after a dead end or a failed promise the home is never left just waiting.
   claim if succeeds and event is :missed(miss) {
-    @misses == old @misses + 1 and @last_miss == (miss, situation.now)
+    @misses == old @misses + 1
+      and @last_miss == (miss, situation.now)
+      and @rises_at_miss == situation.message.rises
+  } else {
+    @rises_at_miss == old @rises_at_miss
   }
 
   claim if succeeds and event is :missed(:bad_number | :nobody_home) | :promise_failed(_) {
@@ -319,7 +325,7 @@ pub fn Call.apply(edit self, event: Event, by: Str, situation: Situation) {
     :rang_in(said) => @record_told(said, :rang_in, by, situation)
     :missed(miss) => {
       @end_hold(by)
-      @record_miss(miss, situation.now)
+      @record_miss(miss, situation)
     }
     :promised(neighbor, message, minutes) => {
       promise = Promise { neighbor, message, due: situation.now + 1m * minutes }
@@ -414,9 +420,10 @@ fn Call.record_told(edit self, said: Message, how: How, by: Str, situation: Situ
   @dead_end = none
 }
 
-fn Call.record_miss(edit self, miss: Miss, now: Moment) {
+fn Call.record_miss(edit self, miss: Miss, situation: Situation) {
   @misses += 1
-  @last_miss = (miss, now)
+  @last_miss = (miss, situation.now)
+  @rises_at_miss = situation.message.rises
   match miss {
     :no_answer | :voicemail => {}
     :bad_number => @dead_end = :bad_number

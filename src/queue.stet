@@ -53,10 +53,11 @@ pub fn turns(entries: [Entry]) -> List<Turn> {
     }
   }
 
-  // Nobody with tries left is behind someone whose call is less urgent.
+  // Nobody with tries left, or with no miss since a rise, is behind someone whose call is less
+  // urgent.
   claim every later in 0..result.size {
     every earlier in 0..later {
-      if result[later].entry.call.misses < 3 { result[earlier].call_by <= result[later].call_by }
+      if is_in_turn(result[later].entry) { result[earlier].call_by <= result[later].call_by }
     }
   }
 
@@ -87,6 +88,10 @@ spec fn is_due(entry: Entry, entries: [Entry]) -> Bool {
     and (entry.call.last_miss is not some((_, at)) or now - at >= 10m)
     and (entry.situation.has_phone
       or (has_free_helper and not entry.call.is_promised(entry.situation)))
+}
+
+spec fn is_in_turn(entry: Entry) -> Bool {
+  entry.call.misses < 3 or entry.call.rises_at_miss < entry.situation.message.rises
 }
 
 spec fn is_untold(entries: [Entry], id: Str) -> Bool {
@@ -177,9 +182,11 @@ fn order(turn: Turn) -> (Bool, Moment) {
   if out_of_tries_since(turn.entry) is some(at) { (true, at) } else { (false, turn.call_by) }
 }
 
-// Returns when a household that's out of tries was last tried. An overdue promise earns one more.
+// Returns when a household that's out of tries was last tried. A rise or an overdue promise earns
+// one more.
 fn out_of_tries_since(entry: Entry) -> Moment? {
   (_, at) = try entry.call.last_miss
+  if entry.call.rises_at_miss < entry.situation.message.rises { return none }
   is_unchased = entry.call.promise is some(promise) and at < promise.due <= entry.situation.now
   if entry.call.is_out_of_tries() and not is_unchased { at } else { none }
 }
