@@ -207,6 +207,9 @@ fn Scene.revise(self, level: Str, sooner: Duration = 0s, to_km: Int = 100) -> Re
 
 fn Scene.path(self, home: Str) -> Text { "{@warning}/households/{home}" }
 
+// Returns when the first bulletin has the water at `km`.
+fn Scene.water_at(self, km: Int) -> Moment { Moment.from_seconds(@start.seconds()) + 2h + 6m * km }
+
 fn names_in(reply: Reply, list: Str) -> Text {
   List.filled_by(Size(reply.int_at("{list}.size")), i => reply.text_at("{list}.{i}.name")).join(" ")
 }
@@ -745,6 +748,28 @@ test "after a rise, a neighbor who had promised is rung early and asked again" w
     expect scene.revise("major").status() == 200
     expect scene.queue() == "Ned A"
     expect names_in(scene.next(scene.vic), "can_tell") == "A"
+  })
+}
+
+test "after a rise, a neighbor who kept a promise is asked again" with scenarios {
+  with_server(() => {
+    scene = Scene("moderate", lead: 3h)
+    ann = scene.add_home("Ann", 10, has_phone: false)
+    (bob, ned) = (scene.add_home("Bob", 50), scene.add_home("Ned", 80))
+    for home in [bob, ned] { expect scene.ring(home, "spoke") == "confirmed" }
+    expect scene.promise(ned, [ann]).status() == 201
+    expect scene.kept(ned, ann).text_at("status") == "confirmed"
+
+    expect scene.revise("major").status() == 200
+    expect scene.queue() == "Ned Bob"
+    call_by = scene.vic.get("{scene.warning}/queue").json_at("queue.0.call_by")
+    expect json.decode<Moment>(call_by) == scene.water_at(0) + 30m
+    expect names_in(scene.vic.get(scene.path(ned)), "can_tell") == "Ann"
+
+    expect scene.ring(ned, "spoke", bulletin: 2) == "confirmed"
+    expect scene.queue() == "Ann Bob"
+    expect names_in(scene.vic.get(scene.path(ann)), "helpers") == "Ned"
+    expect scene.olive.get("/households/{ann}").int_at("helpers.size") == 0
   })
 }
 
