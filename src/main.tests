@@ -773,6 +773,72 @@ test "after a rise, a neighbor who kept a promise is asked again" with scenarios
   })
 }
 
+type Sequel =
+  | nothing
+  | rang_in
+  | own_promise_failed
+  | other_promise_failed
+  | other_promise_overdue
+  | other_promise_kept
+  | removed
+  | new_warning
+
+test "the last neighbor who kept a promise is a helper until the warning ends" with scenarios {
+  set_time_limit(5m)
+  (sequel, has_phone) = (each(Sequel.all), each(false, true))
+  with_server(() => {
+    var scene = Scene("minor", lead: 5h)
+    ann = scene.add_home("Ann", 10, has_phone)
+    (ned, nan) = (scene.add_home("Ned", 80), scene.add_home("Nan", 90))
+    for home in [ned, nan] { expect scene.ring(home, "spoke") == "confirmed" }
+    expect scene.promise(ned, [ann]).status() == 201 and scene.kept(ned, ann).status() == 200
+    expect scene.revise("moderate").status() == 200
+    for home in [ned, nan] { expect scene.ring(home, "spoke", bulletin: 2) == "confirmed" }
+
+    match sequel {
+      :nothing => {}
+      :rang_in => expect scene.report(scene.vic, ann, "rang_in", 2).status() == 200
+      :own_promise_failed | :other_promise_failed => {
+        by = if sequel is :own_promise_failed { ned } else { nan }
+        expect scene.promise(by, [ann], 2).status() == 201 and scene.failed(by, ann).status() == 200
+      }
+      :other_promise_overdue => expect scene.promise(nan, [ann], 2, minutes: 5).status() == 201
+      :other_promise_kept => {
+        expect scene.promise(nan, [ann], 2).status() == 201
+        expect scene.kept(nan, ann, 2).status() == 200
+      }
+      :removed => expect scene.olive.delete("/households/{ned}").status() == 204
+      :new_warning => {
+        expect scene.olive.post("{scene.warning}/end?abandon_untold=true", "").status() == 200
+        issued = scene.olive.post("/rivers/{scene.river}/warnings", forecast("minor", scene.start))
+        scene.warning = "/warnings/{issued.text_at("id")}"
+      }
+    }
+
+    expect scene.revise("major").status() == 200
+    if has_phone { expect scene.ring(ann, "no_answer") != "confirmed" }
+    kill()
+    start([])
+    wait(10m)
+
+    helpers = match sequel {
+      :other_promise_overdue => "Ned Nan"
+      :other_promise_kept => "Nan"
+      :removed | :new_warning => ""
+      else => "Ned"
+    }
+
+    expect names_in(scene.vic.get(scene.path(ann)), "helpers") == helpers
+    for _ in helpers.words() {
+      card = scene.next(scene.vic)
+      expect helpers.contains(card.text_at("name")) and names_in(card, "can_tell") == "Ann"
+      expect scene.report(scene.vic, card.text_at("id"), "spoke", 3).status() == 200
+    }
+
+    expect scene.queue().starts_with("Ann") == (has_phone or helpers != "")
+  })
+}
+
 test "only an officer lists helpers, who are other households on the river" with scenarios {
   with_server(() => {
     scene = Scene()

@@ -22,6 +22,7 @@ pub data Home {
   heard: Words? = none,
   held: Claim? = none,
   promise: Promise? = none,
+  last_keeper: Int? = none,
   misses: List<(Int, Int)> = [],  // the minute and the step of each
   missed_under: Int = 0,          // the bulletin that was the latest at the last miss
   dead_end: Text? = none,
@@ -80,6 +81,7 @@ pub fn Model.standing(self, i: Int) -> Text {
 
 fn Model.is_helper(self, helper: Int, i: Int) -> Bool {
   @homes[i].helpers.has(helper)
+    or @homes[i].last_keeper == helper
     or (@homes[i].promise is some(promise) and promise.neighbor == helper)
 }
 
@@ -156,6 +158,7 @@ pub fn Model.sign_up_again(edit self, i: Int, may_abandon: Bool) -> Int {
   @homes[i] = Home { km: @homes[i].km, has_phone: @homes[i].has_phone }
   for edit home in @homes {
     home.helpers.retain(helper => helper != i)
+    if home.last_keeper == i { home.last_keeper = none }
     if edit home.promise is some(promise) and promise.neighbor == i { promise.neighbor = none }
     if home.failure is some((helper, _)) and helper == i { home.failure = none }
   }
@@ -246,6 +249,7 @@ pub fn Model.kept(edit self, by: Int, neighbor: Int, i: Int, bulletin: Int) -> I
   if @promiser(i) != neighbor or bulletin > given.bulletin { return 409 }
   (level, arrival) = (min(named.level, given.level), max(named.arrival, given.arrival))
   @tell(by, i, Words { bulletin, level, arrival })
+  @homes[i].last_keeper = neighbor
   200
 }
 
