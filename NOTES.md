@@ -2,7 +2,6 @@
 
 ## Open questions
 - **Should sign-ups be vetted?** Today anyone can join, and their homes are rung like any other. With 250 accounts, one stranger can fill a river in seconds. The false homes can all be ahead of the real ones in the queue, and even an officer can't add another until they delete one. Officers can't see who signed a home up, or remove a member. The alternative is that an officer approves each home, and a real one that's still waiting for that is rung last or not at all.
-- **Should a neighbor who kept a promise be asked again after a rise?** Here they're forgotten, unless an officer has listed them as a helper. A home with no phone is then on the visit list, but not in the queue.
 - **Are the timings right for these roads?** The spec gives none. Ours are in README.md, and at the top of src/call.stet and src/queue.stet. The one that matters most is that an untold home goes on the visit list an hour before the water. A promise or a claim can run past the water's arrival. So a visitor who never reports can keep a home off the visit list and out of the queue for 2 hours, and a neighbor's promise to tell a home with no phone may not be chased until the water is there.
 
 ## Rules that must always hold
@@ -33,6 +32,7 @@
 - A household has one promise at a time. A new one replaces one that's overdue or out of date, and the earlier neighbor can then no longer report on it. A promise for several households is saved for all or none.
 - An overdue promise is chased in its turn, even if the home has 3 misses, once 10 minutes have passed since the last one.
 - A home with no phone is in the queue only if it has a helper to ring who isn't still untold themselves. The last one whose promise to it failed doesn't count for 10 minutes.
+- The last neighbor who kept a promise stays a helper even if they passed on an old bulletin, or a later promise of theirs fails. Only another neighbor's kept promise replaces them.
 - A helper who answers but won't go is reported as `no_answer`, with a note.
 - A helper with no phone isn't listed among a card's `helpers`, but has its own `can_tell` and moves up the queue like any other.
 - Volunteers see a household only while an open warning affects it, apart from a helper's name and phones. Recording a promise makes any household on the river a helper. Officers can read its history afterward.

@@ -33,9 +33,10 @@ pub spec fn Entry.is_unreached(self) -> Bool {
   not @situation.has_phone or @call.misses >= 1 or @call.promise is not none
 }
 
-// A neighbor who has made a promise is a helper too, even if no officer has listed them.
+// A neighbor who has made a promise, or was the last to keep one, is a helper too, even if no
+// officer has listed them.
 pub spec fn Entry.has_helper(self, id: Str) -> Bool {
-  @home.helpers.has(id) or (@call.promise is some(promise) and promise.neighbor == id)
+  @home.helpers.has(id) or @call.has_neighbor(id)
 }
 
 // The queue and the cards each find these in their own way, and both are held to this.
@@ -105,6 +106,7 @@ pub fn Flood.entry(self, state: State, id: Str) -> Entry? {
 
 fn helpers_to_ring(state: State, home: Household, call: Call) -> List<Text> {
   var ids: List<Text> = copy home.helpers
+  if call.last_keeper is some(neighbor) { ids.push_unique(neighbor) }
   if call.promise is some(promise) { ids.push_unique(promise.neighbor) }
   ids.filter(id => state.households.read(id, helper => helper.has_phone()) == true)
 }
@@ -121,7 +123,8 @@ pub fn Flood.relying_on(self, state: State, helper: Str) -> List<Entry> {
     .filter(entry => entry.needs_a_neighbor())
 }
 
-// Returns the ids of the households that list this helper, or have a promise from them.
+// Returns the ids of the households that list this helper, or have an open or a kept promise from
+// them.
 fn Flood.helped_by(self, state: State, helper: Str) -> Set<Text> {
   claim every id: Text {
     result.has(id) == (lists(state, id, helper) or @has_promised(state, helper, id))
@@ -153,7 +156,7 @@ spec fn lists(state: State, id: Str, helper: Str) -> Bool {
 }
 
 spec fn Flood.has_promised(self, state: State, helper: Str, id: Str) -> Bool {
-  state.call_of(id, @id).promise is some(promise) and promise.neighbor == helper
+  state.call_of(id, @id).has_neighbor(helper)
 }
 
 pub spec fn is_affected(state: State, warning: Warning, id: Str) -> Bool {

@@ -53,9 +53,9 @@ pub VisitReason is Json
 // `message` is what the latest bulletin has to say to the household.
 pub data Situation { message: Message, km: Km, has_phone: Bool, now: Moment }
 
-// Only `apply` changes one. `dead_end` is a report after which phoning isn't enough, and
-// `last_failure` is the last neighbor who couldn't keep a promise, and when they said so.
-// `rises_at_miss` is how many rises there had been by the last miss.
+// Only `apply` changes one. `rises_at_miss` is how many rises there had been by the last miss, and
+// `dead_end` is a report after which phoning isn't enough. `last_keeper` is the last neighbor who
+// kept a promise, and `last_failure` is the last who couldn't, and when they said so.
 pub type Call {
   pub readonly told: Told? = none,
   pub readonly hold: Hold? = none,
@@ -64,6 +64,7 @@ pub type Call {
   pub readonly last_miss: (Miss, Moment)? = none,
   pub readonly rises_at_miss: Int = 0,
   dead_end: VisitReason? = none,
+  pub readonly last_keeper: Text? = none,
   pub readonly last_failure: (Text, Moment)? = none,
 }
 
@@ -147,6 +148,11 @@ pub fn Call.has_live_promise(self, situation: Situation) -> Bool {
   @promise is some(promise)
     and situation.now < promise.due
     and promise.message.still_covers(situation.message)
+}
+
+// Returns whether this neighbor has a promise open, or was the last to keep one.
+pub spec fn Call.has_neighbor(self, id: Str) -> Bool {
+  (@promise is some(promise) and promise.neighbor == id) or @last_keeper == id
 }
 
 pub fn Call.has_overdue_promise(self, now: Moment) -> Bool {
@@ -297,6 +303,13 @@ pub fn Call.apply(edit self, event: Event, by: Str, situation: Situation) {
     @last_failure == old @last_failure
   }
 
+  // A neighbor who kept a promise is remembered until another does.
+  claim if succeeds and event is :promise_kept(neighbor, _) {
+    @last_keeper == neighbor
+  } else {
+    @last_keeper == old @last_keeper
+  }
+
   // No claim or promise is given more than two hours.
   claim if @hold != old @hold and @hold is some(hold) { hold.until - situation.now <= 2h }
   claim if @promise != old @promise and @promise is some(promise) {
@@ -338,6 +351,7 @@ pub fn Call.apply(edit self, event: Event, by: Str, situation: Situation) {
 
       // An older bulletin can be the more urgent, and so can the same one once a km is corrected.
       @record_told(said.limited_to(given), :neighbor, by, situation)
+      @last_keeper = neighbor
     }
     :promise_failed(neighbor) => {
       _ = @promise_from(neighbor)

@@ -145,6 +145,10 @@ fn earliest_needs(entries: [Entry]) -> Map<Text, Moment> {
     if entry.call.promise is some(promise) {
       add_need(edit needs, [promise.neighbor], entry.arrival())
     }
+
+    if entry.call.last_keeper is some(neighbor) {
+      add_need(edit needs, [neighbor], entry.arrival())
+    }
   }
 
   needs

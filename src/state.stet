@@ -43,12 +43,14 @@ pub WarningIndexes is store.Indexes<Text, Warning> {
   }
 }
 
-// Finds the calls that a neighbor has a promise on, by neighbor and warning.
+// Finds the calls on which a neighbor has a promise, or was the last to keep one, by neighbor and
+// warning.
 pub data CallIndexes { promiser: store.Index<(Text, Text)> }
 
 pub CallIndexes is store.Indexes<(Text, Text), Call> {
   fn add_keys(edit self, key: (Text, Text), call: Call) {
     if call.promise is some(promise) { @promiser.add((promise.neighbor, key.1)) }
+    if call.last_keeper is some(neighbor) { @promiser.add((neighbor, key.1)) }
   }
 }
 
