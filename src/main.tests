@@ -526,6 +526,28 @@ test "a neighbor promises to tell two homes, and is chased when the time is up" 
   })
 }
 
+fn due_on(reply: Reply, line: Str) -> Moment {
+  json.decode<Moment>(reply.json_at("{line}promise.due"))
+}
+
+test "each home's promise falls due half an hour before its water, but has ten minutes"
+    with scenarios {
+  (minutes, expected) = each((120, [10m, 50m, 120m]), (5, [5m, 5m, 5m]))
+  with_server(() => {
+    scene = Scene("moderate", lead: 20m)
+    ned = scene.add_home("Ned", 90)
+    homes = [0, 10, 50].map(km => scene.add_home("H{km}", km))
+    expect scene.ring(ned, "spoke") == "confirmed"
+    reply = scene.promise(ned, homes, minutes: minutes)
+
+    // The requests so far have taken under a second.
+    issued = scene.water_at(0) - 20m
+    for i in 0..3 {
+      expect 0s <= due_on(reply, "households.{i}.") - (issued + expected[i]) < 1s
+    }
+  })
+}
+
 test "a promise made before a rise doesn't satisfy it" with scenarios {
   with_server(() => {
     scene = Scene()
