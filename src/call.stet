@@ -310,6 +310,13 @@ pub fn Call.apply(edit self, event: Event, by: Str, situation: Situation) {
     @last_keeper == old @last_keeper
   }
 
+  // Nobody waits on a new promise in the last half hour before the water, except for the ten
+  // minutes that the neighbor needs to try.
+  claim if @promise != old @promise and @promise is some(promise) {
+    promise.due > situation.now
+      and (situation.message.arrival - promise.due >= 30m or promise.due - situation.now <= 10m)
+  }
+
   // No claim or promise is given more than two hours.
   claim if @hold != old @hold and @hold is some(hold) { hold.until - situation.now <= 2h }
   claim if @promise != old @promise and @promise is some(promise) {

@@ -1605,8 +1605,10 @@ data ShownHome is Json {
   arrival: Moment?,
   visit_reason: Text?,
   call_by: Moment?,
+  promise: ShownPromise?,
 }
 
+data ShownPromise is Json { due: Moment }
 data ShownCard is Json { can_tell: List<ShownHome>, helpers: List<ShownHome> }
 
 fn ShownHome.number(self) -> Int { @name.to_int() else panic("a home is named by its number") }
@@ -1627,6 +1629,8 @@ fn Trial.compare_board(edit self) {
       standing = "{home.status else ""} {home.visit_reason else ""}".trim()
       expect standing == @model.standing(home.number())
       expect home.arrival == @moment(@model.arrival(home.number()))
+      expect home.promise.map(promise => (promise.due - @moment(0)).seconds().floor_div(60))
+        == @model.homes[home.number()].promise?.due
       @seen.add(standing)
     }
   }

@@ -235,7 +235,9 @@ pub fn Model.promise(
   words = @words(i, bulletin) else return 400
   if not @is_untold(i) or @is_promised(i) or not @is_up_to_date(i, words) { return 409 }
   if @has_old_card(by, i) { return 409 }
-  @homes[i].promise = Promise { neighbor, words, due: @now + minutes }
+  var due = @now + minutes
+  while due > @arrival(i) - 30 and due > @now + 10 { due -= 1 }
+  @homes[i].promise = Promise { neighbor, words, due }
   @hang_up(by, i)
   201
 }
