@@ -2,7 +2,6 @@
 
 ## Open questions
 - **Should sign-ups be vetted?** Today anyone can join, and their homes are rung like any other. With 250 accounts, one stranger can fill a river in seconds. The false homes can all be ahead of the real ones in the queue, and even an officer can't add another until they delete one. Officers can't see who signed a home up, or remove a member. The alternative is that an officer approves each home, and a real one that's still waiting for that is rung last or not at all.
-- **Are the timings right for these roads?** The spec gives none. Ours are in README.md, and at the top of src/call.stet and src/queue.stet. The one that matters most is that an untold home goes on the visit list an hour before the water. A promise or a claim can run past the water's arrival. So a visitor who never reports can keep a home off the visit list and out of the queue for 2 hours, and a neighbor's promise to tell a home with no phone may not be chased until the water is there.
 
 ## Rules that must always hold
 1. A neighbor's promise or a voicemail never counts as my household being told.
@@ -30,6 +29,7 @@
 - A volunteer who loses the role keeps their claims until those run out or an officer releases them.
 - Any household on the river can make a promise, even one that isn't listed as a helper or isn't affected. An affected one has to be confirmed first.
 - A household has one promise at a time. A new one replaces one that's overdue or out of date, and the earlier neighbor can then no longer report on it. A promise for several households is saved for all or none.
+- A claim can run past the water's arrival, and so can a promise if it's made in the last 10 minutes or the water then comes sooner.
 - An overdue promise is chased in its turn, even if the home has 3 misses, once 10 minutes have passed since the last one.
 - A home with no phone is in the queue only if it has a helper to ring who isn't still untold themselves. The last one whose promise to it failed doesn't count for 10 minutes.
 - The last neighbor who kept a promise stays a helper even if they passed on an old bulletin, or a later promise of theirs fails. Only another neighbor's kept promise replaces them.

@@ -47,6 +47,8 @@ A report names its bulletin, but not the arrival that was read out. One that's m
 | `in_progress` | A volunteer is ringing it. That claim lasts 10 minutes |
 | `waiting` | Otherwise |
 
+**A promise** falls due, for each home, after its `minutes`, or 30 minutes before that home's arrival in the latest bulletin if that's sooner. It's never cut to under 10 minutes, and the time is fixed when it's recorded.
+
 **The queue** has the unclaimed homes on the waiting and visit lists, if there's someone to ring, from 10 minutes after their last miss. For a home with no phone, that someone is a helper, and nobody is rung while a promise is running. It's in order of `call_by`, which is when the water arrives. A *helper* is a household that can take the word to another: one that an officer has listed, one with a promise open, or the last that kept a promise to it in this warning. While that other has no phone, has missed a call or has a lapsed promise, the helper's `call_by` is 30 minutes before the earlier of their two arrivals. Homes with 3 misses go last, and take turns. After a rise, each goes by its `call_by` again until its next miss.
 
 ## API
@@ -92,7 +94,7 @@ Bodies are JSON, and callers send `Authorization: Bearer TOKEN`. A write that re
 - A warning affects just the river's households from its first point to its last. Each one's arrival is worked out at a steady speed from the points on either side.
 - The board has every affected household exactly once, and no other. Each is in the list that the table above gives for its stored details, its stored call and the latest bulletin, and each list has the least time first. `everyone_told` is true just when all are confirmed.
 - Each line of the board and the queue, and each card, has that household's own name, km, address and phones. A card also has its notes, and the latest bulletin's level and advice.
-- A household is in progress only while a claim or a promise is running. A claim lasts the time that's given above, a promise lasts its `minutes`, and neither is given over two hours at a time. No route passes a running claim straight to another volunteer.
+- A household is in progress only while a claim or a promise is running. Each lasts the time that's given above, and neither is given over two hours at a time. A new promise falls due at least 30 minutes before the water, or else within 10 minutes. No route passes a running claim straight to another volunteer.
 - Unless the officer adds `abandon_untold`, an ending is refused if anyone is untold, and so is a revision that drops someone untold. An ending records exactly who was left untold.
 - Without `abandon_untold`, the check on moving or deleting a household refuses just when that would take it off an open warning's board while it's untold. That `PUT` and `DELETE /households/:id` make the check is only tested.
 

@@ -10,6 +10,10 @@ import ./forecast { Km, Message }
 const max_misses = 3
 const visit_lead = 1h
 
+// A promise is cut short to fall due this long before the water, but is left at least `least_time`.
+const promise_lead = 30m
+const least_time = 10m
+
 pub table Purpose | lasts: Duration {
   phone           | 10m
   visit           | 2h
@@ -25,6 +29,12 @@ pub type Minutes = Int where 1 <= it <= 120
 
 // A neighboring household's word that it will pass `message` on by `due`.
 pub data Promise { neighbor: Text, message: Message, due: Moment }
+
+// README.md's rule for when a promise that's made `now` falls due.
+pub spec fn falls_due(minutes: Minutes, arrival: Moment, now: Moment) -> Moment {
+  if minutes <= 10 or now + 1m * minutes <= arrival - 30m { return now + 1m * minutes }
+  if arrival - 30m < now + 10m { now + 10m } else { arrival - 30m }
+}
 
 // How a household came to be told: a volunteer reached it, it reached a volunteer, or a neighbor
 // reported back after speaking to it.
@@ -279,7 +289,11 @@ pub fn Call.apply(edit self, event: Event, by: Str, situation: Situation) {
   }
 
   claim if succeeds and event is :promised(neighbor, message, minutes) {
-    @promise == Promise { neighbor, message, due: situation.now + 1m * minutes }
+    @promise == Promise {
+      neighbor,
+      message,
+      due: falls_due(minutes, situation.message.arrival, situation.now),
+    }
   } else {
     @promise is none or @promise == old @promise
   }
@@ -348,7 +362,9 @@ pub fn Call.apply(edit self, event: Event, by: Str, situation: Situation) {
       @record_miss(miss, situation)
     }
     :promised(neighbor, message, minutes) => {
-      promise = Promise { neighbor, message, due: situation.now + 1m * minutes }
+      // It's the latest arrival that counts, even if the neighbor was given an earlier bulletin.
+      limit = max(situation.message.arrival - promise_lead, situation.now + least_time)
+      promise = Promise { neighbor, message, due: min(situation.now + 1m * minutes, limit) }
       @record_promise(promise, by, situation)
     }
     :promise_kept(neighbor, said) => {

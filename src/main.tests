@@ -548,6 +548,19 @@ test "each home's promise falls due half an hour before its water, but has ten m
   })
 }
 
+test "a promise is timed by the latest bulletin, and a later one doesn't move it" with scenarios {
+  with_server(() => {
+    scene = Scene()
+    (ned, home) = (scene.add_home("Ned", 101), scene.add_home("A", 0))
+    expect scene.revise("minor", sooner: 20m).status() == 200
+    due = due_on(scene.promise(ned, [home], bulletin: 1, minutes: 120), "households.0.")
+    expect due == scene.water_at(0) - 50m
+
+    expect scene.revise("minor", sooner: each(50m, -3h)).status() == 200
+    expect due_on(scene.vic.get(scene.path(home)), "") == due
+  })
+}
+
 test "a promise made before a rise doesn't satisfy it" with scenarios {
   with_server(() => {
     scene = Scene()

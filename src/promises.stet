@@ -6,7 +6,7 @@ import server/saved_state { Tx }
 import server/verbs { Verbs }
 import ./access { Volunteer }
 import ./board { Flood }
-import ./call { Event, Minutes }
+import ./call { Event, Minutes, falls_due }
 import ./calling { message_in, record, show_result }
 import ./forecast
 import ./household { Note }
@@ -49,7 +49,8 @@ fn save_promise(edit state: State, edit tx: Tx, flood: Flood, new: NewPromise) {
     state.told(home, warning) == (old state).told(home, warning)
   }
 
-  // Each household's promise holds what that bulletin says to it, and is timed from now.
+  // Each household's promise holds what that bulletin says to it, and is timed from now and by
+  // its own arrival in the latest one.
   claim if succeeds {
     every home in new.households { has_promise(state, flood, home, new) }
   }
@@ -70,7 +71,9 @@ spec fn has_promise(state: State, flood: Flood, home: Str, new: NewPromise) -> B
   state.call_of(home, flood.id).promise is some(made)
     and made.neighbor == new.neighbor
     and state.has_said(flood.id, new.bulletin, home, made.message)
-    and made.due == flood.now + 1m * new.minutes
+    and state.households.row(home) is some(stored)
+    and flood.warning.latest.forecast.arrival_at(stored.details.km) is some(arrival)
+    and made.due == falls_due(new.minutes, arrival, flood.now)
 }
 
 // A neighbor who's affected has to be confirmed first, so two untold homes can't stand in for each
