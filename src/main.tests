@@ -65,6 +65,33 @@ test "an officer gives out roles up to their own, and only an admin takes an off
   })
 }
 
+// ## The join code
+
+const join_code = "paroo-river-2027"
+
+fn join_with(code: Str?, name: Str) -> Reply {
+  client = if code is some(sent) { anonymous().with_header("Join-Code", sent) } else { anonymous() }
+  client.post("/join", "name={name}&password={name}+password", :form)
+}
+
+fn can_log_in(name: Str) -> Bool {
+  anonymous().post("/login", "name={name}&password={name}+password", :form).status() == 200
+}
+
+test "once there's a join code, only those who send it can join" with scenarios {
+  with_server(() => {
+    start(["JOIN_CODE={join_code}"])
+    for code in [none, some("paroo-river-2026")] {
+      refusal = join_with(code, "ann")
+      expect refusal.status() == 403 and refusal.text_at("error") == "wrong_join_code"
+      expect not can_log_in("ann")
+    }
+
+    expect join_with(join_code, "ann").status() == 200 and can_log_in("ann")
+    expect log_in("admin").get("/members").text_at("members.1.role") == "resident"
+  })
+}
+
 // ## Households
 
 fn appoint(name: Str, role: Str) -> TestClient {
