@@ -327,7 +327,7 @@ pub fn Call.apply(edit self, event: Event, by: Str, situation: Situation) {
   // Nobody waits on a new promise in the last half hour before the water, except for the ten
   // minutes that the neighbor needs to try.
   claim if @promise != old @promise and @promise is some(promise) {
-    promise.due > situation.now
+    promise.due >= situation.now + 1m
       and (situation.message.arrival - promise.due >= 30m or promise.due - situation.now <= 10m)
   }
 
