@@ -1,7 +1,7 @@
 # Notes
 
 ## Open questions
-- **Should sign-ups be vetted?** Today anyone can join, and their homes are rung like any other. With 250 accounts, one stranger can fill a river in seconds. The false homes can all be ahead of the real ones in the queue, and even an officer can't add another until they delete one. Officers can't see who signed a home up, or remove a member. The alternative is that an officer approves each home, and a real one that's still waiting for that is rung last or not at all.
+- **Should wrong join codes be limited?** Each gets 403, however many are sent, so a code that's easy to guess can be found by trying. Anyone who has the code can still fill a river, and officers can't remove a member.
 
 ## Rules that must always hold
 1. A neighbor's promise or a voicemail never counts as my household being told.
@@ -36,5 +36,6 @@
 - A helper who answers but won't go is reported as `no_answer`, with a note.
 - A helper with no phone isn't listed among a card's `helpers`, but has its own `can_tell` and moves up the queue like any other.
 - Volunteers see a household only while an open warning affects it, apart from a helper's name and phones. Recording a promise makes any household on the river a helper. Officers can read its history afterward.
+- An empty `JOIN_CODE` counts as not set, like any other setting. The code is matched exactly, before the body is read. Setting or changing it doesn't affect those who have already joined.
 - Even the last admin may leave. To get another, restart with an `ADMIN_NAME` that hasn't been used.
 - A resident may have 20 households and a river 5,000. A household may have 5 phones and 10 helpers, a forecast 100 points, and a promise 20 households.

@@ -7,7 +7,11 @@ A flood warning call queue for remote river properties, as an HTTP service that 
     stet build
     ADMIN_NAME=admin ADMIN_PASSWORD='a long password' tmp/main
 
-It listens on 127.0.0.1:8080 (`HOST`, `PORT`) and keeps its data in data/ (`DATA`). Once it's deployed, set `HOSTS` to its names. Here's a small flood, in another shell. The admin may do every job, so it plays all the parts.
+It listens on 127.0.0.1:8080 (`HOST`, `PORT`) and keeps its data in data/ (`DATA`). Once it's deployed, set `HOSTS` to its names.
+
+**Set `JOIN_CODE` before going public,** and give it to the people on the river. Without one, anyone can join and fill a river with false homes. It needs at least 12 characters, and should be hard to guess.
+
+Here's a small flood, in another shell. The admin may do every job, so it plays all the parts.
 
 ```sh
 api() { curl -s "127.0.0.1:8080$1" -H "Authorization: Bearer $TOKEN" ${2:+--json "$2"}; echo; }
@@ -57,7 +61,7 @@ Bodies are JSON, and callers send `Authorization: Bearer TOKEN`. A write that re
 
 | Who | Route | Body, or what it's for |
 |-|-|-|
-| Anyone | `POST /join`, `POST /login` | `name`, `password`. A new member is a resident |
+| Anyone | `POST /join`, `POST /login` | `name`, `password`. A new member is a resident. If `JOIN_CODE` is set, joining needs it in a `Join-Code` header, or gets 403 `wrong_join_code` |
 | | `GET /healthz` | |
 | Resident | `POST /logout`, `DELETE /me` | Leaving needs `password`, unless they've just logged in |
 | | `GET /rivers`, `GET /warnings`, `GET W` | The list has the open warnings |
@@ -106,6 +110,7 @@ Bodies are JSON, and callers send `Authorization: Bearer TOKEN`. A write that re
 **Records and privacy**
 - No route changes an issued bulletin or an ended warning. Each change to a call adds to its history, which isn't edited, and is only deleted with the household.
 - For a resident or a volunteer, neither the reply to `GET /households/:id` nor its refusal depends on the details of someone else's household. `GET /households` lists only their own.
+- `POST /join` signs nobody up until the request has passed the check of its join code. Which codes pass is only tested.
 
 ### Where the proofs stop
 - They take the store's word for its tables, and say nothing of a request that panics.
@@ -121,6 +126,7 @@ Only officers change rivers and warnings, only its resident or an officer change
 - That a home with no phone doesn't hold up the queue after a miss, a promise or a failed promise.
 - That a neighbor is confirmed before they promise, and that a promise for several homes is saved for all or none.
 - Who may call each route, and the rest of who may see what. Scenes are played twice with different secrets, and other residents and volunteers have to be sent the same replies. That doesn't cover timing.
+- That the join code is never logged, saved or sent back, and that a short one stops the service from starting.
 - Reading requests and writing JSON, races, and crashes.
 
 Generated floods are compared with a plain model (src/model.tests) after every step: each reply's status, the four lists, the queue and the cards. test/full_river.py runs the built server with 5,000 households and 20 volunteers.

@@ -1,6 +1,8 @@
 // Who may do what. Handlers don't test a caller's role or identity themselves.
 import error
 import json { Json }
+import settings { Given, Secret }
+import sha256
 import server/http
 import server/saved_state { Tx }
 import server/verbs
@@ -31,6 +33,28 @@ pub type Volunteer = verbs.HasRole<Text, 1>
 
 pub fn is_volunteer(rank: Int) -> Bool { rank >= Role.volunteer.rank }
 pub fn is_officer(rank: Int) -> Bool { rank >= Role.officer.rank }
+
+// The code that a new member has to send, or none if anyone may join.
+pub type JoinCode { secret: Secret? }
+
+pub fn JoinCode.from_settings() -> JoinCode {
+  secret = settings.secret("JOIN_CODE")
+  if secret is some(code) and code.expose().char_count() < 12 {
+    fail settings.invalid("JOIN_CODE", "needs at least 12 characters")
+  }
+
+  JoinCode { secret }
+}
+
+pub fn check_join_code(request: http.Request) {
+  code = Given<JoinCode>.get().secret else return
+
+  // This fails if the header is repeated, which is no more right than leaving it out.
+  sent = request.header_bytes("join-code") catch error.Error { status: 400, .. } { none }
+  if sent is not some(bytes) or not sha256.constant_time_eq(code.expose(), bytes) {
+    fail error.forbidden("Send the join code in a Join-Code header.", code: "wrong_join_code")
+  }
+}
 
 // A household that an officer signs up belongs to nobody, so that it stays when the officer leaves.
 pub fn resident_for(tx: Tx) -> Text? {

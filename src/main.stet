@@ -9,7 +9,7 @@ import server/config
 import server/http
 import server/members
 import server/saved_state
-import ./access { Role }
+import ./access { JoinCode, Role }
 import ./accounts
 import ./calling
 import ./households
@@ -32,11 +32,16 @@ fn sign_in(request: http.SignInRequest) -> auth.SignIn<Text> {
   members.identify_caller(request, database.members())
 }
 
-// HOSTS lists the names that the server answers to, and DATA is the folder for its data.
+// No request signs anyone up until it has passed the check of its join code.
+claim before members.sign_up_by_name(request, _) { access.check_join_code(request) returned _ }
+
+// HOSTS lists the names that the server answers to, and DATA is the folder for its data. If
+// JOIN_CODE is set, new members have to send it.
 fn main() {
   system.private_file_modes()  // so that this machine's other users can't read what it saves
   host = settings.host("HOST") else "127.0.0.1"
   port = settings.port("PORT") else 8080
+  join_code = JoinCode.from_settings()
 
   http_config = http.Config {
     max_body: 65_536,
@@ -47,7 +52,7 @@ fn main() {
 
   // Check the settings first, since opening the data may upgrade it, and that can't be undone.
   http_config.validate(host)
-  with saved_state.Store = database.open() {
+  with saved_state.Store = database.open(), settings.Given = settings.give(join_code) {
     members.add_admin_from_env("ADMIN_NAME", "ADMIN_PASSWORD", database, role: Role.admin.rank)
 
     // Up to four cores serve requests. They share what's provided above, and each has its own
