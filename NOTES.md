@@ -37,5 +37,6 @@
 - A helper with no phone isn't listed among a card's `helpers`, but has its own `can_tell` and moves up the queue like any other.
 - Volunteers see a household only while an open warning affects it, apart from a helper's name and phones. Recording a promise makes any household on the river a helper. Officers can read its history afterward.
 - An empty `JOIN_CODE` counts as not set, like any other setting. The code is matched exactly, before the body is read. Setting or changing it doesn't affect those who have already joined.
+- In a warning that was open before the service could `tell_again`, promises that were already kept make no helpers, and earlier misses count as made before its first rise.
 - Even the last admin may leave. To get another, restart with an `ADMIN_NAME` that hasn't been used.
 - A resident may have 20 households and a river 5,000. A household may have 5 phones and 10 helpers, a forecast 100 points, and a promise 20 households.
