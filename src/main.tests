@@ -1255,6 +1255,7 @@ fn private_details(name: Str, km: Int, phone: Str, more: Str) -> Text {
 fn Scene.pry(self, by: TestClient, home: Str, other: Str) {
   prying = Scene { ..self, vic: by }
   _ = by.put("/households/{home}", details("Mine", 1))
+  for query in ["", "?abandon_untold=true"] { _ = by.delete("/households/{home}{query}") }
   _ = by.put(@warning, forecast("major", @start))
   _ = by.delete("{@path(home)}/claim")
   for (neighbor, target) in [(home, other), (other, home)] {
