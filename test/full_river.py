@@ -6,24 +6,27 @@ from datetime import datetime, timedelta, timezone
 
 HOMES, VOLUNTEERS, CALLS_EACH = 5000, 20, 5
 LISTS = ["confirmed", "in_progress", "waiting", "visit"]
+JOIN_CODE = "darling-river-2027"
 local = threading.local()
 
 
 def start():
-    env = dict(os.environ, ADMIN_NAME="admin", ADMIN_PASSWORD="a long password")
+    env = dict(os.environ, ADMIN_NAME="admin", ADMIN_PASSWORD="a long password", JOIN_CODE=JOIN_CODE)
     server = subprocess.Popen([os.environ["PROGRAM"]], env=env, stdout=subprocess.PIPE)
     assert server.stdout.readline(), "the server didn't start"
     threading.Thread(target=server.stdout.read, daemon=True).start()
     return server
 
 
-def call(token, method, path, body=None, status=200):
+def call(token, method, path, body=None, status=200, join_code=None):
     if getattr(local, "server", None) is not server:
         local.link = http.client.HTTPConnection("127.0.0.1", int(os.environ["PORT"]), timeout=60)
         local.server = server
     headers = {"content-type": "application/json"}
     if token:
         headers["authorization"] = f"Bearer {token}"
+    if join_code:
+        headers["join-code"] = join_code
     sent = None if body is None else json.dumps(body).encode()
     local.link.request(method, path, sent, headers)
     reply = local.link.getresponse()
@@ -50,15 +53,20 @@ def forecast(level):
     return {"level": level, "arrivals": points, "advice": "🌊" * 1000}
 
 
-def add_home(i, status=201):
+def details(i):
     # Every field is as long as it can be. Every other home has no phone, so it needs its helpers.
     phones = [] if i % 2 else ["0" * 30] * 5
-    home = {"name": "🏠" * 100, "km": i * 1.5, "address": "🛣" * 300, "phones": phones, "notes": "🐕" * 1000}
-    return call(admin, "POST", f"/rivers/{river}/households", home, status).get("id")
+    return {"name": "🏠" * 100, "km": i * 1.5, "address": "🛣" * 300, "phones": phones, "notes": "🐕" * 1000}
+
+
+def add_home(i, status=201):
+    return call(admin, "POST", f"/rivers/{river}/households", details(i), status).get("id")
 
 
 def add_volunteer(i):
-    member = call(None, "POST", "/join", {"name": f"v{i}", "password": "a long password"})
+    login = {"name": f"v{i}", "password": "a long password"}
+    call(None, "POST", "/join", login, 403, join_code="x" * 30000)
+    member = call(None, "POST", "/join", login, join_code=JOIN_CODE)
     call(admin, "PUT", f"/members/{member['id']}/role", {"role": "volunteer"}, 204)
     return member["token"]
 
@@ -67,10 +75,24 @@ def make_calls(token):
     told = []
     for _ in range(CALLS_EACH):
         card = call(token, "POST", f"{warning}/next")
+        if not card["phones"]:
+            call(token, "POST", f"{warning}/households/{card['id']}/claim", {"purpose": "visit"})
         attempt = {"outcome": "spoke", "bulletin": card["bulletin"], "note": "📝" * 1000}
         call(token, "POST", f"{warning}/households/{card['id']}/attempts", attempt)
         told.append(card["id"])
     return told
+
+
+def pass_on(neighbor, others, bulletin):
+    said = {"neighbor": neighbor, "bulletin": bulletin, "note": "📝" * 1000}
+    call(admin, "POST", f"{warning}/promises", {**said, "households": others, "minutes": 120}, 201)
+    for home in others:
+        call(admin, "POST", f"{warning}/households/{home}/promise/kept", said)
+
+
+def try_to_drop(home):
+    call(admin, "PUT", f"/households/{home}", {**details(0), "km": 10000}, 409)
+    call(admin, "DELETE", f"/households/{home}", status=409)
 
 
 def confirmed():
@@ -102,6 +124,20 @@ try:
     assert confirmed() == told
     timed("rise", lambda: call(admin, "PUT", warning, forecast("major")))
     assert confirmed() == []
+
+    # One unlisted neighbor tells everyone else, and is asked again about each who has no phone.
+    ned, others = homes[-2], homes[:-2] + homes[-1:]
+    call(admin, "POST", f"{warning}/households/{ned}/attempts", {"outcome": "rang_in", "bulletin": 2})
+    twenties = [others[i:i + 20] for i in range(0, len(others), 20)]
+    timed("promises", lambda: in_parallel(lambda some: pass_on(ned, some, 2), twenties))
+    assert confirmed() == sorted(homes)
+    timed("tell again", lambda: call(admin, "PUT", f"{warning}?tell_again=true", forecast("major")))
+    assert confirmed() == []
+    card = timed("card", lambda: call(admin, "GET", f"{warning}/households/{ned}"))
+    assert len(card["can_tell"]) == HOMES // 2
+    timed("next", lambda: call(admin, "POST", f"{warning}/next"))
+
+    timed("refused edits", lambda: in_parallel(try_to_drop, homes))
     ended = timed("end", lambda: call(admin, "POST", f"{warning}/end?abandon_untold=true"))
     assert len(ended["left_untold"]) == HOMES
 
