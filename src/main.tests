@@ -121,7 +121,7 @@ test "nothing but the whole join code makes a member, and it's never logged, sav
       }
     }
 
-    // A client can't send these: a code that isn't UTF-8, and two wrong codes.
+    // A TestClient can't send these: a code that isn't UTF-8, and two wrong codes.
     for header in [concat(["Join-Code: ", [u8(255)]]), concat(["Join-Code: a\r\nJoin-Code: b"])] {
       request = concat(["POST /join HTTP/1.1\r\nHost: 127.0.0.1\r\n", header, "\r\n\r\n"])
       expect scenarios.write_bytes("raw", request, 2s).body.contains("wrong_join_code")

@@ -65,8 +65,7 @@ fn issue(officer: Officer, request: Request, id: Str, forecast: Forecast) -> Res
   })
 }
 
-pub data Override { abandon_untold: Bool = false }
-pub Override is http.Query
+pub data Override is http.Query { abandon_untold: Bool = false }
 
 // The chase only stops short if the sender says that it should.
 fn check_abandoning(count: Int, override: Override) {
