@@ -1,7 +1,7 @@
 # Notes
 
 ## Open questions
-- **Should wrong join codes be limited?** Each gets 403, however many are sent, so a code that's easy to guess can be found by trying. Anyone who has the code can still fill a river, and officers can't remove a member.
+None.
 
 ## Rules that must always hold
 1. A neighbor's promise or a voicemail never counts as my household being told.
@@ -14,6 +14,9 @@
 8. If we have no phone, nobody can record that they rang us and spoke to us.
 9. While we're untold, no edit or deletion of our household takes us off the board, unless whoever sent it said that they meant to, or we closed our account.
 10. Once an officer asks for everyone to be told again, nothing from an earlier bulletin confirms us.
+11. Once I've set out on a visit, I'm shown as out until I or an officer say that I'm back, and as overdue whenever my check-in is late.
+12. A run that's overdue or ended never keeps our home off the visit list.
+13. The service never picks a home that's cut off for me to drive to.
 
 ## Other rules
 - A river has one open warning at a time, and a new warning starts with nobody told.
@@ -26,7 +29,14 @@
 - A volunteer can still report after their claim has run out, until someone else takes the household. Claiming again renews a claim.
 - `POST W/next` returns the household that the volunteer is already ringing, if there is one, and renews the claim if its km has been corrected.
 - Confirming a household ends anyone's claim on it. Any report that it was told, even of an old bulletin, ends the reporter's own. Reporting a promise, or that one failed, ends the reporter's phone claim but not their visit.
-- A volunteer who loses the role keeps their claims until those run out or an officer releases them.
+- A volunteer who loses the role keeps their claims until those run out or an officer releases them. An officer's check-in still renews them.
+- A run keeps its volunteer's name and phone, even if they close their account, and is deleted when they're back.
+- Setting out can pick a home that the volunteer is ringing themselves. Their phone claim becomes a visit claim.
+- The hour after `nobody_home` isn't cut short by a later miss or a rise. Any report that the home was told ends it, even of an old bulletin.
+- A stop is `visited` after any attempt of the volunteer's own, even `rang_in`. It's `dropped` if they release it, claim it to ring it, or report a promise kept. Claiming it for a visit again makes it `to_do`.
+- A stop that was told or unaffected for a while is `to_do` again if the volunteer still has its claim, even as an eleventh. That claim isn't renewed in the meantime, so it can run out before the run is due.
+- A visit claim that would be refused anyway gets that refusal, and not `run_full`.
+- A visit that was claimed before the service had runs is on no run until it's claimed again. It lasts its 2 hours, unless the volunteer reports back from a run first.
 - Any household on the river can make a promise, even one that isn't listed as a helper or isn't affected. An affected one has to be confirmed first.
 - A household has one promise at a time. A new one replaces one that's overdue or out of date, and the earlier neighbor can then no longer report on it. A promise for several households is saved for all or none.
 - A claim can run past the water's arrival, and so can a promise if it's made in the last 10 minutes or the water then comes sooner.
@@ -36,7 +46,7 @@
 - A helper who answers but won't go is reported as `no_answer`, with a note.
 - A helper with no phone isn't listed among a card's `helpers`, but has its own `can_tell` and moves up the queue like any other.
 - Volunteers see a household only while an open warning affects it, apart from a helper's name and phones. Recording a promise makes any household on the river a helper. Officers can read its history afterward.
-- An empty `JOIN_CODE` counts as not set, like any other setting. The code is matched exactly, before the body is read. Setting or changing it doesn't affect those who have already joined.
+- An empty `JOIN_CODE` counts as not set, like any other setting. The code is matched exactly, before the body is read. Setting or changing it doesn't affect those who have already joined. Wrong codes aren't limited.
 - In a warning that was open before the service could `tell_again`, promises that were already kept make no helpers, and earlier misses count as made before its first rise.
 - Even the last admin may leave. To get another, restart with an `ADMIN_NAME` that hasn't been used.
 - A resident may have 20 households and a river 5,000. A household may have 5 phones and 10 helpers, a forecast 100 points, and a promise 20 households.
