@@ -51,6 +51,8 @@ A report names its bulletin, but not the arrival that was read out. One that's m
 | `in_progress` | A volunteer is ringing it. That claim lasts 10 minutes |
 | `waiting` | Otherwise |
 
+A home is *cut off* once its water is due in 30 minutes or less, or has come. Every line and card shows that as `cut_off`, which changes neither its list nor its turn.
+
 **A promise** falls due, for each home, after its `minutes`, or 30 minutes before that home's arrival in the latest bulletin if that's sooner. It's never cut to under 10 minutes, and the time is fixed when it's recorded.
 
 **The queue** has the unclaimed homes on the waiting and visit lists, if there's someone to ring, from 10 minutes after their last miss. For a home with no phone, that someone is a helper, and nobody is rung while a promise is running. It's in order of `call_by`, which is when the water arrives. A *helper* is a household that can take the word to another: one that an officer has listed, one with a promise open, or the last that kept a promise to it in this warning. While that other has no phone, has missed a call or has a lapsed promise, the helper's `call_by` is 30 minutes before the earlier of their two arrivals. Homes with 3 misses go last, and take turns. After a rise, each goes by its `call_by` again until its next miss.

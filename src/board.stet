@@ -4,6 +4,9 @@ import ./call { Call, Situation, Status }
 import ./household { Household }
 import ./state { State, Warning }
 
+// It isn't safe to drive to a home once its water is this close.
+const cut_off_lead = 30m
+
 // An affected household, as it stands at one moment. `helpers_to_ring` are those of its helpers
 // that have a phone.
 pub data Entry {
@@ -16,6 +19,7 @@ pub data Entry {
 
 pub fn Entry.status(self) -> Status { @call.status(@situation) }
 pub fn Entry.arrival(self) -> Moment { @situation.message.arrival }
+pub fn Entry.is_cut_off(self) -> Bool { @arrival() - @situation.now <= cut_off_lead }
 
 // Returns whether phoning hasn't been enough, and nobody is taking the word there yet.
 pub fn Entry.needs_a_neighbor(self) -> Bool {

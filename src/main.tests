@@ -334,6 +334,20 @@ test "the board has the households on the warning's stretch, with the least time
   })
 }
 
+test "a home is cut off from half an hour before its water, and keeps its list and its turn"
+    with scenarios {
+  with_server(() => {
+    scene = Scene(lead: 40m)
+    (a, _) = (scene.add_home("A", 0), scene.add_home("B", 50))
+    for (pause, cut_off) in [(9m, "false"), (1m, "true"), (2h, "true")] {
+      wait(pause)
+      expect scene.vic.get(scene.path(a)).json_at("cut_off") == cut_off
+      expect scene.vic.get("{scene.warning}/queue").json_at("queue.0.cut_off") == cut_off
+      expect scene.lists() == "waiting: B; visit: A" and scene.queue() == "A B"
+    }
+  })
+}
+
 // ## Claims and attempts
 
 fn Scene.take_on(self, by: TestClient, home: Str, purpose: Str = "phone") -> Reply {
@@ -1706,6 +1720,7 @@ data ShownHome is Json {
   name: Text,
   status: Text?,
   arrival: Moment?,
+  cut_off: Bool?,
   visit_reason: Text?,
   call_by: Moment?,
   promise: ShownPromise?,
@@ -1732,6 +1747,7 @@ fn Trial.compare_board(edit self) {
       standing = "{home.status else ""} {home.visit_reason else ""}".trim()
       expect standing == @model.standing(home.number())
       expect home.arrival == @moment(@model.arrival(home.number()))
+      expect home.cut_off == @model.is_cut_off(home.number())
       expect home.promise.map(promise => (promise.due - @moment(0)).seconds().floor_div(60))
         == @model.homes[home.number()].promise?.due
       @seen.add(standing)

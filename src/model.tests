@@ -34,6 +34,7 @@ pub data Model { homes: List<Home>, editions: List<Edition>, now: Int = 0, step:
 pub fn Model.latest(self) -> Edition { @editions[@editions.size - 1] }
 pub fn Model.arrival(self, i: Int) -> Int { @latest().arrival(@homes[i].km) }
 pub fn Model.is_affected(self, i: Int) -> Bool { @latest().reaches(@homes[i].km) }
+pub fn Model.is_cut_off(self, i: Int) -> Bool { @arrival(i) <= @now + 30 }
 fn Model.everyone(self) -> List<Int> { List.filled_by(@homes.size, i => i) }
 pub fn Model.affected(self) -> List<Int> { @everyone().filter(i => @is_affected(i)) }
 

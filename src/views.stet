@@ -20,6 +20,7 @@ pub data Line is Json {
   address: Text,
   phones: List<Text>,
   arrival: Moment,
+  cut_off: Bool,
   status: Status,
   visit_reason: VisitReason?,
   claimed: ClaimView?,
@@ -33,6 +34,7 @@ spec fn Line.shows(self, entry: Entry) -> Bool {
   @id == entry.id
     and @status == entry.status()
     and @arrival == entry.arrival()
+    and @cut_off == (@arrival - entry.situation.now <= 30m)
     and @name == details.name
     and @km == details.km
     and @address == details.address
@@ -56,6 +58,7 @@ pub fn line(entry: Entry) -> Line {
     address: home.details.address,
     phones: home.phones(),
     arrival: entry.arrival(),
+    cut_off: entry.is_cut_off(),
     status,
     visit_reason: if status is :visit { call.visit_reason(situation) } else { none },
     claimed: call.live_hold(situation.now).map(hold => {
