@@ -70,6 +70,10 @@ pub fn release_by(tx: Tx) -> Event {
   if is_officer(tx.role) { :taken_back } else { :released }
 }
 
+pub fn may_speak_for(member_id: Str, rank: Int, volunteer: Str) -> Bool {
+  is_officer(rank) or (is_volunteer(rank) and member_id == volunteer)
+}
+
 // Someone else's household gets 404, as if it didn't exist.
 pub fn household(state: State, member_id: Str, rank: Int, id: Str) -> Household {
   claim succeeds

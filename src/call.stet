@@ -200,6 +200,7 @@ pub type Event =
   | promised(neighbor: Text, message: Message, minutes: Minutes)
   | promise_kept(neighbor: Text, message: Message)
   | promise_failed(neighbor: Text)
+  | set_out(Minutes)  // a visit claim that lasts until the volunteer's run is due
 
 pub type Refusal =
   | already_confirmed
@@ -214,7 +215,7 @@ pub type Refusal =
 pub spec fn Call.accepts(self, event: Event, by: Str, situation: Situation) -> Bool {
   is_untold = @status(situation) is not :confirmed
   match event {
-    :claimed(_) =>
+    :claimed(_) | :set_out(_) =>
       is_untold and (@hold is not some(hold) or hold.volunteer == by or hold.until <= situation.now)
     :released | :missed(_) => @hold is some(hold) and hold.volunteer == by
     :taken_back => true
@@ -284,6 +285,13 @@ pub fn Call.apply(edit self, event: Event, by: Str, situation: Situation) {
       and hold.purpose == purpose
       and hold.km == situation.km
       and hold.until == situation.now + if purpose is :phone { 10m } else { 2h }
+  } else if succeeds and event is :set_out(minutes) {
+    @hold == Hold {
+      volunteer: by,
+      purpose: :visit,
+      until: situation.now + 1m * minutes,
+      km: situation.km,
+    }
   } else {
     @hold is none or @hold == old @hold
   }
@@ -349,7 +357,8 @@ pub fn Call.apply(edit self, event: Event, by: Str, situation: Situation) {
   }
 
   match event {
-    :claimed(purpose) => @take_hold(purpose, by, situation)
+    :claimed(purpose) => @take_hold(purpose, purpose.lasts, by, situation)
+    :set_out(minutes) => @take_hold(:visit, 1m * minutes, by, situation)
     :released => @end_hold(by)
     :taken_back => @hold = none
     :spoke(said) => {
@@ -397,13 +406,13 @@ spec fn Call.newer_of_told_and(self, said: Message) -> Message {
   if @told is some(told) and told.message.bulletin > said.bulletin { told.message } else { said }
 }
 
-fn Call.take_hold(edit self, purpose: Purpose, by: Str, situation: Situation) {
+fn Call.take_hold(edit self, purpose: Purpose, lasts: Duration, by: Str, situation: Situation) {
   if @is_confirmed(situation) { fail Refusal.already_confirmed }
   if @live_hold(situation.now) is some(hold) and hold.volunteer != by {
     fail Refusal.already_claimed
   }
 
-  @hold = Hold { volunteer: by, purpose, until: situation.now + purpose.lasts, km: situation.km }
+  @hold = Hold { volunteer: by, purpose, until: situation.now + lasts, km: situation.km }
 }
 
 // A long call can outlast its claim, so a lapsed one will do until someone else takes over.
@@ -418,6 +427,10 @@ fn Call.is_held_by(self, volunteer: Str) -> Bool {
 
 fn Call.has_phone_claim(self, volunteer: Str) -> Bool {
   @is_held_by(volunteer) and @hold?.purpose == :phone
+}
+
+pub fn Call.has_visit_claim(self, volunteer: Str) -> Bool {
+  @is_held_by(volunteer) and @hold?.purpose == :visit
 }
 
 // The volunteer may have claimed the household just to ring its neighbor. One who's on their way to

@@ -15,6 +15,7 @@ import ./calling
 import ./households
 import ./promises
 import ./rivers
+import ./runs
 import ./state { database }
 import ./warnings
 
@@ -25,6 +26,7 @@ fn add_routes(edit router: http.Router<Text>) {
   warnings.add_routes(edit router)
   calling.add_routes(edit router)
   promises.add_routes(edit router)
+  runs.add_routes(edit router)
   router.health("/healthz", () => true)
 }
 

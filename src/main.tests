@@ -1125,6 +1125,168 @@ test "ending a warning records who was left untold, and the next one starts afre
   })
 }
 
+// ## Runs
+
+// A moderate warning, with the water at km 0 now, and three volunteers. Only Flo has a phone.
+type Valley { scene: Scene, wes: TestClient, xan: TestClient, homes: Map<Text, Text> }
+
+fn Valley.new() -> Valley {
+  (wes, xan) = (appoint("wes", "volunteer"), appoint("xan", "volunteer"))
+  scene = Scene("moderate", lead: 0s)
+  places: List<(Text, Int)> = [
+    ("Al", 5),
+    ("Bea", 20),
+    ("Cy", 30),
+    ("Di", 40),
+    ("Ed", 50),
+    ("Flo", 25),
+  ]
+  homes = Map.of(places, ((name, km)) => (name, scene.add_home(name, km, name == "Flo")))
+  Valley { scene, wes, xan, homes }
+}
+
+// `more` has any other fields, each after a comma.
+fn Scene.set_out(self, by: TestClient, more: Str = "") -> Reply {
+  by.post("{@warning}/runs", "\{\"phone\":\"0491 570 110\"{more}}")
+}
+
+fn Scene.runs(self) -> Reply { @olive.get("{@warning}/runs") }
+
+// Returns a run's stops, as in "Bea visited, Cy to_do". `at` is where the run is in the reply.
+fn stops_in(reply: Reply, at: Str = "") -> Text {
+  List
+    .filled_by(Size(reply.int_at("{at}stops.size")), i => {
+      "{reply.text_at("{at}stops.{i}.name")} {reply.text_at("{at}stops.{i}.stop")}"
+    })
+    .join(", ")
+}
+
+// Returns a time in the reply as whole minutes after the first bulletin has the water at km 0.
+fn Scene.minute(self, reply: Reply, path: Str) -> Int {
+  (json.decode<Moment>(reply.json_at(path)) - @water_at(0)).seconds().floor_div(60)
+}
+
+fn Scene.last_event(self, home: Str) -> (Text, Text) {
+  reply = @olive.get("{@path(home)}/history")
+  last = "history.{reply.int_at("history.size") - 1}"
+  (reply.text_at("{last}.event"), reply.text_at("{last}.by"))
+}
+
+test "a volunteer who sets out is given the visits with the least time that aren't cut off"
+    with scenarios {
+  with_server(() => {
+    Valley { scene, wes, xan, homes } = Valley()
+    run = scene.set_out(scene.vic)
+    expect run.status() == 201 and stops_in(run) == "Bea to_do, Cy to_do, Di to_do"
+    expect run.text_at("name") == "vic" and run.text_at("phone") == "0491 570 110"
+    expect scene.minute(run, "due") == 60
+    expect run.json_at("overdue") == "false" and run.json_at("at_risk") == "false"
+    for name in ["Bea", "Cy", "Di"] {
+      card = scene.vic.get(scene.path(homes[name]))
+      expect card.text_at("claimed.purpose") == "visit"
+      expect card.json_at("claimed.until") == run.json_at("due")
+      expect scene.last_event(homes[name]) == ("claimed_to_visit", run.text_at("volunteer"))
+    }
+
+    expect scene.lists() == "in_progress: Bea Cy Di; waiting: Flo; visit: Al Ed"
+    expect scene.vic.get(scene.path(homes["Al"])).json_at("cut_off") == "true"
+
+    again = scene.set_out(scene.vic)
+    expect again.status() == 409 and again.text_at("error") == "already_out"
+    expect stops_in(scene.set_out(wes)) == "Ed to_do"
+    expect scene.set_out(xan).status() == 204
+    expect scene.runs().int_at("runs.size") == 2
+  })
+}
+
+test "a run keeps to the volunteer's stretch and skips others' claims, and a bad request starts none"
+    with scenarios {
+  with_server(() => {
+    Valley { scene, wes, xan, homes } = Valley()
+    expect scene.take_on(wes, homes["Cy"]).status() == 200
+    stretch = `,"from_km":30,"to_km":40,"max_stops":2`
+    expect stops_in(scene.set_out(scene.vic, stretch)) == "Di to_do"
+
+    path = "{scene.warning}/runs"
+    for body in [`{}`, `{"phone":"ask Bob"}`] { expect xan.post(path, body).status() == 400 }
+    for more in [
+      `,"minutes":9`,
+      `,"minutes":121`,
+      `,"max_stops":0`,
+      `,"max_stops":11`,
+      `,"from_km":50,"to_km":40`,
+    ] {
+      expect scene.set_out(xan, more).status() == 400
+    }
+
+    ann = sign_up("ann")
+    expect scene.set_out(ann).status() == 403 and ann.get(path).status() == 403
+    expect xan.get(path).int_at("runs.size") == 1
+
+    // Wes's own call is no reason to skip Cy.
+    own = scene.set_out(wes, `,"from_km":30,"to_km":30,"minutes":10`)
+    expect stops_in(own) == "Cy to_do" and scene.minute(own, "stops.0.claimed.until") == 10
+  })
+}
+
+test "a run goes by time and then by km, whichever way the water moves" with scenarios {
+  with_server(() => {
+    scene = Scene()
+    for km in [90, 70, 10, 80, 20] { _ = scene.add_home("H{km}", km, has_phone: false) }
+    points = [(0, 9h), (60, 3h), (100, 3h)].map(((km, lead)) => {
+      json.object().put("km", km).put("at", scene.start + lead).finish()
+    })
+
+    body = "\{\"level\":\"minor\",\"arrivals\":[{points.join(",")}]}"
+    expect scene.olive.put(scene.warning, body).status() == 200
+    expect names_in(scene.set_out(scene.vic, `,"max_stops":4`), "stops") == "H70 H80 H90 H20"
+  })
+}
+
+type Meanwhile = nothing | missed_call | bad_number | rise | rang_in | told_by_neighbor
+
+test "nobody is sent back for an hour to a home that was empty, unless it has been told since"
+    with scenarios {
+  meanwhile = each(Meanwhile.all)
+  with_server(() => {
+    scene = Scene()
+    (home, ned) = (scene.add_home("A", 50, has_phone: false), scene.add_home("Ned", 500))
+    expect scene.ring(home, "nobody_home") == "visit"
+    match meanwhile {
+      :nothing | :rise => {}
+      :missed_call => _ = scene.ring(home, "no_answer")
+      :bad_number => _ = scene.ring(home, "bad_number")
+      :rang_in => expect scene.report(scene.vic, home, "rang_in").status() == 200
+      :told_by_neighbor =>
+        expect scene.promise(ned, [home]).status() == 201 and scene.kept(ned, home).status() == 200
+    }
+
+    is_told = meanwhile is :rang_in | :told_by_neighbor
+    if is_told or meanwhile is :rise { expect scene.revise("major").status() == 200 }
+    if not is_told {
+      wait(59m)
+      expect scene.set_out(scene.val).status() == 204
+      wait(1m)
+    }
+
+    expect stops_in(scene.set_out(scene.val)) == "A to_do"
+  })
+}
+
+test "volunteers who set out at once get different homes, and one run each" with scenarios {
+  with_server(() => {
+    Valley { scene, wes, xan: _, homes: _ } = Valley()
+    senders = [scene.vic, wes, scene.vic]
+    statuses = simulate(only: [], () => {
+      tasks.map_index(3, i => scene.set_out(senders[i], `,"max_stops":2`).status())
+    })
+
+    expect statuses.sorted() == [201, 201, 409]
+    expect [0, 1].map(i => stops_in(scene.runs(), "runs.{i}.")).sorted().join(", ")
+      == "Bea to_do, Cy to_do, Di to_do, Ed to_do"
+  })
+}
+
 // ## Failures
 
 // This runs many times, each with a different fault: a crash, a power loss, a full disk or a failed
@@ -1212,6 +1374,7 @@ fn set_up_customer(name: Str) -> Customer {
   expect scene.kept(homes[0], homes[1]).status() == 200
   expect scene.failed(homes[0], homes[2]).status() == 200
   expect scene.revise("minor").status() == 200
+  expect scene.set_out(vic, `,"minutes":30,"max_stops":2,"from_km":1,"to_km":90`).status() == 201
   Customer {
     people: [resident],
     staff: [olive, vic],
@@ -1279,6 +1442,7 @@ fn Scene.pry(self, by: TestClient, home: Str, other: Str) {
   }
 
   _ = @next(by)
+  _ = @set_out(by)
 }
 
 test "another resident can't tell my household's details, or how its call went" with scenarios {

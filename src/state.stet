@@ -5,6 +5,7 @@ import ./access
 import ./call { Call, Event, Told }
 import ./forecast { Bulletin, Km, Message }
 import ./household { Household, Name, Note }
+import ./run { Run }
 
 pub data River { name: Name, length_km: Km }
 
@@ -70,6 +71,9 @@ pub type State {
 
   // By household, warning and an id that sorts by time.
   pub history: store.Table<(Text, Text, Text), Report> = store.Table(),
+
+  // The open runs, by warning and volunteer.
+  pub runs: store.Table<(Text, Text), Run> = store.Table(),
 }
 
 pub State is store.Tables
@@ -170,7 +174,7 @@ pub State is saved_state.Stored {
   // This runs after every change, whichever route made it. If a rule is broken, nothing is saved.
   fn rules(before: State, after: State, edit tx: Tx) {
     // A new table won't compile until it's listed here.
-    State { rivers, households, warnings, bulletins, calls, history } = after
+    State { rivers, households, warnings, bulletins, calls, history, runs } = after
 
     is_officer = access.is_officer(tx.role)
     rivers_by_officers = rivers.all_changes(before.rivers, (_, _, _) => is_officer)
@@ -265,6 +269,12 @@ pub State is saved_state.Stored {
     kept_history_is_fixed =
       tx.keeps_rule("a household's history is only added to", history_is_fixed)
     proved require kept_history_is_fixed
+
+    own_runs = runs.all_changes(before.runs, ((_, volunteer), _, _) => {
+      access.may_speak_for(tx.user_id, tx.role, volunteer)
+    })
+
+    tx.guard_rule("only its volunteer or an officer changes a run", own_runs)
 
     // An honest request can reach these two limits, so they have messages.
     resident_has_room = households.all_new_values(

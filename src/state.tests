@@ -25,6 +25,10 @@ fn situation() -> Situation {
 
 fn claimed_call() -> Call { Call().after(:claimed(:phone), "vic", situation()) }
 
+fn a_run() -> Run {
+  Run { id: "r", name: "vic", phone: none, minutes: 60, due: now + 1h }
+}
+
 // Ann has a household, with a call under the open warning "w". The warning "over" has ended.
 fn sample() -> State {
   var state = State {}
@@ -154,4 +158,10 @@ test "a warning's next bulletin is kept, has the next number, and counts a rise"
   ] {
     expect not is_allowed("x", :officer, state => state.publish("w", wrong))
   }
+}
+
+test "only its volunteer or an officer changes a run" {
+  (member, role) = (each("vic", "val"), each(Role.all))
+  expect is_allowed(member, role, state => state.runs.put(("w", "vic"), a_run()))
+    == (role is :officer | :admin or (role is :volunteer and member == "vic"))
 }

@@ -4,7 +4,9 @@ import json { Json }
 import ./board { Board, Entry, Flood }
 import ./call { How, Miss, Purpose, Status, VisitReason }
 import ./forecast { Km, Level }
+import ./household { Phone }
 import ./queue { Turn }
+import ./run { Progress, Run, is_at_risk }
 import ./state { Report, State }
 
 data ClaimView is Json { volunteer: Text, purpose: Purpose, until: Moment }
@@ -173,6 +175,7 @@ pub fn report_view(report: Report) -> ReportView {
   plain = ReportView { by: report.by, at: report.at, event: "", note: report.note }
   match report.event {
     :claimed(purpose) => ReportView { ..plain, event: "claimed_to_{purpose.name}" }
+    :set_out(_) => ReportView { ..plain, event: "claimed_to_visit" }
     :released | :taken_back => ReportView { ..plain, event: "released" }
     :spoke(said) => ReportView { ..plain, event: "spoke", bulletin: said.bulletin }
     :rang_in(said) => ReportView { ..plain, event: "rang_in", bulletin: said.bulletin }
@@ -205,4 +208,41 @@ pub fn queue_view(turns: [Turn]) -> QueueView {
   QueueView {
     queue: turns.map(turn => TurnView { line: Flat(line(turn.entry)), call_by: turn.call_by }),
   }
+}
+
+data StopView is Json { card: Flat<Card>, stop: Progress }
+
+pub data RunView is Json {
+  id: Text,
+  volunteer: Text,
+  name: Text,
+  phone: Phone?,
+  due: Moment,
+  overdue: Bool,
+  at_risk: Bool,
+  stops: List<StopView>,
+}
+
+pub fn run_view(state: State, flood: Flood, volunteer: Str, run: Run) -> RunView {
+  stops = run.stops(state, flood, volunteer)
+  RunView {
+    id: run.id,
+    volunteer,
+    name: run.name,
+    phone: run.phone,
+    due: run.due,
+    overdue: run.is_overdue(flood.now),
+    at_risk: is_at_risk(stops),
+    stops: stops.map(stop => {
+      StopView { card: Flat(card(state, flood, stop.entry)), stop: stop.progress }
+    }),
+  }
+}
+
+// Returns the warning's open runs, with the earliest `due` first.
+pub fn run_views(state: State, flood: Flood) -> List<RunView> {
+  rows = state.runs.all().under(flood.id).to_list()
+  var shown = rows.map(((key, run)) => run_view(state, flood, key.1, run))
+  shown.sort_by(view => view.due)
+  shown
 }

@@ -1,0 +1,86 @@
+// A volunteer's trip to visit households.
+//
+// Like a household's status, whether a run is overdue and what's left to do on it are worked out
+// each time, from the calls and the clock.
+import json { Json }
+import ./board { Entry, Flood }
+import ./forecast { Km }
+import ./household { Phone }
+import ./state { State }
+
+pub const max_to_do = 10
+
+// The minutes between check-ins.
+pub type Interval = Int where 10 <= it <= 120
+
+// `name` is the volunteer's, and is kept here since they may close their account while they're out.
+// `homes` has every household that has been claimed on the run, and may include removed ones.
+pub data Run {
+  id: Text,
+  name: Text,
+  phone: Phone?,
+  minutes: Interval,
+  due: Moment,
+  homes: Set<Text> = Set(),
+}
+
+pub fn Run.is_overdue(self, now: Moment) -> Bool { now >= @due }
+
+// ## Stops
+
+pub type Progress = to_do | dropped
+pub Progress is Json
+
+pub data Stop { entry: Entry, progress: Progress }
+
+// Returns the run's households that the warning affects, with the least time first.
+pub fn Run.stops(self, state: State, flood: Flood, volunteer: Str) -> List<Stop> {
+  var stops = @homes.keys()
+    .filter_map(id => flood.entry(state, id))
+    .map(entry => Stop { entry, progress: @progress(entry, volunteer) })
+  stops.sort_by(stop => urgency(stop.entry))
+  stops
+}
+
+fn Run.progress(self, entry: Entry, volunteer: Str) -> Progress {
+  if is_to_do(entry, volunteer) { :to_do } else { :dropped }
+}
+
+// A claim that has run out still counts, since the volunteer may be on their way all the same.
+fn is_to_do(entry: Entry, volunteer: Str) -> Bool {
+  entry.status() is not :confirmed and entry.call.has_visit_claim(volunteer)
+}
+
+pub fn is_at_risk(stops: [Stop]) -> Bool {
+  stops.any(stop => stop.progress is :to_do and stop.entry.is_cut_off())
+}
+
+fn urgency(entry: Entry) -> (Moment, Km) { (entry.arrival(), entry.situation.km) }
+
+// ## Where to send a volunteer
+
+pub type StopCount = Int where 1 <= it <= max_to_do
+
+// What a volunteer offers when they set out.
+pub data Offer is Json {
+  phone: Phone,
+  minutes: Interval = 60,
+  max_stops: StopCount = 3,
+  from_km: Km = 0,
+  to_km: Km = 10_000,
+}
+
+// Returns the homes to visit, with the least time first.
+pub fn pick(entries: [Entry], volunteer: Str, offer: Offer) -> List<Entry> {
+  var picked = entries.filter(entry => may_pick(entry, volunteer, offer))
+  picked.sort_by(urgency)
+  picked.truncate(offer.max_stops)
+  picked
+}
+
+fn may_pick(entry: Entry, volunteer: Str, offer: Offer) -> Bool {
+  entry.status() is :visit
+    and offer.from_km <= entry.situation.km <= offer.to_km
+    and (entry.call.live_hold(entry.situation.now) is not some(hold) or hold.volunteer == volunteer)
+    and not entry.is_cut_off()
+}

@@ -1,0 +1,78 @@
+// Sending volunteers out on runs, and watching for them until they're back.
+import error
+import json { Json }
+import server/http { Request, Response }
+import server/saved_state { Tx }
+import server/verbs { Verbs }
+import ./access { Volunteer }
+import ./board { Flood }
+import ./calling { record }
+import ./household { Phone }
+import ./run { Interval, Offer, Run, pick }
+import ./state { database, State }
+import ./views { RunView }
+
+// How long to wait before sending anyone back to a home where nobody was in.
+const revisit_wait = 1h
+
+pub fn add_routes(edit router: http.Router<Text>) {
+  router.read("GET /warnings/:id/runs", list)
+  router.write("POST /warnings/:id/runs", set_out)
+}
+
+data Runs is Json { runs: List<RunView> }
+
+fn list(_: Volunteer, request: Request, id: Str) -> Runs {
+  now = Clock.now()
+  database.read(request, state => {
+    Runs { runs: views.run_views(state, board.find_flood(state, id, now)) }
+  })
+}
+
+// ## Setting out
+
+fn set_out(by: Volunteer, request: Request, id: Str, offer: Offer) -> Response {
+  error.check(offer.from_km <= offer.to_km, "from_km is beyond to_km")
+  database.write(request, by.caller, (state, tx) => {
+    flood = board.find_flood(state, id, tx.now)
+    run = start_run(edit state, edit tx, flood, offer) else return http.empty(204)
+    http.json_of(201, views.run_view(state, flood, tx.user_id, run))
+  })
+}
+
+// Returns none if there's nothing to pick.
+fn start_run(edit state: State, edit tx: Tx, flood: Flood, offer: Offer) -> Run? {
+  if state.runs.has((flood.id, tx.user_id)) {
+    fail error.conflict("You're already out on a run.", code: "already_out")
+  }
+
+  entries = flood.entries(state).filter(entry => not was_just_found_empty(state, flood, entry.id))
+  homes = pick(entries, tx.user_id, offer).map(entry => entry.id)
+  if homes.is_empty() { return none }
+
+  run = Run { ..new_run(edit tx, flood, offer.phone, offer.minutes), homes: Set.of(homes) }
+  state.runs.put((flood.id, tx.user_id), run)
+  for home in homes {
+    record(edit state, edit tx, flood, home, :set_out(run.minutes))
+  }
+
+  run
+}
+
+fn new_run(edit tx: Tx, flood: Flood, phone: Phone?, minutes: Interval) -> Run {
+  member = tx.members.get(tx.user_id) else panic("a change's caller is a member")
+  Run { id: tx.new_id(), name: member.name, phone, minutes, due: flood.now + 1m * minutes }
+}
+
+// This goes by the history, since a call only keeps its last miss, and the home may have been rung
+// since the visit.
+fn was_just_found_empty(state: State, flood: Flood, home: Str) -> Bool {
+  for row in state.history.all().under((home, flood.id)).reversed() {
+    report = row.value()
+    if flood.now - report.at >= revisit_wait { return false }
+    if report.event is :spoke(_) | :rang_in(_) | :promise_kept(_, _) { return false }
+    if report.event is :missed(:nobody_home) { return true }
+  }
+
+  false
+}
