@@ -11,6 +11,7 @@ import ./forecast { Message }
 import ./household { Note }
 import ./paging { Cursor }
 import ./queue
+import ./runs
 import ./state { database, Report, State }
 import ./views { BoardView, Card, QueueView, ReportView }
 
@@ -136,7 +137,9 @@ fn report_attempt(
 ) -> Response {
   database.write(request, by.caller, (state, tx) => {
     flood = board.find_flood(state, id, tx.now)
+    is_visit = state.calls.get((home, id))?.has_visit_claim(tx.user_id) == true
     save_attempt(edit state, edit tx, flood, home, attempt)
+    if is_visit { runs.mark_visited(edit state, flood, tx.user_id, home) }
     show_result(state, flood, home)
   })
 }

@@ -1273,6 +1273,64 @@ test "nobody is sent back for an hour to a home that was empty, unless it has be
   })
 }
 
+test "a stop is visited after the volunteer's own attempt, and the run outlasts its stops"
+    with scenarios {
+  with_server(() => {
+    Valley { scene, wes, xan, homes } = Valley()
+    expect scene.set_out(scene.vic).status() == 201
+    wait(20m)
+    expect scene.report(scene.vic, homes["Bea"], "spoke").status() == 200
+    expect scene.report(wes, homes["Di"], "rang_in").status() == 200
+    expect stops_in(scene.runs(), "runs.0.") == "Bea visited, Cy to_do, Di dropped"
+
+    wait(20m)
+    expect scene.report(scene.vic, homes["Cy"], "nobody_home").status() == 200
+    expect stops_in(scene.runs(), "runs.0.") == "Bea visited, Cy visited, Di dropped"
+    expect scene.minute(scene.runs(), "runs.0.due") == 60
+
+    wait(10m)
+    expect stops_in(scene.set_out(wes)) == "Ed to_do"
+    wait(50m)
+    expect stops_in(scene.set_out(xan)) == "Flo to_do, Cy to_do"
+    expect stops_in(scene.runs(), "runs.0.") == "Bea visited, Cy visited, Di dropped"
+  })
+}
+
+type ClaimEnd = own_rang_in | late_attempt | released | taken_back | rung | promise_kept
+
+test "a stop whose claim ends in any other way is dropped, and a rise changes neither"
+    with scenarios {
+  ending = each(ClaimEnd.all)
+  with_server(() => {
+    scene = Scene()
+    (home, ned) = (scene.add_home("A", 50, has_phone: false), scene.add_home("Ned", 500))
+    expect scene.set_out(scene.vic).status() == 201
+    reply = match ending {
+      :own_rang_in => scene.report(scene.vic, home, "rang_in")
+      :late_attempt => {
+        wait(61m)
+        scene.report(scene.vic, home, "spoke")
+      }
+      :released => scene.vic.delete("{scene.path(home)}/claim")
+      :taken_back => scene.olive.delete("{scene.path(home)}/claim")
+      :rung => {
+        expect scene.take_on(scene.vic, home, "phone").status() == 200
+        scene.report(scene.vic, home, "no_answer")
+      }
+      :promise_kept => {
+        expect scene.promise(ned, [home]).status() == 201
+        scene.kept(ned, home)
+      }
+    }
+
+    expect reply.status() == 200
+    stops = if ending is :own_rang_in | :late_attempt { "A visited" } else { "A dropped" }
+    expect stops_in(scene.runs(), "runs.0.") == stops
+    expect scene.revise("major").status() == 200
+    expect stops_in(scene.runs(), "runs.0.") == stops
+  })
+}
+
 test "volunteers who set out at once get different homes, and one run each" with scenarios {
   with_server(() => {
     Valley { scene, wes, xan: _, homes: _ } = Valley()

@@ -15,6 +15,7 @@ pub type Interval = Int where 10 <= it <= 120
 
 // `name` is the volunteer's, and is kept here since they may close their account while they're out.
 // `homes` has every household that has been claimed on the run, and may include removed ones.
+// `visited` has those whose last such claim was ended by the volunteer's own attempt.
 pub data Run {
   id: Text,
   name: Text,
@@ -22,13 +23,14 @@ pub data Run {
   minutes: Interval,
   due: Moment,
   homes: Set<Text> = Set(),
+  visited: Set<Text> = Set(),
 }
 
 pub fn Run.is_overdue(self, now: Moment) -> Bool { now >= @due }
 
 // ## Stops
 
-pub type Progress = to_do | dropped
+pub type Progress = to_do | visited | dropped
 pub Progress is Json
 
 pub data Stop { entry: Entry, progress: Progress }
@@ -43,7 +45,8 @@ pub fn Run.stops(self, state: State, flood: Flood, volunteer: Str) -> List<Stop>
 }
 
 fn Run.progress(self, entry: Entry, volunteer: Str) -> Progress {
-  if is_to_do(entry, volunteer) { :to_do } else { :dropped }
+  if is_to_do(entry, volunteer) { return :to_do }
+  if @visited.has(entry.id) { :visited } else { :dropped }
 }
 
 // A claim that has run out still counts, since the volunteer may be on their way all the same.

@@ -76,3 +76,12 @@ fn was_just_found_empty(state: State, flood: Flood, home: Str) -> Bool {
 
   false
 }
+
+// ## On the road
+
+// A visit that was claimed before there were runs isn't on one.
+pub fn mark_visited(edit state: State, flood: Flood, volunteer: Str, home: Str) {
+  _ = state.runs.update((flood.id, volunteer), run => {
+    if run.homes.has(home) { run.visited.add(home) }
+  })
+}
