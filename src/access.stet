@@ -9,6 +9,7 @@ import server/verbs
 import ./board
 import ./call { Event }
 import ./household { Household }
+import ./run { Run }
 import ./state { State }
 
 // A member's role is saved as its rank. Each role may do all that the lower ones may.
@@ -72,6 +73,16 @@ pub fn release_by(tx: Tx) -> Event {
 
 pub fn may_speak_for(member_id: Str, rank: Int, volunteer: Str) -> Bool {
   is_officer(rank) or (is_volunteer(rank) and member_id == volunteer)
+}
+
+// Returns the run's volunteer and the run, if the sender may check in on it or report it back.
+pub fn own_run(state: State, tx: Tx, warning: Str, id: Str) -> (Text, Run) {
+  ((_, volunteer), run) = error.found(state.runs.find(it => it.id, (warning, id)))
+  if not may_speak_for(tx.user_id, tx.role, volunteer) {
+    fail error.forbidden("That's another volunteer's run.")
+  }
+
+  (volunteer, run)
 }
 
 // Someone else's household gets 404, as if it didn't exist.

@@ -201,6 +201,7 @@ pub type Event =
   | promise_kept(neighbor: Text, message: Message)
   | promise_failed(neighbor: Text)
   | set_out(Minutes)  // a visit claim that lasts until the volunteer's run is due
+  | renewed(Minutes)  // by a check-in, for whoever has the visit claim
 
 pub type Refusal =
   | already_confirmed
@@ -219,6 +220,7 @@ pub spec fn Call.accepts(self, event: Event, by: Str, situation: Situation) -> B
       is_untold and (@hold is not some(hold) or hold.volunteer == by or hold.until <= situation.now)
     :released | :missed(_) => @hold is some(hold) and hold.volunteer == by
     :taken_back => true
+    :renewed(_) => @hold is some(hold) and hold.purpose is :visit
     :spoke(_) => @hold is some(hold)
       and hold.volunteer == by
       and (situation.has_phone or hold.purpose is :visit)
@@ -292,6 +294,8 @@ pub fn Call.apply(edit self, event: Event, by: Str, situation: Situation) {
       until: situation.now + 1m * minutes,
       km: situation.km,
     }
+  } else if succeeds and event is :renewed(minutes) {
+    old @hold is some(was) and @hold == Hold { ..was, until: situation.now + 1m * minutes }
   } else {
     @hold is none or @hold == old @hold
   }
@@ -359,6 +363,7 @@ pub fn Call.apply(edit self, event: Event, by: Str, situation: Situation) {
   match event {
     :claimed(purpose) => @take_hold(purpose, purpose.lasts, by, situation)
     :set_out(minutes) => @take_hold(:visit, 1m * minutes, by, situation)
+    :renewed(minutes) => @renew_visit(situation.now + 1m * minutes)
     :released => @end_hold(by)
     :taken_back => @hold = none
     :spoke(said) => {
@@ -413,6 +418,12 @@ fn Call.take_hold(edit self, purpose: Purpose, lasts: Duration, by: Str, situati
   }
 
   @hold = Hold { volunteer: by, purpose, until: situation.now + lasts, km: situation.km }
+}
+
+// The claim keeps its km, since checking in doesn't mean that they've read the new card.
+fn Call.renew_visit(edit self, until: Moment) {
+  if @hold is not some(hold) or hold.purpose is not :visit { fail Refusal.not_your_claim }
+  @hold = Hold { ..hold, until }
 }
 
 // A long call can outlast its claim, so a lapsed one will do until someone else takes over.

@@ -31,7 +31,7 @@ fn show_board(_: Volunteer, request: Request, id: Str) -> BoardView {
   now = Clock.now()
   database.read(request, state => {
     flood = board.find_flood(state, id, now)
-    views.board_view(flood, flood.board(state))
+    views.board_view(flood, flood.board(state), state.runs.all().under(id).values())
   })
 }
 

@@ -49,7 +49,7 @@ fn main() {
     max_body: 65_536,
     staff_role: Role.officer.rank,
     // The log shows these for each write, so they mustn't be secrets.
-    logged_params: ["id", "home"],
+    logged_params: ["id", "home", "run"],
   }
 
   // Check the settings first, since opening the data may upgrade it, and that can't be undone.

@@ -1152,6 +1152,25 @@ fn Scene.set_out(self, by: TestClient, more: Str = "") -> Reply {
 
 fn Scene.runs(self) -> Reply { @olive.get("{@warning}/runs") }
 
+fn Scene.check_in(self, by: TestClient, run: Str) -> Reply {
+  by.post("{@warning}/runs/{run}/check-in", "")
+}
+
+// Returns how many volunteers the board has as out, and as overdue.
+fn Scene.counts(self) -> (Int, Int) {
+  reply = @olive.get("{@warning}/board")
+  (reply.int_at("volunteers_out"), reply.int_at("volunteers_overdue"))
+}
+
+fn Scene.member_id(self, name: Str) -> Text {
+  members = json.parse(@olive.get("/members").body)
+  for member in members.at("members").items() {
+    if member.at("name").text() == name { return member.at("id").text() }
+  }
+
+  panic("there's no such member")
+}
+
 // Returns a run's stops, as in "Bea visited, Cy to_do". `at` is where the run is in the reply.
 fn stops_in(reply: Reply, at: Str = "") -> Text {
   List
@@ -1195,7 +1214,7 @@ test "a volunteer who sets out is given the visits with the least time that aren
     expect again.status() == 409 and again.text_at("error") == "already_out"
     expect stops_in(scene.set_out(wes)) == "Ed to_do"
     expect scene.set_out(xan).status() == 204
-    expect scene.runs().int_at("runs.size") == 2
+    expect scene.runs().int_at("runs.size") == 2 and scene.counts() == (2, 0)
   })
 }
 
@@ -1331,6 +1350,52 @@ test "a stop whose claim ends in any other way is dropped, and a rise changes ne
   })
 }
 
+test "an overdue run lets its homes go, and a check-in takes back those that nobody else has"
+    with scenarios {
+  with_server(() => {
+    Valley { scene, wes, xan: _, homes } = Valley()
+    id = scene.set_out(scene.vic).text_at("id")
+    wait(59m)
+    expect scene.counts() == (1, 0) and scene.lists().starts_with("in_progress: Bea Cy Di;")
+    wait(1m)
+    expect scene.runs().json_at("runs.0.overdue") == "true" and scene.counts() == (1, 1)
+    expect scene.lists() == "waiting: Flo; visit: Al Bea Cy Di Ed"
+    expect stops_in(scene.set_out(wes, `,"max_stops":1`)) == "Bea to_do"
+    expect scene.check_in(wes, id).status() == 403
+    expect names_in(scene.runs(), "runs") == "vic wes"
+
+    wait(10m)
+    run = scene.check_in(scene.olive, id)
+    expect run.status() == 200 and stops_in(run) == "Bea dropped, Cy to_do, Di to_do"
+    expect scene.minute(run, "due") == 130 and run.json_at("overdue") == "false"
+    expect run.text_at("stops.0.claimed.volunteer") == scene.member_id("wes")
+    expect scene.minute(run, "stops.0.claimed.until") == 120
+    for i in 1..3 {
+      expect run.text_at("stops.{i}.claimed.volunteer") == scene.member_id("vic")
+      expect run.json_at("stops.{i}.claimed.until") == run.json_at("due")
+    }
+
+    expect scene.last_event(homes["Cy"]) == ("renewed", scene.member_id("olive"))
+    expect names_in(scene.runs(), "runs") == "wes vic" and scene.counts() == (2, 0)
+  })
+}
+
+test "a check-in that races with another volunteer's setting out leaves each home with one of them"
+    with scenarios {
+  with_server(() => {
+    Valley { scene, wes, xan: _, homes: _ } = Valley()
+    id = scene.set_out(scene.vic).text_at("id")
+    wait(60m)
+    replies = simulate(only: [], () => tasks.map_index(2, i => {
+      if i == 0 { scene.check_in(scene.vic, id) } else { scene.set_out(wes, `,"max_stops":1`) }
+    }))
+
+    stops = "{stops_in(replies[0])}; {stops_in(replies[1])}"
+    expect stops == "Bea to_do, Cy to_do, Di to_do; Ed to_do"
+      or stops == "Bea dropped, Cy to_do, Di to_do; Bea to_do"
+  })
+}
+
 test "volunteers who set out at once get different homes, and one run each" with scenarios {
   with_server(() => {
     Valley { scene, wes, xan: _, homes: _ } = Valley()
@@ -1432,7 +1497,8 @@ fn set_up_customer(name: Str) -> Customer {
   expect scene.kept(homes[0], homes[1]).status() == 200
   expect scene.failed(homes[0], homes[2]).status() == 200
   expect scene.revise("minor").status() == 200
-  expect scene.set_out(vic, `,"minutes":30,"max_stops":2,"from_km":1,"to_km":90`).status() == 201
+  run = scene.set_out(vic, `,"minutes":30,"max_stops":2,"from_km":1,"to_km":90`).text_at("id")
+  expect scene.check_in(vic, run).status() == 200
   Customer {
     people: [resident],
     staff: [olive, vic],

@@ -44,6 +44,11 @@ pub fn Run.stops(self, state: State, flood: Flood, volunteer: Str) -> List<Stop>
   stops
 }
 
+// Returns the ids of the stops to do.
+pub fn Run.to_do(self, state: State, flood: Flood, volunteer: Str) -> List<Text> {
+  @homes.keys().filter(id => flood.entry(state, id) is some(entry) and is_to_do(entry, volunteer))
+}
+
 fn Run.progress(self, entry: Entry, volunteer: Str) -> Progress {
   if is_to_do(entry, volunteer) { return :to_do }
   if @visited.has(entry.id) { :visited } else { :dropped }

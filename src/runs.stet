@@ -18,6 +18,7 @@ const revisit_wait = 1h
 pub fn add_routes(edit router: http.Router<Text>) {
   router.read("GET /warnings/:id/runs", list)
   router.write("POST /warnings/:id/runs", set_out)
+  router.write("POST /warnings/:id/runs/:run/check-in", check_in)
 }
 
 data Runs is Json { runs: List<RunView> }
@@ -78,6 +79,26 @@ fn was_just_found_empty(state: State, flood: Flood, home: Str) -> Bool {
 }
 
 // ## On the road
+
+fn check_in(by: Volunteer, request: Request, id: Str, run: Str) -> Response {
+  database.write(request, by.caller, (state, tx) => {
+    flood = board.find_flood(state, id, tx.now)
+    (volunteer, found) = access.own_run(state, tx, id, run)
+    renewed = renew(edit state, edit tx, flood, volunteer, found)
+    http.json_of(200, views.run_view(state, flood, volunteer, renewed))
+  })
+}
+
+// Saves the run with a new `due`, and has the claims on its stops to do last until then.
+fn renew(edit state: State, edit tx: Tx, flood: Flood, volunteer: Str, run: Run) -> Run {
+  renewed = Run { ..run, due: flood.now + 1m * run.minutes }
+  state.runs.put((flood.id, volunteer), renewed)
+  for home in run.to_do(state, flood, volunteer) {
+    record(edit state, edit tx, flood, home, :renewed(run.minutes))
+  }
+
+  renewed
+}
 
 // A visit that was claimed before there were runs isn't on one.
 pub fn mark_visited(edit state: State, flood: Flood, volunteer: Str, home: Str) {

@@ -55,6 +55,13 @@ pub CallIndexes is store.Indexes<(Text, Text), Call> {
   }
 }
 
+// Finds a run by its warning and its id.
+pub data RunIndexes { id: store.Index<(Text, Text)> }
+
+pub RunIndexes is store.Indexes<(Text, Text), Run> {
+  fn add_keys(edit self, key: (Text, Text), run: Run) { @id.add_unique((key.0, run.id)) }
+}
+
 // A line in a household's history. `by` is the member who reported it.
 pub data Report { by: Text, at: Moment, event: Event, note: Note }
 
@@ -73,7 +80,7 @@ pub type State {
   pub history: store.Table<(Text, Text, Text), Report> = store.Table(),
 
   // The open runs, by warning and volunteer.
-  pub runs: store.Table<(Text, Text), Run> = store.Table(),
+  pub runs: store.Table<(Text, Text), Run, store.InMemory, RunIndexes> = store.Table(),
 }
 
 pub State is store.Tables

@@ -94,13 +94,15 @@ pub data BoardView is Json {
   as_of: Moment,
   affected: Int,
   everyone_told: Bool,
+  volunteers_out: Int,
+  volunteers_overdue: Int,
   confirmed: List<Line>,
   in_progress: List<Line>,
   waiting: List<Line>,
   visit: List<Line>,
 }
 
-pub fn board_view(flood: Flood, lists: Board) -> BoardView {
+pub fn board_view(flood: Flood, lists: Board, runs: [Run]) -> BoardView {
   claim shows_each(result.confirmed, lists.confirmed)
     and shows_each(result.in_progress, lists.in_progress)
     and shows_each(result.waiting, lists.waiting)
@@ -115,6 +117,8 @@ pub fn board_view(flood: Flood, lists: Board) -> BoardView {
     as_of: flood.now,
     affected: lists.confirmed.size + untold,
     everyone_told: untold == 0,
+    volunteers_out: runs.size,
+    volunteers_overdue: runs.count(run => run.is_overdue(flood.now)),
     confirmed: lists.confirmed.map(line),
     in_progress: lists.in_progress.map(line),
     waiting: lists.waiting.map(line),
@@ -176,6 +180,7 @@ pub fn report_view(report: Report) -> ReportView {
   match report.event {
     :claimed(purpose) => ReportView { ..plain, event: "claimed_to_{purpose.name}" }
     :set_out(_) => ReportView { ..plain, event: "claimed_to_visit" }
+    :renewed(_) => ReportView { ..plain, event: "renewed" }
     :released | :taken_back => ReportView { ..plain, event: "released" }
     :spoke(said) => ReportView { ..plain, event: "spoke", bulletin: said.bulletin }
     :rang_in(said) => ReportView { ..plain, event: "rang_in", bulletin: said.bulletin }
