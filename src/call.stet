@@ -63,9 +63,9 @@ pub VisitReason is Json
 // `message` is what the latest bulletin has to say to the household.
 pub data Situation { message: Message, km: Km, has_phone: Bool, now: Moment }
 
-// Only `apply` changes one. `rises_at_miss` is how many rises there had been by the last miss, and
-// `dead_end` is a report after which phoning isn't enough. `last_keeper` is the last neighbor who
-// kept a promise, and `last_failure` is the last who couldn't, and when they said so.
+// Only `apply` and `unclaimed` change one. `rises_at_miss` is how many rises there had been by the
+// last miss, and `dead_end` is a report after which phoning isn't enough. `last_keeper` is the last
+// neighbor who kept a promise, and `last_failure` is the last who couldn't, and when they said so.
 pub type Call {
   pub readonly told: Told? = none,
   pub readonly hold: Hold? = none,
@@ -399,6 +399,9 @@ pub fn Call.apply(edit self, event: Event, by: Str, situation: Situation) {
     }
   }
 }
+
+// This needs no Situation, so it also suits a household that the warning no longer affects.
+pub fn Call.unclaimed(self) -> Call { Call { ..self, hold: none } }
 
 // Returns the call as `apply` leaves it. This is for claims, which can't edit a value.
 pub fn Call.after(self, event: Event, by: Str, situation: Situation) -> Call {

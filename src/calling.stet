@@ -6,7 +6,7 @@ import server/saved_state { Tx }
 import server/verbs { Verbs }
 import ./access { Volunteer }
 import ./board { Entry, Flood }
-import ./call { Event, Purpose, Refusal }
+import ./call { Call, Event, Purpose, Refusal }
 import ./forecast { Message }
 import ./household { Note }
 import ./paging { Cursor }
@@ -207,7 +207,7 @@ pub fn message_in(state: State, flood: Flood, home: Str, number: Int?) -> Messag
   )
 }
 
-// Every change to a call goes through here.
+// Every change to a call goes through here, apart from `release_visits`.
 pub fn record(
   edit state: State,
   edit tx: Tx,
@@ -232,13 +232,22 @@ pub fn record(
 
   var entry = error.found(flood.entry(state, home))
   entry.call.apply(event, tx.user_id, entry.situation) catch refusal { fail refused(refusal) }
-  state.calls.put((home, flood.id), entry.call)
-  state.history.insert((home, flood.id, tx.new_id()), Report {
-    by: tx.user_id,
-    at: tx.now,
-    event,
-    note,
-  })
+  save(edit state, edit tx, (home, flood.id), entry.call, event, note)
+}
+
+// This takes in homes that the warning no longer affects, since it may affect them again.
+pub fn release_visits(edit state: State, edit tx: Tx, warning: Str, volunteer: Str) {
+  event = access.release_by(tx)
+  for key in state.calls.all_with_key(it => it.visitor, (warning, volunteer)).keys() {
+    call = state.calls.get(key) else panic("the index has just found it")
+    save(edit state, edit tx, key, call.unclaimed(), event, "")
+  }
+}
+
+fn save(edit state: State, edit tx: Tx, key: (Text, Text), call: Call, event: Event, note: Note) {
+  state.calls.put(key, call)
+  report = Report { by: tx.user_id, at: tx.now, event, note }
+  state.history.insert((key.0, key.1, tx.new_id()), report)
 }
 
 fn refused(refusal: Refusal) -> error.Error {

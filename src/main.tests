@@ -1156,6 +1156,8 @@ fn Scene.check_in(self, by: TestClient, run: Str) -> Reply {
   by.post("{@warning}/runs/{run}/check-in", "")
 }
 
+fn Scene.back(self, by: TestClient, run: Str) -> Reply { by.post("{@warning}/runs/{run}/back", "") }
+
 // Returns how many volunteers the board has as out, and as overdue.
 fn Scene.counts(self) -> (Int, Int) {
   reply = @olive.get("{@warning}/board")
@@ -1380,6 +1382,120 @@ test "an overdue run lets its homes go, and a check-in takes back those that nob
   })
 }
 
+test "a sooner arrival puts a run at risk, and coming back frees its homes" with scenarios {
+  with_server(() => {
+    Valley { scene, wes: _, xan: _, homes } = Valley()
+    id = scene.set_out(scene.vic).text_at("id")
+    wait(10m)
+    expect scene.revise("moderate", sooner: 90m).int_at("bulletin") == 2
+    runs = scene.runs()
+    expect stops_in(runs, "runs.0.") == "Bea to_do, Cy to_do, Di to_do"
+    expect runs.json_at("runs.0.stops.0.cut_off") == "true"
+    expect runs.json_at("runs.0.at_risk") == "true" and scene.minute(runs, "runs.0.due") == 60
+
+    expect scene.back(scene.vic, id).status() == 204
+    expect scene.lists() == "visit: Al Bea Flo Cy Di Ed"
+    expect not scene.vic.get("{scene.warning}/board").contains("claimed")
+    expect scene.last_event(homes["Di"]) == ("released", scene.member_id("vic"))
+    expect scene.runs().int_at("runs.size") == 0 and scene.counts() == (0, 0)
+    expect scene.check_in(scene.vic, id).status() == 404
+    expect scene.back(scene.vic, id).status() == 404
+
+    // The old id doesn't stand for his next run either.
+    expect scene.set_out(scene.vic).status() == 201 and scene.back(scene.vic, id).status() == 404
+  })
+}
+
+type Absence = moved_away | stretch_cut | told_for_now
+
+test "a home that's off a run for a while is to do again, or is free if the run has ended"
+    with scenarios {
+  (absence, is_back) = (each(Absence.all), each(false, true))
+  with_server(() => {
+    scene = Scene(lead: 5h)
+    home = scene.add_home("A", 50, has_phone: false)
+    expect scene.report(scene.vic, home, "rang_in").text_at("status") == "confirmed"
+    expect scene.revise("minor", sooner: 2h).status() == 200
+    id = scene.set_out(scene.vic).text_at("id")
+
+    (path, on_purpose) = ("/households/{home}", "?abandon_untold=true")
+    away = match absence {
+      :moved_away => scene.olive.put("{path}{on_purpose}", details("A", 200, false))
+      :stretch_cut =>
+        scene.olive.put("{scene.warning}{on_purpose}", forecast("minor", scene.start, 9))
+      :told_for_now => scene.revise("minor")
+    }
+
+    expect away.status() == 200
+    expect stops_in(scene.check_in(scene.vic, id))
+      == if absence is :told_for_now { "A dropped" } else { "" }
+    if is_back {
+      expect scene.back(scene.olive, id).status() == 204
+      expect scene.last_event(home) == ("released", scene.member_id("olive"))
+    }
+
+    expect scene.olive.put(path, details("A", 50, false)).status() == 200
+    expect scene.revise("minor", sooner: 2h).status() == 200
+    if not is_back {
+      expect stops_in(scene.runs(), "runs.0.") == "A to_do" and scene.lists() == "in_progress: A"
+      wait(60m)
+    }
+
+    expect scene.lists() == "visit: A"
+  })
+}
+
+test "coming back leaves phone claims, others' claims and other warnings alone" with scenarios {
+  with_server(() => {
+    Valley { scene, wes, xan: _, homes } = Valley()
+    river = add_river(scene.olive, "Bulloo")
+    issued = scene.olive.post("/rivers/{river}/warnings", forecast("minor", scene.start))
+    other = Scene { ..scene, river, warning: "/warnings/{issued.text_at("id")}" }
+    _ = other.add_home("X", 50, has_phone: false)
+    id = scene.set_out(scene.vic).text_at("id")
+    expect other.set_out(scene.vic).status() == 201 and scene.set_out(wes).status() == 201
+    expect scene.take_on(scene.vic, homes["Flo"]).status() == 200
+
+    expect other.back(scene.vic, id).status() == 404 and scene.back(scene.vic, id).status() == 204
+    expect scene.lists() == "in_progress: Flo Ed; visit: Al Bea Cy Di"
+    expect other.lists() == "in_progress: X" and other.counts() == (1, 0)
+  })
+}
+
+test "a run outlasts a rise and its volunteer's role, and holds the warning open" with scenarios {
+  with_server(() => {
+    (scene, ann) = (Scene(), sign_up("ann"))
+    home = scene.add_home("A", 50, has_phone: false)
+    id = scene.set_out(scene.vic).text_at("id")
+    expect scene.revise("major").status() == 200
+    expect scene.report(scene.vic, home, "spoke", 2).text_at("status") == "confirmed"
+    expect set_role(scene.olive, scene.member_id("vic"), "resident") == 204
+    for sender in [scene.vic, scene.val, ann] {
+      expect scene.check_in(sender, id).status() == 403 and scene.back(sender, id).status() == 403
+    }
+
+    expect scene.olive.post("{scene.warning}/end", "").text_at("error") == "volunteers_out"
+    expect scene.counts() == (1, 0) and scene.back(scene.olive, id).status() == 204
+    expect scene.olive.post("{scene.warning}/end", "").status() == 200
+  })
+}
+
+test "a warning that ends as a volunteer sets out never leaves them on the road" with scenarios {
+  with_server(() => {
+    scene = Scene()
+    _ = scene.add_home("A", 50, has_phone: false)
+    statuses = simulate(only: [], () => tasks.map_index(2, i => {
+      if i == 0 {
+        scene.set_out(scene.vic).status()
+      } else {
+        scene.olive.post("{scene.warning}/end?abandon_untold=true", "").status()
+      }
+    }))
+
+    expect statuses == [201, 409] or statuses == [409, 200]
+  })
+}
+
 test "a check-in that races with another volunteer's setting out leaves each home with one of them"
     with scenarios {
   with_server(() => {
@@ -1499,6 +1615,7 @@ fn set_up_customer(name: Str) -> Customer {
   expect scene.revise("minor").status() == 200
   run = scene.set_out(vic, `,"minutes":30,"max_stops":2,"from_km":1,"to_km":90`).text_at("id")
   expect scene.check_in(vic, run).status() == 200
+  expect scene.back(vic, run).status() == 204
   Customer {
     people: [resident],
     staff: [olive, vic],
@@ -1553,7 +1670,7 @@ fn private_details(name: Str, km: Int, phone: Str, more: Str) -> Text {
 }
 
 // Sends the writes that two_worlds can't make up for itself. Only the replies' sameness matters.
-fn Scene.pry(self, by: TestClient, home: Str, other: Str) {
+fn Scene.pry(self, by: TestClient, home: Str, other: Str, run: Str) {
   prying = Scene { ..self, vic: by }
   _ = by.put("/households/{home}", details("Mine", 1))
   for query in ["", "?abandon_untold=true"] { _ = by.delete("/households/{home}{query}") }
@@ -1567,6 +1684,8 @@ fn Scene.pry(self, by: TestClient, home: Str, other: Str) {
 
   _ = @next(by)
   _ = @set_out(by)
+  _ = @check_in(by, run)
+  _ = @back(by, run)
 }
 
 test "another resident can't tell my household's details, or how its call went" with scenarios {
@@ -1578,6 +1697,8 @@ test "another resident can't tell my household's details, or how its call went" 
     anns = ann.post(path, details("Wombula", 20)).text_at("id")
     bos = bo.post(path, details("Bo's", 21)).text_at("id")
     expect set_helpers(scene.olive, bos, [anns]) == 200
+    expect scene.ring(anns, "bad_number") == "visit"
+    run = scene.set_out(scene.vic).text_at("id")
     expect scene.take_on(scene.vic, anns).status() == 200
     if secret == "details" {
       _ = worlds.secretly_either(
@@ -1596,10 +1717,11 @@ test "another resident can't tell my household's details, or how its call went" 
         () => scene.report(scene.vic, anns, "spoke"),
         () => scene.report(scene.vic, anns, "voicemail"),
       )
+      expect scene.back(scene.vic, run).status() == 204
       expect scene.olive.post("{scene.warning}/end?abandon_untold=true", "").status() == 200
     }
 
-    for outsider in [bo, anonymous()] { scene.pry(outsider, anns, bos) }
+    for outsider in [bo, anonymous()] { scene.pry(outsider, anns, bos, run) }
   })
 }
 
@@ -1613,9 +1735,15 @@ test "a volunteer learns nothing of a home that no open warning affects, but a h
     anns = ann.post("/rivers/{scene.river}/households", details("Wombula", km)).text_at("id")
     affected = scene.add_home("A", 90)
     expect scene.ring(affected, "voicemail") == "waiting"
+
+    // The home was once a stop on Vic's run.
+    expect scene.olive.put("/households/{anns}", details("Wombula", 20, false)).status() == 200
+    run = scene.set_out(scene.vic).text_at("id")
+    moved = scene.olive.put("/households/{anns}?abandon_untold=true", details("Wombula", km))
+    expect moved.status() == 200
     if place == "helper" { expect set_helpers(scene.olive, affected, [anns]) == 200 }
     if place == "after the end" {
-      expect scene.ring(anns, "spoke") == "confirmed"
+      expect scene.ring(anns, "spoke") == "confirmed" and scene.back(scene.vic, run).status() == 204
       expect scene.olive.post("{scene.warning}/end?abandon_untold=true", "").status() == 200
     }
 
@@ -1631,7 +1759,7 @@ test "a volunteer learns nothing of a home that no open warning affects, but a h
       () => ann.put("/households/{anns}", private_details("Alroy", km, "0491 570 157", "Dogs")),
       () => ann.put("/households/{anns}", private_details(name, km + 5, phone, "Deaf")),
     )
-    scene.pry(scene.vic, anns, affected)
+    scene.pry(scene.vic, anns, affected, run)
     worlds.also_get([scene.path(anns), "{scene.path(anns)}/history", scene.path(affected)])
   })
 }

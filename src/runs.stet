@@ -19,6 +19,7 @@ pub fn add_routes(edit router: http.Router<Text>) {
   router.read("GET /warnings/:id/runs", list)
   router.write("POST /warnings/:id/runs", set_out)
   router.write("POST /warnings/:id/runs/:run/check-in", check_in)
+  router.write("POST /warnings/:id/runs/:run/back", come_back)
 }
 
 data Runs is Json { runs: List<RunView> }
@@ -104,5 +105,17 @@ fn renew(edit state: State, edit tx: Tx, flood: Flood, volunteer: Str, run: Run)
 pub fn mark_visited(edit state: State, flood: Flood, volunteer: Str, home: Str) {
   _ = state.runs.update((flood.id, volunteer), run => {
     if run.homes.has(home) { run.visited.add(home) }
+  })
+}
+
+// ## Coming back
+
+fn come_back(by: Volunteer, request: Request, id: Str, run: Str) -> Response {
+  database.write(request, by.caller, (state, tx) => {
+    flood = board.find_flood(state, id, tx.now)
+    (volunteer, _) = access.own_run(state, tx, flood.id, run)
+    calling.release_visits(edit state, edit tx, flood.id, volunteer)
+    state.runs.remove((flood.id, volunteer))
+    http.empty(204)
   })
 }

@@ -44,14 +44,15 @@ pub WarningIndexes is store.Indexes<Text, Warning> {
   }
 }
 
-// Finds the calls on which a neighbor has a promise, or was the last to keep one, by neighbor and
-// warning.
-pub data CallIndexes { promiser: store.Index<(Text, Text)> }
+// `promiser` finds the calls on which a neighbor has a promise, or was the last to keep one, by
+// neighbor and warning. `visitor` finds a volunteer's visit claims, by warning and volunteer.
+pub data CallIndexes { promiser: store.Index<(Text, Text)>, visitor: store.Index<(Text, Text)> }
 
 pub CallIndexes is store.Indexes<(Text, Text), Call> {
   fn add_keys(edit self, key: (Text, Text), call: Call) {
     if call.promise is some(promise) { @promiser.add((promise.neighbor, key.1)) }
     if call.last_keeper is some(neighbor) { @promiser.add((neighbor, key.1)) }
+    if call.hold is some(hold) and hold.purpose is :visit { @visitor.add((key.1, hold.volunteer)) }
   }
 }
 

@@ -182,6 +182,10 @@ fn is_left_behind(entry: Entry, bulletin: Bulletin) -> Bool {
 fn end(officer: Officer, request: Request, id: Str, override: Override) -> Response {
   database.write(request, officer, (state, tx) => {
     flood = board.find_flood(state, id, tx.now)
+    if state.runs.count_under(id) > 0 {
+      fail error.conflict("Not every volunteer is back from their run.", code: "volunteers_out")
+    }
+
     ending = Ending { by: tx.user_id, at: tx.now, untold: left_untold(state, flood, override) }
     warning = Warning { ..flood.warning, ending }
     state.warnings.put(id, warning)
