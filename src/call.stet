@@ -189,7 +189,8 @@ pub fn Call.has_moved_since_claim(self, by: Str, situation: Situation) -> Bool {
 
 // ## What can happen
 
-// A Message here is what was actually said, which may be from an older bulletin.
+// A Message here is what was actually said, which may be from an older bulletin. A visit is now
+// claimed by `set_out`, but histories from before there were runs have `claimed(:visit)`.
 pub type Event =
   | claimed(Purpose)
   | released

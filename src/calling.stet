@@ -108,7 +108,11 @@ data NewClaim is Json { purpose: Purpose }
 fn claim_household(by: Volunteer, request: Request, id: Str, home: Str, new: NewClaim) -> Response {
   database.write(request, by.caller, (state, tx) => {
     flood = board.find_flood(state, id, tx.now)
-    record(edit state, edit tx, flood, home, :claimed(new.purpose))
+    match new.purpose {
+      :phone => record(edit state, edit tx, flood, home, :claimed(:phone))
+      :visit => runs.claim_by_hand(edit state, edit tx, flood, home)
+    }
+
     show_result(state, flood, home)
   })
 }

@@ -1496,6 +1496,84 @@ test "a warning that ends as a volunteer sets out never leaves them on the road"
   })
 }
 
+test "a visit claimed by hand starts a run, which outlasts the home's call and the driver's account"
+    with scenarios {
+  with_server(() => {
+    Valley { scene, wes, xan: _, homes } = Valley()
+    expect scene.take_on(scene.vic, homes["Al"], "visit").status() == 200
+    runs = scene.runs()
+    expect stops_in(runs, "runs.0.") == "Al to_do" and not runs.contains(`"phone":`)
+    expect runs.json_at("runs.0.at_risk") == "true" and scene.minute(runs, "runs.0.due") == 120
+
+    expect scene.report(wes, homes["Al"], "rang_in").status() == 200
+    expect stops_in(scene.runs(), "runs.0.") == "Al dropped"
+    expect scene.runs().json_at("runs.0.at_risk") == "false"
+
+    expect scene.vic.delete("/me").status() == 204
+    kill()
+    start([])
+    wait(120m)
+    expect names_in(scene.runs(), "runs") == "vic"
+    expect scene.runs().json_at("runs.0.overdue") == "true"
+    for query in ["", "?abandon_untold=true"] {
+      refusal = scene.olive.post("{scene.warning}/end{query}", "")
+      expect refusal.status() == 409 and refusal.text_at("error") == "volunteers_out"
+    }
+
+    expect scene.back(scene.olive, runs.text_at("runs.0.id")).status() == 204
+    expect scene.olive.post("{scene.warning}/end?abandon_untold=true", "").status() == 200
+  })
+}
+
+test "a claim by hand counts as a check-in, and only a claim gets past a corrected km"
+    with scenarios {
+  with_server(() => {
+    Valley { scene, wes: _, xan: _, homes } = Valley()
+    (id, cy) = (scene.set_out(scene.vic).text_at("id"), homes["Cy"])
+    wait(10m)
+    expect scene.take_on(scene.vic, homes["Ed"], "visit").status() == 200
+    runs = scene.runs()
+    expect scene.minute(runs, "runs.0.due") == 70
+    for i in 0..4 {
+      expect runs.json_at("runs.0.stops.{i}.claimed.until") == runs.json_at("runs.0.due")
+    }
+
+    expect scene.last_event(cy).0 == "renewed"
+    expect scene.vic.get("{scene.path(homes["Ed"])}/history").int_at("history.size") == 1
+
+    expect scene.olive.put("/households/{cy}", details("Cy", 31, false)).status() == 200
+    expect scene.check_in(scene.vic, id).status() == 200
+    expect scene.take_on(scene.vic, homes["Ed"], "visit").status() == 200
+    refusal = scene.report(scene.vic, cy, "spoke")
+    expect refusal.status() == 409 and refusal.text_at("error") == "km_corrected"
+    expect scene.take_on(scene.vic, cy, "visit").status() == 200
+    expect scene.report(scene.vic, cy, "spoke").text_at("status") == "confirmed"
+
+    expect scene.olive.delete("/households/{homes["Di"]}?abandon_untold=true").status() == 204
+    expect stops_in(scene.runs(), "runs.0.") == "Bea to_do, Cy visited, Ed to_do"
+  })
+}
+
+test "a run has room for ten stops to do" with scenarios {
+  with_server(() => {
+    Valley { scene, wes: _, xan: _, homes } = Valley()
+    last = List.filled_by(7, i => scene.add_home("{60 + i}", 60 + i, has_phone: false))[6]
+    expect names_in(scene.set_out(scene.vic, `,"max_stops":10`), "stops")
+      == "Bea Cy Di Ed 60 61 62 63 64 65"
+
+    wait(10m)
+    refusal = scene.take_on(scene.vic, last, "visit")
+    expect refusal.status() == 409 and refusal.text_at("error") == "run_full"
+    expect scene.lists().ends_with("visit: Al 66")
+    expect scene.minute(scene.runs(), "runs.0.due") == 60
+
+    expect scene.take_on(scene.vic, homes["Bea"], "visit").status() == 200
+    expect scene.report(scene.vic, homes["Bea"], "spoke").status() == 200
+    expect scene.take_on(scene.vic, last, "visit").status() == 200
+    expect scene.take_on(scene.vic, homes["Bea"], "visit").text_at("error") == "already_confirmed"
+  })
+}
+
 test "a check-in that races with another volunteer's setting out leaves each home with one of them"
     with scenarios {
   with_server(() => {
@@ -1900,6 +1978,9 @@ test "whatever changes during a call, nobody is confirmed for water over an hour
         has_heard_enough = arrival_on(heard) - arrival_on(card) <= 1h
         if is_confirmed { expect has_heard_enough }
         if card.json_at("km") == heard.json_at("km") { expect is_confirmed == has_heard_enough }
+
+        // Refused reports would otherwise fill Vic's run.
+        expect scene.olive.delete("{scene.path(home)}/claim").status() == 200
       }
     }
   })

@@ -29,7 +29,17 @@ pub data Home {
   failure: (Int, Int)? = none,  // the neighbor and the minute
 }
 
-pub data Model { homes: List<Home>, editions: List<Edition>, now: Int = 0, step: Int = 0 }
+// `stops` says of each home whether the volunteer's own attempt ended their last claim on it.
+pub data Trip { minutes: Int, due: Int, stops: Map<Int, Bool> = Map() }
+
+// `trips` has the open runs, by volunteer.
+pub data Model {
+  homes: List<Home>,
+  editions: List<Edition>,
+  trips: Map<Int, Trip> = Map(),
+  now: Int = 0,
+  step: Int = 0,
+}
 
 pub fn Model.latest(self) -> Edition { @editions[@editions.size - 1] }
 pub fn Model.arrival(self, i: Int) -> Int { @latest().arrival(@homes[i].km) }
@@ -137,6 +147,14 @@ pub fn Model.rung_by(self, by: Int) -> List<Int> {
   })
 }
 
+// ## Runs
+
+fn Model.is_visiting(self, by: Int, i: Int) -> Bool {
+  @homes[i].held is some(held) and held.by == by and held.is_visit
+}
+
+fn Model.is_to_do(self, by: Int, i: Int) -> Bool { @is_untold(i) and @is_visiting(by, i) }
+
 // ## Changes
 // Each returns the HTTP status that the server should give.
 
@@ -170,9 +188,21 @@ pub fn Model.sign_up_again(edit self, i: Int, may_abandon: Bool) -> Int {
 pub fn Model.take_on(edit self, by: Int, i: Int, is_visit: Bool) -> Int {
   if not @is_affected(i) { return 404 }
   if not @is_untold(i) or (@running_claim(i) is some(held) and held.by != by) { return 409 }
-  until = @now + if is_visit { 120 } else { 10 }
-  @homes[i].held = Claim { by, is_visit, until, km: @homes[i].km }
+  @homes[i].held = Claim { by, is_visit, until: @now + 10, km: @homes[i].km }
+  if is_visit {
+    @trips.get_or_insert(by, Trip { minutes: 120, due: 0 }).stops[i] = false
+    @put_off_due(by)
+  }
+
   200
+}
+
+fn Model.put_off_due(edit self, by: Int) {
+  due = @now + @trips[by].minutes
+  @trips[by].due = due
+  for i in @everyone().filter(home => @is_to_do(by, home)) {
+    if edit @homes[i].held is some(held) { held.until = due }
+  }
 }
 
 pub fn Model.has_old_card(self, by: Int, i: Int) -> Bool {

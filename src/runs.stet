@@ -8,12 +8,15 @@ import ./access { Volunteer }
 import ./board { Flood }
 import ./calling { record }
 import ./household { Phone }
-import ./run { Interval, Offer, Run, pick }
+import ./run { Interval, Offer, Run, max_to_do, pick }
 import ./state { database, State }
 import ./views { RunView }
 
 // How long to wait before sending anyone back to a home where nobody was in.
 const revisit_wait = 1h
+
+// The minutes between check-ins on a run that starts with a claim by hand.
+const hand_minutes = 120
 
 pub fn add_routes(edit router: http.Router<Text>) {
   router.read("GET /warnings/:id/runs", list)
@@ -61,6 +64,21 @@ fn start_run(edit state: State, edit tx: Tx, flood: Flood, offer: Offer) -> Run?
   run
 }
 
+// Adds the home to the volunteer's run, or starts one. It counts as a check-in.
+pub fn claim_by_hand(edit state: State, edit tx: Tx, flood: Flood, home: Str) {
+  volunteer = copy tx.user_id
+  var run = state.runs.get((flood.id, volunteer)) else new_run(edit tx, flood, none, hand_minutes)
+  to_do = run.to_do(state, flood, volunteer)
+  record(edit state, edit tx, flood, home, :set_out(run.minutes))
+  if to_do.size >= max_to_do and not to_do.has(home) {
+    fail error.conflict("Your run already has ten stops to do.", code: "run_full")
+  }
+
+  run.homes.add(home)
+  run.visited.swap_remove(home)
+  _ = renew(edit state, edit tx, flood, volunteer, run, to_do.filter(other => other != home))
+}
+
 fn new_run(edit tx: Tx, flood: Flood, phone: Phone?, minutes: Interval) -> Run {
   member = tx.members.get(tx.user_id) else panic("a change's caller is a member")
   Run { id: tx.new_id(), name: member.name, phone, minutes, due: flood.now + 1m * minutes }
@@ -85,16 +103,24 @@ fn check_in(by: Volunteer, request: Request, id: Str, run: Str) -> Response {
   database.write(request, by.caller, (state, tx) => {
     flood = board.find_flood(state, id, tx.now)
     (volunteer, found) = access.own_run(state, tx, id, run)
-    renewed = renew(edit state, edit tx, flood, volunteer, found)
+    to_do = found.to_do(state, flood, volunteer)
+    renewed = renew(edit state, edit tx, flood, volunteer, found, to_do)
     http.json_of(200, views.run_view(state, flood, volunteer, renewed))
   })
 }
 
-// Saves the run with a new `due`, and has the claims on its stops to do last until then.
-fn renew(edit state: State, edit tx: Tx, flood: Flood, volunteer: Str, run: Run) -> Run {
+// Saves the run with a new `due`, and has the claims on `homes` last until then.
+fn renew(
+  edit state: State,
+  edit tx: Tx,
+  flood: Flood,
+  volunteer: Str,
+  run: Run,
+  homes: [Text],
+) -> Run {
   renewed = Run { ..run, due: flood.now + 1m * run.minutes }
   state.runs.put((flood.id, volunteer), renewed)
-  for home in run.to_do(state, flood, volunteer) {
+  for home in homes {
     record(edit state, edit tx, flood, home, :renewed(run.minutes))
   }
 

@@ -137,6 +137,9 @@ try:
     assert len(card["can_tell"]) == HOMES // 2
     timed("next", lambda: call(admin, "POST", f"{warning}/next"))
 
+    for run in call(admin, "GET", f"{warning}/runs")["runs"]:
+        call(admin, "POST", f"{warning}/runs/{run['id']}/back", status=204)
+
     timed("refused edits", lambda: in_parallel(try_to_drop, homes))
     ended = timed("end", lambda: call(admin, "POST", f"{warning}/end?abandon_untold=true"))
     assert len(ended["left_untold"]) == HOMES
