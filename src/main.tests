@@ -2027,7 +2027,7 @@ fn Scene.tell(self, telling: Telling, neighbor: Str, home: Str, bulletin: Int) -
   reply.text_at("status")
 }
 
-// ## A model of the lists, the queue and the cards
+// ## A model of the lists, the queue, the cards and the runs
 // Each action is taken on the server and in src/model.tests, and then the two are compared.
 
 type Plot = Int where 0 <= it <= 4  // a household, or a ten-km reach of the river
@@ -2056,12 +2056,22 @@ type Action =
   | promise(Plot, neighbor: Plot, Age, Pause)
   | kept(Plot, Age, other_neighbor: Plot?)
   | failed(Plot, other_neighbor: Plot?)
+  | set_out(Person, Pause, max_stops: Height, from: Plot, to: Plot)
+  | check_in(Person, driver: Person)
+  | back(Person, driver: Person)
   | pause(Pause)
 
 type Actions = List<Action> where it.size <= 20
 
 // `seen` has the kinds of thing that have come up, so that a test can tell that it isn't idle.
-type Trial { scene: Scene, model: Model, ids: List<Text>, seen: Set<Text> = Set() }
+// `run_ids` has each person's last run, even if it has ended.
+type Trial {
+  scene: Scene,
+  model: Model,
+  ids: List<Text>,
+  run_ids: List<Text> = ["none", "none", "none"],
+  seen: Set<Text> = Set(),
+}
 
 fn Trial.new() -> Trial {
   homes = List.filled_by(5, i => model.Home { km: 11 * i, has_phone: i != 1 })
@@ -2084,6 +2094,8 @@ fn Trial.new() -> Trial {
 fn Trial.moment(self, minute: Int) -> Moment {
   Moment.from_seconds(@scene.start.seconds()) + 1m * minute
 }
+
+fn Trial.minute(self, moment: Moment) -> Int { (moment - @moment(0)).seconds().floor_div(60) }
 
 fn Trial.client(self, person: Person) -> TestClient {
   match person {
@@ -2191,6 +2203,21 @@ fn Trial.act(edit self, action: Action) {
       expected = @model.failed(Int(Person.vic), neighbor, i)
       @agree("failed", scene.failed(ids[neighbor], ids[i]), expected)
     }
+    :set_out(by, pause, most, from, to) => {
+      (minutes, max_stops, from_km, to_km) = (10 + pause, 1 + most, 10 * from, 10 * to + 4)
+      more = ",\"minutes\":{minutes},\"max_stops\":{max_stops}"
+        + ",\"from_km\":{from_km},\"to_km\":{to_km}"
+      expected = @model.set_out(Int(by), minutes, max_stops, from_km, to_km)
+      @agree("set out", scene.set_out(@client(by), more), expected)
+    }
+    :check_in(by, driver) => {
+      expected = @model.check_in(Int(driver), by == driver or by is :olive)
+      @agree("check in", scene.check_in(@client(by), @run_ids[Int(driver)]), expected)
+    }
+    :back(by, driver) => {
+      expected = @model.back(Int(driver), by == driver or by is :olive)
+      @agree("back", scene.back(@client(by), @run_ids[Int(driver)]), expected)
+    }
     :pause(minutes) => {
       wait(1m * minutes)
       @model.now += minutes
@@ -2221,10 +2248,24 @@ data ShownHome is Json {
   visit_reason: Text?,
   call_by: Moment?,
   promise: ShownPromise?,
+  claimed: ShownClaim?,
+  stop: Text?,
 }
+
+data ShownClaim is Json { volunteer: Text, purpose: Text, until: Moment }
 
 data ShownPromise is Json { due: Moment }
 data ShownCard is Json { can_tell: List<ShownHome>, helpers: List<ShownHome> }
+
+data ShownRun is Json {
+  id: Text,
+  volunteer: Text,
+  name: Text,
+  due: Moment,
+  overdue: Bool,
+  at_risk: Bool,
+  stops: List<ShownHome>,
+}
 
 fn ShownHome.number(self) -> Int { @name.to_int() else panic("a home is named by its number") }
 fn numbers(homes: [ShownHome]) -> List<Int> { homes.map(home => home.number()) }
@@ -2245,12 +2286,16 @@ fn Trial.compare_board(edit self) {
       expect standing == @model.standing(home.number())
       expect home.arrival == @moment(@model.arrival(home.number()))
       expect home.cut_off == @model.is_cut_off(home.number())
-      expect home.promise.map(promise => (promise.due - @moment(0)).seconds().floor_div(60))
+      expect home.promise.map(promise => @minute(promise.due))
         == @model.homes[home.number()].promise?.due
+      expect home.claimed.map(held => @minute(held.until))
+        == @model.running_claim(home.number())?.until
       @seen.add(standing)
     }
   }
 
+  expect reply.int_at("volunteers_out") == @model.trips.size
+  expect reply.int_at("volunteers_overdue") == @model.trips.count((by, _) => @model.is_overdue(by))
   expect reply.json_at("everyone_told") == "{affected.all(i => @model.standing(i) == "confirmed")}"
 }
 
@@ -2277,6 +2322,32 @@ fn Trial.compare_cards(self) {
   }
 }
 
+fn Trial.compare_runs(edit self) {
+  shown = json.decode<List<ShownRun>>(@scene.runs().json_at("runs"))
+  expect shown.size == @model.trips.size and shown.map(run => run.due).is_sorted()
+  for run in shown {
+    by = Int(Person.from_name(run.name) else panic("a member is named for their Person"))
+    @run_ids[by] = run.id
+    stops = @model.stops(by)
+    expect run.stops.map(home => (home.number(), "{home.stop else ""}")) == stops
+    expect @minute(run.due) == @model.trips[by].due
+    expect run.overdue == @model.is_overdue(by)
+    expect run.at_risk == stops.any(((i, stop)) => stop == "to_do" and @model.is_cut_off(i))
+
+    for (_, stop) in stops { @seen.add(stop) }
+    if run.overdue { @seen.add("overdue") }
+    if run.at_risk { @seen.add("at risk") }
+  }
+
+  // Whatever the model says, a home only waits for a driver who's shown as out, and isn't late.
+  for home in homes_at(@scene.vic.get("{@scene.warning}/board"), "in_progress") {
+    if home.claimed is some(held) and held.purpose == "visit" {
+      run = shown.first_where(it => it.volunteer == held.volunteer) else panic("nobody is out")
+      expect not run.overdue and held.until <= run.due and numbers(run.stops).has(home.number())
+    }
+  }
+}
+
 fn Trial.take_step(edit self, action: Action) {
   // Requests take time, so the server's clock runs ahead of the model's. It mustn't by a minute.
   wait(1ms)
@@ -2286,9 +2357,11 @@ fn Trial.take_step(edit self, action: Action) {
   @compare_board()
   @compare_queue()
   @compare_cards()
+  @compare_runs()
 }
 
-test "the lists, the queue and the cards agree with the model" (actions: Actions) with scenarios {
+test "the lists, the queue, the cards and the runs agree with the model" (actions: Actions)
+    with scenarios {
   set_time_limit(5m)
   with_server(() => {
     var trial = Trial()
@@ -2319,7 +2392,8 @@ fn likely_action(edit rng: random.Rng, now: Model) -> Action {
   age = Age([0, 0, 0, 0, 0, 1, 1, 2, -1][rng.below(9)])
   by = [Person.vic, :vic, :val, :olive][rng.below(4)]
   stranger: Plot? = if rng.below(6) == 0 { other } else { none }
-  match rng.below(51) {
+  driver = if rng.below(3) == 0 { Person.all[rng.below(3)] } else { by }
+  match rng.below(59) {
     0..=3 => :change_level(Height(rng.below(3)), rng.below(4) == 0)
     4..=8 => if now.latest().start - now.now > rng.below(240) {
       :bring_forward(a, b)
@@ -2340,6 +2414,10 @@ fn likely_action(edit rng: random.Rng, now: Model) -> Action {
     36..=40 => :promise(untold, neighbor, age, a)
     41..=42 => :kept(promised, age, stranger)
     43 => :failed(promised, stranger)
+    51..=52 => :set_out(by, a, Height(rng.below(3)), 0, 4)
+    53 => :set_out(by, a, Height(rng.below(3)), i, other)
+    54..=55 => :check_in(by, driver)
+    56..=58 => :back(by, driver)
     else => :pause(Pause(5 * (1 + rng.below(4))))
   }
 }
@@ -2357,7 +2435,9 @@ test "a long flood agrees with the model, and reaches every list, reason and ref
       + "visit unanswered, out of tries, helper, helper with no phone, next 200, next 204, "
       + "revise 409, claim 409, release 200, release 409, report 400, report 404, report 409, "
       + "promise 201, promise 409, kept 200, kept 409, failed 200, failed 409, "
-      + "move 200, move 409, delete 204, delete 409, another try"
+      + "move 200, move 409, delete 204, delete 409, another try, "
+      + "set out 201, set out 204, set out 409, check in 200, check in 403, check in 404, "
+      + "back 204, back 403, back 404, to_do, visited, dropped, overdue, at risk"
     for kind in wanted.split_text(", ") { expect trial.seen.has(kind) }
   })
 }

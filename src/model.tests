@@ -27,6 +27,7 @@ pub data Home {
   missed_under: Int = 0,          // the bulletin that was the latest at the last miss
   dead_end: Text? = none,
   failure: (Int, Int)? = none,  // the neighbor and the minute
+  empty_at: Int? = none,        // the minute of the last `nobody_home` since it was told
 }
 
 // `stops` says of each home whether the volunteer's own attempt ended their last claim on it.
@@ -155,6 +156,23 @@ fn Model.is_visiting(self, by: Int, i: Int) -> Bool {
 
 fn Model.is_to_do(self, by: Int, i: Int) -> Bool { @is_untold(i) and @is_visiting(by, i) }
 
+// Returns each stop and how it stands, with the least time first.
+pub fn Model.stops(self, by: Int) -> List<(Int, Text)> {
+  stops = @trips[by].stops
+  @affected().filter(i => stops.has(i)).sorted_by(i => @arrival(i)).map(i => {
+    stop: Text = if @is_to_do(by, i) { "to_do" } else if stops[i] { "visited" } else { "dropped" }
+    (i, stop)
+  })
+}
+
+pub fn Model.is_overdue(self, by: Int) -> Bool { @trips[by].due <= @now }
+
+fn Model.is_skipped(self, by: Int, i: Int) -> Bool {
+  (@running_claim(i) is some(held) and held.by != by)
+    or (@homes[i].empty_at is some(minute) and @now < minute + 60)
+    or @is_cut_off(i)
+}
+
 // ## Changes
 // Each returns the HTTP status that the server should give.
 
@@ -182,6 +200,8 @@ pub fn Model.sign_up_again(edit self, i: Int, may_abandon: Bool) -> Int {
     if home.failure is some((helper, _)) and helper == i { home.failure = none }
   }
 
+  for by in @trips.keys() { @trips[by].stops.retain((home, _) => home != i) }
+
   204
 }
 
@@ -195,6 +215,39 @@ pub fn Model.take_on(edit self, by: Int, i: Int, is_visit: Bool) -> Int {
   }
 
   200
+}
+
+pub fn Model.set_out(edit self, by: Int, minutes: Int, most: Int, from_km: Int, to_km: Int) -> Int {
+  if from_km > to_km { return 400 }
+  if @trips.has(by) { return 409 }
+  var trip = Trip { minutes, due: @now + minutes }
+  for i in @affected().sorted_by(home => @arrival(home)) {
+    km = @homes[i].km
+    is_wanted = @standing(i).starts_with("visit") and from_km <= km <= to_km
+    if is_wanted and not @is_skipped(by, i) and trip.stops.size < most {
+      trip.stops[i] = false
+      @homes[i].held = Claim { by, is_visit: true, until: trip.due, km }
+    }
+  }
+
+  if trip.stops.is_empty() { return 204 }
+  @trips[by] = trip
+  201
+}
+
+pub fn Model.check_in(edit self, driver: Int, is_allowed: Bool) -> Int {
+  if not @trips.has(driver) { return 404 }
+  if not is_allowed { return 403 }
+  @put_off_due(driver)
+  200
+}
+
+pub fn Model.back(edit self, driver: Int, is_allowed: Bool) -> Int {
+  if not @trips.has(driver) { return 404 }
+  if not is_allowed { return 403 }
+  @trips.retain((by, _) => by != driver)
+  for i in @everyone().filter(home => @is_visiting(driver, home)) { @homes[i].held = none }
+  204
 }
 
 fn Model.put_off_due(edit self, by: Int) {
@@ -232,10 +285,13 @@ pub fn Model.report(edit self, by: Int, i: Int, outcome: Outcome, bulletin: Int)
 
   if outcome is :spoke | :rang_in and @words(i, bulletin) is some(words) {
     if @has_old_card(by, i) { return 409 }
+    if @is_visiting(by, i) { @trips[by].stops[i] = true }
     @tell(by, i, words)
     return 200
   }
 
+  if @is_visiting(by, i) { @trips[by].stops[i] = true }
+  if outcome is :nobody_home { @homes[i].empty_at = @now }
   @homes[i].held = none
   @homes[i].misses.push((@now, @step))
   @homes[i].missed_under = @editions.size
@@ -251,6 +307,7 @@ fn Model.tell(edit self, by: Int, i: Int, words: Words) {
   if is_done or (home.promise?.words.bulletin else 0) <= words.bulletin { home.promise = none }
   home.misses = []
   home.dead_end = none
+  home.empty_at = none
 }
 
 pub fn Model.promise(
