@@ -284,6 +284,35 @@ pub State is saved_state.Stored {
 
     tx.guard_rule("only its volunteer or an officer changes a run", own_runs)
 
+    visits_are_on_runs = calls.all_changes(before.calls, ((home, warning), old_call, new_call) => {
+      hold = new_call?.hold else return true
+      hold.purpose is :phone
+        or old_call?.hold == hold
+        or (runs.get((warning, hold.volunteer)) is some(run)
+          and run.homes.has(home)
+          and run.due == hold.until)
+    })
+
+    kept_visits_are_on_runs =
+      tx.keeps_rule("a visit is claimed on a run, until that run is due", visits_are_on_runs)
+    proved require kept_visits_are_on_runs
+
+    ended_runs_let_go = runs.all_changes(before.runs, (key, _, run) => {
+      run is not none or calls.count_by(it => it.visitor, key) == 0
+    })
+
+    kept_ended_runs_let_go =
+      tx.keeps_rule("a run that ends leaves no visit claimed", ended_runs_let_go)
+    proved require kept_ended_runs_let_go
+
+    nobody_is_left_out = warnings.all_changes(before.warnings, (id, _, warning) => {
+      warning?.ending is none or runs.count_under(id) == 0
+    })
+
+    kept_nobody_is_left_out =
+      tx.keeps_rule("a warning doesn't end while a run is open", nobody_is_left_out)
+    proved require kept_nobody_is_left_out
+
     // An honest request can reach these two limits, so they have messages.
     resident_has_room = households.all_new_values(
       before.households,

@@ -1,7 +1,8 @@
 // These tests break each rule in `State.rules` on purpose. The routes never do, so nothing else
 // would notice if a rule were weakened or removed.
 import ./access { Role }
-import ./call { Purpose, Situation }
+import ./call { Minutes, Purpose, Situation }
+import ./calling
 import ./forecast { Forecast, Point }
 import ./household { Details }
 
@@ -138,7 +139,8 @@ test "a claim passes to another volunteer only once it has run out" {
   var before = sample(), tx = saved_state.fake_tx("val", now + elapsed, role: Role.volunteer.rank)
   before.calls.put(("h", "w"), claimed_call())
   var after = copy before
-  after.calls.put(("h", "w"), Call().after(:claimed(:visit), "val", situation()))
+  after.calls.put(("h", "w"), Call().after(:set_out(60), "val", situation()))
+  after.runs.put(("w", "val"), Run { ..a_run(), homes: Set.of(["h"]) })
   after.history.put(("h", "w", "2"), report)
   saved_state.run_rules(before, after, edit tx)
   expect (tx.broken_rule is none) == (elapsed == 10m)
@@ -164,4 +166,34 @@ test "only its volunteer or an officer changes a run" {
   (member, role) = (each("vic", "val"), each(Role.all))
   expect is_allowed(member, role, state => state.runs.put(("w", "vic"), a_run()))
     == (role is :officer | :admin or (role is :volunteer and member == "vic"))
+}
+
+test "a visit is claimed only as a stop on that volunteer's run, until the run is due" {
+  (driver, home, minutes) = (each("vic", "val"), each("h", "other"), each(59, 60, 61))
+  expect (driver == "vic" and home == "h" and minutes == 60)
+    == is_allowed("olive", :officer, state => {
+      state.runs.put(("w", driver), Run { ..a_run(), homes: Set.of([home]) })
+      state.calls.put(("h", "w"), Call().after(:set_out(Minutes(minutes)), "vic", situation()))
+      state.history.put(("h", "w", "2"), report)
+    })
+}
+
+test "a run ends only with its visit claims, and a warning only after its runs" {
+  (is_released, is_back, is_ended) = (each(false, true), each(false, true), each(false, true))
+  var before = sample(), tx = saved_state.fake_tx("olive", now, role: Role.officer.rank)
+  before.runs.put(("w", "vic"), a_run())
+
+  // This was claimed before there were runs, so it isn't one of the stops.
+  before.calls.put(("h", "w"), Call().after(:claimed(:visit), "vic", situation()))
+
+  var after = copy before
+  if is_released { calling.release_visits(edit after, edit tx, "w", "vic") }
+  if is_back { after.runs.remove(("w", "vic")) }
+  if is_ended {
+    ending = Ending { by: "olive", at: now, untold: [] }
+    after.warnings.put("w", Warning { river: "paroo", latest: bulletin(), ending })
+  }
+
+  saved_state.run_rules(before, after, edit tx)
+  expect (tx.broken_rule is none) == if is_back { is_released } else { not is_ended }
 }
