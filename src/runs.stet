@@ -19,10 +19,14 @@ const revisit_wait = 1h
 const hand_minutes = 120
 
 pub fn add_routes(edit router: http.Router<Text>) {
-  router.read("GET /warnings/:id/runs", list)
-  router.write("POST /warnings/:id/runs", set_out)
-  router.write("POST /warnings/:id/runs/:run/check-in", check_in)
   router.write("POST /warnings/:id/runs/:run/back", come_back)
+
+  // These send a card for each stop, and on a full river one helper's card can take megabytes.
+  router.with(http.Options { memory: 1 << 30, cpu: 5s }, group => {
+    group.read("GET /warnings/:id/runs", list)
+    group.write("POST /warnings/:id/runs", set_out)
+    group.write("POST /warnings/:id/runs/:run/check-in", check_in)
+  })
 }
 
 data Runs is Json { runs: List<RunView> }

@@ -5,6 +5,7 @@ from concurrent.futures import ThreadPoolExecutor
 from datetime import datetime, timedelta, timezone
 
 HOMES, VOLUNTEERS, CALLS_EACH = 5000, 20, 5
+LONG_RUN = int(os.environ.get("LONG_RUN", 300))  # slow/longest_run.sh has it take in every home
 LISTS = ["confirmed", "in_progress", "waiting", "visit"]
 JOIN_CODE = "darling-river-2027"
 local = threading.local()
@@ -90,6 +91,31 @@ def pass_on(neighbor, others, bulletin):
         call(admin, "POST", f"{warning}/households/{home}/promise/kept", said)
 
 
+def set_out(token):
+    return call(token, "POST", f"{warning}/runs", {"phone": "0" * 30, "max_stops": 10, "minutes": 120}, 201)
+
+
+def check_in(run):
+    return call(admin, "POST", f"{warning}/runs/{run['id']}/check-in")
+
+
+def open_runs():
+    return timed("runs", lambda: call(admin, "GET", f"{warning}/runs"))["runs"]
+
+
+def come_back(runs):
+    in_parallel(lambda run: call(admin, "POST", f"{warning}/runs/{run['id']}/back", status=204), runs)
+
+
+def visit(home):
+    call(admin, "POST", f"{warning}/households/{home}/claim", {"purpose": "visit"})
+
+
+def visit_and_miss(home):
+    visit(home)
+    call(admin, "POST", f"{warning}/households/{home}/attempts", {"outcome": "nobody_home"})
+
+
 def try_to_drop(home):
     call(admin, "PUT", f"/households/{home}", {**details(0), "km": 10000}, 409)
     call(admin, "DELETE", f"/households/{home}", status=409)
@@ -115,6 +141,19 @@ try:
 
     warning = "/warnings/" + call(admin, "POST", f"/rivers/{river}/warnings", forecast("minor"), 201)["id"]
     timed("queue", lambda: call(admin, "GET", f"{warning}/queue"))
+
+    # Everyone sets out at once, and one more run has the ten longest cards.
+    runs = timed("setting out", lambda: in_parallel(set_out, volunteers))
+    assert len({stop["id"] for run in runs for stop in run["stops"]}) == VOLUNTEERS * 10
+    timed("check-ins", lambda: in_parallel(check_in, runs))
+    for home in helpers["helpers"]:
+        visit(home)
+    runs = open_runs()
+    longest = timed("longest check-in", lambda: check_in(runs[-1]))
+    assert sum(len(stop["can_tell"]) for stop in longest["stops"]) > 20000
+    call(admin, "POST", f"{warning}/end?abandon_untold=true", status=409)
+    timed("coming back", lambda: come_back(runs))
+
     told = sorted(sum(timed("100 calls", lambda: in_parallel(make_calls, volunteers)), []))
     assert len(set(told)) == VOLUNTEERS * CALLS_EACH, "a household was handed out twice"
 
@@ -137,8 +176,12 @@ try:
     assert len(card["can_tell"]) == HOMES // 2
     timed("next", lambda: call(admin, "POST", f"{warning}/next"))
 
-    for run in call(admin, "GET", f"{warning}/runs")["runs"]:
-        call(admin, "POST", f"{warning}/runs/{run['id']}/back", status=204)
+    # Ten stops to do is the only limit, so a run can take in any number of homes in turn.
+    come_back(open_runs())
+    timed("a long run", lambda: [visit_and_miss(home) for home in homes[:LONG_RUN]])
+    [run] = open_runs()
+    assert len(timed("its check-in", lambda: check_in(run))["stops"]) == LONG_RUN
+    come_back([run])
 
     timed("refused edits", lambda: in_parallel(try_to_drop, homes))
     ended = timed("end", lambda: call(admin, "POST", f"{warning}/end?abandon_untold=true"))
