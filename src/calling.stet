@@ -232,7 +232,7 @@ pub fn record(
   claim state.calls.differs_only_at(old state.calls, (home, flood.id))
   claim identical(state, State { ..old state, calls: state.calls, history: state.history })
   claim if fails { identical(state, old state) }
-  claim state.has_history_since(old state)
+  claim state.has_history_since(old state) and state.has_only_logged(event, old state)
 
   var entry = error.found(flood.entry(state, home))
   entry.call.apply(event, tx.user_id, entry.situation) catch refusal { fail refused(refusal) }
@@ -241,9 +241,26 @@ pub fn record(
 
 // This takes in homes that the warning no longer affects, since it may affect them again.
 pub fn release_visits(edit state: State, edit tx: Tx, warning: Str, volunteer: Str) {
+  claim every home: Text { not state.call_of(home, warning).has_visit_claim(volunteer) }
+  claim state.has_history_since(old state)
+
   event = access.release_by(tx)
-  for key in state.calls.all_with_key(it => it.visitor, (warning, volunteer)).keys() {
+  keys = state.calls.all_with_key(it => it.visitor, (warning, volunteer)).keys()
+  for done, key in keys {
+    invariant state.has_history_since(old state)
+    invariant state.calls.rows_with(it => it.visitor, (warning, volunteer)).size()
+      == keys.size - done
+    invariant every other: (Text, Text) {
+      state.calls.row(other)
+        == if keys[..done].has(other) {
+          (old state).call_of(other.0, other.1).unclaimed()
+        } else {
+          (old state).calls.row(other)
+        }
+    }
+
     call = state.calls.get(key) else panic("the index has just found it")
+    prove key.1 == warning and call.has_visit_claim(volunteer)
     save(edit state, edit tx, key, call.unclaimed(), event, "")
   }
 }

@@ -4,6 +4,7 @@
 // each time, from the calls and the clock.
 import json { Json }
 import ./board { Entry, Flood }
+import ./call { Situation }
 import ./forecast { Km }
 import ./household { Phone }
 import ./state { State }
@@ -37,15 +38,38 @@ pub data Stop { entry: Entry, progress: Progress }
 
 // Returns the run's households that the warning affects, with the least time first.
 pub fn Run.stops(self, state: State, flood: Flood, volunteer: Str) -> List<Stop> {
+  claim every stop in result {
+    @homes.has(stop.entry.id)
+      and flood.entry(state, stop.entry.id) == stop.entry
+      and (stop.progress is :to_do) == awaits(stop.entry, volunteer)
+  }
+
+  claim every id: Text {
+    if @homes.has(id) and flood.entry(state, id) is some(entry) {
+      result.any(stop => stop.entry == entry)
+    }
+  }
+
   var stops = @homes.keys()
     .filter_map(id => flood.entry(state, id))
     .map(entry => Stop { entry, progress: @progress(entry, volunteer) })
+  prove every id: Text {
+    if @homes.has(id) and flood.entry(state, id) is some(entry) {
+      stops.has(Stop { entry, progress: @progress(entry, volunteer) })
+    }
+  }
+
   stops.sort_by(stop => urgency(stop.entry))
   stops
 }
 
 // Returns the ids of the stops to do.
 pub fn Run.to_do(self, state: State, flood: Flood, volunteer: Str) -> List<Text> {
+  claim every id: Text {
+    result.has(id)
+      == (@homes.has(id) and flood.entry(state, id) is some(entry) and awaits(entry, volunteer))
+  }
+
   @homes.keys().filter(id => flood.entry(state, id) is some(entry) and is_to_do(entry, volunteer))
 }
 
@@ -57,6 +81,13 @@ fn Run.progress(self, entry: Entry, volunteer: Str) -> Progress {
 // A claim that has run out still counts, since the volunteer may be on their way all the same.
 fn is_to_do(entry: Entry, volunteer: Str) -> Bool {
   entry.status() is not :confirmed and entry.call.has_visit_claim(volunteer)
+}
+
+pub spec fn awaits(entry: Entry, volunteer: Str) -> Bool {
+  entry.call.hold is some(hold)
+    and hold.volunteer == volunteer
+    and hold.purpose is :visit
+    and entry.status() is not :confirmed
 }
 
 pub fn is_at_risk(stops: [Stop]) -> Bool {
@@ -80,10 +111,33 @@ pub data Offer is Json {
 
 // Returns the homes to visit, with the least time first.
 pub fn pick(entries: [Entry], volunteer: Str, offer: Offer) -> List<Entry> {
+  claim result.size <= offer.max_stops
+  claim every entry in result { entries.has(entry) and suits(entry, volunteer, offer) }
+
+  // A home that suits is only left out if the run is full of homes that come before it.
+  claim every entry in entries {
+    if suits(entry, volunteer, offer) and not result.has(entry) {
+      result.size == offer.max_stops and every other in result { is_no_later(other, entry) }
+    }
+  }
+
   var picked = entries.filter(entry => may_pick(entry, volunteer, offer))
   picked.sort_by(urgency)
   picked.truncate(offer.max_stops)
   picked
+}
+
+spec fn suits(entry: Entry, volunteer: Str, offer: Offer) -> Bool {
+  Situation { message, km, has_phone: _, now } = entry.situation
+  entry.status() is :visit
+    and offer.from_km <= km <= offer.to_km
+    and (entry.call.hold is not some(hold) or hold.volunteer == volunteer or hold.until <= now)
+    and message.arrival - now > 30m
+}
+
+spec fn is_no_later(entry: Entry, other: Entry) -> Bool {
+  entry.arrival() < other.arrival()
+    or (entry.arrival() == other.arrival() and entry.situation.km <= other.situation.km)
 }
 
 fn may_pick(entry: Entry, volunteer: Str, offer: Offer) -> Bool {

@@ -6,6 +6,7 @@ import server/saved_state { Tx }
 import server/verbs { Verbs }
 import ./access { Volunteer }
 import ./board { Flood }
+import ./call { Hold }
 import ./calling { record }
 import ./household { Phone }
 import ./run { Interval, Offer, Run, max_to_do, pick }
@@ -51,6 +52,15 @@ fn set_out(by: Volunteer, request: Request, id: Str, offer: Offer) -> Response {
 
 // Returns none if there's nothing to pick.
 fn start_run(edit state: State, edit tx: Tx, flood: Flood, offer: Offer) -> Run? {
+  // Nobody is sent to a home that the water reaches within half an hour.
+  claim if succeeds and result is some(run) {
+    every home in run.homes {
+      (old state).households.row(home) is some(stored)
+        and flood.warning.latest.forecast.arrival_at(stored.details.km) is some(arrival)
+        and arrival - flood.now > 30m
+    }
+  }
+
   if state.runs.has((flood.id, tx.user_id)) {
     fail error.conflict("You're already out on a run.", code: "already_out")
   }
@@ -61,11 +71,34 @@ fn start_run(edit state: State, edit tx: Tx, flood: Flood, offer: Offer) -> Run?
 
   run = Run { ..new_run(edit tx, flood, offer.phone, offer.minutes), homes: Set.of(homes) }
   state.runs.put((flood.id, tx.user_id), run)
+  spec started = state
   for home in homes {
+    invariant state.has_history_since(old state)
+    invariant state.has_only_logged(:set_out(run.minutes), old state)
+    invariant only_gives_visits(started, state, flood, tx.user_id, run)
+
     record(edit state, edit tx, flood, home, :set_out(run.minutes))
   }
 
   run
+}
+
+// Returns whether the only change to any call is a visit claim for one of this run's homes, until
+// it's due, that wasn't taken from another volunteer.
+spec fn only_gives_visits(before: State, after: State, flood: Flood, by: Str, run: Run) -> Bool {
+  every home: Text, warning: Text {
+    was = before.call_of(home, warning)
+    after.calls.row((home, warning)) == before.calls.row((home, warning))
+      or (warning == flood.id
+        and run.homes.has(home)
+        and after.calls.row((home, warning)) is some(call)
+        and call.told == was.told
+        and call.hold is some(hold)
+        and hold.volunteer == by
+        and hold.purpose is :visit
+        and hold.until == run.due
+        and (was.hold is not some(last) or last.volunteer == by or last.until <= flood.now))
+  }
 }
 
 // Adds the home to the volunteer's run, or starts one. It counts as a check-in.
@@ -122,13 +155,48 @@ fn renew(
   run: Run,
   homes: [Text],
 ) -> Run {
+  proved require every home in homes {
+    run.homes.has(home) and state.call_of(home, flood.id).has_visit_claim(volunteer)
+  }
+
+  claim if succeeds {
+    result == Run { ..run, due: flood.now + 1m * run.minutes }
+      and state.runs.row((flood.id, volunteer)) == result
+      and only_gives_visits(old state, state, flood, volunteer, result)
+  }
+
+  // Each is still the claim that it was, so a corrected km is still caught.
+  claim if succeeds {
+    every home in homes { is_extended(old state, state, flood, home, result.due) }
+  }
+
+  claim state.has_history_since(old state)
+
   renewed = Run { ..run, due: flood.now + 1m * run.minutes }
   state.runs.put((flood.id, volunteer), renewed)
-  for home in homes {
+  spec started = state
+  for done, home in homes {
+    invariant state.has_history_since(old state)
+    invariant state.has_only_logged(:renewed(run.minutes), old state)
+    invariant every other: Text {
+      if homes[..done].has(other) {
+        is_extended(started, state, flood, other, renewed.due)
+      } else {
+        state.call_of(other, flood.id) == started.call_of(other, flood.id)
+      }
+    }
+
+    invariant only_gives_visits(started, state, flood, volunteer, renewed)
+
     record(edit state, edit tx, flood, home, :renewed(run.minutes))
   }
 
   renewed
+}
+
+spec fn is_extended(before: State, after: State, flood: Flood, home: Str, until: Moment) -> Bool {
+  before.call_of(home, flood.id).hold is some(was)
+    and after.call_of(home, flood.id).hold == Hold { ..was, until }
 }
 
 // A visit that was claimed before there were runs isn't on one.

@@ -110,6 +110,14 @@ pub spec fn State.has_history_since(self, before: State) -> Bool {
   }
 }
 
+// Returns whether the only change to the history is that reports of this event were added.
+pub spec fn State.has_only_logged(self, event: Event, before: State) -> Bool {
+  every key: (Text, Text, Text) {
+    @history.row(key) == before.history.row(key)
+      or (before.history.row(key) is none and @history.row(key)?.event == event)
+  }
+}
+
 // Nothing that's stored is ahead of its warning's latest bulletin. If it were, a household could
 // stay confirmed through a rise, or be impossible to confirm.
 pub spec fn State.is_valid(self) -> Bool {

@@ -109,6 +109,8 @@ pub fn board_view(flood: Flood, lists: Board, runs: [Run]) -> BoardView {
     and shows_each(result.visit, lists.visit)
   claim result.everyone_told
     == (lists.in_progress.is_empty() and lists.waiting.is_empty() and lists.visit.is_empty())
+  claim result.volunteers_out == runs.size
+    and result.volunteers_overdue == runs.count(run => run.due <= flood.now)
 
   untold = lists.in_progress.size + lists.waiting.size + lists.visit.size
   BoardView {
@@ -228,7 +230,20 @@ pub data RunView is Json {
   stops: List<StopView>,
 }
 
+spec fn RunView.shows(self, volunteer: Str, run: Run, now: Moment) -> Bool {
+  @id == run.id
+    and @volunteer == volunteer
+    and @name == run.name
+    and @phone == run.phone
+    and @due == run.due
+    and @overdue == (run.due <= now)
+}
+
 pub fn run_view(state: State, flood: Flood, volunteer: Str, run: Run) -> RunView {
+  claim result.shows(volunteer, run, flood.now)
+  claim result.at_risk
+    == result.stops.any(shown => shown.stop is :to_do and shown.card.value.line.value.cut_off)
+
   stops = run.stops(state, flood, volunteer)
   RunView {
     id: run.id,
@@ -246,6 +261,18 @@ pub fn run_view(state: State, flood: Flood, volunteer: Str, run: Run) -> RunView
 
 // Returns the warning's open runs, with the earliest `due` first.
 pub fn run_views(state: State, flood: Flood) -> List<RunView> {
+  // Nobody who's out is left off, and nobody is shown as on time when they're late.
+  claim every volunteer: Text {
+    if state.runs.row((flood.id, volunteer)) is some(run) {
+      result.any(view => view.shows(volunteer, run, flood.now))
+    }
+  }
+
+  claim every view in result {
+    state.runs.row((flood.id, view.volunteer)) is some(run)
+      and view.shows(view.volunteer, run, flood.now)
+  }
+
   rows = state.runs.all().under(flood.id).to_list()
   var shown = rows.map(((key, run)) => run_view(state, flood, key.1, run))
   shown.sort_by(view => view.due)
