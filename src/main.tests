@@ -1631,6 +1631,35 @@ test "whatever fails, an acknowledged report is kept, and a retry doesn't count 
   })
 }
 
+test "whatever fails, a run and its claims are saved together, and a retry gets the same run"
+    with scenarios {
+  with_server(() => {
+    scene = Scene()
+    for km in [20, 30] { _ = scene.add_home("H{km}", km, has_phone: false) }
+    sender = scene.vic.with_header("idempotency-key", "out")
+    reply = simulate(() => scene.set_out(sender))
+    is_out = scene.counts() == (1, 0)
+    if reply.end is :status(201) { expect is_out }
+    expect scene.lists() == if is_out { "in_progress: H20 H30" } else { "visit: H20 H30" }
+
+    expect stops_in(scene.set_out(sender)) == "H20 to_do, H30 to_do" and scene.counts() == (1, 0)
+  })
+}
+
+test "a volunteer who sets out as they close their account is either refused or shown as out"
+    with scenarios {
+  with_server(() => {
+    scene = Scene()
+    _ = scene.add_home("A", 20, has_phone: false)
+    statuses = simulate(only: [], () => tasks.map_index(2, i => {
+      if i == 0 { scene.vic.delete("/me").status() } else { scene.set_out(scene.vic).status() }
+    }))
+
+    expect statuses == [204, 201] or statuses == [204, 401]
+    expect names_in(scene.runs(), "runs") == if statuses[1] == 201 { "vic" } else { "" }
+  })
+}
+
 test "a report that races with a rise never confirms the higher warning" with scenarios {
   with_server(() => {
     scene = Scene()
