@@ -246,10 +246,12 @@ pub fn release_visits(edit state: State, edit tx: Tx, warning: Str, volunteer: S
 
   event = access.release_by(tx)
   keys = state.calls.all_with_key(it => it.visitor, (warning, volunteer)).keys()
+  prove every home: Text {
+    if state.call_of(home, warning).has_visit_claim(volunteer) { keys.has((home, warning)) }
+  }
+
   for done, key in keys {
     invariant state.has_history_since(old state)
-    invariant state.calls.rows_with(it => it.visitor, (warning, volunteer)).size()
-      == keys.size - done
     invariant every other: (Text, Text) {
       state.calls.row(other)
         == if keys[..done].has(other) {
@@ -260,8 +262,20 @@ pub fn release_visits(edit state: State, edit tx: Tx, warning: Str, volunteer: S
     }
 
     call = state.calls.get(key) else panic("the index has just found it")
-    prove key.1 == warning and call.has_visit_claim(volunteer)
     save(edit state, edit tx, key, call.unclaimed(), event, "")
+  }
+
+  proof none_are_indexed(state, warning, volunteer)
+}
+
+// The store's rule goes by the index, and its first row would have to be a visit claim.
+proof fn none_are_indexed(state: State, warning: Str, volunteer: Str) {
+  require every home: Text { not state.call_of(home, warning).has_visit_claim(volunteer) }
+  claim state.calls.count_by(it => it.visitor, (warning, volunteer)) == 0
+
+  left = state.calls.rows_with(it => it.visitor, (warning, volunteer))
+  prove if left.size() > 0 {
+    state.call_of(left.keys()[0].0, warning).has_visit_claim(volunteer)
   }
 }
 

@@ -58,12 +58,14 @@ fn save_promise(edit state: State, edit tx: Tx, flood: Flood, new: NewPromise) {
   claim state.has_history_since(old state)
 
   check_neighbor(state, flood, new.neighbor)
-  for home in new.households {
+  for done, home in new.households {
     invariant state.has_history_since(old state)
+    invariant every earlier in new.households[..done] { has_promise(state, flood, earlier, new) }
 
     message = message_in(state, flood, home, new.bulletin)
     event = Event.promised(new.neighbor, message, new.minutes)
     record(edit state, edit tx, flood, home, event, new.note)
+    prove has_promise(state, flood, home, new)
   }
 }
 
