@@ -44,7 +44,7 @@ A report names its bulletin, but not the arrival that was read out. One that's m
 | List | When |
 |-|-|
 | `confirmed` | It has been told, and the warning hasn't got worse since |
-| `in_progress` | A volunteer is on their way there. That claim lasts 2 hours |
+| `in_progress` | A volunteer is on their way there. That claim lasts until their run is due |
 | `visit` | The water is an hour away or less (`water_close`) |
 | `in_progress` | A neighbor has promised to pass on an up-to-date bulletin, and their time isn't up |
 | `visit` | `promise_overdue`, `neighbor_failed`, `bad_number`, `nobody_home`, `no_phone`, or 3 misses in a row (`unanswered`) |
@@ -57,9 +57,21 @@ A home is *cut off* once its water is due in 30 minutes or less, or has come. Ev
 
 **The queue** has the unclaimed homes on the waiting and visit lists, if there's someone to ring, from 10 minutes after their last miss. For a home with no phone, that someone is a helper, and nobody is rung while a promise is running. It's in order of `call_by`, which is when the water arrives. A *helper* is a household that can take the word to another: one that an officer has listed, one with a promise open, or the last that kept a promise to it in this warning. While that other has no phone, has missed a call or has a lapsed promise, the helper's `call_by` is 30 minutes before the earlier of their two arrivals. Homes with 3 misses go last, and take turns. After a rise, each goes by its `call_by` again until its next miss.
 
+**A run** is a volunteer's trip to visit homes, and each has one open run in a warning. Setting out picks from the visit list, least time first and then lowest km, and claims those homes for a visit. It skips a home that's cut off, that another volunteer has a running claim on, or that was reported `nobody_home` under an hour ago and hasn't been told since.
+
+The run is due `minutes` after setting out or the last check-in, and is `overdue` from then, when its claims run out too. It's `at_risk` while a stop to do is cut off. Only reporting back ends it: not its last stop, a rise, a restart, or the volunteer's losing their role or closing their account. Its `stops` are cards, least time first, of those of its homes that the warning still affects.
+
+| `stop` | When |
+|-|-|
+| `to_do` | It's untold and the volunteer has its visit claim, even one that has run out |
+| `visited` | Their own attempt ended that claim |
+| `dropped` | Otherwise |
+
+A visit can still be claimed by hand, even to a home that's cut off. That makes it a stop, and counts as a check-in. If the volunteer has no run, it starts one of 120 minutes, with no `phone`.
+
 ## API
 
-Bodies are JSON, and callers send `Authorization: Bearer TOKEN`. A write that repeats an `Idempotency-Key` header is done once. An error is `{"error": CODE, "message": …}`. If a list has a `next`, pass it as `?after=` for more. The roles are `resident`, `volunteer`, `officer` and `admin`, and each may do all that the earlier ones may. Below, W is `/warnings/:id`, H is `W/households/:home`, and `?` marks an optional field.
+Bodies are JSON, and callers send `Authorization: Bearer TOKEN`. A write that repeats an `Idempotency-Key` header is done once. An error is `{"error": CODE, "message": …}`. If a list has a `next`, pass it as `?after=` for more. The roles are `resident`, `volunteer`, `officer` and `admin`, and each may do all that the earlier ones may. Below, W is `/warnings/:id`, H is `W/households/:home`, R is `W/runs/:run`, and `?` marks an optional field.
 
 | Who | Route | Body, or what it's for |
 |-|-|-|
@@ -70,20 +82,24 @@ Bodies are JSON, and callers send `Authorization: Bearer TOKEN`. A write that re
 | | `POST /rivers/:id/households` | `name`, `km`, `address`, `phones`, `notes?` |
 | | `GET /households` | Their own |
 | | `GET`, `PUT`, `DELETE /households/:id` | Their own, or any for an officer. Taking an untold home off an open warning's board gets `households_untold`, unless you add `?abandon_untold=true` |
-| Volunteer | `GET W/board`, `GET W/queue` | The four lists, and the order of calls |
+| Volunteer | `GET W/board`, `GET W/queue` | The four lists, with the counts `volunteers_out` and `volunteers_overdue`, and the order of calls |
 | | `POST W/next` | Claims the first in the queue and returns its card. 204 if there's none |
 | | `GET H`, `GET H/history` | The card has what to say, its `helpers`, and who it `can_tell` |
-| | `POST H/claim`, `DELETE H/claim` | `purpose`: `phone` or `visit`. An officer can release anyone's |
+| | `POST H/claim`, `DELETE H/claim` | `purpose`: `phone` or `visit`. An eleventh stop to do gets `run_full`. An officer can release anyone's |
 | | `POST H/attempts` | `outcome`, `note?`. `spoke` and `rang_in` confirm, and need `bulletin`. The misses are `no_answer`, `voicemail`, `bad_number` and `nobody_home`. All but `rang_in` need the claim, and end it. While a home has no phone, `spoke` under a `phone` claim gets `no_phone`, and the claim is kept. If the km has been corrected since you claimed, a conversation or a promise gets `km_corrected`: claim again, and pass on the new arrival |
 | | `POST W/promises` | `neighbor`, `households`, `bulletin`, `minutes?` (30, up to 120), `note?` |
 | | `POST H/promise/kept` | `neighbor`, `bulletin`, `note?`: the neighbor says that they did tell them |
 | | `POST H/promise/failed` | `neighbor`, `note?` |
+| | `POST W/runs` | `phone`, `minutes?` (60, from 10 to 120), `max_stops?` (3, up to 10), `from_km?`, `to_km?`. 201 with the run, 204 if there's nothing to pick, or `already_out` |
+| | `GET W/runs` | The open `runs`, earliest `due` first. Each has `id`, `volunteer`, `name`, `phone`, `due`, `overdue`, `at_risk` and `stops` |
+| | `POST R/check-in` | Their own, or any for an officer. Moves `due`, renews the claims on the stops to do, and returns the run. Each home's history has that as `renewed`. It doesn't lift `km_corrected` |
+| | `POST R/back` | Their own, or any for an officer. Ends the run, and releases the volunteer's visit claims |
 | Officer | `GET /members`, `PUT /members/:id/role` | `role`, up to their own, for someone below them |
 | | `POST /rivers` | `name`, `length_km` |
 | | `GET /rivers/:id/households`, `GET /rivers/:id/warnings` | Ended warnings show who was `left_untold` |
 | | `PUT /households/:id/helpers` | `helpers`: the ids of neighbors who can tell this one |
 | | `POST /rivers/:id/warnings`, `PUT W` | `level`, `arrivals` as `[{km, at}]`, `advice?`. `PUT W?tell_again=true` reopens every call |
-| | `POST W/end` | Needs `?abandon_untold=true` if anyone is untold, as does a `PUT W` whose stretch drops them |
+| | `POST W/end` | Gets `volunteers_out` while any run is open. Otherwise it needs `?abandon_untold=true` if anyone is untold, as does a `PUT W` whose stretch drops them |
 
 ## What's proved, and what's tested
 
@@ -99,7 +115,7 @@ Bodies are JSON, and callers send `Authorization: Bearer TOKEN`. A write that re
 **The lists**
 - A warning affects just the river's households from its first point to its last. Each one's arrival is worked out at a steady speed from the points on either side.
 - The board has every affected household exactly once, and no other. Each is in the list that the table above gives for its stored details, its stored call and the latest bulletin, and each list has the least time first. `everyone_told` is true just when all are confirmed.
-- Each line of the board and the queue, and each card, has that household's own name, km, address and phones. A card also has its notes, and the latest bulletin's level and advice.
+- Each line of the board and the queue, and each card, has that household's own name, km, address and phones, and says truly whether it's cut off. A card also has its notes, and the latest bulletin's level and advice.
 - A household is in progress only while a claim or a promise is running. Each lasts the time that's given above, and neither is given over two hours at a time. A new promise falls due at least 30 minutes before the water, or else within 10 minutes. No route passes a running claim straight to another volunteer.
 - Unless the officer adds `abandon_untold`, an ending is refused if anyone is untold, and so is a revision that drops someone untold. An ending records exactly who was left untold.
 - Without `abandon_untold`, the check on moving or deleting a household refuses just when that would take it off an open warning's board while it's untold. That `PUT` and `DELETE /households/:id` make the check is only tested.
@@ -108,6 +124,13 @@ Bodies are JSON, and callers send `Authorization: Bearer TOKEN`. A write that re
 - It has just the households that are described above. So an untold household with a phone is in it, unless it has a running claim or promise or was tried in the last ten minutes.
 - `call_by` is the household's own arrival, unless a neighbor needs it, and then it's 30 minutes before the earliest of its own and theirs. Those neighbors are just the ones in its card's `can_tell`.
 - A household with tries left, or with no miss since the last rise, is never behind one whose `call_by` is later. `POST W/next` claims the first in the queue, unless the volunteer is already ringing someone.
+
+**Runs**
+- Setting out never picks a home that's cut off. Of the homes that weren't just found empty, it picks those on the visit list and the volunteer's stretch that no other volunteer has, up to `max_stops`, and passes over none that has less time, or as little and a lower km. Finding which were found empty is only tested.
+- No route makes or renews a visit claim, except as a stop on its volunteer's open run, and until just when that run is then due. No route ends a run and leaves that volunteer a visit claim in the warning, or ends a warning while it has an open run.
+- The list of runs has every open run and no other, with its volunteer's name and phone, and each is overdue just when its `due` has come.
+- A run's stops are just those of its homes that the warning affects. They're `to_do` as the table above says, and it's at risk just when one of those is cut off.
+- A check-in moves `due` to `minutes` from now. The claims that it renews then last as long, and keep their volunteer and the km that they were made at.
 
 **Records and privacy**
 - No route changes an issued bulletin or an ended warning. Each change to a call adds to its history, which isn't edited, and is only deleted with the household.
@@ -118,17 +141,19 @@ Bodies are JSON, and callers send `Authorization: Bearer TOKEN`. A write that re
 - They take the store's word for its tables, and say nothing of a request that panics.
 - What's said of "no route", of the history and of counting rises is proved for every change to the store, and checked again at each write. The rest is about the functions that the handlers call. That a handler passes those the right caller, time and ids, and sends their answer, is only tested.
 - That a rise leaves nobody confirmed, and that the latest bulletin can always confirm, rest on `State.is_valid`. It's proved of a new store and after every change, but isn't checked of the rows that the server starts with.
+- That no claim outlasts its run's `due` also rests on the clock not being set back, since a check-in doesn't touch the claim on a stop that isn't to do.
 - Nothing can show that a volunteer's report is true. What they read out is worked out from the bulletin that they name and the stored km, and the only card that's checked against it is the one that came with their claim.
 
 ### Only checked at each write
-Only officers change rivers and warnings, only its resident or an officer changes a household, and only volunteers change calls. A resident has at most 20 households, and a river 5,000.
+Only officers change rivers and warnings, only its resident or an officer changes a household, only volunteers change calls, and only its volunteer or an officer changes a run. A resident has at most 20 households, and a river 5,000.
 
 ### Only tested
 - Which reason is shown for a visit, when misses and dead ends are cleared, which reports end a claim or a promise, and the order of homes that are out of tries.
 - That a home with no phone doesn't hold up the queue after a miss, a promise or a failed promise.
 - That a neighbor is confirmed before they promise, and that a promise for several homes is saved for all or none.
+- That only reporting back ends a run, which stops are `visited` or `dropped`, the order of runs and of stops, `already_out`, `run_full`, and the run that a claim by hand starts.
 - Who may call each route, and the rest of who may see what. Scenes are played twice with different secrets, and other residents and volunteers have to be sent the same replies. That doesn't cover timing.
 - That the join code is never logged, saved or sent back, and that a short one stops the service from starting.
 - Reading requests and writing JSON, races, and crashes.
 
-Generated floods are compared with a plain model (src/model.tests) after every step: each reply's status, the four lists, the queue and the cards. test/full_river.py runs the built server with 5,000 households and 20 volunteers.
+Generated floods are compared with a plain model (src/model.tests) after every step: each reply's status, the four lists, the queue, the cards and the runs. test/full_river.py runs the built server with 5,000 households and 20 volunteers, and slow/longest_run.sh does that with every home on one run.
