@@ -1,7 +1,7 @@
 # Notes
 
 ## Open questions
-None.
+- Should a resident be shown anything of the neighbors on their own card? The ticket for `GET /households/:id/warning` asks for the card as a volunteer gets it, but that has other households' names, phones, addresses and lists in `can_tell` and `helpers`, which rule 7 forbids. So a resident gets only their own households in those two. Showing more would need a change to rule 7.
 
 ## Rules that must always hold
 1. A neighbor's promise or a voicemail never counts as my household being told.
@@ -17,6 +17,8 @@ None.
 11. Once I've set out on a visit, I'm shown as out until I or an officer say that I'm back, and as overdue whenever my check-in is late.
 12. A run that's overdue or ended never keeps our home off the visit list.
 13. The service never picks a home that's cut off for me to drive to.
+14. Looking at my card never counts as my household being told.
+15. The level, the arrival and the list that I'm shown for my home are the ones that the volunteers are shown at that moment.
 
 ## Other rules
 - A river has one open warning at a time, and a new warning starts with nobody told.
@@ -46,6 +48,7 @@ None.
 - A helper who answers but won't go is reported as `no_answer`, with a note.
 - A helper with no phone isn't listed among a card's `helpers`, but has its own `can_tell` and moves up the queue like any other.
 - Volunteers see a household only while an open warning affects it, apart from a helper's name and phones. Recording a promise makes any household on the river a helper. Officers can read its history afterward.
+- A resident's own card has the id of the volunteer who has claimed the home, and of the neighbor who has promised to tell it, but no name or phone for either.
 - An empty `JOIN_CODE` counts as not set, like any other setting. The code is matched exactly, before the body is read. Setting or changing it doesn't affect those who have already joined. Wrong codes aren't limited.
 - In a warning that was open before the service could `tell_again`, promises that were already kept make no helpers, and earlier misses count as made before its first rise.
 - Even the last admin may leave. To get another, restart with an `ADMIN_NAME` that hasn't been used.
