@@ -82,6 +82,7 @@ Bodies are JSON, and callers send `Authorization: Bearer TOKEN`. A write that re
 | | `POST /rivers/:id/households` | `name`, `km`, `address`, `phones`, `notes?` |
 | | `GET /households` | Their own |
 | | `GET`, `PUT`, `DELETE /households/:id` | Their own, or any for an officer. Taking an untold home off an open warning's board gets `households_untold`, unless you add `?abandon_untold=true` |
+| | `GET /households/:id/warning` | Their own, or any for an officer. The home's card as in `GET H`, with `warning`, the id of the open warning that affects it. 204 if there's none. A resident's `helpers` and `can_tell` have only their own homes. Looking changes nothing, so they still ring in to be marked as told |
 | Volunteer | `GET W/board`, `GET W/queue` | The four lists, with the counts `volunteers_out` and `volunteers_overdue`, and the order of calls |
 | | `POST W/next` | Claims the first in the queue and returns its card. 204 if there's none |
 | | `GET H`, `GET H/history` | The card has what to say, its `helpers`, and who it `can_tell` |

@@ -96,6 +96,11 @@ pub fn household(state: State, member_id: Str, rank: Int, id: Str) -> Household 
   home
 }
 
+// Returns whether a household may be among the neighbors on a card that this member is sent.
+pub fn may_see_neighbor(state: State, member_id: Str, rank: Int, id: Str) -> Bool {
+  is_volunteer(rank) or state.households.read(id, home => may_manage(member_id, rank, home)) == true
+}
+
 // Officers can still look back once a household is no longer under a warning.
 pub fn check_history(state: State, by: Volunteer, warning: Str, home: Str, now: Moment) {
   if is_officer(by.caller.role) {

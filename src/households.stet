@@ -1,13 +1,15 @@
-// Signing a household up for calls, and keeping its details right.
+// Signing a household up for calls, keeping its details right, and showing it its own card.
 import error
 import format { Flat }
 import json { Json }
 import server/http { Created, Reply, Request, Response, SignedIn }
 import server/verbs { Verbs }
 import ./access { Officer }
+import ./board { Flood }
 import ./household { Details, Helpers, Household }
 import ./paging { Cursor }
 import ./state { database, State }
+import ./views { Card }
 import ./warnings { Override }
 
 pub fn add_routes(edit router: http.Router<Text>) {
@@ -15,6 +17,7 @@ pub fn add_routes(edit router: http.Router<Text>) {
   router.read("GET /rivers/:id/households", list_on_river)
   router.read("GET /households", list_own)
   router.read("GET /households/:id", show)
+  router.read("GET /households/:id/warning", show_card)
   router.write("PUT /households/:id", update)
   router.write("DELETE /households/:id", remove)
   router.write("PUT /households/:id/helpers", set_helpers)
@@ -110,6 +113,26 @@ pub fn keeps_details_private(
 
   after = answer(state, member_id, rank, asked)
   proof_only(identical(before, after))
+}
+
+data OwnCard is Json { card: Flat<Card>, warning: Text }
+
+fn show_card(caller: SignedIn<Text>, request: Request, id: Str) -> Response {
+  now = Clock.now()
+  found = database.read(request, state => card_for(state, caller.id, caller.role, id, now))
+  http.json_of(200, found else return http.empty(204))
+}
+
+// Returns the household's card, or none if no open warning affects it. A card has its neighbors'
+// details too, so it keeps only those that the member may see.
+fn card_for(state: State, member_id: Str, rank: Int, id: Str, now: Moment) -> OwnCard? {
+  home = access.household(state, member_id, rank, id)
+  (warning_id, warning) = try state.warnings.find(it => it.open_on, home.river)
+  flood = Flood { id: warning_id, warning, now }
+  var card = views.card(state, flood, try flood.entry(state, id))
+  card.can_tell.retain(other => access.may_see_neighbor(state, member_id, rank, other.id))
+  card.helpers.retain(other => access.may_see_neighbor(state, member_id, rank, other.id))
+  OwnCard { card: Flat(card), warning: warning_id }
 }
 
 fn update(

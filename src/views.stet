@@ -129,7 +129,7 @@ pub fn board_view(flood: Flood, lists: Board, runs: [Run]) -> BoardView {
 }
 
 // A helper's `status` is none if the warning doesn't affect them.
-data HelperView is Json { id: Text, name: Text, phones: List<Text>, status: Status? }
+pub data HelperView is Json { id: Text, name: Text, phones: List<Text>, status: Status? }
 
 // All that a volunteer needs to make a call. `can_tell` has the neighbors to ask this household
 // about, and `helpers` those to try if it can't be reached.
