@@ -1997,6 +1997,44 @@ test "another resident can't tell my household's details, or how its call went" 
   })
 }
 
+test "my own card gives away nothing of a neighbor who can tell me, or whom I can tell"
+    with scenarios {
+  set_time_limit(5m)
+  secret = each("details", "call")
+  two_worlds.run(with_server, worlds => {
+    scene = Scene()
+    (ann, bo) = (scene.add_resident("Ann", 20), scene.add_resident("Bo", 21))
+    expect set_helpers(scene.olive, bo.home, [ann.home]) == 200
+    expect set_helpers(scene.olive, ann.home, [bo.home]) == 200
+    expect scene.ring(ann.home, "bad_number") == "visit"
+    run = scene.set_out(scene.vic).text_at("id")
+    expect scene.take_on(scene.vic, ann.home).status() == 200
+    card = scene.vic.get(scene.path(bo.home))
+    expect names_in(card, "can_tell") == "Ann" and names_in(card, "helpers") == "Ann"
+
+    // Either secret decides whether Ann is in one of those lists at all.
+    if secret == "details" {
+      _ = worlds.secretly_either(
+        owner: ann.client,
+        outsiders: [bo.client],
+        () => ann.client.put("/households/{ann.home}", details("Alroy", 22)),
+        () => ann.client.put("/households/{ann.home}", details("Boorara", 23, has_phone: false)),
+      )
+    } else {
+      _ = worlds.secretly_either(
+        owner: scene.olive,
+        outsiders: [bo.client],
+        () => scene.report(scene.vic, ann.home, "spoke"),
+        () => scene.report(scene.vic, ann.home, "voicemail"),
+      )
+    }
+
+    expect bo.look().status() == 200
+    scene.pry(bo.client, ann.home, bo.home, run)
+    expect bo.client.post("{scene.warning}/end", "").status() == 403
+  })
+}
+
 test "a volunteer learns nothing of a home that no open warning affects, but a helper's name and phones"
     with scenarios {
   set_time_limit(5m)
@@ -2261,6 +2299,7 @@ type Actions = List<Action> where it.size <= 20
 // `run_ids` has each person's last run, even if it has ended.
 type Trial {
   scene: Scene,
+  resident: TestClient,
   model: Model,
   ids: List<Text>,
   run_ids: List<Text> = ["none", "none", "none"],
@@ -2269,12 +2308,14 @@ type Trial {
 
 fn Trial.new() -> Trial {
   homes = List.filled_by(5, i => model.Home { km: 11 * i, has_phone: i != 1 })
-  scene = Scene()
   var trial = Trial {
-    ids: List.filled_by(5, i => scene.add_home("{i}", homes[i].km, homes[i].has_phone)),
-    scene,
+    scene: Scene(),
+    resident: sign_up("ann"),
     model: Model { homes, editions: [Edition { level: 0, start: 120, from_km: 0, to_km: 100 }] },
+    ids: [],
   }
+
+  trial.ids = List.filled_by(5, i => trial.add_home(Plot(i)))
 
   // The scene's own bulletin has another speed. It's never named, since a report is at most two
   // old.
@@ -2283,6 +2324,15 @@ fn Trial.new() -> Trial {
   }
 
   trial
+}
+
+// One resident signs up the first three homes, and an officer the others.
+fn is_residents(i: Int) -> Bool { i <= 2 }
+
+fn Trial.add_home(self, i: Plot) -> Text {
+  (home, by) = (@model.homes[i], if is_residents(i) { @resident } else { @scene.olive })
+  by.post("/rivers/{@scene.river}/households", details("{i}", home.km, home.has_phone))
+    .text_at("id")
 }
 
 fn Trial.moment(self, minute: Int) -> Moment {
@@ -2355,10 +2405,7 @@ fn Trial.act(edit self, action: Action) {
     }
     :sign_up_again(i, may_abandon) => {
       reply = scene.olive.delete("/households/{ids[i]}?abandon_untold={may_abandon}")
-      if reply.status() == 204 {
-        @ids[i] = scene.add_home("{i}", @model.homes[i].km, @model.homes[i].has_phone)
-      }
-
+      if reply.status() == 204 { @ids[i] = @add_home(i) }
       expected = @model.sign_up_again(i, may_abandon)
       @agree("delete", reply, expected)
     }
@@ -2516,6 +2563,31 @@ fn Trial.compare_cards(self) {
   }
 }
 
+// The resident looks at each of their homes. The model isn't told, since that changes nothing.
+fn Trial.compare_own_cards(edit self) {
+  for i in [0, 1, 2, 3, 4].filter(is_residents) {
+    reply = look_up(@resident, @ids[i])
+    expected = if @model.is_affected(i) { 200 } else { 204 }
+    @agree("look", reply, expected)
+    if expected == 204 { continue }
+    home = json.decode<ShownHome>(reply.body)
+    expect "{home.status else ""} {home.visit_reason else ""}".trim() == @model.standing(i)
+    expect home.arrival == @moment(@model.arrival(i))
+    expect reply.text_at("level") == level_names[@model.latest().level]
+
+    card = json.decode<ShownCard>(reply.body)
+    for (shown, all) in [
+      (card.can_tell, @model.can_tell(i)),
+      (card.helpers, @model.helpers_to_ring(i)),
+    ] {
+      expect numbers(shown).sorted() == all.filter(is_residents)
+      for other in all {
+        @seen.add(if is_residents(other) { "own neighbor" } else { "hidden neighbor" })
+      }
+    }
+  }
+}
+
 fn Trial.compare_runs(edit self) {
   shown = json.decode<List<ShownRun>>(@scene.runs().json_at("runs"))
   expect shown.size == @model.trips.size and shown.map(run => run.due).is_sorted()
@@ -2548,6 +2620,7 @@ fn Trial.take_step(edit self, action: Action) {
   expect Clock.now() < @moment(@model.now) + 55s
   @model.step += 1
   @act(action)
+  @compare_own_cards()
   @compare_board()
   @compare_queue()
   @compare_cards()
@@ -2631,7 +2704,8 @@ test "a long flood agrees with the model, and reaches every list, reason and ref
       + "promise 201, promise 409, kept 200, kept 409, failed 200, failed 409, "
       + "move 200, move 409, delete 204, delete 409, another try, "
       + "set out 201, set out 204, set out 409, check in 200, check in 403, check in 404, "
-      + "back 204, back 403, back 404, to_do, visited, dropped, overdue, at risk"
+      + "back 204, back 403, back 404, to_do, visited, dropped, overdue, at risk, "
+      + "look 200, look 204, own neighbor, hidden neighbor"
     for kind in wanted.split_text(", ") { expect trial.seen.has(kind) }
   })
 }
