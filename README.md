@@ -133,6 +133,11 @@ Bodies are JSON, and callers send `Authorization: Bearer TOKEN`. A write that re
 - A run's stops are just those of its homes that the warning affects. They're `to_do` as the table above says, and it's at risk just when one of those is cut off.
 - A check-in moves `due` to `minutes` from now. The claims that it renews then last as long, and keep their volunteer and the km that they were made at.
 
+**A resident's own card**
+- It's refused just when the household doesn't exist, or the caller is neither its resident nor an officer. Otherwise there's a card just when an open warning affects the household.
+- It's the card that volunteers get for that warning at that moment, so it has the same level, arrival and list. Only a resident's `helpers` and `can_tell` differ, and those have no household but their own. That they have all of their own that belong there is only tested.
+- Looking saves nothing, so it never tells a household. The compiler checks that of every `GET` route.
+
 **Records and privacy**
 - No route changes an issued bulletin or an ended warning. Each change to a call adds to its history, which isn't edited, and is only deleted with the household.
 - For a resident or a volunteer, neither the reply to `GET /households/:id` nor its refusal depends on the details of someone else's household. `GET /households` lists only their own.
@@ -157,4 +162,4 @@ Only officers change rivers and warnings, only its resident or an officer change
 - That the join code is never logged, saved or sent back, and that a short one stops the service from starting.
 - Reading requests and writing JSON, races, and crashes.
 
-Generated floods are compared with a plain model (src/model.tests) after every step: each reply's status, the four lists, the queue, the cards and the runs. test/full_river.py runs the built server with 5,000 households and 20 volunteers, and slow/longest_run.sh does that with every home on one run.
+Generated floods are compared with a plain model (src/model.tests) after every step: each reply's status, the four lists, the queue, the cards, a resident's own cards and the runs. test/full_river.py runs the built server with 5,000 households and 20 volunteers, and slow/longest_run.sh does that with every home on one run.

@@ -126,6 +126,36 @@ fn show_card(caller: SignedIn<Text>, request: Request, id: Str) -> Response {
 // Returns the household's card, or none if no open warning affects it. A card has its neighbors'
 // details too, so it keeps only those that the member may see.
 fn card_for(state: State, member_id: Str, rank: Int, id: Str, now: Moment) -> OwnCard? {
+  claim succeeds
+    == (state.households.row(id) is some(stored) and (rank >= 2 or stored.resident == member_id))
+
+  // There's a card just when an open warning affects the household. It's the volunteers' card for
+  // that warning and that moment, apart from the neighbors.
+  claim if succeeds and result is none {
+    every other: Text {
+      if state.warnings.row(other) is some(warning) and warning.ending is none {
+        not board.is_affected(state, warning, id)
+      }
+    }
+  }
+
+  claim if succeeds and result is some(own) {
+    state.warnings.row(own.warning) is some(warning)
+      and warning.ending is none
+      and Flood { id: own.warning, warning, now }.entry(state, id) is some(entry)
+      and is_cut_from(
+        own.card.value,
+        views.card(state, Flood { id: own.warning, warning, now }, entry),
+        rank,
+      )
+  }
+
+  // A resident is never shown someone else's household as a neighbor.
+  claim if succeeds and result is some(own) and rank < 1 {
+    own.card.value.can_tell.all(other => state.households.row(other.id)?.resident == member_id)
+      and own.card.value.helpers.all(other => state.households.row(other.id)?.resident == member_id)
+  }
+
   home = access.household(state, member_id, rank, id)
   (warning_id, warning) = try state.warnings.find(it => it.open_on, home.river)
   flood = Flood { id: warning_id, warning, now }
@@ -133,6 +163,12 @@ fn card_for(state: State, member_id: Str, rank: Int, id: Str, now: Moment) -> Ow
   card.can_tell.retain(other => access.may_see_neighbor(state, member_id, rank, other.id))
   card.helpers.retain(other => access.may_see_neighbor(state, member_id, rank, other.id))
   OwnCard { card: Flat(card), warning: warning_id }
+}
+
+// Returns whether `card` is `whole`, or for a resident, differs from it only in its neighbors.
+spec fn is_cut_from(card: Card, whole: Card, rank: Int) -> Bool {
+  identical(card, Card { ..whole, can_tell: card.can_tell, helpers: card.helpers })
+    and (rank < 1 or identical(card, whole))
 }
 
 fn update(
