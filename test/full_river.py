@@ -61,7 +61,8 @@ def details(i):
 
 
 def add_home(i, status=201):
-    return call(admin, "POST", f"/rivers/{river}/households", details(i), status).get("id")
+    owner = resident if i == HOMES - 2 else admin  # That one is Ned's.
+    return call(owner, "POST", f"/rivers/{river}/households", details(i), status).get("id")
 
 
 def add_volunteer(i):
@@ -132,6 +133,7 @@ try:
     admin = call(None, "POST", "/login", {"name": "admin", "password": "a long password"})["token"]
     river = call(admin, "POST", "/rivers", {"name": "Darling", "length_km": 10000}, 201)["id"]
     volunteers = [add_volunteer(i) for i in range(VOLUNTEERS)]
+    resident = call(None, "POST", "/join", {"name": "ned", "password": "a long password"}, join_code=JOIN_CODE)["token"]
     homes = timed("sign-ups", lambda: in_parallel(add_home, range(HOMES)))
     add_home(0, status=409)
 
@@ -174,6 +176,10 @@ try:
     assert confirmed() == []
     card = timed("card", lambda: call(admin, "GET", f"{warning}/households/{ned}"))
     assert len(card["can_tell"]) == HOMES // 2
+    whole = timed("officer's look", lambda: call(admin, "GET", f"/households/{ned}/warning"))
+    assert whole == {**card, "warning": warning.split("/")[-1]}
+    own = timed("resident's look", lambda: call(resident, "GET", f"/households/{ned}/warning"))
+    assert len(card["helpers"]) == 10 and own == {**whole, "can_tell": [], "helpers": []}
     timed("next", lambda: call(admin, "POST", f"{warning}/next"))
 
     # Ten stops to do is the only limit, so a run can take in any number of homes in turn.
