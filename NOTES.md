@@ -48,7 +48,7 @@
 - A helper who answers but won't go is reported as `no_answer`, with a note.
 - A helper with no phone isn't listed among a card's `helpers`, but has its own `can_tell` and moves up the queue like any other.
 - Volunteers see a household only while an open warning affects it, apart from a helper's name and phones. Recording a promise makes any household on the river a helper. Officers can read its history afterward.
-- A resident's own card has the id of the volunteer who has claimed the home, and of the neighbor who has promised to tell it, but no name or phone for either.
+- A resident's own card has the bare ids of the volunteer who has claimed the home and of the neighbor who has promised to tell it, even if that's someone else's household.
 - An empty `JOIN_CODE` counts as not set, like any other setting. The code is matched exactly, before the body is read. Setting or changing it doesn't affect those who have already joined. Wrong codes aren't limited.
 - In a warning that was open before the service could `tell_again`, promises that were already kept make no helpers, and earlier misses count as made before its first rise.
 - Even the last admin may leave. To get another, restart with an `ADMIN_NAME` that hasn't been used.
