@@ -107,18 +107,19 @@ Bodies are JSON, and callers send `Authorization: Bearer TOKEN`. A write that re
 ### Proved
 **Being told**
 - No route changes what a household has been told without adding a conversation, or a neighbor's report back, to that household's history. A promise or a missed call, such as a voicemail, never changes it.
-- A conversation counts for just what the named bulletin says at the household's stored km. It's refused, and so is a promise, if the volunteer claimed the household at another km. A report of an older bulletin never replaces a newer one.
+- A conversation counts for just what the named bulletin says at the household's stored km. It's refused, and so is a promise, while the volunteer has a claim that was made at another km. Once that claim has ended or been taken over, the km isn't checked. A report of an older bulletin never replaces a newer one.
 - A report back needs that neighbor's promise. It counts for no newer a bulletin, no higher a level and no sooner an arrival than they were given.
 - A household is confirmed just when there's been no rise since the bulletin that it was told, it was told of the present level or a higher one, and the water isn't due over an hour sooner. Every rise is counted, including a `tell_again`, and leaves no household confirmed.
-- Whoever claimed a household at its present km can confirm it, by reporting that they read out the latest bulletin. If it has no phone, that takes a visit claim or `rang_in`.
+- Whoever has a household's claim, made at its present km, can confirm it by reporting that they read out the latest bulletin. If it has no phone, that takes a visit claim or `rang_in`.
 - No route records `spoke` for a home with no phone, unless it was claimed for a visit.
 
 **The lists**
 - A warning affects just the river's households from its first point to its last. Each one's arrival is worked out at a steady speed from the points on either side.
 - The board has every affected household exactly once, and no other. Each is in the list that the table above gives for its stored details, its stored call and the latest bulletin, and each list has the least time first. `everyone_told` is true just when all are confirmed.
-- Each line of the board and the queue, and each card, has that household's own name, km, address and phones, and says truly whether it's cut off. A card also has its notes, and the latest bulletin's level and advice.
-- A household is in progress only while a claim or a promise is running. Each lasts the time that's given above, and neither is given over two hours at a time. A new promise falls due at least 30 minutes before the water, or else within 10 minutes. No route passes a running claim straight to another volunteer.
-- Unless the officer adds `abandon_untold`, an ending is refused if anyone is untold, and so is a revision that drops someone untold. An ending records exactly who was left untold.
+- Each line of the board and the queue, and each card, has that household's own name, km, address and phones, and says truly whether it's cut off. A card also has its notes, and the latest bulletin's level and advice. The fields `claimed`, `promise`, `last_told`, `last_miss` and `helpers` are only tested.
+- A household is in progress only while a claim or a promise is running. Neither is given over two hours at a time, and a phone claim is given 10 minutes. No route passes a running claim straight to another volunteer.
+- A new promise falls due as described above, which is at least 30 minutes before the water, or else within 10 minutes.
+- Unless the officer adds `abandon_untold`, an ending is refused if anyone is untold, and so is a revision that drops someone untold. An ending's `left_untold` is worked out as exactly those who are untold.
 - Without `abandon_untold`, the check on moving or deleting a household refuses just when that would take it off an open warning's board while it's untold. That `PUT` and `DELETE /households/:id` make the check is only tested.
 
 **The queue**
@@ -127,16 +128,24 @@ Bodies are JSON, and callers send `Authorization: Bearer TOKEN`. A write that re
 - A household with tries left, or with no miss since the last rise, is never behind one whose `call_by` is later. `POST W/next` claims the first in the queue, unless the volunteer is already ringing someone.
 
 **Runs**
-- Setting out never picks a home that's cut off. Of the homes that weren't just found empty, it picks those on the visit list and the volunteer's stretch that no other volunteer has, up to `max_stops`, and passes over none that has less time, or as little and a lower km. Finding which were found empty is only tested.
-- No route makes or renews a visit claim, except as a stop on its volunteer's open run, and until just when that run is then due. No route ends a run and leaves that volunteer a visit claim in the warning, or ends a warning while it has an open run.
-- The list of runs has every open run and no other, with its volunteer's name and phone, and each is overdue just when its `due` has come.
-- A run's stops are just those of its homes that the warning affects. They're `to_do` as the table above says, and it's at risk just when one of those is cut off.
+- Setting out never puts a home that's cut off on a run.
+- Leaving aside homes that were just found empty, it picks from the visit list, on the volunteer's stretch, up to `max_stops` that no other volunteer has. It takes those with the least time, and then the lowest km.
+- No route makes or renews a visit claim unless the home is on that volunteer's open run, and the claim is set to end when the run is due.
+- No route ends a run and leaves that volunteer a visit claim in the warning, or ends a warning while it has an open run.
+- The list of runs has every open run and no other, and each is overdue just when its `due` has come.
+- A run's stops are just those of its homes that the warning affects, and are `to_do` as the table above says. It's at risk just when it shows a stop to do that's cut off.
 - A check-in moves `due` to `minutes` from now. The claims that it renews then last as long, and keep their volunteer and the km that they were made at.
+
+These parts of a run are only tested:
+- Finding which homes were just found empty.
+- That a new run is saved with every home that was picked, the volunteer's name, and the `phone` and `minutes` that they sent.
+- That the run that's sent back shows all of its stops, so that `at_risk` misses none.
+- That a visit claim is never left running once its run is overdue.
 
 **A resident's own card**
 - It's refused just when the household doesn't exist, or the caller is neither its resident nor an officer. Otherwise there's a card just when an open warning affects the household.
 - It's the card that volunteers get for that warning at that moment, so it has the same level, arrival and list. Only a resident's `helpers` and `can_tell` differ, and those have no household but their own. That they have all of their own that belong there is only tested.
-- Looking saves nothing, so it never tells a household. The compiler checks that of every `GET` route.
+- Looking saves nothing, so it never tells a household. The compiler checks that.
 
 **Records and privacy**
 - No route changes an issued bulletin or an ended warning. Each change to a call adds to its history, which isn't edited, and is only deleted with the household.
@@ -145,9 +154,9 @@ Bodies are JSON, and callers send `Authorization: Bearer TOKEN`. A write that re
 
 ### Where the proofs stop
 - They take the store's word for its tables, and say nothing of a request that panics.
-- What's said of "no route", of the history and of counting rises is proved for every change to the store, and checked again at each write. The rest is about the functions that the handlers call. That a handler passes those the right caller, time and ids, and sends their answer, is only tested.
-- That a rise leaves nobody confirmed, and that the latest bulletin can always confirm, rest on `State.is_valid`. It's proved of a new store and after every change, but isn't checked of the rows that the server starts with.
-- That no claim outlasts its run's `due` also rests on the clock not being set back, since a check-in doesn't touch the claim on a stop that isn't to do.
+- What's said of "no route", of the history and of counting rises is proved for every change to the store, and checked again at each write. The rest is about the functions that the handlers call. It's only tested that a handler passes those the right caller, time, ids and flags, such as `tell_again`, and that it saves and sends their answer.
+- Two rules suppose that nothing stored is ahead of its warning's latest bulletin (`State.is_valid`): that a rise leaves nobody confirmed, and that the latest bulletin can always confirm. That's proved of a new store and after every change, but isn't checked of the rows that the server starts with.
+- If the clock is set back, a claim can outlast its run's `due`, since a check-in doesn't touch the claim on a stop that isn't to do.
 - Nothing can show that a volunteer's report is true. What they read out is worked out from the bulletin that they name and the stored km, and the only card that's checked against it is the one that came with their claim.
 
 ### Only checked at each write
