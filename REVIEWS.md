@@ -41,3 +41,48 @@ Each was seen, and those that could hurt most come first. Most are as a ticket o
 
 15. A volunteer who has a household's id can get its name and phones by recording a promise from it, even if it's 490 km off the warning's stretch.
 16. An officer who signs up their own home doesn't own it. It isn't in their `GET /households`, and once they're no longer an officer its card gets 404.
+
+## 2027-01-09, of 2fb7f14
+**No bug found.** The code is the same as in the last review, so this one looked elsewhere. The gaps above still stand, and the numbers go on from them.
+
+### What was tried
+On the built server:
+- Idempotency keys: with another flag, from another member, 30 at once, and after a rise, a deletion or a demotion.
+- Ids from another river, ids of 30,000 characters, forged and swapped cursors, paging through 424 members, years 0 and 9999, odd JSON, and 13 ways to write `tell_again`.
+- Races for a river's name, for its one open warning, and for a resident's twentieth home. No limit was passed.
+- A hundred volunteers at once for a minute, on a full river with 50,000 lines of history. All 3,193 requests succeeded, and the slowest took 4.4 s.
+- A kill just after a resident left, whose homes had 40,000 lines of history. The homes were gone after the restart.
+
+In scenes that aren't committed:
+- A full disk and failing syncs, each followed by a power failure. Writes were refused, none of them was saved, and the service recovered by itself.
+- A clock that jumps, and a warning that stays open for months.
+
+### For the owner to decide
+Each was seen, and those that could hurt most come first. None breaks a rule as README.md or NOTES.md words it.
+
+**The board can say that everyone is told when they aren't**
+
+17. A typo can confirm an untold home. Ann, at km 10, is reopened because her water is now 90 minutes away, and not 4 hours. Her km is then mistyped as 100, and she's `confirmed` with no call, and can be deleted with no flag. A bulletin with next year's date confirms her too. Should a reopened home stay so until someone speaks to it?
+18. One officer raises the warning to major. Another, who hasn't seen that, sends new advice with the old level, and gets 200. Ann is then told "moderate", and `everyone_told` is true. Should `PUT W` name the bulletin that it revises?
+19. "Darling River" can be added again with two spaces, or with a no-break space. A home on the twin is on no board when the first is warned, and its own card gets 204. A river can't be renamed, removed or made longer.
+20. Vic is ringing the helper of Al, who has no phone. A phone is added to Al's details during the call, and Vic's `spoke` then confirms Al. This is like 4.
+
+**Someone in danger may not stand out**
+
+21. Al's water came an hour ago, so no driver is sent. But his helper Ned moves to the top of the queue to be asked, and Ned's promise gets 201. Al's line does say `cut_off`. Should a neighbor be asked to go where a volunteer isn't sent?
+22. Vic has a visit claim on Al, who is cut off. He rings ahead and reports `no_answer`. The stop is then `visited`, and the run is no longer `at_risk`, though he may still be driving there.
+
+**A home may wait longer than it should**
+
+23. Ann has three misses, and a major warning's water then comes 10 hours sooner. With under 90 minutes left, she's queued behind Bob, who has over 11 hours. Only a rise or `tell_again` gives her back her turn. Should sooner water do so too?
+24. A bulletin with last year's date gets 200. Every home is then cut off, so a driver who sets out gets 204.
+25. The machine's clock is 10 hours fast, and is then corrected. Four hours later, a home that had a voicemail is still out of the queue, a 10-minute claim is still running, and a 2-hour run isn't overdue.
+26. Ned promises to tell Ann within 2 hours, and his household is then deleted. She stays `in_progress`, and her card has no helper to ring.
+
+**Smaller things**
+
+27. A `PUT W` that raises the level and leaves out `advice` erases "Leave now" from every card.
+28. Two homes with no phone have the same helper. `next` gives one to Vic and one to Wes, so both ring that helper at once. Two people who share a login are given the same home.
+29. `GET /healthz` gets 200 while the disk is full and every report gets 507.
+30. A `JOIN_CODE` that ends in a space or a newline is accepted at startup, and then nobody can join.
+31. A session ends 30 days after its login, even during a run, whose check-in then gets 401 until the driver logs in again. No route changes or resets a password.
