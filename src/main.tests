@@ -231,8 +231,9 @@ test "a resident's households leave with them, but those that an officer signed 
 // ## Warnings
 
 // The water is at km 0 in two hours, and then moves at 10 km an hour.
-fn forecast(level: Str, start: Moment, to_km: Int = 100) -> Text {
-  arrivals = [0, to_km].map(km => "\{\"km\":{km},\"at\":\"{start + 2h + 6m * km}\"}").join(",")
+fn forecast(level: Str, start: Moment, to_km: Int = 100, from_km: Int = 0) -> Text {
+  arrivals =
+    [from_km, to_km].map(km => "\{\"km\":{km},\"at\":\"{start + 2h + 6m * km}\"}").join(",")
   "\{\"level\":\"{level}\",\"arrivals\":[{arrivals}]}"
 }
 
@@ -1058,6 +1059,61 @@ test "a household can be dropped freely if it's told, unaffected or closing its 
 
     expect scene.olive.post("{scene.warning}/end?abandon_untold=true", "").status() == 200
     expect scene.olive.delete("/households/{eve}").status() == 204
+  })
+}
+
+fn refusal_in(reply: Reply) -> Text { "{reply.status()} {reply.text_at("error")}" }
+
+test "a mistyped km can't drop a confirmed household by accident" with scenarios {
+  with_server(() => {
+    scene = Scene("moderate", lead: 3h)
+    ann = scene.add_resident("Ann", 10)
+    (bob, cy, di) = (scene.add_home("Bob", 30), scene.add_home("Cy", 50), scene.add_home("Di", 60))
+    for home in [ann.home, bob, cy] { expect scene.ring(home, "spoke") == "confirmed" }
+
+    path = "/households/{ann.home}"
+    for sender in [ann.client, scene.olive] {
+      refusal = sender.put(path, details("Ann", 110))
+      expect refusal_in(refusal) == "409 households_dropped"
+      expect refusal.text_at("message").contains(" 1 ")
+    }
+
+    expect sign_up("bo").put(path, details("Ann", 110)).status() == 404
+    expect ann.look().text_at("status") == "confirmed" and ann.look().json_at("km") == "10.0"
+
+    expect ann.client.put(path, details("Ann", 20)).status() == 200
+    expect ann.client.put("{path}?drop_told=true", details("Ann", 110)).status() == 200
+    expect scene.lists() == "confirmed: Bob Cy; waiting: Di"
+    expect ann.client.put(path, details("Ann", 120)).status() == 200
+
+    moved = scene.olive.put("/households/{bob}?abandon_untold=true", details("Bob", 110))
+    expect moved.status() == 200 and scene.olive.delete("/households/{cy}").status() == 204
+    expect refusal_in(scene.olive.put("/households/{di}?drop_told=true", details("Di", 110)))
+      == "409 households_untold"
+    expect scene.lists() == "waiting: Di"
+  })
+}
+
+test "a mistyped stretch can't drop a confirmed household by accident" with scenarios {
+  with_server(() => {
+    scene = Scene("moderate", lead: 3h)
+    expect scene.ring(scene.add_home("Ann", 10), "spoke") == "confirmed"
+    major = forecast("major", scene.start, from_km: 20)
+    for body in [major, forecast("moderate", scene.start, from_km: 20)] {
+      expect refusal_in(scene.olive.put(scene.warning, body)) == "409 households_dropped"
+    }
+
+    expect scene.olive.get(scene.warning).int_at("bulletin") == 1
+
+    (bob, on_purpose) = (scene.add_home("Bob", 15), "{scene.warning}?drop_told=true")
+    for path in [scene.warning, on_purpose] {
+      expect refusal_in(scene.olive.put(path, major)) == "409 households_untold"
+    }
+
+    for home in [bob, scene.add_home("Cy", 20)] { expect scene.ring(home, "spoke") == "confirmed" }
+    expect scene.olive.put(scene.warning, major).text_at("message").contains(" 2 ")
+    expect scene.olive.put(on_purpose, major).int_at("bulletin") == 2
+    expect scene.lists() == "waiting: Cy"
   })
 }
 
