@@ -6,7 +6,7 @@ import server/access_test { Customer }
 import server/request_search
 import server/scenarios { Reply, TestClient, anonymous, as_user, checkpoint, kill, start, wait }
 import server/two_worlds
-import ./model { Edition, Model, Outcome }
+import ./model { Edition, Flags, Model, Outcome }
 
 fn with_server(scenario: fn()) {
   scenarios.run(main, settings: ["ADMIN_NAME=admin", "ADMIN_PASSWORD=admin password"], scenario)
@@ -1149,6 +1149,43 @@ test "however a home is untold, no edit or deletion takes it off the board unask
 
         _ = sender.delete("/households/{id}{query}")
         expect scene.lists() == lists
+      }
+    }
+  })
+}
+
+type Standing = untold | told | told_by_neighbor | told_before_a_fall | told_before_a_rise
+
+// This goes by the board alone, too.
+test "told or not, no edit or revision takes a home off the board unasked" with scenarios {
+  (standing, km) = (each(Standing.all), each(0, 50, 100))
+  with_server(() => {
+    scene = Scene("moderate")
+    (ann, ned) = (scene.add_resident("Ann", km), scene.add_home("Ned", 500))
+    if standing is :told_by_neighbor {
+      expect scene.promise(ned, [ann.home]).status() == 201
+      expect scene.kept(ned, ann.home).status() == 200
+    } else if standing is not :untold {
+      expect scene.ring(ann.home, "spoke") == "confirmed"
+    }
+
+    if standing is :told_before_a_fall { expect scene.revise("minor").status() == 200 }
+    if standing is :told_before_a_rise { expect scene.revise("major").status() == 200 }
+
+    for query in ["", "?drop_told=false&abandon_untold=false", "?drop_told=", "?tell_again=true"] {
+      for sender in [ann.client, scene.olive] {
+        for typed in [101, 600, km] {
+          _ = sender.put("/households/{ann.home}{query}", details("Ann", typed))
+          expect scene.lists().ends_with(": Ann")
+        }
+      }
+
+      for (from_km, to_km) in [(1, 100), (0, 99), (51, 100), (0, 49), (200, 300), (0, 100)] {
+        _ = scene.olive.put(
+          "{scene.warning}{query}",
+          forecast("major", scene.start, to_km, from_km),
+        )
+        expect scene.lists().ends_with(": Ann")
       }
     }
   })
@@ -2331,8 +2368,8 @@ type Action =
   | change_level(Height, tell_again: Bool)
   | bring_forward(Pause, Pause)
   | put_back(Pause, Pause)
-  | change_stretch(cut_above: Height, cut_below: Height, may_abandon: Bool)
-  | move(Plot, reach: Plot, may_abandon: Bool)
+  | change_stretch(cut_above: Height, cut_below: Height, Flags)
+  | move(Plot, reach: Plot, Flags)
   | toggle_phone(Plot)
   | toggle_helper(Plot, helper: Plot)
   | sign_up_again(Plot, may_abandon: Bool)
@@ -2376,7 +2413,10 @@ fn Trial.new() -> Trial {
   // The scene's own bulletin has another speed. It's never named, since a report is at most two
   // old.
   for _ in 0..3 {
-    trial.revise(Edition { level: 0, start: 180, from_km: 0, to_km: 39 }, true)
+    trial.revise(
+      Edition { level: 0, start: 180, from_km: 0, to_km: 39 },
+      Flags { abandon_untold: true },
+    )
   }
 
   trial
@@ -2408,17 +2448,22 @@ fn Trial.client(self, person: Person) -> TestClient {
 fn Trial.agree(edit self, what: Str, reply: Reply, expected: Int) {
   expect (what, reply.status()) == (what, expected)
   @seen.add("{what} {expected}")
+  if expected == 409 { @seen.add("{what} {reply.text_at("error")}") }
 }
 
-fn Trial.revise(edit self, edition: Edition, may_abandon: Bool = false) {
+fn query_of(flags: Flags) -> Text {
+  "abandon_untold={flags.abandon_untold}&drop_told={flags.drop_told}"
+}
+
+fn Trial.revise(edit self, edition: Edition, flags: Flags = Flags {}) {
   points = [edition.from_km, edition.to_km].map(km => {
     json.object().put("km", km).put("at", @moment(edition.arrival(km))).finish()
   })
 
   body = "\{\"level\":\"{level_names[edition.level]}\",\"arrivals\":[{points.join(",")}]}"
-  query = "abandon_untold={may_abandon}&tell_again={edition.tell_again}"
+  query = "{query_of(flags)}&tell_again={edition.tell_again}"
   reply = @scene.olive.put("{@scene.warning}?{query}", body)
-  expected = @model.revise(edition, may_abandon)
+  expected = @model.revise(edition, flags)
   @agree("revise", reply, expected)
 }
 
@@ -2436,13 +2481,13 @@ fn Trial.act(edit self, action: Action) {
     :change_level(level, tell_again) => @revise(Edition { ..last, level, tell_again })
     :bring_forward(a, b) => @revise(Edition { ..last, start: last.start - a - b })
     :put_back(a, b) => @revise(Edition { ..last, start: last.start + 2 * (a + b) })
-    :change_stretch(above, below, may_abandon) =>
-      @revise(Edition { ..last, from_km: 10 * above, to_km: 49 - 10 * below }, may_abandon)
-    :move(i, reach, may_abandon) => {
+    :change_stretch(above, below, flags) =>
+      @revise(Edition { ..last, from_km: 10 * above, to_km: 49 - 10 * below }, flags)
+    :move(i, reach, flags) => {
       km = 10 * reach + i  // so that no two have the same arrival
       body = details("{i}", km, @model.homes[i].has_phone)
-      reply = scene.olive.put("/households/{ids[i]}?abandon_untold={may_abandon}", body)
-      expected = @model.move(i, km, may_abandon)
+      reply = scene.olive.put("/households/{ids[i]}?{query_of(flags)}", body)
+      expected = @model.move(i, km, flags)
       @agree("move", reply, expected)
     }
     :toggle_phone(i) => {
@@ -2716,15 +2761,16 @@ fn likely_action(edit rng: random.Rng, now: Model) -> Action {
   by = [Person.vic, :vic, :val, :olive][rng.below(4)]
   stranger: Plot? = if rng.below(6) == 0 { other } else { none }
   driver = if rng.below(3) == 0 { Person.all[rng.below(3)] } else { by }
-  match rng.below(59) {
+  flags = Flags { abandon_untold: rng.below(3) == 0, drop_told: rng.below(3) == 0 }
+  match rng.below(62) {
     0..=3 => :change_level(Height(rng.below(3)), rng.below(4) == 0)
     4..=8 => if now.latest().start - now.now > rng.below(240) {
       :bring_forward(a, b)
     } else {
       :put_back(a, b)
     }
-    9 | 50 => :change_stretch(Height(rng.below(4) / 3), Height(rng.below(5) / 2), rng.below(2) == 0)
-    10..=12 => :move(promised, other, rng.below(2) == 0)
+    9 | 50 => :change_stretch(Height(rng.below(4) / 3), Height(rng.below(5) / 2), flags)
+    10..=12 => :move(promised, other, flags)
     13 => :toggle_phone(i)
     14..=16 => :toggle_helper(i, other)
     17 => :sign_up_again(i, rng.below(2) == 0)
@@ -2741,6 +2787,10 @@ fn likely_action(edit rng: random.Rng, now: Model) -> Action {
     53 => :set_out(by, a, Height(rng.below(3)), i, other)
     54..=55 => :check_in(by, driver)
     56..=58 => :back(by, driver)
+    59..=61 => {
+      told = pick(edit rng, home => now.is_affected(home) and not now.is_untold(home))
+      if rng.below(2) == 0 { :move(told, 4, flags) } else { :change_stretch(1, 2, flags) }
+    }
     else => :pause(Pause(5 * (1 + rng.below(4))))
   }
 }
@@ -2761,7 +2811,9 @@ test "a long flood agrees with the model, and reaches every list, reason and ref
       + "move 200, move 409, delete 204, delete 409, another try, "
       + "set out 201, set out 204, set out 409, check in 200, check in 403, check in 404, "
       + "back 204, back 403, back 404, to_do, visited, dropped, overdue, at risk, "
-      + "look 200, look 204, own neighbor, hidden neighbor"
+      + "look 200, look 204, own neighbor, hidden neighbor, "
+      + "revise households_untold, revise households_dropped, move households_untold, "
+      + "move households_dropped"
     for kind in wanted.split_text(", ") { expect trial.seen.has(kind) }
   })
 }

@@ -176,15 +176,21 @@ fn Model.is_skipped(self, by: Int, i: Int) -> Bool {
 // ## Changes
 // Each returns the HTTP status that the server should give.
 
-pub fn Model.revise(edit self, edition: Edition, may_abandon: Bool) -> Int {
-  drops_untold = @everyone().any(i => @is_untold(i) and not edition.reaches(@homes[i].km))
-  if drops_untold and not may_abandon { return 409 }
+// What the sender says that they mean to do to homes that would leave the board.
+pub data Flags { abandon_untold: Bool = false, drop_told: Bool = false }
+
+fn Model.may_drop(self, i: Int, flags: Flags) -> Bool {
+  not @is_affected(i) or flags.abandon_untold or (flags.drop_told and not @is_untold(i))
+}
+
+pub fn Model.revise(edit self, edition: Edition, flags: Flags) -> Int {
+  if not @everyone().all(i => edition.reaches(@homes[i].km) or @may_drop(i, flags)) { return 409 }
   @editions.push(edition)
   200
 }
 
-pub fn Model.move(edit self, i: Int, km: Int, may_abandon: Bool) -> Int {
-  if @is_untold(i) and not @latest().reaches(km) and not may_abandon { return 409 }
+pub fn Model.move(edit self, i: Int, km: Int, flags: Flags) -> Int {
+  if not @latest().reaches(km) and not @may_drop(i, flags) { return 409 }
   @homes[i].km = km
   200
 }
