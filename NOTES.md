@@ -19,6 +19,7 @@
 13. The service never picks a home that's cut off for me to drive to.
 14. Looking at my card never counts as my household being told.
 15. The level, the arrival and the list that I'm shown for my home are the ones that the volunteers are shown at that moment.
+16. Told or not, no edit of our household or revision of the warning takes us off the board, unless whoever sent it said that they meant to.
 
 ## Other rules
 - A river has one open warning at a time, and a new warning starts with nobody told.

@@ -53,6 +53,8 @@ A report names its bulletin, but not the arrival that was read out. One that's m
 
 A home is *cut off* once its water is due in 30 minutes or less, or has come. Every line and card shows that as `cut_off`, which changes neither its list nor its turn.
 
+**Leaving the board.** A revision, an edit or a deletion that would take an untold home off an open warning's board gets 409 `households_untold`, unless it has `?abandon_untold=true`. Failing that, a revision or an edit that would take a confirmed home off gets 409 `households_dropped`, unless it has that flag or `?drop_told=true`. Each says how many. A mistyped km or date that leaves a home on the stretch isn't caught.
+
 **A promise** falls due, for each home, after its `minutes`, or 30 minutes before that home's arrival in the latest bulletin if that's sooner. It's never cut to under 10 minutes, and the time is fixed when it's recorded.
 
 **The queue** has the unclaimed homes on the waiting and visit lists, if there's someone to ring, from 10 minutes after their last miss. For a home with no phone, that someone is a helper, and nobody is rung while a promise is running. It's in order of `call_by`, which is when the water arrives. A *helper* is a household that can take the word to another: one that an officer has listed, one with a promise open, or the last that kept a promise to it in this warning. While that other has no phone, has missed a call or has a lapsed promise, the helper's `call_by` is 30 minutes before the earlier of their two arrivals. Homes with 3 misses go last, and take turns. After a rise, each goes by its `call_by` again until its next miss.
@@ -81,7 +83,7 @@ Bodies are JSON, and callers send `Authorization: Bearer TOKEN`. A write that re
 | | `GET /rivers`, `GET /warnings`, `GET W` | The list has the open warnings |
 | | `POST /rivers/:id/households` | `name`, `km`, `address`, `phones`, `notes?` |
 | | `GET /households` | Their own |
-| | `GET`, `PUT`, `DELETE /households/:id` | Their own, or any for an officer. Taking an untold home off an open warning's board gets `households_untold`, unless you add `?abandon_untold=true` |
+| | `GET`, `PUT`, `DELETE /households/:id` | Their own, or any for an officer. Taking a home off an open warning's board may need a flag, as under Leaving the board |
 | | `GET /households/:id/warning` | Their own, or any for an officer. The home's card as in `GET H`, with `warning`, the id of the open warning that affects it. 204 if there's none. A resident's `helpers` and `can_tell` have only their own homes. Looking changes nothing, so they still ring in to be marked as told |
 | Volunteer | `GET W/board`, `GET W/queue` | The four lists, with the counts `volunteers_out` and `volunteers_overdue`, and the order of calls |
 | | `POST W/next` | Claims the first in the queue and returns its card. 204 if there's none |
@@ -99,8 +101,8 @@ Bodies are JSON, and callers send `Authorization: Bearer TOKEN`. A write that re
 | | `POST /rivers` | `name`, `length_km` |
 | | `GET /rivers/:id/households`, `GET /rivers/:id/warnings` | Ended warnings show who was `left_untold` |
 | | `PUT /households/:id/helpers` | `helpers`: the ids of neighbors who can tell this one |
-| | `POST /rivers/:id/warnings`, `PUT W` | `level`, `arrivals` as `[{km, at}]`, `advice?`. `PUT W?tell_again=true` reopens every call |
-| | `POST W/end` | Gets `volunteers_out` while any run is open. Otherwise it needs `?abandon_untold=true` if anyone is untold, as does a `PUT W` whose stretch drops them |
+| | `POST /rivers/:id/warnings`, `PUT W` | `level`, `arrivals` as `[{km, at}]`, `advice?`. `PUT W?tell_again=true` reopens every call. A stretch that drops a home needs a flag, as under Leaving the board |
+| | `POST W/end` | Gets `volunteers_out` while any run is open. Otherwise it needs `?abandon_untold=true` if anyone is untold |
 
 ## What's proved, and what's tested
 
@@ -119,8 +121,8 @@ Bodies are JSON, and callers send `Authorization: Bearer TOKEN`. A write that re
 - Each line of the board and the queue, and each card, has that household's own name, km, address and phones, and says truly whether it's cut off. A card also has its notes, and the latest bulletin's level and advice. The fields `claimed`, `promise`, `last_told`, `last_miss` and `helpers` are only tested.
 - A household is in progress only while a claim or a promise is running. Neither is given over two hours at a time, and a phone claim is given 10 minutes. No route passes a running claim straight to another volunteer.
 - A new promise falls due as described above, which is at least 30 minutes before the water, or else within 10 minutes.
-- Unless the officer adds `abandon_untold`, an ending is refused if anyone is untold, and so is a revision that drops someone untold. An ending's `left_untold` is worked out as exactly those who are untold.
-- Without `abandon_untold`, the check on moving or deleting a household refuses just when that would take it off an open warning's board while it's untold. That `PUT` and `DELETE /households/:id` make the check is only tested.
+- Unless the officer adds `abandon_untold`, an ending is refused if anyone is untold, and so is a revision that drops someone untold. With neither that nor `drop_told`, a revision leaves everyone on the board. An ending's `left_untold` is worked out as exactly those who are untold.
+- The check on moving or deleting a household refuses just when that would take it off an open warning's board without the flag that it needs. It's only tested that `PUT` and `DELETE /households/:id` make the check, and which of the two refusals is given.
 
 **The queue**
 - It has just the households that are described above. So an untold household with a phone is in it, unless it has a running claim or promise or was tried in the last ten minutes.

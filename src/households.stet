@@ -10,7 +10,7 @@ import ./household { Details, Helpers, Household }
 import ./paging { Cursor }
 import ./state { database, State }
 import ./views { Card }
-import ./warnings { Override }
+import ./warnings { Dropping, Override }
 
 pub fn add_routes(edit router: http.Router<Text>) {
   router.write("POST /rivers/:id/households", create)
@@ -177,11 +177,12 @@ fn update(
   id: Str,
   details: Details,
   override: Override,
+  dropping: Dropping,
 ) -> Response {
   database.write(request, caller, (state, tx) => {
     var home = access.household(state, tx.user_id, tx.role, id)
     check_place(state, home.river, details)
-    warnings.check_leaving(state, id, details.km, tx.now, override)
+    warnings.check_leaving(state, id, details.km, tx.now, override, dropping)
     home.details = details
     state.households.put(id, home)
     http.json_of(200, view(state, id, home))
@@ -212,7 +213,9 @@ fn set_helpers(officer: Officer, request: Request, id: Str, new: NewHelpers) -> 
 fn remove(caller: SignedIn<Text>, request: Request, id: Str, override: Override) -> Response {
   database.write(request, caller, (state, tx) => {
     _ = access.household(state, tx.user_id, tx.role, id)
-    warnings.check_leaving(state, id, none, tx.now, override)
+
+    // Whoever deletes a confirmed household means it to leave the board.
+    warnings.check_leaving(state, id, none, tx.now, override, Dropping { drop_told: true })
     state.remove_household(id)
     http.empty(204)
   })

@@ -1001,7 +1001,8 @@ test "a shorter stretch can't drop an untold household by accident" with scenari
     _ = scene.add_home("A", 20)
     _ = scene.ring(scene.add_home("B", 90), "spoke")
     expect scene.revise("minor", to_km: 10).text_at("error") == "households_untold"
-    expect scene.revise("minor", to_km: 50).status() == 200
+    without_b = forecast("minor", scene.start, to_km: 50)
+    expect scene.olive.put("{scene.warning}?drop_told=true", without_b).status() == 200
     expect scene.lists() == "waiting: A"
 
     shorter = forecast("minor", scene.start, to_km: 10)
@@ -1040,7 +1041,7 @@ test "an edit or a deletion can't drop an untold household by accident" with sce
   })
 }
 
-test "a household can be dropped freely if it's told, unaffected or closing its account"
+test "a household can be deleted freely if it's told, unaffected or closing its account"
     with scenarios {
   with_server(() => {
     (scene, ann) = (Scene("moderate", lead: 3h), sign_up("ann"))
@@ -1048,8 +1049,7 @@ test "a household can be dropped freely if it's told, unaffected or closing its 
     (di, eve) = (scene.add_home("Di", 150), scene.add_home("Eve", 60))
     expect ann.post("/rivers/{scene.river}/households", details("Ann", 10)).status() == 201
     for home in [bob, cy] { expect scene.ring(home, "spoke") == "confirmed" }
-    expect scene.olive.put("/households/{bob}", details("Bob", 110)).status() == 200
-    for home in [cy, di] {
+    for home in [bob, cy, di] {
       expect scene.olive.delete("/households/{home}").status() == 204
     }
 
@@ -2749,6 +2749,11 @@ fn pick(edit rng: random.Rng, suits: fn(Int) -> Bool) -> Plot {
   )
 }
 
+// Confirmed homes may always be dropped. `likely_slip` tries it without the flag.
+fn likely_flags(edit rng: random.Rng) -> Flags {
+  Flags { abandon_untold: rng.below(2) == 0, drop_told: true }
+}
+
 // Actions that are drawn blindly seldom get as far as a kept promise. Most of these are accepted,
 // few confirm anyone, and the water stays within a few hours.
 fn likely_action(edit rng: random.Rng, now: Model) -> Action {
@@ -2761,16 +2766,16 @@ fn likely_action(edit rng: random.Rng, now: Model) -> Action {
   by = [Person.vic, :vic, :val, :olive][rng.below(4)]
   stranger: Plot? = if rng.below(6) == 0 { other } else { none }
   driver = if rng.below(3) == 0 { Person.all[rng.below(3)] } else { by }
-  flags = Flags { abandon_untold: rng.below(3) == 0, drop_told: rng.below(3) == 0 }
-  match rng.below(62) {
+  match rng.below(59) {
     0..=3 => :change_level(Height(rng.below(3)), rng.below(4) == 0)
     4..=8 => if now.latest().start - now.now > rng.below(240) {
       :bring_forward(a, b)
     } else {
       :put_back(a, b)
     }
-    9 | 50 => :change_stretch(Height(rng.below(4) / 3), Height(rng.below(5) / 2), flags)
-    10..=12 => :move(promised, other, flags)
+    9 | 50 =>
+      :change_stretch(Height(rng.below(4) / 3), Height(rng.below(5) / 2), likely_flags(edit rng))
+    10..=12 => :move(promised, other, likely_flags(edit rng))
     13 => :toggle_phone(i)
     14..=16 => :toggle_helper(i, other)
     17 => :sign_up_again(i, rng.below(2) == 0)
@@ -2787,10 +2792,6 @@ fn likely_action(edit rng: random.Rng, now: Model) -> Action {
     53 => :set_out(by, a, Height(rng.below(3)), i, other)
     54..=55 => :check_in(by, driver)
     56..=58 => :back(by, driver)
-    59..=61 => {
-      told = pick(edit rng, home => now.is_affected(home) and not now.is_untold(home))
-      if rng.below(2) == 0 { :move(told, 4, flags) } else { :change_stretch(1, 2, flags) }
-    }
     else => :pause(Pause(5 * (1 + rng.below(4))))
   }
 }
@@ -2811,8 +2812,32 @@ test "a long flood agrees with the model, and reaches every list, reason and ref
       + "move 200, move 409, delete 204, delete 409, another try, "
       + "set out 201, set out 204, set out 409, check in 200, check in 403, check in 404, "
       + "back 204, back 403, back 404, to_do, visited, dropped, overdue, at risk, "
-      + "look 200, look 204, own neighbor, hidden neighbor, "
-      + "revise households_untold, revise households_dropped, move households_untold, "
+      + "look 200, look 204, own neighbor, hidden neighbor"
+    for kind in wanted.split_text(", ") { expect trial.seen.has(kind) }
+  })
+}
+
+// Most of these are slips that should be refused, or lead up to one.
+fn likely_slip(edit rng: random.Rng, now: Model) -> Action {
+  (i, other, by) = (Plot(rng.below(5)), Plot(rng.below(5)), Person.all[rng.below(3)])
+  flags = Flags { abandon_untold: rng.below(4) == 0, drop_told: rng.below(3) == 0 }
+  match rng.below(12) {
+    0..=2 => :report(by, pick(edit rng, home => now.is_untold(home)), :rang_in, 0)
+    3..=5 => :move(i, other, flags)
+    6..=8 => :change_stretch(Height(rng.below(3)), Height(rng.below(3)), flags)
+    9 => :change_level(Height(rng.below(3)), rng.below(2) == 0)
+    else => likely_action(edit rng, now)
+  }
+}
+
+test "a flood full of slips agrees with the model, and reaches each one" with scenarios {
+  set_time_limit(5m)
+  seed = each(1, 2, 3)
+  with_server(() => {
+    var trial = Trial(), rng = random.new(seed)
+    for _ in 0..600 { trial.take_step(likely_slip(edit rng, trial.model)) }
+
+    wanted = "revise households_untold, revise households_dropped, move households_untold, "
       + "move households_dropped"
     for kind in wanted.split_text(", ") { expect trial.seen.has(kind) }
   })

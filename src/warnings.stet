@@ -77,25 +77,57 @@ fn check_abandoning(count: Int, override: Override) {
   }
 }
 
+pub data Dropping is http.Query { drop_told: Bool = false }
+
+// Checks a change that takes these households off the board. One that's confirmed would miss the
+// next rise, so that needs the sender's say too.
+fn check_dropping(dropped: [Entry], override: Override, dropping: Dropping) {
+  claim succeeds == every entry in dropped { may_drop(entry, override, dropping) }
+
+  check_abandoning(dropped.count(entry => entry.status() is not :confirmed), override)
+  if not dropped.is_empty() and not dropping.drop_told and not override.abandon_untold {
+    fail error.conflict(
+      "This would take {dropped.size} confirmed off the board. If you mean to, add ?drop_told=true.",
+      code: "households_dropped",
+    )
+  }
+}
+
+spec fn may_drop(entry: Entry, override: Override, dropping: Dropping) -> Bool {
+  override.abandon_untold or (dropping.drop_told and entry.status() is :confirmed)
+}
+
 // Checks a household's move to `km`, or its removal if that's none.
-pub fn check_leaving(state: State, home: Str, km: Km?, now: Moment, override: Override) {
-  // It's refused just when it would drop an untold household without the sender's say.
-  claim succeeds
-    == (override.abandon_untold or every id: Text { not drops(state, id, home, km, now) })
+pub fn check_leaving(
+  state: State,
+  home: Str,
+  km: Km?,
+  now: Moment,
+  override: Override,
+  dropping: Dropping,
+) {
+  // It's refused just when it would drop the household from an open warning without the sender's
+  // say.
+  claim succeeds == every id: Text {
+    if dropped_from(state, id, home, km, now) is some(entry) { may_drop(entry, override, dropping) }
+  }
 
   river = state.households.get(home)?.river else return
   (id, warning) = state.warnings.find(it => it.open_on, river) else return
   entry = Flood { id, warning, now }.entry(state, home) else return
   stays = km is some(place) and warning.latest.message_at(place) is not none
-  if entry.status() is not :confirmed and not stays { check_abandoning(1, override) }
+  if not stays { check_dropping([entry], override, dropping) }
 }
 
-// Returns whether that warning is open, has the household as untold, and doesn't reach `km`.
-spec fn drops(state: State, id: Text, home: Str, km: Km?, now: Moment) -> Bool {
-  state.warnings.row(id) is some(warning)
-    and warning.ending is none
-    and is_untold(state, Flood { id, warning, now }, home)
-    and (km is not some(place) or warning.latest.forecast.arrival_at(place) is none)
+// Returns the household's entry, if that warning is open, affects it, and doesn't reach `km`.
+spec fn dropped_from(state: State, id: Text, home: Str, km: Km?, now: Moment) -> Entry? {
+  warning = try state.warnings.row(id)
+  stays = km is some(place) and warning.latest.forecast.arrival_at(place) is not none
+  if stays or warning.ending is not none {
+    none
+  } else {
+    Flood { id, warning, now }.entry(state, home)
+  }
 }
 
 // `tell_again` makes the new bulletin count as a rise, whatever its level.
@@ -107,12 +139,13 @@ fn revise(
   id: Str,
   forecast: Forecast,
   override: Override,
+  dropping: Dropping,
   reopening: Reopening,
 ) -> Response {
   database.write(request, officer, (state, tx) => {
     flood = board.find_flood(state, id, tx.now)
     check_stretch(state, flood.warning.river, forecast)
-    warning = revised(state, flood, forecast, reopening.tell_again, override)
+    warning = revised(state, flood, forecast, reopening.tell_again, override, dropping)
     state.publish(id, warning)
     http.json_of(200, view(id, warning))
   })
@@ -124,6 +157,7 @@ fn revised(
   forecast: Forecast,
   tell_again: Bool,
   override: Override,
+  dropping: Dropping,
 ) -> Warning {
   claim if succeeds {
     result == Warning {
@@ -132,11 +166,17 @@ fn revised(
     }
   }
 
-  // It's refused just when it would drop an untold household without the officer's say.
-  claim succeeds
-    == (override.abandon_untold or every entry in flood.entries(state) {
-      entry.status() is :confirmed or forecast.arrival_at(entry.home.details.km) is not none
-    })
+  // It's refused just when it would drop a household without the officer's say.
+  claim succeeds == every entry in flood.entries(state) {
+    forecast.arrival_at(entry.home.details.km) is not none or may_drop(entry, override, dropping)
+  }
+
+  // With neither flag, everyone who's on the board stays on it.
+  claim if succeeds and not override.abandon_untold and not dropping.drop_told {
+    every id: Text {
+      if flood.entry(state, id) is not none { board.is_affected(state, result, id) }
+    }
+  }
 
   claim if succeeds and not override.abandon_untold {
     every id: Text {
@@ -145,7 +185,8 @@ fn revised(
   }
 
   latest = flood.warning.latest.next(forecast, tell_again, flood.now)
-  check_abandoning(flood.entries(state).count(entry => is_left_behind(entry, latest)), override)
+  dropped = flood.entries(state).filter(entry => latest.message_at(entry.home.details.km) is none)
+  check_dropping(dropped, override, dropping)
   Warning { ..flood.warning, latest }
 }
 
@@ -172,11 +213,6 @@ pub proof fn a_rise_reopens_every_call(
 
 spec fn is_untold(state: State, flood: Flood, id: Str) -> Bool {
   flood.entry(state, id) is some(entry) and entry.status() is not :confirmed
-}
-
-// Returns whether the new bulletin's stretch leaves out a household that's still untold.
-fn is_left_behind(entry: Entry, bulletin: Bulletin) -> Bool {
-  entry.status() is not :confirmed and bulletin.message_at(entry.home.details.km) is none
 }
 
 fn end(officer: Officer, request: Request, id: Str, override: Override) -> Response {
