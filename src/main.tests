@@ -1647,6 +1647,70 @@ test "a claim by hand counts as a check-in, and only a claim gets past a correct
   })
 }
 
+// Returns the stops of the only run, and whether it's at risk.
+fn Scene.risk(self) -> (Text, Bool) {
+  runs = @runs()
+  (stops_in(runs, "runs.0."), runs.json_at("runs.0.at_risk") == "true")
+}
+
+test "an overdue driver is at risk until they check in, though someone else takes their stop"
+    with scenarios {
+  with_server(() => {
+    scene = Scene("moderate", lead: 0s)
+    body = details("Al", 6).replace(`"km":6`, `"km":6.5`)
+    al = scene.olive.post("/rivers/{scene.river}/households", body).text_at("id")
+    id = scene.set_out(scene.vic, `,"minutes":10`).text_at("id")
+    wait(10m)
+    expect scene.counts() == (1, 1) and scene.risk() == ("Al to_do", true)
+
+    expect scene.next(scene.val).text_at("id") == al and scene.risk() == ("Al dropped", true)
+    expect scene.report(scene.val, al, "spoke").status() == 200
+    expect scene.risk() == ("Al dropped", true) and scene.lists() == "confirmed: Al"
+    kill()
+    start([])
+    expect scene.risk() == ("Al dropped", true)
+
+    expect scene.check_in(scene.olive, id).json_at("at_risk") == "false"
+    expect scene.counts() == (1, 0) and scene.risk() == ("Al dropped", false)
+  })
+}
+
+test "a home that rings in puts its driver at risk once it's cut off, unless they've checked in"
+    with scenarios {
+  checks_in = each(false, true)
+  with_server(() => {
+    scene = Scene("moderate", lead: 0s)
+    al = scene.add_home("Al", 10)
+    id = scene.set_out(scene.vic).text_at("id")
+    wait(5m)
+    expect scene.report(scene.val, al, "rang_in").status() == 200
+    expect scene.risk() == ("Al dropped", false)
+    wait(5m)
+    if checks_in { expect scene.check_in(scene.vic, id).status() == 200 }
+    wait(21m)
+    expect scene.risk() == ("Al dropped", not checks_in)
+  })
+}
+
+test "a driver who's bound for a cut-off home is at risk, unless they end the claim themselves"
+    with scenarios {
+  ending = each("taken back", "rang_in", "released", "nobody_home")
+  with_server(() => {
+    scene = Scene("moderate", lead: 0s)
+    al = scene.add_home("Al", 2)
+    expect scene.take_on(scene.vic, al, "visit").status() == 200
+    expect scene.risk() == ("Al to_do", true)
+    (reply, stop, at_risk) = match ending {
+      "taken back" => (scene.olive.delete("{scene.path(al)}/claim"), "dropped", true)
+      "rang_in" => (scene.report(scene.val, al, "rang_in"), "dropped", true)
+      "released" => (scene.vic.delete("{scene.path(al)}/claim"), "dropped", false)
+      else => (scene.report(scene.vic, al, "nobody_home"), "visited", false)
+    }
+
+    expect reply.status() == 200 and scene.risk() == ("Al {stop}", at_risk)
+  })
+}
+
 test "a run has room for ten stops to do" with scenarios {
   with_server(() => {
     Valley { scene, wes: _, xan: _, homes } = Valley()
