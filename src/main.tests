@@ -1711,6 +1711,93 @@ test "a driver who's bound for a cut-off home is at risk, unless they end the cl
   })
 }
 
+type Departure = set_out | by_hand | checked_in | told_at_check_in | unaffected_at_check_in
+type Interruption = next | ring | visit | release | rang_in | promise_kept
+
+// Leaves the driver overdue, and on the way to a home that's untold and cut off. Returns that home.
+fn Scene.strand(self, driver: TestClient, departure: Departure) -> Text {
+  al = @add_home("Al", 0)
+  bulletin = @revise("minor").int_at("bulletin")
+  expect @report(@val, al, "rang_in", bulletin).text_at("status") == "confirmed"
+  sooner = @water_at(0) - Clock.now() - 45m
+  expect @revise("minor", sooner).status() == 200
+  left = if departure is :by_hand { @take_on(driver, al, "visit") } else { @set_out(driver) }
+  expect left.status() is 200 | 201
+
+  if departure is :told_at_check_in { expect @revise("minor").status() == 200 }
+  if departure is :unaffected_at_check_in {
+    expect @olive.put("/households/{al}?abandon_untold=true", details("Al", 200)).status() == 200
+  }
+
+  if departure is not :set_out | :by_hand {
+    expect @check_in(driver, @runs().text_at("runs.0.id")).status() == 200
+  }
+
+  expect @olive.put("/households/{al}", details("Al", 0)).status() == 200
+  expect @revise("minor", sooner).status() == 200
+  wait(2h)
+  al
+}
+
+fn Scene.interrupt(self, by: TestClient, home: Str, neighbor: Str, how: Interruption) -> Reply {
+  (theirs, bulletin) = (Scene { ..self, vic: by }, by.get(@warning).int_at("bulletin"))
+  match how {
+    :next => @next(by)
+    :ring => @take_on(by, home)
+    :visit => @take_on(by, home, "visit")
+    :release => by.delete("{@path(home)}/claim")
+    :rang_in => @report(by, home, "rang_in", bulletin)
+    :promise_kept => {
+      expect theirs.promise(neighbor, [home], bulletin).status() == 201
+      theirs.kept(neighbor, home, bulletin)
+    }
+  }
+}
+
+// The driver is an officer, as is Olive, so that either can release the claim.
+test "however a stop is dropped, its run stays at risk unless the driver did it" with scenarios {
+  set_time_limit(5m)
+  (departure, how) = (each(Departure.all), each(Interruption.all))
+  is_own = how is not :visit and each(false, true)
+  with_server(() => {
+    (scene, dee) = (Scene(lead: 5h), appoint("dee", "officer"))
+    (ned, al) = (scene.add_home("Ned", 500), scene.strand(dee, departure))
+    expect scene.risk() == ("Al to_do", true)
+
+    expect scene.interrupt(if is_own { dee } else { scene.olive }, al, ned, how).status() == 200
+    stop = if is_own and how is :rang_in { "Al visited" } else { "Al dropped" }
+    expect scene.risk() == (stop, not is_own)
+
+    // Once the claim has gone, what anyone does about the home changes nothing.
+    for by in [scene.olive, dee] {
+      for later in [Interruption.release, :ring, :rang_in] {
+        _ = scene.interrupt(by, al, ned, later)
+      }
+
+      expect scene.risk() == (stop, not is_own)
+    }
+
+    expect scene.check_in(dee, scene.runs().text_at("runs.0.id")).json_at("at_risk") == "false"
+  })
+}
+
+test "a stop that a bulletin confirms keeps its run at risk, until the driver checks in"
+    with scenarios {
+  with_server(() => {
+    scene = Scene(lead: 5h)
+    al = scene.strand(scene.vic, :set_out)
+    expect scene.revise("minor").status() == 200
+    wait(150m)
+    expect scene.risk() == ("Al dropped", true)
+
+    // He has now seen that Al is told, though he still has the claim.
+    expect scene.check_in(scene.vic, scene.runs().text_at("runs.0.id")).status() == 200
+    expect scene.risk() == ("Al dropped", false)
+    expect scene.olive.delete("{scene.path(al)}/claim").status() == 200
+    expect scene.risk() == ("Al dropped", false)
+  })
+}
+
 test "a run has room for ten stops to do" with scenarios {
   with_server(() => {
     Valley { scene, wes: _, xan: _, homes } = Valley()
@@ -2763,11 +2850,15 @@ fn Trial.compare_runs(edit self) {
     expect run.stops.map(home => (home.number(), "{home.stop else ""}")) == stops
     expect @minute(run.due) == @model.trips[by].due
     expect run.overdue == @model.is_overdue(by)
-    expect run.at_risk == stops.any(((i, stop)) => stop == "to_do" and @model.is_cut_off(i))
+    expect run.at_risk == @model.is_at_risk(by)
 
     for (_, stop) in stops { @seen.add(stop) }
     if run.overdue { @seen.add("overdue") }
     if run.at_risk { @seen.add("at risk") }
+    if stops.all(((i, stop)) => stop != "to_do" or not @model.is_cut_off(i))
+        and stops.any(((i, stop)) => stop == "dropped" and @model.is_cut_off(i)) {
+      @seen.add(if run.at_risk { "dropped and at risk" } else { "dropped and safe" })
+    }
   }
 
   // Whatever the model says, a home only waits for a driver who's shown as out, and isn't late.
@@ -2885,11 +2976,19 @@ test "a long flood agrees with the model, and reaches every list, reason and ref
 fn likely_slip(edit rng: random.Rng, now: Model) -> Action {
   (i, other, by) = (Plot(rng.below(5)), Plot(rng.below(5)), Person.all[rng.below(3)])
   flags = Flags { abandon_untold: rng.below(4) == 0, drop_told: rng.below(3) == 0 }
-  match rng.below(12) {
-    0..=2 => :report(by, pick(edit rng, home => now.is_untold(home)), :rang_in, 0)
+  untold = pick(edit rng, home => now.is_untold(home))
+  claimed = pick(edit rng, home => now.homes[home].held is not none)
+  match rng.below(23) {
+    0..=2 => :report(by, untold, :rang_in, 0)
     3..=5 => :move(i, other, flags)
     6..=8 => :change_stretch(Height(rng.below(3)), Height(rng.below(3)), flags)
-    9 => :change_level(Height(rng.below(3)), rng.below(2) == 0)
+    9..=10 => :change_level(Height(rng.below(3)), rng.below(2) == 0)
+    11..=12 => if now.arrival(2) > now.now { :bring_forward(40, 40) } else { :put_back(20, 20) }
+    13..=15 => :take_on(by, untold, rng.below(3) > 0)
+    16 => :release(by, claimed)
+    17 => :report(by, claimed, Outcome.all[rng.below(6)], 0)
+    18 => :check_in(by, by)
+    19 => :pause(60)
     else => likely_action(edit rng, now)
   }
 }
@@ -2902,7 +3001,7 @@ test "a flood full of slips agrees with the model, and reaches each one" with sc
     for _ in 0..600 { trial.take_step(likely_slip(edit rng, trial.model)) }
 
     wanted = "revise households_untold, revise households_dropped, move households_untold, "
-      + "move households_dropped"
+      + "move households_dropped, dropped and at risk, dropped and safe"
     for kind in wanted.split_text(", ") { expect trial.seen.has(kind) }
   })
 }

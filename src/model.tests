@@ -31,7 +31,8 @@ pub data Home {
 }
 
 // `stops` says of each home whether the volunteer's own attempt ended their last claim on it.
-pub data Trip { minutes: Int, due: Int, stops: Map<Int, Bool> = Map() }
+// `bound_for` has the homes that they may be driving to, for all that anyone has heard from them.
+pub data Trip { minutes: Int, due: Int, stops: Map<Int, Bool> = Map(), bound_for: Set<Int> = Set() }
 
 // `trips` has the open runs, by volunteer.
 pub data Model {
@@ -167,6 +168,12 @@ pub fn Model.stops(self, by: Int) -> List<(Int, Text)> {
 
 pub fn Model.is_overdue(self, by: Int) -> Bool { @trips[by].due <= @now }
 
+pub fn Model.is_at_risk(self, by: Int) -> Bool {
+  @stops(by).any(((i, stop)) => {
+    @is_cut_off(i) and (stop == "to_do" or (stop == "dropped" and @trips[by].bound_for.has(i)))
+  })
+}
+
 fn Model.is_skipped(self, by: Int, i: Int) -> Bool {
   (@running_claim(i) is some(held) and held.by != by)
     or (@homes[i].empty_at is some(minute) and @now < minute + 60)
@@ -211,9 +218,23 @@ pub fn Model.sign_up_again(edit self, i: Int, may_abandon: Bool) -> Int {
   204
 }
 
+// A driver only knows that a stop is off if they end its claim themselves.
+fn Model.end_claim(edit self, by: Int, i: Int, was_untold: Bool) {
+  if @homes[i].held is some(held) and held.is_visit {
+    if held.by == by {
+      @trips[by].bound_for.retain(home => home != i)
+    } else if was_untold {
+      @trips[held.by].bound_for.add(i)
+    }
+  }
+
+  @homes[i].held = none
+}
+
 pub fn Model.take_on(edit self, by: Int, i: Int, is_visit: Bool) -> Int {
   if not @is_affected(i) { return 404 }
   if not @is_untold(i) or (@running_claim(i) is some(held) and held.by != by) { return 409 }
+  @end_claim(by, i, was_untold: true)
   @homes[i].held = Claim { by, is_visit, until: @now + 10, km: @homes[i].km }
   if is_visit {
     @trips.get_or_insert(by, Trip { minutes: 120, due: 0 }).stops[i] = false
@@ -232,6 +253,8 @@ pub fn Model.set_out(edit self, by: Int, minutes: Int, most: Int, from_km: Int, 
     is_wanted = @standing(i).starts_with("visit") and from_km <= km <= to_km
     if is_wanted and not @is_skipped(by, i) and trip.stops.size < most {
       trip.stops[i] = false
+      trip.bound_for.add(i)
+      @end_claim(by, i, was_untold: true)
       @homes[i].held = Claim { by, is_visit: true, until: trip.due, km }
     }
   }
@@ -259,6 +282,7 @@ pub fn Model.back(edit self, driver: Int, is_allowed: Bool) -> Int {
 fn Model.put_off_due(edit self, by: Int) {
   due = @now + @trips[by].minutes
   @trips[by].due = due
+  @trips[by].bound_for = Set.of(@everyone().filter(home => @is_to_do(by, home)))
   for i in @everyone().filter(home => @is_to_do(by, home)) {
     if edit @homes[i].held is some(held) { held.until = due }
   }
@@ -271,7 +295,7 @@ pub fn Model.has_old_card(self, by: Int, i: Int) -> Bool {
 pub fn Model.release(edit self, by: Int, i: Int, is_officer: Bool) -> Int {
   if not @is_affected(i) { return 404 }
   if not is_officer and @homes[i].held?.by != by { return 409 }
-  @homes[i].held = none
+  @end_claim(by, i, @is_untold(i))
   200
 }
 
@@ -298,7 +322,7 @@ pub fn Model.report(edit self, by: Int, i: Int, outcome: Outcome, bulletin: Int)
 
   if @is_visiting(by, i) { @trips[by].stops[i] = true }
   if outcome is :nobody_home { @homes[i].empty_at = @now }
-  @homes[i].held = none
+  @end_claim(by, i, @is_untold(i))
   @homes[i].misses.push((@now, @step))
   @homes[i].missed_under = @editions.size
   if outcome is :bad_number | :nobody_home { @homes[i].dead_end = outcome.name }
@@ -306,10 +330,11 @@ pub fn Model.report(edit self, by: Int, i: Int, outcome: Outcome, bulletin: Int)
 }
 
 fn Model.tell(edit self, by: Int, i: Int, words: Words) {
+  was_untold = @is_untold(i)
   if (@homes[i].heard?.bulletin else 0) <= words.bulletin { @homes[i].heard = words }
   is_done = not @is_untold(i)
+  if is_done or @homes[i].held?.by == by { @end_claim(by, i, was_untold) }
   edit home = @homes[i]
-  if is_done or home.held?.by == by { home.held = none }
   if is_done or (home.promise?.words.bulletin else 0) <= words.bulletin { home.promise = none }
   home.misses = []
   home.dead_end = none
