@@ -20,6 +20,7 @@
 14. Looking at my card never counts as my household being told.
 15. The level, the arrival and the list that I'm shown for my home are the ones that the volunteers are shown at that moment.
 16. Told or not, no edit of our household or revision of the warning takes us off the board, unless whoever sent it said that they meant to.
+17. Nobody else's claim, release or report on a home stops my run from showing as at risk.
 
 ## Other rules
 - A river has one open warning at a time, and a new warning starts with nobody told.
@@ -38,6 +39,10 @@
 - The hour after `nobody_home` isn't cut short by a later miss or a rise. Any report that the home was told ends it, even of an old bulletin.
 - A stop is `visited` after any attempt of the volunteer's own, even `rang_in`. It's `dropped` if they release it, claim it to ring it, or report a promise kept. Claiming it for a visit again makes it `to_do`.
 - A stop that was told or unaffected for a while is `to_do` again if the volunteer still has its claim, even as an eleventh. That claim isn't renewed in the meantime, so it can run out before the run is due.
+- Such a stop may not have been to do at the last check-in. If someone else then ends its claim while it's to do, it still puts the run at risk, by rule 17.
+- A driver ends a claim themselves by releasing it, claiming the home to ring it (even through `next`), or making a report that ends it. Nothing that they do about a home after someone else has ended the claim clears the risk, short of a check-in.
+- A home that's deleted or leaves the stretch is no longer a stop, so it puts no run at risk.
+- In a run that was open before the service kept dropped stops at risk, those that were already dropped don't count, and nor does one that a bulletin confirms before the next check-in.
 - A visit claim that would be refused anyway gets that refusal, and not `run_full`.
 - A visit that was claimed before the service had runs is on no run until it's claimed again. It lasts its 2 hours, unless the volunteer reports back from a run first.
 - Any household on the river can make a promise, even one that isn't listed as a helper or isn't affected. An affected one has to be confirmed first.

@@ -61,7 +61,7 @@ A home is *cut off* once its water is due in 30 minutes or less, or has come. Ev
 
 **A run** is a volunteer's trip to visit homes, and each has one open run in a warning. Setting out picks from the visit list, least time first and then lowest km, and claims those homes for a visit. It skips a home that's cut off, that another volunteer has a running claim on, or that was reported `nobody_home` under an hour ago and hasn't been told since.
 
-The run is due `minutes` after setting out or the last check-in, and is `overdue` from then, when its claims run out too. It's `at_risk` while a stop to do is cut off. Only reporting back ends it: not its last stop, a rise, a restart, or the volunteer's losing their role or closing their account. Its `stops` are cards, least time first, of those of its homes that the warning still affects.
+The run is due `minutes` after setting out or the last check-in, and is `overdue` from then, when its claims run out too. It's `at_risk` while a stop that the volunteer is bound for is cut off. That's a stop to do, or a `dropped` one that was to do at the last check-in, unless they ended its claim themselves. Setting out counts as a check-in. Only reporting back ends a run: not its last stop, a rise, a restart, or the volunteer's losing their role or closing their account. Its `stops` are cards, least time first, of those of its homes that the warning still affects.
 
 | `stop` | When |
 |-|-|
@@ -135,13 +135,16 @@ Bodies are JSON, and callers send `Authorization: Bearer TOKEN`. A write that re
 - No route makes or renews a visit claim unless the home is on that volunteer's open run, and the claim is set to end when the run is due.
 - No route ends a run and leaves that volunteer a visit claim in the warning, or ends a warning while it has an open run.
 - The list of runs has every open run and no other, and each is overdue just when its `due` has come.
-- A run's stops are just those of its homes that the warning affects, and are `to_do` as the table above says. It's at risk just when it shows a stop to do that's cut off.
+- A run's stops are just those of its homes that the warning affects, and are `to_do` as the table above says.
+- A run is at risk if any of its stops is cut off, and is to do or is saved as one that the volunteer is bound for. Otherwise it isn't.
+- Recording someone else's claim, release or report on a home never takes a run out of risk.
 - A check-in moves `due` to `minutes` from now. The claims that it renews then last as long, and keep their volunteer and the km that they were made at.
 
 These parts of a run are only tested:
 - Finding which homes were just found empty.
 - That a new run is saved with every home that was picked, the volunteer's name, and the `phone` and `minutes` that they sent.
-- That the run that's sent back shows all of its stops, so that `at_risk` misses none.
+- That the run that's sent back shows all of its stops.
+- Which stops a check-in saves as those that the volunteer is bound for, and that one is removed when they end its claim.
 - That a visit claim is never left running once its run is overdue.
 
 **A resident's own card**
@@ -162,7 +165,7 @@ These parts of a run are only tested:
 - Nothing can show that a volunteer's report is true. What they read out is worked out from the bulletin that they name and the stored km, and the only card that's checked against it is the one that came with their claim.
 
 ### Only checked at each write
-Only officers change rivers and warnings, only its resident or an officer changes a household, only volunteers change calls, and only its volunteer or an officer changes a run. A resident has at most 20 households, and a river 5,000.
+Only officers change rivers and warnings, only its resident or an officer changes a household, only volunteers change calls, and only its volunteer or an officer changes a run, except that another volunteer can add to the stops that it's bound for. A resident has at most 20 households, and a river 5,000.
 
 ### Only tested
 - Which reason is shown for a visit, when misses and dead ends are cleared, which reports end a claim or a promise, and the order of homes that are out of tries.

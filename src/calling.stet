@@ -6,11 +6,12 @@ import server/saved_state { Tx }
 import server/verbs { Verbs }
 import ./access { Volunteer }
 import ./board { Entry, Flood }
-import ./call { Call, Event, Purpose, Refusal }
+import ./call { Call, Event, Hold, Purpose, Refusal }
 import ./forecast { Message }
 import ./household { Note }
 import ./paging { Cursor }
 import ./queue
+import ./run { Run }
 import ./runs
 import ./state { database, Report, State }
 import ./views { BoardView, Card, QueueView, ReportView }
@@ -228,15 +229,48 @@ pub fn record(
     state.calls.row((home, flood.id)) == was.call.after(event, old tx.user_id, was.situation)
   }
 
-  // Nothing else changes, apart from the history.
+  // Nobody takes another volunteer's run out of risk.
+  claim every driver: Text, id: Text {
+    if driver != old tx.user_id
+        and (old state).runs.row((flood.id, driver)) is some(was)
+        and was.is_endangered_by(old state, flood, driver, id) {
+      state.runs.row((flood.id, driver)) is some(run)
+        and run.is_endangered_by(state, flood, driver, id)
+    }
+  }
+
+  // Nothing else changes, apart from the history, and where a driver who loses the claim is bound.
   claim state.calls.differs_only_at(old state.calls, (home, flood.id))
-  claim identical(state, State { ..old state, calls: state.calls, history: state.history })
+  claim identical(state, State {
+    ..old state,
+    calls: state.calls,
+    history: state.history,
+    runs: state.runs,
+  })
+
+  claim every key: (Text, Text) {
+    identical(state.runs.row(key), (old state).runs.row(key))
+      or (key.0 == flood.id
+        and (old state).call_of(home, flood.id).has_visit_claim(key.1)
+        and not state.call_of(home, flood.id).has_visit_claim(key.1)
+        and (old state).runs.row(key) is some(was)
+        and state.runs.row(key) is some(run)
+        and identical(run, Run { ..was, bound_for: run.bound_for }))
+  }
+
   claim if fails { identical(state, old state) }
   claim state.has_history_since(old state) and state.has_only_logged(event, old state)
 
   var entry = error.found(flood.entry(state, home))
+  (held, was_untold) = (entry.call.hold, entry.status() is not :confirmed)
   entry.call.apply(event, tx.user_id, entry.situation) catch refusal { fail refused(refusal) }
   save(edit state, edit tx, (home, flood.id), entry.call, event, note)
+
+  if held is some(Hold { volunteer, purpose: :visit, .. })
+      and not entry.call.has_visit_claim(volunteer) {
+    by_driver = volunteer == tx.user_id
+    _ = state.runs.update((flood.id, volunteer), run => run.lose_claim(home, by_driver, was_untold))
+  }
 }
 
 // This takes in homes that the warning no longer affects, since it may affect them again.

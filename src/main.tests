@@ -1599,8 +1599,7 @@ test "a visit claimed by hand starts a run, which outlasts the home's call and t
     expect runs.json_at("runs.0.at_risk") == "true" and scene.minute(runs, "runs.0.due") == 120
 
     expect scene.report(wes, homes["Al"], "rang_in").status() == 200
-    expect stops_in(scene.runs(), "runs.0.") == "Al dropped"
-    expect scene.runs().json_at("runs.0.at_risk") == "false"
+    expect scene.risk() == ("Al dropped", true)
 
     expect scene.vic.delete("/me").status() == 204
     kill()

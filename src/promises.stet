@@ -55,11 +55,11 @@ fn save_promise(edit state: State, edit tx: Tx, flood: Flood, new: NewPromise) {
     every home in new.households { has_promise(state, flood, home, new) }
   }
 
-  claim state.has_history_since(old state)
+  claim state.has_history_since(old state) and state.has_runs_of(old state)
 
   check_neighbor(state, flood, new.neighbor)
   for done, home in new.households {
-    invariant state.has_history_since(old state)
+    invariant state.has_history_since(old state) and state.has_runs_of(old state)
     invariant every earlier in new.households[..done] { has_promise(state, flood, earlier, new) }
 
     message = message_in(state, flood, home, new.bulletin)

@@ -17,6 +17,7 @@ pub type Interval = Int where 10 <= it <= 120
 // `name` is the volunteer's, and is kept here since they may close their account while they're out.
 // `homes` has every household that has been claimed on the run, and may include removed ones.
 // `visited` has those whose last such claim was ended by the volunteer's own attempt.
+// `bound_for` has those that they may be driving to, whatever has become of the claim.
 pub data Run {
   id: Text,
   name: Text,
@@ -25,6 +26,7 @@ pub data Run {
   due: Moment,
   homes: Set<Text> = Set(),
   visited: Set<Text> = Set(),
+  bound_for: Set<Text> = Set(),
 }
 
 pub fn Run.is_overdue(self, now: Moment) -> Bool { now >= @due }
@@ -90,8 +92,36 @@ pub spec fn awaits(entry: Entry, volunteer: Str) -> Bool {
     and entry.status() is not :confirmed
 }
 
-pub fn is_at_risk(stops: [Stop]) -> Bool {
-  stops.any(stop => stop.progress is :to_do and stop.entry.is_cut_off())
+pub fn Run.is_at_risk(self, stops: [Stop]) -> Bool {
+  stops.any(stop => {
+    stop.entry.is_cut_off() and (stop.progress is :to_do or @bound_for.has(stop.entry.id))
+  })
+}
+
+// Returns whether the volunteer may be driving to this home, and its water is half an hour away or
+// less.
+pub spec fn Run.is_endangered_by(
+  self,
+  state: State,
+  flood: Flood,
+  volunteer: Str,
+  id: Str,
+) -> Bool {
+  @homes.has(id)
+    and flood.entry(state, id) is some(entry)
+    and (awaits(entry, volunteer) or @bound_for.has(id))
+    and entry.arrival() - flood.now <= 30m
+}
+
+// The volunteer only knows that a stop is off if they end its claim themselves. A stop can become
+// to do between check-ins, as when the water comes sooner, so it may not be in `bound_for` yet.
+pub fn Run.lose_claim(edit self, home: Str, by_driver: Bool, was_to_do: Bool) {
+  if by_driver { @bound_for.swap_remove(home) } else if was_to_do { @bound_for.add(home) }
+}
+
+// Returns whether the only change since `was` is that `bound_for` may have more homes.
+pub fn Run.only_adds_risk_to(self, was: Run) -> Bool {
+  @bound_for.has_all(was.bound_for) and self == Run { ..was, bound_for: @bound_for }
 }
 
 fn urgency(entry: Entry) -> (Moment, Km) { (entry.arrival(), entry.situation.km) }

@@ -69,13 +69,19 @@ fn start_run(edit state: State, edit tx: Tx, flood: Flood, offer: Offer) -> Run?
   homes = pick(entries, tx.user_id, offer).map(entry => entry.id)
   if homes.is_empty() { return none }
 
-  run = Run { ..new_run(edit tx, flood, offer.phone, offer.minutes), homes: Set.of(homes) }
+  run = Run {
+    ..new_run(edit tx, flood, offer.phone, offer.minutes),
+    homes: Set.of(homes),
+    bound_for: Set.of(homes),
+  }
+
   state.runs.put((flood.id, tx.user_id), run)
   spec started = state
   for home in homes {
-    invariant state.has_history_since(old state)
+    invariant state.has_history_since(old state) and state.has_runs_of(old state)
     invariant state.has_only_logged(:set_out(run.minutes), old state)
     invariant only_gives_visits(started, state, flood, tx.user_id, run)
+    invariant identical(state.runs.row((flood.id, tx.user_id)), some(run))
 
     record(edit state, edit tx, flood, home, :set_out(run.minutes))
   }
@@ -113,6 +119,8 @@ pub fn claim_by_hand(edit state: State, edit tx: Tx, flood: Flood, home: Str) {
 
   run.homes.add(home)
   run.visited.swap_remove(home)
+  run.bound_for = Set.of(to_do)
+  run.bound_for.add(home)
   _ = renew(edit state, edit tx, flood, volunteer, run, to_do.filter(other => other != home))
 }
 
@@ -141,7 +149,8 @@ fn check_in(by: Volunteer, request: Request, id: Str, run: Str) -> Response {
     flood = board.find_flood(state, id, tx.now)
     (volunteer, found) = access.own_run(state, tx, id, run)
     to_do = found.to_do(state, flood, volunteer)
-    renewed = renew(edit state, edit tx, flood, volunteer, found, to_do)
+    checked_in = Run { ..found, bound_for: Set.of(to_do) }
+    renewed = renew(edit state, edit tx, flood, volunteer, checked_in, to_do)
     http.json_of(200, views.run_view(state, flood, volunteer, renewed))
   })
 }
@@ -170,13 +179,13 @@ fn renew(
     every home in homes { is_extended(old state, state, flood, home, result.due) }
   }
 
-  claim state.has_history_since(old state)
+  claim state.has_history_since(old state) and state.has_runs_of(old state)
 
   renewed = Run { ..run, due: flood.now + 1m * run.minutes }
   state.runs.put((flood.id, volunteer), renewed)
   spec started = state
   for done, home in homes {
-    invariant state.has_history_since(old state)
+    invariant state.has_history_since(old state) and state.has_runs_of(old state)
     invariant state.has_only_logged(:renewed(run.minutes), old state)
     invariant every other: Text {
       if homes[..done].has(other) {

@@ -118,6 +118,11 @@ pub spec fn State.has_only_logged(self, event: Event, before: State) -> Bool {
   }
 }
 
+// Returns whether every run that was open still is.
+pub spec fn State.has_runs_of(self, before: State) -> Bool {
+  every key: (Text, Text) { before.runs.row(key) is none or @runs.row(key) is not none }
+}
+
 // Nothing that's stored is ahead of its warning's latest bulletin. If it were, a household could
 // stay confirmed through a rise, or be impossible to confirm.
 pub spec fn State.is_valid(self) -> Bool {
@@ -286,11 +291,15 @@ pub State is saved_state.Stored {
       tx.keeps_rule("a household's history is only added to", history_is_fixed)
     proved require kept_history_is_fixed
 
-    own_runs = runs.all_changes(before.runs, ((_, volunteer), _, _) => {
+    own_runs = runs.all_changes(before.runs, ((_, volunteer), old_run, new_run) => {
       access.may_speak_for(tx.user_id, tx.role, volunteer)
+        or (access.is_volunteer(tx.role)
+          and old_run is some(was)
+          and new_run is some(run)
+          and run.only_adds_risk_to(was))
     })
 
-    tx.guard_rule("only its volunteer or an officer changes a run", own_runs)
+    tx.guard_rule("only its volunteer or an officer changes a run, but to add risk", own_runs)
 
     visits_are_on_runs = calls.all_changes(before.calls, ((home, warning), old_call, new_call) => {
       hold = new_call?.hold else return true

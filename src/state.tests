@@ -168,6 +168,31 @@ test "only its volunteer or an officer changes a run" {
     == (role is :officer | :admin or (role is :volunteer and member == "vic"))
 }
 
+test "another volunteer can add to where a run is bound, and do nothing else to it" {
+  was = Run { ..a_run(), homes: Set.of(["g", "h"]), bound_for: Set.of(["g"]) }
+  added = Run { ..was, bound_for: Set.of(["g", "h"]) }
+  role = each(Role.resident, Role.volunteer)
+  run: Run? = each(
+    some(added),
+    some(Run { ..was, bound_for: Set.of(["h"]) }),
+    some(Run { ..added, homes: Set.of(["h"]) }),
+    some(Run { ..added, due: now + 2h }),
+    none,
+  )
+
+  var before = sample(), tx = saved_state.fake_tx("val", now, role: role.rank)
+  before.runs.put(("w", "vic"), was)
+  var after = copy before
+  if run is some(next) {
+    after.runs.put(("w", "vic"), next)
+  } else {
+    after.runs.remove(("w", "vic"))
+  }
+
+  saved_state.run_rules(before, after, edit tx)
+  expect (tx.broken_rule is none) == (role is :volunteer and run == added)
+}
+
 test "a visit is claimed only as a stop on that volunteer's run, until the run is due" {
   (driver, home, minutes) = (each("vic", "val"), each("h", "other"), each(59, 60, 61))
   expect (driver == "vic" and home == "h" and minutes == 60)

@@ -6,7 +6,7 @@ import ./call { How, Miss, Purpose, Status, VisitReason }
 import ./forecast { Km, Level }
 import ./household { Phone }
 import ./queue { Turn }
-import ./run { Progress, Run, is_at_risk }
+import ./run { Progress, Run }
 import ./state { Report, State }
 
 data ClaimView is Json { volunteer: Text, purpose: Purpose, until: Moment }
@@ -241,8 +241,14 @@ spec fn RunView.shows(self, volunteer: Str, run: Run, now: Moment) -> Bool {
 
 pub fn run_view(state: State, flood: Flood, volunteer: Str, run: Run) -> RunView {
   claim result.shows(volunteer, run, flood.now)
-  claim result.at_risk
-    == result.stops.any(shown => shown.stop is :to_do and shown.card.value.line.value.cut_off)
+  claim result.at_risk == result.stops.any(shown => {
+    stop = shown.card.value.line.value
+    stop.cut_off and (shown.stop is :to_do or run.bound_for.has(stop.id))
+  })
+
+  claim every id: Text {
+    if run.is_endangered_by(state, flood, volunteer, id) { result.at_risk }
+  }
 
   stops = run.stops(state, flood, volunteer)
   RunView {
@@ -252,7 +258,7 @@ pub fn run_view(state: State, flood: Flood, volunteer: Str, run: Run) -> RunView
     phone: run.phone,
     due: run.due,
     overdue: run.is_overdue(flood.now),
-    at_risk: is_at_risk(stops),
+    at_risk: run.is_at_risk(stops),
     stops: stops.map(stop => {
       StopView { card: Flat(card(state, flood, stop.entry)), stop: stop.progress }
     }),
