@@ -1218,6 +1218,65 @@ test "ending a warning records who was left untold, and the next one starts afre
   })
 }
 
+// ## Slips in a revision
+
+fn Scene.revise_with(self, query: Str, level: Str) -> Reply {
+  @olive.put("{@warning}?{query}", forecast(level, @start))
+}
+
+// Returns the latest bulletin's number and level.
+fn Scene.latest(self) -> (Int, Text) {
+  reply = @olive.get(@warning)
+  (reply.int_at("bulletin"), reply.text_at("level"))
+}
+
+test "an officer who works from an old bulletin can't undo a rise" with scenarios {
+  with_server(() => {
+    scene = Scene("moderate", lead: 3h)
+    expect scene.revise("major").int_at("bulletin") == 2
+    for (query, level) in [
+      ("", "moderate"),
+      ("revises=1", "moderate"),
+      ("revises=1", "major"),
+      ("revises=3", "major"),
+    ] {
+      refusal = scene.revise_with(query, level)
+      expect refusal_in(refusal) == "409 stale_revision"
+      expect refusal.text_at("message").contains("2") and refusal.contains("major")
+    }
+
+    for query in ["revises=two", "revises="] {
+      expect scene.revise_with(query, "major").status() == 400
+    }
+
+    expect scene.latest() == (2, "major")
+    expect scene.revise("major").int_at("bulletin") == 3
+    expect scene.revise_with("revises=3", "moderate").int_at("bulletin") == 4
+
+    officers = [scene, Scene { ..scene, olive: log_in("admin") }]
+    replies = simulate(only: [], () => {
+      tasks.map_index(2, i => officers[i].revise_with("revises=4", "moderate"))
+    })
+
+    expect replies.count(reply => reply.status() == 200) == 1
+    expect replies.any(reply => reply.status() == 409 and reply.contains("stale_revision"))
+    expect scene.latest() == (5, "moderate")
+  })
+}
+
+test "a stale revision is refused as stale, even if it also drops homes" with scenarios {
+  is_told = each(false, true)
+  with_server(() => {
+    scene = Scene("moderate")
+    home = scene.add_home("Ann", 90)
+    if is_told { expect scene.ring(home, "spoke") == "confirmed" }
+    for (query, level) in [("", "minor"), ("?revises=2", "major")] {
+      reply = scene.olive.put("{scene.warning}{query}", forecast(level, scene.start, to_km: 50))
+      expect refusal_in(reply) == "409 stale_revision"
+    }
+  })
+}
+
 // ## Runs
 
 // A moderate warning, with the water at km 0 now, and three volunteers. Only Flo has a phone.
