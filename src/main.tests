@@ -1264,6 +1264,29 @@ test "an officer who works from an old bulletin can't undo a rise" with scenario
   })
 }
 
+// This goes by the warning alone, and not by the rule for what's refused.
+test "whatever else is sent, a level only falls if the officer names the latest bulletin"
+    with scenarios {
+  flags = each("", "&tell_again=true", "&abandon_untold=true&drop_told=true")
+  with_server(() => {
+    scene = Scene()
+    for height, was in level_names {
+      for level in level_names[..height] {
+        latest = scene.revise(was).int_at("bulletin")
+        for number in [Int.min_value(), -1, 0, 1, latest - 1, latest + 1, Int.max_value()] {
+          for query in ["", "revises={number}", "revises={latest}&revises={number}"] {
+            _ = scene.revise_with("{query}{flags}", level)
+            expect scene.latest() == (latest, was)
+          }
+        }
+
+        expect scene.revise_with("revises={latest}{flags}", level).status() == 200
+        expect scene.latest() == (latest + 1, level)
+      }
+    }
+  })
+}
+
 test "a stale revision is refused as stale, even if it also drops homes" with scenarios {
   is_told = each(false, true)
   with_server(() => {
@@ -2574,7 +2597,7 @@ type Age = Int where -1 <= it <= 2
 type Person = vic | val | olive
 
 type Action =
-  | change_level(Height, tell_again: Bool)
+  | change_level(Height, tell_again: Bool, revises: Age?)
   | bring_forward(Pause, Pause)
   | put_back(Pause, Pause)
   | change_stretch(cut_above: Height, cut_below: Height, Flags)
@@ -2664,15 +2687,16 @@ fn query_of(flags: Flags) -> Text {
   "abandon_untold={flags.abandon_untold}&drop_told={flags.drop_told}"
 }
 
-fn Trial.revise(edit self, edition: Edition, flags: Flags = Flags {}) {
+fn Trial.revise(edit self, edition: Edition, flags: Flags = Flags {}, revises: Int? = none) {
   points = [edition.from_km, edition.to_km].map(km => {
     json.object().put("km", km).put("at", @moment(edition.arrival(km))).finish()
   })
 
   body = "\{\"level\":\"{level_names[edition.level]}\",\"arrivals\":[{points.join(",")}]}"
-  query = "{query_of(flags)}&tell_again={edition.tell_again}"
+  var query = "{query_of(flags)}&tell_again={edition.tell_again}"
+  if revises is some(number) { query.add("&revises={number}") }
   reply = @scene.olive.put("{@scene.warning}?{query}", body)
-  expected = @model.revise(edition, flags)
+  expected = @model.revise(edition, flags, revises)
   @agree("revise", reply, expected)
 }
 
@@ -2687,7 +2711,8 @@ fn Trial.act(edit self, action: Action) {
   (scene, ids, bulletin) = (@scene, @ids, @model.editions.size)
   last = Edition { ..@model.latest(), tell_again: false }
   match action {
-    :change_level(level, tell_again) => @revise(Edition { ..last, level, tell_again })
+    :change_level(level, tell_again, revises) =>
+      @revise(Edition { ..last, level, tell_again }, revises: revises.map(age => bulletin - age))
     :bring_forward(a, b) => @revise(Edition { ..last, start: last.start - a - b })
     :put_back(a, b) => @revise(Edition { ..last, start: last.start + 2 * (a + b) })
     :change_stretch(above, below, flags) =>
@@ -2980,7 +3005,7 @@ fn likely_action(edit rng: random.Rng, now: Model) -> Action {
   stranger: Plot? = if rng.below(6) == 0 { other } else { none }
   driver = if rng.below(3) == 0 { Person.all[rng.below(3)] } else { by }
   match rng.below(59) {
-    0..=3 => :change_level(Height(rng.below(3)), rng.below(4) == 0)
+    0..=3 => :change_level(Height(rng.below(3)), rng.below(4) == 0, some(0))
     4..=8 => if now.latest().start - now.now > rng.below(240) {
       :bring_forward(a, b)
     } else {
@@ -3036,11 +3061,12 @@ fn likely_slip(edit rng: random.Rng, now: Model) -> Action {
   flags = Flags { abandon_untold: rng.below(4) == 0, drop_told: rng.below(3) == 0 }
   untold = pick(edit rng, home => now.is_untold(home))
   claimed = pick(edit rng, home => now.homes[home].held is not none)
+  revises = if rng.below(2) == 0 { some(Age([0, 0, 1, -1][rng.below(4)])) } else { none }
   match rng.below(23) {
     0..=2 => :report(by, untold, :rang_in, 0)
     3..=5 => :move(i, other, flags)
     6..=8 => :change_stretch(Height(rng.below(3)), Height(rng.below(3)), flags)
-    9..=10 => :change_level(Height(rng.below(3)), rng.below(2) == 0)
+    9..=10 => :change_level(Height(rng.below(3)), rng.below(2) == 0, revises)
     11..=12 => if now.arrival(2) > now.now { :bring_forward(40, 40) } else { :put_back(20, 20) }
     13..=15 => :take_on(by, untold, rng.below(3) > 0)
     16 => :release(by, claimed)
@@ -3059,7 +3085,7 @@ test "a flood full of slips agrees with the model, and reaches each one" with sc
     for _ in 0..600 { trial.take_step(likely_slip(edit rng, trial.model)) }
 
     wanted = "revise households_untold, revise households_dropped, move households_untold, "
-      + "move households_dropped, dropped and at risk, dropped and safe"
+      + "move households_dropped, dropped and at risk, dropped and safe, revise stale_revision"
     for kind in wanted.split_text(", ") { expect trial.seen.has(kind) }
   })
 }

@@ -190,7 +190,9 @@ fn Model.may_drop(self, i: Int, flags: Flags) -> Bool {
   not @is_affected(i) or flags.abandon_untold or (flags.drop_told and not @is_untold(i))
 }
 
-pub fn Model.revise(edit self, edition: Edition, flags: Flags) -> Int {
+pub fn Model.revise(edit self, edition: Edition, flags: Flags, revises: Int?) -> Int {
+  if revises is some(number) and number != @editions.size { return 409 }
+  if revises is none and edition.level < @latest().level { return 409 }
   if not @everyone().all(i => edition.reaches(@homes[i].km) or @may_drop(i, flags)) { return 409 }
   @editions.push(edition)
   200
