@@ -21,9 +21,11 @@
 15. The level, the arrival and the list that I'm shown for my home are the ones that the volunteers are shown at that moment.
 16. Told or not, no edit of our household or revision of the warning takes us off the board, unless whoever sent it said that they meant to.
 17. Nobody else's claim, release or report on a home stops my run from showing as at risk.
+18. A warning's level is never lowered by an officer who hasn't named its latest bulletin.
 
 ## Other rules
 - A river has one open warning at a time, and a new warning starts with nobody told.
+- An empty `?revises=` gets 400, and doesn't count as leaving it out.
 - A household that signs up or corrects its km during a warning joins the lists at once. One that's removed, or moved off the stretch, leaves them, and isn't in the ending's `left_untold`.
 - Removing a household deletes its calls and history. A resident who leaves takes their households with them, even untold ones, but those that an officer signed up stay.
 - A report of an out-of-date bulletin is saved, and the household stays untold. A late report never replaces a newer one.

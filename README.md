@@ -37,6 +37,8 @@ api $W/board | field everyone_told  # True
 
 **Warnings.** A warning has a level (`minor`, `moderate` or `major`), and the water's arrival at points along the river, in km downstream. It affects every household from the first point to the last, with times in between worked out at a steady speed. Each revision is a numbered *bulletin*, and a report of a conversation says which one was read out. Every rise reopens all the calls. A household is also reopened if the water is due more than an hour sooner than it was told. New advice reopens nothing, unless the officer adds `?tell_again=true`. That bulletin then counts as a *rise* in every way, whatever its level.
 
+An officer names the bulletin that they worked from with `?revises=N`. The revision gets 409 `stale_revision`, with the latest bulletin's number and level, if N isn't the latest, or if it lowers the level and has no `revises`. That comes before any refusal for dropping homes. A revision without `revises` can put back older times or advice.
+
 A report names its bulletin, but not the arrival that was read out. One that's made without a claim, as `rang_in` and a promise can be, counts for the household's stored km. So if the km is corrected between reading the card and sending the report, it counts for an arrival that wasn't passed on. Claim the household first to have that caught.
 
 **The lists.** A household is in the first row that fits.
@@ -101,7 +103,7 @@ Bodies are JSON, and callers send `Authorization: Bearer TOKEN`. A write that re
 | | `POST /rivers` | `name`, `length_km` |
 | | `GET /rivers/:id/households`, `GET /rivers/:id/warnings` | Ended warnings show who was `left_untold` |
 | | `PUT /households/:id/helpers` | `helpers`: the ids of neighbors who can tell this one |
-| | `POST /rivers/:id/warnings`, `PUT W` | `level`, `arrivals` as `[{km, at}]`, `advice?`. `PUT W?tell_again=true` reopens every call. A stretch that drops a home needs a flag, as under Leaving the board |
+| | `POST /rivers/:id/warnings`, `PUT W` | `level`, `arrivals` as `[{km, at}]`, `advice?`. `PUT W?tell_again=true` reopens every call, and lowering the level needs `?revises=N`. A stretch that drops a home needs a flag, as under Leaving the board |
 | | `POST W/end` | Gets `volunteers_out` while any run is open. Otherwise it needs `?abandon_untold=true` if anyone is untold |
 
 ## What's proved, and what's tested
@@ -153,6 +155,7 @@ These parts of a run are only tested:
 - Looking saves nothing, so it never tells a household. The compiler checks that.
 
 **Records and privacy**
+- A revision never lowers the level unless it names the latest bulletin. It's refused just when it's stale, or drops a home without the flag for that, provided that its points are on the river.
 - No route changes an issued bulletin or an ended warning. Each change to a call adds to its history, which isn't edited, and is only deleted with the household.
 - For a resident or a volunteer, neither the reply to `GET /households/:id` nor its refusal depends on the details of someone else's household. `GET /households` lists only their own.
 - `POST /join` signs nobody up until the request has passed the check of its join code. Which codes pass is only tested.

@@ -295,6 +295,11 @@ fn Scene.revise(self, level: Str, sooner: Duration = 0s, to_km: Int = 100) -> Re
   @olive.put(@warning, forecast(level, @start - sooner, to_km))
 }
 
+// The officer reads the latest bulletin and names it, so this may lower the level.
+fn Scene.revise_latest(self, level: Str, sooner: Duration = 0s, more: Str = "") -> Reply {
+  @olive.put("{@warning}?revises={@latest().0}{more}", forecast(level, @start - sooner))
+}
+
 fn Scene.path(self, home: Str) -> Text { "{@warning}/households/{home}" }
 
 // Returns when the first bulletin has the water at `km`.
@@ -397,7 +402,7 @@ test "a rise reopens every call, and a report of the old bulletin doesn't close 
     expect scene.report(scene.val, b, "spoke", bulletin: 1).text_at("status") == "waiting"
 
     expect scene.ring(a, "spoke", bulletin: 2) == "confirmed"
-    expect scene.revise("moderate", sooner: 1h).status() == 200
+    expect scene.revise_latest("moderate", sooner: 1h).status() == 200
     expect scene.lists() == "confirmed: A; waiting: B"
     expect scene.revise("moderate", sooner: 61m).status() == 200
     expect scene.lists() == "waiting: A B"
@@ -542,11 +547,11 @@ test "a home that hasn't been tried since a rise is never behind one with more t
         scene.olive.put("{scene.warning}?tell_again=true", forecast("moderate", scene.start))
       }
       :down_and_up => {
-        expect scene.revise("minor").status() == 200
+        expect scene.revise_latest("minor").status() == 200
         scene.revise("moderate")
       }
       :same => scene.revise("moderate")
-      :lower => scene.revise("minor")
+      :lower => scene.revise_latest("minor")
       :sooner => scene.revise("moderate", sooner: 2h)
     }
 
@@ -723,7 +728,7 @@ test "a report back doesn't count for a higher level than the neighbor was given
   with_server(() => {
     scene = Scene()
     (ned, home) = (scene.add_home("Ned", 101), scene.add_home("A", 90))
-    for level in ["major", "moderate"] { expect scene.revise(level).status() == 200 }
+    for level in ["major", "moderate"] { expect scene.revise_latest(level).status() == 200 }
     expect scene.promise(ned, [home], bulletin: 3).status() == 201
     reply = scene.kept(ned, home, bulletin: 2)
     expect reply.text_at("last_told.level") == "moderate" and reply.text_at("status") == "confirmed"
@@ -1169,7 +1174,7 @@ test "told or not, no edit or revision takes a home off the board unasked" with 
       expect scene.ring(ann.home, "spoke") == "confirmed"
     }
 
-    if standing is :told_before_a_fall { expect scene.revise("minor").status() == 200 }
+    if standing is :told_before_a_fall { expect scene.revise_latest("minor").status() == 200 }
     if standing is :told_before_a_rise { expect scene.revise("major").status() == 200 }
 
     for query in ["", "?drop_told=false&abandon_untold=false", "?drop_told=", "?tell_again=true"] {
@@ -2437,7 +2442,7 @@ test "whatever happens, each home is in one list, and is confirmed just when it 
       (latest, previous) = (heights.size, max(heights.size - 1, 1))
       match step {
         :set_level(height) => {
-          expect scene.revise(level_names[height]).status() == 200
+          expect scene.revise_latest(level_names[height]).status() == 200
           heights.push(height)
         }
         :speak(i, is_late, is_visit) => {
@@ -2552,19 +2557,18 @@ test "once everyone is to be told again, nothing from an earlier bulletin confir
     ned = scene.add_home("Ned", 500)
     for was in level_names {
       for level in level_names {
-        heard = scene.revise(was).int_at("bulletin")
+        heard = scene.revise_latest(was).int_at("bulletin")
         home = scene.add_home("A", 50)
         expect scene.take_on(scene.vic, home).status() == 200
         if telling is :through_neighbor { expect scene.promise(ned, [home], heard).status() == 201 }
         if not is_reported_late { expect scene.tell(telling, ned, home, heard) == "confirmed" }
 
-        again = "{scene.warning}?tell_again=true"
-        expect scene.olive.put(again, forecast(level, scene.start)).status() == 200
+        expect scene.revise_latest(level, more: "&tell_again=true").status() == 200
         if is_reported_late { _ = scene.tell(telling, ned, home, heard) }
         expect scene.vic.get("{scene.warning}/board").int_at("confirmed.size") == 0
 
         // A later, ordinary bulletin doesn't undo it.
-        expect scene.revise("minor").status() == 200
+        expect scene.revise_latest("minor").status() == 200
         expect scene.vic.get("{scene.warning}/board").int_at("confirmed.size") == 0
 
         expect scene.ring(home, "spoke", heard + 1) == "confirmed"

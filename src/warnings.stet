@@ -130,8 +130,10 @@ spec fn dropped_from(state: State, id: Text, home: Str, km: Km?, now: Moment) ->
   }
 }
 
-// `tell_again` makes the new bulletin count as a rise, whatever its level.
-data Reopening is http.Query { tell_again: Bool = false }
+// `tell_again` makes the new bulletin count as a rise, whatever its level. `revises` is the
+// bulletin that the officer worked from.
+data Revision { tell_again: Bool = false, revises: Int? = none }
+Revision is http.Query { null_is_none = false }
 
 fn revise(
   officer: Officer,
@@ -140,12 +142,12 @@ fn revise(
   forecast: Forecast,
   override: Override,
   dropping: Dropping,
-  reopening: Reopening,
+  revision: Revision,
 ) -> Response {
   database.write(request, officer, (state, tx) => {
     flood = board.find_flood(state, id, tx.now)
     check_stretch(state, flood.warning.river, forecast)
-    warning = revised(state, flood, forecast, reopening.tell_again, override, dropping)
+    warning = revised(state, flood, forecast, revision, override, dropping)
     state.publish(id, warning)
     http.json_of(200, view(id, warning))
   })
@@ -155,20 +157,29 @@ fn revised(
   state: State,
   flood: Flood,
   forecast: Forecast,
-  tell_again: Bool,
+  revision: Revision,
   override: Override,
   dropping: Dropping,
 ) -> Warning {
   claim if succeeds {
     result == Warning {
       ..flood.warning,
-      latest: flood.warning.latest.next(forecast, tell_again, flood.now),
+      latest: flood.warning.latest.next(forecast, revision.tell_again, flood.now),
     }
   }
 
-  // It's refused just when it would drop a household without the officer's say.
-  claim succeeds == every entry in flood.entries(state) {
-    forecast.arrival_at(entry.home.details.km) is not none or may_drop(entry, override, dropping)
+  // It's refused just when it's stale, or would drop a household without the officer's say.
+  claim succeeds
+    == (not is_stale(flood.warning.latest, forecast, revision)
+      and every entry in flood.entries(state) {
+        forecast.arrival_at(entry.home.details.km) is not none
+          or may_drop(entry, override, dropping)
+      })
+
+  // The level never falls unless the officer has named the latest bulletin.
+  claim if succeeds
+      and is_lower(result.latest.forecast.level, flood.warning.latest.forecast.level) {
+    revision.revises == flood.warning.latest.number
   }
 
   // With neither flag, everyone who's on the board stays on it.
@@ -184,10 +195,29 @@ fn revised(
     }
   }
 
-  latest = flood.warning.latest.next(forecast, tell_again, flood.now)
+  check_not_stale(flood.warning.latest, forecast, revision)
+  latest = flood.warning.latest.next(forecast, revision.tell_again, flood.now)
   dropped = flood.entries(state).filter(entry => latest.message_at(entry.home.details.km) is none)
   check_dropping(dropped, override, dropping)
   Warning { ..flood.warning, latest }
+}
+
+fn check_not_stale(latest: Bulletin, forecast: Forecast, revision: Revision) {
+  (number, level) = (latest.number, latest.forecast.level)
+  if revision.revises == number { return }
+  if revision.revises is not none or forecast.level.rank < level.rank {
+    fail error.conflict(
+      "The latest bulletin is {number}, which is {level}. Read it, and send ?revises={number}.",
+      code: "stale_revision",
+    )
+  }
+}
+
+spec fn is_stale(latest: Bulletin, forecast: Forecast, revision: Revision) -> Bool {
+  match revision.revises {
+    some(number) => number != latest.number
+    none => is_lower(forecast.level, latest.forecast.level)
+  }
 }
 
 // Whatever has happened so far, a rise or a `tell_again` leaves no household confirmed.
