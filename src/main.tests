@@ -1305,6 +1305,34 @@ test "a stale revision is refused as stale, even if it also drops homes" with sc
   })
 }
 
+test "a misspelled flag on a revision is refused, and other routes ignore one" with scenarios {
+  with_server(() => {
+    scene = Scene("moderate", lead: 3h)
+    ann = scene.add_home("Ann", 10)
+    expect scene.ring(ann, "spoke") == "confirmed"
+    for (query, name) in [
+      ("tell-again=true", "tell-again"),
+      ("tellagain=true", "tellagain"),
+      ("Tell_Again=true", "Tell_Again"),
+      ("tell_again=true&abandon=true", "abandon"),
+    ] {
+      refusal = scene.revise_with(query, "moderate")
+      expect refusal.status() == 400 and refusal.text_at("message").starts_with("{name}:")
+    }
+
+    expect scene.latest() == (1, "moderate") and scene.lists() == "confirmed: Ann"
+    all_four = "tell_again=true&revises=1&drop_told=true&abandon_untold=true"
+    expect scene.revise_with(all_four, "moderate").status() == 200
+    expect scene.lists() == "waiting: Ann"
+
+    expect scene.vic.get("{scene.warning}/board?x=1").status() == 200
+    expect scene.olive.put("/households/{ann}?revises=x", details("Ann", 11)).status() == 200
+    others = "?abandon_untold=true&drop_told=x&x=1"
+    expect scene.olive.delete("/households/{ann}{others}").status() == 204
+    expect scene.olive.post("{scene.warning}/end{others}", "").status() == 200
+  })
+}
+
 // ## Runs
 
 // A moderate warning, with the water at km 0 now, and three volunteers. Only Flo has a phone.
