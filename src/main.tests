@@ -1333,6 +1333,38 @@ test "a misspelled flag on a revision is refused, and other routes ignore one" w
   })
 }
 
+// Returns `text` with each byte in turn left out, doubled, capitalized, escaped or replaced.
+fn typos_of(text: Str) -> List<Text> {
+  var typos = List<Text>()
+  for i in 0..text.size {
+    byte = text[i..i + 1]
+    escaped = "%{Int(text[i]).hex(2)}"
+    for typed in ["", "{byte}{byte}", byte.upper_ascii(), escaped, "-", "+", "&", ";", "?", "%ff"] {
+      typos.push("{text[..i]}{typed}{text[i + 1..]}")
+    }
+  }
+
+  typos
+}
+
+// This goes by what happens to the home, and not by the list of names.
+test "however tell_again is mistyped, a revision either reopens the calls or is refused"
+    with scenarios {
+  set_time_limit(5m)
+  others = each("", "drop_told=true&", "abandon_untold=true;", "&")
+  with_server(() => {
+    scene = Scene()
+    ann = scene.add_home("Ann", 10)
+    for typo in typos_of("tell_again=true") + ["=true", "true", "tell_again", "tell_again[]=true"] {
+      before = scene.latest()
+      expect scene.report(scene.vic, ann, "rang_in", before.0).text_at("status") == "confirmed"
+      status = scene.revise_with("{others}{typo}", "minor").status()
+      outcome = "{status} {scene.latest().0 - before.0} {scene.lists()}"
+      expect (typo, outcome) is (_, "200 1 waiting: Ann" | "400 0 confirmed: Ann")
+    }
+  })
+}
+
 // ## Runs
 
 // A moderate warning, with the water at km 0 now, and three volunteers. Only Flo has a phone.
