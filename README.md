@@ -103,7 +103,7 @@ Bodies are JSON, and callers send `Authorization: Bearer TOKEN`. A write that re
 | | `POST /rivers` | `name`, `length_km` |
 | | `GET /rivers/:id/households`, `GET /rivers/:id/warnings` | Ended warnings show who was `left_untold` |
 | | `PUT /households/:id/helpers` | `helpers`: the ids of neighbors who can tell this one |
-| | `POST /rivers/:id/warnings`, `PUT W` | `level`, `arrivals` as `[{km, at}]`, `advice?`. `PUT W?tell_again=true` reopens every call, and lowering the level needs `?revises=N`. A stretch that drops a home needs a flag, as under Leaving the board |
+| | `POST /rivers/:id/warnings`, `PUT W` | `level`, `arrivals` as `[{km, at}]`, `advice?`. `PUT W?tell_again=true` reopens every call, and lowering the level needs `?revises=N`. A stretch that drops a home needs a flag, as under Leaving the board. `PUT W` gets 400 for any name in its query but `tell_again`, `revises`, `abandon_untold` and `drop_told`, and says which. Other routes ignore names that they don't know |
 | | `POST W/end` | Gets `volunteers_out` while any run is open. Otherwise it needs `?abandon_untold=true` if anyone is untold |
 
 ## What's proved, and what's tested
@@ -177,6 +177,6 @@ Only officers change rivers and warnings, only its resident or an officer change
 - That only reporting back ends a run, which stops are `visited` or `dropped`, the order of runs and of stops, `already_out`, `run_full`, and the run that a claim by hand starts.
 - Who may call each route, and the rest of who may see what. Scenes are played twice with different secrets, and other residents and volunteers have to be sent the same replies. That doesn't cover timing.
 - That the join code is never logged, saved or sent back, and that a short one stops the service from starting.
-- Reading requests and writing JSON, races, and crashes.
+- Reading requests, which includes refusing a revision's unknown names, and writing JSON, races, and crashes.
 
 Generated floods are compared with a plain model (src/model.tests) after every step: each reply's status, the four lists, the queue, the cards, a resident's own cards and the runs. test/full_river.py runs the built server with 5,000 households and 20 volunteers, and slow/longest_run.sh does that with every home on one run.

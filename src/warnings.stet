@@ -2,6 +2,7 @@
 import error
 import format { Flat }
 import json { Json }
+import url
 import server/http { Created, Reply, Request, Response, SignedIn }
 import server/verbs { Verbs }
 import ./access { Officer }
@@ -135,6 +136,17 @@ spec fn dropped_from(state: State, id: Text, home: Str, km: Km?, now: Moment) ->
 data Revision { tell_again: Bool = false, revises: Int? = none }
 Revision is http.Query { null_is_none = false }
 
+// The library skips a name that it doesn't know, so a misspelled `tell_again` would ring nobody.
+fn check_query_names(request: Request) {
+  (_, query) = request.target().cut('?')
+  for param in url.parse_query(query else "") {
+    if param.name is not "tell_again" | "abandon_untold" | "drop_told" | "revises" {
+      refusal = error.bad_request("isn't one of tell_again, abandon_untold, drop_told and revises")
+      fail error.with_field(refusal, param.name)
+    }
+  }
+}
+
 fn revise(
   officer: Officer,
   request: Request,
@@ -144,6 +156,7 @@ fn revise(
   dropping: Dropping,
   revision: Revision,
 ) -> Response {
+  check_query_names(request)
   database.write(request, officer, (state, tx) => {
     flood = board.find_flood(state, id, tx.now)
     check_stretch(state, flood.warning.river, forecast)
