@@ -1504,6 +1504,31 @@ test "a run goes by time and then by km, whichever way the water moves" with sce
   })
 }
 
+test "a call that rings out can't be reported as nobody home, and keeps no driver away"
+    with scenarios {
+  with_server(() => {
+    scene = Scene("moderate", lead: 0s)
+    (wes, al) = (scene.val, scene.add_home("Al", 14))
+    expect scene.take_on(wes, al).status() == 200
+    refusal = scene.report(wes, al, "nobody_home")
+    expect refusal_in(refusal) == "409 not_a_visit"
+    expect refusal.text_at("message").contains("no_answer")
+    expect wes.get(scene.path(al)).text_at("claimed.volunteer") == scene.member_id("val")
+    expect wes.get("{scene.path(al)}/history").int_at("history.size") == 1
+    expect refusal_in(scene.report(scene.vic, al, "nobody_home")) == "409 not_your_claim"
+
+    wait(each(0m, 11m))
+    expect refusal_in(scene.report(wes, al, "nobody_home")) == "409 not_a_visit"
+    expect scene.report(wes, al, "no_answer").status() == 200
+
+    wait(scene.water_at(0) + 25m - Clock.now())
+    expect stops_in(scene.set_out(scene.vic)) == "Al to_do"
+    expect scene.report(scene.vic, al, "nobody_home").status() == 200
+    expect stops_in(scene.runs(), "runs.0.") == "Al visited"
+    expect scene.set_out(wes).status() == 204
+  })
+}
+
 type Meanwhile = nothing | missed_call | bad_number | rise | rang_in | told_by_neighbor
 
 test "nobody is sent back for an hour to a home that was empty, unless it has been told since"
