@@ -311,6 +311,7 @@ pub fn Model.report(edit self, by: Int, i: Int, outcome: Outcome, bulletin: Int)
   if not @is_affected(i) { return 404 }
   if outcome is :spoke | :rang_in and @words(i, bulletin) is none { return 400 }
   if outcome is not :rang_in and @homes[i].held?.by != by { return 409 }
+  if outcome is :nobody_home and not @is_visiting(by, i) { return 409 }
   if outcome is :spoke and not @homes[i].has_phone and @homes[i].held?.is_visit == false {
     return 409
   }

@@ -276,6 +276,14 @@ pub State is saved_state.Stored {
       tx.keeps_rule("a volunteer only speaks to a home with no phone on a visit", spoken_in_reach)
     proved require kept_spoken_in_reach
 
+    empty_on_visits = history.all_changes(before.history, ((home, warning, _), _, report) => {
+      report?.event is not some(:missed(:nobody_home))
+        or before.calls.get((home, warning))?.hold?.purpose == :visit
+    })
+
+    kept_empty_on_visits = tx.keeps_rule("a home is only found empty on a visit", empty_on_visits)
+    proved require kept_empty_on_visits
+
     is_recorded = calls.all_changes(before.calls, (key, _, call) => {
       call is none or history.count_under(key) > before.history.count_under(key)
     })

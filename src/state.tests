@@ -134,6 +134,19 @@ test "a volunteer only speaks to a home with no phone on a visit" {
   expect (tx.broken_rule is none) == (has_phone or purpose == :visit)
 }
 
+test "a home is only found empty on a visit" {
+  purpose: Purpose? = each(none, some(Purpose.phone), some(Purpose.visit))
+  var before = sample()
+  if purpose is some(given) {
+    before.calls.put(("h", "w"), Call().after(:claimed(given), "vic", situation()))
+  }
+
+  var after = copy before, tx = saved_state.fake_tx("vic", now, role: Role.volunteer.rank)
+  after.history.put(("h", "w", "2"), Report { ..report, event: :missed(:nobody_home) })
+  saved_state.run_rules(before, after, edit tx)
+  expect (tx.broken_rule is none) == (purpose == :visit)
+}
+
 test "a claim passes to another volunteer only once it has run out" {
   elapsed = each(10m - 1ms, 10m)
   var before = sample(), tx = saved_state.fake_tx("val", now + elapsed, role: Role.volunteer.rank)
