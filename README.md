@@ -91,7 +91,7 @@ Bodies are JSON, and callers send `Authorization: Bearer TOKEN`. A write that re
 | | `POST W/next` | Claims the first in the queue and returns its card. 204 if there's none |
 | | `GET H`, `GET H/history` | The card has what to say, its `helpers`, and who it `can_tell` |
 | | `POST H/claim`, `DELETE H/claim` | `purpose`: `phone` or `visit`. An eleventh stop to do gets `run_full`. An officer can release anyone's |
-| | `POST H/attempts` | `outcome`, `note?`. `spoke` and `rang_in` confirm, and need `bulletin`. The misses are `no_answer`, `voicemail`, `bad_number` and `nobody_home`. All but `rang_in` need the claim, and end it. While a home has no phone, `spoke` under a `phone` claim gets `no_phone`, and the claim is kept. If the km has been corrected since you claimed, a conversation or a promise gets `km_corrected`: claim again, and pass on the new arrival |
+| | `POST H/attempts` | `outcome`, `note?`. `spoke` and `rang_in` confirm, and need `bulletin`. The misses are `no_answer`, `voicemail`, `bad_number` and `nobody_home`. All but `rang_in` need the claim, and end it. While a home has no phone, `spoke` under a `phone` claim gets `no_phone`, and the claim is kept. So it is when `nobody_home` under a `phone` claim gets `not_a_visit`: report `no_answer`. If the km has been corrected since you claimed, a conversation or a promise gets `km_corrected`: claim again, and pass on the new arrival |
 | | `POST W/promises` | `neighbor`, `households`, `bulletin`, `minutes?` (30, up to 120), `note?` |
 | | `POST H/promise/kept` | `neighbor`, `bulletin`, `note?`: the neighbor says that they did tell them |
 | | `POST H/promise/failed` | `neighbor`, `note?` |
@@ -115,7 +115,7 @@ Bodies are JSON, and callers send `Authorization: Bearer TOKEN`. A write that re
 - A report back needs that neighbor's promise. It counts for no newer a bulletin, no higher a level and no sooner an arrival than they were given.
 - A household is confirmed just when there's been no rise since the bulletin that it was told, it was told of the present level or a higher one, and the water isn't due over an hour sooner. Every rise is counted, including a `tell_again`, and leaves no household confirmed.
 - Whoever has a household's claim, made at its present km, can confirm it by reporting that they read out the latest bulletin. If it has no phone, that takes a visit claim or `rang_in`.
-- No route records `spoke` for a home with no phone, unless it was claimed for a visit.
+- No route records `spoke` for a home with no phone, unless it was claimed for a visit. Nor does any record `nobody_home` without a visit claim.
 
 **The lists**
 - A warning affects just the river's households from its first point to its last. Each one's arrival is worked out at a steady speed from the points on either side.

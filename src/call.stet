@@ -212,6 +212,7 @@ pub type Refusal =
   | outdated_bulletin
   | km_corrected
   | no_phone
+  | not_a_visit
   | no_such_promise
 
 pub spec fn Call.accepts(self, event: Event, by: Str, situation: Situation) -> Bool {
@@ -219,6 +220,7 @@ pub spec fn Call.accepts(self, event: Event, by: Str, situation: Situation) -> B
   match event {
     :claimed(_) | :set_out(_) =>
       is_untold and (@hold is not some(hold) or hold.volunteer == by or hold.until <= situation.now)
+    :missed(:nobody_home) => @hold is some(hold) and hold.volunteer == by and hold.purpose is :visit
     :released | :missed(_) => @hold is some(hold) and hold.volunteer == by
     :taken_back => true
     :renewed(_) => @hold is some(hold) and hold.purpose is :visit
@@ -354,6 +356,9 @@ pub fn Call.apply(edit self, event: Event, by: Str, situation: Situation) {
   if event is :spoke(_) and not situation.has_phone and @has_phone_claim(by) {
     fail Refusal.no_phone
   }
+
+  // Ringing can't show that a home is empty, and saying so would keep drivers away from it.
+  if event is :missed(:nobody_home) and @has_phone_claim(by) { fail Refusal.not_a_visit }
 
   // A report names a bulletin but not an arrival, which is worked out from the km that's stored.
   if event is :spoke(_) | :rang_in(_) | :promised(_, _, _)

@@ -43,7 +43,8 @@ test "three misses put a home on the visit list, where it stays until someone se
 test "a dead end, no phone or the last hour each call for a visit at once" {
   for (miss, reason) in [(Miss.bad_number, VisitReason.bad_number), (:nobody_home, :nobody_home)] {
     var call = Call()
-    call.attempt(:missed(miss), at(0m))
+    call.apply(:claimed(if miss is :nobody_home { :visit } else { :phone }), "vic", at(0m))
+    call.apply(:missed(miss), "vic", at(0m))
     expect call.status(at(0m)) == :visit and call.visit_reason(at(0m)) == reason
   }
 

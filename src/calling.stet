@@ -336,6 +336,10 @@ fn refused(refusal: Refusal) -> error.Error {
       "They have no phone. Record their helper's promise, or claim them for a visit.",
       code: "no_phone",
     )
+    :not_a_visit => error.conflict(
+      "Only a visit can find nobody home. If you rang them, report no_answer.",
+      code: "not_a_visit",
+    )
     :no_such_promise =>
       error.conflict("That neighbor has no such promise open.", code: "no_such_promise")
   }

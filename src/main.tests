@@ -1537,7 +1537,8 @@ test "nobody is sent back for an hour to a home that was empty, unless it has be
   with_server(() => {
     scene = Scene()
     (home, ned) = (scene.add_home("A", 50, has_phone: false), scene.add_home("Ned", 500))
-    expect scene.ring(home, "nobody_home") == "visit"
+    expect scene.take_on(scene.vic, home, "visit").status() == 200
+    expect scene.report(scene.vic, home, "nobody_home").text_at("status") == "visit"
     match meanwhile {
       :nothing | :rise => {}
       :missed_call => _ = scene.ring(home, "no_answer")
@@ -2295,6 +2296,9 @@ fn set_up_customer(name: Str) -> Customer {
   scene = Scene { olive, vic, val: vic, river, warning: "/warnings/{id}", start: now }
   expect scene.next(vic).status() == 200
   expect scene.ring(homes[0], "spoke") == "confirmed"
+  expect scene.take_on(vic, homes[1], "visit").status() == 200
+  expect scene.report(vic, homes[1], "nobody_home").status() == 200
+  expect scene.back(vic, scene.runs().text_at("runs.0.id")).status() == 204
   expect scene.promise(homes[0], [homes[1], homes[3]]).status() == 201
   expect scene.promise(homes[0], [homes[2]]).status() == 201
   expect scene.kept(homes[0], homes[1]).status() == 200
@@ -2698,7 +2702,8 @@ type Action =
   | release(Person, Plot)
   | take_next(Person)
   | report(Person, Plot, Outcome, Age)
-  | ring(Person, Plot, Outcome, Age)  // claims it first
+  | ring(Person, Plot, Outcome, Age)   // claims it first
+  | visit(Person, Plot, Outcome, Age)  // and so does this
   | promise(Plot, neighbor: Plot, Age, Pause)
   | kept(Plot, Age, other_neighbor: Plot?)
   | failed(Plot, other_neighbor: Plot?)
@@ -2850,8 +2855,8 @@ fn Trial.act(edit self, action: Action) {
       expected = @model.report(Int(by), i, outcome, bulletin - age)
       @agree("report", scene.report(@client(by), ids[i], outcome.name, bulletin - age), expected)
     }
-    :ring(by, i, outcome, age) => {
-      @act(:take_on(by, i, false))
+    :ring(by, i, outcome, age) | :visit(by, i, outcome, age) => {
+      @act(:take_on(by, i, action is :visit(_, _, _, _)))
       @act(:report(by, i, outcome, age))
     }
     :promise(i, neighbor, age, minutes) => {
@@ -3110,7 +3115,10 @@ fn likely_action(edit rng: random.Rng, now: Model) -> Action {
     20..=21 => :release(by, i)
     22..=23 => :take_next(by)
     24..=25 => :report(by, i, Outcome.all[rng.below(6)], age)
-    26..=28 => :ring(by, untold, Outcome.all[rng.below(6)], age)
+    26..=28 => match Outcome.all[rng.below(6)] {
+      :nobody_home => :visit(by, untold, :nobody_home, age)
+      outcome => :ring(by, untold, outcome, age)
+    }
     29..=35 => :ring(by, untold, [Outcome.no_answer, :voicemail][rng.below(2)], age)
     36..=40 => :promise(untold, neighbor, age, a)
     41..=42 => :kept(promised, age, stranger)
@@ -3151,7 +3159,7 @@ fn likely_slip(edit rng: random.Rng, now: Model) -> Action {
   untold = pick(edit rng, home => now.is_untold(home))
   claimed = pick(edit rng, home => now.homes[home].held is not none)
   revises = if rng.below(2) == 0 { some(Age([0, 0, 1, -1][rng.below(4)])) } else { none }
-  match rng.below(23) {
+  match rng.below(24) {
     0..=2 => :report(by, untold, :rang_in, 0)
     3..=5 => :move(i, other, flags)
     6..=8 => :change_stretch(Height(rng.below(3)), Height(rng.below(3)), flags)
@@ -3162,6 +3170,7 @@ fn likely_slip(edit rng: random.Rng, now: Model) -> Action {
     17 => :report(by, claimed, Outcome.all[rng.below(6)], 0)
     18 => :check_in(by, by)
     19 => :pause(60)
+    20 => :ring(by, untold, :nobody_home, 0)
     else => likely_action(edit rng, now)
   }
 }
@@ -3174,7 +3183,8 @@ test "a flood full of slips agrees with the model, and reaches each one" with sc
     for _ in 0..600 { trial.take_step(likely_slip(edit rng, trial.model)) }
 
     wanted = "revise households_untold, revise households_dropped, move households_untold, "
-      + "move households_dropped, dropped and at risk, dropped and safe, revise stale_revision"
+      + "move households_dropped, dropped and at risk, dropped and safe, revise stale_revision, "
+      + "report not_a_visit"
     for kind in wanted.split_text(", ") { expect trial.seen.has(kind) }
   })
 }
