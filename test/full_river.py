@@ -48,8 +48,8 @@ def in_parallel(work, items):
         return list(pool.map(work, items))
 
 
-def forecast(level):
-    first = datetime.now(timezone.utc) + timedelta(hours=3)
+def forecast(level, hours=3):
+    first = datetime.now(timezone.utc) + timedelta(hours=hours)
     points = [{"km": i * 101, "at": (first + timedelta(hours=i)).isoformat()} for i in range(100)]
     return {"level": level, "arrivals": points, "advice": "🌊" * 1000}
 
@@ -117,8 +117,12 @@ def visit_and_miss(home):
     call(admin, "POST", f"{warning}/households/{home}/attempts", {"outcome": "nobody_home"})
 
 
+def move_away(home):
+    return call(admin, "PUT", f"/households/{home}", {**details(0), "km": 10000}, 409)["error"]
+
+
 def try_to_drop(home):
-    call(admin, "PUT", f"/households/{home}", {**details(0), "km": 10000}, 409)
+    assert move_away(home) == "households_untold"
     call(admin, "DELETE", f"/households/{home}", status=409)
 
 
@@ -172,6 +176,17 @@ try:
     twenties = [others[i:i + 20] for i in range(0, len(others), 20)]
     timed("promises", lambda: in_parallel(lambda some: pass_on(ned, some, 2), twenties))
     assert confirmed() == sorted(homes)
+
+    # Now that everyone is confirmed, no slip drops any of them, lowers the level or is ignored.
+    short = forecast("major")
+    short["arrivals"] = short["arrivals"][-2:]
+    refusal = timed("dropping everyone", lambda: call(admin, "PUT", warning, short, 409))
+    assert refusal["error"] == "households_dropped" and f" {HOMES} " in refusal["message"]
+    assert set(timed("refused moves", lambda: in_parallel(move_away, homes))) == {"households_dropped"}
+    assert call(admin, "PUT", f"{warning}?revises=1", forecast("minor"), 409)["error"] == "stale_revision"
+    query = "revises=2&" + "a&" * 4000
+    assert timed("a long query", lambda: call(admin, "PUT", f"{warning}?{query}", short, 400))["field"] == "a"
+
     timed("tell again", lambda: call(admin, "PUT", f"{warning}?tell_again=true", forecast("major")))
     assert confirmed() == []
     card = timed("card", lambda: call(admin, "GET", f"{warning}/households/{ned}"))
@@ -187,7 +202,15 @@ try:
     timed("a long run", lambda: [visit_and_miss(home) for home in homes[:LONG_RUN]])
     [run] = open_runs()
     assert len(timed("its check-in", lambda: check_in(run))["stops"]) == LONG_RUN
+
+    # The water comes, and the run's one stop to do rings in to someone else.
+    visit(homes[0])
+    call(admin, "PUT", f"{warning}?revises=3", forecast("major", hours=0))
+    rang_in = {"outcome": "rang_in", "bulletin": 4}
+    timed("a dropped stop", lambda: call(volunteers[0], "POST", f"{warning}/households/{homes[0]}/attempts", rang_in))
+    assert open_runs()[0]["at_risk"] and not check_in(run)["at_risk"]
     come_back([run])
+    call(admin, "PUT", f"{warning}?tell_again=true", forecast("major"))
 
     timed("refused edits", lambda: in_parallel(try_to_drop, homes))
     ended = timed("end", lambda: call(admin, "POST", f"{warning}/end?abandon_untold=true"))
