@@ -1,7 +1,7 @@
 # Notes
 
 ## Open questions
-- Should a resident be shown anything of the neighbors on their own card? The ticket for `GET /households/:id/warning` asks for the card as a volunteer gets it, but that has other households' names, phones, addresses and lists in `can_tell` and `helpers`, which rule 7 forbids. So a resident gets only their own households in those two. Showing more would need a change to rule 7.
+None.
 
 ## Rules that must always hold
 1. A neighbor's promise or a voicemail never counts as my household being told.
@@ -41,7 +41,7 @@
 - The hour after `nobody_home` isn't cut short by a later miss or a rise. Any report that the home was told ends it, even of an old bulletin.
 - A stop is `visited` after any attempt of the volunteer's own, even `rang_in`. It's `dropped` if they release it, claim it to ring it, or report a promise kept. Claiming it for a visit again makes it `to_do`.
 - A stop that was told or unaffected for a while is `to_do` again if the volunteer still has its claim, even as an eleventh. That claim isn't renewed in the meantime, so it can run out before the run is due.
-- Such a stop may not have been to do at the last check-in. If someone else then ends its claim while it's to do, it still puts the run at risk, by rule 17.
+- If someone else ends the claim on a stop to do, it can put the run at risk even if it wasn't to do at the last check-in, as rule 17 needs.
 - A driver ends a claim themselves by releasing it, claiming the home to ring it (even through `next`), or making a report that ends it. Nothing that they do about a home after someone else has ended the claim clears the risk, short of a check-in.
 - A home that's deleted or leaves the stretch is no longer a stop, so it puts no run at risk.
 - In a run that was open before the service kept dropped stops at risk, those that were already dropped don't count, and nor does one that a bulletin confirms before the next check-in.

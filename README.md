@@ -55,7 +55,7 @@ A report names its bulletin, but not the arrival that was read out. One that's m
 
 A home is *cut off* once its water is due in 30 minutes or less, or has come. Every line and card shows that as `cut_off`, which changes neither its list nor its turn.
 
-**Leaving the board.** A revision, an edit or a deletion that would take an untold home off an open warning's board gets 409 `households_untold`, unless it has `?abandon_untold=true`. Failing that, a revision or an edit that would take a confirmed home off gets 409 `households_dropped`, unless it has that flag or `?drop_told=true`. Each says how many. A mistyped km or date that leaves a home on the stretch isn't caught.
+**Leaving the board.** A revision, an edit or a deletion that would take an untold home off an open warning's board gets 409 `households_untold`, unless it has `?abandon_untold=true`. A revision or an edit that would take only confirmed homes off gets 409 `households_dropped`, unless it has that flag or `?drop_told=true`. Each refusal says how many. A mistyped km or date that leaves a home on the stretch isn't caught.
 
 **A promise** falls due, for each home, after its `minutes`, or 30 minutes before that home's arrival in the latest bulletin if that's sooner. It's never cut to under 10 minutes, and the time is fixed when it's recorded.
 
@@ -63,7 +63,7 @@ A home is *cut off* once its water is due in 30 minutes or less, or has come. Ev
 
 **A run** is a volunteer's trip to visit homes, and each has one open run in a warning. Setting out picks from the visit list, least time first and then lowest km, and claims those homes for a visit. It skips a home that's cut off, that another volunteer has a running claim on, or that was reported `nobody_home` under an hour ago and hasn't been told since.
 
-The run is due `minutes` after setting out or the last check-in, and is `overdue` from then, when its claims run out too. It's `at_risk` while a stop that the volunteer is bound for is cut off. That's a stop to do, or a `dropped` one that was to do at the last check-in, unless they ended its claim themselves. Setting out counts as a check-in. Only reporting back ends a run: not its last stop, a rise, a restart, or the volunteer's losing their role or closing their account. Its `stops` are cards, least time first, of those of its homes that the warning still affects.
+The run is due `minutes` after setting out or the last check-in, and is `overdue` from then, when its claims run out too. It's `at_risk` while a stop that the volunteer is bound for is cut off. That's a stop to do, or a `dropped` one that was to do at the last check-in or when someone else ended its claim since, unless the volunteer ended that claim themselves. Setting out counts as a check-in. Only reporting back ends a run: not its last stop, a rise, a restart, or the volunteer's losing their role or closing their account. Its `stops` are cards, least time first, of those of its homes that the warning still affects.
 
 | `stop` | When |
 |-|-|
@@ -91,7 +91,7 @@ Bodies are JSON, and callers send `Authorization: Bearer TOKEN`. A write that re
 | | `POST W/next` | Claims the first in the queue and returns its card. 204 if there's none |
 | | `GET H`, `GET H/history` | The card has what to say, its `helpers`, and who it `can_tell` |
 | | `POST H/claim`, `DELETE H/claim` | `purpose`: `phone` or `visit`. An eleventh stop to do gets `run_full`. An officer can release anyone's |
-| | `POST H/attempts` | `outcome`, `note?`. `spoke` and `rang_in` confirm, and need `bulletin`. The misses are `no_answer`, `voicemail`, `bad_number` and `nobody_home`. All but `rang_in` need the claim, and end it. While a home has no phone, `spoke` under a `phone` claim gets `no_phone`, and the claim is kept. So it is when `nobody_home` under a `phone` claim gets `not_a_visit`: report `no_answer`. If the km has been corrected since you claimed, a conversation or a promise gets `km_corrected`: claim again, and pass on the new arrival |
+| | `POST H/attempts` | `outcome`, `note?`. `spoke` and `rang_in` confirm, and need `bulletin`. The misses are `no_answer`, `voicemail`, `bad_number` and `nobody_home`. All but `rang_in` need the claim, and end it. While a home has no phone, `spoke` under a `phone` claim gets `no_phone`, and the claim is kept. `nobody_home` under any `phone` claim gets `not_a_visit`, and keeps it too, so report `no_answer`. If the km has been corrected since you claimed, a conversation or a promise gets `km_corrected`: claim again, and pass on the new arrival |
 | | `POST W/promises` | `neighbor`, `households`, `bulletin`, `minutes?` (30, up to 120), `note?` |
 | | `POST H/promise/kept` | `neighbor`, `bulletin`, `note?`: the neighbor says that they did tell them |
 | | `POST H/promise/failed` | `neighbor`, `note?` |
@@ -146,7 +146,7 @@ These parts of a run are only tested:
 - Finding which homes were just found empty.
 - That a new run is saved with every home that was picked, the volunteer's name, and the `phone` and `minutes` that they sent.
 - That the run that's sent back shows all of its stops.
-- Which stops a check-in saves as those that the volunteer is bound for, and that one is removed when they end its claim.
+- Which stops are saved as those that the volunteer is bound for, on setting out and at a check-in, and that one is removed when they end its claim.
 - That a visit claim is never left running once its run is overdue.
 
 **A resident's own card**

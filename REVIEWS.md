@@ -1,4 +1,5 @@
 # Reviews
+Gaps 1, 2, 7, 12 and 18 have since been closed, and README.md has the rules for them. The owner has left the others as they are.
 
 ## 2027-01-09, of c09ca42
 **No bug found.** There are some gaps below for the owner to decide. W is `/warnings/:id`.
