@@ -7,22 +7,9 @@ import server/request_search
 import server/scenarios { Reply, TestClient, anonymous, as_user, checkpoint, kill, start, wait }
 import server/two_worlds
 import ./model { Edition, Flags, Model, Outcome }
-
-fn with_server(scenario: fn()) {
-  scenarios.run(main, settings: ["ADMIN_NAME=admin", "ADMIN_PASSWORD=admin password"], scenario)
-}
-
-// Returns the new member's client and id.
-fn join(name: Str) -> (TestClient, Text) {
-  reply = anonymous().post("/join", "name={name}&password={name}+password", :form)
-  (as_user(name).with_login(reply), reply.text_at("id"))
-}
-
-fn sign_up(name: Str) -> TestClient { join(name).0 }
-
-fn log_in(name: Str) -> TestClient {
-  as_user(name)
-    .with_login(anonymous().post("/login", "name={name}&password={name}+password", :form))
+import ./scenes/common {
+  Resident, Scene, add_river, appoint, details, forecast, join, level_names, log_in, look_up,
+  names_in, refusal_in, set_helpers, set_role, sign_up, stops_in, with_server,
 }
 
 test "only an officer adds a river, and it survives a crash" with scenarios {
@@ -38,10 +25,6 @@ test "only an officer adds a river, and it survives a crash" with scenarios {
     expect ann.get("/rivers").int_at("rivers.size") == 1
     expect ann.get("/rivers").text_at("rivers.0.name") == "Paroo"
   })
-}
-
-fn set_role(by: TestClient, id: Str, role: Str) -> Int {
-  by.put("/members/{id}/role", json.object().put("role", role).finish()).status()
 }
 
 test "an officer gives out roles up to their own, and only an admin takes an officer's away"
@@ -156,27 +139,6 @@ test "a join code may have just 12 characters, and without one anyone joins" wit
 
 // ## Households
 
-fn appoint(name: Str, role: Str) -> TestClient {
-  (client, id) = join(name)
-  expect set_role(log_in("admin"), id, role) == 204
-  client
-}
-
-fn add_river(officer: TestClient, name: Str = "Paroo") -> Text {
-  officer.post("/rivers", json.object().put("name", name).put("length_km", 600).finish())
-    .text_at("id")
-}
-
-fn details(name: Str, km: Int, has_phone: Bool = true) -> Text {
-  phones: List<Text> = if has_phone { ["0491 570 156"] } else { [] }
-  json.object()
-    .put("name", name)
-    .put("km", km)
-    .put("address", "{name} Road")
-    .put("phones", phones)
-    .finish()
-}
-
 test "a household is for its resident and the officers" with scenarios {
   with_server(() => {
     (olive, vic) = (appoint("olive", "officer"), appoint("vic", "volunteer"))
@@ -230,13 +192,6 @@ test "a resident's households leave with them, but those that an officer signed 
 
 // ## Warnings
 
-// The water is at km 0 in two hours, and then moves at 10 km an hour.
-fn forecast(level: Str, start: Moment, to_km: Int = 100, from_km: Int = 0) -> Text {
-  arrivals =
-    [from_km, to_km].map(km => "\{\"km\":{km},\"at\":\"{start + 2h + 6m * km}\"}").join(",")
-  "\{\"level\":\"{level}\",\"arrivals\":[{arrivals}]}"
-}
-
 test "an officer issues one warning for a river, and revises it" with scenarios {
   with_server(() => {
     (olive, vic) = (appoint("olive", "officer"), appoint("vic", "volunteer"))
@@ -267,59 +222,6 @@ test "a forecast needs a known level, and points that run down the river" with s
 }
 
 // ## The board
-
-// A river under a warning, with an officer and two volunteers.
-type Scene {
-  olive: TestClient,
-  vic: TestClient,
-  val: TestClient,
-  river: Text,
-  warning: Text,  // its path
-  start: Moment,
-}
-
-// The water is at km 0 in `lead`.
-fn Scene.new(level: Str = "minor", lead: Duration = 2h) -> Scene {
-  olive = appoint("olive", "officer")
-  (vic, val) = (appoint("vic", "volunteer"), appoint("val", "volunteer"))
-  (river, start_at) = (add_river(olive), Clock.now() + lead - 2h)
-  id = olive.post("/rivers/{river}/warnings", forecast(level, start_at)).text_at("id")
-  Scene { olive, vic, val, river, warning: "/warnings/{id}", start: start_at }
-}
-
-fn Scene.add_home(self, name: Str, km: Int, has_phone: Bool = true) -> Text {
-  @olive.post("/rivers/{@river}/households", details(name, km, has_phone)).text_at("id")
-}
-
-fn Scene.revise(self, level: Str, sooner: Duration = 0s, to_km: Int = 100) -> Reply {
-  @olive.put(@warning, forecast(level, @start - sooner, to_km))
-}
-
-// The officer reads the latest bulletin and names it, so this may lower the level.
-fn Scene.revise_latest(self, level: Str, sooner: Duration = 0s, more: Str = "") -> Reply {
-  @olive.put("{@warning}?revises={@latest().0}{more}", forecast(level, @start - sooner))
-}
-
-fn Scene.path(self, home: Str) -> Text { "{@warning}/households/{home}" }
-
-// Returns when the first bulletin has the water at `km`.
-fn Scene.water_at(self, km: Int) -> Moment { Moment.from_seconds(@start.seconds()) + 2h + 6m * km }
-
-fn names_in(reply: Reply, list: Str) -> Text {
-  List.filled_by(Size(reply.int_at("{list}.size")), i => reply.text_at("{list}.{i}.name")).join(" ")
-}
-
-// Returns the lists that aren't empty, as in "waiting: A B; visit: C".
-fn Scene.lists(self) -> Text {
-  reply = @vic.get("{@warning}/board")
-  var lists = List<Text>()
-  for list in ["confirmed", "in_progress", "waiting", "visit"] {
-    names = names_in(reply, list)
-    if not names.is_empty() { lists.push("{list}: {names}") }
-  }
-
-  lists.join("; ")
-}
 
 test "the board has the households on the warning's stretch, with the least time first"
     with scenarios {
@@ -355,21 +257,6 @@ test "a home is cut off from half an hour before its water, and keeps its list a
 }
 
 // ## Claims and attempts
-
-fn Scene.take_on(self, by: TestClient, home: Str, purpose: Str = "phone") -> Reply {
-  by.post("{@path(home)}/claim", json.object().put("purpose", purpose).finish())
-}
-
-fn Scene.report(self, by: TestClient, home: Str, outcome: Str, bulletin: Int = 1) -> Reply {
-  body = json.object().put("outcome", outcome).put("bulletin", bulletin).finish()
-  by.post("{@path(home)}/attempts", body)
-}
-
-// Vic claims the household and reports on it. Returns its status afterward.
-fn Scene.ring(self, home: Str, outcome: Str, bulletin: Int = 1) -> Text {
-  expect @take_on(@vic, home).status() == 200
-  @report(@vic, home, outcome, bulletin).text_at("status")
-}
 
 test "only a conversation confirms a household, and each attempt is in its history" with scenarios {
   with_server(() => {
@@ -477,9 +364,6 @@ test "when two volunteers claim a household at once, one gets it" with scenarios
 
 // ## The queue
 
-fn Scene.queue(self) -> Text { names_in(@vic.get("{@warning}/queue"), "queue") }
-fn Scene.next(self, by: TestClient) -> Reply { by.post("{@warning}/next", "") }
-
 test "each volunteer is given the household with the least time that's free" with scenarios {
   with_server(() => {
     scene = Scene()
@@ -582,28 +466,6 @@ test "volunteers who ask for the next call at once get different households" wit
 }
 
 // ## Promises
-
-fn Scene.promise(
-  self,
-  neighbor: Str,
-  homes: List<Text>,
-  bulletin: Int = 1,
-  minutes: Int? = none,
-) -> Reply {
-  var body =
-    json.object().put("neighbor", neighbor).put("households", homes).put("bulletin", bulletin)
-  if minutes is some(given) { body = body.put("minutes", given) }
-  @vic.post("{@warning}/promises", body.finish())
-}
-
-fn Scene.kept(self, neighbor: Str, home: Str, bulletin: Int = 1) -> Reply {
-  body = json.object().put("neighbor", neighbor).put("bulletin", bulletin).finish()
-  @vic.post("{@path(home)}/promise/kept", body)
-}
-
-fn Scene.failed(self, neighbor: Str, home: Str) -> Reply {
-  @vic.post("{@path(home)}/promise/failed", json.object().put("neighbor", neighbor).finish())
-}
 
 test "a neighbor promises to tell two homes, and is chased when the time is up" with scenarios {
   with_server(() => {
@@ -736,10 +598,6 @@ test "a report back doesn't count for a higher level than the neighbor was given
 }
 
 // ## Helpers
-
-fn set_helpers(by: TestClient, home: Str, helpers: List<Text>) -> Int {
-  by.put("/households/{home}/helpers", json.object().put("helpers", helpers).finish()).status()
-}
 
 test "a household moves up the queue while it can tell an unreachable neighbor" with scenarios {
   with_server(() => {
@@ -1067,8 +925,6 @@ test "a household can be deleted freely if it's told, unaffected or closing its 
   })
 }
 
-fn refusal_in(reply: Reply) -> Text { "{reply.status()} {reply.text_at("error")}" }
-
 test "a mistyped km can't drop a confirmed household by accident" with scenarios {
   with_server(() => {
     scene = Scene("moderate", lead: 3h)
@@ -1225,16 +1081,6 @@ test "ending a warning records who was left untold, and the next one starts afre
 
 // ## Slips in a revision
 
-fn Scene.revise_with(self, query: Str, level: Str) -> Reply {
-  @olive.put("{@warning}?{query}", forecast(level, @start))
-}
-
-// Returns the latest bulletin's number and level.
-fn Scene.latest(self) -> (Int, Text) {
-  reply = @olive.get(@warning)
-  (reply.int_at("bulletin"), reply.text_at("level"))
-}
-
 test "an officer who works from an old bulletin can't undo a rise" with scenarios {
   with_server(() => {
     scene = Scene("moderate", lead: 3h)
@@ -1383,54 +1229,6 @@ fn Valley.new() -> Valley {
   ]
   homes = Map.of(places, ((name, km)) => (name, scene.add_home(name, km, name == "Flo")))
   Valley { scene, wes, xan, homes }
-}
-
-// `more` has any other fields, each after a comma.
-fn Scene.set_out(self, by: TestClient, more: Str = "") -> Reply {
-  by.post("{@warning}/runs", "\{\"phone\":\"0491 570 110\"{more}}")
-}
-
-fn Scene.runs(self) -> Reply { @olive.get("{@warning}/runs") }
-
-fn Scene.check_in(self, by: TestClient, run: Str) -> Reply {
-  by.post("{@warning}/runs/{run}/check-in", "")
-}
-
-fn Scene.back(self, by: TestClient, run: Str) -> Reply { by.post("{@warning}/runs/{run}/back", "") }
-
-// Returns how many volunteers the board has as out, and as overdue.
-fn Scene.counts(self) -> (Int, Int) {
-  reply = @olive.get("{@warning}/board")
-  (reply.int_at("volunteers_out"), reply.int_at("volunteers_overdue"))
-}
-
-fn Scene.member_id(self, name: Str) -> Text {
-  members = json.parse(@olive.get("/members").body)
-  for member in members.at("members").items() {
-    if member.at("name").text() == name { return member.at("id").text() }
-  }
-
-  panic("there's no such member")
-}
-
-// Returns a run's stops, as in "Bea visited, Cy to_do". `at` is where the run is in the reply.
-fn stops_in(reply: Reply, at: Str = "") -> Text {
-  List
-    .filled_by(Size(reply.int_at("{at}stops.size")), i => {
-      "{reply.text_at("{at}stops.{i}.name")} {reply.text_at("{at}stops.{i}.stop")}"
-    })
-    .join(", ")
-}
-
-// Returns a time in the reply as whole minutes after the first bulletin has the water at km 0.
-fn Scene.minute(self, reply: Reply, path: Str) -> Int {
-  (json.decode<Moment>(reply.json_at(path)) - @water_at(0)).seconds().floor_div(60)
-}
-
-fn Scene.last_event(self, home: Str) -> (Text, Text) {
-  reply = @olive.get("{@path(home)}/history")
-  last = "history.{reply.int_at("history.size") - 1}"
-  (reply.text_at("{last}.event"), reply.text_at("{last}.by"))
 }
 
 test "a volunteer who sets out is given the visits with the least time that aren't cut off"
@@ -1819,12 +1617,6 @@ test "a claim by hand counts as a check-in, and only a claim gets past a correct
   })
 }
 
-// Returns the stops of the only run, and whether it's at risk.
-fn Scene.risk(self) -> (Text, Bool) {
-  runs = @runs()
-  (stops_in(runs, "runs.0."), runs.json_at("runs.0.at_risk") == "true")
-}
-
 test "an overdue driver is at risk until they check in, though someone else takes their stop"
     with scenarios {
   with_server(() => {
@@ -2021,18 +1813,6 @@ test "volunteers who set out at once get different homes, and one run each" with
 }
 
 // ## A resident's own card
-
-// A member, and a home that they signed up themselves.
-type Resident { client: TestClient, home: Text }
-
-fn Scene.add_resident(self, name: Str, km: Int, has_phone: Bool = true) -> Resident {
-  client = sign_up(name.lower_ascii())
-  home = client.post("/rivers/{@river}/households", details(name, km, has_phone)).text_at("id")
-  Resident { client, home }
-}
-
-fn look_up(by: TestClient, home: Str) -> Reply { by.get("/households/{home}/warning") }
-fn Resident.look(self) -> Reply { look_up(@client, @home) }
 
 // Returns Vic's card for the home, with the warning's id added.
 fn Scene.card_with_warning(self, home: Str) -> Text {
@@ -2510,8 +2290,6 @@ type Step =
   | let_time_pass
 
 type Steps = List<Step> where it.size <= 25
-
-const level_names = ["minor", "moderate", "major"]
 
 // `heights` has each bulletin's level, and `heard` the bulletins that each home has really heard.
 fn has_been_told(heights: [Int], heard: [Int]) -> Bool {

@@ -1,0 +1,255 @@
+// The helpers that the scenes in this folder share. A scene runs the real server on a simulated
+// network, disk and clock.
+import json
+import server/scenarios { Reply, TestClient, anonymous, as_user }
+import ../main
+
+// ## The server and its members
+
+pub fn with_server(scenario: fn()) {
+  scenarios.run(
+    main.main,
+    settings: ["ADMIN_NAME=admin", "ADMIN_PASSWORD=admin password"],
+    scenario,
+  )
+}
+
+// Returns the new member's client and id.
+pub fn join(name: Str) -> (TestClient, Text) {
+  reply = anonymous().post("/join", "name={name}&password={name}+password", :form)
+  (as_user(name).with_login(reply), reply.text_at("id"))
+}
+
+pub fn sign_up(name: Str) -> TestClient { join(name).0 }
+
+pub fn log_in(name: Str) -> TestClient {
+  as_user(name)
+    .with_login(anonymous().post("/login", "name={name}&password={name}+password", :form))
+}
+
+pub fn set_role(by: TestClient, id: Str, role: Str) -> Int {
+  by.put("/members/{id}/role", json.object().put("role", role).finish()).status()
+}
+
+pub fn appoint(name: Str, role: Str) -> TestClient {
+  (client, id) = join(name)
+  expect set_role(log_in("admin"), id, role) == 204
+  client
+}
+
+// ## Reading replies
+
+pub fn names_in(reply: Reply, list: Str) -> Text {
+  List.filled_by(Size(reply.int_at("{list}.size")), i => reply.text_at("{list}.{i}.name")).join(" ")
+}
+
+// Returns a run's stops, as in "Bea visited, Cy to_do". `at` is where the run is in the reply.
+pub fn stops_in(reply: Reply, at: Str = "") -> Text {
+  List
+    .filled_by(Size(reply.int_at("{at}stops.size")), i => {
+      "{reply.text_at("{at}stops.{i}.name")} {reply.text_at("{at}stops.{i}.stop")}"
+    })
+    .join(", ")
+}
+
+pub fn refusal_in(reply: Reply) -> Text { "{reply.status()} {reply.text_at("error")}" }
+
+// ## A river under a warning
+
+pub fn add_river(officer: TestClient, name: Str = "Paroo") -> Text {
+  officer.post("/rivers", json.object().put("name", name).put("length_km", 600).finish())
+    .text_at("id")
+}
+
+// The water is at km 0 in two hours, and then moves at 10 km an hour.
+pub fn forecast(level: Str, start: Moment, to_km: Int = 100, from_km: Int = 0) -> Text {
+  arrivals =
+    [from_km, to_km].map(km => "\{\"km\":{km},\"at\":\"{start + 2h + 6m * km}\"}").join(",")
+  "\{\"level\":\"{level}\",\"arrivals\":[{arrivals}]}"
+}
+
+pub const level_names = ["minor", "moderate", "major"]
+
+// A river under a warning, with an officer and two volunteers.
+pub data Scene {
+  olive: TestClient,
+  vic: TestClient,
+  val: TestClient,
+  river: Text,
+  warning: Text,  // its path
+  start: Moment,
+}
+
+// The water is at km 0 in `lead`.
+pub fn Scene.new(level: Str = "minor", lead: Duration = 2h) -> Scene {
+  olive = appoint("olive", "officer")
+  (vic, val) = (appoint("vic", "volunteer"), appoint("val", "volunteer"))
+  (river, start_at) = (add_river(olive), Clock.now() + lead - 2h)
+  id = olive.post("/rivers/{river}/warnings", forecast(level, start_at)).text_at("id")
+  Scene { olive, vic, val, river, warning: "/warnings/{id}", start: start_at }
+}
+
+// Returns when the first bulletin has the water at `km`.
+pub fn Scene.water_at(self, km: Int) -> Moment {
+  Moment.from_seconds(@start.seconds()) + 2h + 6m * km
+}
+
+// Returns a time in the reply as whole minutes after the first bulletin has the water at km 0.
+pub fn Scene.minute(self, reply: Reply, path: Str) -> Int {
+  (json.decode<Moment>(reply.json_at(path)) - @water_at(0)).seconds().floor_div(60)
+}
+
+pub fn Scene.member_id(self, name: Str) -> Text {
+  members = json.parse(@olive.get("/members").body)
+  for member in members.at("members").items() {
+    if member.at("name").text() == name { return member.at("id").text() }
+  }
+
+  panic("there's no such member")
+}
+
+// Returns the latest bulletin's number and level.
+pub fn Scene.latest(self) -> (Int, Text) {
+  reply = @olive.get(@warning)
+  (reply.int_at("bulletin"), reply.text_at("level"))
+}
+
+pub fn Scene.revise(self, level: Str, sooner: Duration = 0s, to_km: Int = 100) -> Reply {
+  @olive.put(@warning, forecast(level, @start - sooner, to_km))
+}
+
+// The officer reads the latest bulletin and names it, so this may lower the level.
+pub fn Scene.revise_latest(self, level: Str, sooner: Duration = 0s, more: Str = "") -> Reply {
+  @olive.put("{@warning}?revises={@latest().0}{more}", forecast(level, @start - sooner))
+}
+
+pub fn Scene.revise_with(self, query: Str, level: Str) -> Reply {
+  @olive.put("{@warning}?{query}", forecast(level, @start))
+}
+
+// ## Households
+
+pub fn details(name: Str, km: Int, has_phone: Bool = true) -> Text {
+  phones: List<Text> = if has_phone { ["0491 570 156"] } else { [] }
+  json.object()
+    .put("name", name)
+    .put("km", km)
+    .put("address", "{name} Road")
+    .put("phones", phones)
+    .finish()
+}
+
+pub fn Scene.add_home(self, name: Str, km: Int, has_phone: Bool = true) -> Text {
+  @olive.post("/rivers/{@river}/households", details(name, km, has_phone)).text_at("id")
+}
+
+// A member, and a home that they signed up themselves.
+pub data Resident { client: TestClient, home: Text }
+
+pub fn Scene.add_resident(self, name: Str, km: Int, has_phone: Bool = true) -> Resident {
+  client = sign_up(name.lower_ascii())
+  home = client.post("/rivers/{@river}/households", details(name, km, has_phone)).text_at("id")
+  Resident { client, home }
+}
+
+pub fn look_up(by: TestClient, home: Str) -> Reply { by.get("/households/{home}/warning") }
+
+pub fn Resident.look(self) -> Reply { look_up(@client, @home) }
+
+pub fn set_helpers(by: TestClient, home: Str, helpers: List<Text>) -> Int {
+  by.put("/households/{home}/helpers", json.object().put("helpers", helpers).finish()).status()
+}
+
+// ## What volunteers are shown
+
+pub fn Scene.path(self, home: Str) -> Text { "{@warning}/households/{home}" }
+
+// Returns the lists that aren't empty, as in "waiting: A B; visit: C".
+pub fn Scene.lists(self) -> Text {
+  reply = @vic.get("{@warning}/board")
+  var lists = List<Text>()
+  for list in ["confirmed", "in_progress", "waiting", "visit"] {
+    names = names_in(reply, list)
+    if not names.is_empty() { lists.push("{list}: {names}") }
+  }
+
+  lists.join("; ")
+}
+
+// Returns how many volunteers the board has as out, and as overdue.
+pub fn Scene.counts(self) -> (Int, Int) {
+  reply = @olive.get("{@warning}/board")
+  (reply.int_at("volunteers_out"), reply.int_at("volunteers_overdue"))
+}
+
+pub fn Scene.queue(self) -> Text { names_in(@vic.get("{@warning}/queue"), "queue") }
+
+pub fn Scene.last_event(self, home: Str) -> (Text, Text) {
+  reply = @olive.get("{@path(home)}/history")
+  last = "history.{reply.int_at("history.size") - 1}"
+  (reply.text_at("{last}.event"), reply.text_at("{last}.by"))
+}
+
+// ## Claims and reports
+
+pub fn Scene.take_on(self, by: TestClient, home: Str, purpose: Str = "phone") -> Reply {
+  by.post("{@path(home)}/claim", json.object().put("purpose", purpose).finish())
+}
+
+pub fn Scene.next(self, by: TestClient) -> Reply { by.post("{@warning}/next", "") }
+
+pub fn Scene.report(self, by: TestClient, home: Str, outcome: Str, bulletin: Int = 1) -> Reply {
+  body = json.object().put("outcome", outcome).put("bulletin", bulletin).finish()
+  by.post("{@path(home)}/attempts", body)
+}
+
+// Vic claims the household and reports on it. Returns its status afterward.
+pub fn Scene.ring(self, home: Str, outcome: Str, bulletin: Int = 1) -> Text {
+  expect @take_on(@vic, home).status() == 200
+  @report(@vic, home, outcome, bulletin).text_at("status")
+}
+
+pub fn Scene.promise(
+  self,
+  neighbor: Str,
+  homes: List<Text>,
+  bulletin: Int = 1,
+  minutes: Int? = none,
+) -> Reply {
+  var body =
+    json.object().put("neighbor", neighbor).put("households", homes).put("bulletin", bulletin)
+  if minutes is some(given) { body = body.put("minutes", given) }
+  @vic.post("{@warning}/promises", body.finish())
+}
+
+pub fn Scene.kept(self, neighbor: Str, home: Str, bulletin: Int = 1) -> Reply {
+  body = json.object().put("neighbor", neighbor).put("bulletin", bulletin).finish()
+  @vic.post("{@path(home)}/promise/kept", body)
+}
+
+pub fn Scene.failed(self, neighbor: Str, home: Str) -> Reply {
+  @vic.post("{@path(home)}/promise/failed", json.object().put("neighbor", neighbor).finish())
+}
+
+// ## Runs
+
+// `more` has any other fields, each after a comma.
+pub fn Scene.set_out(self, by: TestClient, more: Str = "") -> Reply {
+  by.post("{@warning}/runs", "\{\"phone\":\"0491 570 110\"{more}}")
+}
+
+pub fn Scene.check_in(self, by: TestClient, run: Str) -> Reply {
+  by.post("{@warning}/runs/{run}/check-in", "")
+}
+
+pub fn Scene.back(self, by: TestClient, run: Str) -> Reply {
+  by.post("{@warning}/runs/{run}/back", "")
+}
+
+pub fn Scene.runs(self) -> Reply { @olive.get("{@warning}/runs") }
+
+// Returns the stops of the only run, and whether it's at risk.
+pub fn Scene.risk(self) -> (Text, Bool) {
+  runs = @runs()
+  (stops_in(runs, "runs.0."), runs.json_at("runs.0.at_risk") == "true")
+}
