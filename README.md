@@ -179,4 +179,4 @@ Only officers change rivers and warnings, only its resident or an officer change
 - That the join code is never logged, saved or sent back, and that a short one stops the service from starting.
 - Reading requests, which includes refusing a revision's unknown names, and writing JSON, races, and crashes.
 
-Generated floods are compared with a plain model (src/model.tests) after every step: each reply's status, the four lists, the queue, the cards, a resident's own cards and the runs. test/full_river.py runs the built server with 5,000 households and 20 volunteers, and slow/longest_run.sh does that with every home on one run.
+Generated floods are compared with a plain model (src/scenes/model.tests) after every step: each reply's status, the four lists, the queue, the cards, a resident's own cards and the runs. test/full_river.py runs the built server with 5,000 households and 20 volunteers, and slow/longest_run.sh does that with every home on one run.

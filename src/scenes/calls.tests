@@ -1,0 +1,108 @@
+// Claiming a household, and reporting each attempt.
+import tasks
+import server/scenarios { kill, start, wait }
+import ./common { Scene, details, with_server }
+
+test "only a conversation confirms a household, and each attempt is in its history" with scenarios {
+  with_server(() => {
+    scene = Scene()
+    home = scene.add_home("A", 50)
+    expect scene.ring(home, "voicemail") == "waiting"
+    expect scene.ring(home, "no_answer") == "waiting"
+    expect scene.ring(home, "voicemail") == "visit"
+    expect scene.take_on(scene.val, home, "visit").text_at("status") == "in_progress"
+    expect scene.report(scene.val, home, "nobody_home").text_at("visit_reason") == "nobody_home"
+    expect scene.ring(home, "bad_number") == "visit"
+    expect scene.report(scene.val, home, "rang_in").text_at("last_told.how") == "rang_in"
+    expect scene.vic.get("{scene.warning}/board").json_at("everyone_told") == "true"
+
+    history = scene.olive.get("{scene.path(home)}/history")
+    events = [1, 3, 6, 7, 9, 10].map(i => history.text_at("history.{i}.event")).join(" ")
+    expect events == "voicemail no_answer claimed_to_visit nobody_home bad_number rang_in"
+  })
+}
+
+test "a rise reopens every call, and a report of the old bulletin doesn't close one"
+    with scenarios {
+  with_server(() => {
+    scene = Scene()
+    (a, b) = (scene.add_home("A", 50), scene.add_home("B", 60))
+    expect scene.ring(a, "spoke") == "confirmed"
+    expect scene.take_on(scene.val, b).text_at("level") == "minor"
+    expect scene.revise("major").status() == 200
+    expect scene.lists() == "in_progress: B; waiting: A"
+    expect scene.report(scene.val, b, "spoke", bulletin: 1).text_at("status") == "waiting"
+
+    expect scene.ring(a, "spoke", bulletin: 2) == "confirmed"
+    expect scene.revise_latest("moderate", sooner: 1h).status() == 200
+    expect scene.lists() == "confirmed: A; waiting: B"
+    expect scene.revise("moderate", sooner: 61m).status() == 200
+    expect scene.lists() == "waiting: A B"
+  })
+}
+
+test "a conversation has to name a bulletin that covered the household" with scenarios {
+  with_server(() => {
+    scene = Scene()
+    home = scene.add_home("A", 150)
+    expect scene.revise("minor", to_km: 200).status() == 200
+    expect scene.take_on(scene.vic, home).status() == 200
+    expect scene.vic.post("{scene.path(home)}/attempts", `{"outcome":"spoke"}`).status() == 400
+    for number in [0, 1, 3] {
+      expect scene.report(scene.vic, home, "spoke", number).status() == 400
+    }
+
+    expect scene.lists() == "in_progress: A"
+  })
+}
+
+test "a conversation doesn't confirm a household whose km was corrected after it was claimed"
+    with scenarios {
+  with_server(() => {
+    scene = Scene()
+    home = scene.add_home("A", 90)
+    expect scene.take_on(scene.vic, home).status() == 200
+
+    // A turns out to be 80 km upstream, where the water comes eight hours sooner than Vic read out.
+    expect scene.olive.put("/households/{home}", details("A", 10)).status() == 200
+    expect scene.report(scene.vic, home, "spoke").text_at("error") == "km_corrected"
+    expect scene.vic.get("{scene.warning}/board").int_at("confirmed.size") == 0
+
+    // Vic gets the new card, in either way, and reads that out.
+    _ = if each(true, false) { scene.take_on(scene.vic, home) } else { scene.next(scene.vic) }
+    expect scene.report(scene.vic, home, "spoke").text_at("status") == "confirmed"
+  })
+}
+
+test "a claim ends when it's released, taken back or runs out, but not at a restart"
+    with scenarios {
+  with_server(() => {
+    scene = Scene()
+    home = scene.add_home("A", 50)
+    expect scene.take_on(scene.vic, home).status() == 200
+    expect scene.report(scene.val, home, "spoke").text_at("error") == "not_your_claim"
+    expect scene.val.delete("{scene.path(home)}/claim").text_at("error") == "not_your_claim"
+    for member in [scene.vic, scene.olive] {
+      expect member.delete("{scene.path(home)}/claim").text_at("status") == "waiting"
+      expect scene.take_on(scene.vic, home).status() == 200
+    }
+
+    kill()
+    start([])
+    expect scene.take_on(scene.val, home).text_at("error") == "already_claimed"
+    wait(10m)
+    expect scene.lists() == "waiting: A"
+  })
+}
+
+test "when two volunteers claim a household at once, one gets it" with scenarios {
+  with_server(() => {
+    scene = Scene()
+    (home, volunteers) = (scene.add_home("A", 50), [scene.vic, scene.val])
+    statuses = simulate(only: [], () => {
+      tasks.map_index(2, i => scene.take_on(volunteers[i], home).status())
+    })
+
+    expect statuses.sorted() == [200, 409]
+  })
+}
