@@ -41,7 +41,7 @@ test "whatever happens, each home is in one list, and is confirmed just when it 
       (latest, previous) = (heights.size, max(heights.size - 1, 1))
       match step {
         :set_level(height) => {
-          expect scene.revise_latest(level_names[height]).status() == 200
+          expect scene.revise(level_names[height], query: scene.revises_latest()).status() == 200
           heights.push(height)
         }
         :speak(i, is_late, is_visit) => {
@@ -157,18 +157,19 @@ test "once everyone is to be told again, nothing from an earlier bulletin confir
     ned = scene.add_home("Ned", 500)
     for was in level_names {
       for level in level_names {
-        heard = scene.revise_latest(was).int_at("bulletin")
+        heard = scene.revise(was, query: scene.revises_latest()).int_at("bulletin")
         home = scene.add_home("A", 50)
         expect scene.take_on(scene.vic, home).status() == 200
         if telling is :through_neighbor { expect scene.promise(ned, [home], heard).status() == 201 }
         if not is_reported_late { expect scene.tell(telling, ned, home, heard) == "confirmed" }
 
-        expect scene.revise_latest(level, more: "&tell_again=true").status() == 200
+        expect scene.revise(level, query: "{scene.revises_latest()}&tell_again=true").status()
+          == 200
         if is_reported_late { _ = scene.tell(telling, ned, home, heard) }
         expect scene.vic.get("{scene.warning}/board").int_at("confirmed.size") == 0
 
         // A later, ordinary bulletin doesn't undo it.
-        expect scene.revise_latest("minor").status() == 200
+        expect scene.revise("minor", query: scene.revises_latest()).status() == 200
         expect scene.vic.get("{scene.warning}/board").int_at("confirmed.size") == 0
 
         expect scene.ring(home, "spoke", heard + 1) == "confirmed"

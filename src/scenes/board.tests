@@ -1,6 +1,6 @@
 // The four lists.
 import server/scenarios { wait }
-import ./common { Scene, add_river, details, sign_up, with_server }
+import ./common { Scene, sign_up, with_server }
 
 test "the board has the households on the warning's stretch, with the least time first"
     with scenarios {
@@ -8,8 +8,7 @@ test "the board has the households on the warning's stretch, with the least time
     scene = Scene()
     for (name, km) in [("C", 100), ("A", 0), ("B", 50)] { _ = scene.add_home(name, km) }
     (far, silent) = (scene.add_home("Far", 101), scene.add_home("Silent", 70, has_phone: false))
-    other_river = add_river(scene.olive, "Bulloo")
-    elsewhere = scene.olive.post("/rivers/{other_river}/households", details("X", 5)).text_at("id")
+    elsewhere = scene.on_another_river().add_home("X", 5)
     expect scene.lists() == "waiting: A B C; visit: Silent"
     expect scene.vic.get(scene.path(silent)).text_at("visit_reason") == "no_phone"
     for home in [far, elsewhere] { expect scene.vic.get(scene.path(home)).status() == 404 }

@@ -34,7 +34,7 @@ test "a rise reopens every call, and a report of the old bulletin doesn't close 
     expect scene.report(scene.val, b, "spoke", bulletin: 1).text_at("status") == "waiting"
 
     expect scene.ring(a, "spoke", bulletin: 2) == "confirmed"
-    expect scene.revise_latest("moderate", sooner: 1h).status() == 200
+    expect scene.revise("moderate", sooner: 1h, query: scene.revises_latest()).status() == 200
     expect scene.lists() == "confirmed: A; waiting: B"
     expect scene.revise("moderate", sooner: 61m).status() == 200
     expect scene.lists() == "waiting: A B"

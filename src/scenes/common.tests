@@ -61,11 +61,22 @@ pub fn add_river(officer: TestClient, name: Str = "Paroo") -> Text {
     .text_at("id")
 }
 
-// The water is at km 0 in two hours, and then moves at 10 km an hour.
-pub fn forecast(level: Str, start: Moment, to_km: Int = 100, from_km: Int = 0) -> Text {
-  arrivals =
-    [from_km, to_km].map(km => "\{\"km\":{km},\"at\":\"{start + 2h + 6m * km}\"}").join(",")
-  "\{\"level\":\"{level}\",\"arrivals\":[{arrivals}]}"
+// Returns a forecast's body. Each point is a km, and when the water is there.
+pub fn forecast_through(level: Str, points: [(Int, Moment)], advice: Str? = none) -> Text {
+  arrivals = points.map(((km, at)) => json.object().put("km", km).put("at", at).finish()).join(",")
+  more = advice.map(words => ",\"advice\":{json.quote(words)}") else ""
+  "\{\"level\":\"{level}\",\"arrivals\":[{arrivals}]{more}}"
+}
+
+// The water is at km 0 at `water`, and then moves at 10 km an hour.
+pub fn forecast(
+  level: Str,
+  water: Moment,
+  to_km: Int = 100,
+  from_km: Int = 0,
+  advice: Str? = none,
+) -> Text {
+  forecast_through(level, [from_km, to_km].map(km => (km, water + 6m * km)), advice)
 }
 
 pub const level_names = ["minor", "moderate", "major"]
@@ -77,22 +88,35 @@ pub data Scene {
   val: TestClient,
   river: Text,
   warning: Text,  // its path
-  start: Moment,
+  water: Moment,  // when the first bulletin has it at km 0
 }
 
-// The water is at km 0 in `lead`.
-pub fn Scene.new(level: Str = "minor", lead: Duration = 2h) -> Scene {
-  olive = appoint("olive", "officer")
-  (vic, val) = (appoint("vic", "volunteer"), appoint("val", "volunteer"))
-  (river, start_at) = (add_river(olive), Clock.now() + lead - 2h)
-  id = olive.post("/rivers/{river}/warnings", forecast(level, start_at)).text_at("id")
-  Scene { olive, vic, val, river, warning: "/warnings/{id}", start: start_at }
+// The water is at km 0 in `lead`. `suffix` goes on each name, so that scenes can share a server.
+pub fn Scene.new(
+  level: Str = "minor",
+  lead: Duration = 2h,
+  advice: Str? = none,
+  suffix: Str = "",
+) -> Scene {
+  olive = appoint("olive{suffix}", "officer")
+  (vic, val) = (appoint("vic{suffix}", "volunteer"), appoint("val{suffix}", "volunteer"))
+  river = add_river(olive, "Paroo{suffix}")
+  Scene { olive, vic, val, river, warning: "", water: Clock.now() + lead }.warned(level, advice)
+}
+
+// Issues a new warning for the river, and returns the scene under that one.
+pub fn Scene.warned(self, level: Str = "minor", advice: Str? = none) -> Scene {
+  issued = @olive.post("/rivers/{@river}/warnings", forecast(level, @water, advice: advice))
+  Scene { ..self, warning: "/warnings/{issued.text_at("id")}" }
+}
+
+// Adds a river that has no warning, and returns the same people on that one.
+pub fn Scene.on_another_river(self) -> Scene {
+  Scene { ..self, river: add_river(@olive, "Bulloo"), warning: "" }
 }
 
 // Returns when the first bulletin has the water at `km`.
-pub fn Scene.water_at(self, km: Int) -> Moment {
-  Moment.from_seconds(@start.seconds()) + 2h + 6m * km
-}
+pub fn Scene.water_at(self, km: Int) -> Moment { Moment.from_seconds(@water.seconds()) + 6m * km }
 
 // Returns a time in the reply as whole minutes after the first bulletin has the water at km 0.
 pub fn Scene.minute(self, reply: Reply, path: Str) -> Int {
@@ -114,18 +138,25 @@ pub fn Scene.latest(self) -> (Int, Text) {
   (reply.int_at("bulletin"), reply.text_at("level"))
 }
 
-pub fn Scene.revise(self, level: Str, sooner: Duration = 0s, to_km: Int = 100) -> Reply {
-  @olive.put(@warning, forecast(level, @start - sooner, to_km))
+// Returns a query that names the latest bulletin, so that a revision may lower the level.
+pub fn Scene.revises_latest(self) -> Text { "?revises={@latest().0}" }
+
+// `sooner` is counted from the first bulletin. Olive sends it, unless `by` says otherwise.
+pub fn Scene.revise(
+  self,
+  level: Str,
+  sooner: Duration = 0s,
+  to_km: Int = 100,
+  from_km: Int = 0,
+  advice: Str? = none,
+  query: Str = "",
+  by: TestClient? = none,
+) -> Reply {
+  body = forecast(level, @water - sooner, to_km, from_km, advice)
+  (by else @olive).put("{@warning}{query}", body)
 }
 
-// The officer reads the latest bulletin and names it, so this may lower the level.
-pub fn Scene.revise_latest(self, level: Str, sooner: Duration = 0s, more: Str = "") -> Reply {
-  @olive.put("{@warning}?revises={@latest().0}{more}", forecast(level, @start - sooner))
-}
-
-pub fn Scene.revise_with(self, query: Str, level: Str) -> Reply {
-  @olive.put("{@warning}?{query}", forecast(level, @start))
-}
+pub fn Scene.end(self, query: Str = "") -> Reply { @olive.post("{@warning}/end{query}", "") }
 
 // ## Households
 

@@ -2,9 +2,7 @@
 import server/access_test { Customer }
 import server/request_search
 import server/scenarios
-import ./common {
-  Scene, add_river, appoint, details, forecast, log_in, set_helpers, sign_up, with_server,
-}
+import ./common { Scene, details, log_in, set_helpers, sign_up, with_server }
 
 // A customer is one resident. The set-up takes their home through a warning, so that the next two
 // tests have a working request for each route.
@@ -12,16 +10,13 @@ fn set_up_customer(name: Str) -> Customer {
   (resident, spare) = (sign_up(name), log_in(name))
 
   // Anything with the customer's whole name in it counts as theirs, and these are shared.
-  initial = name.first_bytes(1)
-  (olive, vic) = (appoint("olive-{initial}", "officer"), appoint("vic-{initial}", "volunteer"))
-  (river, now) = (add_river(olive, "River {initial}"), Clock.now())
+  scene = Scene(suffix: "-{name.first_bytes(1)}")
+  (olive, vic) = (scene.olive, scene.vic)
   homes = [20, 30, 40, 50].map(km => {
-    resident.post("/rivers/{river}/households", details("{name} {km}", km)).text_at("id")
+    resident.post("/rivers/{scene.river}/households", details("{name} {km}", km)).text_at("id")
   })
 
   expect set_helpers(olive, homes[1], [homes[0]]) == 200
-  id = olive.post("/rivers/{river}/warnings", forecast("minor", now)).text_at("id")
-  scene = Scene { olive, vic, val: vic, river, warning: "/warnings/{id}", start: now }
   expect scene.next(vic).status() == 200
   expect scene.ring(homes[0], "spoke") == "confirmed"
   expect scene.take_on(vic, homes[1], "visit").status() == 200

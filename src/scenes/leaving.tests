@@ -1,6 +1,6 @@
 // Taking a household off the board, by a revision, an edit or a deletion.
 import server/scenarios { wait }
-import ./common { Scene, details, forecast, refusal_in, sign_up, with_server }
+import ./common { Scene, details, refusal_in, sign_up, with_server }
 
 test "a shorter stretch can't drop an untold household by accident" with scenarios {
   with_server(() => {
@@ -8,14 +8,12 @@ test "a shorter stretch can't drop an untold household by accident" with scenari
     _ = scene.add_home("A", 20)
     _ = scene.ring(scene.add_home("B", 90), "spoke")
     expect scene.revise("minor", to_km: 10).text_at("error") == "households_untold"
-    without_b = forecast("minor", scene.start, to_km: 50)
-    expect scene.olive.put("{scene.warning}?drop_told=true", without_b).status() == 200
+    expect scene.revise("minor", to_km: 50, query: "?drop_told=true").status() == 200
     expect scene.lists() == "waiting: A"
 
-    shorter = forecast("minor", scene.start, to_km: 10)
-    expect scene.olive.put("{scene.warning}?abandon_untold=true", shorter).status() == 200
+    expect scene.revise("minor", to_km: 10, query: "?abandon_untold=true").status() == 200
     expect scene.lists() == ""
-    expect scene.olive.post("{scene.warning}/end", "").int_at("left_untold.size") == 0
+    expect scene.end().int_at("left_untold.size") == 0
   })
 }
 
@@ -64,7 +62,7 @@ test "a household can be deleted freely if it's told, unaffected or closing its 
     wait(1m)
     expect scene.lists() == "waiting: Eve"
 
-    expect scene.olive.post("{scene.warning}/end?abandon_untold=true", "").status() == 200
+    expect scene.end("?abandon_untold=true").status() == 200
     expect scene.olive.delete("/households/{eve}").status() == 204
   })
 }
@@ -103,21 +101,20 @@ test "a mistyped stretch can't drop a confirmed household by accident" with scen
   with_server(() => {
     scene = Scene("moderate", lead: 3h)
     expect scene.ring(scene.add_home("Ann", 10), "spoke") == "confirmed"
-    major = forecast("major", scene.start, from_km: 20)
-    for body in [major, forecast("moderate", scene.start, from_km: 20)] {
-      expect refusal_in(scene.olive.put(scene.warning, body)) == "409 households_dropped"
+    for level in ["major", "moderate"] {
+      expect refusal_in(scene.revise(level, from_km: 20)) == "409 households_dropped"
     }
 
-    expect scene.olive.get(scene.warning).int_at("bulletin") == 1
+    expect scene.latest().0 == 1
 
-    (bob, on_purpose) = (scene.add_home("Bob", 15), "{scene.warning}?drop_told=true")
-    for path in [scene.warning, on_purpose] {
-      expect refusal_in(scene.olive.put(path, major)) == "409 households_untold"
+    (bob, on_purpose) = (scene.add_home("Bob", 15), "?drop_told=true")
+    for query in ["", on_purpose] {
+      expect refusal_in(scene.revise("major", from_km: 20, query: query)) == "409 households_untold"
     }
 
     for home in [bob, scene.add_home("Cy", 20)] { expect scene.ring(home, "spoke") == "confirmed" }
-    expect scene.olive.put(scene.warning, major).text_at("message").contains(" 2 ")
-    expect scene.olive.put(on_purpose, major).int_at("bulletin") == 2
+    expect scene.revise("major", from_km: 20).text_at("message").contains(" 2 ")
+    expect scene.revise("major", from_km: 20, query: on_purpose).int_at("bulletin") == 2
     expect scene.lists() == "waiting: Cy"
   })
 }
@@ -174,7 +171,10 @@ test "told or not, no edit or revision takes a home off the board unasked" with 
       expect scene.ring(ann.home, "spoke") == "confirmed"
     }
 
-    if standing is :told_before_a_fall { expect scene.revise_latest("minor").status() == 200 }
+    if standing is :told_before_a_fall {
+      expect scene.revise("minor", query: scene.revises_latest()).status() == 200
+    }
+
     if standing is :told_before_a_rise { expect scene.revise("major").status() == 200 }
 
     for query in ["", "?drop_told=false&abandon_untold=false", "?drop_told=", "?tell_again=true"] {
@@ -186,10 +186,7 @@ test "told or not, no edit or revision takes a home off the board unasked" with 
       }
 
       for (from_km, to_km) in [(1, 100), (0, 99), (51, 100), (0, 49), (200, 300), (0, 100)] {
-        _ = scene.olive.put(
-          "{scene.warning}{query}",
-          forecast("major", scene.start, to_km, from_km),
-        )
+        _ = scene.revise("major", to_km: to_km, from_km: from_km, query: query)
         expect scene.lists().ends_with(": Ann")
       }
     }

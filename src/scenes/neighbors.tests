@@ -1,7 +1,7 @@
 // Helpers: the neighbors who can take the word to a home that can't be reached.
 import json
 import server/scenarios { kill, start, wait }
-import ./common { Scene, add_river, details, forecast, names_in, set_helpers, with_server }
+import ./common { Scene, names_in, set_helpers, with_server }
 
 test "a household moves up the queue while it can tell an unreachable neighbor" with scenarios {
   with_server(() => {
@@ -215,9 +215,8 @@ test "the last neighbor who kept a promise is a helper until the warning ends" w
       }
       :removed => expect scene.olive.delete("/households/{ned}").status() == 204
       :new_warning => {
-        expect scene.olive.post("{scene.warning}/end?abandon_untold=true", "").status() == 200
-        issued = scene.olive.post("/rivers/{scene.river}/warnings", forecast("minor", scene.start))
-        scene.warning = "/warnings/{issued.text_at("id")}"
+        expect scene.end("?abandon_untold=true").status() == 200
+        scene = scene.warned()
       }
     }
 
@@ -249,8 +248,7 @@ test "only an officer lists helpers, who are other households on the river" with
   with_server(() => {
     scene = Scene()
     (a, ned) = (scene.add_home("A", 20), scene.add_home("Ned", 50))
-    other_river = add_river(scene.olive, "Bulloo")
-    far = scene.olive.post("/rivers/{other_river}/households", details("X", 5)).text_at("id")
+    far = scene.on_another_river().add_home("X", 5)
     expect set_helpers(scene.vic, a, [ned]) == 403
     for helper in [a, ned, far, "nobody"] {
       expect set_helpers(scene.olive, a, [ned, helper]) == 400

@@ -1,9 +1,6 @@
 // A resident's view of their own home's card.
 import server/scenarios { anonymous, wait }
-import ./common {
-  Resident, Scene, add_river, appoint, details, forecast, look_up, names_in, set_helpers, set_role,
-  with_server,
-}
+import ./common { Resident, Scene, details, look_up, names_in, set_helpers, set_role, with_server }
 
 // Returns Vic's card for the home, with the warning's id added.
 fn Scene.card_with_warning(self, home: Str) -> Text {
@@ -15,11 +12,7 @@ fn Scene.card_with_warning(self, home: Str) -> Text {
 type Street { scene: Scene, bea: Resident, flo: Resident, gus: Resident }
 
 fn Street.new() -> Street {
-  (olive, vic) = (appoint("olive", "officer"), appoint("vic", "volunteer"))
-  (river, start_at) = (add_river(olive), Clock.now() - 2h)
-  body = forecast("moderate", start_at).replace("]}", `],"advice":"Move stock now"}`)
-  id = olive.post("/rivers/{river}/warnings", body).text_at("id")
-  scene = Scene { olive, vic, val: vic, river, warning: "/warnings/{id}", start: start_at }
+  scene = Scene("moderate", lead: 0s, advice: "Move stock now")
   Street {
     bea: scene.add_resident("Bea", 20, has_phone: false),
     flo: scene.add_resident("Flo", 25),
@@ -97,15 +90,14 @@ test "a resident has a card just while an open warning affects their home" with 
     expect gus.look().status() == 200 and scene.minute(gus.look(), "arrival") == 300
 
     // This home's river has never had a warning.
-    bulloo = Scene { ..scene, river: add_river(scene.olive, "Bulloo") }
-    expect bulloo.add_resident("Hal", 50).look().status() == 204
+    expect scene.on_another_river().add_resident("Hal", 50).look().status() == 204
 
-    expect scene.olive.post("{scene.warning}/end?abandon_untold=true", "").status() == 200
+    expect scene.end("?abandon_untold=true").status() == 200
     expect flo.look().status() == 204 and gus.look().status() == 204
 
-    issued = scene.olive.post("/rivers/{scene.river}/warnings", forecast("minor", scene.start))
+    next = scene.warned()
     card = flo.look()
-    expect card.status() == 200 and card.text_at("warning") == issued.text_at("id")
+    expect card.status() == 200 and "/warnings/{card.text_at("warning")}" == next.warning
     expect card.int_at("bulletin") == 1 and card.text_at("level") == "minor"
   })
 }

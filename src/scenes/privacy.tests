@@ -2,7 +2,7 @@
 import json
 import server/scenarios { TestClient, anonymous }
 import server/two_worlds
-import ./common { Scene, details, forecast, names_in, set_helpers, sign_up, with_server }
+import ./common { Scene, details, names_in, set_helpers, sign_up, with_server }
 
 fn private_details(name: Str, km: Int, phone: Str, more: Str) -> Text {
   phones: List<Text> = [phone]
@@ -20,7 +20,7 @@ fn Scene.pry(self, by: TestClient, home: Str, other: Str, run: Str) {
   prying = Scene { ..self, vic: by }
   _ = by.put("/households/{home}", details("Mine", 1))
   for query in ["", "?abandon_untold=true"] { _ = by.delete("/households/{home}{query}") }
-  _ = by.put(@warning, forecast("major", @start))
+  _ = @revise("major", by: by)
   _ = by.delete("{@path(home)}/claim")
   for (neighbor, target) in [(home, other), (other, home)] {
     _ = prying.promise(neighbor, [target])
@@ -64,7 +64,7 @@ test "another resident can't tell my household's details, or how its call went" 
         () => scene.report(scene.vic, anns, "voicemail"),
       )
       expect scene.back(scene.vic, run).status() == 204
-      expect scene.olive.post("{scene.warning}/end?abandon_untold=true", "").status() == 200
+      expect scene.end("?abandon_untold=true").status() == 200
     }
 
     for outsider in [bo, anonymous()] { scene.pry(outsider, anns, bos, run) }
@@ -128,7 +128,7 @@ test "a volunteer learns nothing of a home that no open warning affects, but a h
     if place == "helper" { expect set_helpers(scene.olive, affected, [anns]) == 200 }
     if place == "after the end" {
       expect scene.ring(anns, "spoke") == "confirmed" and scene.back(scene.vic, run).status() == 204
-      expect scene.olive.post("{scene.warning}/end?abandon_untold=true", "").status() == 200
+      expect scene.end("?abandon_untold=true").status() == 200
     }
 
     (name, phone) = if place == "helper" {

@@ -102,7 +102,10 @@ test "a report back doesn't count for a higher level than the neighbor was given
   with_server(() => {
     scene = Scene()
     (ned, home) = (scene.add_home("Ned", 101), scene.add_home("A", 90))
-    for level in ["major", "moderate"] { expect scene.revise_latest(level).status() == 200 }
+    for level in ["major", "moderate"] {
+      expect scene.revise(level, query: scene.revises_latest()).status() == 200
+    }
+
     expect scene.promise(ned, [home], bulletin: 3).status() == 201
     reply = scene.kept(ned, home, bulletin: 2)
     expect reply.text_at("last_told.level") == "moderate" and reply.text_at("status") == "confirmed"

@@ -1,7 +1,7 @@
 // The order of calls, and handing out the next one.
 import tasks
 import server/scenarios { wait }
-import ./common { Scene, forecast, with_server }
+import ./common { Scene, with_server }
 
 test "each volunteer is given the household with the least time that's free" with scenarios {
   with_server(() => {
@@ -66,15 +66,13 @@ test "a home that hasn't been tried since a rise is never behind one with more t
     for _ in 0..misses { _ = scene.ring(ann, miss) }
     reply = match revision {
       :higher => scene.revise("major")
-      :tell_again => {
-        scene.olive.put("{scene.warning}?tell_again=true", forecast("moderate", scene.start))
-      }
+      :tell_again => scene.revise("moderate", query: "?tell_again=true")
       :down_and_up => {
-        expect scene.revise_latest("minor").status() == 200
+        expect scene.revise("minor", query: scene.revises_latest()).status() == 200
         scene.revise("moderate")
       }
       :same => scene.revise("moderate")
-      :lower => scene.revise_latest("minor")
+      :lower => scene.revise("minor", query: scene.revises_latest())
       :sooner => scene.revise("moderate", sooner: 2h)
     }
 

@@ -3,7 +3,7 @@ import json
 import tasks
 import server/scenarios { TestClient, kill, start, wait }
 import ./common {
-  Scene, add_river, appoint, details, forecast, names_in, refusal_in, set_role, sign_up, stops_in,
+  Scene, appoint, details, forecast_through, names_in, refusal_in, set_role, sign_up, stops_in,
   with_server,
 }
 
@@ -86,12 +86,8 @@ test "a run goes by time and then by km, whichever way the water moves" with sce
   with_server(() => {
     scene = Scene()
     for km in [90, 70, 10, 80, 20] { _ = scene.add_home("H{km}", km, has_phone: false) }
-    points = [(0, 9h), (60, 3h), (100, 3h)].map(((km, lead)) => {
-      json.object().put("km", km).put("at", scene.start + lead).finish()
-    })
-
-    body = "\{\"level\":\"minor\",\"arrivals\":[{points.join(",")}]}"
-    expect scene.olive.put(scene.warning, body).status() == 200
+    points = [(0, scene.water + 7h), (60, scene.water + 1h), (100, scene.water + 1h)]
+    expect scene.olive.put(scene.warning, forecast_through("minor", points)).status() == 200
     expect names_in(scene.set_out(scene.vic, `,"max_stops":4`), "stops") == "H70 H80 H90 H20"
   })
 }
@@ -279,8 +275,7 @@ test "a home that's off a run for a while is to do again, or is free if the run 
     (path, on_purpose) = ("/households/{home}", "?abandon_untold=true")
     away = match absence {
       :moved_away => scene.olive.put("{path}{on_purpose}", details("A", 200, false))
-      :stretch_cut =>
-        scene.olive.put("{scene.warning}{on_purpose}", forecast("minor", scene.start, 9))
+      :stretch_cut => scene.revise("minor", to_km: 9, query: on_purpose)
       :told_for_now => scene.revise("minor")
     }
 
@@ -306,9 +301,7 @@ test "a home that's off a run for a while is to do again, or is free if the run 
 test "coming back leaves phone claims, others' claims and other warnings alone" with scenarios {
   with_server(() => {
     Valley { scene, wes, xan: _, homes } = Valley()
-    river = add_river(scene.olive, "Bulloo")
-    issued = scene.olive.post("/rivers/{river}/warnings", forecast("minor", scene.start))
-    other = Scene { ..scene, river, warning: "/warnings/{issued.text_at("id")}" }
+    other = scene.on_another_river().warned()
     _ = other.add_home("X", 50, has_phone: false)
     id = scene.set_out(scene.vic).text_at("id")
     expect other.set_out(scene.vic).status() == 201 and scene.set_out(wes).status() == 201
@@ -332,9 +325,9 @@ test "a run outlasts a rise and its volunteer's role, and holds the warning open
       expect scene.check_in(sender, id).status() == 403 and scene.back(sender, id).status() == 403
     }
 
-    expect scene.olive.post("{scene.warning}/end", "").text_at("error") == "volunteers_out"
+    expect scene.end().text_at("error") == "volunteers_out"
     expect scene.counts() == (1, 0) and scene.back(scene.olive, id).status() == 204
-    expect scene.olive.post("{scene.warning}/end", "").status() == 200
+    expect scene.end().status() == 200
   })
 }
 
@@ -346,7 +339,7 @@ test "a warning that ends as a volunteer sets out never leaves them on the road"
       if i == 0 {
         scene.set_out(scene.vic).status()
       } else {
-        scene.olive.post("{scene.warning}/end?abandon_untold=true", "").status()
+        scene.end("?abandon_untold=true").status()
       }
     }))
 
@@ -373,12 +366,12 @@ test "a visit claimed by hand starts a run, which outlasts the home's call and t
     expect names_in(scene.runs(), "runs") == "vic"
     expect scene.runs().json_at("runs.0.overdue") == "true"
     for query in ["", "?abandon_untold=true"] {
-      refusal = scene.olive.post("{scene.warning}/end{query}", "")
+      refusal = scene.end(query)
       expect refusal.status() == 409 and refusal.text_at("error") == "volunteers_out"
     }
 
     expect scene.back(scene.olive, runs.text_at("runs.0.id")).status() == 204
-    expect scene.olive.post("{scene.warning}/end?abandon_untold=true", "").status() == 200
+    expect scene.end("?abandon_untold=true").status() == 200
   })
 }
 

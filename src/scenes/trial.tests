@@ -1,7 +1,7 @@
 // Takes each action on the server and in model.tests, and then compares the two.
 import json { Json }
 import server/scenarios { Reply, TestClient, wait }
-import ./common { Scene, details, level_names, look_up, set_helpers, sign_up }
+import ./common { Scene, details, forecast_through, level_names, look_up, set_helpers, sign_up }
 import ./model { Edition, Flags, Model, Outcome }
 
 pub type Plot = Int where 0 <= it <= 4  // a household, or a ten-km reach of the river
@@ -81,9 +81,8 @@ fn Trial.add_home(self, i: Plot) -> Text {
     .text_at("id")
 }
 
-fn Trial.moment(self, minute: Int) -> Moment {
-  Moment.from_seconds(@scene.start.seconds()) + 1m * minute
-}
+// The model's minutes are counted from when the scene began, two hours before its water.
+fn Trial.moment(self, minute: Int) -> Moment { @scene.water_at(0) - 2h + 1m * minute }
 
 fn Trial.minute(self, moment: Moment) -> Int { (moment - @moment(0)).seconds().floor_div(60) }
 
@@ -106,11 +105,8 @@ fn query_of(flags: Flags) -> Text {
 }
 
 fn Trial.revise(edit self, edition: Edition, flags: Flags = Flags {}, revises: Int? = none) {
-  points = [edition.from_km, edition.to_km].map(km => {
-    json.object().put("km", km).put("at", @moment(edition.arrival(km))).finish()
-  })
-
-  body = "\{\"level\":\"{level_names[edition.level]}\",\"arrivals\":[{points.join(",")}]}"
+  points = [edition.from_km, edition.to_km].map(km => (km, @moment(edition.arrival(km))))
+  body = forecast_through(level_names[edition.level], points)
   var query = "{query_of(flags)}&tell_again={edition.tell_again}"
   if revises is some(number) { query.add("&revises={number}") }
   reply = @scene.olive.put("{@scene.warning}?{query}", body)

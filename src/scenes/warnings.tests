@@ -9,12 +9,12 @@ test "an officer issues one warning for a river, and revises it" with scenarios 
   with_server(() => {
     (olive, vic) = (appoint("olive", "officer"), appoint("vic", "volunteer"))
     path = "/rivers/{add_river(olive)}/warnings"
-    minor = forecast("minor", Clock.now())
+    minor = forecast("minor", Clock.now() + 2h)
     expect vic.post(path, minor).status() == 403
     id = olive.post(path, minor).text_at("id")
     expect olive.post(path, minor).text_at("error") == "already_warned"
 
-    major = forecast("major", Clock.now())
+    major = forecast("major", Clock.now() + 2h)
     expect vic.put("/warnings/{id}", major).status() == 403
     expect olive.put("/warnings/{id}", major).int_at("bulletin") == 2
     expect vic.get("/warnings/{id}").text_at("level") == "major"
@@ -25,12 +25,12 @@ test "an officer issues one warning for a river, and revises it" with scenarios 
 test "a forecast needs a known level, and points that run down the river" with scenarios {
   with_server(() => {
     admin = log_in("admin")
-    (path, now) = ("/rivers/{add_river(admin)}/warnings", Clock.now())
-    expect admin.post(path, forecast("biblical", now)).status() == 400
-    expect admin.post(path, forecast("minor", now, to_km: 0)).status() == 400
-    expect admin.post(path, forecast("minor", now, to_km: 601)).status() == 400
+    (path, water) = ("/rivers/{add_river(admin)}/warnings", Clock.now() + 2h)
+    expect admin.post(path, forecast("biblical", water)).status() == 400
+    expect admin.post(path, forecast("minor", water, to_km: 0)).status() == 400
+    expect admin.post(path, forecast("minor", water, to_km: 601)).status() == 400
     expect admin.post(path, `{"level":"minor","arrivals":[]}`).status() == 400
-    expect admin.post("/rivers/nowhere/warnings", forecast("minor", now)).status() == 404
+    expect admin.post("/rivers/nowhere/warnings", forecast("minor", water)).status() == 404
   })
 }
 
@@ -41,11 +41,10 @@ test "new advice reopens every call if the officer asks, and otherwise none" wit
     expect scene.ring(ann, "spoke") == "confirmed"
     expect scene.promise(ann, [cy]).status() == 201
 
-    leave_now = forecast("major", scene.start).replace(`"level"`, `"advice":"Leave now","level"`)
-    expect scene.olive.put(scene.warning, leave_now).int_at("bulletin") == 2
+    expect scene.revise("major", advice: "Leave now").int_at("bulletin") == 2
     expect scene.lists() == "confirmed: Ann; in_progress: Cy"
 
-    third = scene.olive.put("{scene.warning}?tell_again=true", leave_now)
+    third = scene.revise("major", advice: "Leave now", query: "?tell_again=true")
     expect third.int_at("bulletin") == 3 and third.text_at("level") == "major"
     expect scene.lists() == "waiting: Ann Cy"
 
@@ -64,8 +63,8 @@ test "ending a warning records who was left untold, and the next one starts afre
     (a, b) = (scene.add_home("A", 20), scene.add_home("B", 30))
     _ = scene.ring(a, "spoke")
     expect scene.vic.post("{scene.warning}/end?abandon_untold=true", "").status() == 403
-    expect scene.olive.post("{scene.warning}/end", "").text_at("error") == "households_untold"
-    expect scene.olive.post("{scene.warning}/end?abandon_untold=true", "").status() == 200
+    expect scene.end().text_at("error") == "households_untold"
+    expect scene.end("?abandon_untold=true").status() == 200
 
     for reply in [
       scene.take_on(scene.vic, b),
@@ -78,10 +77,9 @@ test "ending a warning records who was left untold, and the next one starts afre
     expect scene.olive.get("{scene.path(a)}/history").int_at("history.size") == 2
     expect scene.vic.get("/warnings").int_at("warnings.size") == 0
 
-    path = "/rivers/{scene.river}/warnings"
-    id = scene.olive.post(path, forecast("minor", scene.start)).text_at("id")
-    expect Scene { ..scene, warning: "/warnings/{id}" }.lists() == "waiting: A B"
-    expect scene.olive.get(path).json_at("warnings.1.left_untold") == "[\"{b}\"]"
+    expect scene.warned().lists() == "waiting: A B"
+    past = scene.olive.get("/rivers/{scene.river}/warnings")
+    expect past.json_at("warnings.1.left_untold") == "[\"{b}\"]"
   })
 }
 
@@ -97,22 +95,22 @@ test "an officer who works from an old bulletin can't undo a rise" with scenario
       ("revises=1", "major"),
       ("revises=3", "major"),
     ] {
-      refusal = scene.revise_with(query, level)
+      refusal = scene.revise(level, query: "?{query}")
       expect refusal_in(refusal) == "409 stale_revision"
       expect refusal.text_at("message").contains("2") and refusal.contains("major")
     }
 
     for query in ["revises=two", "revises="] {
-      expect scene.revise_with(query, "major").status() == 400
+      expect scene.revise("major", query: "?{query}").status() == 400
     }
 
     expect scene.latest() == (2, "major")
     expect scene.revise("major").int_at("bulletin") == 3
-    expect scene.revise_with("revises=3", "moderate").int_at("bulletin") == 4
+    expect scene.revise("moderate", query: "?revises=3").int_at("bulletin") == 4
 
-    officers = [scene, Scene { ..scene, olive: log_in("admin") }]
+    officers = [scene.olive, log_in("admin")]
     replies = simulate(only: [], () => {
-      tasks.map_index(2, i => officers[i].revise_with("revises=4", "moderate"))
+      tasks.map_index(2, i => scene.revise("moderate", query: "?revises=4", by: officers[i]))
     })
 
     expect replies.count(reply => reply.status() == 200) == 1
@@ -132,12 +130,12 @@ test "whatever else is sent, a level only falls if the officer names the latest 
         latest = scene.revise(was).int_at("bulletin")
         for number in [Int.min_value(), -1, 0, 1, latest - 1, latest + 1, Int.max_value()] {
           for query in ["", "revises={number}", "revises={latest}&revises={number}"] {
-            _ = scene.revise_with("{query}{flags}", level)
+            _ = scene.revise(level, query: "?{query}{flags}")
             expect scene.latest() == (latest, was)
           }
         }
 
-        expect scene.revise_with("revises={latest}{flags}", level).status() == 200
+        expect scene.revise(level, query: "?revises={latest}{flags}").status() == 200
         expect scene.latest() == (latest + 1, level)
       }
     }
@@ -151,7 +149,7 @@ test "a stale revision is refused as stale, even if it also drops homes" with sc
     home = scene.add_home("Ann", 90)
     if is_told { expect scene.ring(home, "spoke") == "confirmed" }
     for (query, level) in [("", "minor"), ("?revises=2", "major")] {
-      reply = scene.olive.put("{scene.warning}{query}", forecast(level, scene.start, to_km: 50))
+      reply = scene.revise(level, to_km: 50, query: query)
       expect refusal_in(reply) == "409 stale_revision"
     }
   })
@@ -168,20 +166,20 @@ test "a misspelled flag on a revision is refused, and other routes ignore one" w
       ("Tell_Again=true", "Tell_Again"),
       ("tell_again=true&abandon=true", "abandon"),
     ] {
-      refusal = scene.revise_with(query, "moderate")
+      refusal = scene.revise("moderate", query: "?{query}")
       expect refusal.status() == 400 and refusal.text_at("message").starts_with("{name}:")
     }
 
     expect scene.latest() == (1, "moderate") and scene.lists() == "confirmed: Ann"
     all_four = "tell_again=true&revises=1&drop_told=true&abandon_untold=true"
-    expect scene.revise_with(all_four, "moderate").status() == 200
+    expect scene.revise("moderate", query: "?{all_four}").status() == 200
     expect scene.lists() == "waiting: Ann"
 
     expect scene.vic.get("{scene.warning}/board?x=1").status() == 200
     expect scene.olive.put("/households/{ann}?revises=x", details("Ann", 11)).status() == 200
     others = "?abandon_untold=true&drop_told=x&x=1"
     expect scene.olive.delete("/households/{ann}{others}").status() == 204
-    expect scene.olive.post("{scene.warning}/end{others}", "").status() == 200
+    expect scene.end(others).status() == 200
   })
 }
 
@@ -210,7 +208,7 @@ test "however tell_again is mistyped, a revision either reopens the calls or is 
     for typo in typos_of("tell_again=true") + ["=true", "true", "tell_again", "tell_again[]=true"] {
       before = scene.latest()
       expect scene.report(scene.vic, ann, "rang_in", before.0).text_at("status") == "confirmed"
-      status = scene.revise_with("{others}{typo}", "minor").status()
+      status = scene.revise("minor", query: "?{others}{typo}").status()
       outcome = "{status} {scene.latest().0 - before.0} {scene.lists()}"
       expect (typo, outcome) is (_, "200 1 waiting: Ann" | "400 0 confirmed: Ann")
     }
