@@ -74,7 +74,7 @@ test "whatever happens, each home is in one list, and is confirmed just when it 
         :let_time_pass => wait(40m)
       }
 
-      reply = scene.vic.get("{scene.warning}/board")
+      reply = scene.board()
       lists = ["confirmed", "in_progress", "waiting", "visit"].map(list => names_in(reply, list))
       for i in 0..3 {
         expect lists.sum(names => names.count("H{i}")) == 1
@@ -135,14 +135,14 @@ test "whatever changes during a call, nobody is confirmed for water over an hour
           _ = scene.report(scene.vic, home, telling.name, bulletin)
         }
 
-        card = scene.vic.get(scene.path(home))
+        card = scene.card(home)
         is_confirmed = card.text_at("status") == "confirmed"
         has_heard_enough = arrival_on(heard) - arrival_on(card) <= 1h
         if is_confirmed { expect has_heard_enough }
         if card.json_at("km") == heard.json_at("km") { expect is_confirmed == has_heard_enough }
 
         // Refused reports would otherwise fill Vic's run.
-        expect scene.olive.delete("{scene.path(home)}/claim").status() == 200
+        expect scene.release(scene.olive, home).status() == 200
       }
     }
   })
@@ -166,11 +166,11 @@ test "once everyone is to be told again, nothing from an earlier bulletin confir
         expect scene.revise(level, query: "{scene.revises_latest()}&tell_again=true").status()
           == 200
         if is_reported_late { _ = scene.tell(telling, ned, home, heard) }
-        expect scene.vic.get("{scene.warning}/board").int_at("confirmed.size") == 0
+        expect scene.board().int_at("confirmed.size") == 0
 
         // A later, ordinary bulletin doesn't undo it.
         expect scene.revise("minor", query: scene.revises_latest()).status() == 200
-        expect scene.vic.get("{scene.warning}/board").int_at("confirmed.size") == 0
+        expect scene.board().int_at("confirmed.size") == 0
 
         expect scene.ring(home, "spoke", heard + 1) == "confirmed"
       }

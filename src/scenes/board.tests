@@ -10,8 +10,8 @@ test "the board has the households on the warning's stretch, with the least time
     (far, silent) = (scene.add_home("Far", 101), scene.add_home("Silent", 70, has_phone: false))
     elsewhere = scene.on_another_river().add_home("X", 5)
     expect scene.lists() == "waiting: A B C; visit: Silent"
-    expect scene.vic.get(scene.path(silent)).text_at("visit_reason") == "no_phone"
-    for home in [far, elsewhere] { expect scene.vic.get(scene.path(home)).status() == 404 }
+    expect scene.card(silent).text_at("visit_reason") == "no_phone"
+    for home in [far, elsewhere] { expect scene.card(home).status() == 404 }
     expect sign_up("ann").get("{scene.warning}/board").status() == 403
 
     expect scene.revise("minor", to_km: 200).status() == 200
@@ -27,7 +27,7 @@ test "a home is cut off from half an hour before its water, and keeps its list a
     (a, _) = (scene.add_home("A", 0), scene.add_home("B", 50))
     for (pause, cut_off) in [(9m, "false"), (1m, "true"), (2h, "true")] {
       wait(pause)
-      expect scene.vic.get(scene.path(a)).json_at("cut_off") == cut_off
+      expect scene.card(a).json_at("cut_off") == cut_off
       expect scene.vic.get("{scene.warning}/queue").json_at("queue.0.cut_off") == cut_off
       expect scene.lists() == "waiting: B; visit: A" and scene.queue() == "A B"
     }

@@ -14,7 +14,7 @@ test "only a conversation confirms a household, and each attempt is in its histo
     expect scene.report(scene.val, home, "nobody_home").text_at("visit_reason") == "nobody_home"
     expect scene.ring(home, "bad_number") == "visit"
     expect scene.report(scene.val, home, "rang_in").text_at("last_told.how") == "rang_in"
-    expect scene.vic.get("{scene.warning}/board").json_at("everyone_told") == "true"
+    expect scene.board().json_at("everyone_told") == "true"
 
     history = scene.olive.get("{scene.path(home)}/history")
     events = [1, 3, 6, 7, 9, 10].map(i => history.text_at("history.{i}.event")).join(" ")
@@ -66,7 +66,7 @@ test "a conversation doesn't confirm a household whose km was corrected after it
     // A turns out to be 80 km upstream, where the water comes eight hours sooner than Vic read out.
     expect scene.olive.put("/households/{home}", details("A", 10)).status() == 200
     expect scene.report(scene.vic, home, "spoke").text_at("error") == "km_corrected"
-    expect scene.vic.get("{scene.warning}/board").int_at("confirmed.size") == 0
+    expect scene.board().int_at("confirmed.size") == 0
 
     // Vic gets the new card, in either way, and reads that out.
     _ = if each(true, false) { scene.take_on(scene.vic, home) } else { scene.next(scene.vic) }
@@ -81,9 +81,9 @@ test "a claim ends when it's released, taken back or runs out, but not at a rest
     home = scene.add_home("A", 50)
     expect scene.take_on(scene.vic, home).status() == 200
     expect scene.report(scene.val, home, "spoke").text_at("error") == "not_your_claim"
-    expect scene.val.delete("{scene.path(home)}/claim").text_at("error") == "not_your_claim"
+    expect scene.release(scene.val, home).text_at("error") == "not_your_claim"
     for member in [scene.vic, scene.olive] {
-      expect member.delete("{scene.path(home)}/claim").text_at("status") == "waiting"
+      expect scene.release(member, home).text_at("status") == "waiting"
       expect scene.take_on(scene.vic, home).status() == 200
     }
 

@@ -170,8 +170,15 @@ pub fn details(name: Str, km: Int, has_phone: Bool = true) -> Text {
     .finish()
 }
 
-pub fn Scene.add_home(self, name: Str, km: Int, has_phone: Bool = true) -> Text {
-  @olive.post("/rivers/{@river}/households", details(name, km, has_phone)).text_at("id")
+// Returns the household's id. Olive signs it up, unless `by` says otherwise.
+pub fn Scene.add_home(
+  self,
+  name: Str,
+  km: Int,
+  has_phone: Bool = true,
+  by: TestClient? = none,
+) -> Text {
+  (by else @olive).post("/rivers/{@river}/households", details(name, km, has_phone)).text_at("id")
 }
 
 // A member, and a home that they signed up themselves.
@@ -179,8 +186,7 @@ pub data Resident { client: TestClient, home: Text }
 
 pub fn Scene.add_resident(self, name: Str, km: Int, has_phone: Bool = true) -> Resident {
   client = sign_up(name.lower_ascii())
-  home = client.post("/rivers/{@river}/households", details(name, km, has_phone)).text_at("id")
-  Resident { client, home }
+  Resident { client, home: @add_home(name, km, has_phone, by: client) }
 }
 
 pub fn look_up(by: TestClient, home: Str) -> Reply { by.get("/households/{home}/warning") }
@@ -194,10 +200,13 @@ pub fn set_helpers(by: TestClient, home: Str, helpers: List<Text>) -> Int {
 // ## What volunteers are shown
 
 pub fn Scene.path(self, home: Str) -> Text { "{@warning}/households/{home}" }
+pub fn Scene.card(self, home: Str) -> Reply { @vic.get(@path(home)) }
+pub fn Scene.history(self, home: Str) -> Reply { @vic.get("{@path(home)}/history") }
+pub fn Scene.board(self) -> Reply { @vic.get("{@warning}/board") }
 
 // Returns the lists that aren't empty, as in "waiting: A B; visit: C".
 pub fn Scene.lists(self) -> Text {
-  reply = @vic.get("{@warning}/board")
+  reply = @board()
   var lists = List<Text>()
   for list in ["confirmed", "in_progress", "waiting", "visit"] {
     names = names_in(reply, list)
@@ -227,6 +236,7 @@ pub fn Scene.take_on(self, by: TestClient, home: Str, purpose: Str = "phone") ->
   by.post("{@path(home)}/claim", json.object().put("purpose", purpose).finish())
 }
 
+pub fn Scene.release(self, by: TestClient, home: Str) -> Reply { by.delete("{@path(home)}/claim") }
 pub fn Scene.next(self, by: TestClient) -> Reply { by.post("{@warning}/next", "") }
 
 pub fn Scene.report(self, by: TestClient, home: Str, outcome: Str, bulletin: Int = 1) -> Reply {

@@ -2,7 +2,7 @@
 import server/access_test { Customer }
 import server/request_search
 import server/scenarios
-import ./common { Scene, details, log_in, set_helpers, sign_up, with_server }
+import ./common { Scene, log_in, set_helpers, sign_up, with_server }
 
 // A customer is one resident. The set-up takes their home through a warning, so that the next two
 // tests have a working request for each route.
@@ -12,10 +12,7 @@ fn set_up_customer(name: Str) -> Customer {
   // Anything with the customer's whole name in it counts as theirs, and these are shared.
   scene = Scene(suffix: "-{name.first_bytes(1)}")
   (olive, vic) = (scene.olive, scene.vic)
-  homes = [20, 30, 40, 50].map(km => {
-    resident.post("/rivers/{scene.river}/households", details("{name} {km}", km)).text_at("id")
-  })
-
+  homes = [20, 30, 40, 50].map(km => scene.add_home("{name} {km}", km, by: resident))
   expect set_helpers(olive, homes[1], [homes[0]]) == 200
   expect scene.next(vic).status() == 200
   expect scene.ring(homes[0], "spoke") == "confirmed"

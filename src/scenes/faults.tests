@@ -15,16 +15,14 @@ test "whatever fails, an acknowledged report is kept, and a retry doesn't count 
     replies =
       simulate(() => tasks.map_index(2, i => scene.report(senders[i], homes[i], outcomes[i])))
     if replies[0].end is :status(200) { expect scene.lists().starts_with("confirmed: A;") }
-    if replies[1].end is :status(200) {
-      expect scene.vic.get(scene.path(homes[1])).contains("voicemail")
-    }
+    if replies[1].end is :status(200) { expect scene.card(homes[1]).contains("voicemail") }
 
     for i in 0..2 {
       expect scene.report(senders[i], homes[i], outcomes[i]).status() == 200
     }
 
     expect scene.lists() == "confirmed: A; waiting: B"
-    expect scene.vic.get(scene.path(homes[1])).int_at("last_miss.in_a_row") == 1
+    expect scene.card(homes[1]).int_at("last_miss.in_a_row") == 1
   })
 }
 

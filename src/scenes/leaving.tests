@@ -1,6 +1,6 @@
 // Taking a household off the board, by a revision, an edit or a deletion.
 import server/scenarios { wait }
-import ./common { Scene, details, refusal_in, sign_up, with_server }
+import ./common { Resident, Scene, details, refusal_in, sign_up, with_server }
 
 test "a shorter stretch can't drop an untold household by accident" with scenarios {
   with_server(() => {
@@ -19,8 +19,8 @@ test "a shorter stretch can't drop an untold household by accident" with scenari
 
 test "an edit or a deletion can't drop an untold household by accident" with scenarios {
   with_server(() => {
-    (scene, ann, bo) = (Scene("moderate", lead: 3h), sign_up("ann"), sign_up("bo"))
-    id = ann.post("/rivers/{scene.river}/households", details("Ann", 10)).text_at("id")
+    (scene, bo) = (Scene("moderate", lead: 3h), sign_up("bo"))
+    Resident { client: ann, home: id } = scene.add_resident("Ann", 10)
     path = "/households/{id}"
     for (sender, status, code) in [
       (ann, 409, "households_untold"),
@@ -49,16 +49,16 @@ test "an edit or a deletion can't drop an untold household by accident" with sce
 test "a household can be deleted freely if it's told, unaffected or closing its account"
     with scenarios {
   with_server(() => {
-    (scene, ann) = (Scene("moderate", lead: 3h), sign_up("ann"))
+    scene = Scene("moderate", lead: 3h)
     (bob, cy) = (scene.add_home("Bob", 30), scene.add_home("Cy", 50))
     (di, eve) = (scene.add_home("Di", 150), scene.add_home("Eve", 60))
-    expect ann.post("/rivers/{scene.river}/households", details("Ann", 10)).status() == 201
+    ann = scene.add_resident("Ann", 10)
     for home in [bob, cy] { expect scene.ring(home, "spoke") == "confirmed" }
     for home in [bob, cy, di] {
       expect scene.olive.delete("/households/{home}").status() == 204
     }
 
-    expect ann.delete("/me").status() == 204
+    expect ann.client.delete("/me").status() == 204
     wait(1m)
     expect scene.lists() == "waiting: Eve"
 
@@ -125,9 +125,8 @@ type Untold = untried | being_rung | being_visited | promised | bad_number | no_
 test "however a home is untold, no edit or deletion takes it off the board unasked" with scenarios {
   how = each(Untold.all)
   with_server(() => {
-    (scene, ann) = (Scene(), sign_up("ann"))
-    has_phone = how is not :no_phone
-    id = ann.post("/rivers/{scene.river}/households", details("Ann", 10, has_phone)).text_at("id")
+    (scene, has_phone) = (Scene(), how is not :no_phone)
+    Resident { client: ann, home: id } = scene.add_resident("Ann", 10, has_phone)
     match how {
       :untried | :no_phone => {}
       :being_rung => expect scene.take_on(scene.vic, id).status() == 200

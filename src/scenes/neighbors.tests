@@ -14,12 +14,12 @@ test "a household moves up the queue while it can tell an unreachable neighbor" 
     // Ned is now half an hour more urgent than A, which isn't enough to pass First.
     _ = scene.ring(a, "voicemail")
     expect scene.queue() == "First Ned Second"
-    expect names_in(scene.vic.get(scene.path(ned)), "can_tell") == "A"
-    expect scene.vic.get(scene.path(a)).text_at("helpers.0.status") == "waiting"
+    expect names_in(scene.card(ned), "can_tell") == "A"
+    expect scene.card(a).text_at("helpers.0.status") == "waiting"
 
     expect scene.take_on(scene.val, a, "visit").status() == 200
     expect scene.queue() == "First Second Ned"
-    expect names_in(scene.vic.get(scene.path(ned)), "can_tell") == ""
+    expect names_in(scene.card(ned), "can_tell") == ""
   })
 }
 
@@ -31,7 +31,7 @@ test "a home with no phone is chased through a helper, for as long as it has one
     expect scene.queue() == "Ned"
     _ = scene.ring(ned, "spoke")
     expect scene.queue() == "A"
-    expect scene.vic.get(scene.path(a)).text_at("helpers.0.phones.0") == "0491 570 156"
+    expect scene.card(a).text_at("helpers.0.phones.0") == "0491 570 156"
 
     expect scene.olive.delete("/households/{ned}").status() == 204
     expect scene.queue() == "" and scene.lists() == "visit: A"
@@ -50,8 +50,8 @@ test "a call to its helper doesn't confirm a home with no phone, but a visit doe
     refusal = scene.report(scene.vic, ann, "spoke")
     expect refusal.status() == 409 and refusal.text_at("error") == "no_phone"
     expect scene.lists() == "confirmed: Ned; visit: Ann"
-    expect scene.vic.get(scene.path(ann)).text_at("claimed.purpose") == "phone"
-    history = scene.vic.get("{scene.path(ann)}/history")
+    expect scene.card(ann).text_at("claimed.purpose") == "phone"
+    history = scene.history(ann)
     expect history.int_at("history.size") == 1
     expect history.text_at("history.0.event") == "claimed_to_phone"
 
@@ -140,7 +140,7 @@ test "a helper with no phone moves up the queue for those on its card" with scen
     expect set_helpers(scene.olive, b, [outside]) == 200
     expect scene.queue() == "Other B"
     expect set_helpers(scene.olive, a, [b]) == 200
-    expect names_in(scene.vic.get(scene.path(b)), "can_tell") == "A"
+    expect names_in(scene.card(b), "can_tell") == "A"
     expect scene.queue() == "B Other"
   })
 }
@@ -170,11 +170,11 @@ test "after a rise, a neighbor who kept a promise is asked again" with scenarios
     expect scene.queue() == "Ned Bob"
     call_by = scene.vic.get("{scene.warning}/queue").json_at("queue.0.call_by")
     expect json.decode<Moment>(call_by) == scene.water_at(0) + 30m
-    expect names_in(scene.vic.get(scene.path(ned)), "can_tell") == "Ann"
+    expect names_in(scene.card(ned), "can_tell") == "Ann"
 
     expect scene.ring(ned, "spoke", bulletin: 2) == "confirmed"
     expect scene.queue() == "Ann Bob"
-    expect names_in(scene.vic.get(scene.path(ann)), "helpers") == "Ned"
+    expect names_in(scene.card(ann), "helpers") == "Ned"
     expect scene.olive.get("/households/{ann}").int_at("helpers.size") == 0
   })
 }
@@ -233,7 +233,7 @@ test "the last neighbor who kept a promise is a helper until the warning ends" w
       else => "Ned"
     }
 
-    expect names_in(scene.vic.get(scene.path(ann)), "helpers") == helpers
+    expect names_in(scene.card(ann), "helpers") == helpers
     for _ in helpers.words() {
       card = scene.next(scene.vic)
       expect helpers.contains(card.text_at("name")) and names_in(card, "can_tell") == "Ann"

@@ -4,7 +4,7 @@ import ./common { Resident, Scene, details, look_up, names_in, set_helpers, set_
 
 // Returns Vic's card for the home, with the warning's id added.
 fn Scene.card_with_warning(self, home: Str) -> Text {
-  card = @vic.get(@path(home)).body
+  card = @card(home).body
   "{card.trim_suffix("}")},\"warning\":\"{@warning.trim_prefix("/warnings/")}\"}"
 }
 
@@ -38,7 +38,7 @@ test "looking at a card doesn't tell the household, or change its turn" with sce
     Street { scene, flo, .. } = Street()
     for _ in 0..3 { expect flo.look().status() == 200 }
     expect scene.lists() == "waiting: Flo; visit: Bea"
-    expect scene.vic.get("{scene.path(flo.home)}/history").int_at("history.size") == 0
+    expect scene.history(flo.home).int_at("history.size") == 0
     expect scene.next(scene.vic).text_at("id") == flo.home
   })
 }
@@ -124,9 +124,8 @@ test "a resident's card has no neighbor but their own homes, unless they're a vo
     with scenarios {
   with_server(() => {
     Street { scene, bea, flo, gus } = Street()
-    path = "/rivers/{scene.river}/households"
-    hut = flo.client.post(path, details("Hut", 30, has_phone: false)).text_at("id")
-    shed = flo.client.post(path, details("Shed", 35)).text_at("id")
+    hut = scene.add_home("Hut", 30, has_phone: false, by: flo.client)
+    shed = scene.add_home("Shed", 35, by: flo.client)
     for home in [bea.home, hut, scene.add_home("Ivy", 40, has_phone: false)] {
       expect set_helpers(scene.olive, home, [flo.home]) == 200
     }

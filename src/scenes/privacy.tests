@@ -2,7 +2,7 @@
 import json
 import server/scenarios { TestClient, anonymous }
 import server/two_worlds
-import ./common { Scene, details, names_in, set_helpers, sign_up, with_server }
+import ./common { Resident, Scene, details, names_in, set_helpers, sign_up, with_server }
 
 fn private_details(name: Str, km: Int, phone: Str, more: Str) -> Text {
   phones: List<Text> = [phone]
@@ -21,7 +21,7 @@ fn Scene.pry(self, by: TestClient, home: Str, other: Str, run: Str) {
   _ = by.put("/households/{home}", details("Mine", 1))
   for query in ["", "?abandon_untold=true"] { _ = by.delete("/households/{home}{query}") }
   _ = @revise("major", by: by)
-  _ = by.delete("{@path(home)}/claim")
+  _ = @release(by, home)
   for (neighbor, target) in [(home, other), (other, home)] {
     _ = prying.promise(neighbor, [target])
     _ = prying.failed(neighbor, target)
@@ -38,10 +38,9 @@ test "another resident can't tell my household's details, or how its call went" 
   set_time_limit(5m)
   secret = each("details", "call")
   two_worlds.run(with_server, worlds => {
-    (scene, ann, bo) = (Scene(), sign_up("ann"), sign_up("bo"))
-    path = "/rivers/{scene.river}/households"
-    anns = ann.post(path, details("Wombula", 20)).text_at("id")
-    bos = bo.post(path, details("Bo's", 21)).text_at("id")
+    scene = Scene()
+    Resident { client: ann, home: anns } = scene.add_resident("Ann", 20)
+    Resident { client: bo, home: bos } = scene.add_resident("Bo", 21)
     expect set_helpers(scene.olive, bos, [anns]) == 200
     expect scene.ring(anns, "bad_number") == "visit"
     run = scene.set_out(scene.vic).text_at("id")
@@ -83,7 +82,7 @@ test "my own card gives away nothing of a neighbor who can tell me, or whom I ca
     expect scene.ring(ann.home, "bad_number") == "visit"
     run = scene.set_out(scene.vic).text_at("id")
     expect scene.take_on(scene.vic, ann.home).status() == 200
-    card = scene.vic.get(scene.path(bo.home))
+    card = scene.card(bo.home)
     expect names_in(card, "can_tell") == "Ann" and names_in(card, "helpers") == "Ann"
 
     // Either secret decides whether Ann is in one of those lists at all.
@@ -116,7 +115,7 @@ test "a volunteer learns nothing of a home that no open warning affects, but a h
   two_worlds.run(with_server, worlds => {
     (scene, ann) = (Scene(), sign_up("ann"))
     km = if place == "after the end" { 20 } else { 200 }
-    anns = ann.post("/rivers/{scene.river}/households", details("Wombula", km)).text_at("id")
+    anns = scene.add_home("Wombula", km, by: ann)
     affected = scene.add_home("A", 90)
     expect scene.ring(affected, "voicemail") == "waiting"
 

@@ -64,7 +64,7 @@ test "a promise is timed by the latest bulletin, and a later one doesn't move it
     expect due == scene.water_at(0) - 50m
 
     expect scene.revise("minor", sooner: each(50m, -3h)).status() == 200
-    expect due_on(scene.vic.get(scene.path(home)), "") == due
+    expect due_on(scene.card(home), "") == due
   })
 }
 

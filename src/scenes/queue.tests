@@ -46,7 +46,7 @@ test "after a rise, a home that's out of tries takes its turn until its next mis
     wait(10m)
     expect scene.revise("major").status() == 200
     expect scene.queue() == "Ann Bob" and scene.lists() == "waiting: Bob; visit: Ann"
-    expect scene.vic.get(scene.path(ann)).text_at("visit_reason") == "unanswered"
+    expect scene.card(ann).text_at("visit_reason") == "unanswered"
 
     expect scene.ring(ann, "no_answer") == "visit"
     wait(10m)

@@ -50,9 +50,9 @@ test "a driver who's bound for a cut-off home is at risk, unless they end the cl
     expect scene.take_on(scene.vic, al, "visit").status() == 200
     expect scene.risk() == ("Al to_do", true)
     (reply, stop, at_risk) = match ending {
-      "taken back" => (scene.olive.delete("{scene.path(al)}/claim"), "dropped", true)
+      "taken back" => (scene.release(scene.olive, al), "dropped", true)
       "rang_in" => (scene.report(scene.val, al, "rang_in"), "dropped", true)
-      "released" => (scene.vic.delete("{scene.path(al)}/claim"), "dropped", false)
+      "released" => (scene.release(scene.vic, al), "dropped", false)
       else => (scene.report(scene.vic, al, "nobody_home"), "visited", false)
     }
 
@@ -95,7 +95,7 @@ fn Scene.interrupt(self, by: TestClient, home: Str, neighbor: Str, how: Interrup
     :next => @next(by)
     :ring => @take_on(by, home)
     :visit => @take_on(by, home, "visit")
-    :release => by.delete("{@path(home)}/claim")
+    :release => @release(by, home)
     :rang_in => @report(by, home, "rang_in", bulletin)
     :promise_kept => {
       expect theirs.promise(neighbor, [home], bulletin).status() == 201
@@ -143,7 +143,7 @@ test "a stop that a bulletin confirms keeps its run at risk, until the driver ch
     // He has now seen that Al is told, though he still has the claim.
     expect scene.check_in(scene.vic, scene.runs().text_at("runs.0.id")).status() == 200
     expect scene.risk() == ("Al dropped", false)
-    expect scene.olive.delete("{scene.path(al)}/claim").status() == 200
+    expect scene.release(scene.olive, al).status() == 200
     expect scene.risk() == ("Al dropped", false)
   })
 }

@@ -35,14 +35,14 @@ test "a volunteer who sets out is given the visits with the least time that aren
     expect scene.minute(run, "due") == 60
     expect run.json_at("overdue") == "false" and run.json_at("at_risk") == "false"
     for name in ["Bea", "Cy", "Di"] {
-      card = scene.vic.get(scene.path(homes[name]))
+      card = scene.card(homes[name])
       expect card.text_at("claimed.purpose") == "visit"
       expect card.json_at("claimed.until") == run.json_at("due")
       expect scene.last_event(homes[name]) == ("claimed_to_visit", run.text_at("volunteer"))
     }
 
     expect scene.lists() == "in_progress: Bea Cy Di; waiting: Flo; visit: Al Ed"
-    expect scene.vic.get(scene.path(homes["Al"])).json_at("cut_off") == "true"
+    expect scene.card(homes["Al"]).json_at("cut_off") == "true"
 
     again = scene.set_out(scene.vic)
     expect again.status() == 409 and again.text_at("error") == "already_out"
@@ -186,8 +186,8 @@ test "a stop whose claim ends in any other way is dropped, and a rise changes ne
         wait(61m)
         scene.report(scene.vic, home, "spoke")
       }
-      :released => scene.vic.delete("{scene.path(home)}/claim")
-      :taken_back => scene.olive.delete("{scene.path(home)}/claim")
+      :released => scene.release(scene.vic, home)
+      :taken_back => scene.release(scene.olive, home)
       :rung => {
         expect scene.take_on(scene.vic, home, "phone").status() == 200
         scene.report(scene.vic, home, "no_answer")
@@ -249,7 +249,7 @@ test "a sooner arrival puts a run at risk, and coming back frees its homes" with
 
     expect scene.back(scene.vic, id).status() == 204
     expect scene.lists() == "visit: Al Bea Flo Cy Di Ed"
-    expect not scene.vic.get("{scene.warning}/board").contains("claimed")
+    expect not scene.board().contains("claimed")
     expect scene.last_event(homes["Di"]) == ("released", scene.member_id("vic"))
     expect scene.runs().int_at("runs.size") == 0 and scene.counts() == (0, 0)
     expect scene.check_in(scene.vic, id).status() == 404
@@ -389,7 +389,7 @@ test "a claim by hand counts as a check-in, and only a claim gets past a correct
     }
 
     expect scene.last_event(cy).0 == "renewed"
-    expect scene.vic.get("{scene.path(homes["Ed"])}/history").int_at("history.size") == 1
+    expect scene.history(homes["Ed"]).int_at("history.size") == 1
 
     expect scene.olive.put("/households/{cy}", details("Cy", 31, false)).status() == 200
     expect scene.check_in(scene.vic, id).status() == 200

@@ -77,8 +77,7 @@ fn is_residents(i: Int) -> Bool { i <= 2 }
 
 fn Trial.add_home(self, i: Plot) -> Text {
   (home, by) = (@model.homes[i], if is_residents(i) { @resident } else { @scene.olive })
-  by.post("/rivers/{@scene.river}/households", details("{i}", home.km, home.has_phone))
-    .text_at("id")
+  @scene.add_home("{i}", home.km, home.has_phone, by: by)
 }
 
 // The model's minutes are counted from when the scene began, two hours before its water.
@@ -168,7 +167,7 @@ fn Trial.act(edit self, action: Action) {
     }
     :release(by, i) => {
       expected = @model.release(Int(by), i, is_officer: by is :olive)
-      @agree("release", @client(by).delete("{scene.path(ids[i])}/claim"), expected)
+      @agree("release", scene.release(@client(by), ids[i]), expected)
     }
     :take_next(by) => @take_next(by)
     :report(by, i, outcome, age) => {
@@ -267,7 +266,7 @@ fn homes_at(reply: Reply, list: Str) -> List<ShownHome> {
 }
 
 fn Trial.compare_board(edit self) {
-  reply = @scene.vic.get("{@scene.warning}/board")
+  reply = @scene.board()
   affected = @model.affected().sorted_by(i => @model.arrival(i))
   for list in ["confirmed", "in_progress", "waiting", "visit"] {
     shown = homes_at(reply, list)
@@ -308,7 +307,7 @@ fn Trial.compare_queue(edit self) {
 
 fn Trial.compare_cards(self) {
   for i in @model.affected() {
-    card = json.decode<ShownCard>(@scene.vic.get(@scene.path(@ids[i])).body)
+    card = json.decode<ShownCard>(@scene.card(@ids[i]).body)
     expect numbers(card.can_tell).sorted() == @model.can_tell(i)
     expect numbers(card.helpers).sorted() == @model.helpers_to_ring(i)
   }
@@ -361,7 +360,7 @@ fn Trial.compare_runs(edit self) {
   }
 
   // Whatever the model says, a home only waits for a driver who's shown as out, and isn't late.
-  for home in homes_at(@scene.vic.get("{@scene.warning}/board"), "in_progress") {
+  for home in homes_at(@scene.board(), "in_progress") {
     if home.claimed is some(held) and held.purpose == "visit" {
       run = shown.first_where(it => it.volunteer == held.volunteer) else panic("nobody is out")
       expect not run.overdue and held.until <= run.due and numbers(run.stops).has(home.number())

@@ -66,11 +66,7 @@ test "ending a warning records who was left untold, and the next one starts afre
     expect scene.end().text_at("error") == "households_untold"
     expect scene.end("?abandon_untold=true").status() == 200
 
-    for reply in [
-      scene.take_on(scene.vic, b),
-      scene.revise("major"),
-      scene.vic.get("{scene.path(a)}/history"),
-    ] {
+    for reply in [scene.take_on(scene.vic, b), scene.revise("major"), scene.history(a)] {
       expect reply.text_at("error") == "ended"
     }
 
