@@ -2,7 +2,7 @@
 // heard, and don't go by the server's.
 import json
 import server/scenarios { Reply, wait }
-import ./common { Scene, details, level_names, names_in, with_server }
+import ./common { Scene, details, level_names, moment_in, names_in, with_server }
 
 // ## A model of who has been told
 // It's written from the spec's words and README.md, and calls nothing of the server's.
@@ -60,12 +60,12 @@ test "whatever happens, each home is in one list, and is confirmed just when it 
         :leave_voicemail(i) => if scene.take_on(scene.vic, homes[i]).status() == 200 {
           expect scene.report(scene.vic, homes[i], "voicemail", latest).status() == 200
         }
-        :get_promise(i) => if scene.promise(ned, [homes[i]], latest).status() == 201 {
+        :get_promise(i) => if scene.promise(scene.vic, ned, [homes[i]], latest).status() == 201 {
           given[i] = latest
         }
         :hear_back(i, is_late) => {
           number = if is_late { previous } else { latest }
-          if scene.kept(ned, homes[i], number).status() == 200 {
+          if scene.kept(scene.vic, ned, homes[i], number).status() == 200 {
             expect number <= given[i]
             heard[i].push(number)
           }
@@ -111,8 +111,6 @@ fn Scene.spring(self, surprise: Surprise, home: Str) {
   }
 }
 
-fn arrival_on(card: Reply) -> Moment { json.decode<Moment>(card.json_at("arrival")) }
-
 test "whatever changes during a call, nobody is confirmed for water over an hour sooner than they heard"
     with scenarios {
   set_time_limit(5m)
@@ -129,15 +127,15 @@ test "whatever changes during a call, nobody is confirmed for water over an hour
 
         bulletin = heard.int_at("bulletin")
         if telling is :through_neighbor {
-          _ = scene.promise(ned, [home], bulletin)
-          _ = scene.kept(ned, home, bulletin)
+          _ = scene.promise(scene.vic, ned, [home], bulletin)
+          _ = scene.kept(scene.vic, ned, home, bulletin)
         } else {
           _ = scene.report(scene.vic, home, telling.name, bulletin)
         }
 
         card = scene.card(home)
         is_confirmed = card.text_at("status") == "confirmed"
-        has_heard_enough = arrival_on(heard) - arrival_on(card) <= 1h
+        has_heard_enough = moment_in(heard, "arrival") - moment_in(card, "arrival") <= 1h
         if is_confirmed { expect has_heard_enough }
         if card.json_at("km") == heard.json_at("km") { expect is_confirmed == has_heard_enough }
 
@@ -160,7 +158,10 @@ test "once everyone is to be told again, nothing from an earlier bulletin confir
         heard = scene.revise(was, query: scene.revises_latest()).int_at("bulletin")
         home = scene.add_home("A", 50)
         expect scene.take_on(scene.vic, home).status() == 200
-        if telling is :through_neighbor { expect scene.promise(ned, [home], heard).status() == 201 }
+        if telling is :through_neighbor {
+          expect scene.promise(scene.vic, ned, [home], heard).status() == 201
+        }
+
         if not is_reported_late { expect scene.tell(telling, ned, home, heard) == "confirmed" }
 
         expect scene.revise(level, query: "{scene.revises_latest()}&tell_again=true").status()
@@ -181,7 +182,7 @@ test "once everyone is to be told again, nothing from an earlier bulletin confir
 // Reports that the household was told, and returns its status afterward.
 fn Scene.tell(self, telling: Telling, neighbor: Str, home: Str, bulletin: Int) -> Text {
   reply = if telling is :through_neighbor {
-    @kept(neighbor, home, bulletin)
+    @kept(@vic, neighbor, home, bulletin)
   } else {
     @report(@vic, home, telling.name, bulletin)
   }

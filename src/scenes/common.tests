@@ -54,6 +54,8 @@ pub fn stops_in(reply: Reply, at: Str = "") -> Text {
 
 pub fn refusal_in(reply: Reply) -> Text { "{reply.status()} {reply.text_at("error")}" }
 
+pub fn moment_in(reply: Reply, path: Str) -> Moment { json.decode<Moment>(reply.json_at(path)) }
+
 // ## A river under a warning
 
 pub fn add_river(officer: TestClient, name: Str = "Paroo") -> Text {
@@ -118,10 +120,8 @@ pub fn Scene.on_another_river(self) -> Scene {
 // Returns when the first bulletin has the water at `km`.
 pub fn Scene.water_at(self, km: Int) -> Moment { Moment.from_seconds(@water.seconds()) + 6m * km }
 
-// Returns a time in the reply as whole minutes after the first bulletin has the water at km 0.
-pub fn Scene.minute(self, reply: Reply, path: Str) -> Int {
-  (json.decode<Moment>(reply.json_at(path)) - @water_at(0)).seconds().floor_div(60)
-}
+// Returns the whole minutes from when the first bulletin has the water at km 0.
+pub fn Scene.minute(self, moment: Moment) -> Int { (moment - @water_at(0)).seconds().floor_div(60) }
 
 pub fn Scene.member_id(self, name: Str) -> Text {
   members = json.parse(@olive.get("/members").body)
@@ -252,6 +252,7 @@ pub fn Scene.ring(self, home: Str, outcome: Str, bulletin: Int = 1) -> Text {
 
 pub fn Scene.promise(
   self,
+  by: TestClient,
   neighbor: Str,
   homes: List<Text>,
   bulletin: Int = 1,
@@ -260,16 +261,16 @@ pub fn Scene.promise(
   var body =
     json.object().put("neighbor", neighbor).put("households", homes).put("bulletin", bulletin)
   if minutes is some(given) { body = body.put("minutes", given) }
-  @vic.post("{@warning}/promises", body.finish())
+  by.post("{@warning}/promises", body.finish())
 }
 
-pub fn Scene.kept(self, neighbor: Str, home: Str, bulletin: Int = 1) -> Reply {
+pub fn Scene.kept(self, by: TestClient, neighbor: Str, home: Str, bulletin: Int = 1) -> Reply {
   body = json.object().put("neighbor", neighbor).put("bulletin", bulletin).finish()
-  @vic.post("{@path(home)}/promise/kept", body)
+  by.post("{@path(home)}/promise/kept", body)
 }
 
-pub fn Scene.failed(self, neighbor: Str, home: Str) -> Reply {
-  @vic.post("{@path(home)}/promise/failed", json.object().put("neighbor", neighbor).finish())
+pub fn Scene.failed(self, by: TestClient, neighbor: Str, home: Str) -> Reply {
+  by.post("{@path(home)}/promise/failed", json.object().put("neighbor", neighbor).finish())
 }
 
 // ## Runs

@@ -19,10 +19,10 @@ fn set_up_customer(name: Str) -> Customer {
   expect scene.take_on(vic, homes[1], "visit").status() == 200
   expect scene.report(vic, homes[1], "nobody_home").status() == 200
   expect scene.back(vic, scene.runs().text_at("runs.0.id")).status() == 204
-  expect scene.promise(homes[0], [homes[1], homes[3]]).status() == 201
-  expect scene.promise(homes[0], [homes[2]]).status() == 201
-  expect scene.kept(homes[0], homes[1]).status() == 200
-  expect scene.failed(homes[0], homes[2]).status() == 200
+  expect scene.promise(scene.vic, homes[0], [homes[1], homes[3]]).status() == 201
+  expect scene.promise(scene.vic, homes[0], [homes[2]]).status() == 201
+  expect scene.kept(scene.vic, homes[0], homes[1]).status() == 200
+  expect scene.failed(scene.vic, homes[0], homes[2]).status() == 200
   expect scene.revise("minor").status() == 200
   run = scene.set_out(vic, `,"minutes":30,"max_stops":2,"from_km":1,"to_km":90`).text_at("id")
   expect scene.check_in(vic, run).status() == 200

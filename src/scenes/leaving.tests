@@ -131,7 +131,7 @@ test "however a home is untold, no edit or deletion takes it off the board unask
       :untried | :no_phone => {}
       :being_rung => expect scene.take_on(scene.vic, id).status() == 200
       :being_visited => expect scene.take_on(scene.vic, id, "visit").status() == 200
-      :promised => expect scene.promise(scene.add_home("Ned", 500), [id]).status() == 201
+      :promised => expect scene.promise(scene.vic, scene.add_home("Ned", 500), [id]).status() == 201
       :bad_number => expect scene.ring(id, "bad_number") == "visit"
       :reopened => {
         expect scene.ring(id, "spoke") == "confirmed"
@@ -164,8 +164,8 @@ test "told or not, no edit or revision takes a home off the board unasked" with 
     scene = Scene("moderate")
     (ann, ned) = (scene.add_resident("Ann", km), scene.add_home("Ned", 500))
     if standing is :told_by_neighbor {
-      expect scene.promise(ned, [ann.home]).status() == 201
-      expect scene.kept(ned, ann.home).status() == 200
+      expect scene.promise(scene.vic, ned, [ann.home]).status() == 201
+      expect scene.kept(scene.vic, ned, ann.home).status() == 200
     } else if standing is not :untold {
       expect scene.ring(ann.home, "spoke") == "confirmed"
     }

@@ -1,7 +1,7 @@
 // Helpers: the neighbors who can take the word to a home that can't be reached.
 import json
 import server/scenarios { kill, start, wait }
-import ./common { Scene, names_in, set_helpers, with_server }
+import ./common { Scene, moment_in, names_in, set_helpers, with_server }
 
 test "a household moves up the queue while it can tell an unreachable neighbor" with scenarios {
   with_server(() => {
@@ -69,7 +69,7 @@ test "in the last hour, a promise to tell a home with no phone lets the voluntee
     expect set_helpers(scene.olive, a, [ned]) == 200
     wait(70m)
     expect scene.next(scene.vic).text_at("name") == "A"
-    expect scene.promise(ned, [a]).status() == 201
+    expect scene.promise(scene.vic, ned, [a]).status() == 201
     expect scene.next(scene.vic).text_at("name") == "B"
     expect scene.lists() == "visit: A B"
   })
@@ -81,8 +81,8 @@ test "a helper who has just failed isn't asked again at once, but another is" wi
     (a, ned) = (scene.add_home("A", 0, has_phone: false), scene.add_home("Ned", 101))
     _ = scene.add_home("B", 1)
     expect set_helpers(scene.olive, a, [ned]) == 200
-    expect scene.promise(ned, [a]).status() == 201
-    expect scene.failed(ned, a).status() == 200
+    expect scene.promise(scene.vic, ned, [a]).status() == 201
+    expect scene.failed(scene.vic, ned, a).status() == 200
     expect scene.queue() == "B"
 
     expect set_helpers(scene.olive, a, [ned, scene.add_home("Nan", 102)]) == 200
@@ -102,7 +102,7 @@ test "whatever comes of chasing a home, the volunteer moves on, and it's chased 
     (a, ned) = (scene.add_home("A", 0, has_phone), scene.add_home("Ned", 101))
     b = scene.add_home("B", 50)
     if is_listed { expect set_helpers(scene.olive, a, [ned]) == 200 }
-    expect scene.promise(ned, [a], minutes: 5).status() == 201
+    expect scene.promise(scene.vic, ned, [a], minutes: 5).status() == 201
     wait(if is_last_hour { 70m } else { 5m })
 
     // Vic rings the home if it has a phone, and then Ned.
@@ -112,9 +112,9 @@ test "whatever comes of chasing a home, the volunteer moves on, and it's chased 
     }
 
     match answer {
-      :will_go => expect scene.promise(ned, [a], minutes: 10).status() == 201
-      :told_them => expect scene.kept(ned, a).status() == 200
-      :cannot_go => expect scene.failed(ned, a).status() == 200
+      :will_go => expect scene.promise(scene.vic, ned, [a], minutes: 10).status() == 201
+      :told_them => expect scene.kept(scene.vic, ned, a).status() == 200
+      :cannot_go => expect scene.failed(scene.vic, ned, a).status() == 200
       :nothing => {}
     }
 
@@ -150,7 +150,7 @@ test "after a rise, a neighbor who had promised is rung early and asked again" w
     scene = Scene()
     (a, ned) = (scene.add_home("A", 20), scene.add_home("Ned", 50))
     _ = scene.ring(ned, "spoke")
-    expect scene.promise(ned, [a]).status() == 201
+    expect scene.promise(scene.vic, ned, [a]).status() == 201
     expect scene.revise("major").status() == 200
     expect scene.queue() == "Ned A"
     expect names_in(scene.next(scene.vic), "can_tell") == "A"
@@ -163,13 +163,13 @@ test "after a rise, a neighbor who kept a promise is asked again" with scenarios
     ann = scene.add_home("Ann", 10, has_phone: false)
     (bob, ned) = (scene.add_home("Bob", 50), scene.add_home("Ned", 80))
     for home in [bob, ned] { expect scene.ring(home, "spoke") == "confirmed" }
-    expect scene.promise(ned, [ann]).status() == 201
-    expect scene.kept(ned, ann).text_at("status") == "confirmed"
+    expect scene.promise(scene.vic, ned, [ann]).status() == 201
+    expect scene.kept(scene.vic, ned, ann).text_at("status") == "confirmed"
 
     expect scene.revise("major").status() == 200
     expect scene.queue() == "Ned Bob"
-    call_by = scene.vic.get("{scene.warning}/queue").json_at("queue.0.call_by")
-    expect json.decode<Moment>(call_by) == scene.water_at(0) + 30m
+    queue = scene.vic.get("{scene.warning}/queue")
+    expect moment_in(queue, "queue.0.call_by") == scene.water_at(0) + 30m
     expect names_in(scene.card(ned), "can_tell") == "Ann"
 
     expect scene.ring(ned, "spoke", bulletin: 2) == "confirmed"
@@ -197,7 +197,8 @@ test "the last neighbor who kept a promise is a helper until the warning ends" w
     ann = scene.add_home("Ann", 10, has_phone)
     (ned, nan) = (scene.add_home("Ned", 80), scene.add_home("Nan", 90))
     for home in [ned, nan] { expect scene.ring(home, "spoke") == "confirmed" }
-    expect scene.promise(ned, [ann]).status() == 201 and scene.kept(ned, ann).status() == 200
+    expect scene.promise(scene.vic, ned, [ann]).status() == 201
+      and scene.kept(scene.vic, ned, ann).status() == 200
     expect scene.revise("moderate").status() == 200
     for home in [ned, nan] { expect scene.ring(home, "spoke", bulletin: 2) == "confirmed" }
 
@@ -205,13 +206,15 @@ test "the last neighbor who kept a promise is a helper until the warning ends" w
       :nothing => {}
       :rang_in => expect scene.report(scene.vic, ann, "rang_in", 2).status() == 200
       :own_promise_failed | :other_promise_failed => {
-        by = if sequel is :own_promise_failed { ned } else { nan }
-        expect scene.promise(by, [ann], 2).status() == 201 and scene.failed(by, ann).status() == 200
+        neighbor = if sequel is :own_promise_failed { ned } else { nan }
+        expect scene.promise(scene.vic, neighbor, [ann], 2).status() == 201
+          and scene.failed(scene.vic, neighbor, ann).status() == 200
       }
-      :other_promise_overdue => expect scene.promise(nan, [ann], 2, minutes: 5).status() == 201
+      :other_promise_overdue =>
+        expect scene.promise(scene.vic, nan, [ann], 2, minutes: 5).status() == 201
       :other_promise_kept => {
-        expect scene.promise(nan, [ann], 2).status() == 201
-        expect scene.kept(nan, ann, 2).status() == 200
+        expect scene.promise(scene.vic, nan, [ann], 2).status() == 201
+        expect scene.kept(scene.vic, nan, ann, 2).status() == 200
       }
       :removed => expect scene.olive.delete("/households/{ned}").status() == 204
       :new_warning => {
@@ -254,6 +257,6 @@ test "only an officer lists helpers, who are other households on the river" with
       expect set_helpers(scene.olive, a, [ned, helper]) == 400
     }
 
-    expect scene.promise(far, [a]).status() == 400
+    expect scene.promise(scene.vic, far, [a]).status() == 400
   })
 }

@@ -1,6 +1,8 @@
 // A resident's view of their own home's card.
 import server/scenarios { anonymous, wait }
-import ./common { Resident, Scene, details, look_up, names_in, set_helpers, set_role, with_server }
+import ./common {
+  Resident, Scene, details, look_up, moment_in, names_in, set_helpers, set_role, with_server,
+}
 
 // Returns Vic's card for the home, with the warning's id added.
 fn Scene.card_with_warning(self, home: Str) -> Text {
@@ -27,7 +29,8 @@ test "a resident gets the volunteers' card for their home, with the warning's id
     card = flo.look()
     expect card.status() == 200 and "/warnings/{card.text_at("warning")}" == scene.warning
     expect card.int_at("bulletin") == 1 and card.text_at("level") == "moderate"
-    expect card.text_at("advice") == "Move stock now" and scene.minute(card, "arrival") == 150
+    expect card.text_at("advice") == "Move stock now"
+      and scene.minute(moment_in(card, "arrival")) == 150
     expect card.json_at("cut_off") == "false" and card.text_at("status") == "waiting"
     expect card.body == scene.card_with_warning(flo.home)
   })
@@ -73,7 +76,7 @@ test "a resident's card shows a visitor on the way, until the run is overdue" wi
     awaited = bea.look()
     expect awaited.text_at("status") == "in_progress"
     expect awaited.text_at("claimed.purpose") == "visit"
-    expect scene.minute(awaited, "claimed.until") == 60
+    expect scene.minute(moment_in(awaited, "claimed.until")) == 60
 
     wait(scene.water_at(0) + 90m - Clock.now() + 1ms)  // A wait is rounded down to the ms.
     late = bea.look()
@@ -87,7 +90,7 @@ test "a resident has a card just while an open warning affects their home" with 
     Street { scene, flo, gus, .. } = Street()
     expect gus.look().status() == 204
     expect gus.client.put("/households/{gus.home}", details("Gus", 50)).status() == 200
-    expect gus.look().status() == 200 and scene.minute(gus.look(), "arrival") == 300
+    expect gus.look().status() == 200 and scene.minute(moment_in(gus.look(), "arrival")) == 300
 
     // This home's river has never had a warning.
     expect scene.on_another_river().add_resident("Hal", 50).look().status() == 204
@@ -131,7 +134,7 @@ test "a resident's card has no neighbor but their own homes, unless they're a vo
     }
 
     expect set_helpers(scene.olive, flo.home, [gus.home, shed]) == 200
-    expect scene.promise(gus.home, [flo.home]).status() == 201
+    expect scene.promise(scene.vic, gus.home, [flo.home]).status() == 201
     own = flo.look()
     expect names_in(own, "can_tell") == "Hut" and names_in(own, "helpers") == "Shed"
     expect own.text_at("status") == "in_progress" and own.text_at("promise.neighbor") == gus.home

@@ -17,15 +17,14 @@ fn private_details(name: Str, km: Int, phone: Str, more: Str) -> Text {
 
 // Sends the writes that two_worlds can't make up for itself. Only the replies' sameness matters.
 fn Scene.pry(self, by: TestClient, home: Str, other: Str, run: Str) {
-  prying = Scene { ..self, vic: by }
   _ = by.put("/households/{home}", details("Mine", 1))
   for query in ["", "?abandon_untold=true"] { _ = by.delete("/households/{home}{query}") }
   _ = @revise("major", by: by)
   _ = @release(by, home)
   for (neighbor, target) in [(home, other), (other, home)] {
-    _ = prying.promise(neighbor, [target])
-    _ = prying.failed(neighbor, target)
-    _ = prying.kept(neighbor, target)
+    _ = @promise(by, neighbor, [target])
+    _ = @failed(by, neighbor, target)
+    _ = @kept(by, neighbor, target)
   }
 
   _ = @next(by)

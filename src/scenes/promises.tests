@@ -1,7 +1,7 @@
 // A neighbor's promise, and their report back.
 import json
 import server/scenarios { Reply, kill, start, wait }
-import ./common { Scene, details, with_server }
+import ./common { Scene, details, moment_in, with_server }
 
 test "a neighbor promises to tell two homes, and is chased when the time is up" with scenarios {
   with_server(() => {
@@ -10,13 +10,13 @@ test "a neighbor promises to tell two homes, and is chased when the time is up" 
     b = scene.add_home("B", 42)
     _ = scene.add_home("Later", 90)
     for _ in 0..3 { _ = scene.ring(b, "no_answer") }
-    expect scene.promise(ned, [a, b]).text_at("error") == "neighbor_not_told"
+    expect scene.promise(scene.vic, ned, [a, b]).text_at("error") == "neighbor_not_told"
     expect scene.ring(ned, "spoke") == "confirmed"
 
     // It's all or nothing.
-    expect scene.promise(ned, [a, ned]).text_at("error") == "already_confirmed"
-    expect scene.promise("nobody", [a]).status() == 400
-    expect scene.promise(ned, [a, b]).status() == 201
+    expect scene.promise(scene.vic, ned, [a, ned]).text_at("error") == "already_confirmed"
+    expect scene.promise(scene.vic, "nobody", [a]).status() == 400
+    expect scene.promise(scene.vic, ned, [a, b]).status() == 201
     wait(29m)
     expect scene.lists() == "confirmed: Ned; in_progress: A B; waiting: Later"
     expect scene.queue() == "Later"
@@ -27,14 +27,10 @@ test "a neighbor promises to tell two homes, and is chased when the time is up" 
     expect scene.lists() == "confirmed: Ned; waiting: Later; visit: A B"
     expect scene.queue() == "A B Later"
     expect scene.next(scene.vic).json_at("promise.overdue") == "true"
-    expect scene.failed(ned, a).text_at("visit_reason") == "neighbor_failed"
-    expect scene.kept(ned, b).text_at("last_told.how") == "neighbor"
+    expect scene.failed(scene.vic, ned, a).text_at("visit_reason") == "neighbor_failed"
+    expect scene.kept(scene.vic, ned, b).text_at("last_told.how") == "neighbor"
     expect scene.lists() == "confirmed: Ned B; waiting: Later; visit: A"
   })
-}
-
-fn due_on(reply: Reply, line: Str) -> Moment {
-  json.decode<Moment>(reply.json_at("{line}promise.due"))
 }
 
 test "each home's promise falls due half an hour before its water, but has ten minutes"
@@ -45,12 +41,12 @@ test "each home's promise falls due half an hour before its water, but has ten m
     ned = scene.add_home("Ned", 90)
     homes = [0, 10, 50].map(km => scene.add_home("H{km}", km))
     expect scene.ring(ned, "spoke") == "confirmed"
-    reply = scene.promise(ned, homes, minutes: minutes)
+    reply = scene.promise(scene.vic, ned, homes, minutes: minutes)
 
     // The requests so far have taken under a second.
     issued = scene.water_at(0) - 20m
     for i in 0..3 {
-      expect 0s <= due_on(reply, "households.{i}.") - (issued + expected[i]) < 1s
+      expect 0s <= moment_in(reply, "households.{i}.promise.due") - (issued + expected[i]) < 1s
     }
   })
 }
@@ -60,11 +56,12 @@ test "a promise is timed by the latest bulletin, and a later one doesn't move it
     scene = Scene()
     (ned, home) = (scene.add_home("Ned", 101), scene.add_home("A", 0))
     expect scene.revise("minor", sooner: 20m).status() == 200
-    due = due_on(scene.promise(ned, [home], bulletin: 1, minutes: 120), "households.0.")
+    reply = scene.promise(scene.vic, ned, [home], bulletin: 1, minutes: 120)
+    due = moment_in(reply, "households.0.promise.due")
     expect due == scene.water_at(0) - 50m
 
     expect scene.revise("minor", sooner: each(50m, -3h)).status() == 200
-    expect due_on(scene.card(home), "") == due
+    expect moment_in(scene.card(home), "promise.due") == due
   })
 }
 
@@ -72,11 +69,11 @@ test "a promise made before a rise doesn't satisfy it" with scenarios {
   with_server(() => {
     scene = Scene()
     (outside, home) = (scene.add_home("Outside", 101), scene.add_home("A", 99))
-    expect scene.promise(outside, [home]).status() == 201
+    expect scene.promise(scene.vic, outside, [home]).status() == 201
     expect scene.revise("major").status() == 200
     expect scene.lists() == "waiting: A"
-    expect scene.kept(outside, home, bulletin: 2).status() == 409
-    expect scene.kept(outside, home, bulletin: 1).text_at("status") == "waiting"
+    expect scene.kept(scene.vic, outside, home, bulletin: 2).status() == 409
+    expect scene.kept(scene.vic, outside, home, bulletin: 1).text_at("status") == "waiting"
   })
 }
 
@@ -86,15 +83,15 @@ test "a report back doesn't count for a sooner arrival than the neighbor was giv
     (ned, a, b) = (scene.add_home("Ned", 101), scene.add_home("A", 90), scene.add_home("B", 95))
 
     // A turns out to be 80 km upstream, where the water comes eight hours sooner than Ned was told.
-    expect scene.promise(ned, [a]).status() == 201
+    expect scene.promise(scene.vic, ned, [a]).status() == 201
     expect scene.olive.put("/households/{a}", details("A", 10)).status() == 200
-    expect scene.kept(ned, a).text_at("status") == "waiting"
+    expect scene.kept(scene.vic, ned, a).text_at("status") == "waiting"
 
     // Ned is only given bulletin 2, which has the water three hours later than 1 and 3 do.
     expect scene.revise("minor", sooner: -3h).status() == 200
-    expect scene.promise(ned, [b], bulletin: 2).status() == 201
+    expect scene.promise(scene.vic, ned, [b], bulletin: 2).status() == 201
     expect scene.revise("minor").status() == 200
-    expect scene.kept(ned, b, bulletin: 1).text_at("status") == "waiting"
+    expect scene.kept(scene.vic, ned, b, bulletin: 1).text_at("status") == "waiting"
   })
 }
 
@@ -106,8 +103,8 @@ test "a report back doesn't count for a higher level than the neighbor was given
       expect scene.revise(level, query: scene.revises_latest()).status() == 200
     }
 
-    expect scene.promise(ned, [home], bulletin: 3).status() == 201
-    reply = scene.kept(ned, home, bulletin: 2)
+    expect scene.promise(scene.vic, ned, [home], bulletin: 3).status() == 201
+    reply = scene.kept(scene.vic, ned, home, bulletin: 2)
     expect reply.text_at("last_told.level") == "moderate" and reply.text_at("status") == "confirmed"
   })
 }

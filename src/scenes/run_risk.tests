@@ -90,7 +90,7 @@ fn Scene.strand(self, driver: TestClient, departure: Departure) -> Text {
 }
 
 fn Scene.interrupt(self, by: TestClient, home: Str, neighbor: Str, how: Interruption) -> Reply {
-  (theirs, bulletin) = (Scene { ..self, vic: by }, by.get(@warning).int_at("bulletin"))
+  bulletin = by.get(@warning).int_at("bulletin")
   match how {
     :next => @next(by)
     :ring => @take_on(by, home)
@@ -98,8 +98,8 @@ fn Scene.interrupt(self, by: TestClient, home: Str, neighbor: Str, how: Interrup
     :release => @release(by, home)
     :rang_in => @report(by, home, "rang_in", bulletin)
     :promise_kept => {
-      expect theirs.promise(neighbor, [home], bulletin).status() == 201
-      theirs.kept(neighbor, home, bulletin)
+      expect @promise(by, neighbor, [home], bulletin).status() == 201
+      @kept(by, neighbor, home, bulletin)
     }
   }
 }

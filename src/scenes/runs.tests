@@ -3,8 +3,8 @@ import json
 import tasks
 import server/scenarios { TestClient, kill, start, wait }
 import ./common {
-  Scene, appoint, details, forecast_through, names_in, refusal_in, set_role, sign_up, stops_in,
-  with_server,
+  Scene, appoint, details, forecast_through, moment_in, names_in, refusal_in, set_role, sign_up,
+  stops_in, with_server,
 }
 
 // A moderate warning, with the water at km 0 now, and three volunteers. Only Flo has a phone.
@@ -32,7 +32,7 @@ test "a volunteer who sets out is given the visits with the least time that aren
     run = scene.set_out(scene.vic)
     expect run.status() == 201 and stops_in(run) == "Bea to_do, Cy to_do, Di to_do"
     expect run.text_at("name") == "vic" and run.text_at("phone") == "0491 570 110"
-    expect scene.minute(run, "due") == 60
+    expect scene.minute(moment_in(run, "due")) == 60
     expect run.json_at("overdue") == "false" and run.json_at("at_risk") == "false"
     for name in ["Bea", "Cy", "Di"] {
       card = scene.card(homes[name])
@@ -78,7 +78,8 @@ test "a run keeps to the volunteer's stretch and skips others' claims, and a bad
 
     // Wes's own call is no reason to skip Cy.
     own = scene.set_out(wes, `,"from_km":30,"to_km":30,"minutes":10`)
-    expect stops_in(own) == "Cy to_do" and scene.minute(own, "stops.0.claimed.until") == 10
+    expect stops_in(own) == "Cy to_do"
+      and scene.minute(moment_in(own, "stops.0.claimed.until")) == 10
   })
 }
 
@@ -132,8 +133,8 @@ test "nobody is sent back for an hour to a home that was empty, unless it has be
       :missed_call => _ = scene.ring(home, "no_answer")
       :bad_number => _ = scene.ring(home, "bad_number")
       :rang_in => expect scene.report(scene.vic, home, "rang_in").status() == 200
-      :told_by_neighbor =>
-        expect scene.promise(ned, [home]).status() == 201 and scene.kept(ned, home).status() == 200
+      :told_by_neighbor => expect scene.promise(scene.vic, ned, [home]).status() == 201
+        and scene.kept(scene.vic, ned, home).status() == 200
     }
 
     is_told = meanwhile is :rang_in | :told_by_neighbor
@@ -161,7 +162,7 @@ test "a stop is visited after the volunteer's own attempt, and the run outlasts 
     wait(20m)
     expect scene.report(scene.vic, homes["Cy"], "nobody_home").status() == 200
     expect stops_in(scene.runs(), "runs.0.") == "Bea visited, Cy visited, Di dropped"
-    expect scene.minute(scene.runs(), "runs.0.due") == 60
+    expect scene.minute(moment_in(scene.runs(), "runs.0.due")) == 60
 
     wait(10m)
     expect stops_in(scene.set_out(wes)) == "Ed to_do"
@@ -193,8 +194,8 @@ test "a stop whose claim ends in any other way is dropped, and a rise changes ne
         scene.report(scene.vic, home, "no_answer")
       }
       :promise_kept => {
-        expect scene.promise(ned, [home]).status() == 201
-        scene.kept(ned, home)
+        expect scene.promise(scene.vic, ned, [home]).status() == 201
+        scene.kept(scene.vic, ned, home)
       }
     }
 
@@ -223,9 +224,9 @@ test "an overdue run lets its homes go, and a check-in takes back those that nob
     wait(10m)
     run = scene.check_in(scene.olive, id)
     expect run.status() == 200 and stops_in(run) == "Bea dropped, Cy to_do, Di to_do"
-    expect scene.minute(run, "due") == 130 and run.json_at("overdue") == "false"
+    expect scene.minute(moment_in(run, "due")) == 130 and run.json_at("overdue") == "false"
     expect run.text_at("stops.0.claimed.volunteer") == scene.member_id("wes")
-    expect scene.minute(run, "stops.0.claimed.until") == 120
+    expect scene.minute(moment_in(run, "stops.0.claimed.until")) == 120
     for i in 1..3 {
       expect run.text_at("stops.{i}.claimed.volunteer") == scene.member_id("vic")
       expect run.json_at("stops.{i}.claimed.until") == run.json_at("due")
@@ -245,7 +246,8 @@ test "a sooner arrival puts a run at risk, and coming back frees its homes" with
     runs = scene.runs()
     expect stops_in(runs, "runs.0.") == "Bea to_do, Cy to_do, Di to_do"
     expect runs.json_at("runs.0.stops.0.cut_off") == "true"
-    expect runs.json_at("runs.0.at_risk") == "true" and scene.minute(runs, "runs.0.due") == 60
+    expect runs.json_at("runs.0.at_risk") == "true"
+      and scene.minute(moment_in(runs, "runs.0.due")) == 60
 
     expect scene.back(scene.vic, id).status() == 204
     expect scene.lists() == "visit: Al Bea Flo Cy Di Ed"
@@ -354,7 +356,8 @@ test "a visit claimed by hand starts a run, which outlasts the home's call and t
     expect scene.take_on(scene.vic, homes["Al"], "visit").status() == 200
     runs = scene.runs()
     expect stops_in(runs, "runs.0.") == "Al to_do" and not runs.contains(`"phone":`)
-    expect runs.json_at("runs.0.at_risk") == "true" and scene.minute(runs, "runs.0.due") == 120
+    expect runs.json_at("runs.0.at_risk") == "true"
+      and scene.minute(moment_in(runs, "runs.0.due")) == 120
 
     expect scene.report(wes, homes["Al"], "rang_in").status() == 200
     expect scene.risk() == ("Al dropped", true)
@@ -383,7 +386,7 @@ test "a claim by hand counts as a check-in, and only a claim gets past a correct
     wait(10m)
     expect scene.take_on(scene.vic, homes["Ed"], "visit").status() == 200
     runs = scene.runs()
-    expect scene.minute(runs, "runs.0.due") == 70
+    expect scene.minute(moment_in(runs, "runs.0.due")) == 70
     for i in 0..4 {
       expect runs.json_at("runs.0.stops.{i}.claimed.until") == runs.json_at("runs.0.due")
     }
@@ -415,7 +418,7 @@ test "a run has room for ten stops to do" with scenarios {
     refusal = scene.take_on(scene.vic, last, "visit")
     expect refusal.status() == 409 and refusal.text_at("error") == "run_full"
     expect scene.lists().ends_with("visit: Al 66")
-    expect scene.minute(scene.runs(), "runs.0.due") == 60
+    expect scene.minute(moment_in(scene.runs(), "runs.0.due")) == 60
 
     expect scene.take_on(scene.vic, homes["Bea"], "visit").status() == 200
     expect scene.report(scene.vic, homes["Bea"], "spoke").status() == 200

@@ -83,7 +83,7 @@ fn Trial.add_home(self, i: Plot) -> Text {
 // The model's minutes are counted from when the scene began, two hours before its water.
 fn Trial.moment(self, minute: Int) -> Moment { @scene.water_at(0) - 2h + 1m * minute }
 
-fn Trial.minute(self, moment: Moment) -> Int { (moment - @moment(0)).seconds().floor_div(60) }
+fn Trial.minute(self, moment: Moment) -> Int { @scene.minute(moment) + 120 }
 
 fn Trial.client(self, person: Person) -> TestClient {
   match person {
@@ -180,17 +180,18 @@ fn Trial.act(edit self, action: Action) {
     }
     :promise(i, neighbor, age, minutes) => {
       expected = @model.promise(Int(Person.vic), neighbor, i, bulletin - age, minutes)
-      @agree("promise", scene.promise(ids[neighbor], [ids[i]], bulletin - age, minutes), expected)
+      reply = scene.promise(scene.vic, ids[neighbor], [ids[i]], bulletin - age, minutes)
+      @agree("promise", reply, expected)
     }
     :kept(i, age, other) => {
       neighbor = other else @model.promiser(i) else 0
       expected = @model.kept(Int(Person.vic), neighbor, i, bulletin - age)
-      @agree("kept", scene.kept(ids[neighbor], ids[i], bulletin - age), expected)
+      @agree("kept", scene.kept(scene.vic, ids[neighbor], ids[i], bulletin - age), expected)
     }
     :failed(i, other) => {
       neighbor = other else @model.promiser(i) else 0
       expected = @model.failed(Int(Person.vic), neighbor, i)
-      @agree("failed", scene.failed(ids[neighbor], ids[i]), expected)
+      @agree("failed", scene.failed(scene.vic, ids[neighbor], ids[i]), expected)
     }
     :set_out(by, pause, most, from, to) => {
       (minutes, max_stops, from_km, to_km) = (10 + pause, 1 + most, 10 * from, 10 * to + 4)

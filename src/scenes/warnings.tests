@@ -39,7 +39,7 @@ test "new advice reopens every call if the officer asks, and otherwise none" wit
     scene = Scene("major", lead: 3h)
     (ann, cy) = (scene.add_home("Ann", 10), scene.add_home("Cy", 50))
     expect scene.ring(ann, "spoke") == "confirmed"
-    expect scene.promise(ann, [cy]).status() == 201
+    expect scene.promise(scene.vic, ann, [cy]).status() == 201
 
     expect scene.revise("major", advice: "Leave now").int_at("bulletin") == 2
     expect scene.lists() == "confirmed: Ann; in_progress: Cy"
@@ -52,7 +52,7 @@ test "new advice reopens every call if the officer asks, and otherwise none" wit
     start([])
     late = scene.report(scene.vic, ann, "rang_in", bulletin: 2)
     expect late.int_at("last_told.bulletin") == 2 and late.text_at("status") == "waiting"
-    expect scene.kept(ann, cy).text_at("status") == "waiting"
+    expect scene.kept(scene.vic, ann, cy).text_at("status") == "waiting"
     expect scene.report(scene.vic, ann, "rang_in", bulletin: 3).text_at("status") == "confirmed"
   })
 }
