@@ -42,9 +42,15 @@ fn sample() -> State {
   state
 }
 
-fn is_allowed(user_id: Str, role: Role, make_edit: fn(edit State)) -> Bool {
-  before = sample()
-  var after = copy before, tx = saved_state.fake_tx(user_id, now, role: role.rank)
+// Returns whether the rules let this member edit `before`, once `elapsed` has passed.
+fn is_allowed(
+  user_id: Str,
+  role: Role,
+  before: State = sample(),
+  elapsed: Duration = 0s,
+  make_edit: fn(edit State),
+) -> Bool {
+  var after = copy before, tx = saved_state.fake_tx(user_id, now + elapsed, role: role.rank)
   make_edit(edit after)
   saved_state.run_rules(before, after, edit tx)
   tx.broken_rule is none
@@ -118,9 +124,8 @@ test "only a conversation with that household changes what it has been told" {
   })
 }
 
-test "a volunteer only speaks to a home with no phone on a visit" {
-  has_phone = each(true, false)
-  purpose: Purpose? = each(none, some(Purpose.phone), some(Purpose.visit))
+// Returns whether Vic may add this to the home's history, given what he has claimed it for.
+fn may_report(event: Event, purpose: Purpose?, has_phone: Bool = false) -> Bool {
   var before = sample(), home = home_of("ann")
   if has_phone { home.details.phones = ["0491 570 156"] }
   before.households.put("h", home)
@@ -128,35 +133,32 @@ test "a volunteer only speaks to a home with no phone on a visit" {
     before.calls.put(("h", "w"), Call().after(:claimed(given), "vic", situation()))
   }
 
-  var after = copy before, tx = saved_state.fake_tx("vic", now, role: Role.volunteer.rank)
-  after.history.put(("h", "w", "2"), Report { ..report, event: :spoke(situation().message) })
-  saved_state.run_rules(before, after, edit tx)
-  expect (tx.broken_rule is none) == (has_phone or purpose == :visit)
+  is_allowed("vic", :volunteer, before, state => {
+    state.history.put(("h", "w", "2"), Report { ..report, event })
+  })
+}
+
+test "a volunteer only speaks to a home with no phone on a visit" {
+  has_phone = each(true, false)
+  purpose: Purpose? = each(none, some(Purpose.phone), some(Purpose.visit))
+  expect may_report(:spoke(situation().message), purpose, has_phone)
+    == (has_phone or purpose == :visit)
 }
 
 test "a home is only found empty on a visit" {
   purpose: Purpose? = each(none, some(Purpose.phone), some(Purpose.visit))
-  var before = sample()
-  if purpose is some(given) {
-    before.calls.put(("h", "w"), Call().after(:claimed(given), "vic", situation()))
-  }
-
-  var after = copy before, tx = saved_state.fake_tx("vic", now, role: Role.volunteer.rank)
-  after.history.put(("h", "w", "2"), Report { ..report, event: :missed(:nobody_home) })
-  saved_state.run_rules(before, after, edit tx)
-  expect (tx.broken_rule is none) == (purpose == :visit)
+  expect may_report(:missed(:nobody_home), purpose) == (purpose == :visit)
 }
 
 test "a claim passes to another volunteer only once it has run out" {
   elapsed = each(10m - 1ms, 10m)
-  var before = sample(), tx = saved_state.fake_tx("val", now + elapsed, role: Role.volunteer.rank)
+  var before = sample()
   before.calls.put(("h", "w"), claimed_call())
-  var after = copy before
-  after.calls.put(("h", "w"), Call().after(:set_out(60), "val", situation()))
-  after.runs.put(("w", "val"), Run { ..a_run(), homes: Set.of(["h"]) })
-  after.history.put(("h", "w", "2"), report)
-  saved_state.run_rules(before, after, edit tx)
-  expect (tx.broken_rule is none) == (elapsed == 10m)
+  expect (elapsed == 10m) == is_allowed("val", :volunteer, before, elapsed, state => {
+    state.calls.put(("h", "w"), Call().after(:set_out(60), "val", situation()))
+    state.runs.put(("w", "val"), Run { ..a_run(), homes: Set.of(["h"]) })
+    state.history.put(("h", "w", "2"), report)
+  })
 }
 
 test "a warning's next bulletin is kept, has the next number, and counts a rise" {
@@ -193,17 +195,15 @@ test "another volunteer can add to where a run is bound, and do nothing else to 
     none,
   )
 
-  var before = sample(), tx = saved_state.fake_tx("val", now, role: role.rank)
+  var before = sample()
   before.runs.put(("w", "vic"), was)
-  var after = copy before
-  if run is some(next) {
-    after.runs.put(("w", "vic"), next)
-  } else {
-    after.runs.remove(("w", "vic"))
-  }
-
-  saved_state.run_rules(before, after, edit tx)
-  expect (tx.broken_rule is none) == (role is :volunteer and run == added)
+  expect (role is :volunteer and run == added) == is_allowed("val", role, before, state => {
+    if run is some(next) {
+      state.runs.put(("w", "vic"), next)
+    } else {
+      state.runs.remove(("w", "vic"))
+    }
+  })
 }
 
 test "a visit is claimed only as a stop on that volunteer's run, until the run is due" {
@@ -224,14 +224,13 @@ test "a run ends only with its visit claims, and a warning only after its runs" 
   // This was claimed before there were runs, so it isn't one of the stops.
   before.calls.put(("h", "w"), Call().after(:claimed(:visit), "vic", situation()))
 
-  var after = copy before
-  if is_released { calling.release_visits(edit after, edit tx, "w", "vic") }
-  if is_back { after.runs.remove(("w", "vic")) }
-  if is_ended {
-    ending = Ending { by: "olive", at: now, untold: [] }
-    after.warnings.put("w", Warning { river: "paroo", latest: bulletin(), ending })
-  }
-
-  saved_state.run_rules(before, after, edit tx)
-  expect (tx.broken_rule is none) == if is_back { is_released } else { not is_ended }
+  expected = if is_back { is_released } else { not is_ended }
+  expect expected == is_allowed("olive", :officer, before, state => {
+    if is_released { calling.release_visits(edit state, edit tx, "w", "vic") }
+    if is_back { state.runs.remove(("w", "vic")) }
+    if is_ended {
+      ending = Ending { by: "olive", at: now, untold: [] }
+      state.warnings.put("w", Warning { river: "paroo", latest: bulletin(), ending })
+    }
+  })
 }
