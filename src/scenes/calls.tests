@@ -1,7 +1,7 @@
 // Claiming a household, and reporting each attempt.
 import tasks
 import server/scenarios { kill, start, wait }
-import ./common { Scene, details, with_server }
+import ./common { Scene, details, fields_in, refusal_in, with_server }
 
 test "only a conversation confirms a household, and each attempt is in its history" with scenarios {
   with_server(() => {
@@ -92,6 +92,48 @@ test "a claim ends when it's released, taken back or runs out, but not at a rest
     expect scene.take_on(scene.val, home).text_at("error") == "already_claimed"
     wait(10m)
     expect scene.lists() == "waiting: A"
+  })
+}
+
+test "only an officer releases a household that nobody has claimed" with scenarios {
+  with_server(() => {
+    scene = Scene("moderate", lead: 3h)
+    ann = scene.add_home("Ann", 10)
+    expect refusal_in(scene.release(scene.vic, ann)) == "409 not_your_claim"
+    expect scene.history(ann).int_at("history.size") == 0
+
+    expect scene.release(scene.olive, ann).status() == 200
+    expect scene.history(ann).int_at("history.size") == 1
+    expect scene.last_event(ann) == ("released", scene.member_id("olive"))
+  })
+}
+
+test "a report that's wrong in several ways gets the refusals in a fixed order" with scenarios {
+  with_server(() => {
+    scene = Scene("moderate", lead: 3h)
+    ann = scene.add_home("Ann", 10, has_phone: false)
+    expect scene.take_on(scene.vic, ann).status() == 200
+    expect scene.olive.put("/households/{ann}", details("Ann", 20, false)).status() == 200
+
+    expect scene.report(scene.vic, ann, "spoke", bulletin: 2).status() == 400
+    expect refusal_in(scene.report(scene.vic, ann, "spoke")) == "409 no_phone"
+    expect refusal_in(scene.report(scene.vic, ann, "rang_in")) == "409 km_corrected"
+    expect refusal_in(scene.report(scene.vic, ann, "nobody_home")) == "409 not_a_visit"
+    expect scene.report(scene.vic, ann, "no_answer").status() == 200
+  })
+}
+
+test "a household's history comes in pages of 200" with scenarios {
+  with_server(() => {
+    scene = Scene("moderate", lead: 3h)
+    ann = scene.add_home("Ann", 10)
+    for _ in 0..200 { expect scene.take_on(scene.vic, ann).status() == 200 }
+    expect scene.release(scene.vic, ann).status() == 200
+
+    first = scene.history(ann)
+    expect fields_in(first, "history", "event") == "claimed_to_phone ".repeat(200).trim()
+    second = scene.vic.get("{scene.path(ann)}/history?after={first.text_at("next")}")
+    expect fields_in(second, "history", "event") == "released" and not second.contains(`"next"`)
   })
 }
 

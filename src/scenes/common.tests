@@ -39,9 +39,14 @@ pub fn appoint(name: Str, role: Str) -> TestClient {
 
 // ## Reading replies
 
-pub fn names_in(reply: Reply, list: Str) -> Text {
-  List.filled_by(Size(reply.int_at("{list}.size")), i => reply.text_at("{list}.{i}.name")).join(" ")
+// Returns that field of each item in the list, as in "A B C".
+pub fn fields_in(reply: Reply, list: Str, field: Str) -> Text {
+  List
+    .filled_by(Size(reply.int_at("{list}.size")), i => reply.text_at("{list}.{i}.{field}"))
+    .join(" ")
 }
+
+pub fn names_in(reply: Reply, list: Str) -> Text { fields_in(reply, list, "name") }
 
 // Returns a run's stops, as in "Bea visited, Cy to_do". `at` is where the run is in the reply.
 pub fn stops_in(reply: Reply, at: Str = "") -> Text {
@@ -257,10 +262,12 @@ pub fn Scene.promise(
   homes: List<Text>,
   bulletin: Int = 1,
   minutes: Int? = none,
+  note: Str? = none,
 ) -> Reply {
   var body =
     json.object().put("neighbor", neighbor).put("households", homes).put("bulletin", bulletin)
   if minutes is some(given) { body = body.put("minutes", given) }
+  if note is some(given) { body = body.put("note", given) }
   by.post("{@warning}/promises", body.finish())
 }
 
@@ -269,8 +276,10 @@ pub fn Scene.kept(self, by: TestClient, neighbor: Str, home: Str, bulletin: Int 
   by.post("{@path(home)}/promise/kept", body)
 }
 
-pub fn Scene.failed(self, by: TestClient, neighbor: Str, home: Str) -> Reply {
-  by.post("{@path(home)}/promise/failed", json.object().put("neighbor", neighbor).finish())
+pub fn Scene.failed(self, by: TestClient, neighbor: Str, home: Str, note: Str? = none) -> Reply {
+  var body = json.object().put("neighbor", neighbor)
+  if note is some(given) { body = body.put("note", given) }
+  by.post("{@path(home)}/promise/failed", body.finish())
 }
 
 // ## Runs

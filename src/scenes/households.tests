@@ -1,6 +1,6 @@
 // Signing a household up, and who may change it.
 import server/scenarios { wait }
-import ./common { add_river, appoint, details, log_in, sign_up, with_server }
+import ./common { Scene, add_river, appoint, details, fields_in, log_in, sign_up, with_server }
 
 test "a household is for its resident and the officers" with scenarios {
   with_server(() => {
@@ -50,5 +50,18 @@ test "a resident's households leave with them, but those that an officer signed 
     wait(1m)
     left = log_in("admin").get(path)
     expect left.int_at("households.size") == 1 and left.text_at("households.0.name") == "By phone"
+  })
+}
+
+test "a river's households come in pages of 200" with scenarios {
+  with_server(() => {
+    scene = Scene("moderate", lead: 3h)
+    homes = List.filled_by(201, i => scene.add_home("{i}", 10))
+    path = "/rivers/{scene.river}/households"
+    first = scene.olive.get(path)
+    second = scene.olive.get("{path}?after={first.text_at("next")}")
+    expect first.int_at("households.size") == 200 and not second.contains(`"next"`)
+    listed = [first, second].map(page => fields_in(page, "households", "id")).join(" ")
+    expect listed.words().list().sorted().join(" ") == homes.sorted().join(" ")
   })
 }

@@ -119,6 +119,23 @@ test "a mistyped stretch can't drop a confirmed household by accident" with scen
   })
 }
 
+test "drop_told doesn't let a deletion or an ending abandon an untold household" with scenarios {
+  with_server(() => {
+    scene = Scene("moderate", lead: 3h)
+    ann = scene.add_home("Ann", 10)
+    for reply in [
+      scene.olive.delete("/households/{ann}?drop_told=true"),
+      scene.end("?drop_told=true"),
+    ] {
+      expect refusal_in(reply) == "409 households_untold"
+    }
+
+    ended = scene.end("?abandon_untold=true")
+    expect ended.status() == 200 and ended.text_at("ended_by") == scene.member_id("olive")
+    expect ended.json_at("left_untold") == "[\"{ann}\"]"
+  })
+}
+
 type Untold = untried | being_rung | being_visited | promised | bad_number | no_phone | reopened
 
 // This goes by the board alone, and not by the rule for what's refused.

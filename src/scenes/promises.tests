@@ -1,7 +1,8 @@
 // A neighbor's promise, and their report back.
 import json
+import json { Json }
 import server/scenarios { Reply, kill, start, wait }
-import ./common { Scene, details, moment_in, with_server }
+import ./common { Scene, details, moment_in, refusal_in, with_server }
 
 test "a neighbor promises to tell two homes, and is chased when the time is up" with scenarios {
   with_server(() => {
@@ -106,5 +107,50 @@ test "a report back doesn't count for a higher level than the neighbor was given
     expect scene.promise(scene.vic, ned, [home], bulletin: 3).status() == 201
     reply = scene.kept(scene.vic, ned, home, bulletin: 2)
     expect reply.text_at("last_told.level") == "moderate" and reply.text_at("status") == "confirmed"
+  })
+}
+
+data HistoryLine is Json { event: Text, note: Text, by: Text, neighbor: Text, bulletin: Int? }
+
+test "a home's history has each promise and what came of it, with who reported it" with scenarios {
+  with_server(() => {
+    scene = Scene("moderate", lead: 3h)
+    (ann, ned) = (scene.add_home("Ann", 10), scene.add_home("Ned", 150))
+    expect scene.promise(scene.vic, ned, [ann], note: "by quad").status() == 201
+    expect scene.failed(scene.vic, ned, ann, note: "bogged").status() == 200
+    expect scene.promise(scene.vic, ned, [ann]).status() == 201
+    expect scene.kept(scene.vic, ned, ann).status() == 200
+
+    line = HistoryLine {
+      event: "",
+      note: "",
+      by: scene.member_id("vic"),
+      neighbor: ned,
+      bulletin: 1,
+    }
+
+    expect json.decode<List<HistoryLine>>(scene.history(ann).json_at("history")) == [
+      HistoryLine { ..line, event: "promised", note: "by quad" },
+      HistoryLine { ..line, event: "promise_failed", note: "bogged", bulletin: none },
+      HistoryLine { ..line, event: "promised" },
+      HistoryLine { ..line, event: "promise_kept" },
+    ]
+  })
+}
+
+test "a promise is for 1 to 20 different homes" with scenarios {
+  with_server(() => {
+    scene = Scene("moderate", lead: 3h)
+    (ned, homes) = (scene.add_home("Ned", 150), List.filled_by(21, i => scene.add_home("{i}", 10)))
+    expect scene.promise(scene.vic, ned, []).status() == 400
+    expect scene.promise(scene.vic, ned, homes).status() == 400
+    expect refusal_in(scene.promise(scene.vic, ned, [homes[0], homes[0]])) == "409 already_promised"
+    expect scene.board().int_at("waiting.size") == 21
+    expect scene.history(homes[0]).int_at("history.size") == 0
+
+    expect scene.promise(scene.vic, ned, homes[..20]).status() == 201
+    board = scene.board()
+    expect board.int_at("in_progress.size") == 20 and board.int_at("waiting.size") == 1
+    expect board.int_at("affected") == 21
   })
 }

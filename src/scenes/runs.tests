@@ -427,6 +427,25 @@ test "a run has room for ten stops to do" with scenarios {
   })
 }
 
+test "a home that returns to the stretch can be an eleventh stop to do, and be claimed again"
+    with scenarios {
+  with_server(() => {
+    scene = Scene("moderate", lead: 3h)
+    homes = List.filled_by(12, i => scene.add_home("{10 + i}", 10 + i, has_phone: false))
+    expect names_in(scene.set_out(scene.vic, `,"max_stops":10`), "stops")
+      == "10 11 12 13 14 15 16 17 18 19"
+
+    path = "/households/{homes[0]}"
+    expect scene.olive.put("{path}?abandon_untold=true", details("10", 150, false)).status() == 200
+    expect scene.take_on(scene.vic, homes[10], "visit").status() == 200
+    expect scene.olive.put(path, details("10", 10, false)).status() == 200
+    expect stops_in(scene.runs(), "runs.0.") == List.filled_by(11, i => "{10 + i} to_do").join(", ")
+
+    expect refusal_in(scene.take_on(scene.vic, homes[11], "visit")) == "409 run_full"
+    expect scene.take_on(scene.vic, homes[0], "visit").status() == 200
+  })
+}
+
 test "a check-in that races with another volunteer's setting out leaves each home with one of them"
     with scenarios {
   with_server(() => {
