@@ -7,10 +7,10 @@ import server/verbs { Verbs }
 import ./access { Officer }
 import ./board { Flood }
 import ./household { Details, Helpers, Household }
+import ./leaving { AbandonUntold, DropTold, MayDrop }
 import ./paging { Cursor }
 import ./state { database, State }
 import ./views { Card }
-import ./warnings { Dropping, Override }
 
 pub fn add_routes(edit router: http.Router<Text>) {
   router.write("POST /rivers/:id/households", create)
@@ -176,13 +176,13 @@ fn update(
   request: Request,
   id: Str,
   details: Details,
-  override: Override,
-  dropping: Dropping,
+  abandon: AbandonUntold,
+  drop: DropTold,
 ) -> Response {
   database.write(request, caller, (state, tx) => {
     var home = access.household(state, tx.user_id, tx.role, id)
     check_place(state, home.river, details)
-    warnings.check_leaving(state, id, details.km, tx.now, override, dropping)
+    leaving.check_leaving(state, id, details.km, tx.now, MayDrop.for_edit(abandon, drop))
     home.details = details
     state.households.put(id, home)
     http.json_of(200, view(state, id, home))
@@ -210,12 +210,10 @@ fn set_helpers(officer: Officer, request: Request, id: Str, new: NewHelpers) -> 
   })
 }
 
-fn remove(caller: SignedIn<Text>, request: Request, id: Str, override: Override) -> Response {
+fn remove(caller: SignedIn<Text>, request: Request, id: Str, abandon: AbandonUntold) -> Response {
   database.write(request, caller, (state, tx) => {
     _ = access.household(state, tx.user_id, tx.role, id)
-
-    // Whoever deletes a confirmed household means it to leave the board.
-    warnings.check_leaving(state, id, none, tx.now, override, Dropping { drop_told: true })
+    leaving.check_leaving(state, id, none, tx.now, MayDrop.for_removal(abandon))
     state.remove_household(id)
     http.empty(204)
   })

@@ -6,8 +6,9 @@ import url
 import server/http { Created, Reply, Request, Response, SignedIn }
 import server/verbs { Verbs }
 import ./access { Officer }
-import ./board { Entry, Flood }
-import ./forecast { Bulletin, Forecast, Km, is_lower }
+import ./board { Flood }
+import ./forecast { Bulletin, Forecast, is_lower }
+import ./leaving { AbandonUntold, DropTold, MayDrop }
 import ./paging { Cursor }
 import ./state { database, Ending, State, Warning }
 
@@ -66,83 +67,26 @@ fn issue(officer: Officer, request: Request, id: Str, forecast: Forecast) -> Res
   })
 }
 
-pub data Override is http.Query { abandon_untold: Bool = false }
-
-// The chase only stops short if the sender says that it should.
-fn check_abandoning(count: Int, override: Override) {
-  if count > 0 and not override.abandon_untold {
-    fail error.conflict(
-      "This would stop the calls to {count} untold. If you mean to, add ?abandon_untold=true.",
-      code: "households_untold",
-    )
-  }
-}
-
-pub data Dropping is http.Query { drop_told: Bool = false }
-
-// Checks a change that takes these households off the board. One that's confirmed would miss the
-// next rise, so that needs the sender's say too.
-fn check_dropping(dropped: [Entry], override: Override, dropping: Dropping) {
-  claim succeeds == every entry in dropped { may_drop(entry, override, dropping) }
-
-  check_abandoning(dropped.count(entry => entry.status() is not :confirmed), override)
-  if not dropped.is_empty() and not dropping.drop_told and not override.abandon_untold {
-    fail error.conflict(
-      "This would take {dropped.size} confirmed off the board. If you mean to, add ?drop_told=true.",
-      code: "households_dropped",
-    )
-  }
-}
-
-spec fn may_drop(entry: Entry, override: Override, dropping: Dropping) -> Bool {
-  override.abandon_untold or (dropping.drop_told and entry.status() is :confirmed)
-}
-
-// Checks a household's move to `km`, or its removal if that's none.
-pub fn check_leaving(
-  state: State,
-  home: Str,
-  km: Km?,
-  now: Moment,
-  override: Override,
-  dropping: Dropping,
-) {
-  // It's refused just when it would drop the household from an open warning without the sender's
-  // say.
-  claim succeeds == every id: Text {
-    if dropped_from(state, id, home, km, now) is some(entry) { may_drop(entry, override, dropping) }
-  }
-
-  river = state.households.get(home)?.river else return
-  (id, warning) = state.warnings.find(it => it.open_on, river) else return
-  entry = Flood { id, warning, now }.entry(state, home) else return
-  stays = km is some(place) and warning.latest.message_at(place) is not none
-  if not stays { check_dropping([entry], override, dropping) }
-}
-
-// Returns the household's entry, if that warning is open, affects it, and doesn't reach `km`.
-spec fn dropped_from(state: State, id: Text, home: Str, km: Km?, now: Moment) -> Entry? {
-  warning = try state.warnings.row(id)
-  stays = km is some(place) and warning.latest.forecast.arrival_at(place) is not none
-  if stays or warning.ending is not none {
-    none
-  } else {
-    Flood { id, warning, now }.entry(state, home)
-  }
-}
-
 // `tell_again` makes the new bulletin count as a rise, whatever its level. `revises` is the
 // bulletin that the officer worked from.
 data Revision { tell_again: Bool = false, revises: Int? = none }
 Revision is http.Query { null_is_none = false }
 
+// Every name that `revise` reads from its query.
+const query_names = format.names_of<AbandonUntold, http.InQuery>()
+  + format.names_of<DropTold, http.InQuery>()
+  + format.names_of<Revision, http.InQuery>()
+
+// A refusal's message has to be a literal, so this can't be built from the names.
+const unknown_name: Literal = "isn't one of tell_again, abandon_untold, drop_told and revises"
+expect query_names.all(name => "{unknown_name}".contains(name)) and query_names.size == 4
+
 // The library skips a name that it doesn't know, so a misspelled `tell_again` would ring nobody.
 fn check_query_names(request: Request) {
   (_, query) = request.target().cut('?')
   for param in url.parse_query(query else "") {
-    if param.name is not "tell_again" | "abandon_untold" | "drop_told" | "revises" {
-      refusal = error.bad_request("isn't one of tell_again, abandon_untold, drop_told and revises")
-      fail error.with_field(refusal, param.name)
+    if not query_names.has(param.name) {
+      fail error.with_field(error.bad_request("{unknown_name}"), param.name)
     }
   }
 }
@@ -152,15 +96,15 @@ fn revise(
   request: Request,
   id: Str,
   forecast: Forecast,
-  override: Override,
-  dropping: Dropping,
+  abandon: AbandonUntold,
+  drop: DropTold,
   revision: Revision,
 ) -> Response {
   check_query_names(request)
   database.write(request, officer, (state, tx) => {
     flood = board.find_flood(state, id, tx.now)
     check_stretch(state, flood.warning.river, forecast)
-    warning = revised(state, flood, forecast, revision, override, dropping)
+    warning = revised(state, flood, forecast, revision, MayDrop.for_edit(abandon, drop))
     state.publish(id, warning)
     http.json_of(200, view(id, warning))
   })
@@ -171,8 +115,7 @@ fn revised(
   flood: Flood,
   forecast: Forecast,
   revision: Revision,
-  override: Override,
-  dropping: Dropping,
+  may_drop: MayDrop,
 ) -> Warning {
   claim if succeeds {
     result == Warning {
@@ -185,8 +128,7 @@ fn revised(
   claim succeeds
     == (not is_stale(flood.warning.latest, forecast, revision)
       and every entry in flood.entries(state) {
-        forecast.arrival_at(entry.home.details.km) is not none
-          or may_drop(entry, override, dropping)
+        forecast.arrival_at(entry.home.details.km) is not none or may_drop.covers(entry)
       })
 
   // The level never falls unless the officer has named the latest bulletin.
@@ -196,13 +138,13 @@ fn revised(
   }
 
   // With neither flag, everyone who's on the board stays on it.
-  claim if succeeds and not override.abandon_untold and not dropping.drop_told {
+  claim if succeeds and may_drop is :nobody {
     every id: Text {
       if flood.entry(state, id) is not none { board.is_affected(state, result, id) }
     }
   }
 
-  claim if succeeds and not override.abandon_untold {
+  claim if succeeds and may_drop is not :anyone {
     every id: Text {
       if is_untold(state, flood, id) { board.is_affected(state, result, id) }
     }
@@ -211,7 +153,7 @@ fn revised(
   check_not_stale(flood.warning.latest, forecast, revision)
   latest = flood.warning.latest.next(forecast, revision.tell_again, flood.now)
   dropped = flood.entries(state).filter(entry => latest.message_at(entry.home.details.km) is none)
-  check_dropping(dropped, override, dropping)
+  leaving.check_dropping(dropped, may_drop)
   Warning { ..flood.warning, latest }
 }
 
@@ -258,14 +200,15 @@ spec fn is_untold(state: State, flood: Flood, id: Str) -> Bool {
   flood.entry(state, id) is some(entry) and entry.status() is not :confirmed
 }
 
-fn end(officer: Officer, request: Request, id: Str, override: Override) -> Response {
+fn end(officer: Officer, request: Request, id: Str, abandon: AbandonUntold) -> Response {
   database.write(request, officer, (state, tx) => {
     flood = board.find_flood(state, id, tx.now)
     if state.runs.count_under(id) > 0 {
       fail error.conflict("Not every volunteer is back from their run.", code: "volunteers_out")
     }
 
-    ending = Ending { by: tx.user_id, at: tx.now, untold: left_untold(state, flood, override) }
+    untold = left_untold(state, flood, MayDrop.for_removal(abandon))
+    ending = Ending { by: tx.user_id, at: tx.now, untold }
     warning = Warning { ..flood.warning, ending }
     state.warnings.put(id, warning)
     http.json_of(200, officer_view(id, warning))
@@ -273,16 +216,15 @@ fn end(officer: Officer, request: Request, id: Str, override: Override) -> Respo
 }
 
 // Returns who would be left untold by ending the warning now, and fails unless that's allowed.
-fn left_untold(state: State, flood: Flood, override: Override) -> List<Text> {
+fn left_untold(state: State, flood: Flood, may_drop: MayDrop) -> List<Text> {
   claim succeeds
-    == (override.abandon_untold
-      or every entry in flood.entries(state) { entry.status() is :confirmed })
+    == (may_drop is :anyone or every entry in flood.entries(state) { entry.status() is :confirmed })
   claim if succeeds {
     every id: Text { result.has(id) == is_untold(state, flood, id) }
   }
 
   untold = flood.entries(state).filter(entry => entry.status() is not :confirmed)
-  check_abandoning(untold.size, override)
+  leaving.check_dropping(untold, may_drop)
   untold.map(entry => entry.id)
 }
 
