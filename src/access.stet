@@ -7,7 +7,7 @@ import server/http
 import server/saved_state { Tx }
 import server/verbs
 import ./board
-import ./call { Event }
+import ./call { NewEvent }
 import ./household { Household }
 import ./run { Run }
 import ./state { State }
@@ -67,7 +67,7 @@ pub fn may_manage(member_id: Str, rank: Int, home: Household) -> Bool {
 }
 
 // A volunteer can give up their own claim, and an officer can take back anyone's.
-pub fn release_by(tx: Tx) -> Event {
+pub fn release_by(tx: Tx) -> NewEvent {
   if is_officer(tx.role) { :taken_back } else { :released }
 }
 

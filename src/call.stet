@@ -14,11 +14,10 @@ const visit_lead = 1h
 const promise_lead = 30m
 const least_time = 10m
 
-pub table Purpose | lasts: Duration {
-  phone           | 10m
-  visit           | 2h
-}
+// A visit claim has no fixed time, since it lasts until the volunteer's run is due.
+const phone_claim_time = 10m
 
+pub type Purpose = phone | visit
 pub Purpose is Json
 
 // A volunteer's claim on a household. `km` is the one on the card that they were sent with it, or
@@ -189,8 +188,8 @@ pub fn Call.has_moved_since_claim(self, by: Str, situation: Situation) -> Bool {
 
 // ## What can happen
 
-// A Message here is what was actually said, which may be from an older bulletin. A visit is now
-// claimed by `set_out`, but histories from before there were runs have `claimed(:visit)`.
+// What a line of history can hold. A Message here is what was actually said, which may be from an
+// older bulletin.
 pub type Event =
   | claimed(Purpose)
   | released
@@ -204,6 +203,10 @@ pub type Event =
   | set_out(Minutes)  // a visit claim that lasts until the volunteer's run is due
   | renewed(Minutes)  // by a check-in, for whoever has the visit claim
 
+// What can happen today. A visit is claimed by `set_out`, and `claimed(:visit)` is only found in
+// histories from before there were runs.
+pub type NewEvent = Event where it is not :claimed(:visit)
+
 pub type Refusal =
   | already_confirmed
   | already_claimed
@@ -215,7 +218,7 @@ pub type Refusal =
   | not_a_visit
   | no_such_promise
 
-pub spec fn Call.accepts(self, event: Event, by: Str, situation: Situation) -> Bool {
+pub spec fn Call.accepts(self, event: NewEvent, by: Str, situation: Situation) -> Bool {
   is_untold = @status(situation) is not :confirmed
   match event {
     :claimed(_) | :set_out(_) =>
@@ -245,7 +248,7 @@ pub spec fn Call.has_right_card(self, by: Str, km: Km) -> Bool {
   @hold is not some(hold) or hold.volunteer != by or hold.km is none or hold.km == km
 }
 
-pub fn Call.apply(edit self, event: Event, by: Str, situation: Situation) {
+pub fn Call.apply(edit self, event: NewEvent, by: Str, situation: Situation) {
   claim succeeds == (old self).accepts(event, by, situation)
   claim if fails { self == old self }
 
@@ -284,12 +287,8 @@ pub fn Call.apply(edit self, event: Event, by: Str, situation: Situation) {
 
   // A claim or a promise is only ever made by asking for it, and lasts for just the time that's
   // due.
-  claim if succeeds and event is :claimed(purpose) {
-    @hold is some(hold)
-      and hold.volunteer == by
-      and hold.purpose == purpose
-      and hold.km == situation.km
-      and hold.until == situation.now + if purpose is :phone { 10m } else { 2h }
+  claim if succeeds and event is :claimed(_) {
+    @hold == Hold { volunteer: by, purpose: :phone, until: situation.now + 10m, km: situation.km }
   } else if succeeds and event is :set_out(minutes) {
     @hold == Hold {
       volunteer: by,
@@ -352,36 +351,34 @@ pub fn Call.apply(edit self, event: Event, by: Str, situation: Situation) {
     promise.due - situation.now <= 2h
   }
 
-  // Whoever claims a home with no phone to ring it is really ringing its helper.
-  if event is :spoke(_) and not situation.has_phone and @has_phone_claim(by) {
-    fail Refusal.no_phone
-  }
-
-  // Ringing can't show that a home is empty, and saying so would keep drivers away from it.
-  if event is :missed(:nobody_home) and @has_phone_claim(by) { fail Refusal.not_a_visit }
-
-  // A report names a bulletin but not an arrival, which is worked out from the km that's stored.
-  if event is :spoke(_) | :rang_in(_) | :promised(_, _, _)
-      and @has_moved_since_claim(by, situation) {
-    fail Refusal.km_corrected
-  }
-
   match event {
-    :claimed(purpose) => @take_hold(purpose, purpose.lasts, by, situation)
+    :claimed(_) => @take_hold(:phone, phone_claim_time, by, situation)
     :set_out(minutes) => @take_hold(:visit, 1m * minutes, by, situation)
     :renewed(minutes) => @renew_visit(situation.now + 1m * minutes)
     :released => @end_hold(by)
     :taken_back => @hold = none
     :spoke(said) => {
+      // Whoever claims a home with no phone to ring it is really ringing its helper. This comes
+      // before `km_corrected`, whose advice to claim the home again wouldn't help them.
+      if not situation.has_phone and @has_phone_claim(by) { fail Refusal.no_phone }
+      @check_km(by, situation)
       @end_hold(by)
       @record_told(said, :spoke, by, situation)
     }
-    :rang_in(said) => @record_told(said, :rang_in, by, situation)
+    :rang_in(said) => {
+      @check_km(by, situation)
+      @record_told(said, :rang_in, by, situation)
+    }
     :missed(miss) => {
+      // Ringing can't show that a home is empty, and saying so would keep drivers away from it.
+      if miss is :nobody_home and @has_phone_claim(by) { fail Refusal.not_a_visit }
       @end_hold(by)
       @record_miss(miss, situation)
     }
     :promised(neighbor, message, minutes) => {
+      // This comes before the promise's own refusals, since the volunteer's card is out of date.
+      @check_km(by, situation)
+
       // It's the latest arrival that counts, even if the neighbor was given an earlier bulletin.
       limit = max(situation.message.arrival - promise_lead, situation.now + least_time)
       promise = Promise { neighbor, message, due: min(situation.now + 1m * minutes, limit) }
@@ -410,7 +407,7 @@ pub fn Call.apply(edit self, event: Event, by: Str, situation: Situation) {
 pub fn Call.unclaimed(self) -> Call { Call { ..self, hold: none } }
 
 // Returns the call as `apply` leaves it. This is for claims, which can't edit a value.
-pub fn Call.after(self, event: Event, by: Str, situation: Situation) -> Call {
+pub fn Call.after(self, event: NewEvent, by: Str, situation: Situation) -> Call {
   var call = copy self
   call.apply(event, by, situation) catch _ {}
   call
@@ -427,6 +424,11 @@ fn Call.take_hold(edit self, purpose: Purpose, lasts: Duration, by: Str, situati
   }
 
   @hold = Hold { volunteer: by, purpose, until: situation.now + lasts, km: situation.km }
+}
+
+// A report names a bulletin but not an arrival, which is worked out from the km that's stored.
+fn Call.check_km(self, by: Str, situation: Situation) {
+  if @has_moved_since_claim(by, situation) { fail Refusal.km_corrected }
 }
 
 // The claim keeps its km, since checking in doesn't mean that they've read the new card.

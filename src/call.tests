@@ -6,7 +6,7 @@ fn at(elapsed: Duration, message: Message = minor) -> Situation {
 }
 
 // Vic claims the household and reports on it.
-fn Call.attempt(edit self, event: Event, situation: Situation) {
+fn Call.attempt(edit self, event: NewEvent, situation: Situation) {
   @apply(:claimed(:phone), "vic", situation)
   @apply(event, "vic", situation)
 }
@@ -16,7 +16,7 @@ test "a claim keeps others out until it runs out" {
   expect call.status(at(0m)) == :waiting
   call.apply(:claimed(:phone), "vic", at(0m))
   expect call.status(at(10m - 1ms)) == :in_progress and call.status(at(10m)) == :waiting
-  expect call.apply(:claimed(:visit), "val", at(9m)) fails :already_claimed
+  expect call.apply(:set_out(120), "val", at(9m)) fails :already_claimed
   expect call.apply(:released, "val", at(9m)) fails :not_your_claim
 
   call.apply(:claimed(:phone), "val", at(10m))
@@ -36,14 +36,14 @@ test "three misses put a home on the visit list, where it stays until someone se
   expect call.visit_reason(at(0m)) == :unanswered
   call.apply(:claimed(:phone), "vic", at(0m))
   expect call.status(at(0m)) == :visit
-  call.apply(:claimed(:visit), "vic", at(0m))
+  call.apply(:set_out(120), "vic", at(0m))
   expect call.status(at(119m)) == :in_progress and call.status(at(2h)) == :visit
 }
 
 test "a dead end, no phone or the last hour each call for a visit at once" {
   for (miss, reason) in [(Miss.bad_number, VisitReason.bad_number), (:nobody_home, :nobody_home)] {
     var call = Call()
-    call.apply(:claimed(if miss is :nobody_home { :visit } else { :phone }), "vic", at(0m))
+    call.apply(if miss is :nobody_home { :set_out(120) } else { :claimed(:phone) }, "vic", at(0m))
     call.apply(:missed(miss), "vic", at(0m))
     expect call.status(at(0m)) == :visit and call.visit_reason(at(0m)) == reason
   }
@@ -77,7 +77,7 @@ test "a rise reopens a call, even one that was under way" {
 test "a household that rings in starts afresh if the warning rises" {
   var call = Call()
   call.attempt(:missed(:bad_number), at(0m))
-  call.apply(:claimed(:visit), "vic", at(0m))
+  call.apply(:set_out(120), "vic", at(0m))
   call.apply(:rang_in(minor), "val", at(1m))
   expect call.status(at(1m)) == :confirmed and call.status(at(2m, major)) == :waiting
 }

@@ -6,7 +6,7 @@ import server/saved_state { Tx }
 import server/verbs { Verbs }
 import ./access { Volunteer }
 import ./board { Entry, Flood }
-import ./call { Call, Event, Hold, Purpose, Refusal }
+import ./call { Call, Hold, NewEvent, Purpose, Refusal }
 import ./forecast { Message }
 import ./household { Note }
 import ./paging { Cursor }
@@ -176,7 +176,7 @@ fn save_attempt(edit state: State, edit tx: Tx, flood: Flood, home: Str, attempt
     succeeds and state.call_of(home, flood.id).status(was.situation) is :confirmed
   }
 
-  event: Event = match attempt.outcome {
+  event: NewEvent = match attempt.outcome {
     :spoke => :spoke(message_in(state, flood, home, attempt.bulletin))
     :rang_in => :rang_in(message_in(state, flood, home, attempt.bulletin))
     :no_answer => :missed(:no_answer)
@@ -218,7 +218,7 @@ pub fn record(
   edit tx: Tx,
   flood: Flood,
   home: Str,
-  event: Event,
+  event: NewEvent,
   note: Note = "",
 ) {
   // It's judged by the stored call as it stands, and saves what `Call.apply` makes of that.
@@ -313,7 +313,14 @@ proof fn none_are_indexed(state: State, warning: Str, volunteer: Str) {
   }
 }
 
-fn save(edit state: State, edit tx: Tx, key: (Text, Text), call: Call, event: Event, note: Note) {
+fn save(
+  edit state: State,
+  edit tx: Tx,
+  key: (Text, Text),
+  call: Call,
+  event: NewEvent,
+  note: Note,
+) {
   state.calls.put(key, call)
   report = Report { by: tx.user_id, at: tx.now, event, note }
   state.history.insert((key.0, key.1, tx.new_id()), report)

@@ -24,7 +24,9 @@ fn situation() -> Situation {
   Situation { message, km: 1, has_phone: true, now }
 }
 
-fn claimed_call() -> Call { Call().after(:claimed(:phone), "vic", situation()) }
+fn claimed_call(purpose: Purpose = :phone) -> Call {
+  Call().after(if purpose is :phone { :claimed(:phone) } else { :set_out(120) }, "vic", situation())
+}
 
 fn a_run() -> Run {
   Run { id: "r", name: "vic", phone: none, minutes: 60, due: now + 1h }
@@ -129,9 +131,7 @@ fn may_report(event: Event, purpose: Purpose?, has_phone: Bool = false) -> Bool 
   var before = sample(), home = home_of("ann")
   if has_phone { home.details.phones = ["0491 570 156"] }
   before.households.put("h", home)
-  if purpose is some(given) {
-    before.calls.put(("h", "w"), Call().after(:claimed(given), "vic", situation()))
-  }
+  if purpose is some(given) { before.calls.put(("h", "w"), claimed_call(given)) }
 
   is_allowed("vic", :volunteer, before, state => {
     state.history.put(("h", "w", "2"), Report { ..report, event })
@@ -221,8 +221,8 @@ test "a run ends only with its visit claims, and a warning only after its runs" 
   var before = sample(), tx = saved_state.fake_tx("olive", now, role: Role.officer.rank)
   before.runs.put(("w", "vic"), a_run())
 
-  // This was claimed before there were runs, so it isn't one of the stops.
-  before.calls.put(("h", "w"), Call().after(:claimed(:visit), "vic", situation()))
+  // Like a claim from before there were runs, this isn't one of the stops.
+  before.calls.put(("h", "w"), claimed_call(:visit))
 
   expected = if is_back { is_released } else { not is_ended }
   expect expected == is_allowed("olive", :officer, before, state => {
