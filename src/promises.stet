@@ -7,9 +7,10 @@ import server/verbs { Verbs }
 import ./access { Volunteer }
 import ./board { Flood }
 import ./call { Event, Minutes, falls_due }
-import ./calling { message_in, record, show_result }
+import ./calling { message_in, show_result }
 import ./forecast
 import ./household { Note }
+import ./recording { record }
 import ./state { database, State }
 import ./views { Line }
 

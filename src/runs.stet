@@ -1,23 +1,14 @@
-// Sending volunteers out on runs, and watching for them until they're back.
+// The routes for setting out on a run, checking in and coming back, and the list of who is out.
 import error
 import json { Json }
 import server/http { Request, Response }
-import server/saved_state { Tx }
 import server/verbs { Verbs }
 import ./access { Volunteer }
-import ./board { Flood }
-import ./call { Hold }
-import ./calling { record }
-import ./household { Phone }
-import ./run { Interval, Offer, Run, max_to_do, pick }
-import ./state { database, State }
+import ./board
+import ./dispatch
+import ./run { Offer, Run }
+import ./state { database }
 import ./views { RunView }
-
-// How long to wait before sending anyone back to a home where nobody was in.
-const revisit_wait = 1h
-
-// The minutes between check-ins on a run that starts with a claim by hand.
-const hand_minutes = 120
 
 pub fn add_routes(edit router: http.Router<Text>) {
   router.write("POST /warnings/:id/runs/:run/back", come_back)
@@ -39,110 +30,14 @@ fn list(_: Volunteer, request: Request, id: Str) -> Runs {
   })
 }
 
-// ## Setting out
-
 fn set_out(by: Volunteer, request: Request, id: Str, offer: Offer) -> Response {
   error.check(offer.from_km <= offer.to_km, "from_km is beyond to_km")
   database.write(request, by.caller, (state, tx) => {
     flood = board.find_flood(state, id, tx.now)
-    run = start_run(edit state, edit tx, flood, offer) else return http.empty(204)
+    run = dispatch.start_run(edit state, edit tx, flood, offer) else return http.empty(204)
     http.json_of(201, views.run_view(state, flood, tx.user_id, run))
   })
 }
-
-// Returns none if there's nothing to pick.
-fn start_run(edit state: State, edit tx: Tx, flood: Flood, offer: Offer) -> Run? {
-  // Nobody is sent to a home that the water reaches within half an hour.
-  claim if succeeds and result is some(run) {
-    every home in run.homes {
-      (old state).households.row(home) is some(stored)
-        and flood.warning.latest.forecast.arrival_at(stored.details.km) is some(arrival)
-        and arrival - flood.now > 30m
-    }
-  }
-
-  if state.runs.has((flood.id, tx.user_id)) {
-    fail error.conflict("You're already out on a run.", code: "already_out")
-  }
-
-  entries = flood.entries(state).filter(entry => not was_just_found_empty(state, flood, entry.id))
-  homes = pick(entries, tx.user_id, offer).map(entry => entry.id)
-  if homes.is_empty() { return none }
-
-  run = Run {
-    ..new_run(edit tx, flood, offer.phone, offer.minutes),
-    homes: Set.of(homes),
-    bound_for: Set.of(homes),
-  }
-
-  state.runs.put((flood.id, tx.user_id), run)
-  spec started = state
-  for home in homes {
-    invariant state.has_history_since(old state) and state.has_runs_of(old state)
-    invariant state.has_only_logged(:set_out(run.minutes), old state)
-    invariant only_gives_visits(started, state, flood, tx.user_id, run)
-    invariant identical(state.runs.row((flood.id, tx.user_id)), some(run))
-
-    record(edit state, edit tx, flood, home, :set_out(run.minutes))
-  }
-
-  run
-}
-
-// Returns whether the only change to any call is a visit claim for one of this run's homes, until
-// it's due, that wasn't taken from another volunteer.
-spec fn only_gives_visits(before: State, after: State, flood: Flood, by: Str, run: Run) -> Bool {
-  every home: Text, warning: Text {
-    was = before.call_of(home, warning)
-    after.calls.row((home, warning)) == before.calls.row((home, warning))
-      or (warning == flood.id
-        and run.homes.has(home)
-        and after.calls.row((home, warning)) is some(call)
-        and call.told == was.told
-        and call.hold is some(hold)
-        and hold.volunteer == by
-        and hold.purpose is :visit
-        and hold.until == run.due
-        and (was.hold is not some(last) or last.volunteer == by or last.until <= flood.now))
-  }
-}
-
-// Adds the home to the volunteer's run, or starts one. It counts as a check-in.
-pub fn claim_by_hand(edit state: State, edit tx: Tx, flood: Flood, home: Str) {
-  volunteer = copy tx.user_id
-  var run = state.runs.get((flood.id, volunteer)) else new_run(edit tx, flood, none, hand_minutes)
-  to_do = run.to_do(state, flood, volunteer)
-  record(edit state, edit tx, flood, home, :set_out(run.minutes))
-  if to_do.size >= max_to_do and not to_do.has(home) {
-    fail error.conflict("Your run already has ten stops to do.", code: "run_full")
-  }
-
-  run.homes.add(home)
-  run.visited.swap_remove(home)
-  run.bound_for = Set.of(to_do)
-  run.bound_for.add(home)
-  _ = renew(edit state, edit tx, flood, volunteer, run, to_do.filter(other => other != home))
-}
-
-fn new_run(edit tx: Tx, flood: Flood, phone: Phone?, minutes: Interval) -> Run {
-  member = tx.members.get(tx.user_id) else panic("a change's caller is a member")
-  Run { id: tx.new_id(), name: member.name, phone, minutes, due: flood.now + 1m * minutes }
-}
-
-// This goes by the history, since a call only keeps its last miss, and the home may have been rung
-// since the visit.
-fn was_just_found_empty(state: State, flood: Flood, home: Str) -> Bool {
-  for row in state.history.all().under((home, flood.id)).reversed() {
-    report = row.value()
-    if flood.now - report.at >= revisit_wait { return false }
-    if report.event is :spoke(_) | :rang_in(_) | :promise_kept(_, _) { return false }
-    if report.event is :missed(:nobody_home) { return true }
-  }
-
-  false
-}
-
-// ## On the road
 
 fn check_in(by: Volunteer, request: Request, id: Str, run: Str) -> Response {
   database.write(request, by.caller, (state, tx) => {
@@ -150,79 +45,16 @@ fn check_in(by: Volunteer, request: Request, id: Str, run: Str) -> Response {
     (volunteer, found) = access.own_run(state, tx, id, run)
     to_do = found.to_do(state, flood, volunteer)
     checked_in = Run { ..found, bound_for: Set.of(to_do) }
-    renewed = renew(edit state, edit tx, flood, volunteer, checked_in, to_do)
+    renewed = dispatch.renew(edit state, edit tx, flood, volunteer, checked_in, to_do)
     http.json_of(200, views.run_view(state, flood, volunteer, renewed))
   })
 }
-
-// Saves the run with a new `due`, and has the claims on `homes` last until then.
-fn renew(
-  edit state: State,
-  edit tx: Tx,
-  flood: Flood,
-  volunteer: Str,
-  run: Run,
-  homes: [Text],
-) -> Run {
-  proved require every home in homes {
-    run.homes.has(home) and state.call_of(home, flood.id).has_visit_claim(volunteer)
-  }
-
-  claim if succeeds {
-    result == Run { ..run, due: flood.now + 1m * run.minutes }
-      and state.runs.row((flood.id, volunteer)) == result
-      and only_gives_visits(old state, state, flood, volunteer, result)
-  }
-
-  // Each is still the claim that it was, so a corrected km is still caught.
-  claim if succeeds {
-    every home in homes { is_extended(old state, state, flood, home, result.due) }
-  }
-
-  claim state.has_history_since(old state) and state.has_runs_of(old state)
-
-  renewed = Run { ..run, due: flood.now + 1m * run.minutes }
-  state.runs.put((flood.id, volunteer), renewed)
-  spec started = state
-  for done, home in homes {
-    invariant state.has_history_since(old state) and state.has_runs_of(old state)
-    invariant state.has_only_logged(:renewed(run.minutes), old state)
-    invariant every other: Text {
-      if homes[..done].has(other) {
-        is_extended(started, state, flood, other, renewed.due)
-      } else {
-        state.call_of(other, flood.id) == started.call_of(other, flood.id)
-      }
-    }
-
-    invariant only_gives_visits(started, state, flood, volunteer, renewed)
-
-    record(edit state, edit tx, flood, home, :renewed(run.minutes))
-  }
-
-  renewed
-}
-
-spec fn is_extended(before: State, after: State, flood: Flood, home: Str, until: Moment) -> Bool {
-  before.call_of(home, flood.id).hold is some(was)
-    and after.call_of(home, flood.id).hold == Hold { ..was, until }
-}
-
-// A visit that was claimed before there were runs isn't on one.
-pub fn mark_visited(edit state: State, flood: Flood, volunteer: Str, home: Str) {
-  _ = state.runs.update((flood.id, volunteer), run => {
-    if run.homes.has(home) { run.visited.add(home) }
-  })
-}
-
-// ## Coming back
 
 fn come_back(by: Volunteer, request: Request, id: Str, run: Str) -> Response {
   database.write(request, by.caller, (state, tx) => {
     flood = board.find_flood(state, id, tx.now)
     (volunteer, _) = access.own_run(state, tx, flood.id, run)
-    calling.release_visits(edit state, edit tx, flood.id, volunteer)
-    state.runs.remove((flood.id, volunteer))
+    dispatch.end_run(edit state, edit tx, flood, volunteer)
     http.empty(204)
   })
 }

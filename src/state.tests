@@ -2,9 +2,9 @@
 // would notice if a rule were weakened or removed.
 import ./access { Role }
 import ./call { Minutes, Purpose, Situation }
-import ./calling
 import ./forecast { Forecast, Point }
 import ./household { Details }
+import ./recording
 
 const now = Moment.epoch()
 const report = Report { by: "vic", at: now, event: :taken_back, note: "" }
@@ -226,7 +226,7 @@ test "a run ends only with its visit claims, and a warning only after its runs" 
 
   expected = if is_back { is_released } else { not is_ended }
   expect expected == is_allowed("olive", :officer, before, state => {
-    if is_released { calling.release_visits(edit state, edit tx, "w", "vic") }
+    if is_released { recording.release_visits(edit state, edit tx, "w", "vic") }
     if is_back { state.runs.remove(("w", "vic")) }
     if is_ended {
       ending = Ending { by: "olive", at: now, untold: [] }
