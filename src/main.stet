@@ -10,21 +10,21 @@ import server/http
 import server/members
 import server/saved_state
 import ./access { JoinCode, Role }
-import ./accounts
-import ./calling
-import ./households
-import ./promises
-import ./rivers
-import ./runs
+import ./routes/accounts
+import ./routes/calls
+import ./routes/households
+import ./routes/promises
+import ./routes/rivers
+import ./routes/runs
+import ./routes/warnings
 import ./state { database }
-import ./warnings
 
 fn add_routes(edit router: http.Router<Text>) {
   accounts.add_routes(edit router)
   rivers.add_routes(edit router)
   households.add_routes(edit router)
   warnings.add_routes(edit router)
-  calling.add_routes(edit router)
+  calls.add_routes(edit router)
   promises.add_routes(edit router)
   runs.add_routes(edit router)
   router.health("/healthz", () => true)

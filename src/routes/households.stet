@@ -4,13 +4,13 @@ import format { Flat }
 import json { Json }
 import server/http { Created, Reply, Request, Response, SignedIn }
 import server/verbs { Verbs }
-import ./access { Officer }
-import ./board { Flood }
-import ./household { Details, Helpers, Household }
-import ./leaving { AbandonUntold, DropTold, MayDrop }
-import ./paging { Cursor }
-import ./state { database, State }
-import ./views { Card }
+import ../access { Officer }
+import ../board { Flood }
+import ../household { Details, Helpers, Household }
+import ../leaving { AbandonUntold, DropTold, MayDrop }
+import ../paging { Cursor }
+import ../state { database, State }
+import ../views { Card }
 
 pub fn add_routes(edit router: http.Router<Text>) {
   router.write("POST /rivers/:id/households", create)

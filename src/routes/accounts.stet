@@ -4,9 +4,9 @@ import server/account
 import server/http { Anyone, NoLimit, Request, Response, SignedIn }
 import server/members
 import server/verbs { Verbs }
-import ./access { Officer, Role }
-import ./paging { Cursor }
-import ./state { database, State }
+import ../access { Officer, Role }
+import ../paging { Cursor }
+import ../state { database, State }
 
 pub fn add_routes(edit router: http.Router<Text>) {
   router.write("POST /logout", log_out)

@@ -4,17 +4,17 @@ import json { Json }
 import server/http { Request, Response }
 import server/saved_state { Tx }
 import server/verbs { Verbs }
-import ./access { Volunteer }
-import ./board { Flood }
-import ./call { NewEvent, Purpose }
-import ./dispatch
-import ./forecast { Message }
-import ./household { Note }
-import ./paging { Cursor }
-import ./queue
-import ./recording { record }
-import ./state { database, State }
-import ./views { BoardView, Card, QueueView, ReportView }
+import ../access { Volunteer }
+import ../board { Flood }
+import ../call { NewEvent, Purpose }
+import ../dispatch
+import ../forecast { Message }
+import ../household { Note }
+import ../paging { Cursor }
+import ../queue
+import ../recording { record }
+import ../state { database, State }
+import ../views { BoardView, Card, QueueView, ReportView }
 
 pub fn add_routes(edit router: http.Router<Text>) {
   router.read("GET /warnings/:id/board", show_board)

@@ -5,12 +5,12 @@ import json { Json }
 import url
 import server/http { Created, Reply, Request, Response, SignedIn }
 import server/verbs { Verbs }
-import ./access { Officer }
-import ./board { Flood }
-import ./forecast { Bulletin, Forecast, is_lower }
-import ./leaving { AbandonUntold, DropTold, MayDrop }
-import ./paging { Cursor }
-import ./state { database, Ending, State, Warning }
+import ../access { Officer }
+import ../board { Flood }
+import ../forecast { Bulletin, Forecast, is_lower }
+import ../leaving { AbandonUntold, DropTold, MayDrop }
+import ../paging { Cursor }
+import ../state { database, Ending, State, Warning }
 
 pub fn add_routes(edit router: http.Router<Text>) {
   router.write("POST /rivers/:id/warnings", issue)

@@ -4,15 +4,15 @@ import json { Json }
 import server/http { Request, Response }
 import server/saved_state { Tx }
 import server/verbs { Verbs }
-import ./access { Volunteer }
-import ./board { Flood }
-import ./call { Event, Minutes, falls_due }
-import ./calling { message_in, show_result }
-import ./forecast
-import ./household { Note }
-import ./recording { record }
-import ./state { database, State }
-import ./views { Line }
+import ../access { Volunteer }
+import ../board { Flood }
+import ../call { Event, Minutes, falls_due }
+import ../forecast
+import ../household { Note }
+import ../recording { record }
+import ../state { database, State }
+import ../views { Line }
+import ./calls { message_in, show_result }
 
 pub fn add_routes(edit router: http.Router<Text>) {
   router.write("POST /warnings/:id/promises", promise)

@@ -5,10 +5,10 @@ import json { Json }
 import unicode
 import server/http { Created, Reply, Request, Response, SignedIn }
 import server/verbs { Verbs }
-import ./access { Officer }
-import ./forecast { Km }
-import ./household { Name }
-import ./state { database, River }
+import ../access { Officer }
+import ../forecast { Km }
+import ../household { Name }
+import ../state { database, River }
 
 pub fn add_routes(edit router: http.Router<Text>) {
   router.read("GET /rivers", list)

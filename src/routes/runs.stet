@@ -3,12 +3,12 @@ import error
 import json { Json }
 import server/http { Request, Response }
 import server/verbs { Verbs }
-import ./access { Volunteer }
-import ./board
-import ./dispatch
-import ./run { Offer, Run }
-import ./state { database }
-import ./views { RunView }
+import ../access { Volunteer }
+import ../board
+import ../dispatch
+import ../run { Offer, Run }
+import ../state { database }
+import ../views { RunView }
 
 pub fn add_routes(edit router: http.Router<Text>) {
   router.write("POST /warnings/:id/runs/:run/back", come_back)
