@@ -1,4 +1,5 @@
-// Starting, renewing and ending a run in the store, along with the visit claims that go with it.
+// Starting a run, checking in and coming back: each saves the run along with its visit claims.
+// run.stet says what each change does to the run itself.
 import error
 import server/saved_state { Tx }
 import ./board { Flood }
@@ -76,18 +77,20 @@ spec fn only_gives_visits(before: State, after: State, flood: Flood, by: Str, ru
 // Adds the home to the volunteer's run, or starts one. It counts as a check-in.
 pub fn claim_by_hand(edit state: State, edit tx: Tx, flood: Flood, home: Str) {
   volunteer = copy tx.user_id
-  var run = state.runs.get((flood.id, volunteer)) else new_run(edit tx, flood, none, hand_minutes)
-  to_do = run.to_do(state, flood, volunteer)
-  record(edit state, edit tx, flood, home, :set_out(run.minutes))
+  key = (flood.id, volunteer)
+  found = state.runs.get(key) else new_run(edit tx, flood, none, hand_minutes)
+  to_do = found.to_do(state, flood, volunteer)
+
+  // The claim comes first, so that one that would be refused anyway gets that refusal and not
+  // `run_full`. Failing afterward undoes it, along with the rest of the change.
+  record(edit state, edit tx, flood, home, :set_out(found.minutes))
   if to_do.size >= max_to_do and not to_do.has(home) {
     fail error.conflict("Your run already has ten stops to do.", code: "run_full")
   }
 
-  run.homes.add(home)
-  run.visited.swap_remove(home)
-  run.bound_for = Set.of(to_do)
-  run.bound_for.add(home)
-  _ = renew(edit state, edit tx, flood, volunteer, run, to_do.filter(other => other != home))
+  // This home's claim is new, so only the others need renewing.
+  _ = check_in(edit state, edit tx, flood, volunteer, found, to_do.filter(other => other != home))
+  _ = state.runs.update(key, run => run.add_stop(home))
 }
 
 fn new_run(edit tx: Tx, flood: Flood, phone: Phone?, minutes: Interval) -> Run {
@@ -110,64 +113,58 @@ fn was_just_found_empty(state: State, flood: Flood, home: Str) -> Bool {
 
 // ## On the road
 
-// Saves the run with a new `due`, and has the claims on `homes` last until then.
-pub fn renew(
+// Saves the run as checked in with these stops to do, and has their claims last until it's next
+// due.
+pub fn check_in(
   edit state: State,
   edit tx: Tx,
   flood: Flood,
   volunteer: Str,
-  run: Run,
-  homes: [Text],
+  take run: Run,
+  to_do: [Text],
 ) -> Run {
-  proved require every home in homes {
+  proved require every home in to_do {
     run.homes.has(home) and state.call_of(home, flood.id).has_visit_claim(volunteer)
   }
 
   claim if succeeds {
-    result == Run { ..run, due: flood.now + 1m * run.minutes }
+    result == Run { ..old run, due: flood.now + 1m * (old run).minutes, bound_for: Set.of(to_do) }
       and state.runs.row((flood.id, volunteer)) == result
       and only_gives_visits(old state, state, flood, volunteer, result)
   }
 
   // Each is still the claim that it was, so a corrected km is still caught.
   claim if succeeds {
-    every home in homes { is_extended(old state, state, flood, home, result.due) }
+    every home in to_do { is_extended(old state, state, flood, home, result.due) }
   }
 
   claim state.has_history_since(old state) and state.has_runs_of(old state)
 
-  renewed = Run { ..run, due: flood.now + 1m * run.minutes }
-  state.runs.put((flood.id, volunteer), renewed)
+  run.check_in(to_do, flood.now)
+  state.runs.put((flood.id, volunteer), run)
   spec started = state
-  for done, home in homes {
+  for done, home in to_do {
     invariant state.has_history_since(old state) and state.has_runs_of(old state)
     invariant state.has_only_logged(:renewed(run.minutes), old state)
     invariant every other: Text {
-      if homes[..done].has(other) {
-        is_extended(started, state, flood, other, renewed.due)
+      if to_do[..done].has(other) {
+        is_extended(started, state, flood, other, run.due)
       } else {
         state.call_of(other, flood.id) == started.call_of(other, flood.id)
       }
     }
 
-    invariant only_gives_visits(started, state, flood, volunteer, renewed)
+    invariant only_gives_visits(started, state, flood, volunteer, run)
 
     record(edit state, edit tx, flood, home, :renewed(run.minutes))
   }
 
-  renewed
+  run
 }
 
 spec fn is_extended(before: State, after: State, flood: Flood, home: Str, until: Moment) -> Bool {
   before.call_of(home, flood.id).hold is some(was)
     and after.call_of(home, flood.id).hold == Hold { ..was, until }
-}
-
-// A visit that was claimed before there were runs isn't on one.
-pub fn mark_visited(edit state: State, flood: Flood, volunteer: Str, home: Str) {
-  _ = state.runs.update((flood.id, volunteer), run => {
-    if run.homes.has(home) { run.visited.add(home) }
-  })
 }
 
 // ## Coming back

@@ -5,7 +5,7 @@ import ./access
 import ./board { Flood }
 import ./call { Call, Hold, NewEvent, Refusal }
 import ./household { Note }
-import ./run { Run }
+import ./run { ClaimEnd, Run }
 import ./state { Report, State }
 
 // Every change to a call goes through here, apart from `release_visits`.
@@ -35,7 +35,7 @@ pub fn record(
     }
   }
 
-  // Nothing else changes, apart from the history, and where a driver who loses the claim is bound.
+  // Nothing else changes, apart from the history, and the run of a driver whose claim has ended.
   claim state.calls.differs_only_at(old state.calls, (home, flood.id))
   claim identical(state, State {
     ..old state,
@@ -51,21 +51,23 @@ pub fn record(
         and not state.call_of(home, flood.id).has_visit_claim(key.1)
         and (old state).runs.row(key) is some(was)
         and state.runs.row(key) is some(run)
-        and identical(run, Run { ..was, bound_for: run.bound_for }))
+        and identical(run, Run { ..was, bound_for: run.bound_for, visited: run.visited })
+        and (identical(run.visited, was.visited)
+          or (key.1 == old tx.user_id and event is :spoke(_) | :rang_in(_) | :missed(_))))
   }
 
   claim if fails { identical(state, old state) }
   claim state.has_history_since(old state) and state.has_only_logged(event, old state)
 
-  var entry = error.found(flood.entry(state, home))
-  (held, was_untold) = (entry.call.hold, entry.status() is not :confirmed)
-  entry.call.apply(event, tx.user_id, entry.situation) catch refusal { fail refused(refusal) }
-  save(edit state, edit tx, (home, flood.id), entry.call, event, note)
+  entry = error.found(flood.entry(state, home))
+  var call = copy entry.call
+  call.apply(event, tx.user_id, entry.situation) catch refusal { fail refused(refusal) }
+  save(edit state, edit tx, (home, flood.id), call, event, note)
 
-  if held is some(Hold { volunteer, purpose: :visit, .. })
-      and not entry.call.has_visit_claim(volunteer) {
-    by_driver = volunteer == tx.user_id
-    _ = state.runs.update((flood.id, volunteer), run => run.lose_claim(home, by_driver, was_untold))
+  if entry.call.hold is some(Hold { volunteer, purpose: :visit, .. })
+      and not call.has_visit_claim(volunteer) {
+    how = ClaimEnd.of(event, by: tx.user_id, driver: volunteer, was: entry)
+    _ = state.runs.update((flood.id, volunteer), run => run.end_claim(home, how))
   }
 }
 

@@ -4,7 +4,7 @@
 // each time, from the calls and the clock.
 import json { Json }
 import ./board { Entry, Flood }
-import ./call { Situation }
+import ./call { NewEvent, Situation }
 import ./forecast { Km }
 import ./household { Phone }
 import ./state { State }
@@ -30,6 +30,61 @@ pub data Run {
 }
 
 pub fn Run.is_overdue(self, now: Moment) -> Bool { now >= @due }
+
+// ## What happens to a run
+// These are the only changes to a run once it has started.
+
+// The volunteer has now seen which stops are to do, and is bound for no others.
+pub fn Run.check_in(edit self, to_do: [Text], now: Moment) {
+  @due = now + 1m * @minutes
+  @bound_for = Set.of(to_do)
+}
+
+// For a visit that's claimed by hand. The home may have been a stop before.
+pub fn Run.add_stop(edit self, home: Str) {
+  @homes.add(home)
+  @visited.swap_remove(home)
+  @bound_for.add(home)
+}
+
+// How a driver's visit claim came to an end.
+pub type ClaimEnd =
+  | attempted   // by their own attempt
+  | given_up    // by anything else that they did
+  | lost        // by someone else, while the stop was to do
+  | not_needed  // by someone else, when the home was already confirmed
+
+// `was` is the home as it stood before the event, which `by` reported.
+pub fn ClaimEnd.of(event: NewEvent, by: Str, driver: Str, was: Entry) -> ClaimEnd {
+  if by != driver {
+    return if was.status() is :confirmed { :not_needed } else { :lost }
+  }
+
+  if event is :spoke(_) | :rang_in(_) | :missed(_) { :attempted } else { :given_up }
+}
+
+// The driver only knows that a stop is off if they end its claim themselves.
+pub fn Run.end_claim(edit self, home: Str, how: ClaimEnd) {
+  match how {
+    :attempted => {
+      @bound_for.swap_remove(home)
+
+      // A visit that was claimed before there were runs isn't one of the stops.
+      if @homes.has(home) { @visited.add(home) }
+    }
+    :given_up => @bound_for.swap_remove(home)
+
+    // A stop can become to do between check-ins, as when the water comes sooner, so it may not be
+    // in `bound_for` yet.
+    :lost => @bound_for.add(home)
+    :not_needed => {}
+  }
+}
+
+// Returns whether the only change since `was` is that `bound_for` may have more homes.
+pub fn Run.only_adds_risk_to(self, was: Run) -> Bool {
+  @bound_for.has_all(was.bound_for) and self == Run { ..was, bound_for: @bound_for }
+}
 
 // ## Stops
 
@@ -111,17 +166,6 @@ pub spec fn Run.is_endangered_by(
     and flood.entry(state, id) is some(entry)
     and (awaits(entry, volunteer) or @bound_for.has(id))
     and entry.arrival() - flood.now <= 30m
-}
-
-// The volunteer only knows that a stop is off if they end its claim themselves. A stop can become
-// to do between check-ins, as when the water comes sooner, so it may not be in `bound_for` yet.
-pub fn Run.lose_claim(edit self, home: Str, by_driver: Bool, was_to_do: Bool) {
-  if by_driver { @bound_for.swap_remove(home) } else if was_to_do { @bound_for.add(home) }
-}
-
-// Returns whether the only change since `was` is that `bound_for` may have more homes.
-pub fn Run.only_adds_risk_to(self, was: Run) -> Bool {
-  @bound_for.has_all(was.bound_for) and self == Run { ..was, bound_for: @bound_for }
 }
 
 fn urgency(entry: Entry) -> (Moment, Km) { (entry.arrival(), entry.situation.km) }

@@ -142,9 +142,7 @@ fn report_attempt(
 ) -> Response {
   database.write(request, by.caller, (state, tx) => {
     flood = board.find_flood(state, id, tx.now)
-    is_visit = state.calls.get((home, id))?.has_visit_claim(tx.user_id) == true
     save_attempt(edit state, edit tx, flood, home, attempt)
-    if is_visit { dispatch.mark_visited(edit state, flood, tx.user_id, home) }
     show_result(state, flood, home)
   })
 }

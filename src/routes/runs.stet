@@ -6,7 +6,7 @@ import server/verbs { Verbs }
 import ../access { Volunteer }
 import ../board
 import ../dispatch
-import ../run { Offer, Run }
+import ../run { Offer }
 import ../state { database }
 import ../views { RunView }
 
@@ -44,9 +44,8 @@ fn check_in(by: Volunteer, request: Request, id: Str, run: Str) -> Response {
     flood = board.find_flood(state, id, tx.now)
     (volunteer, found) = access.own_run(state, tx, id, run)
     to_do = found.to_do(state, flood, volunteer)
-    checked_in = Run { ..found, bound_for: Set.of(to_do) }
-    renewed = dispatch.renew(edit state, edit tx, flood, volunteer, checked_in, to_do)
-    http.json_of(200, views.run_view(state, flood, volunteer, renewed))
+    checked_in = dispatch.check_in(edit state, edit tx, flood, volunteer, found, to_do)
+    http.json_of(200, views.run_view(state, flood, volunteer, checked_in))
   })
 }
 
