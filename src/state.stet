@@ -172,6 +172,125 @@ pub fn State.remove_member(edit self, edit tx: Tx, _member_id: Str) {
   for id in @households.all_with_key(it => it.resident, tx.user_id).keys() { @remove_household(id) }
 }
 
+// ## The rules
+// Each table's rules are under its own heading below. A `guard_` function says who may change the
+// table, and is checked at each write. A `keep_` function's rules are also proved of every route.
+
+pub State is saved_state.Stored {
+  keeps_members = true
+
+  // This runs after every change, whichever route made it. If a rule is broken, nothing is saved.
+  fn rules(before: State, after: State, edit tx: Tx) {
+    // A new table won't compile until it's listed here.
+    State { rivers: _, households: _, warnings: _, bulletins: _, calls: _, history: _, runs: _ } =
+      after
+
+    guard_rivers(before, after, edit tx)
+    guard_households(before, after, edit tx)
+    guard_warnings(before, after, edit tx)
+    guard_calls(before, after, edit tx)
+    guard_runs(before, after, edit tx)
+
+    keep_warnings(before, after, edit tx)
+    keep_calls(before, after, edit tx)
+    keep_history(before, after, edit tx)
+    keep_runs(before, after, edit tx)
+
+    limit_households(before, after, edit tx)
+
+    if not tx.skips_proof {
+      proved require if before.is_valid() { after.is_valid() }
+    }
+  }
+}
+
+// ### Rivers
+
+inline fn guard_rivers(before: State, after: State, edit tx: Tx) {
+  is_officer = access.is_officer(tx.role)
+  rivers_by_officers = after.rivers.all_changes(before.rivers, (_, _, _) => is_officer)
+  tx.guard_rule("only a duty officer changes a river", rivers_by_officers)
+}
+
+// ### Households
+
+inline fn guard_households(before: State, after: State, edit tx: Tx) {
+  own_households = after.households.all_changes(before.households, (_, old_home, new_home) => {
+    (old_home is not some(was) or access.may_manage(tx.user_id, tx.role, was))
+      and (new_home is not some(home) or access.may_manage(tx.user_id, tx.role, home))
+  })
+
+  tx.guard_rule("only its resident or an officer changes a household", own_households)
+}
+
+// These are checked at each write too. An honest request can reach them, so they have messages.
+inline fn limit_households(before: State, after: State, edit tx: Tx) {
+  households = after.households
+  resident_has_room = households.all_new_values(
+    before.households,
+    home => home.resident,
+    resident => resident is not some(id) or households.count_by(it => it.resident, id) <= 20,
+  )
+  tx.guard_rule(
+    "a resident has at most 20 households",
+    resident_has_room,
+    message: "You've signed up 20 households. Ask a duty officer to add more.",
+  )
+
+  river_has_room = households.all_new_values(
+    before.households,
+    home => home.river,
+    river => households.count_by(it => it.river, river) <= 5_000,
+  )
+  tx.guard_rule(
+    "a river has at most 5,000 households",
+    river_has_room,
+    message: "This river has 5,000 households. Please contact a duty officer.",
+  )
+}
+
+// ### Warnings and their bulletins
+
+inline fn guard_warnings(before: State, after: State, edit tx: Tx) {
+  is_officer = access.is_officer(tx.role)
+  warnings_by_officers = after.warnings.all_changes(before.warnings, (_, _, _) => is_officer)
+    and after.bulletins.all_changes(before.bulletins, (_, _, _) => is_officer)
+  tx.guard_rule("only a duty officer changes a warning", warnings_by_officers)
+}
+
+inline fn keep_warnings(before: State, after: State, edit tx: Tx) {
+  State { warnings, bulletins, runs, .. } = after
+
+  endings_are_final = warnings.all_old_rows(before.warnings, warning => warning.ending is none)
+  kept_endings_are_final =
+    tx.keeps_rule("a warning never changes once it has ended", endings_are_final)
+  proved require kept_endings_are_final
+
+  bulletins_are_fixed = bulletins.all_old_rows(before.bulletins, _ => false)
+  kept_bulletins_are_fixed =
+    tx.keeps_rule("a bulletin never changes once it's issued", bulletins_are_fixed)
+  proved require kept_bulletins_are_fixed
+
+  bulletins_follow = warnings.all_changes(before.warnings, (id, old_warning, new_warning) => {
+    warning = new_warning else return true
+    is_kept = old_warning?.latest == warning.latest
+      or bulletins.get((id, warning.latest.number)) == warning.latest
+    is_kept and (old_warning is not some(was) or may_follow(was, warning))
+  })
+
+  kept_bulletins_follow =
+    tx.keeps_rule("a warning keeps each bulletin, and counts each rise", bulletins_follow)
+  proved require kept_bulletins_follow
+
+  nobody_is_left_out = warnings.all_changes(before.warnings, (id, _, warning) => {
+    warning?.ending is none or runs.count_under(id) == 0
+  })
+
+  kept_nobody_is_left_out =
+    tx.keeps_rule("a warning doesn't end while a run is open", nobody_is_left_out)
+  proved require kept_nobody_is_left_out
+}
+
 fn may_follow(was: Warning, warning: Warning) -> Bool {
   (last, next) = (was.latest, warning.latest)
   is_rise = next.tell_again or next.forecast.level.rank > last.forecast.level.rank
@@ -179,6 +298,64 @@ fn may_follow(was: Warning, warning: Warning) -> Bool {
     and (next == last
       or (next.number == last.number + 1
         and next.rises == last.rises + if is_rise { 1 } else { 0 }))
+}
+
+// ### Calls
+
+inline fn guard_calls(before: State, after: State, edit tx: Tx) {
+  calls_by_volunteers = after.calls.all_changes(before.calls, ((home, _), _, call) => {
+    if call is none { not after.households.has(home) } else { access.is_volunteer(tx.role) }
+  })
+
+  tx.guard_rule(
+    "only a volunteer changes a call, which lasts as long as its household",
+    calls_by_volunteers,
+  )
+}
+
+inline fn keep_calls(before: State, after: State, edit tx: Tx) {
+  State { calls, history, runs, .. } = after
+
+  claims_are_kept = calls.all_changes(before.calls, (_, old_call, new_call) => {
+    old_call?.hold is not some(was)
+      or was.until <= tx.now
+      or new_call?.hold is not some(hold)
+      or hold.volunteer == was.volunteer
+  })
+
+  kept_claims_are_kept =
+    tx.keeps_rule("a running claim never passes to another volunteer", claims_are_kept)
+  proved require kept_claims_are_kept
+
+  told_by_conversation = calls.all_changes(before.calls, ((home, warning), old_call, new_call) => {
+    new_call is none
+      or new_call?.told == old_call?.told
+      or has_new_conversation(before, after, home, warning)
+  })
+
+  kept_told_by_conversation =
+    tx.keeps_rule("only a conversation tells a household", told_by_conversation)
+  proved require kept_told_by_conversation
+
+  is_recorded = calls.all_changes(before.calls, (key, _, call) => {
+    call is none or history.count_under(key) > before.history.count_under(key)
+  })
+
+  kept_is_recorded = tx.keeps_rule("each change to a call is in its history", is_recorded)
+  proved require kept_is_recorded
+
+  visits_are_on_runs = calls.all_changes(before.calls, ((home, warning), old_call, new_call) => {
+    hold = new_call?.hold else return true
+    hold.purpose is :phone
+      or old_call?.hold == hold
+      or (runs.get((warning, hold.volunteer)) is some(run)
+        and run.homes.has(home)
+        and run.due == hold.until)
+  })
+
+  kept_visits_are_on_runs =
+    tx.keeps_rule("a visit is claimed on a run, until that run is due", visits_are_on_runs)
+  proved require kept_visits_are_on_runs
 }
 
 fn has_new_conversation(before: State, after: State, home: Str, warning: Str) -> Bool {
@@ -189,180 +366,62 @@ fn has_new_conversation(before: State, after: State, home: Str, warning: Str) ->
   })
 }
 
-pub State is saved_state.Stored {
-  keeps_members = true
+// ### History
 
-  // This runs after every change, whichever route made it. If a rule is broken, nothing is saved.
-  fn rules(before: State, after: State, edit tx: Tx) {
-    // A new table won't compile until it's listed here.
-    State { rivers, households, warnings, bulletins, calls, history, runs } = after
+inline fn keep_history(before: State, after: State, edit tx: Tx) {
+  history_is_fixed = after.history.all_changes(before.history, ((home, _, _), old_report, _) => {
+    old_report is none or not after.households.has(home)
+  })
 
-    is_officer = access.is_officer(tx.role)
-    rivers_by_officers = rivers.all_changes(before.rivers, (_, _, _) => is_officer)
-    tx.guard_rule("only a duty officer changes a river", rivers_by_officers)
+  kept_history_is_fixed = tx.keeps_rule("a household's history is only added to", history_is_fixed)
+  proved require kept_history_is_fixed
 
-    warnings_by_officers = warnings.all_changes(before.warnings, (_, _, _) => is_officer)
-      and bulletins.all_changes(before.bulletins, (_, _, _) => is_officer)
-    tx.guard_rule("only a duty officer changes a warning", warnings_by_officers)
+  spoken_in_reach = is_only_on_visits(before, after, (home, event) => {
+    event is :spoke(_) and before.households.get(home)?.has_phone() != true
+  })
 
-    endings_are_final = warnings.all_old_rows(before.warnings, warning => warning.ending is none)
-    kept_endings_are_final =
-      tx.keeps_rule("a warning never changes once it has ended", endings_are_final)
-    proved require kept_endings_are_final
+  kept_spoken_in_reach =
+    tx.keeps_rule("a volunteer only speaks to a home with no phone on a visit", spoken_in_reach)
+  proved require kept_spoken_in_reach
 
-    bulletins_are_fixed = bulletins.all_old_rows(before.bulletins, _ => false)
-    kept_bulletins_are_fixed =
-      tx.keeps_rule("a bulletin never changes once it's issued", bulletins_are_fixed)
-    proved require kept_bulletins_are_fixed
+  empty_on_visits = is_only_on_visits(before, after, (_, event) => event is :missed(:nobody_home))
+  kept_empty_on_visits = tx.keeps_rule("a home is only found empty on a visit", empty_on_visits)
+  proved require kept_empty_on_visits
+}
 
-    bulletins_follow = warnings.all_changes(before.warnings, (id, old_warning, new_warning) => {
-      warning = new_warning else return true
-      is_kept = old_warning?.latest == warning.latest
-        or bulletins.get((id, warning.latest.number)) == warning.latest
-      is_kept and (old_warning is not some(was) or may_follow(was, warning))
-    })
+// Returns whether each new report that `needs_visit` is on a home that was claimed for a visit.
+inline fn is_only_on_visits(
+  before: State,
+  after: State,
+  needs_visit: fn(Str, Event) -> Bool,
+) -> Bool {
+  after.history.all_changes(before.history, ((home, warning, _), _, new_report) => {
+    report = new_report else return true
+    not needs_visit(home, report.event)
+      or before.calls.get((home, warning))?.hold?.purpose == :visit
+  })
+}
 
-    kept_bulletins_follow =
-      tx.keeps_rule("a warning keeps each bulletin, and counts each rise", bulletins_follow)
-    proved require kept_bulletins_follow
+// ### Runs
 
-    own_households = households.all_changes(before.households, (_, old_home, new_home) => {
-      (old_home is not some(was) or access.may_manage(tx.user_id, tx.role, was))
-        and (new_home is not some(home) or access.may_manage(tx.user_id, tx.role, home))
-    })
+inline fn guard_runs(before: State, after: State, edit tx: Tx) {
+  own_runs = after.runs.all_changes(before.runs, ((_, volunteer), old_run, new_run) => {
+    access.may_speak_for(tx.user_id, tx.role, volunteer)
+      or (access.is_volunteer(tx.role)
+        and old_run is some(was)
+        and new_run is some(run)
+        and run.only_adds_risk_to(was))
+  })
 
-    tx.guard_rule("only its resident or an officer changes a household", own_households)
+  tx.guard_rule("only its volunteer or an officer changes a run, but to add risk", own_runs)
+}
 
-    calls_by_volunteers = calls.all_changes(before.calls, ((home, _), _, call) => {
-      if call is none { not households.has(home) } else { access.is_volunteer(tx.role) }
-    })
+inline fn keep_runs(before: State, after: State, edit tx: Tx) {
+  ended_runs_let_go = after.runs.all_changes(before.runs, (key, _, run) => {
+    run is not none or after.calls.count_by(it => it.visitor, key) == 0
+  })
 
-    tx.guard_rule(
-      "only a volunteer changes a call, which lasts as long as its household",
-      calls_by_volunteers,
-    )
-
-    claims_are_kept = calls.all_changes(before.calls, (_, old_call, new_call) => {
-      old_call?.hold is not some(was)
-        or was.until <= tx.now
-        or new_call?.hold is not some(hold)
-        or hold.volunteer == was.volunteer
-    })
-
-    kept_claims_are_kept =
-      tx.keeps_rule("a running claim never passes to another volunteer", claims_are_kept)
-    proved require kept_claims_are_kept
-
-    told_by_conversation = calls.all_changes(
-      before.calls,
-      ((home, warning), old_call, new_call) => {
-        new_call is none
-          or new_call?.told == old_call?.told
-          or has_new_conversation(before, after, home, warning)
-      },
-    )
-
-    kept_told_by_conversation =
-      tx.keeps_rule("only a conversation tells a household", told_by_conversation)
-    proved require kept_told_by_conversation
-
-    spoken_in_reach = history.all_changes(before.history, ((home, warning, _), _, report) => {
-      report?.event is not some(:spoke(_))
-        or before.households.get(home)?.has_phone() == true
-        or before.calls.get((home, warning))?.hold?.purpose == :visit
-    })
-
-    kept_spoken_in_reach =
-      tx.keeps_rule("a volunteer only speaks to a home with no phone on a visit", spoken_in_reach)
-    proved require kept_spoken_in_reach
-
-    empty_on_visits = history.all_changes(before.history, ((home, warning, _), _, report) => {
-      report?.event is not some(:missed(:nobody_home))
-        or before.calls.get((home, warning))?.hold?.purpose == :visit
-    })
-
-    kept_empty_on_visits = tx.keeps_rule("a home is only found empty on a visit", empty_on_visits)
-    proved require kept_empty_on_visits
-
-    is_recorded = calls.all_changes(before.calls, (key, _, call) => {
-      call is none or history.count_under(key) > before.history.count_under(key)
-    })
-
-    kept_is_recorded = tx.keeps_rule("each change to a call is in its history", is_recorded)
-    proved require kept_is_recorded
-
-    history_is_fixed = history.all_changes(before.history, ((home, _, _), old_report, _) => {
-      old_report is none or not households.has(home)
-    })
-
-    kept_history_is_fixed =
-      tx.keeps_rule("a household's history is only added to", history_is_fixed)
-    proved require kept_history_is_fixed
-
-    own_runs = runs.all_changes(before.runs, ((_, volunteer), old_run, new_run) => {
-      access.may_speak_for(tx.user_id, tx.role, volunteer)
-        or (access.is_volunteer(tx.role)
-          and old_run is some(was)
-          and new_run is some(run)
-          and run.only_adds_risk_to(was))
-    })
-
-    tx.guard_rule("only its volunteer or an officer changes a run, but to add risk", own_runs)
-
-    visits_are_on_runs = calls.all_changes(before.calls, ((home, warning), old_call, new_call) => {
-      hold = new_call?.hold else return true
-      hold.purpose is :phone
-        or old_call?.hold == hold
-        or (runs.get((warning, hold.volunteer)) is some(run)
-          and run.homes.has(home)
-          and run.due == hold.until)
-    })
-
-    kept_visits_are_on_runs =
-      tx.keeps_rule("a visit is claimed on a run, until that run is due", visits_are_on_runs)
-    proved require kept_visits_are_on_runs
-
-    ended_runs_let_go = runs.all_changes(before.runs, (key, _, run) => {
-      run is not none or calls.count_by(it => it.visitor, key) == 0
-    })
-
-    kept_ended_runs_let_go =
-      tx.keeps_rule("a run that ends leaves no visit claimed", ended_runs_let_go)
-    proved require kept_ended_runs_let_go
-
-    nobody_is_left_out = warnings.all_changes(before.warnings, (id, _, warning) => {
-      warning?.ending is none or runs.count_under(id) == 0
-    })
-
-    kept_nobody_is_left_out =
-      tx.keeps_rule("a warning doesn't end while a run is open", nobody_is_left_out)
-    proved require kept_nobody_is_left_out
-
-    // An honest request can reach these two limits, so they have messages.
-    resident_has_room = households.all_new_values(
-      before.households,
-      home => home.resident,
-      resident => resident is not some(id) or households.count_by(it => it.resident, id) <= 20,
-    )
-    tx.guard_rule(
-      "a resident has at most 20 households",
-      resident_has_room,
-      message: "You've signed up 20 households. Ask a duty officer to add more.",
-    )
-
-    river_has_room = households.all_new_values(
-      before.households,
-      home => home.river,
-      river => households.count_by(it => it.river, river) <= 5_000,
-    )
-    tx.guard_rule(
-      "a river has at most 5,000 households",
-      river_has_room,
-      message: "This river has 5,000 households. Please contact a duty officer.",
-    )
-
-    if not tx.skips_proof {
-      proved require if before.is_valid() { after.is_valid() }
-    }
-  }
+  kept_ended_runs_let_go =
+    tx.keeps_rule("a run that ends leaves no visit claimed", ended_runs_let_go)
+  proved require kept_ended_runs_let_go
 }
