@@ -1,5 +1,6 @@
 // Takes each action on the server and in model.tests, and then compares the two.
 import json { Json }
+import tasks
 import server/scenarios { Reply, TestClient, wait }
 import ./common { Scene, details, forecast_through, level_names, look_up, set_helpers, sign_up }
 import ./model { Edition, Flags, Model, Outcome }
@@ -306,9 +307,11 @@ fn Trial.compare_queue(edit self) {
   }
 }
 
+// These are all fetched at once, since a trial's requests have under a minute between them.
 fn Trial.compare_cards(self) {
-  for i in @model.affected() {
-    card = json.decode<ShownCard>(@scene.card(@ids[i]).body)
+  affected = @model.affected()
+  for at, reply in tasks.map(affected, i => @scene.card(@ids[i])) {
+    (i, card) = (affected[at], json.decode<ShownCard>(reply.body))
     expect numbers(card.can_tell).sorted() == @model.can_tell(i)
     expect numbers(card.helpers).sorted() == @model.helpers_to_ring(i)
   }
