@@ -29,9 +29,12 @@ None.
 15. The level, the arrival and the list that I'm shown for my home are the ones that the volunteers are shown at that moment.
 
 ## Other rules
+W is `/warnings/:id`. A refusal whose code is given here is a 409, unless it says otherwise.
 
 ### Accounts
-- An empty `JOIN_CODE` counts as not set. The code is matched exactly, before the body is read, and wrong codes aren't limited. Setting or changing it doesn't affect those who have already joined.
+- An officer can give any role up to their own, to someone whose role is below it.
+- Closing an account needs its `password`, unless the member logged in within the last 10 minutes.
+- An empty `JOIN_CODE` counts as not set. The code is matched exactly, before the body is read. A wrong one gets 403 `wrong_join_code`, and tries aren't limited. Setting or changing it doesn't affect those who have already joined.
 - Even the last admin may leave. To get another, restart with an `ADMIN_NAME` that hasn't been used.
 - A volunteer who loses the role keeps their claims until those run out or an officer releases them. An officer's check-in still renews them.
 
@@ -44,37 +47,49 @@ None.
 
 ### Warnings
 - A river has one open warning at a time, and a new warning starts with nobody told. A forecast may have 100 points.
-- An empty `?revises=` gets 400, and doesn't count as leaving it out.
+- A revision whose `revises` is wrong, or is needed and left out, gets `stale_revision` with the latest bulletin's number and level. That comes before any refusal for dropping homes. An empty `?revises=` gets 400.
+- An unknown name in a revision's query gets 400, which says which it was. Other routes ignore names that they don't know.
+- A change that would drop an untold home without its flag gets `households_untold`, and one that would drop only confirmed homes gets `households_dropped`. Each says how many.
+- Ending a warning while any run is open gets `volunteers_out`, whatever its flag.
+
+### The board and the queue
+- A home's `visit_reason` is `water_close`, `promise_overdue`, `neighbor_failed`, `bad_number`, `nobody_home`, `no_phone` or `unanswered`.
+- Every line and card shows `cut_off`, which changes neither the home's list nor its turn. The board also counts `volunteers_out` and `volunteers_overdue`.
+- After a rise, a home with 3 misses goes by its `call_by` again until its next miss.
 
 ### Claims and reports
 - Claiming again renews a claim, and a claim can run past the water's arrival. A volunteer can still report after theirs has run out, until someone else takes the household.
 - `POST W/next` returns the household that the volunteer is already ringing, if there is one, and renews the claim if its km has been corrected.
-- A report of an out-of-date bulletin is saved, and the household stays untold. A late report never replaces a newer one.
+- Under a phone claim, `spoke` gets `no_phone` while the home has no phone, and `nobody_home` gets `not_a_visit`. Both leave the claim as it was.
+- If the km has been corrected since the volunteer claimed the home, their conversation or promise gets `km_corrected` until they claim it again. A check-in doesn't lift that, and `no_phone` comes first.
+- A report of an out-of-date bulletin is saved, and the household stays untold.
 - Confirming a household ends anyone's claim on it. Any report that it was told, even of an old bulletin, ends the reporter's own. Reporting a promise, or that one failed, ends the reporter's phone claim but not their visit.
 - A conversation or a kept promise clears the household's misses, so after a rise it's rung again before a visit is called for.
 
 ### Promises
-- Any household on the river can make a promise, even one that isn't listed as a helper or isn't affected, and that makes it a helper. An affected one has to be confirmed first.
-- A promise may name 20 households, and is saved for all or none.
+- Any household on the river can make a promise, even one that isn't listed as a helper or isn't affected. An affected one has to be confirmed first. A promise may name 20 households.
 - A household has one promise at a time. A new one replaces one that's overdue or out of date, and the earlier neighbor can then no longer report on it.
-- A promise can run past the water's arrival, if it's made in the last 10 minutes or the water then comes sooner.
+- A promise is timed for each home by the latest bulletin, and a later one doesn't move it. So it can run past the water's arrival, if it's made in the last 10 minutes or the water then comes sooner.
 - An overdue promise is chased in its turn, even if the home has 3 misses, once 10 minutes have passed since the last one.
 - A neighbor's report back confirms a household, and is shown as `"how": "neighbor"`. It counts for the lower level and the later arrival of the bulletin that it names and the one that they were given. So if the household's km is corrected in between, and the water is due over an hour sooner there, it stays untold.
 
 ### Helpers
+- A home's helpers are those that an officer has listed, one with a promise open, and the last that kept a promise to it in this warning. They're needed while it's untold and has no phone, a miss or a lapsed promise, and nobody is on their way there. It's then in their card's `can_tell`.
 - A home with no phone is in the queue only if it has a helper to ring who isn't still untold themselves. The last one whose promise to it failed doesn't count for 10 minutes.
 - The last neighbor who kept a promise stays a helper even if they passed on an old bulletin, or a later promise of theirs fails. Only another neighbor's kept promise replaces them.
 - A helper who answers but won't go is reported as `no_answer`, with a note.
 - A helper with no phone isn't listed among a card's `helpers`, but has its own `can_tell` and moves up the queue like any other.
 
 ### Runs
+- A volunteer has one open run in a warning, and setting out again gets `already_out`. A run that starts with a claim by hand is of 120 minutes, and has no `phone`.
 - A run keeps its volunteer's name and phone, even if they close their account, and is deleted when they're back.
+- A run's `stops` are the cards of those of its homes that the warning still affects, with the least time first. A check-in renews the claims on those to do, and each home's history has that as `renewed`.
 - Setting out can pick a home that the volunteer is ringing themselves. Their phone claim becomes a visit claim.
 - The hour after `nobody_home` isn't cut short by a later miss or a rise. Any report that the home was told ends it, even of an old bulletin.
-- A visit claim that would be refused anyway gets that refusal, and not `run_full`.
+- A claim by hand that would be an eleventh stop to do gets `run_full`. One that would be refused anyway gets that refusal instead.
 - A stop is `visited` after any attempt of the volunteer's own, even `rang_in`. It's `dropped` if they release it, claim it to ring it, or report a promise kept. Claiming it for a visit again makes it `to_do`.
 - A stop that was told or unaffected for a while is `to_do` again if the volunteer still has its claim, even as an eleventh. That claim isn't renewed in the meantime, so it can run out before the run is due.
-- If someone else ends the claim on a stop to do, the driver is still bound for it, even if it wasn't to do at the last check-in. So another volunteer's request may add to a run's `bound_for`, though it may change nothing else in the run.
+- A driver may be heading for any stop that was to do at the last check-in, or when someone else ended its claim since, unless they ended that claim themselves. Setting out counts as a check-in. The run saves these as `bound_for`, so another volunteer's request may add to that, though it may change nothing else in the run.
 - A driver ends a claim themselves by releasing it, claiming the home to ring it (even through `next`), or making a report that ends it. Nothing that they do about a home after someone else has ended the claim clears the risk, short of a check-in.
 
 ### Data from older releases

@@ -1,17 +1,17 @@
 # Has Everyone Been Told
 
-A flood warning call queue for remote river properties, as an HTTP service that stores its data. Residents sign up for a personal call, a duty officer enters a warning, and volunteers ring, visit or ask a neighbor until every affected household is confirmed. The service keeps the lists, and people make the calls.
+Some Australian river properties miss automatic flood alerts, so their residents sign up for a personal call. This HTTP service keeps track of who has been told. People make the calls, and the service says who to ring next, who needs a visit, and which drivers aren't back yet.
 
 ## Run it
 
     stet build
     ADMIN_NAME=admin ADMIN_PASSWORD='a long password' tmp/main
 
-It listens on 127.0.0.1:8080 (`HOST`, `PORT`) and keeps its data in data/ (`DATA`). Once it's deployed, set `HOSTS` to its names.
+The service listens on 127.0.0.1:8080 and keeps its data in data/. You can change those with `HOST`, `PORT` and `DATA`. Once it's deployed, set `HOSTS` to its names.
 
 **Set `JOIN_CODE` before going public,** and give it to the people on the river. Without one, anyone can join and fill a river with false homes. It needs at least 12 characters, and should be hard to guess.
 
-Here's a small flood, in another shell. The admin may do every job, so it plays all the parts.
+Here's a small flood to run in another shell. Ned has a phone, and his neighbor Ann has none. The admin may do every job, so it plays all the parts.
 
 ```sh
 api() { curl -s "127.0.0.1:8080$1" -H "Authorization: Bearer $TOKEN" ${2:+--json "$2"}; echo; }
@@ -22,161 +22,194 @@ TOKEN=$(curl -s 127.0.0.1:8080/login --json '{"name":"admin","password":"a long 
 RIVER=$(api /rivers '{"name":"Paroo","length_km":600}' | field id)
 NED=$(api /rivers/$RIVER/households '{"name":"Ned","km":40,"address":"Eulo Rd","phones":["0491 570 156"]}' | field id)
 ANN=$(api /rivers/$RIVER/households '{"name":"Ann","km":42.5,"address":"Past the grid","phones":[]}' | field id)
+
+# The water reaches km 0 in 3 hours, and km 100 in 13.
 W=/warnings/$(api /rivers/$RIVER/warnings '{"level":"moderate","arrivals":[
   {"km":0,"at":"'$(in_hours 3)'"},{"km":100,"at":"'$(in_hours 13)'"}]}' | field id)
 
-api $W/next '{}'  # claims Ned
-api $W/households/$NED/attempts '{"outcome":"spoke","bulletin":1}'
-api $W/promises '{"neighbor":"'$NED'","households":["'$ANN'"],"bulletin":1,"minutes":45}'
-api $W/board      # Ned is confirmed, and Ann is only in progress
-api $W/households/$ANN/promise/kept '{"neighbor":"'$NED'","bulletin":1}'
-api $W/board | field everyone_told  # True
+# Ask who to ring, and report that you spoke to him.
+api $W/next '{}' | field name                                                       # Ned
+api $W/households/$NED/attempts '{"outcome":"spoke","bulletin":1}' | field status   # confirmed
+
+# Ned promises to tell Ann, which doesn't count until he says that he has.
+api $W/promises '{"neighbor":"'$NED'","households":["'$ANN'"],"bulletin":1}' > /dev/null
+api $W/board | field everyone_told                                                  # False
+api $W/households/$ANN/promise/kept '{"neighbor":"'$NED'","bulletin":1}' > /dev/null
+api $W/board | field everyone_told                                                  # True
 ```
 
-## How it works
+## The story of one flood
 
-**Warnings.** A warning has a level (`minor`, `moderate` or `major`), and the water's arrival at points along the river, in km downstream. It affects every household from the first point to the last, with times in between worked out at a steady speed. Each revision is a numbered *bulletin*, and a report of a conversation says which one was read out. Every rise reopens all the calls. A household is also reopened if the water is due more than an hour sooner than it was told. New advice reopens nothing, unless the officer adds `?tell_again=true`. That bulletin then counts as a *rise* in every way, whatever its level.
+Before any flood, residents sign up their *households*, or homes. Each has a place on a river, in km downstream.
 
-An officer names the bulletin that they worked from with `?revises=N`. The revision gets 409 `stale_revision`, with the latest bulletin's number and level, if N isn't the latest, or if it lowers the level and has no `revises`. That comes before any refusal for dropping homes. A revision without `revises` can put back older times or advice.
+When the river rises, a duty officer issues a *warning*. It has a level (`minor`, `moderate` or `major`), and says when the water will reach points along the river. It *affects* every home from the first point to the last, and the times in between are worked out at a steady speed. Each edition of the warning is a numbered *bulletin*.
 
-A report names its bulletin, but not the arrival that was read out. One that's made without a claim, as `rang_in` and a promise can be, counts for the household's stored km. So if the km is corrected between reading the card and sending the report, it counts for an arrival that wasn't passed on. Claim the household first to have that caught.
+Every affected home now has one *line* on the *board*, which has four lists: confirmed, in progress, waiting and visit. The homes that are ready to be rung also stand in the *queue*, with the most urgent first.
 
-**The lists.** A household is in the first row that fits.
+A volunteer asks for the next home in the queue. That gives them a *claim* on it, which keeps other volunteers away for ten minutes. It also gives them its *card*, which has the phone numbers and what to say. They ring, and report how it went. If they spoke to someone, they say which bulletin they read out, and the home is *confirmed*. A voicemail or a call that rings out is a *miss*, and the home comes round again ten minutes later. Every claim and report goes in the home's *history*.
+
+Some homes can't be reached by phone. A neighbor who can take the word to one is its *helper*, and is rung early. The neighbor can make a *promise* to go over, but the home is only confirmed once they report back that they did. If they don't do so in time, the home is chased again.
+
+When ringing isn't enough, the home goes on the visit list. A volunteer then sets out on a *run*, and is given a few of those homes as its *stops*. They *check in* along the way, and are shown as out until they're reported back. The service never picks a home that's *cut off*, which means that its water is due in 30 minutes or less, or has come.
+
+If the officer raises the level, that's a *rise*, and everyone has to be told again. When the danger has passed and every driver is back, the officer ends the warning.
+
+## The rules in more detail
+
+NOTES.md has the finer points, and the codes of the refusals.
+
+### The lists
+A home is in the first row that fits.
 
 | List | When |
 |-|-|
-| `confirmed` | It has been told, and the warning hasn't got worse since |
-| `in_progress` | A volunteer is on their way there. That claim lasts until their run is due |
-| `visit` | The water is an hour away or less (`water_close`) |
-| `in_progress` | A neighbor has promised to pass on an up-to-date bulletin, and their time isn't up |
-| `visit` | `promise_overdue`, `neighbor_failed`, `bad_number`, `nobody_home`, `no_phone`, or 3 misses in a row (`unanswered`) |
-| `in_progress` | A volunteer is ringing it. That claim lasts 10 minutes |
-| `waiting` | Otherwise |
+| `confirmed` | It was told of this level or a higher one, there has been no rise since that bulletin, and the water isn't due over an hour sooner than it heard. |
+| `in_progress` | A volunteer has claimed it for a visit, and that claim hasn't run out. |
+| `visit` | The water is an hour away or less. |
+| `in_progress` | A neighbor has promised to pass on an up-to-date bulletin, and their time isn't up. |
+| `visit` | It has no phone, a bad number or three misses in a row, a visitor found nobody home, or a promise has failed or is overdue. |
+| `in_progress` | A volunteer is ringing it. |
+| `waiting` | None of the above applies. |
 
-A home is *cut off* once its water is due in 30 minutes or less, or has come. Every line and card shows that as `cut_off`, which changes neither its list nor its turn.
+### The queue and promises
+The queue has the unclaimed homes on the waiting and visit lists, from ten minutes after their last miss. A home with no phone is only there while it has a helper to ring and no promise running.
 
-**Leaving the board.** A revision, an edit or a deletion that would take an untold home off an open warning's board gets 409 `households_untold`, unless it has `?abandon_untold=true`. A revision or an edit that would take only confirmed homes off gets 409 `households_dropped`, unless it has that flag or `?drop_told=true`. Each refusal says how many. A mistyped km or date that leaves a home on the stretch isn't caught.
+Each home has a `call_by` time, which is when its water arrives, and the earliest goes first. A helper who's needed gets a head start: their `call_by` is 30 minutes before their own water or their neighbor's, whichever is sooner. Homes with three misses go last, and take turns.
 
-**A promise** falls due, for each home, after its `minutes`, or 30 minutes before that home's arrival in the latest bulletin if that's sooner. It's never cut to under 10 minutes, and the time is fixed when it's recorded.
+A promise falls due after its `minutes`, or 30 minutes before the home's water if that's sooner. It's never cut to under ten minutes.
 
-**The queue** has the unclaimed homes on the waiting and visit lists, if there's someone to ring, from 10 minutes after their last miss. For a home with no phone, that someone is a helper, and nobody is rung while a promise is running. It's in order of `call_by`, which is when the water arrives. A *helper* is a household that can take the word to another: one that an officer has listed, one with a promise open, or the last that kept a promise to it in this warning. While that other has no phone, has missed a call or has a lapsed promise, the helper's `call_by` is 30 minutes before the earlier of their two arrivals. Homes with 3 misses go last, and take turns. After a rise, each goes by its `call_by` again until its next miss.
+### Runs
+Setting out picks from the visit list, by least time and then by lowest km. It skips a home that's cut off, that another volunteer has claimed, or where nobody was home within the last hour. A volunteer can also claim a visit by hand, even to a home that's cut off. That adds a stop to their run, or starts one, and counts as a check-in.
 
-**A run** is a volunteer's trip to visit homes, and each has one open run in a warning. Setting out picks from the visit list, least time first and then lowest km, and claims those homes for a visit. It skips a home that's cut off, that another volunteer has a running claim on, or that was reported `nobody_home` under an hour ago and hasn't been told since.
+A run is due `minutes` after setting out or the last check-in. From then it's `overdue`, and its claims run out. A stop is `to_do` while the home is untold and the driver has its visit claim, even one that has run out. It's `visited` if their own attempt ended that claim, and is otherwise `dropped`.
 
-The run is due `minutes` after setting out or the last check-in, and is `overdue` from then, when its claims run out too. It's `at_risk` while a stop that the volunteer is bound for is cut off. That's a stop to do, or a `dropped` one that was to do at the last check-in or when someone else ended its claim since, unless the volunteer ended that claim themselves. Setting out counts as a check-in. Only reporting back ends a run: not its last stop, a rise, a restart, or the volunteer's losing their role or closing their account. Its `stops` are cards, least time first, of those of its homes that the warning still affects.
+A run is `at_risk` while a stop that the driver may be heading for is cut off. That includes a stop that was dropped by anything but their own doing, until they next check in.
 
-| `stop` | When |
-|-|-|
-| `to_do` | It's untold and the volunteer has its visit claim, even one that has run out |
-| `visited` | Their own attempt ended that claim |
-| `dropped` | Otherwise |
+### Changing a warning or a home
+An officer revises a warning by sending the whole forecast again. Four flags in the query guard against slips, and a revision refuses any other name there.
 
-A visit can still be claimed by hand, even to a home that's cut off. That makes it a stop, and counts as a check-in. If the volunteer has no run, it starts one of 120 minutes, with no `phone`.
+- `tell_again=true` makes the new bulletin count as a rise. Without it, new advice reopens no calls.
+- `revises=N` names the bulletin that the officer worked from. The revision is refused if that isn't the latest, and it can't lower the level without one.
+- `abandon_untold=true` is needed to take an untold home off the board, whether by a revision, an edit, a deletion or ending the warning.
+- `drop_told=true` is needed for a revision or an edit to take a confirmed home off the board, though `abandon_untold` allows that too.
+
+## Limits that an officer should know
+
+- A mistyped km or date isn't caught if it leaves the home within the warning's stretch.
+- A revision without `revises` can put back older times or advice.
+- A revision that leaves out `advice` erases the earlier advice from every card, even if it raises the level.
+- A river can't be renamed, removed or made longer, and its name can be added again with different spacing, which leaves a home on that twin off the board when the first is warned.
+- A home with three misses stays at the back of the queue even if its water then comes much sooner, until a rise or `tell_again` gives it back its turn.
+- If a driver rings ahead to a stop that's cut off and reports `no_answer`, the stop counts as visited and no longer puts the run at risk, though they may still be driving there.
+- A report names its bulletin, but not the arrival time that was read out. If a home's km is corrected during a call, that's only caught if the volunteer had claimed the home.
+- If the machine's clock is set back, a claim can outlast its run's `due`.
 
 ## API
 
-Bodies are JSON, and callers send `Authorization: Bearer TOKEN`. A write that repeats an `Idempotency-Key` header is done once. An error is `{"error": CODE, "message": …}`. If a list has a `next`, pass it as `?after=` for more. The roles are `resident`, `volunteer`, `officer` and `admin`, and each may do all that the earlier ones may. Below, W is `/warnings/:id`, H is `W/households/:home`, R is `W/runs/:run`, and `?` marks an optional field.
+Bodies are JSON, and callers send `Authorization: Bearer TOKEN`. A write that repeats an `Idempotency-Key` header is done once. An error is `{"error": CODE, "message": …}`. If a list has a `next`, pass it as `?after=` for more.
 
-| Who | Route | Body, or what it's for |
-|-|-|-|
-| Anyone | `POST /join`, `POST /login` | `name`, `password`. A new member is a resident. If `JOIN_CODE` is set, joining needs it in a `Join-Code` header, or gets 403 `wrong_join_code` |
-| | `GET /healthz` | |
-| Resident | `POST /logout`, `DELETE /me` | Leaving needs `password`, unless they've just logged in |
-| | `GET /rivers`, `GET /warnings`, `GET W` | The list has the open warnings |
-| | `POST /rivers/:id/households` | `name`, `km`, `address`, `phones`, `notes?` |
-| | `GET /households` | Their own |
-| | `GET`, `PUT`, `DELETE /households/:id` | Their own, or any for an officer. Taking a home off an open warning's board may need a flag, as under Leaving the board |
-| | `GET /households/:id/warning` | Their own, or any for an officer. The home's card as in `GET H`, with `warning`, the id of the open warning that affects it. 204 if there's none. A resident's `helpers` and `can_tell` have only their own homes. Looking changes nothing, so they still ring in to be marked as told |
-| Volunteer | `GET W/board`, `GET W/queue` | The four lists, with the counts `volunteers_out` and `volunteers_overdue`, and the order of calls |
-| | `POST W/next` | Claims the first in the queue and returns its card. 204 if there's none |
-| | `GET H`, `GET H/history` | The card has what to say, its `helpers`, and who it `can_tell` |
-| | `POST H/claim`, `DELETE H/claim` | `purpose`: `phone` or `visit`. An eleventh stop to do gets `run_full`. An officer can release anyone's |
-| | `POST H/attempts` | `outcome`, `note?`. `spoke` and `rang_in` confirm, and need `bulletin`. The misses are `no_answer`, `voicemail`, `bad_number` and `nobody_home`. All but `rang_in` need the claim, and end it. While a home has no phone, `spoke` under a `phone` claim gets `no_phone`, and the claim is kept. `nobody_home` under any `phone` claim gets `not_a_visit`, and keeps it too, so report `no_answer`. If the km has been corrected since you claimed, a conversation or a promise gets `km_corrected`: claim again, and pass on the new arrival |
-| | `POST W/promises` | `neighbor`, `households`, `bulletin`, `minutes?` (30, up to 120), `note?` |
-| | `POST H/promise/kept` | `neighbor`, `bulletin`, `note?`: the neighbor says that they did tell them |
-| | `POST H/promise/failed` | `neighbor`, `note?` |
-| | `POST W/runs` | `phone`, `minutes?` (60, from 10 to 120), `max_stops?` (3, up to 10), `from_km?`, `to_km?`. 201 with the run, 204 if there's nothing to pick, or `already_out` |
-| | `GET W/runs` | The open `runs`, earliest `due` first. Each has `id`, `volunteer`, `name`, `phone`, `due`, `overdue`, `at_risk` and `stops` |
-| | `POST R/check-in` | Their own, or any for an officer. Moves `due`, renews the claims on the stops to do, and returns the run. Each home's history has that as `renewed`. It doesn't lift `km_corrected` |
-| | `POST R/back` | Their own, or any for an officer. Ends the run, and releases the volunteer's visit claims |
-| Officer | `GET /members`, `PUT /members/:id/role` | `role`, up to their own, for someone below them |
-| | `POST /rivers` | `name`, `length_km` |
-| | `GET /rivers/:id/households`, `GET /rivers/:id/warnings` | Ended warnings show who was `left_untold` |
-| | `PUT /households/:id/helpers` | `helpers`: the ids of neighbors who can tell this one |
-| | `POST /rivers/:id/warnings`, `PUT W` | `level`, `arrivals` as `[{km, at}]`, `advice?`. `PUT W?tell_again=true` reopens every call, and lowering the level needs `?revises=N`. A stretch that drops a home needs a flag, as under Leaving the board. `PUT W` gets 400 for any name in its query but `tell_again`, `revises`, `abandon_untold` and `drop_told`, and says which. Other routes ignore names that they don't know |
-| | `POST W/end` | Gets `volunteers_out` while any run is open. Otherwise it needs `?abandon_untold=true` if anyone is untold |
+The roles are `resident`, `volunteer`, `officer` and `admin`, and each may do all that the earlier ones may. A resident acts on their own homes and a volunteer on their own claims and run, while an officer may act on anyone's. Below, W is `/warnings/:id`, H is `W/households/:home`, R is `W/runs/:run`, and `?` marks an optional field.
 
-## What's proved, and what's tested
+| Who | Route | What it does | Body |
+|-|-|-|-|
+| Anyone | `POST /join` | Joins as a resident. Send any join code in a `Join-Code` header. | `name`, `password` |
+| | `POST /login` | Returns a `token`. | `name`, `password` |
+| | `GET /healthz` | Says that the service is up. | |
+| Resident | `POST /logout` | Ends the session. | |
+| | `DELETE /me` | Closes the account. | `password?` |
+| | `GET /rivers` | Lists the rivers. | |
+| | `GET /warnings`, `GET W` | Lists the open warnings, or shows one. | |
+| | `POST /rivers/:id/households` | Signs up a home. | `name`, `km`, `address`, `phones`, `notes?` |
+| | `GET /households` | Lists the caller's homes. | |
+| | `GET`, `PUT`, `DELETE /households/:id` | Shows, edits or deletes a home. | as for signing up |
+| | `GET /households/:id/warning` | Shows the home's card, or gives 204 if no warning affects it. | |
+| Volunteer | `GET W/board`, `GET W/queue` | Shows the four lists, or the order of calls. | |
+| | `POST W/next` | Claims the first home in the queue and returns its card, or gives 204. | |
+| | `GET H`, `GET H/history` | Shows a home's card, or its history. | |
+| | `POST H/claim` | Claims a home, for a `phone` call or a `visit`. | `purpose` |
+| | `DELETE H/claim` | Releases the claim. | |
+| | `POST H/attempts` | Reports a call or a visit. | `outcome`, `bulletin?`, `note?` |
+| | `POST W/promises` | Records a neighbor's promise. | `neighbor`, `households`, `bulletin`, `minutes?`, `note?` |
+| | `POST H/promise/kept` | Reports that the neighbor did tell them. | `neighbor`, `bulletin`, `note?` |
+| | `POST H/promise/failed` | Reports that the neighbor couldn't. | `neighbor`, `note?` |
+| | `POST W/runs` | Sets out on a run, or gives 204 if there's nothing to pick. | `phone`, `minutes?`, `max_stops?`, `from_km?`, `to_km?` |
+| | `GET W/runs` | Lists the open runs, with the earliest `due` first. | |
+| | `POST R/check-in` | Moves the run's `due`, and renews its claims. | |
+| | `POST R/back` | Ends the run, and releases its claims. | |
+| Officer | `GET /members` | Lists the members. | |
+| | `PUT /members/:id/role` | Gives a member a role. | `role` |
+| | `POST /rivers` | Adds a river. | `name`, `length_km` |
+| | `GET /rivers/:id/households` | Lists a river's homes. | |
+| | `PUT /households/:id/helpers` | Sets the ids of a home's helpers. | `helpers` |
+| | `POST /rivers/:id/warnings`, `PUT W` | Issues or revises a warning. | `level`, `arrivals` as `[{km, at}]`, `advice?` |
+| | `POST W/end` | Ends the warning. | |
+| | `GET /rivers/:id/warnings` | Lists a river's warnings, and who each ended one `left_untold`. | |
 
-### Proved
+An attempt's `outcome` is `spoke` or `rang_in` for a conversation, and both need the `bulletin`. The misses are `no_answer`, `voicemail`, `bad_number` and `nobody_home`. All but `rang_in` need the volunteer's claim, and end it.
+
+A promise's `minutes` is 30 unless it's given, and may be up to 120. A run's is 60, and may be from 10 to 120. A run is given up to three stops, or up to ten with `max_stops`.
+
+## What's proved
+
+`stet prove` proves these for every input.
+
 **Being told**
-- No route changes what a household has been told without adding a conversation, or a neighbor's report back, to that household's history. A promise or a missed call, such as a voicemail, never changes it.
-- A conversation counts for just what the named bulletin says at the household's stored km. It's refused, and so is a promise, while the volunteer has a claim that was made at another km. Once that claim has ended or been taken over, the km isn't checked. A report of an older bulletin never replaces a newer one.
-- A report back needs that neighbor's promise. It counts for no newer a bulletin, no higher a level and no sooner an arrival than they were given.
-- A household is confirmed just when there's been no rise since the bulletin that it was told, it was told of the present level or a higher one, and the water isn't due over an hour sooner. Every rise is counted, including a `tell_again`, and leaves no household confirmed.
-- Whoever has a household's claim, made at its present km, can confirm it by reporting that they read out the latest bulletin. If it has no phone, that takes a visit claim or `rang_in`.
-- No route records `spoke` for a home with no phone, unless it was claimed for a visit. Nor does any record `nobody_home` without a visit claim.
+- No route changes what a home has been told without adding a conversation, or a neighbor's report back, to its history. A promise, a miss or a look at a card never changes it.
+- A conversation counts for just what the named bulletin says at the home's stored km, and is refused while the volunteer has a claim that was made at another km. A report back needs that neighbor's promise, and counts for no more than they were given.
+- Every rise is counted, and leaves no home confirmed. A report of an older bulletin never replaces a newer one.
+- Whoever has a home's claim, made at its present km, can confirm it by reading out the latest bulletin. If it has no phone, that takes a visit or `rang_in`.
+- Without a visit claim, no route records `nobody_home`, or `spoke` for a home with no phone.
 
-**The lists**
-- A warning affects just the river's households from its first point to its last. Each one's arrival is worked out at a steady speed from the points on either side.
-- The board has every affected household exactly once, and no other. Each is in the list that the table above gives for its stored details, its stored call and the latest bulletin, and each list has the least time first. `everyone_told` is true just when all are confirmed.
-- Each line of the board and the queue, and each card, has that household's own name, km, address and phones, and says truly whether it's cut off. A card also has its notes, and the latest bulletin's level and advice. The fields `claimed`, `promise`, `last_told`, `last_miss` and `helpers` are only tested.
-- A household is in progress only while a claim or a promise is running. Neither is given over two hours at a time, and a phone claim is given 10 minutes. No route passes a running claim straight to another volunteer.
-- A new promise falls due as described above, which is at least 30 minutes before the water, or else within 10 minutes.
-- Unless the officer adds `abandon_untold`, an ending is refused if anyone is untold, and so is a revision that drops someone untold. With neither that nor `drop_told`, a revision leaves everyone on the board. An ending's `left_untold` is worked out as exactly those who are untold.
-- The check on moving or deleting a household refuses just when that would take it off an open warning's board without the flag that it needs. It's only tested that `PUT` and `DELETE /households/:id` make the check, and which of the two refusals is given.
+**The board and the queue**
+- The board has every affected home exactly once, in the list that the table gives, and has no other. `everyone_told` is true just when all are confirmed.
+- Each line and card has that home's own name, km, address and phones, and says truly whether it's cut off. A card has the latest level and advice.
+- No claim or promise is given over two hours at a time, and a new promise falls due as described above. No route passes a running claim to another volunteer.
+- An untold home with a phone is in the queue, unless it has a running claim or promise or was tried in the last ten minutes. One with under three misses is never behind a home whose `call_by` is later. `POST W/next` claims the first, unless the volunteer is already ringing someone.
 
-**The queue**
-- It has just the households that are described above. So an untold household with a phone is in it, unless it has a running claim or promise or was tried in the last ten minutes.
-- `call_by` is the household's own arrival, unless a neighbor needs it, and then it's 30 minutes before the earliest of its own and theirs. Those neighbors are just the ones in its card's `can_tell`.
-- A household with tries left, or with no miss since the last rise, is never behind one whose `call_by` is later. `POST W/next` claims the first in the queue, unless the volunteer is already ringing someone.
+**Changing a warning or a home**
+- A revision never lowers the level unless it names the latest bulletin.
+- The checks on a revision, an edit, a deletion and an ending let no home off the board without the flag that it needs.
+- No route changes an issued bulletin or an ended warning. Each change to a call adds to its history, which is only deleted with the home.
 
 **Runs**
-- Setting out never puts a home that's cut off on a run.
-- Leaving aside homes that were just found empty, it picks from the visit list, on the volunteer's stretch, up to `max_stops` that no other volunteer has. It takes those with the least time, and then the lowest km.
-- No route makes or renews a visit claim unless the home is on that volunteer's open run, and the claim is set to end when the run is due.
-- No route ends a run and leaves that volunteer a visit claim in the warning, or ends a warning while it has an open run.
-- The list of runs has every open run and no other, and each is overdue just when its `due` has come.
-- A run's stops are just those of its homes that the warning affects, and are `to_do` as the table above says.
-- A run is at risk if any of its stops is cut off, and is to do or is saved as one that the volunteer is bound for. Otherwise it isn't.
-- Recording someone else's claim, release or report on a home never takes a run out of risk.
-- A check-in moves `due` to `minutes` from now. The claims that it renews then last as long, and keep their volunteer and the km that they were made at.
+- Setting out picks as described above, leaving aside the homes that were just found empty. It never picks one that's cut off.
+- No route makes or renews a visit claim unless the home is on that volunteer's run, and the claim is set to end when the run is due. No route ends a run and leaves its volunteer a visit claim, or ends a warning while a run is open.
+- The list of runs has every open run, and each is overdue just when its `due` has come. A check-in moves that to `minutes` from now.
+- A run is at risk just when a stop is cut off, and is either to do or saved as one that the driver may be heading for. Recording someone else's claim, release or report never takes a run out of risk.
 
-These parts of a run are only tested:
-- Finding which homes were just found empty.
-- That a new run is saved with every home that was picked, the volunteer's name, and the `phone` and `minutes` that they sent.
-- That the run that's sent back shows all of its stops.
-- Which stops are saved as those that the volunteer is bound for, on setting out and at a check-in, and that one is removed when they end its claim.
-- That a visit claim is never left running once its run is overdue.
+**Privacy**
+- Only its resident or an officer can look up a home's own card. It's the card that the volunteers get, except that it lists no neighbor to a resident but their own homes.
+- What a resident or a volunteer gets from `GET /households/:id` never depends on the details of someone else's home, and `GET /households` lists only their own.
+- Nobody joins until the request has passed the check of its join code.
 
-**A resident's own card**
-- It's refused just when the household doesn't exist, or the caller is neither its resident nor an officer. Otherwise there's a card just when an open warning affects the household.
-- It's the card that volunteers get for that warning at that moment, so it has the same level, arrival and list. Only a resident's `helpers` and `can_tell` differ, and those have no household but their own. That they have all of their own that belong there is only tested.
-- Looking saves nothing, so it never tells a household. The compiler checks that.
+What's said of "no route", of the history and of counting rises is proved for every change to the stored data. The rest is proved of the functions that the routes call. The proofs take the store's word for its tables, say nothing of a request that panics, and can't show that a volunteer's report is true.
 
-**Records and privacy**
-- A revision never lowers the level unless it names the latest bulletin. It's refused just when it's stale, or drops a home without the flag for that, provided that its points are on the river.
-- No route changes an issued bulletin or an ended warning. Each change to a call adds to its history, which isn't edited, and is only deleted with the household.
-- For a resident or a volunteer, neither the reply to `GET /households/:id` nor its refusal depends on the details of someone else's household. `GET /households` lists only their own.
-- `POST /join` signs nobody up until the request has passed the check of its join code. Which codes pass is only tested.
+Two proofs suppose that nothing stored is ahead of its warning's latest bulletin: that a rise leaves nobody confirmed, and that the latest bulletin can confirm. That's proved of a new store and after every change, but isn't checked of the data that the server starts with.
 
-### Where the proofs stop
-- They take the store's word for its tables, and say nothing of a request that panics.
-- What's said of "no route", of the history and of counting rises is proved for every change to the store, and checked again at each write. The rest is about the functions that the handlers call. It's only tested that a handler passes those the right caller, time, ids and flags, such as `tell_again`, and that it saves and sends their answer.
-- Two rules suppose that nothing stored is ahead of its warning's latest bulletin (`State.is_valid`): that a rise leaves nobody confirmed, and that the latest bulletin can always confirm. That's proved of a new store and after every change, but isn't checked of the rows that the server starts with.
-- If the clock is set back, a claim can outlast its run's `due`, since a check-in doesn't touch the claim on a stop that isn't to do.
-- Nothing can show that a volunteer's report is true. What they read out is worked out from the bulletin that they name and the stored km, and the only card that's checked against it is the one that came with their claim.
+Who may change each table, and how many homes a resident or a river may have, are checked at every write, but aren't proved.
 
-### Only checked at each write
-Only officers change rivers and warnings, only its resident or an officer changes a household, only volunteers change calls, and only its volunteer or an officer changes a run, except that another volunteer can add to the stops that it's bound for. A resident has at most 20 households, and a river 5,000.
+## What's only tested
 
-### Only tested
-- Which reason is shown for a visit, when misses and dead ends are cleared, which reports end a claim or a promise, and the order of homes that are out of tries.
-- That a home with no phone doesn't hold up the queue after a miss, a promise or a failed promise.
-- That a neighbor is confirmed before they promise, and that a promise for several homes is saved for all or none.
-- That only reporting back ends a run, which stops are `visited` or `dropped`, the order of runs and of stops, `already_out`, `run_full`, and the run that a claim by hand starts.
-- Who may call each route, and the rest of who may see what. Scenes are played twice with different secrets, and other residents and volunteers have to be sent the same replies. That doesn't cover timing.
-- That the join code is never logged, saved or sent back, and that a short one stops the service from starting.
-- Reading requests, which includes refusing a revision's unknown names, and writing JSON, races, and crashes.
+`stet test --scripts` tests the rest. The main things that have no proof are these:
 
-Generated floods are compared with a plain model (src/scenes/model.tests) after every step: each reply's status, the four lists, the queue, the cards, a resident's own cards and the runs. test/full_river.py runs the built server with 5,000 households and 20 volunteers, and slow/longest_run.sh does that with every home on one run.
+- Each route reads its request, admits the right callers and gives the right refusal. It calls the proved functions with the right caller, time, ids and flags, and saves and sends their answer.
+- A card shows the right claim, promise, last report, helpers and reason for a visit. The right reports clear misses, and end claims and promises.
+- Homes with three misses take turns, and a home with no phone doesn't hold up the queue.
+- A neighbor is confirmed before they promise, and a promise for several homes is saved for all or none.
+- The homes that were just found empty are skipped. A run is saved and shown with all of its stops, and the right ones are `visited`, `dropped` or saved as ones that the driver may be heading for.
+- Claims by hand follow their rules, only reporting back ends a run, and an overdue run leaves no claim running.
+- No other reply gives away a home's details, though timing isn't compared. Only the right join code passes, and it's never logged or saved.
+- The rules hold through races and crashes, and data from before there were runs still opens.
+
+The tests also compare generated floods with a plain model after every step. test/full_river.py runs the built server with 5,000 homes and 20 volunteers, and slow/longest_run.sh does that with every home on one run.
+
+## Finding your way in the code
+
+| Where | What's there |
+|-|-|
+| src/routes/ | The HTTP handlers, in a file for each subject. |
+| src/forecast.stet, household.stet, call.stet, run.stet | Each kind of thing, and the rules for how it changes. |
+| src/board.stet, queue.stet, leaving.stet, views.stet | Who's on the board, who's rung next, who may leave, and what's shown. |
+| src/recording.stet, dispatch.stet | The code that saves changes to calls and to runs. |
+| src/state.stet, access.stet | The tables with their rules, and who may do what. |
+| src/scenes/ | The tests of the whole server, in a file for each subject. They share common.tests, and floods.tests uses trial.tests and model.tests. |

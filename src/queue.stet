@@ -19,7 +19,7 @@ pub fn turns(entries: [Entry]) -> List<Turn> {
     if is_left_alone(entry) { result.any(turn => turn.entry.id == entry.id) }
   }
 
-  // It has just the households that README.md describes.
+  // It has just the households that README.md and NOTES.md describe.
   claim every entry in entries {
     if is_due(entry, entries) { result.any(turn => turn.entry == entry) }
   }
